@@ -17,7 +17,13 @@ pub data Recipe {
   calls: List<InstanceId>,
 }
 
-pub type Phase = reserved | starting | healthy
+pub table Phase | is_usable: Bool {
+  reserved      | true
+  starting      | true
+  healthy       | true
+  broken        | false  // Its start or its stop failed, so part of it may be running.
+  stopping      | false
+}
 
 pub data Instance { recipe: Recipe, phase: Phase = :reserved, address: Text = "" }
 
@@ -30,7 +36,8 @@ pub type Host {
   pub readonly limit_mb: Megabytes,
   pub readonly next_id: InstanceId,
   pub readonly instances: Instances = Map(),  // Oldest first.
-  pub readonly upcoming: Map<PreviewId, Deployment> = Map(),
+  pub readonly serving: Map<PreviewId, Deployment> = Map(),
+  pub readonly upcoming: Map<PreviewId, Deployment> = Map(),  // These are still starting.
   reusable: Map<Recipe, InstanceId> = Map(),
 }
   // Whatever has begun to start, and hasn't been stopped, fits in the memory limit.
@@ -39,13 +46,18 @@ pub type Host {
   claim every _, instance in @instances {
     instance.phase is :reserved or are_healthy(@instances, instance.recipe.calls)
   }
-  // Each preview gets exactly the services that it declared, and only its own client's.
+  // All of a serving preview is healthy, so none of it has been told to stop.
+  claim every _, deployment in @serving { are_healthy(@instances, deployment.ids) }
+  // Each preview has exactly the services that it declared, all usable and all its own client's.
+  claim every preview, deployment in @serving { is_built(@instances, preview, deployment) }
   claim every preview, deployment in @upcoming { is_built(@instances, preview, deployment) }
+  // A preview goes on serving the same deployment until it's replaced or withdrawn.
+  claim every method except [promote, withdraw] { identical(@serving, old @serving) }
   claim every id, _ in @instances { id < @next_id }
-  claim every recipe, id in @reusable { has_recipe(@instances, id, recipe) }
+  claim every recipe, id in @reusable { offers(@instances, id, recipe) }
 
-spec fn has_recipe(instances: Instances, id: InstanceId, recipe: Recipe) -> Bool {
-  instances.get(id) is some(instance) and instance.recipe == recipe
+spec fn offers(instances: Instances, id: InstanceId, recipe: Recipe) -> Bool {
+  instances.get(id) is some(instance) and instance.phase.is_usable and instance.recipe == recipe
 }
 
 spec fn are_healthy(instances: Instances, ids: [InstanceId]) -> Bool {
@@ -57,6 +69,7 @@ spec fn are_healthy(instances: Instances, ids: [InstanceId]) -> Bool {
 spec fn is_built(instances: Instances, preview: PreviewId, deployment: Deployment) -> Bool {
   deployment.ids.size == deployment.plan.services.size and every at in 0..deployment.ids.size {
     instances.get(deployment.ids[at]) is some(instance)
+      and instance.phase.is_usable
       and is_recipe_for(instance.recipe, preview, deployment.plan.services[at], deployment.ids)
   }
 }
@@ -96,6 +109,7 @@ pub fn Host.reserve(edit self, preview: PreviewId, plan: Plan) {
     invariant ids.size == done
     invariant every at in 0..done {
       @instances.get(ids[at]) is some(instance)
+        and instance.phase.is_usable
         and is_recipe_for(instance.recipe, preview, plan.services[at], ids)
     }
 
@@ -107,7 +121,7 @@ pub fn Host.reserve(edit self, preview: PreviewId, plan: Plan) {
 }
 
 fn Host.share_or_add(edit self, recipe: Recipe) -> InstanceId {
-  claim has_recipe(@instances, result, recipe)
+  claim offers(@instances, result, recipe)
   claim every id, instance in old @instances { @instances.get(id) == instance }
 
   if @reusable.get(recipe) is some(shared) { return shared }
@@ -119,9 +133,7 @@ fn Host.share_or_add(edit self, recipe: Recipe) -> InstanceId {
   id
 }
 
-fn Host.all_healthy(self, ids: [InstanceId]) -> Bool {
-  ids.all(id => @instances.get(id) is some(instance) and instance.phase is :healthy)
-}
+fn Host.all_healthy(self, ids: [InstanceId]) -> Bool { ids.all(id => @is_in_phase(id, :healthy)) }
 
 // Marks the oldest instance that can start now as starting, and returns it.
 pub fn Host.start_next(edit self) -> InstanceId? {
@@ -140,9 +152,130 @@ fn Host.find_startable(self) -> InstanceId? {
   none
 }
 
+pub fn Host.is_in_phase(self, id: InstanceId, phase: Phase) -> Bool {
+  @instances.get(id) is some(instance) and instance.phase == phase
+}
+
 pub fn Host.mark_healthy(edit self, id: InstanceId, address: Str) {
-  require @instances.get(id) is some(instance) and instance.phase is :starting
+  require @is_in_phase(id, :starting)
 
   @instances[id].phase = :healthy
   @instances[id].address = address
+}
+
+// Records that a start failed, and gives up the upcoming deployments that needed it.
+pub fn Host.mark_start_failed(edit self, id: InstanceId) {
+  require @is_in_phase(id, :starting)
+
+  @upcoming.retain((_, deployment) => not deployment.ids.has(id))
+  @reusable.retain((_, offered) => offered != id)
+  @instances[id].phase = :broken
+}
+
+// Serves the preview's upcoming deployment in place of its old one, if all of it is healthy.
+pub fn Host.promote(edit self, preview: PreviewId) -> Bool {
+  claim result == ((old @upcoming).get(preview) is some(next) and are_healthy(@instances, next.ids))
+  claim @serving.get(preview)
+    == if result { (old @upcoming).get(preview) } else { (old @serving).get(preview) }
+  claim every other: PreviewId {
+    other == preview or @serving.get(other) == (old @serving).get(other)
+  }
+
+  deployment = @upcoming.get(preview) else return false
+  if not @all_healthy(deployment.ids) { return false }
+  @serving[preview] = deployment
+  @upcoming.swap_remove(preview)
+  true
+}
+
+// Gives up the preview's upcoming deployment, and returns whether it had one.
+pub fn Host.abandon(edit self, preview: PreviewId) -> Bool {
+  @upcoming.swap_remove(preview) is not none
+}
+
+// Stops serving the preview, because it's asleep or closed.
+pub fn Host.withdraw(edit self, preview: PreviewId) {
+  claim every other: PreviewId {
+    @serving.get(other) == if other == preview { none } else { (old @serving).get(other) }
+  }
+
+  @serving.swap_remove(preview)
+}
+
+spec fn is_held(deployments: Map<PreviewId, Deployment>, id: InstanceId) -> Bool {
+  any _, deployment in deployments { deployment.ids.has(id) }
+}
+
+// The instances that awake previews need, whether they're serving or still starting.
+fn Host.needed(self) -> Set<InstanceId> {
+  claim every _, deployment in @serving {
+    every id in deployment.ids { result.has(id) }
+  }
+
+  claim every _, deployment in @upcoming {
+    every id in deployment.ids { result.has(id) }
+  }
+
+  var needed = Set<InstanceId>()
+  for _, deployment in @serving { needed.extend(deployment.ids) }
+  for _, deployment in @upcoming { needed.extend(deployment.ids) }
+  needed
+}
+
+// The instances that are called by something that may be running.
+fn Host.called(self) -> Set<InstanceId> {
+  claim every _, instance in @instances {
+    instance.phase is :reserved or every id in instance.recipe.calls { result.has(id) }
+  }
+
+  var called = Set<InstanceId>()
+  for _, instance in @instances {
+    if instance.phase is not :reserved { called.extend(instance.recipe.calls) }
+  }
+
+  called
+}
+
+// Forgets the instances that nobody needs any more and that never began to start.
+pub fn Host.drop_unneeded_reservations(edit self) {
+  needed = @needed()
+  @instances.retain((id, instance) => instance.phase is not :reserved or needed.has(id))
+  @reusable.retain((_, id) => @instances.has(id))
+}
+
+// Marks the oldest instance that can stop now as stopping, and returns it.
+pub fn Host.stop_next(edit self, postponed: Set<InstanceId>) -> InstanceId? {
+  // Nothing is stopped while an awake preview needs it.
+  claim if result is some(id) {
+    not is_held(old @serving, id) and not is_held(old @upcoming, id)
+  }
+
+  id = try @find_stoppable(postponed)
+  @reusable.retain((_, offered) => offered != id)
+  @instances[id].phase = :stopping
+  id
+}
+
+fn Host.find_stoppable(self, postponed: Set<InstanceId>) -> InstanceId? {
+  needed = @needed()
+  called = @called()
+  for id, instance in @instances {
+    if needed.has(id) or called.has(id) or postponed.has(id) { continue }
+    if instance.phase is :healthy | :broken { return id }
+  }
+
+  none
+}
+
+pub fn Host.mark_stopped(edit self, id: InstanceId) {
+  require @is_in_phase(id, :stopping)
+
+  @instances.retain((other, _) => other != id)
+}
+
+// The instance keeps its memory, and all that it calls, until a later stop succeeds.
+pub fn Host.mark_stop_failed(edit self, id: InstanceId) {
+  require @is_in_phase(id, :stopping)
+
+  @instances[id].phase = :broken
 }

@@ -42,3 +42,60 @@ test "a service that's still starting counts against the limit" {
   expect host.start_next() == 1 and host.start_next() == 3 and host.start_next() is none
   expect host.used_mb() == 500
 }
+
+fn Host.start_all(edit self) {
+  while @start_next() is some(id) { @mark_healthy(id, "at-{id}") }
+}
+
+fn Host.serve(edit self, preview: PreviewId, services: Str) {
+  @reserve(preview, plan(services))
+  @start_all()
+  expect @promote(preview)
+}
+
+test "the old deployment is only stopped once all of its replacement is healthy" {
+  var host = Host(1000)
+  host.serve(first, "db:1 web:1>db")
+  host.reserve(first, plan("db:1 web:2>db"))
+  expect host.start_next() == 3 and not host.promote(first) and host.stop_next(Set()) is none
+  host.mark_healthy(3, "new")
+  expect host.promote(first) and host.stop_next(Set()) == 2
+  host.mark_stopped(2)
+  expect host.stop_next(Set()) is none and host.used_mb() == 200
+}
+
+test "a callee is stopped after its caller, and only when no other preview needs it" {
+  var host = Host(1000)
+  host.serve(first, "db:1 api:1>db web:1>api")
+  host.serve(second, "db:1")
+  host.withdraw(first)
+  for id in [3, 2] {
+    expect host.stop_next(Set()) == id and host.stop_next(Set()) is none
+    host.mark_stopped(id)
+  }
+
+  expect host.stop_next(Set()) is none
+}
+
+test "a service that's stopping isn't shared, and keeps its memory until it has stopped" {
+  var host = Host(100)
+  host.serve(first, "db:1")
+  host.withdraw(first)
+  expect host.stop_next(Set()) == 1
+  host.reserve(second, plan("db:1"))
+  host.mark_stop_failed(1)
+  expect host.start_next() is none and host.stop_next(Set.of([1])) is none
+  expect host.stop_next(Set()) == 1
+  host.mark_stopped(1)
+  expect host.start_next() == 2
+}
+
+test "a failed start is cleaned up, and what waited for it never starts" {
+  var host = Host(1000)
+  host.reserve(first, plan("db:1 web:1>db"))
+  host.reserve(second, plan("db:1 web:2>db"))
+  expect host.start_next() == 1
+  host.mark_start_failed(1)
+  host.drop_unneeded_reservations()
+  expect host.upcoming.is_empty() and host.instances.keys() == [1] and host.stop_next(Set()) == 1
+}
