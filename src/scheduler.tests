@@ -1,0 +1,158 @@
+import ./samples { services }
+
+// Drives a scheduler by hand. Each step returns what the scheduler did next, as one line.
+type Bench { scheduler: Scheduler, now: Duration = 0s }
+
+fn Bench.new(limit_mb: Megabytes, max_helpers: Int = 8) -> Bench {
+  Bench { scheduler: Scheduler(Settings { limit_mb, max_helpers }) }
+}
+
+fn acme(name: Str) -> PreviewId { PreviewId { client: "acme", name } }
+
+fn Bench.advance(edit self) -> Text {
+  actions = @scheduler.advance(@now)
+  announced = actions.announcements.map(announcement => match announcement {
+    :starting(it) => "starting {it.preview} {it.revision}"
+    :ready(it) => "ready {it.preview} {it.revision} {it.addresses.values().join(" ")}"
+    :failed(it) => "failed {it.preview} {it.revision}: {it.reason}"
+    :closed(it) => "closed {it.preview}"
+    :stop_failed(it) => "stop_failed {it.instance}"
+  })
+
+  begun = actions.jobs.map(job => match job {
+    :start(id, recipe, callees) =>
+      "start {id} {recipe.name}{callees.map(callee => " {callee.address}").join("")}"
+    :stop(id) => "stop {id}"
+  })
+
+  (announced + begun).join("; ")
+}
+
+fn Bench.push(edit self, preview: Str, revision: Str, declared: Str) -> Text {
+  @scheduler.push(acme(preview), revision, services(declared))
+  @advance()
+}
+
+fn Bench.close(edit self, preview: Str) -> Text {
+  @scheduler.close(acme(preview))
+  @advance()
+}
+
+// The helper that's working on this instance succeeds.
+fn Bench.finish(edit self, id: InstanceId) -> Text {
+  if @scheduler.host.is_in_phase(id, :starting) {
+    @scheduler.start_succeeded(id, "@{id}")
+  } else {
+    @scheduler.stop_succeeded(id)
+  }
+
+  @advance()
+}
+
+fn Bench.spoil(edit self, id: InstanceId) -> Text {
+  if @scheduler.host.is_in_phase(id, :starting) {
+    @scheduler.start_failed(id, "it broke")
+  } else {
+    @scheduler.stop_failed(id, "it broke", @now)
+  }
+
+  @advance()
+}
+
+// Pushes a revision, and lets every helper succeed.
+fn Bench.deploy(edit self, preview: Str, revision: Str, declared: Str) {
+  _ = @push(preview, revision, declared)
+  loop {
+    instances = @scheduler.host.instances
+    busy = instances.keys().filter(id => instances[id].phase is :starting | :stopping)
+    _ = @finish(busy.first() else break)
+  }
+
+  expect @scheduler.host.serving[acme(preview)].plan.revision == revision
+}
+
+// Waits until the scheduler's deadline, which has to be this far off.
+fn Bench.wait(edit self, time: Duration) -> Text {
+  expect @scheduler.next_deadline(@now) == @now + time
+  @now += time
+  @advance()
+}
+
+test "services start in order, and are told where their callees are" {
+  var bench = Bench(1000)
+  expect bench.push("a", "r1", "db:1 cache:1 web:1>db,cache")
+    == "starting a r1; start 1 db; start 2 cache"
+  expect bench.finish(2) == ""
+  expect bench.finish(1) == "start 3 web @2 @1"
+  expect bench.finish(3) == "ready a r1 @1 @2 @3"
+}
+
+test "no more helpers run at once than are allowed" {
+  var bench = Bench(1000, max_helpers: 2)
+  expect bench.push("a", "r1", "x:1 y:1 z:1") == "starting a r1; start 1 x; start 2 y"
+  expect bench.finish(1) == "start 3 z"
+}
+
+test "the old preview serves until its replacement is healthy" {
+  var bench = Bench(1000)
+  bench.deploy("a", "r1", "db:1 web:1>db")
+  expect bench.push("a", "r2", "db:1 web:2>db") == "starting a r2; start 3 web @1"
+  expect bench.finish(3) == "ready a r2 @1 @3; stop 2"
+  expect bench.push("a", "r3", "db:1 web:2>db") == "starting a r3; ready a r3 @1 @3"
+}
+
+test "a replacement that fails is cleaned up, and the old preview is left alone" {
+  var bench = Bench(1000)
+  bench.deploy("a", "r1", "db:1 web:1>db")
+  expect bench.push("a", "r2", "db:1 api:1>db web:2>api") == "starting a r2; start 3 api @1"
+  expect bench.spoil(3) == "failed a r2: api didn't start: it broke; stop 3"
+  expect bench.finish(3) == ""
+}
+
+test "a newer push takes over what an unfinished one has started" {
+  var bench = Bench(1000)
+  expect bench.push("a", "r1", "db:1 web:1>db") == "starting a r1; start 1 db"
+  expect bench.push("a", "r2", "db:1 web:2>db") == "starting a r2"
+  expect bench.finish(1) == "start 3 web @1"
+  expect bench.push("a", "r3", "db:1 web:3>db") == "starting a r3; start 4 web @1"
+  expect bench.finish(4) == "ready a r3 @1 @4"
+  expect bench.finish(3) == "stop 3"
+}
+
+test "a shared service that fails, fails every preview that waited for it" {
+  var bench = Bench(1000)
+  _ = bench.push("a", "r1", "db:1")
+  _ = bench.push("b", "r1", "db:1")
+  expect bench.spoil(1)
+    == "failed a r1: db didn't start: it broke; failed b r1: db didn't start: it broke; stop 1"
+}
+
+test "a refused push disturbs nothing" {
+  var bench = Bench(1000)
+  _ = bench.push("a", "r1", "db:1:1000")
+  expect bench.push("a", "r2", "db:2:1001")
+    == "failed a r2: it needs 1001 MB, and the limit is 1000 MB"
+  expect bench.push("a", "r3", "") == "failed a r3: there are no services"
+  expect bench.finish(1) == "ready a r1 @1"
+}
+
+test "closing tears down only what no other preview uses" {
+  var bench = Bench(1000)
+  bench.deploy("a", "r1", "db:1 web:1>db")
+  _ = bench.push("b", "r1", "db:1 web:2>db")
+  expect bench.close("a") == "closed a; stop 2"
+  expect bench.finish(2) == ""
+  expect bench.close("b") == "closed b"
+  expect bench.finish(3) == "stop 3"
+  expect bench.finish(3) == "stop 1"
+  expect bench.close("b") == "closed b"
+}
+
+test "a stop that fails is tried again later" {
+  var bench = Bench(1000)
+  bench.deploy("a", "r1", "db:1")
+  _ = bench.close("a")
+  expect bench.spoil(1) == "stop_failed 1"
+  expect bench.wait(30s) == "stop 1"
+  expect bench.finish(1) == "" and bench.scheduler.next_deadline(bench.now) is none
+}
