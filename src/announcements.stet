@@ -2,9 +2,12 @@
 import ./host { InstanceId }
 
 pub type Announcement =
+  | waiting(Revision)
   | starting(Revision)
   | ready(Ready)
   | failed(Failed)
+  | asleep(Preview)
+  | unknown(Preview)
   | closed(Preview)
   | stop_failed(StopFailed)
 

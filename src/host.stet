@@ -120,6 +120,23 @@ pub fn Host.reserve(edit self, preview: PreviewId, plan: Plan) {
   @upcoming[preview] = Deployment { plan, ids }
 }
 
+// The instances that `reserve` would share.
+pub fn Host.shareable(self, preview: PreviewId, plan: Plan) -> List<InstanceId> {
+  var found = List<InstanceId?>()
+  for service in plan.services {
+    calls = service.calls.filter_map(at => found[at])
+    found.push(
+      if calls.size == service.calls.size {
+        @reusable.get(recipe_for(preview.client, service, calls))
+      } else {
+        none
+      }
+    )
+  }
+
+  found.filter_map(id => id)
+}
+
 fn Host.share_or_add(edit self, recipe: Recipe) -> InstanceId {
   claim offers(@instances, result, recipe)
   claim every id, instance in old @instances { @instances.get(id) == instance }

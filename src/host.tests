@@ -7,8 +7,10 @@ const second = PreviewId { client: "acme", name: "pr-2" }
 fn shared_by(services: Str, other: PreviewId, other_services: Str) -> Text {
   var host = Host(1000)
   host.reserve(first, plan(services))
+  predicted = host.shareable(other, plan(other_services))
   host.reserve(other, plan(other_services))
   shared = host.upcoming[first].ids.filter(id => host.upcoming[other].ids.has(id))
+  expect predicted.sorted() == shared.sorted()
   shared.map(id => host.instances[id].recipe.name).sorted().join(" ")
 }
 

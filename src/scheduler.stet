@@ -1,13 +1,15 @@
 // Decides what to start and what to stop. It uses no ports: it's told what has happened and what
 // time it is, and hands back announcements and jobs for the helpers. A time is a Duration since the
 // worker began.
+import graph
 import ./announcements { Announcement, Failed, Ready, Revision, StopFailed }
 import ./host { Host, InstanceId, PreviewId, Recipe }
 import ./plans { Declared, Megabytes, Plan }
+import ./room { Demand, Footprint, Room }
 
 pub const stop_retry_delay = 30s
 
-pub data Settings { limit_mb: Megabytes, max_helpers: Int }
+pub data Settings { limit_mb: Megabytes, idle_after: Duration, max_helpers: Int }
 
 pub type Job = start(InstanceId, Recipe, callees: List<Endpoint>) | stop(InstanceId)
 pub data Endpoint { name: Text, address: Text }
@@ -16,8 +18,12 @@ pub data Endpoint { name: Text, address: Text }
 // address when it's stopped.
 pub data Actions { announcements: List<Announcement>, jobs: List<Job> }
 
-// `wanted` is the plan to start next.
-data Preview { wanted: Plan }
+data Preview {
+  wanted: Plan,              // The plan to start next.
+  last_ready: Plan? = none,  // The plan to go back to if that one fails.
+  used_at: Duration = 0s,    // When it was last visited or became ready.
+  is_told_to_wait: Bool = false,
+}
 
 pub type Scheduler {
   settings: Settings,
@@ -43,10 +49,21 @@ pub fn Scheduler.push(edit self, preview: PreviewId, revision: Str, services: [D
     return @announce_failure(preview, revision, reason)
   }
 
-  @previews[preview] = Preview { wanted: plan }
+  edit known = @previews.get_or_insert(preview, Preview { wanted: plan })
+  known.wanted = plan
+  known.is_told_to_wait = false
 
   // A preview that was already starting has had its wait, so it doesn't go to the back.
   if @host.abandon(preview) { @queue.insert(0, preview) } else { @queue.push_unique(preview) }
+}
+
+// A visit keeps a preview awake, or wakes it.
+pub fn Scheduler.visit(edit self, preview: PreviewId, now: Duration) {
+  edit known = @previews.get(preview) else return @outbox.push(:unknown(subject(preview)))
+  known.used_at = now
+  if not @host.serving.has(preview) and not @host.upcoming.has(preview) {
+    @queue.push_unique(preview)
+  }
 }
 
 pub fn Scheduler.close(edit self, preview: PreviewId) {
@@ -54,7 +71,7 @@ pub fn Scheduler.close(edit self, preview: PreviewId) {
   @host.withdraw(preview)
   @queue.retain(queued => queued != preview)
   @previews.swap_remove(preview)
-  @outbox.push(:closed(announcements.Preview { client: preview.client, preview: preview.name }))
+  @outbox.push(:closed(subject(preview)))
 }
 
 pub fn Scheduler.start_succeeded(edit self, id: InstanceId, address: Str) {
@@ -71,6 +88,9 @@ pub fn Scheduler.start_failed(edit self, id: InstanceId, reason: Str) {
       @previews[preview].wanted.revision,
       "{service} didn't start: {reason}",
     )
+
+    edit known = @previews[preview]
+    if known.last_ready is some(plan) { known.wanted = plan }
   }
 }
 
@@ -88,8 +108,10 @@ pub fn Scheduler.stop_failed(edit self, id: InstanceId, reason: Str, now: Durati
 
 // Acts on all that has happened since the last call.
 pub fn Scheduler.advance(edit self, now: Duration) -> Actions {
-  @admit_queued()
-  @promote_healthy()
+  // A promotion frees memory, and a plan that's wholly shared is healthy as soon as it's admitted.
+  @promote_healthy(now)
+  while @admit_queued(now) { @promote_healthy(now) }
+  @announce_waiting()
   @host.drop_unneeded_reservations()
   jobs = @begin_jobs(now)
   Actions { announcements: replace(edit @outbox, []), jobs }
@@ -97,21 +119,100 @@ pub fn Scheduler.advance(edit self, now: Duration) -> Actions {
 
 // When `advance` may next have something to do, even if nothing happens until then.
 pub fn Scheduler.next_deadline(self, now: Duration) -> Duration? {
-  @stop_retries.values().filter(time => time > now).min()
+  var times = @stop_retries.values()
+  if not @queue.is_empty() or not @stop_retries.is_empty() {
+    for preview, _ in @host.serving { times.push(@idle_from(preview)) }
+  }
+
+  times.filter(time => time > now).min()
 }
 
-fn Scheduler.admit_queued(edit self) {
-  for preview in replace(edit @queue, []) {
+fn Scheduler.idle_from(self, preview: PreviewId) -> Duration {
+  @previews[preview].used_at + @settings.idle_after
+}
+
+// Reserves each queued plan that there's room for, and returns whether there was one. A plan is
+// admitted whole, so two half-started previews never wait for each other's memory.
+fn Scheduler.admit_queued(edit self, now: Duration) -> Bool {
+  // Memory that was counted on may have got stuck since the last plan was admitted.
+  if not @stop_retries.is_empty() and @room(now).sleepers_for(@host, Demand {}) is some(sleepers) {
+    @put_to_sleep(sleepers)
+  }
+
+  if @queue.is_empty() { return false }
+
+  var available = @room(now), has_admitted = false
+  for preview in copy @queue {
+    sleepers = available.sleepers_for(@host, @demand(preview)) else continue
+    @put_to_sleep(sleepers)
     @host.reserve(preview, @previews[preview].wanted)
+    @queue.retain(queued => queued != preview)
+    @previews[preview].is_told_to_wait = false
     @outbox.push(:starting(@wanted_revision(preview)))
+    available = @room(now)
+    has_admitted = true
+  }
+
+  has_admitted
+}
+
+// What nobody needs counts as free, since it's about to be stopped. But an instance that has failed
+// to stop doesn't, and nor does what it calls.
+fn Scheduler.room(self, now: Duration) -> Room {
+  var pinned = Footprint(), idle = List<PreviewId>()
+  stuck = graph.reachable(@stop_retries.keys(), id => @host.instances[id].recipe.calls)
+  pinned.add(@host, stuck.keys())
+  for _, deployment in @host.upcoming { pinned.add(@host, deployment.ids) }
+  for preview, deployment in @host.serving {
+    if now >= @idle_from(preview) and not @host.upcoming.has(preview) {
+      idle.push(preview)
+    } else {
+      pinned.add(@host, deployment.ids)
+    }
+  }
+
+  // Those that are waiting for a replacement are kept first, and then the most recently used.
+  queued = Set.of(@queue)
+  idle.sort_by(preview => (not queued.has(preview), now - @previews[preview].used_at))
+  Room { pinned, idle }
+}
+
+// The memory that the preview's wanted plan needs. That includes the deployment that it replaces,
+// unless the two could never fit together.
+fn Scheduler.demand(self, preview: PreviewId) -> Demand {
+  plan = @previews[preview].wanted
+  shared = @host.shareable(preview, plan)
+  new_mb = plan.memory_mb() - shared.sum(id => Int(@host.instances[id].recipe.memory_mb))
+  if @host.serving.get(preview) is some(replaced) {
+    both = Demand { existing: Set.of(shared + replaced.ids).keys(), new_mb }
+    if both.fits_beside(@host, Footprint()) { return both }
+  }
+
+  Demand { existing: shared, new_mb }
+}
+
+fn Scheduler.put_to_sleep(edit self, sleepers: [PreviewId]) {
+  for preview in sleepers {
+    @host.withdraw(preview)
+    @outbox.push(:asleep(subject(preview)))
   }
 }
 
-fn Scheduler.promote_healthy(edit self) {
+fn Scheduler.announce_waiting(edit self) {
+  for preview in @queue {
+    if not replace(edit @previews[preview].is_told_to_wait, true) {
+      @outbox.push(:waiting(@wanted_revision(preview)))
+    }
+  }
+}
+
+fn Scheduler.promote_healthy(edit self, now: Duration) {
   for preview in @host.upcoming.keys() {
     if not @host.promote(preview) { continue }
 
     deployment = @host.serving[preview]
+    @previews[preview].last_ready = deployment.plan
+    @previews[preview].used_at = now
     addresses = Map.of(@endpoints(deployment.ids), each => (each.name, each.address))
     revision = deployment.plan.revision
     @outbox.push(:ready(Ready {
@@ -147,6 +248,10 @@ fn Scheduler.endpoints(self, ids: [InstanceId]) -> List<Endpoint> {
     name: @host.instances[id].recipe.name,
     address: @host.instances[id].address,
   })
+}
+
+fn subject(preview: PreviewId) -> announcements.Preview {
+  announcements.Preview { client: preview.client, preview: preview.name }
 }
 
 fn Scheduler.wanted_revision(self, preview: PreviewId) -> Revision {

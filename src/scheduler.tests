@@ -4,7 +4,7 @@ import ./samples { services }
 type Bench { scheduler: Scheduler, now: Duration = 0s }
 
 fn Bench.new(limit_mb: Megabytes, max_helpers: Int = 8) -> Bench {
-  Bench { scheduler: Scheduler(Settings { limit_mb, max_helpers }) }
+  Bench { scheduler: Scheduler(Settings { limit_mb, idle_after: 10m, max_helpers }) }
 }
 
 fn acme(name: Str) -> PreviewId { PreviewId { client: "acme", name } }
@@ -12,9 +12,12 @@ fn acme(name: Str) -> PreviewId { PreviewId { client: "acme", name } }
 fn Bench.advance(edit self) -> Text {
   actions = @scheduler.advance(@now)
   announced = actions.announcements.map(announcement => match announcement {
+    :waiting(it) => "waiting {it.preview} {it.revision}"
     :starting(it) => "starting {it.preview} {it.revision}"
     :ready(it) => "ready {it.preview} {it.revision} {it.addresses.values().join(" ")}"
     :failed(it) => "failed {it.preview} {it.revision}: {it.reason}"
+    :asleep(it) => "asleep {it.preview}"
+    :unknown(it) => "unknown {it.preview}"
     :closed(it) => "closed {it.preview}"
     :stop_failed(it) => "stop_failed {it.instance}"
   })
@@ -30,6 +33,11 @@ fn Bench.advance(edit self) -> Text {
 
 fn Bench.push(edit self, preview: Str, revision: Str, declared: Str) -> Text {
   @scheduler.push(acme(preview), revision, services(declared))
+  @advance()
+}
+
+fn Bench.visit(edit self, preview: Str) -> Text {
+  @scheduler.visit(acme(preview), @now)
   @advance()
 }
 
@@ -155,4 +163,88 @@ test "a stop that fails is tried again later" {
   expect bench.spoil(1) == "stop_failed 1"
   expect bench.wait(30s) == "stop 1"
   expect bench.finish(1) == "" and bench.scheduler.next_deadline(bench.now) is none
+}
+
+test "the preview that has been idle longest sleeps, and a visit wakes it" {
+  var bench = Bench(200)
+  bench.deploy("a", "r1", "web:1")
+  bench.deploy("b", "r1", "web:2")
+  bench.now += 1m
+  expect bench.visit("a") == ""
+  bench.now += 1h
+  expect bench.push("c", "r1", "web:3") == "asleep b; starting c r1; stop 2"
+  expect bench.finish(2) == "start 3 web"
+  expect bench.visit("b") == "asleep a; starting b r1; stop 1"
+  expect bench.visit("b") == "" and bench.visit("z") == "unknown z"
+}
+
+test "a preview waits while the others are in use, and a smaller one may pass it" {
+  var bench = Bench(300)
+  bench.deploy("a", "r1", "web:1:200")
+  expect bench.push("b", "r1", "web:2:200") == "waiting b r1"
+  bench.now += 9m
+  expect bench.visit("a") == ""
+  expect bench.push("c", "r1", "web:3") == "starting c r1; start 2 web"
+  expect bench.wait(10m) == "asleep a; starting b r1; stop 1"
+}
+
+test "nobody sleeps unless that makes enough room" {
+  var bench = Bench(300)
+  bench.deploy("a", "r1", "web:1")
+  bench.now += 1h
+  bench.deploy("b", "r1", "web:2:200")
+  expect bench.push("c", "r1", "web:3:200") == "waiting c r1"
+  expect bench.close("c") == "closed c" and bench.scheduler.next_deadline(bench.now) is none
+}
+
+test "an idle preview stays awake if all of it is shared, and a sleeper leaves what's shared" {
+  var bench = Bench(200)
+  bench.deploy("a", "r1", "db:1")
+  bench.now += 1m
+  bench.deploy("b", "r1", "db:1 web:1>db")
+  bench.now += 1h
+  expect bench.push("c", "r1", "db:1 web:2>db") == "asleep b; starting c r1; stop 2"
+}
+
+test "an idle preview isn't put to sleep for its replacement if the two can fit together" {
+  var bench = Bench(200)
+  bench.deploy("a", "r1", "web:1")
+  bench.now += 1h
+  bench.deploy("b", "r1", "web:2")
+  expect bench.push("a", "r2", "web:3") == "waiting a r2"
+  expect bench.wait(10m) == "asleep b; starting a r2; stop 2"
+  expect bench.push("c", "r1", "web:4") == "waiting c r1"
+}
+
+test "if they can't, it serves until it's idle, and comes back if the replacement fails" {
+  var bench = Bench(100)
+  bench.deploy("a", "r1", "web:1")
+  expect bench.push("a", "r2", "web:2") == "waiting a r2"
+  expect bench.wait(10m) == "asleep a; starting a r2; stop 1"
+  expect bench.finish(1) == "start 2 web"
+  expect bench.spoil(2) == "failed a r2: web didn't start: it broke; stop 2"
+  expect bench.finish(2) == ""
+  expect bench.visit("a") == "starting a r1; start 3 web"
+}
+
+test "two replacements that each need the other's memory both get through" {
+  var bench = Bench(200)
+  bench.deploy("a", "r1", "web:1")
+  bench.deploy("b", "r1", "web:2")
+  expect bench.push("a", "r2", "web:3") == "waiting a r2"
+  expect bench.push("b", "r2", "web:4") == "waiting b r2"
+  expect bench.wait(10m) == "asleep b; starting a r2; stop 2"
+  expect bench.finish(2) == "start 3 web"
+  expect bench.finish(3) == "ready a r2 @3; starting b r2; stop 1"
+}
+
+test "another idle preview makes up for one that won't stop" {
+  var bench = Bench(200)
+  bench.deploy("a", "r1", "web:1")
+  bench.now += 1m
+  bench.deploy("b", "r1", "web:2")
+  bench.now += 1h
+  expect bench.push("c", "r1", "web:3") == "asleep a; starting c r1; stop 1"
+  expect bench.spoil(1) == "stop_failed 1; asleep b; stop 2"
+  expect bench.finish(2) == "start 3 web"
 }
