@@ -1,4 +1,5 @@
-// What the worker tells the outside world.
+// What the worker tells the outside world: one JSON object on each line.
+import json { Json }
 import ./host { InstanceId }
 
 pub type Announcement =
@@ -10,6 +11,7 @@ pub type Announcement =
   | unknown(Preview)
   | closed(Preview)
   | stop_failed(StopFailed)
+  | rejected(Rejected)
 
 pub data Preview { client: Text, preview: Text }
 pub data Revision { client: Text, preview: Text, revision: Text }
@@ -19,3 +21,11 @@ pub data Ready { client: Text, preview: Text, revision: Text, addresses: Map<Tex
 
 pub data Failed { client: Text, preview: Text, revision: Text, reason: Text }
 pub data StopFailed { client: Text, service: Text, instance: InstanceId, reason: Text }
+pub data Rejected { line: Int, reason: Text }
+
+Announcement is Json { tag = :member("type") }
+
+pub fn Announcement.line(self) -> Text { "{json.encode(self)}\n" }
+
+expect Announcement.asleep(Preview { client: "acme", preview: "a\nb" }).line()
+  == `{"type":"asleep","client":"acme","preview":"a\nb"}` + "\n"

@@ -19,6 +19,7 @@ fn Bench.advance(edit self) -> Text {
     :asleep(it) => "asleep {it.preview}"
     :unknown(it) => "unknown {it.preview}"
     :closed(it) => "closed {it.preview}"
+    :rejected(it) => "rejected {it.line}"
     :stop_failed(it) => "stop_failed {it.instance}"
   })
 

@@ -37,7 +37,7 @@ fn tree_of(client: Str, name: Str, all: [Declared]) -> Text {
 
 fn World.hear(edit self, announcement: Announcement) {
   match announcement {
-    :waiting(_) | :stop_failed(_) => {}
+    :waiting(_) | :stop_failed(_) | :rejected(_) => {}
     :starting(it) => @underway[PreviewId { client: it.client, name: it.preview }] = it.revision
     :ready(it) => {
       preview = PreviewId { client: it.client, name: it.preview }

@@ -1,0 +1,29 @@
+fn push_of(service: Str) -> Text {
+  `{"type":"push","client":"acme","preview":"pr-1","revision":"r1","services":[` + service + "]}"
+}
+
+fn complaint(line: Str) -> Text {
+  _ = parse(line) catch e { return "{e}" }
+  "accepted"
+}
+
+test "each kind of event is read" {
+  target = Target { client: "acme", preview: "añadir/menú" }
+  expect parse(`{"type":"visit","client":"acme","preview":"añadir/menú"}`) == :visit(target)
+  expect parse(`{"preview":"añadir/menú","client":"acme","type":"close"}`) == :close(target)
+
+  web = Declared { name: "web", version: "2", memory_mb: 64, calls: ["db"] }
+  expect parse(push_of(`{"name":"web","version":"2","memory_mb":64,"calls":["db"]}`))
+    == :push(Push { client: "acme", preview: "pr-1", revision: "r1", services: [web] })
+}
+
+test "a line that isn't an event says what's wrong with it" {
+  expect complaint(`{"type":"visit","client":"acme"}`) == `"preview": is needed`
+  expect complaint(`{"type":"merge"}`) == `"type": must be push, visit or close`
+  expect complaint(push_of(`{"name":"web","version":"2","memory_mb":0}`))
+    == `"services[0].memory_mb": must be 1 to 4294967296`
+  expect complaint(push_of(`{"name":"web","version":"--rm","memory_mb":1}`))
+    == `"services[0].version": must be a letter or digit followed by letters, digits or ._-:/@+`
+  expect complaint(push_of(`{"name":"web","version":"2","memory_mb":1,"call":["db"]}`))
+    == `"services[0]": line 1: call isn't allowed here. Did you mean calls?`
+}
