@@ -1,0 +1,113 @@
+// Runs the operator's helper program, several copies at once:
+//
+//     HELPER start ID CLIENT SERVICE VERSION MEMORY_MB [CALLEE=ADDRESS]...
+//     HELPER stop ID
+import children
+import exec { any_argument }
+import ./host { InstanceId }
+import ./scheduler { Job }
+
+// How long a helper that's cut short has to clean up, between SIGTERM and SIGKILL.
+const grace = 5s
+
+// How long to keep reading after a helper exits, if the service that it left holds its output open.
+const output_delay = 200ms
+
+pub type Outcome =
+  | started(InstanceId, address: Text)
+  | start_failed(InstanceId, reason: Text)
+  | stopped(InstanceId)
+  | stop_failed(InstanceId, reason: Text)
+
+pub type Helpers {
+  program: Setting,
+  timeout: Duration,
+  running: children.Children<InstanceId>,
+  // For each start in progress, its output from the last line that isn't blank.
+  outputs: Map<InstanceId, List<u8>> = Map(),
+}
+
+pub fn Helpers.new(program: Setting, timeout: Duration) -> Helpers {
+  Helpers { program, timeout, running: children.Children<InstanceId>.new(max_queued_bytes: 0) }
+}
+
+pub fn Helpers.begin(edit self, job: Job) {
+  match job {
+    :start(id, recipe, callees) => {
+      var arguments: List<Text> = [recipe.client, recipe.name, recipe.version, "{recipe.memory_mb}"]
+      for callee in callees { arguments.push("{callee.name}={callee.address}") }
+      @outputs[id] = []
+      @launch(id, "{@program} start {id} {any_argument(arguments)}", :pipe)
+    }
+    :stop(id) => @launch(id, "{@program} stop {id}", :discard)
+  }
+}
+
+fn Helpers.launch(edit self, id: InstanceId, command: Command, output: exec.Stdio) {
+  // What a helper leaves running outlives it, unless the helper is cut short.
+  started = exec.start(command, exec.Start { output, error: :inherit, group: :tree_until_exit })
+  if not @running.add(id, started, @timeout, exec.StopOptions { grace, read_after: output_delay }) {
+    panic("an instance has one helper at a time")
+  }
+}
+
+// Whether every job has ended, and `next` has returned its outcome.
+pub fn Helpers.are_done(self) -> Bool { @running.is_empty() }
+
+// Waits until `next` may have an outcome. Canceling the wait loses nothing.
+pub fn Helpers.wait(edit self) { @running.wait() }
+
+pub fn Helpers.next(edit self) -> Outcome? {
+  while @running.next() is some(event) {
+    match event {
+      :output(id, bytes) => @outputs[id] = copy from_last_line(concat([@outputs[id], bytes]))
+      :exited(id, result) => return @outcome(id, result.status)
+      :error(_, _) | :writable(_) => {}
+    }
+  }
+
+  none
+}
+
+// Cuts short the jobs in progress. They have no outcome.
+pub fn Helpers.cancel_all(edit self) {
+  @running.stop_all()
+  @outputs.clear()
+}
+
+fn Helpers.outcome(edit self, id: InstanceId, status: exec.ExitStatus) -> Outcome {
+  problem = problem_with(status, @timeout)
+  output = @outputs.swap_remove(id) else {
+    return if problem is some(reason) { :stop_failed(id, reason) } else { :stopped(id) }
+  }
+
+  if problem is some(reason) { return :start_failed(id, reason) }
+  address = address_in(output) else return :start_failed(id, "the helper printed no address")
+  :started(id, address)
+}
+
+fn problem_with(status: exec.ExitStatus, timeout: Duration) -> Text? {
+  match status {
+    :exited(0) => none
+    :exited(code) => "the helper exited with {code}"
+    :killed(signal) => "the helper was killed by signal {signal}"
+    :timed_out => "the helper took over {timeout}"
+    :needs_terminal => "the helper needed the terminal"
+    :too_large | :canceled => "the helper was cut short"
+    :not_runnable => "the helper isn't a program"
+    :failed(cause) => "the helper couldn't be run: {cause}"
+  }
+}
+
+// Drops all that comes before the last line that isn't blank.
+fn from_last_line(output: [u8]) -> [u8] {
+  line_break = output.trim_end().find_last('\n') else return output
+  output[line_break + 1..]
+}
+
+// An address is one word of visible ASCII, so that a line of progress isn't taken for one.
+fn address_in(line: [u8]) -> Text? {
+  word = line.trim()
+  if word.is_empty() or not word.all(byte => byte is '!'..='~') { return none }
+  try word.utf8()
+}
