@@ -1,0 +1,102 @@
+// The event loop. It waits for input, for helpers and for the scheduler's deadline, all at once.
+import error
+import io
+import streams
+import system
+import tasks
+import ./announcements { Announcement, Rejected }
+import ./events
+import ./helpers { Helpers, Outcome }
+import ./scheduler { Scheduler }
+
+type Worker {
+  scheduler: Scheduler,
+  helpers: Helpers,
+  began: MonotonicTime,
+  lines: streams.LineReader,
+  has_input_ended: Bool = false,
+  unsent: Text = "",  // The announcements that haven't been written yet.
+}
+
+// Works until the input and the helpers have ended, or the task is canceled.
+pub fn run(take scheduler: Scheduler, take helpers: Helpers) {
+  lines = streams.LineReader.new(system.no_limit)
+  var worker = Worker { scheduler, helpers, began: Clock.monotonic(), lines }
+  worker.work()
+}
+
+fn Worker.now(self) -> Duration { Clock.monotonic() - @began }
+
+fn Worker.work(edit self) {
+  while not tasks.is_canceled() {
+    now = @now()
+    actions = @scheduler.advance(now)
+    @announce(actions.announcements)
+    @send()
+    for job in actions.jobs { @helpers.begin(job) }
+    if @has_input_ended and @helpers.are_done() { return }
+
+    @wait(@scheduler.next_deadline(now))
+  }
+}
+
+fn Worker.announce(edit self, news: [Announcement]) {
+  for announcement in news { @unsent.add(announcement.line()) }
+}
+
+fn Worker.send(edit self) {
+  if @unsent.is_empty() { return }
+  io.write_stdout(@unsent)
+  @unsent.clear()
+}
+
+// Waits until something has happened, and tells the scheduler.
+fn Worker.wait(edit self, deadline: Duration?) {
+  time_left = if deadline is some(time) { max(time - @now(), 0s) } else { forever }
+  has_input_ended = @has_input_ended
+  edit helpers = @helpers
+  (_, input, _) = tasks.race(
+    () => helpers.wait(),
+    () => {
+      if has_input_ended { _ = tasks.sleep(forever) }
+      Stdin.read(1 << 16)
+    },
+    () => tasks.sleep(time_left),
+  )
+
+  while @helpers.next() is some(outcome) { @handle_outcome(outcome) }
+  match take input {
+    :ok(bytes) => @handle_input(bytes)
+    :closed => {
+      @has_input_ended = true
+      @handle_input([])
+    }
+    :timed_out | :canceled => {}
+    :failed(_) | :malformed => fail error.other("the input can't be read")
+  }
+}
+
+fn Worker.handle_outcome(edit self, outcome: Outcome) {
+  match outcome {
+    :started(id, address) => @scheduler.start_succeeded(id, address)
+    :start_failed(id, reason) => @scheduler.start_failed(id, reason)
+    :stopped(id) => @scheduler.stop_succeeded(id)
+    :stop_failed(id, reason) => @scheduler.stop_failed(id, reason, @now())
+  }
+}
+
+fn Worker.handle_input(edit self, take bytes: List<u8>) {
+  while @lines.next_from_buffer(edit bytes, @has_input_ended) {
+    if @lines.line().trim().is_empty() { continue }
+    event = events.parse(@lines.line()) catch e {
+      @announce([:rejected(Rejected { line: @lines.number, reason: "{e}" })])
+      continue
+    }
+
+    match event {
+      :push(push) => @scheduler.push(event.preview(), push.revision, push.services)
+      :visit(_) => @scheduler.visit(event.preview(), @now())
+      :close(_) => @scheduler.close(event.preview())
+    }
+  }
+}
