@@ -30,6 +30,9 @@ pub data Instance { recipe: Recipe, phase: Phase = :reserved, address: Text = ""
 // A plan, with an instance for each of its services.
 pub data Deployment { plan: Plan, ids: List<InstanceId> }
 
+// What it takes to stop an instance in the right order, once the Host is gone.
+pub data Leftover { id: InstanceId, calls: List<InstanceId> }
+
 type Instances = Map<InstanceId, Instance>
 
 pub type Host {
@@ -295,4 +298,20 @@ pub fn Host.mark_stop_failed(edit self, id: InstanceId) {
   require @is_in_phase(id, :stopping)
 
   @instances[id].phase = :broken
+}
+
+// The instances that may be running.
+pub fn Host.leftovers(self) -> List<Leftover> {
+  claim every id, instance in @instances {
+    instance.phase is :reserved or result.any(leftover => leftover.id == id)
+  }
+
+  var leftovers = List<Leftover>()
+  for id, instance in @instances {
+    if instance.phase is not :reserved {
+      leftovers.push(Leftover { id, calls: instance.recipe.calls })
+    }
+  }
+
+  leftovers
 }

@@ -4,6 +4,7 @@
 // helper, and writes announcements to standard output.
 import cli
 import io
+import sockets
 import ./helpers { Helpers }
 import ./plans { Megabytes }
 import ./scheduler { Scheduler, Settings }
@@ -41,6 +42,12 @@ fn serve(options: Options) {
 
 fn main() -> u8 {
   options = cli.read<Options>("previews") catch e { return cli.report(e) }
-  serve(options) catch e { return io.report(1, "previews: {e}") }
-  0
+
+  // Each stop has its own time limit, so the teardown needs none. A second Ctrl-C cuts it short.
+  (exit_code, _) = sockets.until_signal([:int, :term, :hup], forever, () => {
+    serve(options) catch e { return io.report(1, "previews: {e}") }
+    0
+  })
+
+  exit_code
 }

@@ -1,7 +1,7 @@
 // These tests run the real main on a simulated machine, with a fake helper and simulated time.
 import exec { Script }
 import json
-import server/scenarios { HostProcess, run_command, start_command, wait }
+import server/scenarios { CommandResult, run_command, start_command, wait }
 
 const options = "--helper helper --memory 300"
 
@@ -91,6 +91,49 @@ test "a replacement that hangs times out, and only it is stopped" {
     expect summary(worker.stdout()) == "starting a, ready a, starting a, failed a"
     expect worker.stdout().contains("web didn't start: the helper took over 300s")
     expect helper_calls()[2..] == ["start 3 acme web bad 100 db=host:80", "stop 3"]
+  })
+}
+
+test "at the end of the input, the starts finish and then everything is stopped in order" {
+  with_helper(() => {
+    ended = run_command(options, input: push("a", "v1").trim_end())
+    expect ended.exit_code == 0 and summary(ended.stdout) == "starting a, ready a, asleep a"
+    expect helper_calls()[2..] == ["stop 2", "stop 1"]
+  })
+}
+
+test "a signal cuts the starts short, and stops all that may be running" {
+  with_helper(() => {
+    worker = start_command(options)
+    worker.type_text(push("a", "v1") + push("b", "bad") + push("c", "v3"))
+    wait(1m)
+    worker.signal(each(:term, :int))
+    expect worker.wait_for_exit(10s) == 0
+    expect summary(worker.stdout()).ends_with("ready a, asleep a, asleep b, asleep c")
+    expect helper_calls()[3..] == ["stop 2", "stop 3", "stop 1"]
+  })
+}
+
+test "if nobody reads the announcements, the services are still stopped" {
+  with_helper(() => {
+    worker = start_command(options)
+    worker.type_text(push("a", "v1"))
+    wait(5s)
+    worker.close_output()
+    expect worker.wait_for_exit(1m) == 1
+    expect helper_calls()[2..] == ["stop 2", "stop 1"]
+  })
+}
+
+test "a service that won't stop keeps its callees, and is reported" {
+  with_helper(() => {
+    Exec.register("helper", Script { code: 9 }, ["stop", "2"])
+    ended = run_command(options, input: push("a", "v1"))
+    expect ended.exit_code == 1 and helper_calls()[2..] == ["stop 2"]
+    expect ended.stderr.lines() == [
+      "previews: instance 2 didn't stop: the helper exited with 9",
+      "previews: 2 of the services may still be running",
+    ]
   })
 }
 

@@ -26,8 +26,8 @@ data Preview {
 }
 
 pub type Scheduler {
-  settings: Settings,
-  host: Host,
+  pub readonly settings: Settings,
+  pub readonly host: Host,
   previews: Map<PreviewId, Preview> = Map(),
   queue: List<PreviewId> = [],  // The previews whose wanted plan hasn't been reserved yet.
   stop_retries: Map<InstanceId, Duration> = Map(),  // When to try each failed stop again.
@@ -125,6 +125,16 @@ pub fn Scheduler.next_deadline(self, now: Duration) -> Duration? {
   }
 
   times.filter(time => time > now).min()
+}
+
+// Puts every preview to sleep, including those that aren't ready yet. The host's leftovers then
+// have to be stopped.
+pub fn Scheduler.shut_down(edit self) -> List<Announcement> {
+  awake = Set.of(@host.serving.keys() + @host.upcoming.keys() + @queue).keys()
+  for preview in awake { _ = @host.abandon(preview) }
+  @queue.clear()
+  @put_to_sleep(awake)
+  replace(edit @outbox, [])
 }
 
 fn Scheduler.idle_from(self, preview: PreviewId) -> Duration {

@@ -8,6 +8,10 @@ import ./announcements { Announcement, Rejected }
 import ./events
 import ./helpers { Helpers, Outcome }
 import ./scheduler { Scheduler }
+import ./teardown
+
+// How long a reader that has stalled may hold up the teardown.
+const last_write_limit = 5s
 
 type Worker {
   scheduler: Scheduler,
@@ -18,11 +22,35 @@ type Worker {
   unsent: Text = "",  // The announcements that haven't been written yet.
 }
 
-// Works until the input and the helpers have ended, or the task is canceled.
+// Works until the input and the helpers have ended, the task is canceled or something fails. In
+// each case, it then stops all the services.
 pub fn run(take scheduler: Scheduler, take helpers: Helpers) {
   lines = streams.LineReader.new(system.no_limit)
   var worker = Worker { scheduler, helpers, began: Clock.monotonic(), lines }
-  worker.work()
+  worker.work() catch e {
+    // A cancel also makes writes fail, which isn't worth reporting.
+    if not tasks.is_canceled() {
+      worker.shut_down() catch later { Log.line("previews: {later}") }
+      fail e
+    }
+  }
+
+  worker.shut_down()
+}
+
+fn Worker.shut_down(edit self) {
+  @announce(@scheduler.shut_down())
+  tasks.uncanceled(last_write_limit, () => @send()) catch e {
+    @stop_services()
+    fail e
+  }
+
+  @stop_services()
+}
+
+fn Worker.stop_services(edit self) {
+  @helpers.cancel_all()
+  teardown.stop_all(edit @helpers, @scheduler.host.leftovers(), @scheduler.settings.max_helpers)
 }
 
 fn Worker.now(self) -> Duration { Clock.monotonic() - @began }
