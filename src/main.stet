@@ -1,4 +1,5 @@
-// previews --helper PROGRAM --memory MB [--idle DURATION] [--jobs N] [--timeout DURATION]
+// previews --helper PROGRAM --memory MB --state FOLDER
+//     [--idle DURATION] [--jobs N] [--timeout DURATION]
 //
 // Reads pushes, visits and closures from standard input, keeps the previews running through the
 // helper, and writes announcements to standard output.
@@ -7,13 +8,15 @@ import io
 import sockets
 import ./helpers { Helpers }
 import ./plans { Megabytes }
-import ./scheduler { Scheduler, Settings }
+import ./scheduler { Settings }
+import ./state { StateFolder }
 import ./worker
 
 // Turns pushes into running previews.
 data Options {
   helper: cli.Setting,    // the program that starts and stops a service
   memory: Megabytes,      // how much memory all the services may take together
+  state: cli.File,        // where to remember the previews and their services
   idle: Idle = 10m,       // how long after its last visit a preview may be put to sleep
   jobs: Jobs = 4,         // how many helpers to run at once
   timeout: Timeout = 5m,  // the time limit for each helper
@@ -22,6 +25,7 @@ data Options {
 Options is cli.Cli {
   helper as "--helper PROGRAM"
   memory as "--memory MB"
+  state as "--state FOLDER"
   idle as "--idle DURATION"
   timeout as "--timeout DURATION"
 }
@@ -37,7 +41,8 @@ fn serve(options: Options) {
     max_helpers: options.jobs,
   }
 
-  worker.run(Scheduler(settings), Helpers(options.helper.setting(), options.timeout))
+  folder = StateFolder.open(options.state.path())
+  worker.run(settings, Helpers(options.helper.setting(), options.timeout), folder)
 }
 
 fn main() -> u8 {

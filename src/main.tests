@@ -1,9 +1,9 @@
 // These tests run the real main on a simulated machine, with a fake helper and simulated time.
 import exec { Script }
 import json
-import server/scenarios { CommandResult, run_command, start_command, wait }
+import server/scenarios { CommandResult, run_command, start_command, wait, write_file }
 
-const options = "--helper helper --memory 300"
+const options = "--helper helper --state state --memory 300"
 
 with scenarios
 
@@ -137,10 +137,77 @@ test "a service that won't stop keeps its callees, and is reported" {
   })
 }
 
+test "after a crash, the leftovers are stopped first, and a visit wakes a preview" {
+  with_helper(() => {
+    crashed = start_command(options)
+    crashed.type_text(push("a", "v1") + push("b", "v2") + event("close", "b"))
+    wait(15s)
+    crashed.signal(:kill)
+    wait(1s)
+
+    ended = run_command(options, input: event("visit", "a") + event("visit", "b"))
+    expect summary(ended.stdout) == "asleep a, unknown b, starting a, ready a, asleep a"
+    expect helper_calls()[2..5] == ["stop 2", "stop 1", "start 3 acme db 16 100"]
+  })
+}
+
+test "nothing starts while an earlier run's service won't stop" {
+  with_helper(() => {
+    Exec.register("helper", Script { code: 9 }, ["stop", "1"])
+    _ = run_command(options, input: push("a", "v1"))
+    expect run_command(options, input: push("a", "v2")).exit_code == 1
+    expect helper_calls()[2..] == ["stop 2", "stop 1", "stop 1"]
+  })
+}
+
+test "a saved preview that no longer fits fails when it's visited" {
+  with_helper(() => {
+    _ = run_command(options, input: push("a", "v1"))
+    ended = run_command(options.replace("300", "199"), input: event("visit", "a"))
+    expect summary(ended.stdout) == "asleep a, failed a"
+  })
+}
+
+test "a second worker refuses to start, and stops nothing" {
+  with_helper(() => {
+    start_command(options).type_text(push("a", "v1"))
+    wait(1m)
+    second = run_command(options)
+    expect second.exit_code == 1 and second.stderr.contains("another worker")
+    expect helper_calls().size == 2
+  })
+}
+
+test "a damaged state isn't taken for an empty one" {
+  with_helper(() => {
+    write_file("state/state.json", each("", "\{}"))
+    ended = run_command(options, input: push("a", "v1"))
+    expect ended.exit_code == 1 and ended.stderr.contains("is damaged") and helper_calls() == []
+  })
+}
+
+test "whatever fails, the next run stops every service that was started" {
+  with_helper(() => {
+    _ = simulate(() => run_command(options, input: push("a", "v1") + push("b", "v2")))
+    expect run_command(options, input: event("visit", "a")).exit_code == 0
+
+    var started = Set<Text>(), running = Set<Text>()
+    for call in Exec.calls.filter(call => call[0] == "helper") {
+      if call[1] == "start" {
+        expect started.add(call[2]) and running.add(call[2]) and running.size <= 3
+      } else {
+        running.swap_remove(call[2])
+      }
+    }
+
+    expect running.is_empty()
+  })
+}
+
 test "wrong options are refused" {
   with_helper(() => {
-    expect run_command("--helper helper").exit_code == 2
-    expect run_command("--helper helper --memory 0").exit_code == 2
+    expect run_command("--helper helper --state state").exit_code == 2
+    expect run_command("--helper helper --state state --memory 0").exit_code == 2
     expect run_command("{options} --jobs 0").exit_code == 2
     expect run_command("{options} --timeout 0s").exit_code == 2
   })

@@ -6,6 +6,7 @@ import ./announcements { Announcement, Failed, Ready, Revision, StopFailed }
 import ./host { Host, InstanceId, PreviewId, Recipe }
 import ./plans { Declared, Megabytes, Plan }
 import ./room { Demand, Footprint, Room }
+import ./state { SavedPreview, State }
 
 pub const stop_retry_delay = 30s
 
@@ -27,15 +28,24 @@ data Preview {
 
 pub type Scheduler {
   pub readonly settings: Settings,
-  pub readonly host: Host,
+  host: Host,
   previews: Map<PreviewId, Preview> = Map(),
   queue: List<PreviewId> = [],  // The previews whose wanted plan hasn't been reserved yet.
   stop_retries: Map<InstanceId, Duration> = Map(),  // When to try each failed stop again.
   outbox: List<Announcement> = [],
 }
 
-pub fn Scheduler.new(settings: Settings) -> Scheduler {
-  Scheduler { settings, host: Host(settings.limit_mb) }
+// The saved previews begin asleep. The saved leftovers have to be stopped before `advance`.
+pub fn Scheduler.new(settings: Settings, saved: State = State()) -> Scheduler {
+  previews =
+    Map.of(saved.previews, it => (it.id, Preview { wanted: it.wanted, last_ready: it.last_ready }))
+  Scheduler { settings, host: Host(settings.limit_mb, saved.next_id), previews }
+}
+
+pub fn Scheduler.state(self) -> State {
+  previews =
+    @previews.map((id, it) => SavedPreview { id, wanted: it.wanted, last_ready: it.last_ready })
+  State { next_id: @host.next_id, previews, leftovers: @host.leftovers() }
 }
 
 // A push replaces any earlier one that isn't ready yet, unless it's refused.
@@ -44,10 +54,7 @@ pub fn Scheduler.push(edit self, preview: PreviewId, revision: Str, services: [D
     return @announce_failure(preview, revision, e.reason())
   }
 
-  if plan.memory_mb() > @host.limit_mb {
-    reason = "it needs {plan.memory_mb()} MB, and the limit is {@host.limit_mb} MB"
-    return @announce_failure(preview, revision, reason)
-  }
+  if @why_too_large(plan) is some(reason) { return @announce_failure(preview, revision, reason) }
 
   edit known = @previews.get_or_insert(preview, Preview { wanted: plan })
   known.wanted = plan
@@ -61,9 +68,16 @@ pub fn Scheduler.push(edit self, preview: PreviewId, revision: Str, services: [D
 pub fn Scheduler.visit(edit self, preview: PreviewId, now: Duration) {
   edit known = @previews.get(preview) else return @outbox.push(:unknown(subject(preview)))
   known.used_at = now
-  if not @host.serving.has(preview) and not @host.upcoming.has(preview) {
-    @queue.push_unique(preview)
-  }
+  if @host.serving.has(preview) or @host.upcoming.has(preview) { return }
+
+  // The limit may have been lowered since the plan was saved.
+  if @why_too_large(@previews[preview].wanted) is some(reason) { return @give_up(preview, reason) }
+  @queue.push_unique(preview)
+}
+
+fn Scheduler.why_too_large(self, plan: Plan) -> Text? {
+  if plan.memory_mb() <= @host.limit_mb { return none }
+  "it needs {plan.memory_mb()} MB, and the limit is {@host.limit_mb} MB"
 }
 
 pub fn Scheduler.close(edit self, preview: PreviewId) {
@@ -82,16 +96,14 @@ pub fn Scheduler.start_failed(edit self, id: InstanceId, reason: Str) {
   service = @host.instances[id].recipe.name
   affected = @host.upcoming.keys().filter(preview => @host.upcoming[preview].ids.has(id))
   @host.mark_start_failed(id)
-  for preview in affected {
-    @announce_failure(
-      preview,
-      @previews[preview].wanted.revision,
-      "{service} didn't start: {reason}",
-    )
+  for preview in affected { @give_up(preview, "{service} didn't start: {reason}") }
+}
 
-    edit known = @previews[preview]
-    if known.last_ready is some(plan) { known.wanted = plan }
-  }
+// The wanted plan has failed, so the next visit wakes the last one that worked, if any did.
+fn Scheduler.give_up(edit self, preview: PreviewId, reason: Str) {
+  @announce_failure(preview, @previews[preview].wanted.revision, reason)
+  edit known = @previews[preview]
+  if known.last_ready is some(plan) { known.wanted = plan }
 }
 
 pub fn Scheduler.stop_succeeded(edit self, id: InstanceId) {
@@ -127,7 +139,7 @@ pub fn Scheduler.next_deadline(self, now: Duration) -> Duration? {
   times.filter(time => time > now).min()
 }
 
-// Puts every preview to sleep, including those that aren't ready yet. The host's leftovers then
+// Puts every preview to sleep, including those that aren't ready yet. The state's leftovers then
 // have to be stopped.
 pub fn Scheduler.shut_down(edit self) -> List<Announcement> {
   awake = Set.of(@host.serving.keys() + @host.upcoming.keys() + @queue).keys()
@@ -260,7 +272,7 @@ fn Scheduler.endpoints(self, ids: [InstanceId]) -> List<Endpoint> {
   })
 }
 
-fn subject(preview: PreviewId) -> announcements.Preview {
+pub fn subject(preview: PreviewId) -> announcements.Preview {
   announcements.Preview { client: preview.client, preview: preview.name }
 }
 

@@ -7,7 +7,8 @@ import tasks
 import ./announcements { Announcement, Rejected }
 import ./events
 import ./helpers { Helpers, Outcome }
-import ./scheduler { Scheduler }
+import ./scheduler { Scheduler, Settings }
+import ./state { State, StateFolder }
 import ./teardown
 
 // How long a reader that has stalled may hold up the teardown.
@@ -16,6 +17,7 @@ const last_write_limit = 5s
 type Worker {
   scheduler: Scheduler,
   helpers: Helpers,
+  folder: StateFolder,
   began: MonotonicTime,
   lines: streams.LineReader,
   has_input_ended: Bool = false,
@@ -24,9 +26,20 @@ type Worker {
 
 // Works until the input and the helpers have ended, the task is canceled or something fails. In
 // each case, it then stops all the services.
-pub fn run(take scheduler: Scheduler, take helpers: Helpers) {
-  lines = streams.LineReader.new(system.no_limit)
-  var worker = Worker { scheduler, helpers, began: Clock.monotonic(), lines }
+pub fn run(settings: Settings, take helpers: Helpers, take folder: StateFolder) {
+  saved = folder.load()
+  var worker = Worker {
+    scheduler: Scheduler(settings, saved),
+    helpers,
+    folder,
+    began: Clock.monotonic(),
+    lines: streams.LineReader.new(system.no_limit),
+  }
+
+  // If the last run was killed, its addresses were never taken back, and its services use memory.
+  worker.announce(saved.previews.map(preview => Announcement.asleep(scheduler.subject(preview.id))))
+  worker.clear_host(saved)
+
   worker.work() catch e {
     // A cancel also makes writes fail, which isn't worth reporting.
     if not tasks.is_canceled() {
@@ -40,17 +53,26 @@ pub fn run(take scheduler: Scheduler, take helpers: Helpers) {
 
 fn Worker.shut_down(edit self) {
   @announce(@scheduler.shut_down())
+  @clear_host(@scheduler.state())
+}
+
+// Sends the last announcements and then stops the state's leftovers, even if nobody is listening.
+fn Worker.clear_host(edit self, state: State) {
   tasks.uncanceled(last_write_limit, () => @send()) catch e {
-    @stop_services()
+    @stop_leftovers(state)
     fail e
   }
 
-  @stop_services()
+  @stop_leftovers(state)
 }
 
-fn Worker.stop_services(edit self) {
+fn Worker.stop_leftovers(edit self, state: State) {
   @helpers.cancel_all()
-  teardown.stop_all(edit @helpers, @scheduler.host.leftovers(), @scheduler.settings.max_helpers)
+  leftovers = teardown.stop_all(edit @helpers, state.leftovers, @scheduler.settings.max_helpers)
+  tasks.uncanceled(forever, () => @folder.save(State { ..state, leftovers }))
+  if not leftovers.is_empty() {
+    fail error.other("{leftovers.size} of the services may still be running")
+  }
 }
 
 fn Worker.now(self) -> Duration { Clock.monotonic() - @began }
@@ -60,6 +82,9 @@ fn Worker.work(edit self) {
     now = @now()
     actions = @scheduler.advance(now)
     @announce(actions.announcements)
+
+    // A crash after the save loses track of no service, and of no preview that was announced.
+    @folder.save(@scheduler.state())
     @send()
     for job in actions.jobs { @helpers.begin(job) }
     if @has_input_ended and @helpers.are_done() { return }

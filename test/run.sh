@@ -8,8 +8,12 @@ cat > helper <<'END'
 set -e
 echo "$*" >> calls
 case $1 in
-  start) sleep 60 & echo $! > "pid.$2"; echo "starting $4"; echo "$4-$2.test" ;;
-  stop) if [ -e "pid.$2" ]; then kill "$(cat "pid.$2")"; rm "pid.$2"; fi ;;
+  start)
+    sleep 60 & echo $! > "pid.$2"
+    echo "starting $4"
+    if [ "$5" = slow ]; then sh -c 'sleep 2; touch late'; fi
+    echo "$4-$2.test" ;;
+  stop) if [ -e "pid.$2" ]; then kill "$(cat "pid.$2")" 2> /dev/null || true; rm "pid.$2"; fi ;;
 esac
 END
 chmod +x helper
@@ -28,7 +32,7 @@ wait_for() {
 start_worker() {
   rm -f events
   mkfifo events
-  "$PROGRAM" --helper ./helper --memory 300 < events > out &
+  "$PROGRAM" --helper ./helper --memory 300 --state state < events > out &
   worker=$!
   exec 3> events
 }
@@ -61,4 +65,32 @@ start 3 acme web v2 100 db=db-1.test
 stop 2
 stop 3
 stop 1
+END
+
+# A worker that's killed takes its helpers with it. The next one stops the services that were left,
+# wakes the preview on a visit, and stops that too at SIGTERM.
+: > calls
+start_worker
+push slow
+wait_for test -e pid.5
+kill -KILL $worker
+wait $worker || true
+sleep 2.5
+test ! -e late
+kill -0 "$(cat pid.4)"
+
+start_worker
+tell visit
+wait_for grep -q '"db":"db-6.test","web":"web-7.test"' out
+kill -TERM $worker
+wait $worker
+diff - calls <<'END'
+start 4 acme db 16 100
+start 5 acme web slow 100 db=db-4.test
+stop 5
+stop 4
+start 6 acme db 16 100
+start 7 acme web slow 100 db=db-6.test
+stop 7
+stop 6
 END
