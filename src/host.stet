@@ -44,7 +44,7 @@ pub type Host {
   reusable: Map<Recipe, InstanceId> = Map(),
 }
   // Whatever has begun to start, and hasn't been stopped, fits in the memory limit.
-  claim @instances.values().sum(instance => instance.footprint_mb()) <= @limit_mb
+  claim @instances.values().sum(instance => counted_mb(instance)) <= @limit_mb
   // For all of that time, everything that it calls is healthy.
   claim every _, instance in @instances {
     instance.phase is :reserved or are_healthy(@instances, instance.recipe.calls)
@@ -58,6 +58,13 @@ pub type Host {
   claim every method except [promote, withdraw] { identical(@serving, old @serving) }
   claim every id, _ in @instances { id < @next_id }
   claim every recipe, id in @reusable { offers(@instances, id, recipe) }
+
+spec fn counted_mb(instance: Instance) -> Int {
+  match instance.phase {
+    :reserved => 0
+    :starting | :healthy | :broken | :stopping => instance.recipe.memory_mb
+  }
+}
 
 spec fn offers(instances: Instances, id: InstanceId, recipe: Recipe) -> Bool {
   instances.get(id) is some(instance) and instance.phase.is_usable and instance.recipe == recipe
@@ -91,6 +98,32 @@ spec fn is_recipe_for(
     and every at in 0..service.calls.size { ids.get(service.calls[at]) == recipe.calls[at] }
 }
 
+// If two served previews have an instance in common, they belong to one client, they declared the
+// same service and version for it, and they have in common all that it calls. This then applies to
+// those callees in turn.
+pub proof fn shares_only_what_is_identical(
+  host: Host,
+  a: PreviewId,
+  i: Size,
+  b: PreviewId,
+  j: Size,
+) {
+  require host.serving.has(a) and i < host.serving[a].ids.size
+  require host.serving.has(b) and j < host.serving[b].ids.size
+  require host.serving[a].ids[i] == host.serving[b].ids[j]
+  claim a.client == b.client
+  claim is_same_service(host.serving[a], i, host.serving[b], j)
+}
+
+spec fn is_same_service(a: Deployment, i: Size, b: Deployment, j: Size) -> Bool {
+  ours = a.plan.services[i]
+  theirs = b.plan.services[j]
+  ours.name == theirs.name
+    and ours.version == theirs.version
+    and ours.calls.size == theirs.calls.size
+    and every at in 0..ours.calls.size { a.ids[ours.calls[at]] == b.ids[theirs.calls[at]] }
+}
+
 fn Instance.footprint_mb(self) -> Int {
   if @phase is :reserved { 0 } else { @recipe.memory_mb }
 }
@@ -102,7 +135,11 @@ fn recipe_for(client: Name, service: Service, calls: List<InstanceId>) -> Recipe
 
 pub fn Host.new(limit_mb: Megabytes, next_id: InstanceId = 1) -> Host { Host { limit_mb, next_id } }
 
-pub fn Host.used_mb(self) -> Int { @instances.values().sum(instance => instance.footprint_mb()) }
+pub fn Host.used_mb(self) -> Int {
+  claim result == @instances.values().sum(instance => counted_mb(instance))
+
+  @instances.values().sum(instance => instance.footprint_mb())
+}
 
 // Makes the plan the preview's upcoming deployment, sharing every instance that it can. The others
 // are only reserved, and take no memory until they start.
@@ -157,6 +194,10 @@ fn Host.all_healthy(self, ids: [InstanceId]) -> Bool { ids.all(id => @is_in_phas
 
 // Marks the oldest instance that can start now as starting, and returns it.
 pub fn Host.start_next(edit self) -> InstanceId? {
+  claim if result is some(id) {
+    (old self).is_in_phase(id, :reserved) and @is_in_phase(id, :starting)
+  }
+
   id = try @find_startable()
   @instances[id].phase = :starting
   id
