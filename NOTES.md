@@ -1,7 +1,7 @@
 # Notes
 
 ## Open questions
-- **What if a preview and its replacement can never fit in memory together?** The brief wants the old one to keep serving, and also wants idle ones to sleep. Here the old one serves for as long as it's visited. Once it's idle it's put to sleep and the replacement starts, since otherwise the change could never be shown.
+- **What if a preview and its replacement can never fit in memory together?** The brief wants the old one to keep serving, and also wants idle ones to sleep. Here the old one serves for as long as it's visited. Once it's idle it's put to sleep and the replacement starts, since otherwise the change could never be shown. An idle preview whose replacement is still waiting for memory may also be put to sleep for another preview, after the other idle ones, or two such previews could wait for each other forever.
 - **What if a service dies after it became healthy?** The brief has no event for that, so the worker doesn't find out. Restarting it is left to whatever the helper runs it under.
 
 ## Rules that must always hold
@@ -9,6 +9,21 @@
 2. Nothing is stopped while an awake preview needs it.
 3. The services that are starting, running or not yet stopped never take more memory than the limit.
 4. A service starts only after all that it calls is healthy, and is stopped before any of that is.
-5. A push never takes a working preview away: the old one serves until all of its replacement is healthy.
+5. The old preview serves until all of its replacement is healthy, unless it's closed or rule 6 puts it to sleep.
 6. A preview is put to sleep only if it's idle and its memory is needed, or if the worker stops.
-7. Whatever nobody uses is torn down, and every preview that's asked for ends up ready, failed or closed.
+7. Whatever nobody uses is torn down, and every preview that's asked for ends up ready, failed or closed once there's memory for it.
+
+## Other rules
+- A service that's declared with another `memory_mb` isn't identical, so it isn't shared. The order of services and of calls makes no difference.
+- The newest push wins. An earlier one that isn't ready yet gets no further announcement, and what it has started is reused where it can be. A start that's no longer wanted is left to finish, and is then stopped.
+- A push fails at once if it has no services, repeats a name, calls a service that it doesn't declare, has calls that form a circle, or needs more than the whole limit. It then changes nothing.
+- A line with an unknown field is rejected, and a blank line is skipped.
+- A push wakes a sleeping preview, and reopens a closed one. Closing an unknown preview is announced as `closed`.
+- A visit to a preview that's serving, starting or waiting gets no announcement.
+- A failed start isn't retried by itself, and fails every preview that waited for that service. Once such a preview isn't serving, a visit starts its last revision that was ready, or the failed one if none ever was.
+- Previews get memory in the order they asked, but one that fits may pass one that doesn't. There's no limit on the wait.
+- Previews are put to sleep only if that makes enough room. The most recently used are kept, and a preview whose replacement is starting is always kept.
+- The old services are stopped right after `ready` is written, with no time for requests to drain. A helper's `stop` can add that.
+- A failed stop is tried again every 30 seconds. Until it succeeds, the service keeps its memory and all that it calls. When the worker starts or ends, each stop is tried once, and it exits with 1 if any fails.
+- An address is one word of visible ASCII. A start that prints none has failed.
+- Each run begins by announcing every remembered preview as `asleep`. Only one worker may use a state folder at a time.
