@@ -118,6 +118,10 @@ fn World.advance(edit self, edit worker: Scheduler) {
   }
 
   expect @busy().size <= max_helpers
+
+  // The worker may now wait for a long time, so nothing can be left for another call.
+  again = worker.advance(@now)
+  expect again.announcements.is_empty() and again.jobs.is_empty()
 }
 
 fn World.end_helper(edit self, edit worker: Scheduler, address: Str, succeeds_now: Bool) {
