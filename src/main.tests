@@ -120,7 +120,7 @@ test "if nobody reads the announcements, the services are still stopped" {
     worker.type_text(push("a", "v1"))
     wait(5s)
     worker.close_output()
-    expect worker.wait_for_exit(1m) == 1
+    expect worker.wait_for_exit(1m) == 1 and worker.stderr().lines().size == 1
     expect helper_calls()[2..] == ["stop 2", "stop 1"]
   })
 }

@@ -43,7 +43,10 @@ pub fn run(settings: Settings, take helpers: Helpers, take folder: StateFolder) 
   worker.work() catch e {
     // A cancel also makes writes fail, which isn't worth reporting.
     if not tasks.is_canceled() {
-      worker.shut_down() catch later { Log.line("previews: {later}") }
+      worker.shut_down() catch later {
+        if "{later}" != "{e}" { Log.line("previews: {later}") }
+      }
+
       fail e
     }
   }
