@@ -1,7 +1,9 @@
 // These tests run the real main on a simulated machine, with a fake helper and simulated time.
 import exec { Script }
 import json
-import server/scenarios { CommandResult, run_command, start_command, wait, write_file }
+import server/scenarios {
+  CommandResult, run_command, set_disk_fault, start_command, wait, write_file,
+}
 
 const options = "--helper helper --state state --memory 300"
 
@@ -125,6 +127,48 @@ test "if nobody reads the announcements, the services are still stopped" {
   })
 }
 
+test "no job begins if the announcements that go before it are lost" {
+  with_helper(() => {
+    worker = start_command(options)
+    worker.close_output()
+    worker.type_text(push("a", "v1"))
+    expect worker.wait_for_exit(1m) == 1
+    expect not helper_calls().any(call => call.starts_with("start"))
+  })
+}
+
+test "no service starts unless the state folder lists it" {
+  with_helper(() => {
+    worker = start_command(options)
+    wait(1s)
+    set_disk_fault(:full)
+    worker.type_text(push("a", "v1"))
+    expect worker.wait_for_exit(1m) == 1
+    expect not helper_calls().any(call => call.starts_with("start"))
+  })
+}
+
+test "a failed stop is tried again every 30 seconds, however long the worker has run" {
+  with_helper(() => {
+    for _ in 0..2 {
+      Exec.register_once("helper", Script { steps: [:sleep(2s)], code: 9 }, ["stop", "2"])
+    }
+
+    worker = start_command(options)
+    worker.type_text(push("a", "v1"))
+    wait(5m)
+    worker.type_text(event("close", "a"))
+    wait(31s)
+    expect helper_calls()[2..] == ["stop 2"]
+    wait(2s)
+    expect helper_calls()[2..] == ["stop 2", "stop 2"]
+    wait(30s)
+    expect helper_calls()[2..] == ["stop 2", "stop 2"]
+    wait(4s)
+    expect helper_calls()[2..] == ["stop 2", "stop 2", "stop 2", "stop 1"]
+  })
+}
+
 test "a service that won't stop keeps its callees, and is reported" {
   with_helper(() => {
     Exec.register("helper", Script { code: 9 }, ["stop", "2"])
@@ -148,6 +192,26 @@ test "after a crash, the leftovers are stopped first, and a visit wakes a previe
     ended = run_command(options, input: event("visit", "a") + event("visit", "b"))
     expect summary(ended.stdout) == "asleep a, unknown b, starting a, ready a, asleep a"
     expect helper_calls()[2..5] == ["stop 2", "stop 1", "start 3 acme db 16 100"]
+  })
+}
+
+test "after a restart, a preview whose newest revision fails goes back to the one that worked" {
+  with_helper(() => {
+    first = start_command(options)
+    first.type_text(push("a", "v1"))
+    wait(1m)
+    first.type_text(push("a", "bad"))
+    wait(1m)
+    first.signal(each(:term, :kill))
+    wait(1m)
+
+    second = start_command(options)
+    second.type_text(event("visit", "a"))
+    wait(6m)
+    expect summary(second.stdout()) == "asleep a, starting a, failed a"
+    second.type_text(event("visit", "a"))
+    wait(1m)
+    expect second.stdout().contains(`"type":"ready","client":"acme","preview":"a","revision":"v1"`)
   })
 }
 

@@ -128,6 +128,14 @@ test "a newer push takes over what an unfinished one has started" {
   expect bench.finish(3) == "stop 3"
 }
 
+test "a newer push keeps the memory that an unfinished one was given" {
+  var bench = Bench(200)
+  expect bench.push("a", "r1", "db:1 web:1>db") == "starting a r1; start 1 db"
+  expect bench.push("b", "r1", "web:2:200") == "waiting b r1"
+  expect bench.push("a", "r2", "db:1 web:2>db") == "starting a r2"
+  expect bench.finish(1) == "start 3 web @1"
+}
+
 test "a shared service that fails, fails every preview that waited for it" {
   var bench = Bench(1000)
   _ = bench.push("a", "r1", "db:1")

@@ -1,0 +1,49 @@
+#!/bin/sh
+# Tests the built program, $PROGRAM, while nobody reads its announcements. It runs in an empty folder.
+set -eu
+
+cat > helper <<'END'
+#!/bin/sh
+echo "$1 $2" >> calls
+echo "at-$2"
+END
+chmod +x helper
+
+db='{"name":"db","version":"16","memory_mb":100}'
+web='{"name":"web","version":"1","memory_mb":100,"calls":["db"]}'
+
+# The announcements repeat the revision, so this one fills any pipe.
+long=$(head -c 2000000 /dev/zero | tr '\0' x)
+
+# push REVISION SERVICES
+push() {
+  printf '{"type":"push","client":"acme","preview":"pr-1","revision":"%s","services":[%s]}\n' \
+    "$1" "$2" >&3
+}
+
+# Serves a preview, and replaces it with one that has no web service. Returns once the worker has
+# begun to announce that, with the rest of the announcement unread.
+stall() {
+  rm -rf events announcements calls state
+  mkfifo events announcements
+  "$PROGRAM" --helper ./helper --memory 300 --state state < events > announcements &
+  worker=$!
+  exec 3> events 4< announcements
+  push r1 "$db,$web"
+  read -r _ <&4
+  read -r _ <&4
+  push "$long" "$db"
+  dd bs=1 count=1 <&4 > out 2> /dev/null
+}
+
+trap 'kill $worker 2> /dev/null || true' EXIT
+
+# Visitors are sent to the old web service until the reader hears otherwise, so it has to stay up.
+stall
+sleep 1
+test "$(echo $(cat calls))" = "start 1 start 2"
+exec 3>&-
+cat <&4 >> out
+wait $worker
+test "$(echo $(cut -d'"' -f4 out))" = "starting ready asleep"
+test "$(echo $(cat calls))" = "start 1 start 2 stop 2 stop 1"
