@@ -21,7 +21,8 @@ type Worker {
   began: MonotonicTime,
   lines: streams.LineReader,
   has_input_ended: Bool = false,
-  unsent: Text = "",  // The announcements that haven't been written yet.
+  unsent: Text = "",             // The announcements that haven't been written yet.
+  is_output_torn: Bool = false,  // Part of `unsent` was written, so it can't be sent again.
 }
 
 // Works until the input and the helpers have ended, the task is canceled or something fails. In
@@ -61,7 +62,7 @@ fn Worker.shut_down(edit self) {
 
 // Sends the last announcements and then stops the state's leftovers, even if nobody is listening.
 fn Worker.clear_host(edit self, state: State) {
-  tasks.uncanceled(last_write_limit, () => @send()) catch e {
+  tasks.uncanceled(last_write_limit, () => @send(grace: 0s)) catch e {
     @stop_leftovers(state)
     fail e
   }
@@ -88,7 +89,10 @@ fn Worker.work(edit self) {
 
     // A crash after the save loses track of no service, and of no preview that was announced.
     @folder.save(@scheduler.state())
-    @send()
+    @send(grace: last_write_limit)
+
+    // After a signal no helper can be run, which would look like a failed start or stop.
+    if tasks.is_canceled() { return }
     for job in actions.jobs { @helpers.begin(job) }
     if @has_input_ended and @helpers.are_done() { return }
 
@@ -100,11 +104,22 @@ fn Worker.announce(edit self, news: [Announcement]) {
   for announcement in news { @unsent.add(announcement.line()) }
 }
 
-fn Worker.send(edit self) {
+// If the task is canceled in the middle of the write, the rest of it has `grace` to finish.
+fn Worker.send(edit self, grace: Duration) {
+  if @is_output_torn { fail output_error(:canceled) }
   if @unsent.is_empty() { return }
-  io.write_stdout(@unsent)
-  @unsent.clear()
+  match Stdout.write_unbuffered(@unsent, grace.ms()) {
+    :done => @unsent.clear()
+    :torn(_) | :malformed => {
+      @is_output_torn = true
+      fail output_error(:canceled)
+    }
+    :timed_out | :canceled => fail output_error(:canceled)
+    :failed(reason) => fail output_error(reason)
+  }
 }
+
+fn output_error(reason: system.FsError) -> io.Error { io.Error { path: "standard output", reason } }
 
 // Waits until something has happened, and tells the scheduler.
 fn Worker.wait(edit self, deadline: Duration?) {

@@ -47,3 +47,27 @@ cat <&4 >> out
 wait $worker
 test "$(echo $(cut -d'"' -f4 out))" = "starting ready asleep"
 test "$(echo $(cat calls))" = "start 1 start 2 stop 2 stop 1"
+
+# A signal in the middle of a write neither breaks a line nor repeats one.
+stall
+kill -TERM $worker
+sleep 2.5
+cat <&4 >> out
+wait $worker
+tr -s x < out > shortened
+diff - shortened <<'END'
+{"type":"starting","client":"acme","preview":"pr-1","revision":"x"}
+{"type":"ready","client":"acme","preview":"pr-1","revision":"x","addresses":{"db":"at-1"}}
+{"type":"asleep","client":"acme","preview":"pr-1"}
+END
+
+# If the reader stays away, the services are stopped all the same. Nothing follows the broken line.
+stall
+kill -TERM $worker
+timeout 30 sh -c 'until grep -q "stop 1" calls; do sleep 0.1; done'
+cat <&4 >> out
+status=0
+wait $worker || status=$?
+test $status -eq 1
+test "$(tr -s x < out)" = '{"type":"starting","client":"acme","preview":"pr-1","revision":"x'
+test "$(echo $(cat calls))" = "start 1 start 2 stop 2 stop 1"
