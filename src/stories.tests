@@ -14,19 +14,34 @@ const max_helpers = 3
 type State = starting | up | broken | stopping
 
 // `tree` spells out a service and all that it calls, as in "acme/web:1:100(acme/db:2:200())".
-data Process { tree: Text, memory_mb: Int, callees: List<Text>, state: State }
+data Process {
+  tree: Text,
+  memory_mb: Int,
+  callees: List<Text>,
+  state: State,
+  retry_at: Duration? = none,  // Set once a stop has failed.
+}
 
 data Site { addresses: List<Text>, used_at: Duration }
+
+// The revision that a preview would start, and the one that it would go back to.
+data Revisions { wanted: Text, last_ready: Text? = none }
+
+// An announcement that an event calls for by itself, such as "failed r3".
+data Answer { preview: PreviewId, text: Text }
 
 type World {
   limit_mb: Megabytes,
   now: Duration = 0s,
-  processes: Map<Text, Process> = Map(),  // By address, which is the instance's number.
-  sites: Map<PreviewId, Site> = Map(),  // What has been announced as ready, and still is.
+  processes: Map<Text, Process> = Map(),      // By address, which is the instance's number.
+  sites: Map<PreviewId, Site> = Map(),        // What has been announced as ready, and still is.
   pushed: Map<Text, List<Declared>> = Map(),  // By revision.
-  owed: Map<PreviewId, Text?> = Map(),  // The answers still due, with the revision if it's known.
-  open: Set<PreviewId> = Set(),
+  open: Map<PreviewId, Revisions> = Map(),
+  line: List<PreviewId> = [],  // The previews that were asked for, and have no memory yet.
+  told_to_wait: Set<PreviewId> = Set(),
   underway: Map<PreviewId, Text> = Map(),  // The revisions that were announced as starting.
+  due: List<Answer> = [],
+  failed_stops: List<Text> = [],  // Those that haven't been announced yet.
 }
 
 fn tree_of(client: Str, name: Str, all: [Declared]) -> Text {
@@ -35,43 +50,72 @@ fn tree_of(client: Str, name: Str, all: [Declared]) -> Text {
   "{client}/{name}:{service.version}:{service.memory_mb}({callees.join(" ")})"
 }
 
+// A revision's services, by their trees, with the memory of each.
+fn World.trees(self, preview: PreviewId, revision: Str) -> Map<Text, Int> {
+  all = @pushed[revision]
+  Map.of(all, service => (tree_of(preview.client, service.name, all), Int(service.memory_mb)))
+}
+
+fn id_of(client: Str, name: Str) -> PreviewId { PreviewId { client, name } }
+
 fn World.hear(edit self, announcement: Announcement) {
   match announcement {
-    :waiting(_) | :stop_failed(_) | :rejected(_) => {}
-    :starting(it) => @underway[PreviewId { client: it.client, name: it.preview }] = it.revision
-    :ready(it) => {
-      preview = PreviewId { client: it.client, name: it.preview }
-      declared = @pushed[it.revision]
-      expect it.addresses.size == declared.size
-      for name, address in it.addresses {
-        expect @processes[address].state is :up
-        expect @processes[address].tree == tree_of(it.client, name, declared)
-        expect @processes[address].callees.all(callee => it.addresses.values().has(callee))
-      }
-
-      @sites[preview] = Site { addresses: it.addresses.values(), used_at: @now }
-      @settle(preview, it.revision)
-    }
-    :failed(it) => @settle(PreviewId { client: it.client, name: it.preview }, it.revision)
-    :asleep(it) => {
-      preview = PreviewId { client: it.client, name: it.preview }
-      site = @sites.swap_remove(preview) else panic("it wasn't awake")
-      expect @now - site.used_at >= idle_after and not @underway.has(preview)
-    }
-    :unknown(it) => expect not @open.has(PreviewId { client: it.client, name: it.preview })
-    :closed(it) => {
-      preview = PreviewId { client: it.client, name: it.preview }
-      expect not @open.has(preview)
-      @sites.swap_remove(preview)
-      @underway.swap_remove(preview)
-    }
+    :waiting(it) => @hear_waiting(id_of(it.client, it.preview), it.revision)
+    :starting(it) => @hear_starting(id_of(it.client, it.preview), it.revision)
+    :ready(it) => @hear_ready(id_of(it.client, it.preview), it.revision, it.addresses)
+    :asleep(it) => @hear_asleep(id_of(it.client, it.preview))
+    :failed(it) => @hear_answer(id_of(it.client, it.preview), "failed {it.revision}")
+    :unknown(it) => @hear_answer(id_of(it.client, it.preview), "unknown")
+    :closed(it) => @hear_answer(id_of(it.client, it.preview), "closed")
+    :stop_failed(it) => expect @failed_stops.remove(0) == "{it.instance}"
+    :rejected(_) => panic("the scheduler reads no lines")
   }
 }
 
-fn World.settle(edit self, preview: PreviewId, revision: Str) {
-  due = @owed.swap_remove(preview) else panic("nobody asked for that")
-  expect (due else revision) == revision
-  @underway.swap_remove(preview)
+fn World.is_due_an_answer(self, preview: PreviewId) -> Bool {
+  @due.any(answer => answer.preview == preview)
+}
+
+// A preview's answers come in the order of their events.
+fn World.hear_answer(edit self, preview: PreviewId, text: Str) {
+  at = @due.find_where(answer => answer.preview == preview) else panic("nobody asked for that")
+  expect @due.remove(at).text == text
+}
+
+fn World.hear_waiting(edit self, preview: PreviewId, revision: Str) {
+  expect @line.has(preview) and @open[preview].wanted == revision
+  expect not @is_due_an_answer(preview) and @told_to_wait.add(preview)
+}
+
+fn World.hear_starting(edit self, preview: PreviewId, revision: Str) {
+  expect @line.has(preview) and @open[preview].wanted == revision
+  expect not @is_due_an_answer(preview)
+  @leave_line(preview)
+  @underway[preview] = revision
+}
+
+fn World.hear_ready(edit self, preview: PreviewId, revision: Str, addresses: Map<Text, Text>) {
+  expect @underway.swap_remove(preview) == revision and not @is_due_an_answer(preview)
+  declared = @pushed[revision]
+  expect addresses.size == declared.size
+  for name, address in addresses {
+    expect @processes[address].state is :up
+    expect @processes[address].tree == tree_of(preview.client, name, declared)
+    expect @processes[address].callees.all(callee => addresses.values().has(callee))
+  }
+
+  @sites[preview] = Site { addresses: addresses.values(), used_at: @now }
+  @open[preview].last_ready = revision
+}
+
+fn World.hear_asleep(edit self, preview: PreviewId) {
+  site = @sites.swap_remove(preview) else panic("it wasn't awake")
+  expect @now - site.used_at >= idle_after and not @underway.has(preview)
+}
+
+fn World.leave_line(edit self, preview: PreviewId) {
+  @line.retain(other => other != preview)
+  @told_to_wait.swap_remove(preview)
 }
 
 fn World.start(edit self, id: InstanceId, recipe: Recipe, endpoints: [Endpoint]) {
@@ -89,18 +133,15 @@ fn World.start(edit self, id: InstanceId, recipe: Recipe, endpoints: [Endpoint])
 
 // Whether a preview that's starting has this service.
 fn World.is_awaited(self, tree: Str) -> Bool {
-  @underway.any((preview, revision) => {
-    declared = @pushed[revision]
-    declared.any(service => tree_of(preview.client, service.name, declared) == tree)
-  })
+  @underway.any((preview, revision) => @trees(preview, revision).has(tree))
 }
 
-fn World.stop(edit self, id: InstanceId) {
-  process = @processes["{id}"]
-  expect process.state is :broken or (process.state is :up and not @is_awaited(process.tree))
-  expect not @sites.any((_, site) => site.addresses.has("{id}"))
-  expect not @processes.any((_, other) => other.callees.has("{id}"))
-  @processes["{id}"].state = :stopping
+fn World.may_stop(self, address: Str) -> Bool {
+  process = @processes[address]
+  (process.state is :broken or (process.state is :up and not @is_awaited(process.tree)))
+    and not @sites.any((_, site) => site.addresses.has(address))
+    and not @processes.any((_, other) => other.callees.has(address))
+    and @now >= (process.retry_at else 0s)
 }
 
 fn World.busy(self) -> List<Text> {
@@ -110,32 +151,95 @@ fn World.busy(self) -> List<Text> {
 fn World.advance(edit self, edit worker: Scheduler) {
   actions = worker.advance(@now)
   for announcement in actions.announcements { @hear(announcement) }
+  expect @due.is_empty() and @failed_stops.is_empty() and @told_to_wait == Set.of(@line)
+
   for job in actions.jobs {
     match job {
       :start(id, recipe, callees) => @start(id, recipe, callees)
-      :stop(id) => @stop(id)
+      :stop(id) => {
+        expect @may_stop("{id}")
+        @processes["{id}"].state = :stopping
+      }
     }
   }
 
   expect @busy().size <= max_helpers
+  expect @busy().size == max_helpers or not @processes.any((address, _) => @may_stop(address))
 
-  // The worker may now wait for a long time, so nothing can be left for another call.
-  again = worker.advance(@now)
-  expect again.announcements.is_empty() and again.jobs.is_empty()
+  // The worker may now wait until the deadline, so nothing can be left for an earlier call.
+  deadline = worker.next_deadline(@now) else (@now + 24h)
+  var later = copy worker
+  for time in [@now, deadline - 1ms] {
+    again = later.advance(time)
+    expect again.announcements.is_empty() and again.jobs.is_empty()
+  }
+}
+
+fn World.push(edit self, edit worker: Scheduler, preview: PreviewId, declared: [Declared]) {
+  revision = "r{@pushed.size}"
+  @pushed[revision] = copy declared
+  @open.get_or_insert(preview, Revisions { wanted: revision }).wanted = revision
+  @told_to_wait.swap_remove(preview)
+  @underway.swap_remove(preview)
+  @line.push_unique(preview)
+  worker.push(preview, revision, declared)
+}
+
+// It's answered at once, and changes nothing.
+fn World.push_refused(edit self, edit worker: Scheduler, preview: PreviewId, declared: [Declared]) {
+  @due.push(Answer { preview, text: "failed refused" })
+  worker.push(preview, "refused", declared)
+}
+
+fn World.visit(edit self, edit worker: Scheduler, preview: PreviewId) {
+  if edit @sites.get(preview) is some(site) {
+    site.used_at = @now
+  } else if not @open.has(preview) {
+    @due.push(Answer { preview, text: "unknown" })
+  } else if not @underway.has(preview) {
+    @line.push_unique(preview)
+  }
+
+  worker.visit(preview, @now)
+}
+
+fn World.close(edit self, edit worker: Scheduler, preview: PreviewId) {
+  @open.swap_remove(preview)
+  @sites.swap_remove(preview)
+  @underway.swap_remove(preview)
+  @leave_line(preview)
+  @due.push(Answer { preview, text: "closed" })
+  worker.close(preview)
+}
+
+fn World.give_up(edit self, preview: PreviewId) {
+  @due.push(Answer { preview, text: "failed {@open[preview].wanted}" })
+  @underway.swap_remove(preview)
+  edit revisions = @open[preview]
+  if revisions.last_ready is some(revision) { revisions.wanted = revision }
 }
 
 fn World.end_helper(edit self, edit worker: Scheduler, address: Str, succeeds_now: Bool) {
   id = address.to_int() else panic("an address is a number")
   was_starting = @processes[address].state is :starting
-  if not succeeds_now {
-    @processes[address].state = :broken
-    if was_starting { worker.start_failed(id, "no") } else { worker.stop_failed(id, "no", @now) }
-  } else if was_starting {
+  if was_starting and succeeds_now {
     @processes[address].state = :up
     worker.start_succeeded(id, address)
-  } else {
+  } else if was_starting {
+    @processes[address].state = :broken
+    for preview, revision in copy @underway {
+      if @trees(preview, revision).has(@processes[address].tree) { @give_up(preview) }
+    }
+
+    worker.start_failed(id, "no")
+  } else if succeeds_now {
     @processes.swap_remove(address)
     worker.stop_succeeded(id)
+  } else {
+    @processes[address].state = :broken
+    @processes[address].retry_at = @now + 30s
+    @failed_stops.push(address)
+    worker.stop_failed(id, "no", @now)
   }
 }
 
@@ -165,55 +269,52 @@ fn random_services(edit rng: random.Rng) -> List<Declared> {
   })
 }
 
+fn World.refused_services(self, edit rng: random.Rng) -> List<Declared> {
+  services(match rng.below(5) {
+    0 => ""
+    1 => "web:1 web:2"
+    2 => "web:1>db"
+    3 => "web:1>api api:1>web"
+    else => "web:1:1 db:1:{@limit_mb}"
+  })
+}
+
 fn World.act(edit self, edit worker: Scheduler, edit rng: random.Rng) {
   client = if rng.below(4) == 0 { "zeta" } else { "acme" }
   preview = PreviewId { client, name: "pr-{rng.below(3)}" }
-  match rng.below(20) {
-    0..=2 => {
-      revision = "r{@pushed.size}"
-      @pushed[revision] = random_services(edit rng)
-      @open.add(preview)
-      @owed[preview] = revision
-      @underway.swap_remove(preview)
-      worker.push(preview, revision, @pushed[revision])
-    }
-    3..=4 => {
-      if edit @sites.get(preview) is some(site) {
-        site.used_at = @now
-      } else if @open.has(preview) and not @owed.has(preview) {
-        @owed[preview] = none
-      }
-
-      worker.visit(preview, @now)
-    }
-    5 => {
-      @open.swap_remove(preview)
-      @owed.swap_remove(preview)
-      worker.close(preview)
-    }
-    6..=7 => @now += 5m * rng.below(3)
+  match rng.below(22) {
+    0..=2 => @push(edit worker, preview, random_services(edit rng))
+    3 => @push_refused(edit worker, preview, @refused_services(edit rng))
+    4..=5 => @visit(edit worker, preview)
+    6 => @close(edit worker, preview)
+    7..=8 => @now += 5m * rng.below(3)
+    9 => @now += 15s
     else => if rng.choice(@busy()) is some(address) {
       @end_helper(edit worker, address, rng.below(8) > 0)
     }
   }
 }
 
-test "the rules hold in any story" (seed: u64, extra_hundreds: u8) {
+// The worker hands over all that has arrived before it calls `advance`. This is how many events and
+// helper results that is, on average.
+type BatchSize = Int where 1 <= it <= 6
+
+test "the rules hold in any story" (seed: u64, extra_hundreds: u8, batch_size: BatchSize) {
   limit_mb: Megabytes = 500 + 100 * (Int(extra_hundreds) % 10)
   var worker = Scheduler(Settings { limit_mb, idle_after, max_helpers })
   var world = World { limit_mb }, rng = random.new(seed)
-  for _ in 0..300 {
+  for _ in 0..400 {
     world.act(edit worker, edit rng)
-    world.advance(edit worker)
+    if rng.below(batch_size) == 0 { world.advance(edit worker) }
   }
 
   // Everyone gets an answer, and all that's left running is what the ready previews use.
   world.run_out(edit worker)
-  expect world.owed.is_empty()
+  expect world.line.is_empty() and world.underway.is_empty()
   in_use = world.sites.values().flat_map(site => site.addresses)
   expect Set.of(world.processes.keys()) == Set.of(in_use)
 
-  for preview in replace(edit world.open, Set()) { worker.close(preview) }
+  for preview in world.open.keys() { world.close(edit worker, preview) }
   world.run_out(edit worker)
   expect world.processes.is_empty()
 }
