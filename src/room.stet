@@ -27,6 +27,12 @@ pub fn Demand.fits_beside(self, host: Host, others: Footprint) -> Bool {
 // `pinned` can't be freed. `idle` may be put to sleep, and the one most worth keeping is first.
 pub data Room { pinned: Footprint, idle: List<PreviewId> }
 
+fn Room.has_all_of(self, host: Host, demand: Demand) -> Bool {
+  demand.new_mb == 0 and demand.existing.all(id => {
+    @pinned.ids.has(id) or @idle.any(preview => host.serving[preview].ids.has(id))
+  })
+}
+
 // Returns the previews that have to sleep, or none if the demand wouldn't fit even with all the
 // idle ones asleep. It keeps each preview that still fits, so it never picks one that frees
 // nothing.
@@ -36,7 +42,10 @@ pub fn Room.sleepers_for(self, host: Host, demand: Demand) -> List<PreviewId>? {
     every preview in chosen { @idle.has(preview) }
   }
 
-  if not demand.fits_beside(host, @pinned) { return none }
+  // A failed stop can leave more promised than there is, which needn't hold up what adds nothing.
+  if not demand.fits_beside(host, @pinned) {
+    return if @has_all_of(host, demand) { [] } else { none }
+  }
 
   var kept = copy @pinned, sleepers = List<PreviewId>()
   kept.add(host, demand.existing)

@@ -171,6 +171,9 @@ fn Scheduler.admit_queued(edit self, now: Duration) -> Bool {
     @queue.retain(queued => queued != preview)
     @previews[preview].is_told_to_wait = false
     @outbox.push(:starting(@wanted_revision(preview)))
+
+    // A sleeper that's in the queue now needs less, so those behind it mustn't go first.
+    if sleepers.any(sleeper => @queue.has(sleeper)) { return true }
     available = @room(now)
     has_admitted = true
   }

@@ -257,3 +257,26 @@ test "another idle preview makes up for one that won't stop" {
   expect bench.spoil(1) == "stop_failed 1; asleep b; stop 2"
   expect bench.finish(2) == "start 3 web"
 }
+
+test "a preview that needs no more memory doesn't wait for a service that won't stop" {
+  var bench = Bench(400)
+  bench.deploy("a", "r1", "db:1 web:1>db")
+  bench.deploy("b", "r1", "web:2:200")
+  expect bench.close("b") == "closed b; stop 3"
+  expect bench.push("c", "r1", "web:3:200") == "starting c r1"
+  expect bench.spoil(3) == "stop_failed 3"
+  expect bench.push("d", "r1", "db:1") == "starting d r1; ready d r1 @1"
+  expect bench.push("a", "r2", "db:1") == "starting a r2; ready a r2 @1; stop 2"
+  expect bench.push("e", "r1", "web:4") == "waiting e r1"
+}
+
+test "a waiting preview that's put to sleep keeps its turn for the memory that's left" {
+  var bench = Bench(400)
+  bench.deploy("a", "r1", "web:1:200")
+  bench.now += 5m
+  bench.deploy("b", "r1", "web:2:200")
+  expect bench.push("a", "r2", "web:3") == "waiting a r2"
+  expect bench.push("c", "r1", "web:4") == "waiting c r1"
+  expect bench.push("d", "r1", "web:5") == "waiting d r1"
+  expect bench.wait(5m) == "asleep a; starting c r1; starting a r2; stop 1"
+}

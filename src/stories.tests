@@ -23,6 +23,10 @@ data Process {
 }
 
 data Site { addresses: List<Text>, used_at: Duration }
+type Sites = Map<PreviewId, Site>
+
+// The memory of some services, by their trees, so that a shared one is listed once.
+type Trees = Map<Text, Int>
 
 // The revision that a preview would start, and the one that it would go back to.
 data Revisions { wanted: Text, last_ready: Text? = none }
@@ -34,12 +38,13 @@ type World {
   limit_mb: Megabytes,
   now: Duration = 0s,
   processes: Map<Text, Process> = Map(),      // By address, which is the instance's number.
-  sites: Map<PreviewId, Site> = Map(),        // What has been announced as ready, and still is.
+  sites: Sites = Map(),                       // What has been announced as ready, and still is.
   pushed: Map<Text, List<Declared>> = Map(),  // By revision.
   open: Map<PreviewId, Revisions> = Map(),
   line: List<PreviewId> = [],  // The previews that were asked for, and have no memory yet.
   told_to_wait: Set<PreviewId> = Set(),
   underway: Map<PreviewId, Text> = Map(),  // The revisions that were announced as starting.
+  sleepers: Sites = Map(),  // Those that were just put to sleep, until it's known what for.
   due: List<Answer> = [],
   failed_stops: List<Text> = [],  // Those that haven't been announced yet.
 }
@@ -50,10 +55,64 @@ fn tree_of(client: Str, name: Str, all: [Declared]) -> Text {
   "{client}/{name}:{service.version}:{service.memory_mb}({callees.join(" ")})"
 }
 
-// A revision's services, by their trees, with the memory of each.
-fn World.trees(self, preview: PreviewId, revision: Str) -> Map<Text, Int> {
+fn World.trees(self, preview: PreviewId, revision: Str) -> Trees {
   all = @pushed[revision]
   Map.of(all, service => (tree_of(preview.client, service.name, all), Int(service.memory_mb)))
+}
+
+// Adds these processes and all that they call. One that failed to stop is shared with nobody.
+fn World.add_processes(self, edit trees: Trees, addresses: [Text]) {
+  for address in addresses {
+    process = @processes[address]
+    trees[if process.retry_at is none { process.tree } else { address }] = process.memory_mb
+    @add_processes(edit trees, process.callees)
+  }
+}
+
+// The memory that it takes to keep these sites, the previews that are starting, whatever failed to
+// stop, and some more services.
+fn World.promised_mb(self, kept: [Site], more: Trees = Map()) -> Int {
+  var trees = copy more
+  for site in kept { @add_processes(edit trees, site.addresses) }
+  for preview, revision in @underway {
+    for tree, memory_mb in @trees(preview, revision) { trees[tree] = memory_mb }
+  }
+
+  @add_processes(edit trees, @processes.keys().filter(at => @processes[at].retry_at is not none))
+  trees.values().sum()
+}
+
+fn World.is_overpromised(self) -> Bool { @promised_mb(@sites.values()) > @limit_mb }
+
+fn World.may_sleep(self, preview: PreviewId, site: Site) -> Bool {
+  @now - site.used_at >= idle_after and not @underway.has(preview)
+}
+
+// Whether a preview in the line needs no more memory than there is, with every idle one asleep.
+fn World.has_room_for(self, preview: PreviewId) -> Bool {
+  alone = @trees(preview, @open[preview].wanted)
+  if @promised_mb(@sites.values(), alone) == @promised_mb(@sites.values()) { return true }
+
+  var both = copy alone
+  if @sites.get(preview) is some(site) { @add_processes(edit both, site.addresses) }
+  in_use = @sites.filter_map((id, site) => if @may_sleep(id, site) { none } else { site })
+  @promised_mb(in_use, if both.values().sum() <= @limit_mb { both } else { alone }) <= @limit_mb
+}
+
+// Checks that the sleepers made enough room, and that none of them could have stayed, even if
+// every site with less right to its memory had gone instead.
+fn World.account_for_sleepers(edit self) {
+  for preview, site in @sleepers {
+    expect not @is_overpromised()
+    kept = @sites.filter_map((id, other) => {
+      is_ahead = (@line.has(id), other.used_at) >= (@line.has(preview), site.used_at)
+      if is_ahead or not @may_sleep(id, other) { other } else { none }
+    })
+
+    expect @promised_mb(kept + [site]) > @limit_mb
+  }
+
+  @sleepers.clear()
 }
 
 fn id_of(client: Str, name: Str) -> PreviewId { PreviewId { client, name } }
@@ -90,8 +149,24 @@ fn World.hear_waiting(edit self, preview: PreviewId, revision: Str) {
 fn World.hear_starting(edit self, preview: PreviewId, revision: Str) {
   expect @line.has(preview) and @open[preview].wanted == revision
   expect not @is_due_an_answer(preview)
-  @leave_line(preview)
+
+  // It passes only those that had no room, before anyone was put to sleep for it.
+  var earlier = copy self
+  for id, site in @sleepers { earlier.sites[id] = site }
+  expect @line.first_where(other => earlier.has_room_for(other)) == preview
+
+  // It takes nobody's memory, and replaces its site with no gap if the two can fit together.
+  before_mb = @promised_mb(@sites.values())
   @underway[preview] = revision
+  expect @promised_mb(@sites.values()) <= max(before_mb, @limit_mb)
+  if @sleepers.get(preview) is some(site) {
+    var both = @trees(preview, revision)
+    @add_processes(edit both, site.addresses)
+    expect both.values().sum() > @limit_mb
+  }
+
+  @account_for_sleepers()
+  @leave_line(preview)
 }
 
 fn World.hear_ready(edit self, preview: PreviewId, revision: Str, addresses: Map<Text, Text>) {
@@ -109,8 +184,12 @@ fn World.hear_ready(edit self, preview: PreviewId, revision: Str, addresses: Map
 }
 
 fn World.hear_asleep(edit self, preview: PreviewId) {
+  // This is only so if memory that was counted on has got stuck.
+  is_making_up = @is_overpromised()
   site = @sites.swap_remove(preview) else panic("it wasn't awake")
-  expect @now - site.used_at >= idle_after and not @underway.has(preview)
+  expect @may_sleep(preview, site)
+  @sleepers[preview] = site
+  if is_making_up and not @is_overpromised() { @account_for_sleepers() }
 }
 
 fn World.leave_line(edit self, preview: PreviewId) {
@@ -152,6 +231,7 @@ fn World.advance(edit self, edit worker: Scheduler) {
   actions = worker.advance(@now)
   for announcement in actions.announcements { @hear(announcement) }
   expect @due.is_empty() and @failed_stops.is_empty() and @told_to_wait == Set.of(@line)
+  expect @sleepers.is_empty() and not @line.any(preview => @has_room_for(preview))
 
   for job in actions.jobs {
     match job {
@@ -180,8 +260,12 @@ fn World.push(edit self, edit worker: Scheduler, preview: PreviewId, declared: [
   @pushed[revision] = copy declared
   @open.get_or_insert(preview, Revisions { wanted: revision }).wanted = revision
   @told_to_wait.swap_remove(preview)
-  @underway.swap_remove(preview)
-  @line.push_unique(preview)
+  if @underway.swap_remove(preview) is none {
+    @line.push_unique(preview)
+  } else {
+    @line.insert(0, preview)
+  }
+
   worker.push(preview, revision, declared)
 }
 
