@@ -22,6 +22,7 @@
 - A visit to a preview that's serving, starting or waiting gets no announcement.
 - A failed start isn't retried by itself, and fails every preview that waited for that service. Once such a preview isn't serving, a visit starts its last revision that was ready, or the failed one if none ever was.
 - Previews get memory in the order they asked, but one that fits may pass one that doesn't. There's no limit on the wait.
+- A push to a preview that's starting keeps the memory that it was given. If it needs more than that and what's free, it gives that memory up and goes to the front of the line.
 - Previews are put to sleep only if that makes enough room. The most recently used are kept, and a preview whose replacement is starting is always kept.
 - The old services are stopped right after `ready` is written, with no time for requests to drain. A helper's `stop` can add that.
 - A failed stop is tried again every 30 seconds. Until it succeeds, the service keeps its memory and all that it calls. If starting previews counted on that memory, idle ones sleep to make up for all of it. If they can't, none does, and only previews that need no more memory are let in. When the worker starts or ends, each stop is tried once, and it exits with 1 if any fails.

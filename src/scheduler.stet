@@ -60,8 +60,17 @@ pub fn Scheduler.push(edit self, preview: PreviewId, revision: Str, services: [D
   known.wanted = plan
   known.is_told_to_wait = false
 
-  // A preview that was already starting has had its wait, so it doesn't go to the back.
-  if @host.abandon(preview) { @queue.insert(0, preview) } else { @queue.push_unique(preview) }
+  if not @host.abandon(preview) { return @queue.push_unique(preview) }
+
+  // It was already starting, so it has had its wait. It takes its memory back before another push
+  // can, and if that isn't enough, it's first in line for more.
+  var promised = @unavailable()
+  for _, deployment in @host.serving { promised.add(@host, deployment.ids) }
+  if @demand(preview).fits_beside(@host, promised) {
+    @reserve(preview)
+  } else {
+    @queue.insert(0, preview)
+  }
 }
 
 // A visit keeps a preview awake, or wakes it.
@@ -167,10 +176,7 @@ fn Scheduler.admit_queued(edit self, now: Duration) -> Bool {
   for preview in copy @queue {
     sleepers = available.sleepers_for(@host, @demand(preview)) else continue
     @put_to_sleep(sleepers)
-    @host.reserve(preview, @previews[preview].wanted)
-    @queue.retain(queued => queued != preview)
-    @previews[preview].is_told_to_wait = false
-    @outbox.push(:starting(@wanted_revision(preview)))
+    @reserve(preview)
 
     // A sleeper that's in the queue now needs less, so those behind it mustn't go first.
     if sleepers.any(sleeper => @queue.has(sleeper)) { return true }
@@ -181,13 +187,25 @@ fn Scheduler.admit_queued(edit self, now: Duration) -> Bool {
   has_admitted
 }
 
-// What nobody needs counts as free, since it's about to be stopped. But an instance that has failed
-// to stop doesn't, and nor does what it calls.
-fn Scheduler.room(self, now: Duration) -> Room {
-  var pinned = Footprint(), idle = List<PreviewId>()
+fn Scheduler.reserve(edit self, preview: PreviewId) {
+  @host.reserve(preview, @previews[preview].wanted)
+  @queue.retain(queued => queued != preview)
+  @previews[preview].is_told_to_wait = false
+  @outbox.push(:starting(@wanted_revision(preview)))
+}
+
+// What no sleep would free: the starting previews, the instances that have failed to stop, and what
+// those call. Anything else that nobody needs counts as free, since it's about to be stopped.
+fn Scheduler.unavailable(self) -> Footprint {
+  var footprint = Footprint()
   stuck = graph.reachable(@stop_retries.keys(), id => @host.instances[id].recipe.calls)
-  pinned.add(@host, stuck.keys())
-  for _, deployment in @host.upcoming { pinned.add(@host, deployment.ids) }
+  footprint.add(@host, stuck.keys())
+  for _, deployment in @host.upcoming { footprint.add(@host, deployment.ids) }
+  footprint
+}
+
+fn Scheduler.room(self, now: Duration) -> Room {
+  var pinned = @unavailable(), idle = List<PreviewId>()
   for preview, deployment in @host.serving {
     if now >= @idle_from(preview) and not @host.upcoming.has(preview) {
       idle.push(preview)

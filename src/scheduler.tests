@@ -136,6 +136,18 @@ test "a newer push keeps the memory that an unfinished one was given" {
   expect bench.finish(1) == "start 3 web @1"
 }
 
+test "it keeps that memory from a larger push that arrives together with it" {
+  var bench = Bench(200)
+  expect bench.push("a", "r1", "web:1") == "starting a r1; start 1 web"
+  expect bench.push("b", "r1", "web:2") == "starting b r1; start 2 web"
+  pushes: List<(Text, Text)> = [("a", "web:3"), ("b", "web:4:200")]
+  for (preview, declared) in each(pushes, pushes.reversed()) {
+    bench.scheduler.push(acme(preview), "r2", services(declared))
+  }
+
+  expect bench.advance() == "starting a r2; waiting b r2"
+}
+
 test "a shared service that fails, fails every preview that waited for it" {
   var bench = Bench(1000)
   _ = bench.push("a", "r1", "db:1")

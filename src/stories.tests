@@ -147,8 +147,8 @@ fn World.hear_waiting(edit self, preview: PreviewId, revision: Str) {
 }
 
 fn World.hear_starting(edit self, preview: PreviewId, revision: Str) {
+  if @is_due_an_answer(preview) { return @hear_answer(preview, "starting {revision}") }
   expect @line.has(preview) and @open[preview].wanted == revision
-  expect not @is_due_an_answer(preview)
 
   // It passes only those that had no room, before anyone was put to sleep for it.
   var earlier = copy self
@@ -262,6 +262,10 @@ fn World.push(edit self, edit worker: Scheduler, preview: PreviewId, declared: [
   @told_to_wait.swap_remove(preview)
   if @underway.swap_remove(preview) is none {
     @line.push_unique(preview)
+  } else if @promised_mb(@sites.values(), @trees(preview, revision)) <= @limit_mb {
+    // It keeps the memory that it was given, whatever arrives with it.
+    @underway[preview] = revision
+    @due.push(Answer { preview, text: "starting {revision}" })
   } else {
     @line.insert(0, preview)
   }
