@@ -1,12 +1,14 @@
 // Plays random stories against the scheduler, and checks the rules of NOTES.md from outside. The
 // World knows only what was asked, announced and given to helpers, and uses none of the scheduler's
 // state or code.
+import json
 import random
 import ./announcements { Announcement }
 import ./host { InstanceId, PreviewId, Recipe }
 import ./plans { Declared, Megabytes }
 import ./samples { services }
 import ./scheduler { Endpoint, Job, Scheduler, Settings }
+import ./state
 
 const idle_after = 10m
 const max_helpers = 3
@@ -37,7 +39,8 @@ data Answer { preview: PreviewId, text: Text }
 type World {
   limit_mb: Megabytes,
   now: Duration = 0s,
-  processes: Map<Text, Process> = Map(),      // By address, which is the instance's number.
+  processes: Map<Text, Process> = Map(),  // By address, which is the instance's number.
+  used_ids: Set<InstanceId> = Set(),
   sites: Sites = Map(),                       // What has been announced as ready, and still is.
   pushed: Map<Text, List<Declared>> = Map(),  // By revision.
   open: Map<PreviewId, Revisions> = Map(),
@@ -199,7 +202,7 @@ fn World.leave_line(edit self, preview: PreviewId) {
 
 fn World.start(edit self, id: InstanceId, recipe: Recipe, endpoints: [Endpoint]) {
   callees = endpoints.map(callee => callee.address)
-  expect not @processes.has("{id}") and callees.all(callee => @processes[callee].state is :up)
+  expect @used_ids.add(id) and callees.all(callee => @processes[callee].state is :up)
   below = callees.map(callee => @processes[callee].tree).sorted().join(" ")
   tree = "{recipe.client}/{recipe.name}:{recipe.version}:{recipe.memory_mb}({below})"
 
@@ -257,6 +260,10 @@ fn World.advance(edit self, edit worker: Scheduler) {
 
 fn World.push(edit self, edit worker: Scheduler, preview: PreviewId, declared: [Declared]) {
   revision = "r{@pushed.size}"
+  if declared.sum(service => Int(service.memory_mb)) > @limit_mb {
+    return @push_refused(edit worker, preview, declared)
+  }
+
   @pushed[revision] = copy declared
   @open.get_or_insert(preview, Revisions { wanted: revision }).wanted = revision
   @told_to_wait.swap_remove(preview)
@@ -284,6 +291,8 @@ fn World.visit(edit self, edit worker: Scheduler, preview: PreviewId) {
     site.used_at = @now
   } else if not @open.has(preview) {
     @due.push(Answer { preview, text: "unknown" })
+  } else if @trees(preview, @open[preview].wanted).values().sum() > @limit_mb {
+    @give_up(preview)  // A restart has lowered the limit.
   } else if not @underway.has(preview) {
     @line.push_unique(preview)
   }
@@ -329,6 +338,37 @@ fn World.end_helper(edit self, edit worker: Scheduler, address: Str, succeeds_no
     @failed_stops.push(address)
     worker.stop_failed(id, "no", @now)
   }
+}
+
+// Every preview that's serving, starting or waiting is announced as asleep, once.
+fn World.shut_down(edit self, edit worker: Scheduler) {
+  var awake = Set.of(@sites.keys() + @underway.keys() + @line)
+  for announcement in worker.shut_down() {
+    if announcement is :asleep(it) {
+      preview = id_of(it.client, it.preview)
+      expect awake.has(preview) and not @is_due_an_answer(preview)
+      awake.swap_remove(preview)
+    } else {
+      @hear(announcement)
+    }
+  }
+
+  expect awake.is_empty() and @due.is_empty() and @failed_stops.is_empty()
+}
+
+// Begins another run, which has only the saved state to go by.
+fn World.restart(edit self, edit worker: Scheduler, is_crash: Bool, limit_mb: Megabytes) {
+  // A crash loses the events since the last save, and the worker saves after each `advance`.
+  if is_crash { @advance(edit worker) } else { @shut_down(edit worker) }
+  saved = json.decode<state.State>(json.encode(worker.state()))
+
+  // That's enough to stop everything in order, and to announce every preview as asleep.
+  calls = Map.of(saved.leftovers, it => ("{it.id}", it.calls.map(callee => "{callee}")))
+  expect calls == Map.of_pairs(@processes.map((address, process) => (address, process.callees)))
+  expect Set.of(saved.previews.map(it => it.id)) == Set.of(@open.keys())
+
+  worker = Scheduler(Settings { limit_mb, idle_after, max_helpers }, saved)
+  self = World { limit_mb, pushed: @pushed, open: @open, used_ids: @used_ids }
 }
 
 // Lets every helper succeed and time pass, until the scheduler has nothing more to do.
@@ -391,8 +431,12 @@ test "the rules hold in any story" (seed: u64, extra_hundreds: u8, batch_size: B
   limit_mb: Megabytes = 500 + 100 * (Int(extra_hundreds) % 10)
   var worker = Scheduler(Settings { limit_mb, idle_after, max_helpers })
   var world = World { limit_mb }, rng = random.new(seed)
-  for _ in 0..400 {
+  for _ in 0..500 {
     world.act(edit worker, edit rng)
+    if rng.below(100) == 0 {
+      world.restart(edit worker, is_crash: rng.below(2) == 0, limit_mb: 300 + 100 * rng.below(12))
+    }
+
     if rng.below(batch_size) == 0 { world.advance(edit worker) }
   }
 
