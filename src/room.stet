@@ -12,13 +12,20 @@ pub fn Footprint.add(edit self, host: Host, ids: [InstanceId]) {
   }
 }
 
-// The memory that `add` would add. No instance may be listed twice.
+pub fn Footprint.has_all(self, ids: [InstanceId]) -> Bool { ids.all(id => @ids.has(id)) }
+
+// The memory that `add` would add.
 fn Footprint.extra_mb(self, host: Host, ids: [InstanceId]) -> Int {
-  ids.sum(id => if @ids.has(id) { 0 } else { Int(host.instances[id].recipe.memory_mb) })
+  var counted = Set<InstanceId>(), extra_mb = 0
+  for id in ids {
+    if not @ids.has(id) and counted.add(id) { extra_mb += host.instances[id].recipe.memory_mb }
+  }
+
+  extra_mb
 }
 
-// What a preview needs: some instances that exist, each listed once, and memory for new ones.
-pub data Demand { existing: List<InstanceId> = [], new_mb: Int = 0 }
+// What a preview needs: some instances that exist, and memory for new ones.
+pub data Demand { existing: List<InstanceId>, new_mb: Int = 0 }
 
 pub fn Demand.fits_beside(self, host: Host, others: Footprint) -> Bool {
   others.total_mb + others.extra_mb(host, @existing) + @new_mb <= host.limit_mb
@@ -27,32 +34,20 @@ pub fn Demand.fits_beside(self, host: Host, others: Footprint) -> Bool {
 // `pinned` can't be freed. `idle` may be put to sleep, and the one most worth keeping is first.
 pub data Room { pinned: Footprint, idle: List<PreviewId> }
 
-fn Room.has_all_of(self, host: Host, demand: Demand) -> Bool {
-  demand.new_mb == 0 and demand.existing.all(id => {
-    @pinned.ids.has(id) or @idle.any(preview => host.serving[preview].ids.has(id))
-  })
-}
-
-// Returns the previews that have to sleep, or none if the demand wouldn't fit even with all the
-// idle ones asleep. It keeps each preview that still fits, so it never picks one that frees
+// Returns the previews that have to sleep for the rest to fit in the limit, which is nobody if even
+// all wouldn't be enough. It keeps each preview that still fits, so it never picks one that frees
 // nothing.
-pub fn Room.sleepers_for(self, host: Host, demand: Demand) -> List<PreviewId>? {
+pub fn Room.sleepers(self, host: Host) -> List<PreviewId> {
   // Only idle previews are chosen.
-  claim if result is some(chosen) {
-    every preview in chosen { @idle.has(preview) }
-  }
+  claim every preview in result { @idle.has(preview) }
 
-  // A failed stop can leave more promised than there is, which needn't hold up what adds nothing.
-  if not demand.fits_beside(host, @pinned) {
-    return if @has_all_of(host, demand) { [] } else { none }
-  }
+  if @pinned.total_mb > host.limit_mb { return [] }
 
   var kept = copy @pinned, sleepers = List<PreviewId>()
-  kept.add(host, demand.existing)
   for preview in @idle {
-    staying = Demand { existing: host.serving[preview].ids, new_mb: demand.new_mb }
-    if staying.fits_beside(host, kept) {
-      kept.add(host, staying.existing)
+    ids = host.serving[preview].ids
+    if kept.total_mb + kept.extra_mb(host, ids) <= host.limit_mb {
+      kept.add(host, ids)
     } else {
       sleepers.push(preview)
     }

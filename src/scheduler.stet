@@ -64,10 +64,9 @@ pub fn Scheduler.push(edit self, preview: PreviewId, revision: Str, services: [D
 
   // It was already starting, so it has had its wait. It takes its memory back before another push
   // can, and if that isn't enough, it's first in line for more.
-  var promised = @unavailable()
-  for _, deployment in @host.serving { promised.add(@host, deployment.ids) }
-  if @demand(preview).fits_beside(@host, promised) {
+  if @demand(preview).fits_beside(@host, @promised()) {
     @reserve(preview)
+    @outbox.push(:starting(@wanted_revision(preview)))
   } else {
     @queue.insert(0, preview)
   }
@@ -166,32 +165,42 @@ fn Scheduler.idle_from(self, preview: PreviewId) -> Duration {
 // admitted whole, so two half-started previews never wait for each other's memory.
 fn Scheduler.admit_queued(edit self, now: Duration) -> Bool {
   // Memory that was counted on may have got stuck since the last plan was admitted.
-  if not @stop_retries.is_empty() and @room(now).sleepers_for(@host, Demand {}) is some(sleepers) {
-    @put_to_sleep(sleepers)
-  }
-
+  if not @stop_retries.is_empty() { _ = @make_room(@room(now)) }
   if @queue.is_empty() { return false }
 
   var available = @room(now), has_admitted = false
   for preview in copy @queue {
-    sleepers = available.sleepers_for(@host, @demand(preview)) else continue
-    @put_to_sleep(sleepers)
+    if not @can_admit(preview, available.pinned) { continue }
     @reserve(preview)
+    available = @room(now)
+    sleepers = @make_room(available)
+    @outbox.push(:starting(@wanted_revision(preview)))
 
     // A sleeper that's in the queue now needs less, so those behind it mustn't go first.
     if sleepers.any(sleeper => @queue.has(sleeper)) { return true }
-    available = @room(now)
     has_admitted = true
   }
 
   has_admitted
 }
 
+// A failed stop can leave more promised than there is, which needn't hold up what adds nothing.
+fn Scheduler.can_admit(self, preview: PreviewId, pinned: Footprint) -> Bool {
+  demand = @demand(preview)
+  demand.fits_beside(@host, pinned) or (demand.new_mb == 0 and @promised().has_all(demand.existing))
+}
+
 fn Scheduler.reserve(edit self, preview: PreviewId) {
   @host.reserve(preview, @previews[preview].wanted)
   @queue.retain(queued => queued != preview)
   @previews[preview].is_told_to_wait = false
-  @outbox.push(:starting(@wanted_revision(preview)))
+}
+
+// If more memory is promised than there is, puts idle previews to sleep, and returns them.
+fn Scheduler.make_room(edit self, available: Room) -> List<PreviewId> {
+  sleepers = available.sleepers(@host)
+  @put_to_sleep(sleepers)
+  sleepers
 }
 
 // What no sleep would free: the starting previews, the instances that have failed to stop, and what
@@ -204,14 +213,24 @@ fn Scheduler.unavailable(self) -> Footprint {
   footprint
 }
 
+fn Scheduler.promised(self) -> Footprint {
+  var footprint = @unavailable()
+  for _, deployment in @host.serving { footprint.add(@host, deployment.ids) }
+  footprint
+}
+
+// An idle preview serves on while its replacement starts, unless the two could never fit together.
+fn Scheduler.may_sleep(self, preview: PreviewId, now: Duration) -> Bool {
+  if now < @idle_from(preview) { return false }
+  replacement = @host.upcoming.get(preview) else return true
+  both = Demand { existing: @host.serving[preview].ids + replacement.ids }
+  not both.fits_beside(@host, Footprint())
+}
+
 fn Scheduler.room(self, now: Duration) -> Room {
   var pinned = @unavailable(), idle = List<PreviewId>()
   for preview, deployment in @host.serving {
-    if now >= @idle_from(preview) and not @host.upcoming.has(preview) {
-      idle.push(preview)
-    } else {
-      pinned.add(@host, deployment.ids)
-    }
+    if @may_sleep(preview, now) { idle.push(preview) } else { pinned.add(@host, deployment.ids) }
   }
 
   // Those that are waiting for a replacement are kept first, and then the most recently used.
@@ -227,7 +246,7 @@ fn Scheduler.demand(self, preview: PreviewId) -> Demand {
   shared = @host.shareable(preview, plan)
   new_mb = plan.memory_mb() - shared.sum(id => Int(@host.instances[id].recipe.memory_mb))
   if @host.serving.get(preview) is some(replaced) {
-    both = Demand { existing: Set.of(shared + replaced.ids).keys(), new_mb }
+    both = Demand { existing: shared + replaced.ids, new_mb }
     if both.fits_beside(@host, Footprint()) { return both }
   }
 
