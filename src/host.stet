@@ -33,7 +33,7 @@ pub data Deployment { plan: Plan, ids: List<InstanceId> }
 // What it takes to stop an instance in the right order, once the Host is gone.
 pub data Leftover { id: InstanceId, calls: List<InstanceId> }
 
-type Instances = Map<InstanceId, Instance>
+pub type Instances = Map<InstanceId, Instance>
 
 pub type Host {
   pub readonly limit_mb: Megabytes,
@@ -124,6 +124,28 @@ spec fn is_same_service(a: Deployment, i: Size, b: Deployment, j: Size) -> Bool 
     and every at in 0..ours.calls.size { a.ids[ours.calls[at]] == b.ids[theirs.calls[at]] }
 }
 
+pub spec fn Host.callees(self, id: InstanceId) -> [InstanceId] {
+  if @instances.get(id) is some(instance) { instance.recipe.calls } else { [] }
+}
+
+pub spec fn Host.has_begun(self, id: InstanceId) -> Bool {
+  @instances.get(id) is some(instance) and instance.phase is not :reserved
+}
+
+// A search that follows calls from instances that have begun to start only meets others that have.
+pub proof fn callees_have_begun(host: Host, ids: [InstanceId], count: Int) {
+  require 0 <= count <= ids.size
+  require every at, id in ids {
+    host.has_begun(id) or any earlier in 0..at {
+      not host.instances.has(ids[earlier]) or host.callees(ids[earlier]).has(id)
+    }
+  }
+
+  claim every at in 0..count { host.has_begun(ids[at]) }
+
+  if count > 0 { callees_have_begun(host, ids, count - 1) }
+}
+
 fn Instance.footprint_mb(self) -> Int {
   if @phase is :reserved { 0 } else { @recipe.memory_mb }
 }
@@ -144,8 +166,11 @@ pub fn Host.used_mb(self) -> Int {
 // Makes the plan the preview's upcoming deployment, sharing every instance that it can. The others
 // are only reserved, and take no memory until they start.
 pub fn Host.reserve(edit self, preview: PreviewId, plan: Plan) {
+  claim every id, instance in old @instances { @instances.get(id) == instance }
+
   var ids = List<InstanceId>()
   for done, service in plan.services {
+    invariant every id, instance in old @instances { @instances.get(id) == instance }
     invariant ids.size == done
     invariant every at in 0..done {
       @instances.get(ids[at]) is some(instance)
@@ -263,7 +288,7 @@ pub fn Host.withdraw(edit self, preview: PreviewId) {
   @serving.swap_remove(preview)
 }
 
-spec fn is_held(deployments: Map<PreviewId, Deployment>, id: InstanceId) -> Bool {
+pub spec fn is_held(deployments: Map<PreviewId, Deployment>, id: InstanceId) -> Bool {
   any _, deployment in deployments { deployment.ids.has(id) }
 }
 

@@ -3,9 +3,9 @@
 // worker began.
 import graph
 import ./announcements { Announcement, Failed, Ready, Revision, StopFailed }
-import ./host { Host, InstanceId, PreviewId, Recipe }
+import ./host { Host, InstanceId, PreviewId, Recipe, is_held }
 import ./plans { Declared, Megabytes, Plan }
-import ./room { Demand, Footprint, Room }
+import ./room { Demand, Footprint, Room, memory_of, more_take_more }
 import ./state { SavedPreview, State }
 
 pub const stop_retry_delay = 30s
@@ -33,6 +33,60 @@ pub type Scheduler {
   queue: List<PreviewId> = [],  // The previews whose wanted plan hasn't been reserved yet.
   stop_retries: Map<InstanceId, Duration> = Map(),  // When to try each failed stop again.
   outbox: List<Announcement> = [],
+}
+  claim every id, _ in @stop_retries {
+    @host.is_in_phase(id, :broken) or @host.is_in_phase(id, :stopping)
+  }
+  // No push, visit or helper result takes a preview out of service.
+  claim every pub method except [close, advance, shut_down] {
+    identical(@host.serving, old @host.serving)
+  }
+
+spec fn Scheduler.is_idle(self, preview: PreviewId, now: Duration) -> Bool {
+  @previews.get(preview) is some(known) and now >= known.used_at + @settings.idle_after
+}
+
+// Whether the preview's replacement is starting, and the two fit in the limit together.
+spec fn is_being_replaced(host: Host, preview: PreviewId) -> Bool {
+  host.serving.get(preview) is some(current)
+    and host.upcoming.get(preview) is some(next)
+    and memory_of(host.instances, current.ids + next.ids) <= host.limit_mb
+}
+
+// Becoming ready counts as a use, which leaves a preview idle only if the idle time is zero.
+spec fn Scheduler.can_be_idle(self, preview: PreviewId, now: Duration) -> Bool {
+  @is_idle(preview, now) or @settings.idle_after <= 0s
+}
+
+// What holds between any two points in one call of `advance`.
+spec fn only_idle_slept(before: Scheduler, after: Scheduler, now: Duration) -> Bool {
+  after.settings == before.settings
+    and (every preview: PreviewId {
+      if before.has_told_asleep(preview) { after.has_told_asleep(preview) }
+    })
+    and (every preview: PreviewId {
+      if after.is_idle(preview, now) { before.can_be_idle(preview, now) }
+    })
+    and every preview, _ in before.host.serving {
+      after.host.serving.has(preview)
+        or (before.can_be_idle(preview, now) and after.has_told_asleep(preview))
+    }
+}
+
+spec fn Scheduler.has_told_asleep(self, preview: PreviewId) -> Bool {
+  tells_asleep(@outbox, preview)
+}
+
+spec fn tells_asleep(news: [Announcement], preview: PreviewId) -> Bool {
+  any announcement in news {
+    announcement is :asleep(it) and it.client == preview.client and it.preview == preview.name
+  }
+}
+
+// The instances that memory is needed for: those of the awake previews, and those that are stuck.
+spec fn in_demand(host: Host, stuck: Set<InstanceId>) -> [InstanceId] {
+  host.instances.keys()
+    .filter(id => is_held(host.serving, id) or is_held(host.upcoming, id) or stuck.has(id))
 }
 
 // The saved previews begin asleep. The saved leftovers have to be stopped before `advance`.
@@ -89,6 +143,12 @@ fn Scheduler.why_too_large(self, plan: Plan) -> Text? {
 }
 
 pub fn Scheduler.close(edit self, preview: PreviewId) {
+  claim every other: PreviewId {
+    @host.serving.get(other) == if other == preview { none } else { (old @host.serving).get(other) }
+  }
+
+  claim @outbox == old @outbox + [:closed(subject(preview))]
+
   _ = @host.abandon(preview)
   @host.withdraw(preview)
   @queue.retain(queued => queued != preview)
@@ -128,9 +188,21 @@ pub fn Scheduler.stop_failed(edit self, id: InstanceId, reason: Str, now: Durati
 
 // Acts on all that has happened since the last call.
 pub fn Scheduler.advance(edit self, now: Duration) -> Actions {
+  claim never uses Host.withdraw except [Scheduler.make_room]
+  claim before Scheduler.make_room(now: time) { time == now }
+  claim every preview, _ in old @host.serving {
+    @host.serving.has(preview)
+      or ((old self).can_be_idle(preview, now) and tells_asleep(result.announcements, preview))
+  }
+
   // A promotion frees memory, and a plan that's wholly shared is healthy as soon as it's admitted.
   @promote_healthy(now)
-  while @admit_queued(now) { @promote_healthy(now) }
+  while @admit_queued(now) {
+    invariant only_idle_slept(old self, self, now)
+
+    @promote_healthy(now)
+  }
+
   @announce_waiting()
   @host.drop_unneeded_reservations()
   jobs = @begin_jobs(now)
@@ -164,16 +236,20 @@ fn Scheduler.idle_from(self, preview: PreviewId) -> Duration {
 // Reserves each queued plan that there's room for, and returns whether there was one. A plan is
 // admitted whole, so two half-started previews never wait for each other's memory.
 fn Scheduler.admit_queued(edit self, now: Duration) -> Bool {
+  claim only_idle_slept(old self, self, now)
+
   // Memory that was counted on may have got stuck since the last plan was admitted.
-  if not @stop_retries.is_empty() { _ = @make_room(@room(now)) }
+  if not @stop_retries.is_empty() { _ = @make_room(@room(now), now) }
   if @queue.is_empty() { return false }
 
   var available = @room(now), has_admitted = false
   for preview in copy @queue {
+    invariant only_idle_slept(old self, self, now)
+
     if not @can_admit(preview, available.pinned) { continue }
     @reserve(preview)
     available = @room(now)
-    sleepers = @make_room(available)
+    sleepers = @make_room(available, now)
     @outbox.push(:starting(@wanted_revision(preview)))
 
     // A sleeper that's in the queue now needs less, so those behind it mustn't go first.
@@ -197,46 +273,162 @@ fn Scheduler.reserve(edit self, preview: PreviewId) {
 }
 
 // If more memory is promised than there is, puts idle previews to sleep, and returns them.
-fn Scheduler.make_room(edit self, available: Room) -> List<PreviewId> {
+fn Scheduler.make_room(edit self, available: Room, now: Duration) -> List<PreviewId> {
+  proved require @is_room(available, now)
+  claim every preview: PreviewId {
+    @host.serving.get(preview)
+      == if result.has(preview) { none } else { (old @host.serving).get(preview) }
+  }
+
+  claim only_idle_slept(old self, self, now)
+
+  // Each of them was idle, wasn't about to be replaced, and is announced.
+  claim every preview in result {
+    @is_idle(preview, now)
+      and not is_being_replaced(old @host, preview)
+      and @has_told_asleep(preview)
+  }
+
+  // None of them could have stayed, and all that does stay now fits.
+  claim every preview in result {
+    staying = in_demand(@host, available.stuck)
+    (old @host.serving).get(preview) is some(site)
+      and memory_of(@host.instances, staying) <= @host.limit_mb
+      and memory_of(@host.instances, staying + site.ids) > @host.limit_mb
+  }
+
   sleepers = available.sleepers(@host)
+  spec planned = available.staying(@host, sleepers)
+  spec before = @host
+  spec sites = @host.serving
   @put_to_sleep(sleepers)
+  prove every id: InstanceId {
+    if room.is_served(before, available.idle, sleepers, id) { is_held(@host.serving, id) }
+  }
+
+  prove every preview, site in @host.serving {
+    sites.has(preview) and sites[preview].ids == site.ids and not sleepers.has(preview)
+  }
+
+  prove every preview, site in sites {
+    sleepers.has(preview) or (@host.serving.has(preview) and @host.serving[preview].ids == site.ids)
+  }
+
+  prove every _, site in @host.serving {
+    every id in site.ids {
+      available.pinned.ids.has(id) or room.is_served(before, available.idle, sleepers, id)
+    }
+  }
+
+  spec staying = in_demand(@host, available.stuck)
+  prove every id in staying { planned.has(id) }
+  prove every id in planned { staying.has(id) }
+  proof more_take_more(@host.instances, staying, planned)
+  prove every preview in sleepers {
+    memory_of(@host.instances, staying + sites[preview].ids) > @host.limit_mb
+  } by {
+    more_take_more(@host.instances, planned + sites[preview].ids, staying + sites[preview].ids)
+  }
+
   sleepers
 }
 
-// What no sleep would free: the starting previews, the instances that have failed to stop, and what
-// those call. Anything else that nobody needs counts as free, since it's about to be stopped.
-fn Scheduler.unavailable(self) -> Footprint {
-  var footprint = Footprint()
+// Whether these are just the instances that have failed to stop, and all that they call.
+spec fn Scheduler.are_stuck(self, ids: Set<InstanceId>) -> Bool {
+  (every id, _ in @stop_retries { ids.has(id) })
+    and (every id in ids {
+      every callee in @host.callees(id) { ids.has(callee) }
+    })
+    and every id in ids {
+      @stop_retries.has(id) or any caller in ids.keys() { @host.callees(caller).has(id) }
+    }
+}
+
+fn Scheduler.stuck(self) -> Set<InstanceId> {
+  claim @are_stuck(result)
+
   stuck = graph.reachable(@stop_retries.keys(), id => @host.instances[id].recipe.calls)
+  proof host.callees_have_begun(@host, stuck.keys(), stuck.size)
+  stuck
+}
+
+// What no sleep would free. Anything else that nobody needs counts as free, since it's about to be
+// stopped.
+fn Scheduler.unavailable(self, stuck: Set<InstanceId>) -> Footprint {
+  claim result.is_counted(@host.instances)
+  claim every id: InstanceId {
+    result.ids.has(id) == (stuck.has(id) or is_held(@host.upcoming, id))
+  }
+
+  var footprint = Footprint()
   footprint.add(@host, stuck.keys())
   for _, deployment in @host.upcoming { footprint.add(@host, deployment.ids) }
   footprint
 }
 
 fn Scheduler.promised(self) -> Footprint {
-  var footprint = @unavailable()
+  var footprint = @unavailable(@stuck())
   for _, deployment in @host.serving { footprint.add(@host, deployment.ids) }
   footprint
 }
 
 // An idle preview serves on while its replacement starts, unless the two could never fit together.
 fn Scheduler.may_sleep(self, preview: PreviewId, now: Duration) -> Bool {
+  claim if result {
+    @is_idle(preview, now) and not is_being_replaced(@host, preview)
+  }
+
   if now < @idle_from(preview) { return false }
   replacement = @host.upcoming.get(preview) else return true
   both = Demand { existing: @host.serving[preview].ids + replacement.ids }
   not both.fits_beside(@host, Footprint())
 }
 
+// Whether the room accounts for every awake preview, and offers only those that may sleep.
+spec fn Scheduler.is_room(self, available: Room, now: Duration) -> Bool {
+  stuck = available.stuck
+  @are_stuck(stuck)
+    and available.pinned.is_counted(@host.instances)
+    and available.idle.all_distinct(preview => preview)
+    and (every preview in available.idle {
+      @is_idle(preview, now) and not is_being_replaced(@host, preview)
+    })
+    and every id: InstanceId {
+      available.pinned.ids.has(id)
+        == (stuck.has(id) or is_held(@host.upcoming, id) or any preview, site in @host.serving {
+          not available.idle.has(preview) and site.ids.has(id)
+        })
+    }
+}
+
 fn Scheduler.room(self, now: Duration) -> Room {
-  var pinned = @unavailable(), idle = List<PreviewId>()
+  claim @is_room(result, now)
+
+  stuck = @stuck()
+  var pinned = @unavailable(stuck), idle = List<PreviewId>()
   for preview, deployment in @host.serving {
+    invariant pinned.is_counted(@host.instances) and idle.all_distinct(it => it)
+    invariant every it in idle {
+      not _rest.has(it) and @is_idle(it, now) and not is_being_replaced(@host, it)
+    }
+
+    invariant every id: InstanceId {
+      pinned.ids.has(id)
+        == (stuck.has(id) or is_held(@host.upcoming, id) or any it, site in @host.serving {
+          not _rest.has(it) and not idle.has(it) and site.ids.has(id)
+        })
+    }
+
     if @may_sleep(preview, now) { idle.push(preview) } else { pinned.add(@host, deployment.ids) }
   }
 
   // Those that are waiting for a replacement are kept first, and then the most recently used.
   queued = Set.of(@queue)
+  spec unsorted = idle
   idle.sort_by(preview => (not queued.has(preview), now - @previews[preview].used_at))
-  Room { pinned, idle }
+  proof permutation_distinct(unsorted, idle, it => it)
+  prove every it: PreviewId { idle.has(it) == unsorted.has(it) }
+  Room { stuck, pinned, idle }
 }
 
 // The memory that the preview's wanted plan needs. That includes the deployment that it replaces,
@@ -254,6 +446,19 @@ fn Scheduler.demand(self, preview: PreviewId) -> Demand {
 }
 
 fn Scheduler.put_to_sleep(edit self, sleepers: [PreviewId]) {
+  claim every preview: PreviewId {
+    @host.serving.get(preview)
+      == if sleepers.has(preview) { none } else { (old @host.serving).get(preview) }
+  }
+
+  claim identical(
+    @outbox,
+    old @outbox + sleepers.map(preview => Announcement.asleep(subject(preview))),
+  )
+  claim identical(@host.instances, old @host.instances)
+    and identical(@host.upcoming, old @host.upcoming)
+  claim @host.limit_mb == old @host.limit_mb
+
   for preview in sleepers {
     @host.withdraw(preview)
     @outbox.push(:asleep(subject(preview)))
@@ -261,6 +466,10 @@ fn Scheduler.put_to_sleep(edit self, sleepers: [PreviewId]) {
 }
 
 fn Scheduler.announce_waiting(edit self) {
+  claim every preview: PreviewId {
+    if (old self).has_told_asleep(preview) { @has_told_asleep(preview) }
+  }
+
   for preview in @queue {
     if not replace(edit @previews[preview].is_told_to_wait, true) {
       @outbox.push(:waiting(@wanted_revision(preview)))
@@ -269,7 +478,11 @@ fn Scheduler.announce_waiting(edit self) {
 }
 
 fn Scheduler.promote_healthy(edit self, now: Duration) {
+  claim only_idle_slept(old self, self, now)
+
   for preview in @host.upcoming.keys() {
+    invariant only_idle_slept(old self, self, now)
+
     if not @host.promote(preview) { continue }
 
     deployment = @host.serving[preview]
