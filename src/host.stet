@@ -170,7 +170,6 @@ pub fn Host.reserve(edit self, preview: PreviewId, plan: Plan) {
 
   var ids = List<InstanceId>()
   for done, service in plan.services {
-    invariant every id, instance in old @instances { @instances.get(id) == instance }
     invariant ids.size == done
     invariant every at in 0..done {
       @instances.get(ids[at]) is some(instance)

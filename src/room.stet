@@ -9,6 +9,9 @@ pub spec fn memory_of(instances: Instances, ids: [InstanceId]) -> Int {
 pub proof fn more_take_more(instances: Instances, fewer: [InstanceId], more: [InstanceId]) {
   require every id in fewer { more.has(id) or not instances.has(id) }
   claim memory_of(instances, fewer) <= memory_of(instances, more)
+  claim every extra: List<InstanceId> {
+    memory_of(instances, fewer + extra) <= memory_of(instances, more + extra)
+  }
 }
 
 proof fn one_more(instances: Instances, ids: [InstanceId], id: InstanceId) {
@@ -125,31 +128,13 @@ pub fn Room.sleepers(self, host: Host) -> List<PreviewId> {
       spec before = kept.ids.keys()
       kept.add(host, ids)
       proof more_take_more(host.instances, kept.ids.keys(), before + ids)
-      prove every sleeper in sleepers {
-        memory_of(host.instances, kept.ids.keys() + host.serving[sleeper].ids) > host.limit_mb
-      } by {
-        more_take_more(
-          host.instances,
-          before + host.serving[sleeper].ids,
-          kept.ids.keys() + host.serving[sleeper].ids,
-        )
-      }
+      proof more_take_more(host.instances, before, kept.ids.keys())
     } else {
       sleepers.push(preview)
     }
   }
 
-  spec staying = @staying(host, sleepers)
-  proof more_take_more(host.instances, staying, kept.ids.keys())
-  prove every sleeper in sleepers {
-    memory_of(host.instances, staying + host.serving[sleeper].ids) > host.limit_mb
-  } by {
-    more_take_more(
-      host.instances,
-      kept.ids.keys() + host.serving[sleeper].ids,
-      staying + host.serving[sleeper].ids,
-    )
-  }
-
+  proof more_take_more(host.instances, @staying(host, sleepers), kept.ids.keys())
+  proof more_take_more(host.instances, kept.ids.keys(), @staying(host, sleepers))
   sleepers
 }

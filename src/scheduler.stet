@@ -1,6 +1,8 @@
 // Decides what to start and what to stop. It uses no ports: it's told what has happened and what
 // time it is, and hands back announcements and jobs for the helpers. A time is a Duration since the
 // worker began.
+part sleep_rules
+
 import graph
 import ./announcements { Announcement, Failed, Ready, Revision, StopFailed }
 import ./host { Host, InstanceId, PreviewId, Recipe, is_held }
@@ -34,6 +36,7 @@ pub type Scheduler {
   stop_retries: Map<InstanceId, Duration> = Map(),  // When to try each failed stop again.
   outbox: List<Announcement> = [],
 }
+  // What has failed to stop is still on record, and is shared with nobody.
   claim every id, _ in @stop_retries {
     @host.is_in_phase(id, :broken) or @host.is_in_phase(id, :stopping)
   }
@@ -41,53 +44,6 @@ pub type Scheduler {
   claim every pub method except [close, advance, shut_down] {
     identical(@host.serving, old @host.serving)
   }
-
-spec fn Scheduler.is_idle(self, preview: PreviewId, now: Duration) -> Bool {
-  @previews.get(preview) is some(known) and now >= known.used_at + @settings.idle_after
-}
-
-// Whether the preview's replacement is starting, and the two fit in the limit together.
-spec fn is_being_replaced(host: Host, preview: PreviewId) -> Bool {
-  host.serving.get(preview) is some(current)
-    and host.upcoming.get(preview) is some(next)
-    and memory_of(host.instances, current.ids + next.ids) <= host.limit_mb
-}
-
-// Becoming ready counts as a use, which leaves a preview idle only if the idle time is zero.
-spec fn Scheduler.can_be_idle(self, preview: PreviewId, now: Duration) -> Bool {
-  @is_idle(preview, now) or @settings.idle_after <= 0s
-}
-
-// What holds between any two points in one call of `advance`.
-spec fn only_idle_slept(before: Scheduler, after: Scheduler, now: Duration) -> Bool {
-  after.settings == before.settings
-    and (every preview: PreviewId {
-      if before.has_told_asleep(preview) { after.has_told_asleep(preview) }
-    })
-    and (every preview: PreviewId {
-      if after.is_idle(preview, now) { before.can_be_idle(preview, now) }
-    })
-    and every preview, _ in before.host.serving {
-      after.host.serving.has(preview)
-        or (before.can_be_idle(preview, now) and after.has_told_asleep(preview))
-    }
-}
-
-spec fn Scheduler.has_told_asleep(self, preview: PreviewId) -> Bool {
-  tells_asleep(@outbox, preview)
-}
-
-spec fn tells_asleep(news: [Announcement], preview: PreviewId) -> Bool {
-  any announcement in news {
-    announcement is :asleep(it) and it.client == preview.client and it.preview == preview.name
-  }
-}
-
-// The instances that memory is needed for: those of the awake previews, and those that are stuck.
-spec fn in_demand(host: Host, stuck: Set<InstanceId>) -> [InstanceId] {
-  host.instances.keys()
-    .filter(id => is_held(host.serving, id) or is_held(host.upcoming, id) or stuck.has(id))
-}
 
 // The saved previews begin asleep. The saved leftovers have to be stopped before `advance`.
 pub fn Scheduler.new(settings: Settings, saved: State = State()) -> Scheduler {
@@ -298,50 +254,10 @@ fn Scheduler.make_room(edit self, available: Room, now: Duration) -> List<Previe
   }
 
   sleepers = available.sleepers(@host)
-  spec planned = available.staying(@host, sleepers)
   spec before = @host
-  spec sites = @host.serving
   @put_to_sleep(sleepers)
-  prove every id: InstanceId {
-    if room.is_served(before, available.idle, sleepers, id) { is_held(@host.serving, id) }
-  }
-
-  prove every preview, site in @host.serving {
-    sites.has(preview) and sites[preview].ids == site.ids and not sleepers.has(preview)
-  }
-
-  prove every preview, site in sites {
-    sleepers.has(preview) or (@host.serving.has(preview) and @host.serving[preview].ids == site.ids)
-  }
-
-  prove every _, site in @host.serving {
-    every id in site.ids {
-      available.pinned.ids.has(id) or room.is_served(before, available.idle, sleepers, id)
-    }
-  }
-
-  spec staying = in_demand(@host, available.stuck)
-  prove every id in staying { planned.has(id) }
-  prove every id in planned { staying.has(id) }
-  proof more_take_more(@host.instances, staying, planned)
-  prove every preview in sleepers {
-    memory_of(@host.instances, staying + sites[preview].ids) > @host.limit_mb
-  } by {
-    more_take_more(@host.instances, planned + sites[preview].ids, staying + sites[preview].ids)
-  }
-
+  proof what_stays_is_in_demand(before, @host, available, sleepers)
   sleepers
-}
-
-// Whether these are just the instances that have failed to stop, and all that they call.
-spec fn Scheduler.are_stuck(self, ids: Set<InstanceId>) -> Bool {
-  (every id, _ in @stop_retries { ids.has(id) })
-    and (every id in ids {
-      every callee in @host.callees(id) { ids.has(callee) }
-    })
-    and every id in ids {
-      @stop_retries.has(id) or any caller in ids.keys() { @host.callees(caller).has(id) }
-    }
 }
 
 fn Scheduler.stuck(self) -> Set<InstanceId> {
@@ -382,23 +298,6 @@ fn Scheduler.may_sleep(self, preview: PreviewId, now: Duration) -> Bool {
   replacement = @host.upcoming.get(preview) else return true
   both = Demand { existing: @host.serving[preview].ids + replacement.ids }
   not both.fits_beside(@host, Footprint())
-}
-
-// Whether the room accounts for every awake preview, and offers only those that may sleep.
-spec fn Scheduler.is_room(self, available: Room, now: Duration) -> Bool {
-  stuck = available.stuck
-  @are_stuck(stuck)
-    and available.pinned.is_counted(@host.instances)
-    and available.idle.all_distinct(preview => preview)
-    and (every preview in available.idle {
-      @is_idle(preview, now) and not is_being_replaced(@host, preview)
-    })
-    and every id: InstanceId {
-      available.pinned.ids.has(id)
-        == (stuck.has(id) or is_held(@host.upcoming, id) or any preview, site in @host.serving {
-          not available.idle.has(preview) and site.ids.has(id)
-        })
-    }
 }
 
 fn Scheduler.room(self, now: Duration) -> Room {
