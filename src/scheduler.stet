@@ -40,6 +40,12 @@ pub type Scheduler {
   claim every id, _ in @stop_retries {
     @host.is_in_phase(id, :broken) or @host.is_in_phase(id, :stopping)
   }
+  // No push, closure or helper result changes when a preview was last used.
+  claim every pub method except [visit, advance] {
+    every preview, known in old @previews {
+      if @previews.get(preview) is some(it) { it.used_at == known.used_at }
+    }
+  }
   // No push, visit or helper result takes a preview out of service.
   claim every pub method except [close, advance, shut_down] {
     identical(@host.serving, old @host.serving)
@@ -84,6 +90,8 @@ pub fn Scheduler.push(edit self, preview: PreviewId, revision: Str, services: [D
 
 // A visit keeps a preview awake, or wakes it.
 pub fn Scheduler.visit(edit self, preview: PreviewId, now: Duration) {
+  claim if (old @previews).has(preview) { @previews.get(preview) is some(it) and it.used_at == now }
+
   edit known = @previews.get(preview) else return @outbox.push(:unknown(subject(preview)))
   known.used_at = now
   if @host.serving.has(preview) or @host.upcoming.has(preview) { return }
@@ -377,10 +385,10 @@ fn Scheduler.announce_waiting(edit self) {
 }
 
 fn Scheduler.promote_healthy(edit self, now: Duration) {
-  claim only_idle_slept(old self, self, now)
+  claim only_idle_slept(old self, self, now) and new_sites_are_used(old self, self, now)
 
   for preview in @host.upcoming.keys() {
-    invariant only_idle_slept(old self, self, now)
+    invariant only_idle_slept(old self, self, now) and new_sites_are_used(old self, self, now)
 
     if not @host.promote(preview) { continue }
 

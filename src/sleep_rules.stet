@@ -32,6 +32,14 @@ spec fn only_idle_slept(before: Scheduler, after: Scheduler, now: Duration) -> B
     }
 }
 
+// Whether becoming ready has counted as a use.
+spec fn new_sites_are_used(before: Scheduler, after: Scheduler, now: Duration) -> Bool {
+  every preview, site in after.host.serving {
+    before.host.serving.get(preview) == site
+      or (after.previews.get(preview) is some(it) and it.used_at == now)
+  }
+}
+
 spec fn Scheduler.has_told_asleep(self, preview: PreviewId) -> Bool {
   tells_asleep(@outbox, preview)
 }

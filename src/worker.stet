@@ -82,6 +82,29 @@ fn Worker.stop_leftovers(edit self, state: State) {
 fn Worker.now(self) -> Duration { Clock.monotonic() - @began }
 
 fn Worker.work(edit self) {
+  // No job begins until the state that goes with it is saved, and its announcements are written.
+  claim before Helpers.begin {
+    (after Scheduler.advance returned _ { Worker.announce called and Scheduler.state called })
+      and (after Scheduler.state returned _ { StateFolder.save returned _ })
+      and after Worker.announce returned _ { Worker.send returned _ }
+  }
+
+  // Only an event closes a preview, and nothing here puts them all to sleep.
+  claim before Scheduler.close(_, preview) {
+    last events.parse returned :close(target)
+      and target.client == preview.client
+      and target.preview == preview.name
+  }
+
+  claim never uses Scheduler.shut_down
+
+  // The scheduler's rules about time are only as good as the times that it's given.
+  claim before Scheduler.advance(now: time) { last Worker.now returned latest and time == latest }
+  claim before Scheduler.visit(now: time) { last Worker.now returned latest and time == latest }
+  claim before Scheduler.stop_failed(now: time) {
+    last Worker.now returned latest and time == latest
+  }
+
   while not tasks.is_canceled() {
     now = @now()
     actions = @scheduler.advance(now)
@@ -106,6 +129,10 @@ fn Worker.announce(edit self, news: [Announcement]) {
 
 // If the task is canceled in the middle of the write, the rest of it has `grace` to finish.
 fn Worker.send(edit self, grace: Duration) {
+  claim if succeeds {
+    (old @unsent).is_empty() or Stdout.write_unbuffered((old @unsent).bytes, _) returned :done
+  }
+
   if @is_output_torn { fail output_error(:canceled) }
   if @unsent.is_empty() { return }
   match Stdout.write_unbuffered(@unsent, grace.ms()) {
