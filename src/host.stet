@@ -222,6 +222,17 @@ pub fn Host.start_next(edit self) -> InstanceId? {
     (old self).is_in_phase(id, :reserved) and @is_in_phase(id, :starting)
   }
 
+  claim every id, instance in old @instances { result == id or @instances.get(id) == instance }
+
+  // It leaves an instance waiting only for memory, or for something that it calls.
+  claim if result is none {
+    every _, instance in @instances {
+      instance.phase is not :reserved
+        or not are_healthy(@instances, instance.recipe.calls)
+        or @instances.values().sum(it => counted_mb(it)) + instance.recipe.memory_mb > @limit_mb
+    }
+  }
+
   id = try @find_startable()
   @instances[id].phase = :starting
   id
@@ -291,6 +302,12 @@ pub spec fn is_held(deployments: Map<PreviewId, Deployment>, id: InstanceId) -> 
   any _, deployment in deployments { deployment.ids.has(id) }
 }
 
+spec fn is_called(instances: Instances, id: InstanceId) -> Bool {
+  any _, caller in instances {
+    caller.phase is not :reserved and caller.recipe.calls.has(id)
+  }
+}
+
 // The instances that awake previews need, whether they're serving or still starting.
 fn Host.needed(self) -> Set<InstanceId> {
   claim every _, deployment in @serving {
@@ -300,6 +317,8 @@ fn Host.needed(self) -> Set<InstanceId> {
   claim every _, deployment in @upcoming {
     every id in deployment.ids { result.has(id) }
   }
+
+  claim every id in result { is_held(@serving, id) or is_held(@upcoming, id) }
 
   var needed = Set<InstanceId>()
   for _, deployment in @serving { needed.extend(deployment.ids) }
@@ -312,6 +331,8 @@ fn Host.called(self) -> Set<InstanceId> {
   claim every _, instance in @instances {
     instance.phase is :reserved or every id in instance.recipe.calls { result.has(id) }
   }
+
+  claim every id in result { is_called(@instances, id) }
 
   var called = Set<InstanceId>()
   for _, instance in @instances {
@@ -333,6 +354,20 @@ pub fn Host.stop_next(edit self, postponed: Set<InstanceId>) -> InstanceId? {
   // Nothing is stopped while an awake preview needs it.
   claim if result is some(id) {
     not is_held(old @serving, id) and not is_held(old @upcoming, id)
+  }
+
+  claim if result is some(id) { not postponed.has(id) and @is_in_phase(id, :stopping) }
+  claim every id, instance in old @instances { result == id or @instances.get(id) == instance }
+
+  // Whatever nobody uses is picked, so nothing is left once this returns none.
+  claim if result is none {
+    every id, instance in @instances {
+      instance.phase is :reserved | :starting | :stopping
+        or is_held(@serving, id)
+        or is_held(@upcoming, id)
+        or is_called(@instances, id)
+        or postponed.has(id)
+    }
   }
 
   id = try @find_stoppable(postponed)

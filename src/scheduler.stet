@@ -51,6 +51,19 @@ pub type Scheduler {
     identical(@host.serving, old @host.serving)
   }
 
+// Whether the host's record allows the job. A stop is of something that no awake preview has, and
+// isn't a retry that's early. A start is of the recorded recipe, which the host has found room for.
+spec fn Scheduler.is_safe(self, job: Job, now: Duration) -> Bool {
+  match job {
+    :stop(id) => @host.is_in_phase(id, :stopping)
+      and not is_held(@host.serving, id)
+      and not is_held(@host.upcoming, id)
+      and now >= (@stop_retries.get(id) else now)
+    :start(id, recipe, _) =>
+      @host.instances.get(id) is some(it) and it.phase is :starting and it.recipe == recipe
+  }
+}
+
 // The saved previews begin asleep. The saved leftovers have to be stopped before `advance`.
 pub fn Scheduler.new(settings: Settings, saved: State = State()) -> Scheduler {
   previews =
@@ -144,6 +157,8 @@ pub fn Scheduler.stop_succeeded(edit self, id: InstanceId) {
 }
 
 pub fn Scheduler.stop_failed(edit self, id: InstanceId, reason: Str, now: Duration) {
+  claim @stop_retries.get(id) == now + 30s
+
   @host.mark_stop_failed(id)
   @stop_retries[id] = now + stop_retry_delay
   Recipe { client, name, .. } = @host.instances[id].recipe
@@ -158,6 +173,8 @@ pub fn Scheduler.advance(edit self, now: Duration) -> Actions {
     @host.serving.has(preview)
       or ((old self).can_be_idle(preview, now) and tells_asleep(result.announcements, preview))
   }
+
+  claim every job in result.jobs { @is_safe(job, now) }
 
   // A promotion frees memory, and a plan that's wholly shared is healthy as soon as it's admitted.
   @promote_healthy(now)
@@ -408,15 +425,21 @@ fn Scheduler.promote_healthy(edit self, now: Duration) {
 
 // Stops go first, since starts may be waiting for their memory.
 fn Scheduler.begin_jobs(edit self, now: Duration) -> List<Job> {
+  claim every job in result { @is_safe(job, now) }
+
   busy = @host.instances.count((_, instance) => instance.phase is :starting | :stopping)
   postponed = Set.of(@stop_retries.keys().filter(id => @stop_retries[id] > now))
   var jobs = List<Job>()
   while busy + jobs.size < @settings.max_helpers {
+    invariant every job in jobs { @is_safe(job, now) }
+
     id = @host.stop_next(postponed) else break
     jobs.push(:stop(id))
   }
 
   while busy + jobs.size < @settings.max_helpers {
+    invariant every job in jobs { @is_safe(job, now) }
+
     id = @host.start_next() else break
     recipe = @host.instances[id].recipe
     jobs.push(:start(id, recipe, @endpoints(recipe.calls)))
