@@ -403,7 +403,8 @@ pub fn Host.mark_stop_failed(edit self, id: InstanceId) {
 // The instances that may be running.
 pub fn Host.leftovers(self) -> List<Leftover> {
   claim every id, instance in @instances {
-    instance.phase is :reserved or result.any(leftover => leftover.id == id)
+    instance.phase is :reserved
+      or result.any(leftover => leftover.id == id and leftover.calls == instance.recipe.calls)
   }
 
   var leftovers = List<Leftover>()

@@ -66,12 +66,23 @@ spec fn Scheduler.is_safe(self, job: Job, now: Duration) -> Bool {
 
 // The saved previews begin asleep. The saved leftovers have to be stopped before `advance`.
 pub fn Scheduler.new(settings: Settings, saved: State = State()) -> Scheduler {
+  claim result.state().next_id == saved.next_id
+  claim if saved.previews.all_distinct(it => it.id) { result.state().previews == saved.previews }
+
   previews =
     Map.of(saved.previews, it => (it.id, Preview { wanted: it.wanted, last_ready: it.last_ready }))
   Scheduler { settings, host: Host(settings.limit_mb, saved.next_id), previews }
 }
 
 pub fn Scheduler.state(self) -> State {
+  claim result.next_id == @host.next_id and result.leftovers == @host.leftovers()
+  claim result.previews.all_distinct(it => it.id)
+  claim every id, known in @previews {
+    any it in result.previews {
+      it.id == id and it.wanted == known.wanted and it.last_ready == known.last_ready
+    }
+  }
+
   previews =
     @previews.map((id, it) => SavedPreview { id, wanted: it.wanted, last_ready: it.last_ready })
   State { next_id: @host.next_id, previews, leftovers: @host.leftovers() }

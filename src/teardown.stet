@@ -4,6 +4,10 @@ import tasks
 import ./helpers { Helpers }
 import ./host { InstanceId, Leftover }
 
+spec fn has_stopped(id: InstanceId) -> Bool {
+  any Helpers.next returned some(:stopped(stopped)) { stopped == id }
+}
+
 // Tries each stop once, callers first, even in a canceled task. Returns what's left, which includes
 // whatever is called by an instance that wouldn't stop.
 pub fn stop_all(edit helpers: Helpers, leftovers: [Leftover], max_helpers: Int) -> List<Leftover> {
@@ -11,8 +15,18 @@ pub fn stop_all(edit helpers: Helpers, leftovers: [Leftover], max_helpers: Int) 
 }
 
 fn stop_in_order(edit helpers: Helpers, leftovers: [Leftover], max_helpers: Int) -> List<Leftover> {
+  // Nothing is stopped until all that calls it has been, and only what has been is forgotten.
+  claim before Helpers.begin(_, job) {
+    job is :stop(id)
+      and every caller in leftovers { not caller.calls.has(id) or has_stopped(caller.id) }
+  }
+
+  claim every leftover in leftovers { result.has(leftover) or has_stopped(leftover.id) }
+
   var left = copy leftovers, tried = Set<InstanceId>(), busy = 0
   loop {
+    invariant every leftover in leftovers { left.has(leftover) or has_stopped(leftover.id) }
+
     called = Set.of(left.flat_map(leftover => leftover.calls))
     for leftover in left {
       if busy < max_helpers and not called.has(leftover.id) and tried.add(leftover.id) {
@@ -24,6 +38,8 @@ fn stop_in_order(edit helpers: Helpers, leftovers: [Leftover], max_helpers: Int)
     if busy == 0 { return left }
     helpers.wait()
     while helpers.next() is some(outcome) {
+      invariant every leftover in leftovers { left.has(leftover) or has_stopped(leftover.id) }
+
       busy -= 1
       match outcome {
         :stopped(id) => left.retain(leftover => leftover.id != id)
