@@ -109,7 +109,7 @@ test "a signal cuts the starts short, and stops all that may be running" {
     worker = start_command(options)
     worker.type_text(push("a", "v1") + push("b", "bad") + push("c", "v3"))
     wait(1m)
-    worker.signal(each(:term, :int))
+    worker.signal(each(:term, :int, :hup))
     expect worker.wait_for_exit(10s) == 0
     expect summary(worker.stdout()).ends_with("ready a, asleep a, asleep b, asleep c")
     expect helper_calls()[3..] == ["stop 2", "stop 3", "stop 1"]
@@ -145,6 +145,36 @@ test "no service starts unless the state folder lists it" {
     worker.type_text(push("a", "v1"))
     expect worker.wait_for_exit(1m) == 1
     expect not helper_calls().any(call => call.starts_with("start"))
+  })
+}
+
+test "a preview isn't announced until a restart would remember it" {
+  with_helper(() => {
+    worker = start_command(options)
+    wait(1s)
+    set_disk_fault(:slow(10s))
+    worker.type_text(push("a", "v1"))
+    wait(5s)
+    expect worker.stdout() == ""
+    wait(2m)
+    expect summary(worker.stdout()).starts_with("starting a")
+  })
+}
+
+test "addresses are taken back before the last stops, and before those after a crash" {
+  with_helper(() => {
+    var worker = start_command(options)
+    worker.type_text(push("a", "v1"))
+    wait(1m)
+    is_crash = each(false, true)
+    worker.signal(if is_crash { :kill } else { :term })
+    if is_crash {
+      wait(1s)
+      worker = start_command(options)
+    }
+
+    wait(1s)
+    expect summary(worker.stdout()).ends_with("asleep a") and helper_calls()[2..] == ["stop 2"]
   })
 }
 
@@ -265,6 +295,26 @@ test "whatever fails, the next run stops every service that was started" {
     }
 
     expect running.is_empty()
+  })
+}
+
+test "--jobs limits the starts, and the last stops too" {
+  with_helper(() => {
+    worker = start_command("{options} --jobs 1")
+    worker.type_text(push("a", "v1") + push("b", "v2"))
+    wait(25s)
+    expect summary(worker.stdout()) == "starting a, starting b, ready a"
+    wait(10s)
+    worker.close_input()
+    wait(1s)
+    expect helper_calls()[3..] == ["stop 2"]
+  })
+}
+
+test "--timeout limits each helper" {
+  with_helper(() => {
+    ended = run_command("{options} --timeout 9s", input: push("a", "v1"))
+    expect ended.stdout.contains("db didn't start: the helper took over 9s")
   })
 }
 
