@@ -28,4 +28,4 @@
 - A failed stop is tried again every 30 seconds. Until it succeeds, the service keeps its memory and all that it calls. If starting previews counted on that memory, idle ones sleep to make up for all of it. If they can't, none does, and only previews that need no more memory are let in. When the worker starts or ends, each stop is tried once, and it exits with 1 if any fails.
 - Nothing is started or stopped while announcements wait for their reader. After a signal, the reader gets 5 seconds for each write, and then the services are stopped anyway. If that leaves half a line, nothing follows it.
 - An address is one word of visible ASCII. A start that prints none has failed.
-- Each run begins by announcing every remembered preview as `asleep`. Only one worker may use a state folder at a time.
+- Each run begins by announcing every remembered preview as `asleep`. A `closed` can be lost in a crash, so a sender that hasn't seen one should close again. Only one worker may use a state folder at a time.

@@ -89,6 +89,11 @@ fn Worker.work(edit self) {
       and after Worker.announce returned _ { Worker.send returned _ }
   }
 
+  // What's begun is what the scheduler has just decided.
+  claim before Helpers.begin(_, job) {
+    last Scheduler.advance returned actions and actions.jobs.has(job)
+  }
+
   // Only an event closes a preview, and nothing here puts them all to sleep.
   claim before Scheduler.close(_, preview) {
     last events.parse returned :close(target)
