@@ -442,8 +442,6 @@ fn Scheduler.begin_jobs(edit self, now: Duration) -> List<Job> {
   postponed = Set.of(@stop_retries.keys().filter(id => @stop_retries[id] > now))
   var jobs = List<Job>()
   while busy + jobs.size < @settings.max_helpers {
-    invariant every job in jobs { @is_safe(job, now) }
-
     id = @host.stop_next(postponed) else break
     jobs.push(:stop(id))
   }

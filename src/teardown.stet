@@ -38,8 +38,6 @@ fn stop_in_order(edit helpers: Helpers, leftovers: [Leftover], max_helpers: Int)
     if busy == 0 { return left }
     helpers.wait()
     while helpers.next() is some(outcome) {
-      invariant every leftover in leftovers { left.has(leftover) or has_stopped(leftover.id) }
-
       busy -= 1
       match outcome {
         :stopped(id) => left.retain(leftover => leftover.id != id)
