@@ -40,6 +40,12 @@ pub type Scheduler {
   claim every id, _ in @stop_retries {
     @host.is_in_phase(id, :broken) or @host.is_in_phase(id, :stopping)
   }
+  // The pause after a failed stop isn't forgotten or moved while the instance is there.
+  claim every pub method except [stop_failed] {
+    every id, time in old @stop_retries {
+      @stop_retries.get(id) == time or not @host.instances.has(id)
+    }
+  }
   // No push, closure or helper result changes when a preview was last used.
   claim every pub method except [visit, advance] {
     every preview, known in old @previews {
@@ -115,6 +121,7 @@ pub fn Scheduler.push(edit self, preview: PreviewId, revision: Str, services: [D
 // A visit keeps a preview awake, or wakes it.
 pub fn Scheduler.visit(edit self, preview: PreviewId, now: Duration) {
   claim if (old @previews).has(preview) { @previews.get(preview) is some(it) and it.used_at == now }
+  claim uses_are_kept(old self, self, now)
 
   edit known = @previews.get(preview) else return @outbox.push(:unknown(subject(preview)))
   known.used_at = now
@@ -169,6 +176,7 @@ pub fn Scheduler.stop_succeeded(edit self, id: InstanceId) {
 
 pub fn Scheduler.stop_failed(edit self, id: InstanceId, reason: Str, now: Duration) {
   claim @stop_retries.get(id) == now + 30s
+  claim every other, time in old @stop_retries { other == id or @stop_retries.get(other) == time }
 
   @host.mark_stop_failed(id)
   @stop_retries[id] = now + stop_retry_delay
@@ -185,6 +193,7 @@ pub fn Scheduler.advance(edit self, now: Duration) -> Actions {
       or ((old self).can_be_idle(preview, now) and tells_asleep(result.announcements, preview))
   }
 
+  claim uses_are_kept(old self, self, now)
   claim every job in result.jobs { @is_safe(job, now) }
 
   // A promotion frees memory, and a plan that's wholly shared is healthy as soon as it's admitted.

@@ -17,15 +17,21 @@ spec fn Scheduler.can_be_idle(self, preview: PreviewId, now: Duration) -> Bool {
   @is_idle(preview, now) or @settings.idle_after <= 0s
 }
 
+// Whether each preview was last used when it was before, or else now.
+spec fn uses_are_kept(before: Scheduler, after: Scheduler, now: Duration) -> Bool {
+  every preview, known in after.previews {
+    known.used_at == now
+      or (before.previews.get(preview) is some(it) and it.used_at == known.used_at)
+  }
+}
+
 // What holds between any two points in one call of `advance`.
 spec fn only_idle_slept(before: Scheduler, after: Scheduler, now: Duration) -> Bool {
   after.settings == before.settings
     and (every preview: PreviewId {
       if before.has_told_asleep(preview) { after.has_told_asleep(preview) }
     })
-    and (every preview: PreviewId {
-      if after.is_idle(preview, now) { before.can_be_idle(preview, now) }
-    })
+    and uses_are_kept(before, after, now)
     and every preview, _ in before.host.serving {
       after.host.serving.has(preview)
         or (before.can_be_idle(preview, now) and after.has_told_asleep(preview))
