@@ -292,3 +292,27 @@ test "a waiting preview that's put to sleep keeps its turn for the memory that's
   expect bench.push("d", "r1", "web:5") == "waiting d r1"
   expect bench.wait(5m) == "asleep a; starting c r1; starting a r2; stop 1"
 }
+
+test "a preview that can't finish beside a failed stop doesn't hold up one that can" {
+  var bench = Bench(1000)
+  bench.deploy("a", "r1", "web:1:200")
+  _ = bench.close("a")
+  expect bench.push("big", "r1", "web:2:900") == "starting big r1"
+  failure = bench.spoil(1)
+  expect bench.push("small", "r1", "web:3") == "starting small r1; start 3 web"
+  expect failure == "stop_failed 1; waiting big r1"
+  expect bench.wait(30s) == "stop 1"
+  expect bench.finish(1) == "starting big r1; start 4 web"
+}
+
+test "of two half-started previews with room left for one, the earlier finishes" {
+  var bench = Bench(500)
+  bench.deploy("x", "r1", "web:1:200")
+  _ = bench.close("x")
+  _ = bench.push("quick", "r1", "cache:1")
+  expect bench.push("a", "r1", "db:1 web:1>db") == "starting a r1; start 3 db"
+  expect bench.push("b", "r1", "db:2 web:1>db") == "starting b r1; start 5 db"
+  expect bench.finish(2) == "ready quick r1 @2" and bench.finish(3) == "" and bench.finish(5) == ""
+  expect bench.spoil(1) == "stop_failed 1; waiting b r1; stop 5"
+  expect bench.finish(5) == "start 4 web @3"
+}
