@@ -46,7 +46,7 @@ type World {
   open: Map<PreviewId, Revisions> = Map(),
   line: List<PreviewId> = [],  // The previews that were asked for, and have no memory yet.
   told_to_wait: Set<PreviewId> = Set(),
-  underway: Map<PreviewId, Text> = Map(),  // The revisions that were announced as starting.
+  underway: Map<PreviewId, Text> = Map(),  // The revisions announced as starting, oldest first.
   sleepers: Sites = Map(),  // Those that were just put to sleep, until it's known what for.
   due: List<Answer> = [],
   failed_stops: List<Text> = [],  // Those that haven't been announced yet.
@@ -91,15 +91,29 @@ fn World.may_sleep(self, preview: PreviewId, site: Site) -> Bool {
   @now - site.used_at >= idle_after and not @underway.has(preview)
 }
 
+fn World.sites_in_use(self) -> List<Site> {
+  @sites.filter_map((id, site) => if @may_sleep(id, site) { none } else { site })
+}
+
 // Whether a preview in the line needs no more memory than there is, with every idle one asleep.
 fn World.has_room_for(self, preview: PreviewId) -> Bool {
   alone = @trees(preview, @open[preview].wanted)
-  if @promised_mb(@sites.values(), alone) == @promised_mb(@sites.values()) { return true }
-
   var both = copy alone
   if @sites.get(preview) is some(site) { @add_processes(edit both, site.addresses) }
-  in_use = @sites.filter_map((id, site) => if @may_sleep(id, site) { none } else { site })
-  @promised_mb(in_use, if both.values().sum() <= @limit_mb { both } else { alone }) <= @limit_mb
+  needed = if both.values().sum() <= @limit_mb { both } else { alone }
+  @promised_mb(@sites_in_use(), needed) <= @limit_mb
+}
+
+// Whether this service is running or on its way, so that a preview can share it.
+fn World.is_begun(self, tree: Str) -> Bool {
+  @processes.any((_, process) => process.tree == tree and process.state is :starting | :up)
+}
+
+// Returns the revision that the preview was starting, if any.
+fn World.end_start(edit self, preview: PreviewId) -> Text? {
+  revision = copy (try @underway.get(preview))
+  @underway.retain((other, _) => other != preview)
+  revision
 }
 
 // Checks that the sleepers made enough room, and that none of them could have stayed, even if
@@ -144,7 +158,19 @@ fn World.hear_answer(edit self, preview: PreviewId, text: Str) {
   expect @due.remove(at).text == text
 }
 
+// A starting preview loses its memory only if no sleep would make enough, and only after every
+// later one that still has something to start.
+fn World.take_back_memory(edit self, preview: PreviewId) {
+  expect @promised_mb(@sites_in_use()) > @limit_mb
+  unfinished =
+    @underway.keys().filter(id => @trees(id, @underway[id]).any((it, _) => not @is_begun(it)))
+  expect unfinished.last() == preview
+  _ = @end_start(preview)
+  @line.insert(0, preview)
+}
+
 fn World.hear_waiting(edit self, preview: PreviewId, revision: Str) {
+  if @underway.has(preview) { @take_back_memory(preview) }
   expect @line.has(preview) and @open[preview].wanted == revision
   expect not @is_due_an_answer(preview) and @told_to_wait.add(preview)
 }
@@ -159,9 +185,8 @@ fn World.hear_starting(edit self, preview: PreviewId, revision: Str) {
   expect @line.first_where(other => earlier.has_room_for(other)) == preview
 
   // It takes nobody's memory, and replaces its site with no gap if the two can fit together.
-  before_mb = @promised_mb(@sites.values())
   @underway[preview] = revision
-  expect @promised_mb(@sites.values()) <= max(before_mb, @limit_mb)
+  expect not @is_overpromised()
   if @sleepers.get(preview) is some(site) {
     var both = @trees(preview, revision)
     @add_processes(edit both, site.addresses)
@@ -173,7 +198,7 @@ fn World.hear_starting(edit self, preview: PreviewId, revision: Str) {
 }
 
 fn World.hear_ready(edit self, preview: PreviewId, revision: Str, addresses: Map<Text, Text>) {
-  expect @underway.swap_remove(preview) == revision and not @is_due_an_answer(preview)
+  expect @end_start(preview) == revision and not @is_due_an_answer(preview)
   declared = @pushed[revision]
   expect addresses.size == declared.size
   for name, address in addresses {
@@ -207,8 +232,7 @@ fn World.start(edit self, id: InstanceId, recipe: Recipe, endpoints: [Endpoint])
   tree = "{recipe.client}/{recipe.name}:{recipe.version}:{recipe.memory_mb}({below})"
 
   // What could be shared isn't started again.
-  expect not @processes.any((_, other) => other.tree == tree and other.state is :starting | :up)
-  expect @is_awaited(tree)
+  expect not @is_begun(tree) and @is_awaited(tree)
   @processes["{id}"] = Process { tree, memory_mb: recipe.memory_mb, callees, state: :starting }
   expect @processes.values().sum(process => process.memory_mb) <= @limit_mb
 }
@@ -235,6 +259,9 @@ fn World.advance(edit self, edit worker: Scheduler) {
   for announcement in actions.announcements { @hear(announcement) }
   expect @due.is_empty() and @failed_stops.is_empty() and @told_to_wait == Set.of(@line)
   expect @sleepers.is_empty() and not @line.any(preview => @has_room_for(preview))
+
+  // Every starting preview can finish, even if no failed stop ever succeeds.
+  expect not @is_overpromised()
 
   for job in actions.jobs {
     match job {
@@ -267,7 +294,7 @@ fn World.push(edit self, edit worker: Scheduler, preview: PreviewId, declared: [
   @pushed[revision] = copy declared
   @open.get_or_insert(preview, Revisions { wanted: revision }).wanted = revision
   @told_to_wait.swap_remove(preview)
-  if @underway.swap_remove(preview) is none {
+  if @end_start(preview) is none {
     @line.push_unique(preview)
   } else if @promised_mb(@sites.values(), @trees(preview, revision)) <= @limit_mb {
     // It keeps the memory that it was given, whatever arrives with it.
@@ -303,7 +330,7 @@ fn World.visit(edit self, edit worker: Scheduler, preview: PreviewId) {
 fn World.close(edit self, edit worker: Scheduler, preview: PreviewId) {
   @open.swap_remove(preview)
   @sites.swap_remove(preview)
-  @underway.swap_remove(preview)
+  _ = @end_start(preview)
   @leave_line(preview)
   @due.push(Answer { preview, text: "closed" })
   worker.close(preview)
@@ -311,7 +338,7 @@ fn World.close(edit self, edit worker: Scheduler, preview: PreviewId) {
 
 fn World.give_up(edit self, preview: PreviewId) {
   @due.push(Answer { preview, text: "failed {@open[preview].wanted}" })
-  @underway.swap_remove(preview)
+  _ = @end_start(preview)
   edit revisions = @open[preview]
   if revisions.last_ready is some(revision) { revisions.wanted = revision }
 }
