@@ -40,7 +40,7 @@ pub type Host {
   pub readonly next_id: InstanceId,
   pub readonly instances: Instances = Map(),  // Oldest first.
   pub readonly serving: Map<PreviewId, Deployment> = Map(),
-  pub readonly upcoming: Map<PreviewId, Deployment> = Map(),  // These are still starting.
+  pub readonly upcoming: Map<PreviewId, Deployment> = Map(),  // Still starting, and oldest first.
   reusable: Map<Recipe, InstanceId> = Map(),
 }
   // Whatever has begun to start, and hasn't been stopped, fits in the memory limit.
@@ -280,13 +280,15 @@ pub fn Host.promote(edit self, preview: PreviewId) -> Bool {
   deployment = @upcoming.get(preview) else return false
   if not @all_healthy(deployment.ids) { return false }
   @serving[preview] = deployment
-  @upcoming.swap_remove(preview)
+  @upcoming.retain((other, _) => other != preview)
   true
 }
 
 // Gives up the preview's upcoming deployment, and returns whether it had one.
 pub fn Host.abandon(edit self, preview: PreviewId) -> Bool {
-  @upcoming.swap_remove(preview) is not none
+  if not @upcoming.has(preview) { return false }
+  @upcoming.retain((other, _) => other != preview)
+  true
 }
 
 // Stops serving the preview, because it's asleep or closed.

@@ -44,8 +44,6 @@ pub fn Footprint.add(edit self, host: Host, ids: [InstanceId]) {
   }
 }
 
-pub fn Footprint.has_all(self, ids: [InstanceId]) -> Bool { ids.all(id => @ids.has(id)) }
-
 // The memory that `add` would add.
 fn Footprint.extra_mb(self, host: Host, ids: [InstanceId]) -> Int {
   claim result

@@ -240,14 +240,18 @@ fn Scheduler.admit_queued(edit self, now: Duration) -> Bool {
   claim only_idle_slept(old self, self, now)
 
   // Memory that was counted on may have got stuck since the last plan was admitted.
-  if not @stop_retries.is_empty() { _ = @make_room(@room(now), now) }
+  if not @stop_retries.is_empty() {
+    @take_back_memory(now)
+    _ = @make_room(@room(now), now)
+  }
+
   if @queue.is_empty() { return false }
 
   var available = @room(now), has_admitted = false
   for preview in copy @queue {
     invariant only_idle_slept(old self, self, now)
 
-    if not @can_admit(preview, available.pinned) { continue }
+    if not @demand(preview).fits_beside(@host, available.pinned) { continue }
     @reserve(preview)
     available = @room(now)
     sleepers = @make_room(available, now)
@@ -261,10 +265,22 @@ fn Scheduler.admit_queued(edit self, now: Duration) -> Bool {
   has_admitted
 }
 
-// A failed stop can leave more promised than there is, which needn't hold up what adds nothing.
-fn Scheduler.can_admit(self, preview: PreviewId, pinned: Footprint) -> Bool {
-  demand = @demand(preview)
-  demand.fits_beside(@host, pinned) or (demand.new_mb == 0 and @promised().has_all(demand.existing))
+// If a failed stop leaves more promised than any sleep could make up for, sends the latest starting
+// previews back to the front of the line, until the rest can finish.
+fn Scheduler.take_back_memory(edit self, now: Duration) {
+  claim only_idle_slept(old self, self, now)
+
+  while @room(now).pinned.total_mb > @host.limit_mb {
+    invariant only_idle_slept(old self, self, now)
+
+    unfinished = @host.upcoming.keys()
+      .filter(it => @host.upcoming[it].ids.any(id => @host.is_in_phase(id, :reserved)))
+    preview = unfinished.last() else panic("all that has begun to start fits in the limit")
+    _ = @host.abandon(preview)
+    @queue.insert(0, preview)
+    @previews[preview].is_told_to_wait = true
+    @outbox.push(:waiting(@wanted_revision(preview)))
+  }
 }
 
 fn Scheduler.reserve(edit self, preview: PreviewId) {

@@ -276,10 +276,11 @@ test "a preview that needs no more memory doesn't wait for a service that won't 
   bench.deploy("b", "r1", "web:2:200")
   expect bench.close("b") == "closed b; stop 3"
   expect bench.push("c", "r1", "web:3:200") == "starting c r1"
-  expect bench.spoil(3) == "stop_failed 3"
+  expect bench.spoil(3) == "stop_failed 3; waiting c r1"
   expect bench.push("d", "r1", "db:1") == "starting d r1; ready d r1 @1"
   expect bench.push("a", "r2", "db:1") == "starting a r2; ready a r2 @1; stop 2"
-  expect bench.push("e", "r1", "web:4") == "waiting e r1"
+  expect bench.push("e", "r1", "web:4:200") == "waiting e r1"
+  expect bench.push("f", "r1", "web:5") == "starting f r1"
 }
 
 test "a waiting preview that's put to sleep keeps its turn for the memory that's left" {
@@ -298,9 +299,8 @@ test "a preview that can't finish beside a failed stop doesn't hold up one that 
   bench.deploy("a", "r1", "web:1:200")
   _ = bench.close("a")
   expect bench.push("big", "r1", "web:2:900") == "starting big r1"
-  failure = bench.spoil(1)
+  expect bench.spoil(1) == "stop_failed 1; waiting big r1"
   expect bench.push("small", "r1", "web:3") == "starting small r1; start 3 web"
-  expect failure == "stop_failed 1; waiting big r1"
   expect bench.wait(30s) == "stop 1"
   expect bench.finish(1) == "starting big r1; start 4 web"
 }
