@@ -316,3 +316,23 @@ test "of two half-started previews with room left for one, the earlier finishes"
   expect bench.spoil(1) == "stop_failed 1; waiting b r1; stop 5"
   expect bench.finish(5) == "start 4 web @3"
 }
+
+test "stops that keep hanging don't keep the helpers from other work" {
+  var bench = Bench(1000, max_helpers: 1)
+  bench.deploy("a", "r1", "web:1 db:1")
+  bench.deploy("b", "r1", "web:2")
+  expect bench.close("a") == "closed a; stop 1"
+  bench.now += 5m
+  expect bench.spoil(1) == "stop_failed 1; stop 2"
+  expect bench.close("b") == "closed b" and bench.push("c", "r1", "web:3") == "starting c r1"
+  bench.now += 5m
+  expect bench.spoil(2) == "stop_failed 2; stop 3"
+  expect bench.spoil(3) == "stop_failed 3; start 4 web"
+  expect bench.finish(4) == "ready c r1 @4; stop 1"
+
+  // The retries take turns.
+  bench.now += 5m
+  expect bench.spoil(1) == "stop_failed 1; stop 2"
+  bench.now += 5m
+  expect bench.spoil(2) == "stop_failed 2; stop 3"
+}
