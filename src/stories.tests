@@ -11,7 +11,6 @@ import ./scheduler { Endpoint, Job, Scheduler, Settings }
 import ./state
 
 const idle_after = 10m
-const max_helpers = 3
 
 type State = starting | up | broken | stopping
 
@@ -38,6 +37,7 @@ data Answer { preview: PreviewId, text: Text }
 
 type World {
   limit_mb: Megabytes,
+  max_helpers: Int,
   now: Duration = 0s,
   processes: Map<Text, Process> = Map(),  // By address, which is the instance's number.
   used_ids: Set<InstanceId> = Set(),
@@ -273,8 +273,8 @@ fn World.advance(edit self, edit worker: Scheduler) {
     }
   }
 
-  expect @busy().size <= max_helpers
-  expect @busy().size == max_helpers or not @processes.any((address, _) => @may_stop(address))
+  expect @busy().size <= @max_helpers
+  expect @busy().size == @max_helpers or not @processes.any((address, _) => @may_stop(address))
 
   // The worker may now wait until the deadline, so nothing can be left for an earlier call.
   deadline = worker.next_deadline(@now) else (@now + 24h)
@@ -394,8 +394,14 @@ fn World.restart(edit self, edit worker: Scheduler, is_crash: Bool, limit_mb: Me
   expect calls == Map.of_pairs(@processes.map((address, process) => (address, process.callees)))
   expect Set.of(saved.previews.map(it => it.id)) == Set.of(@open.keys())
 
-  worker = Scheduler(Settings { limit_mb, idle_after, max_helpers }, saved)
-  self = World { limit_mb, pushed: @pushed, open: @open, used_ids: @used_ids }
+  worker = Scheduler(Settings { limit_mb, idle_after, max_helpers: @max_helpers }, saved)
+  self = World {
+    limit_mb,
+    max_helpers: @max_helpers,
+    pushed: @pushed,
+    open: @open,
+    used_ids: @used_ids,
+  }
 }
 
 // Lets every helper succeed and time pass, until the scheduler has nothing more to do.
@@ -408,6 +414,20 @@ fn World.run_out(edit self, edit worker: Scheduler) {
       @now = worker.next_deadline(@now) else return
     }
   }
+}
+
+// Lets five minutes pass, in which every helper succeeds at once, except for the stops of these
+// processes. Those time out at the end.
+fn World.wait_for_hung_stops(edit self, edit worker: Scheduler, hung: [Text]) {
+  loop {
+    @advance(edit worker)
+    quick =
+      @busy().filter(address => not hung.has(address) or @processes[address].state is :starting)
+    @end_helper(edit worker, quick.first() else break, true)
+  }
+
+  @now += 5m
+  for address in @busy() { @end_helper(edit worker, address, false) }
 }
 
 // Up to 500 MB of services, with few enough versions that previews often have some in common.
@@ -456,8 +476,8 @@ type BatchSize = Int where 1 <= it <= 6
 
 test "the rules hold in any story" (seed: u64, extra_hundreds: u8, batch_size: BatchSize) {
   limit_mb: Megabytes = 500 + 100 * (Int(extra_hundreds) % 10)
-  var worker = Scheduler(Settings { limit_mb, idle_after, max_helpers })
-  var world = World { limit_mb }, rng = random.new(seed)
+  var worker = Scheduler(Settings { limit_mb, idle_after, max_helpers: 3 })
+  var world = World { limit_mb, max_helpers: 3 }, rng = random.new(seed)
   for _ in 0..500 {
     world.act(edit worker, edit rng)
     if rng.below(100) == 0 {
@@ -476,4 +496,29 @@ test "the rules hold in any story" (seed: u64, extra_hundreds: u8, batch_size: B
   for preview in world.open.keys() { world.close(edit worker, preview) }
   world.run_out(edit worker)
   expect world.processes.is_empty()
+}
+
+type HelperCount = Int where 1 <= it <= 3
+
+test "stops that hang forever hold up only what needs their memory" (
+  seed: u64,
+  extra_hundreds: u8,
+  max_helpers: HelperCount,
+) {
+  limit_mb: Megabytes = 500 + 100 * (Int(extra_hundreds) % 30)
+  var worker = Scheduler(Settings { limit_mb, idle_after, max_helpers })
+  var world = World { limit_mb, max_helpers }, rng = random.new(seed)
+  for _ in 0..100 {
+    world.act(edit worker, edit rng)
+    world.advance(edit worker)
+  }
+
+  // Most of what's running will never stop, and then every preview is pushed again.
+  hung = world.processes.keys().filter(_ => rng.below(4) > 0)
+  for preview in world.open.keys() { world.push(edit worker, preview, random_services(edit rng)) }
+
+  // That's long enough for each stop to have its turn, and for each preview to go idle.
+  for _ in 0..hung.size + 3 * world.open.size + 1 { world.wait_for_hung_stops(edit worker, hung) }
+  expect world.underway.is_empty()
+  expect world.processes.all((address, _) => hung.has(address) or not world.may_stop(address))
 }
