@@ -25,7 +25,7 @@
 - A push to a preview that's starting keeps the memory that it was given. If it needs more than that and what's free, it gives that memory up and goes to the front of the line.
 - Previews are put to sleep only if that makes enough room. The most recently used are kept, and a preview whose replacement is starting is always kept.
 - The old services are stopped right after `ready` is written, with no time for requests to drain. A helper's `stop` can add that.
-- A failed stop is tried again every 30 seconds. Until it succeeds, the service keeps its memory and all that it calls. If starting previews counted on that memory, idle ones sleep to make up for all of it. If they can't, the latest starting previews go back to the front of the line, and are announced as `waiting`, until the rest can finish. What those had started is stopped. When the worker starts or ends, each stop is tried once, and it exits with 1 if any fails.
+- A failed stop is tried again after 30 seconds, once no start or first stop needs the helper, and such retries take turns. Until it succeeds, the service keeps its memory and all that it calls. If starting previews counted on that memory, idle ones sleep to make up for all of it. If they can't, the latest starting previews go back to the front of the line, and are announced as `waiting`, until the rest can finish. What those had started is stopped. When the worker starts or ends, each stop is tried once, and it exits with 1 if any fails.
 - Nothing is started or stopped while announcements wait for their reader. After a signal, the reader gets 5 seconds for each write, and then the services are stopped anyway. If that leaves half a line, nothing follows it.
 - An address is one word of visible ASCII. A start that prints none has failed.
 - Each run begins by announcing every remembered preview as `asleep`. A `closed` can be lost in a crash, so a sender that hasn't seen one should close again. Only one worker may use a state folder at a time.

@@ -402,6 +402,15 @@ pub fn Host.mark_stop_failed(edit self, id: InstanceId) {
   @instances[id].phase = :broken
 }
 
+// Marks an instance whose stop has failed as stopping once more.
+pub fn Host.stop_again(edit self, id: InstanceId) {
+  require @is_in_phase(id, :broken)
+  claim @is_in_phase(id, :stopping) and not is_held(@serving, id) and not is_held(@upcoming, id)
+  claim every other, instance in old @instances { other == id or @instances.get(other) == instance }
+
+  @instances[id].phase = :stopping
+}
+
 // The instances that may be running.
 pub fn Host.leftovers(self) -> List<Leftover> {
   claim every id, instance in @instances {

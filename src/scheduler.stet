@@ -459,15 +459,16 @@ fn Scheduler.promote_healthy(edit self, now: Duration) {
   }
 }
 
-// Stops go first, since starts may be waiting for their memory.
+// Stops go first, since starts may be waiting for their memory. Retries go last and take turns, or
+// a few stops that hang would keep every helper busy for good.
 fn Scheduler.begin_jobs(edit self, now: Duration) -> List<Job> {
   claim every job in result { @is_safe(job, now) }
 
   busy = @host.instances.count((_, instance) => instance.phase is :starting | :stopping)
-  postponed = Set.of(@stop_retries.keys().filter(id => @stop_retries[id] > now))
+  failed = Set.of(@stop_retries.keys())
   var jobs = List<Job>()
   while busy + jobs.size < @settings.max_helpers {
-    id = @host.stop_next(postponed) else break
+    id = @host.stop_next(postponed: failed) else break
     jobs.push(:stop(id))
   }
 
@@ -479,7 +480,28 @@ fn Scheduler.begin_jobs(edit self, now: Duration) -> List<Job> {
     jobs.push(:start(id, recipe, @endpoints(recipe.calls)))
   }
 
+  while busy + jobs.size < @settings.max_helpers {
+    invariant every job in jobs { @is_safe(job, now) }
+
+    id = @retry_next(now) else break
+    jobs.push(:stop(id))
+  }
+
   jobs
+}
+
+// Marks the failed stop that has been due the longest as stopping, and returns it.
+fn Scheduler.retry_next(edit self, now: Duration) -> InstanceId? {
+  claim if result is some(id) { @is_safe(:stop(id), now) }
+  claim every job: Job {
+    if (old self).is_safe(job, now) { @is_safe(job, now) }
+  }
+
+  due = @stop_retries.keys()
+    .filter(id => @stop_retries[id] <= now and @host.is_in_phase(id, :broken))
+  id = try due.min_by(it => @stop_retries[it])
+  @host.stop_again(id)
+  id
 }
 
 fn Scheduler.endpoints(self, ids: [InstanceId]) -> List<Endpoint> {
