@@ -71,3 +71,26 @@ wait $worker || status=$?
 test $status -eq 1
 test "$(tr -s x < out)" = '{"type":"starting","client":"acme","preview":"pr-1","revision":"x'
 test "$(echo $(cat calls))" = "start 1 start 2 stop 2 stop 1"
+
+# Without a signal the reader may take its time, both when the input ends and when a run begins.
+# slow_run EVENTS LINES: runs a worker, and stays away after that many lines of its announcements.
+slow_run() {
+  : > calls
+  "$PROGRAM" --helper ./helper --memory 300 --state state < "$1" > announcements &
+  worker=$!
+  exec 4< announcements
+  for _ in $(seq "$2"); do read -r _ <&4; done
+  sleep 6
+  mv calls calls_while_away
+  cat <&4 > out
+  wait $worker
+  test "$(tr -s x < out)" = '{"type":"asleep","client":"acme","preview":"x"}'
+}
+
+rm -r state
+printf '{"type":"push","client":"acme","preview":"%s","revision":"r1","services":[%s]}\n' \
+  "$long" "$db" > one_push
+slow_run one_push 2
+test "$(cat calls_while_away)" = "start 1"
+test "$(cat calls)" = "stop 1"
+slow_run /dev/null 0
