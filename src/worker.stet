@@ -11,7 +11,7 @@ import ./scheduler { Scheduler, Settings }
 import ./state { State, StateFolder }
 import ./teardown
 
-// How long a reader that has stalled may hold up the teardown.
+// How long a reader that has stalled may hold up the teardown, once a signal has arrived.
 const last_write_limit = 5s
 
 type Worker {
@@ -62,12 +62,20 @@ fn Worker.shut_down(edit self) {
 
 // Sends the last announcements and then stops the state's leftovers, even if nobody is listening.
 fn Worker.clear_host(edit self, state: State) {
-  tasks.uncanceled(last_write_limit, () => @send(grace: 0s)) catch e {
+  @send_last() catch e {
     @stop_leftovers(state)
     fail e
   }
 
   @stop_leftovers(state)
+}
+
+// Waits for the reader as the loop does, but still gives it a chance after a signal.
+fn Worker.send_last(edit self) {
+  @send(grace: last_write_limit) catch e {
+    if not tasks.is_canceled() { fail e }
+    tasks.uncanceled(last_write_limit, () => @send(grace: 0s))
+  }
 }
 
 fn Worker.stop_leftovers(edit self, state: State) {
