@@ -161,6 +161,34 @@ test "a preview isn't announced until a restart would remember it" {
   })
 }
 
+test "what couldn't be saved isn't announced, and the addresses are taken back all the same" {
+  with_helper(() => {
+    worker = start_command(options)
+    worker.type_text(push("a", "v1"))
+    wait(1m)
+    set_disk_fault(:full)
+    worker.type_text(event("close", "a") + push("b", "v2"))
+    expect worker.wait_for_exit(1m) == 1 and worker.stderr().lines().size == 1
+    expect summary(worker.stdout()) == "starting a, ready a, asleep a"
+    expect helper_calls()[2..] == ["stop 2", "stop 1"]
+  })
+}
+
+test "a closure that arrives with a signal outlasts a kill during the last stops" {
+  with_helper(() => {
+    worker = start_command(options)
+    worker.type_text(push("a", "v1"))
+    wait(1m)
+    worker.type_text(event("close", "a"))
+    worker.signal(:term)
+    wait(1s)
+    expect summary(worker.stdout()).ends_with("closed a")
+    worker.signal(:kill)
+    wait(1s)
+    expect summary(run_command(options, input: event("visit", "a")).stdout).ends_with("unknown a")
+  })
+}
+
 test "addresses are taken back before the last stops, and before those after a crash" {
   with_helper(() => {
     var worker = start_command(options)
