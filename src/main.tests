@@ -326,6 +326,53 @@ test "whatever fails, the next run stops every service that was started" {
   })
 }
 
+// The types of a preview's announcements.
+fn news_of(preview: Str, output: Str) -> List<Text> {
+  output.lines()
+    .map(line => json.parse(line))
+    .filter(announcement => announcement.at("preview").text() == preview)
+    .map(announcement => copy announcement.at("type").text())
+}
+
+type Mishap = disk_fails(after_syncs: Int) | output_is_lost | signal
+
+test "however a run ends, the next one agrees with what it announced" {
+  events = [push("a", "v1"), push("b", "v2"), event("close", "a"), push("c", "v3")]
+  unlucky = each(0..events.size)
+  mishap = each(Mishap.disk_fails(each(0..4)), Mishap.output_is_lost, Mishap.signal)
+  is_killed = each(false, true)
+  with_helper(() => {
+    worker = start_command(options)
+    for at, line in events {
+      wait(1m)
+      worker.type_text(line)
+      if at != unlucky { continue }
+      match mishap {
+        :disk_fails(syncs) => set_disk_fault(:error_after(syncs), optional: true)
+        :output_is_lost => worker.close_output()
+        :signal => worker.signal(:term)
+      }
+
+      wait(1s)
+      if is_killed { worker.signal(:kill) }
+    }
+
+    worker.close_input()
+    expect worker.wait_for_exit(5m) is not none
+    set_disk_fault(:ok)
+    previews = ["a", "b", "c"]
+    next = run_command(options, input: previews.map(it => event("visit", it)).join(""))
+    expect next.exit_code == 0
+
+    for preview in previews {
+      heard = news_of(preview, worker.stdout())
+      is_forgotten = news_of(preview, next.stdout).has("unknown")
+      if heard.has("closed") { expect is_forgotten }
+      if not heard.is_empty() and preview != "a" { expect not is_forgotten }
+    }
+  })
+}
+
 test "--jobs limits the starts, and the last stops too" {
   with_helper(() => {
     worker = start_command("{options} --jobs 1")
