@@ -28,4 +28,5 @@
 - A failed stop is tried again after 30 seconds, once no start or first stop needs the helper, and such retries take turns. Until it succeeds, the service keeps its memory and all that it calls. If starting previews counted on that memory, idle ones sleep to make up for all of it. If they can't, the latest starting previews go back to the front of the line, and are announced as `waiting`, until the rest can finish. What those had started is stopped. When the worker starts or ends, each stop is tried once, and it exits with 1 if any fails.
 - Nothing is started or stopped while announcements wait for their reader. After a signal, the reader gets 5 seconds for each write, and then the services are stopped anyway. If that leaves half a line, nothing follows it.
 - An address is one word of visible ASCII. A start that prints none has failed.
+- Nothing is announced until it's saved. If the state can't be saved, the worker drops the events since its last save, announces every remembered preview as `asleep`, and ends.
 - Each run begins by announcing every remembered preview as `asleep`. A `closed` can be lost in a crash, so a sender that hasn't seen one should close again. Only one worker may use a state folder at a time.

@@ -18,6 +18,7 @@ type Worker {
   scheduler: Scheduler,
   helpers: Helpers,
   folder: StateFolder,
+  saved: State,  // What the next run would begin with.
   began: MonotonicTime,
   lines: streams.LineReader,
   has_input_ended: Bool = false,
@@ -33,13 +34,13 @@ pub fn run(settings: Settings, take helpers: Helpers, take folder: StateFolder) 
     scheduler: Scheduler(settings, saved),
     helpers,
     folder,
+    saved,
     began: Clock.monotonic(),
     lines: streams.LineReader.new(system.no_limit),
   }
 
   // If the last run was killed, its addresses were never taken back, and its services use memory.
-  worker.announce(saved.previews.map(preview => Announcement.asleep(scheduler.subject(preview.id))))
-  worker.clear_host(saved)
+  worker.recover()
 
   worker.work() catch e {
     // A cancel also makes writes fail, which isn't worth reporting.
@@ -57,17 +58,30 @@ pub fn run(settings: Settings, take helpers: Helpers, take folder: StateFolder) 
 
 fn Worker.shut_down(edit self) {
   @announce(@scheduler.shut_down())
-  @clear_host(@scheduler.state())
-}
-
-// Sends the last announcements and then stops the state's leftovers, even if nobody is listening.
-fn Worker.clear_host(edit self, state: State) {
-  @send_last() catch e {
-    @stop_leftovers(state)
+  tasks.uncanceled(forever, () => @save(@scheduler.state())) catch e {
+    @recover()
     fail e
   }
 
-  @stop_leftovers(state)
+  @clear_host()
+}
+
+// Ends a run by what it saved alone. That covers every address that it announced and every service
+// that it began, while the announcements that are still unsent may not be true of it.
+fn Worker.recover(edit self) {
+  @unsent.clear()
+  @announce(@saved.previews.map(preview => Announcement.asleep(scheduler.subject(preview.id))))
+  @clear_host()
+}
+
+// Sends the last announcements and then stops the saved leftovers, even if nobody is listening.
+fn Worker.clear_host(edit self) {
+  @send_last() catch e {
+    @stop_leftovers()
+    fail e
+  }
+
+  @stop_leftovers()
 }
 
 // Waits for the reader as the loop does, but still gives it a chance after a signal.
@@ -78,10 +92,10 @@ fn Worker.send_last(edit self) {
   }
 }
 
-fn Worker.stop_leftovers(edit self, state: State) {
+fn Worker.stop_leftovers(edit self) {
   @helpers.cancel_all()
-  leftovers = teardown.stop_all(edit @helpers, state.leftovers, @scheduler.settings.max_helpers)
-  tasks.uncanceled(forever, () => @folder.save(State { ..state, leftovers }))
+  leftovers = teardown.stop_all(edit @helpers, @saved.leftovers, @scheduler.settings.max_helpers)
+  tasks.uncanceled(forever, () => @save(State { ..@saved, leftovers }))
   if not leftovers.is_empty() {
     fail error.other("{leftovers.size} of the services may still be running")
   }
@@ -124,7 +138,7 @@ fn Worker.work(edit self) {
     @announce(actions.announcements)
 
     // A crash after the save loses track of no service, and of no preview that was announced.
-    @folder.save(@scheduler.state())
+    @save(@scheduler.state())
     @send(grace: last_write_limit)
 
     // After a signal no helper can be run, which would look like a failed start or stop.
@@ -134,6 +148,11 @@ fn Worker.work(edit self) {
 
     @wait(@scheduler.next_deadline(now))
   }
+}
+
+fn Worker.save(edit self, take state: State) {
+  @folder.save(state)
+  @saved = state
 }
 
 fn Worker.announce(edit self, news: [Announcement]) {
