@@ -189,6 +189,22 @@ test "a closure that arrives with a signal outlasts a kill during the last stops
   })
 }
 
+test "a closure that couldn't be announced is announced by the next run, and only by that" {
+  with_helper(() => {
+    worker = start_command(options)
+    worker.type_text(push("a", "v1"))
+    wait(1m)
+    worker.close_output()
+    is_reopened = each(false, true)
+    worker.type_text(event("close", "a") + if is_reopened { push("a", "v2") } else { "" })
+    expect worker.wait_for_exit(1m) == 1
+
+    expect summary(run_command(options).stdout)
+      == if is_reopened { "closed a, asleep a" } else { "closed a" }
+    expect summary(run_command(options).stdout) == if is_reopened { "asleep a" } else { "" }
+  })
+}
+
 test "addresses are taken back before the last stops, and before those after a crash" {
   with_helper(() => {
     var worker = start_command(options)
