@@ -382,9 +382,15 @@ test "however a run ends, the next one agrees with what it announced" {
 
     for preview in previews {
       heard = news_of(preview, worker.stdout())
-      is_forgotten = news_of(preview, next.stdout).has("unknown")
+      heard_next = news_of(preview, next.stdout)
+      is_forgotten = heard_next.has("unknown")
       if heard.has("closed") { expect is_forgotten }
       if not heard.is_empty() and preview != "a" { expect not is_forgotten }
+
+      // The next run's first word on it takes back any address that the reader still has.
+      if heard.last() is some(last) and last != "closed" {
+        expect heard_next[0] == if is_forgotten { "closed" } else { "asleep" }
+      }
     }
   })
 }
