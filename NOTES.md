@@ -29,4 +29,4 @@
 - Nothing is started or stopped while announcements wait for their reader. After a signal, the reader gets 5 seconds for each write, and then the services are stopped anyway. If that leaves half a line, nothing follows it.
 - An address is one word of visible ASCII. A start that prints none has failed.
 - Nothing is announced until it's saved. If the state can't be saved, the worker drops the events since its last save, announces every remembered preview as `asleep`, and ends.
-- Each run begins by announcing every remembered preview as `asleep`. A `closed` can be lost in a crash, so a sender that hasn't seen one should close again. Only one worker may use a state folder at a time.
+- Each run begins by announcing every remembered preview as `asleep`. Before that, it repeats any `closed` that the last run may not have written. Events that a run hadn't saved are lost with it, so a sender that gets no answer should send again. Only one worker may use a state folder at a time.

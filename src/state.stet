@@ -2,6 +2,7 @@
 import error
 import io
 import json { Json }
+import ./announcements
 import ./host { InstanceId, Leftover, PreviewId }
 import ./plans { Plan }
 
@@ -9,6 +10,7 @@ pub data State {
   next_id: InstanceId,
   previews: List<SavedPreview>,
   leftovers: List<Leftover>,  // An instance is listed here before its start begins.
+  closures: List<announcements.Preview> = [],  // Those that may not have been announced.
 }
 
 pub data SavedPreview { id: PreviewId, wanted: Plan, last_ready: Plan? }

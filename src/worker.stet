@@ -22,7 +22,7 @@ type Worker {
   began: MonotonicTime,
   lines: streams.LineReader,
   has_input_ended: Bool = false,
-  unsent: Text = "",             // The announcements that haven't been written yet.
+  unsent: List<Announcement> = [],
   is_output_torn: Bool = false,  // Part of `unsent` was written, so it can't be sent again.
 }
 
@@ -70,6 +70,7 @@ fn Worker.shut_down(edit self) {
 // that it began, while the announcements that are still unsent may not be true of it.
 fn Worker.recover(edit self) {
   @unsent.clear()
+  @announce(@saved.closures.map(preview => Announcement.closed(preview)))
   @announce(@saved.previews.map(preview => Announcement.asleep(scheduler.subject(preview.id))))
   @clear_host()
 }
@@ -150,24 +151,27 @@ fn Worker.work(edit self) {
   }
 }
 
+// A closed preview isn't among the state's previews, so its closure is kept until it's been sent.
 fn Worker.save(edit self, take state: State) {
+  state.closures = @unsent.filter_map(it => if it is :closed(preview) { preview } else { none })
   @folder.save(state)
   @saved = state
 }
 
-fn Worker.announce(edit self, news: [Announcement]) {
-  for announcement in news { @unsent.add(announcement.line()) }
-}
+fn Worker.announce(edit self, news: [Announcement]) { @unsent.extend(news) }
+
+fn text_of(news: [Announcement]) -> Text { news.map(announcement => announcement.line()).join("") }
 
 // If the task is canceled in the middle of the write, the rest of it has `grace` to finish.
 fn Worker.send(edit self, grace: Duration) {
   claim if succeeds {
-    (old @unsent).is_empty() or Stdout.write_unbuffered((old @unsent).bytes, _) returned :done
+    (old @unsent).is_empty()
+      or Stdout.write_unbuffered(text_of(old @unsent).bytes, _) returned :done
   }
 
   if @is_output_torn { fail output_error(:canceled) }
   if @unsent.is_empty() { return }
-  match Stdout.write_unbuffered(@unsent, grace.ms()) {
+  match Stdout.write_unbuffered(text_of(@unsent), grace.ms()) {
     :done => @unsent.clear()
     :torn(_) | :malformed => {
       @is_output_torn = true
