@@ -497,6 +497,13 @@ fn Scheduler.retry_next(edit self, now: Duration) -> InstanceId? {
     if (old self).is_safe(job, now) { @is_safe(job, now) }
   }
 
+  // No retry that's due is passed over for a later one, or for none.
+  claim every id, time in @stop_retries {
+    if time <= now and @host.is_in_phase(id, :broken) {
+      result is some(first) and @stop_retries[first] <= time
+    }
+  }
+
   due = @stop_retries.keys()
     .filter(id => @stop_retries[id] <= now and @host.is_in_phase(id, :broken))
   id = try due.min_by(it => @stop_retries[it])
