@@ -324,6 +324,15 @@ test "a damaged state isn't taken for an empty one" {
   })
 }
 
+test "a state whose next instance number no run could have reached is damaged" {
+  with_helper(() => {
+    next_id = each(Int.max_value(), 0, -1)
+    write_file("state/state.json", `{"next_id":` + "{next_id}" + `,"previews":[],"leftovers":[]}`)
+    ended = run_command(options, input: push("a", "v1"))
+    expect ended.exit_code == 1 and ended.stderr.contains("is damaged") and helper_calls() == []
+  })
+}
+
 test "whatever fails, the next run stops every service that was started" {
   with_helper(() => {
     _ = simulate(() => run_command(options, input: push("a", "v1") + push("b", "v2")))
