@@ -33,7 +33,16 @@ pub fn StateFolder.open(folder: Path) -> StateFolder {
 
 pub fn StateFolder.load(self) -> State {
   saved = io.read(@file) catch io.Error { reason: :missing, .. } { return State() }
-  json.decode<State>(saved) catch e { fail error.other("{@file.display()} is damaged: {e}") }
+  state = json.decode<State>(saved) catch e {
+    fail error.other("{@file.display()} is damaged: {e}")
+  }
+
+  // No run counts that far, and from there none can overflow.
+  if not (1 <= state.next_id <= 1 << 62) {
+    fail error.other("{@file.display()} is damaged: next_id is out of range")
+  }
+
+  state
 }
 
 pub fn StateFolder.save(edit self, state: State) {
