@@ -1,11 +1,8 @@
 # Notes
 
 ## Open questions
-- **What if a preview and its replacement can never fit in memory together?** The brief wants the old one to keep serving, and also wants idle ones to sleep. Here the old one serves for as long as it's visited. Once it's idle it's put to sleep and the replacement starts, since otherwise the change could never be shown. An idle preview whose replacement is still waiting for memory may also be put to sleep for another preview, after the other idle ones, or two such previews could wait for each other forever.
 - **What if a service dies after it became healthy?** The brief has no event for that, so the worker doesn't find out. Restarting it is left to whatever the helper runs it under. Until then it's still shared: pushes that call a dead database fail, and one that shares all of a dead preview is announced as `ready`. The alternative is an event or a helper command that reports a service's health.
 - **Should a large preview's wait have a limit?** Smaller ones that fit may pass it, so it waits for as long as they keep coming. The alternative is to hold them back after some time, and leave memory unused until it fits.
-- **Should old services get time to finish their requests?** They're stopped right after `ready` is written, which may be before the reader has acted on it. A helper's `stop` can wait first. The alternative is an option for that delay.
-- **Should a start's address have a marker of its own?** It's the last line, and output is read until 200 ms after the helper exits. So if a helper lets its service write there, a one-word log line such as `listening` is announced as the address. A marker would prevent that, but every helper would have to print it.
 
 ## Rules that must always hold
 1. A service is shared only within one client, and only when its version and everything it calls are identical.
@@ -27,8 +24,10 @@
 - Previews get memory in the order they asked, but one that fits may pass one that doesn't. There's no limit on the wait.
 - A push to a preview that's starting keeps the memory that it was given. If it needs more than that and what's free, it gives that memory up and goes to the front of the line.
 - Previews are put to sleep only if that makes enough room. The most recently used are kept, and a preview whose replacement is starting is always kept.
+- A preview whose replacement can never fit beside it serves until it's idle, and then sleeps so that the replacement can start. An idle preview whose replacement is waiting may also be put to sleep for another preview, after the other idle ones.
+- Old services get no time to finish their requests. They're stopped right after `ready` is written, and a helper's `stop` can wait.
 - A failed stop is tried again after 30 seconds, once no start or first stop needs the helper, and such retries take turns. Until it succeeds, the service keeps its memory and all that it calls. If starting previews counted on that memory, idle ones sleep to make up for all of it. If they can't, the latest starting previews go back to the front of the line, and are announced as `waiting`, until the rest can finish. What those had started is stopped. When the worker starts or ends, each stop is tried once, and it exits with 1 if any fails.
 - Nothing is started or stopped while announcements wait for their reader. A helper's output isn't read meanwhile, so one that prints more than a pipe holds can run out of time. After a signal, the reader gets 5 seconds for each write, and then the services are stopped anyway. If that leaves half a line, nothing follows it.
-- An address is one word of visible ASCII. A start that prints none has failed.
+- An address is one word of visible ASCII. A start that prints none has failed. It has no marker, and output is read until 200 ms after the helper exits, so a helper has to keep its service's output out of its own.
 - Nothing is announced until it's saved. If the state can't be saved, the worker drops the events since its last save, announces every remembered preview as `asleep`, and ends.
 - Each run begins by announcing every remembered preview as `asleep`. Before that, it repeats any `closed` that the last run may not have written. Events that a run hadn't saved are lost with it, so a sender that gets no answer should send again. Only one worker may use a state folder at a time.
