@@ -6,6 +6,7 @@ part sleep_rules
 import graph
 import ./announcements { Announcement, Failed, Ready, Revision, StopFailed }
 import ./host { Host, InstanceId, PreviewId, Recipe, is_held }
+import ./line { Line }
 import ./plans { Declared, Megabytes, Plan }
 import ./room { Demand, Footprint, Room, memory_of, more_take_more }
 import ./state { SavedPreview, State }
@@ -32,7 +33,7 @@ pub type Scheduler {
   pub readonly settings: Settings,
   host: Host,
   previews: Map<PreviewId, Preview> = Map(),
-  queue: List<PreviewId> = [],  // The previews whose wanted plan hasn't been reserved yet.
+  queue: Line = Line(),  // The previews whose wanted plan hasn't been reserved yet.
   stop_retries: Map<InstanceId, Duration> = Map(),  // When to try each failed stop again.
   outbox: List<Announcement> = [],
 }
@@ -95,7 +96,13 @@ pub fn Scheduler.state(self) -> State {
 }
 
 // A push replaces any earlier one that isn't ready yet, unless it's refused.
-pub fn Scheduler.push(edit self, preview: PreviewId, revision: Str, services: [Declared]) {
+pub fn Scheduler.push(
+  edit self,
+  preview: PreviewId,
+  revision: Str,
+  services: [Declared],
+  now: Duration,
+) {
   plan = Plan(revision, services) catch e {
     return @announce_failure(preview, revision, e.reason())
   }
@@ -106,7 +113,7 @@ pub fn Scheduler.push(edit self, preview: PreviewId, revision: Str, services: [D
   known.wanted = plan
   known.is_told_to_wait = false
 
-  if not @host.abandon(preview) { return @queue.push_unique(preview) }
+  if not @host.abandon(preview) { return @queue.join(preview, now) }
 
   // It was already starting, so it has had its wait. It takes its memory back before another push
   // can, and if that isn't enough, it's first in line for more.
@@ -114,7 +121,7 @@ pub fn Scheduler.push(edit self, preview: PreviewId, revision: Str, services: [D
     @reserve(preview)
     @outbox.push(:starting(@wanted_revision(preview)))
   } else {
-    @queue.insert(0, preview)
+    @queue.return_to_front(preview, now)
   }
 }
 
@@ -129,7 +136,7 @@ pub fn Scheduler.visit(edit self, preview: PreviewId, now: Duration) {
 
   // The limit may have been lowered since the plan was saved.
   if @why_too_large(@previews[preview].wanted) is some(reason) { return @give_up(preview, reason) }
-  @queue.push_unique(preview)
+  @queue.join(preview, now)
 }
 
 fn Scheduler.why_too_large(self, plan: Plan) -> Text? {
@@ -146,7 +153,7 @@ pub fn Scheduler.close(edit self, preview: PreviewId) {
 
   _ = @host.abandon(preview)
   @host.withdraw(preview)
-  @queue.retain(queued => queued != preview)
+  @queue.forget(preview)
   @previews.swap_remove(preview)
   @outbox.push(:closed(subject(preview)))
 }
@@ -223,9 +230,9 @@ pub fn Scheduler.next_deadline(self, now: Duration) -> Duration? {
 // Puts every preview to sleep, including those that aren't ready yet. The state's leftovers then
 // have to be stopped.
 pub fn Scheduler.shut_down(edit self) -> List<Announcement> {
-  awake = Set.of(@host.serving.keys() + @host.upcoming.keys() + @queue).keys()
+  awake = Set.of(@host.serving.keys() + @host.upcoming.keys() + @queue.previews()).keys()
   for preview in awake { _ = @host.abandon(preview) }
-  @queue.clear()
+  @queue = Line()
   @put_to_sleep(awake)
   replace(edit @outbox, [])
 }
@@ -248,7 +255,7 @@ fn Scheduler.admit_queued(edit self, now: Duration) -> Bool {
   if @queue.is_empty() { return false }
 
   var available = @room(now), has_admitted = false
-  for preview in copy @queue {
+  for preview in @queue.previews() {
     invariant only_idle_slept(old self, self, now)
 
     if not @demand(preview).fits_beside(@host, available.pinned) { continue }
@@ -277,7 +284,7 @@ fn Scheduler.take_back_memory(edit self, now: Duration) {
       .filter(it => @host.upcoming[it].ids.any(id => @host.is_in_phase(id, :reserved)))
     preview = unfinished.last() else panic("all that has begun to start fits in the limit")
     _ = @host.abandon(preview)
-    @queue.insert(0, preview)
+    @queue.return_to_front(preview, now)
     @previews[preview].is_told_to_wait = true
     @outbox.push(:waiting(@wanted_revision(preview)))
   }
@@ -285,7 +292,7 @@ fn Scheduler.take_back_memory(edit self, now: Duration) {
 
 fn Scheduler.reserve(edit self, preview: PreviewId) {
   @host.reserve(preview, @previews[preview].wanted)
-  @queue.retain(queued => queued != preview)
+  @queue.admit(preview)
   @previews[preview].is_told_to_wait = false
 }
 
@@ -383,7 +390,7 @@ fn Scheduler.room(self, now: Duration) -> Room {
   }
 
   // Those that are waiting for a replacement are kept first, and then the most recently used.
-  queued = Set.of(@queue)
+  queued = Set.of(@queue.previews())
   spec unsorted = idle
   idle.sort_by(preview => (not queued.has(preview), now - @previews[preview].used_at))
   proof permutation_distinct(unsorted, idle, it => it)
@@ -430,9 +437,9 @@ fn Scheduler.announce_waiting(edit self) {
     if (old self).has_told_asleep(preview) { @has_told_asleep(preview) }
   }
 
-  for preview in @queue {
-    if not replace(edit @previews[preview].is_told_to_wait, true) {
-      @outbox.push(:waiting(@wanted_revision(preview)))
+  for wait in @queue.waits {
+    if not replace(edit @previews[wait.preview].is_told_to_wait, true) {
+      @outbox.push(:waiting(@wanted_revision(wait.preview)))
     }
   }
 }

@@ -33,7 +33,7 @@ fn Bench.advance(edit self) -> Text {
 }
 
 fn Bench.push(edit self, preview: Str, revision: Str, declared: Str) -> Text {
-  @scheduler.push(acme(preview), revision, services(declared))
+  @scheduler.push(acme(preview), revision, services(declared), @now)
   @advance()
 }
 
@@ -142,7 +142,7 @@ test "it keeps that memory from a larger push that arrives together with it" {
   expect bench.push("b", "r1", "web:2") == "starting b r1; start 2 web"
   pushes: List<(Text, Text)> = [("a", "web:3"), ("b", "web:4:200")]
   for (preview, declared) in each(pushes, pushes.reversed()) {
-    bench.scheduler.push(acme(preview), "r2", services(declared))
+    bench.scheduler.push(acme(preview), "r2", services(declared), bench.now)
   }
 
   expect bench.advance() == "starting a r2; waiting b r2"

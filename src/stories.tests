@@ -304,13 +304,13 @@ fn World.push(edit self, edit worker: Scheduler, preview: PreviewId, declared: [
     @line.insert(0, preview)
   }
 
-  worker.push(preview, revision, declared)
+  worker.push(preview, revision, declared, @now)
 }
 
 // It's answered at once, and changes nothing.
 fn World.push_refused(edit self, edit worker: Scheduler, preview: PreviewId, declared: [Declared]) {
   @due.push(Answer { preview, text: "failed refused" })
-  worker.push(preview, "refused", declared)
+  worker.push(preview, "refused", declared, @now)
 }
 
 fn World.visit(edit self, edit worker: Scheduler, preview: PreviewId) {

@@ -128,6 +128,7 @@ fn Worker.work(edit self) {
 
   // The scheduler's rules about time are only as good as the times that it's given.
   claim before Scheduler.advance(now: time) { last Worker.now returned latest and time == latest }
+  claim before Scheduler.push(now: time) { last Worker.now returned latest and time == latest }
   claim before Scheduler.visit(now: time) { last Worker.now returned latest and time == latest }
   claim before Scheduler.stop_failed(now: time) {
     last Worker.now returned latest and time == latest
@@ -228,7 +229,7 @@ fn Worker.handle_input(edit self, take bytes: List<u8>) {
     }
 
     match event {
-      :push(push) => @scheduler.push(event.preview(), push.revision, push.services)
+      :push(push) => @scheduler.push(event.preview(), push.revision, push.services, @now())
       :visit(_) => @scheduler.visit(event.preview(), @now())
       :close(_) => @scheduler.close(event.preview())
     }

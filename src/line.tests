@@ -1,0 +1,51 @@
+type Who = a | b | c | d
+type Step = join(Who) | return_to_front(Who) | admit(Who) | forget(Who)
+
+data PlainWait { who: Who, since: Duration, passers: Set<Who> = Set() }
+
+fn Who.id(self) -> PreviewId { PreviewId { client: "acme", name: @name } }
+
+test "a line agrees with a list in which each wait has a set of its passers" (steps: List<Step>) {
+  var line = Line(), plain = List<PlainWait>(), now = 0s
+  for step in steps {
+    now += 1s
+    match step {
+      :join(who) => {
+        line.join(who.id(), now)
+        if not plain.any(it => it.who == who) { plain.push(PlainWait { who, since: now }) }
+      }
+      :return_to_front(who) => if not plain.any(it => it.who == who) {
+        line.return_to_front(who.id(), now)
+        plain.insert(0, PlainWait { who, since: now })
+      }
+      :admit(who) => {
+        line.admit(who.id())
+        at = plain.find_where(it => it.who == who) else continue
+        for ahead in 0..at { plain[ahead].passers.add(who) }
+        plain.remove(at)
+      }
+      :forget(who) => {
+        line.forget(who.id())
+        plain.retain(it => it.who != who)
+        for edit wait in plain { wait.passers.swap_remove(who) }
+      }
+    }
+
+    expect line.previews() == plain.map(it => it.who.id())
+    for at, wait in line.waits {
+      expect wait.since == plain[at].since
+      expect Set.of(Who.all.filter(who => line.has_passed(who.id(), wait))) == plain[at].passers
+    }
+  }
+}
+
+test "a passer that goes back to the front has still passed just those that it was behind" {
+  var line = Line()
+  line.join(Who.a.id(), 0s)
+  line.join(Who.b.id(), 0s)
+  line.admit(Who.b.id())
+  for who in [Who.c, :b, :d] { line.return_to_front(who.id(), 1s) }
+  line.admit(Who.b.id())
+  passed = line.waits.filter(wait => line.has_passed(Who.b.id(), wait))
+  expect passed.map(wait => wait.preview.name).join(" ") == "d a"
+}
