@@ -24,6 +24,29 @@ test "a service is shared when it and all that it calls are identical" {
   expect shared_by("db:1", second, "cache:1") == ""
 }
 
+test "two plans have in common just what they would share" {
+  samples = [
+    "web:1>api api:1>db db:1",
+    "cache:1 db:1 api:1>db web:1>api",
+    "web:2>api api:1>db db:1",
+    "web:1>api api:1>db db:2",
+    "web:1>api,db api:1>db db:1",
+    "web:1>db api:1>db db:1",
+    "web:1>api api:1:200>db db:1",
+    "web:1 api:1 db:1",
+  ]
+
+  ours = samples[each(0..samples.size)]
+  theirs = samples[each(0..samples.size)]
+  common = plan(ours).common_with(plan(theirs))
+  expect common.services.map(it => it.name).sorted().join(" ") == shared_by(ours, second, theirs)
+
+  // Its calls are still the same, so all of it is shared with the other plan.
+  var host = Host(1000)
+  host.reserve(first, plan(theirs))
+  expect host.shareable(second, common).size == common.services.size
+}
+
 test "clients share nothing" {
   expect shared_by("db:1", PreviewId { client: "zeta", name: "pr-1" }, "db:1") == ""
 }

@@ -61,6 +61,28 @@ pub fn Plan.new(revision: Str, declared: [Declared]) -> Plan {
 
 pub fn Plan.memory_mb(self) -> Int { @services.sum(service => Int(service.memory_mb)) }
 
+// The services that the two plans would share, if they belonged to one client.
+pub fn Plan.common_with(self, other: Plan) -> Plan {
+  by_name = Map.of(other.services, service => (service.name, service))
+  var positions = Map<Text, Size>(), services = List<Service>()
+  for ours in @services {
+    theirs = by_name.get(ours.name) else continue
+    if ours.version != theirs.version or ours.memory_mb != theirs.memory_mb { continue }
+
+    callees = @callee_names(ours)
+    calls = callees.filter_map(callee => positions.get(callee))
+    if calls.size < callees.size or callees != other.callee_names(theirs) { continue }
+    positions[ours.name] = services.size
+    services.push(Service { ..ours, calls })
+  }
+
+  Plan { revision: @revision, services }
+}
+
+fn Plan.callee_names(self, service: Service) -> List<Name> {
+  service.calls.map(at => @services[at].name)
+}
+
 fn start_order(declared: [Declared]) -> List<Declared> {
   if declared.is_empty() { fail PlanError.no_services }
 
