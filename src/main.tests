@@ -31,6 +31,12 @@ fn push(preview: Str, version: Str) -> Text {
   event("push", preview, `,"revision":` + quoted + `,"services":[` + "{web},{db}]")
 }
 
+// Pushes one service, which no other preview has.
+fn push_sized(preview: Str, memory_mb: Int) -> Text {
+  web = `{"name":"web","version":"` + preview + `","memory_mb":` + "{memory_mb}}"
+  event("push", preview, `,"revision":"r1","services":[` + "{web}]")
+}
+
 // Shortens each announcement to its type and its preview.
 fn summary(output: Str) -> Text {
   output.lines()
@@ -80,6 +86,21 @@ test "a preview that waits for memory starts when another goes idle" {
     expect summary(worker.stdout()) == "starting a, starting b, waiting c, ready a, ready b"
     wait(40s)
     expect summary(worker.stdout()).ends_with("ready b, asleep b, starting c, ready c")
+  })
+}
+
+test "a large preview gets its turn, though small ones keep coming" {
+  with_helper(() => {
+    worker = start_command("--helper helper --state state --memory 1000")
+    worker.type_text(push_sized("first", 200) + push_sized("large", 900))
+    for number in 1..=6 {
+      wait(4m)
+      expect news_of("large", worker.stdout()).has("ready") == (number == 6)
+      worker.type_text(push_sized("small-{number}", 200))
+    }
+
+    // The third was the last to pass it. Once that one was idle, there was room.
+    expect summary(worker.stdout()).contains("ready small-3, waiting small-4, waiting small-5")
   })
 }
 
