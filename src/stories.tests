@@ -11,6 +11,7 @@ import ./scheduler { Endpoint, Job, Scheduler, Settings }
 import ./state
 
 const idle_after = 10m
+const patience = 15m
 
 type State = starting | up | broken | stopping
 
@@ -404,14 +405,15 @@ fn World.restart(edit self, edit worker: Scheduler, is_crash: Bool, limit_mb: Me
   }
 }
 
-// Lets every helper succeed and time pass, until the scheduler has nothing more to do.
-fn World.run_out(edit self, edit worker: Scheduler) {
+// Lets every helper succeed and time pass, until the scheduler has nothing more to do by then.
+fn World.run_out(edit self, edit worker: Scheduler, until: Duration = forever) {
   loop {
     @advance(edit worker)
     if @busy().first() is some(address) {
       @end_helper(edit worker, address, true)
     } else {
-      @now = worker.next_deadline(@now) else return
+      @now = min(worker.next_deadline(@now) else return, until)
+      if @now == until { return }
     }
   }
 }
@@ -521,4 +523,32 @@ test "stops that hang forever hold up only what needs their memory" (
   for _ in 0..hung.size + 3 * world.open.size + 1 { world.wait_for_hung_stops(edit worker, hung) }
   expect world.underway.is_empty()
   expect world.processes.all((address, _) => hung.has(address) or not world.may_stop(address))
+}
+
+test "if nobody visits, no stream of new previews keeps an earlier one waiting" (
+  seed: u64,
+  extra_hundreds: u8,
+) {
+  limit_mb: Megabytes = 500 + 100 * (Int(extra_hundreds) % 10)
+  var worker = Scheduler(Settings { limit_mb, idle_after, max_helpers: 3 })
+  var world = World { limit_mb, max_helpers: 3 }, rng = random.new(seed)
+  for _ in 0..60 {
+    world.act(edit worker, edit rng)
+    world.advance(edit worker)
+  }
+
+  world.push(edit worker, id_of("zeta", "large"), services("web:large:{limit_mb - rng.below(300)}"))
+
+  // Once patience has run out, each of them waits only for the one before it to go idle.
+  earlier = copy world.line
+  time_limit = world.now + patience + idle_after * earlier.size
+  while world.now <= time_limit and world.line.any(preview => earlier.has(preview)) {
+    name = "new-{world.pushed.size}"
+    world.push(edit worker, id_of("acme", name), services("web:{name}:{1 + rng.below(300)}"))
+    next_push = world.now + 1m * (1 + rng.below(9))
+    world.run_out(edit worker, until: next_push)
+    world.now = next_push
+  }
+
+  expect not world.line.any(preview => earlier.has(preview))
 }
