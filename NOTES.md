@@ -2,7 +2,6 @@
 
 ## Open questions
 - **What if a service dies after it became healthy?** The brief has no event for that, so the worker doesn't find out. Restarting it is left to whatever the helper runs it under. Until then it's still shared: pushes that call a dead database fail, and one that shares all of a dead preview is announced as `ready`. The alternative is an event or a helper command that reports a service's health.
-- **Should a large preview's wait have a limit?** Smaller ones that fit may pass it, so it waits for as long as they keep coming. The alternative is to hold them back after some time, and leave memory unused until it fits.
 
 ## Rules that must always hold
 1. A service is shared only within one client, and only when its version and everything it calls are identical.
@@ -10,8 +9,9 @@
 3. The services that are starting, running or not yet stopped never take more memory than the limit.
 4. A service starts only after all that it calls is healthy, and is stopped before any of that is.
 5. The old preview serves until all of its replacement is healthy, unless it's closed or rule 6 puts it to sleep.
-6. A preview is put to sleep only if it's idle and its memory is needed, or if the worker stops.
-7. Whatever nobody uses is torn down, and every preview that's asked for ends up ready, failed or closed once there's memory for it.
+6. A preview is put to sleep only if it's idle and its memory is needed, or if the worker stops. None is put to sleep just to keep memory free for one that can't start yet.
+7. Whatever nobody uses is torn down, and every preview that's asked for ends up ready, failed or closed once there's memory for it and it isn't held back. The line never jams: with no more events and no failed stop, every waiting preview ends up ready or failed.
+8. If nobody visits, no stream of new previews with services of their own can keep the protected preview waiting.
 
 ## Other rules
 - A service that's declared with another `memory_mb` isn't identical, so it isn't shared. The order of services and of calls makes no difference.
@@ -21,8 +21,10 @@
 - A push wakes a sleeping preview, and reopens a closed one. Closing an unknown preview is announced as `closed`.
 - A visit to a preview that's serving, starting or waiting gets no announcement.
 - A failed start isn't retried by itself, and fails every preview that waited for that service. Once such a preview isn't serving, a visit starts its last revision that was ready, or the failed one if none ever was.
-- Previews get memory in the order they asked, but one that fits may pass one that doesn't. There's no limit on the wait.
-- A push to a preview that's starting keeps the memory that it was given. If it needs more than that and what's free, it gives that memory up and goes to the front of the line.
+- Previews get memory in the order they asked, but one that fits may pass one that doesn't, within the limit that README.md gives under "Waiting".
+- A newer push or a visit while a preview waits changes neither its place nor its time waited. One that goes back to the line from starting begins a new wait, at the front. So it passes nobody, and once it's overdue it takes the protection from any behind it.
+- For the limit on passing, a shared service counts once, whether or not it has started, and a replacement counts with the revision that it replaces, unless the two could never fit together. A preview that passes because it shares all of its services counts like any other that has passed.
+- A push to a preview that's starting isn't passing, and keeps the memory that it was given. If it needs more than that and what's free, it gives that memory up and goes to the front of the line.
 - Previews are put to sleep only if that makes enough room. The most recently used are kept, and a preview whose replacement is starting is always kept.
 - A preview whose replacement can never fit beside it serves until it's idle, and then sleeps so that the replacement can start. An idle preview whose replacement is waiting may also be put to sleep for another preview, after the other idle ones.
 - Old services get no time to finish their requests. They're stopped right after `ready` is written, and a helper's `stop` can wait.

@@ -311,7 +311,7 @@ spec fn is_called(instances: Instances, id: InstanceId) -> Bool {
 }
 
 // The instances that awake previews need, whether they're serving or still starting.
-fn Host.needed(self) -> Set<InstanceId> {
+pub fn Host.needed(self) -> Set<InstanceId> {
   claim every _, deployment in @serving {
     every id in deployment.ids { result.has(id) }
   }

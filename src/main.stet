@@ -1,5 +1,5 @@
 // previews --helper PROGRAM --memory MB --state FOLDER
-//     [--idle DURATION] [--jobs N] [--timeout DURATION]
+//     [--idle DURATION] [--patience DURATION] [--jobs N] [--timeout DURATION]
 //
 // Reads pushes, visits and closures from standard input, keeps the previews running through the
 // helper, and writes announcements to standard output.
@@ -17,7 +17,8 @@ data Options {
   helper: cli.Setting,    // the program that starts and stops a service
   memory: Megabytes,      // how much memory all the services may take together
   state: cli.File,        // where to remember the previews and their services
-  idle: Idle = 10m,       // how long after its last visit a preview may be put to sleep
+  idle: Delay = 10m,      // how long after its last visit a preview may be put to sleep
+  patience: Delay = 15m,  // how long a preview waits before passing it is limited
   jobs: Jobs = 4,         // how many helpers to run at once
   timeout: Timeout = 5m,  // the time limit for each helper
 }
@@ -27,10 +28,11 @@ Options is cli.Cli {
   memory as "--memory MB"
   state as "--state FOLDER"
   idle as "--idle DURATION"
+  patience as "--patience DURATION"
   timeout as "--timeout DURATION"
 }
 
-type Idle = Duration where it >= 0s, "can't be negative"
+type Delay = Duration where it >= 0s, "can't be negative"
 type Jobs = Int where it >= 1
 type Timeout = Duration where it > 0s, "must be more than 0s"
 
@@ -38,6 +40,7 @@ fn serve(options: Options) {
   settings = Settings {
     limit_mb: options.memory,
     idle_after: options.idle,
+    patience: options.patience,
     max_helpers: options.jobs,
   }
 

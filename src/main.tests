@@ -451,5 +451,6 @@ test "wrong options are refused" {
     expect run_command("--helper helper --state state --memory 0").exit_code == 2
     expect run_command("{options} --jobs 0").exit_code == 2
     expect run_command("{options} --timeout 0s").exit_code == 2
+    expect run_command("{options} --patience {each("-1s", "soon", "15", "")}").exit_code == 2
   })
 }

@@ -1,19 +1,24 @@
 // Decides what to start and what to stop. It uses no ports: it's told what has happened and what
 // time it is, and hands back announcements and jobs for the helpers. A time is a Duration since the
 // worker began.
-part sleep_rules
+part passing, sleep_rules
 
 import graph
 import ./announcements { Announcement, Failed, Ready, Revision, StopFailed }
 import ./host { Host, InstanceId, PreviewId, Recipe, is_held }
-import ./line { Line }
+import ./line { Line, Wait }
 import ./plans { Declared, Megabytes, Plan }
 import ./room { Demand, Footprint, Room, memory_of, more_take_more }
 import ./state { SavedPreview, State }
 
 pub const stop_retry_delay = 30s
 
-pub data Settings { limit_mb: Megabytes, idle_after: Duration, max_helpers: Int }
+pub data Settings {
+  limit_mb: Megabytes,
+  idle_after: Duration,
+  patience: Duration,
+  max_helpers: Int,
+}
 
 pub type Job = start(InstanceId, Recipe, callees: List<Endpoint>) | stop(InstanceId)
 pub data Endpoint { name: Text, address: Text }
@@ -224,6 +229,13 @@ pub fn Scheduler.next_deadline(self, now: Duration) -> Duration? {
     for preview, _ in @host.serving { times.push(@idle_from(preview)) }
   }
 
+  // One that's ahead of the protected preview takes over when it's overdue, and may let more pass.
+  if @protected_wait(now) is some(protected) {
+    for wait in @queue.waits {
+      if wait.place < protected.place { times.push(@overdue_from(wait)) }
+    }
+  }
+
   times.filter(time => time > now).min()
 }
 
@@ -241,8 +253,8 @@ fn Scheduler.idle_from(self, preview: PreviewId) -> Duration {
   @previews[preview].used_at + @settings.idle_after
 }
 
-// Reserves each queued plan that there's room for, and returns whether there was one. A plan is
-// admitted whole, so two half-started previews never wait for each other's memory.
+// Reserves each queued plan that has room and isn't held back, and returns whether there was one. A
+// plan is admitted whole, so two half-started previews never wait for each other's memory.
 fn Scheduler.admit_queued(edit self, now: Duration) -> Bool {
   claim only_idle_slept(old self, self, now)
 
@@ -254,18 +266,28 @@ fn Scheduler.admit_queued(edit self, now: Duration) -> Bool {
 
   if @queue.is_empty() { return false }
 
-  var available = @room(now), has_admitted = false
-  for preview in @queue.previews() {
+  var available = @room(now), protection = @protection(now)
+  var held_back = List<PreviewId>(), has_admitted = false
+  for wait in copy @queue.waits {
     invariant only_idle_slept(old self, self, now)
 
+    preview = wait.preview
     if not @demand(preview).fits_beside(@host, available.pinned) { continue }
+    if protection is some(it) and @is_held_back(wait, it) {
+      held_back.push(preview)
+      continue
+    }
+
     @reserve(preview)
     available = @room(now)
     sleepers = @make_room(available, now)
     @outbox.push(:starting(@wanted_revision(preview)))
 
-    // A sleeper that's in the queue now needs less, so those behind it mustn't go first.
+    // A sleeper that's in the queue now needs less, and one that was held back may now share all
+    // that it needs. Those behind them mustn't go first.
     if sleepers.any(sleeper => @queue.has(sleeper)) { return true }
+    if held_back.any(earlier => @is_wholly_shared(earlier)) { return true }
+    protection = @protection(now)
     has_admitted = true
   }
 
@@ -401,14 +423,18 @@ fn Scheduler.room(self, now: Duration) -> Room {
 // The memory that the preview's wanted plan needs. That includes the deployment that it replaces,
 // unless the two could never fit together.
 fn Scheduler.demand(self, preview: PreviewId) -> Demand {
-  plan = @previews[preview].wanted
-  shared = @host.shareable(preview, plan)
-  new_mb = plan.memory_mb() - shared.sum(id => Int(@host.instances[id].recipe.memory_mb))
+  alone = @plan_demand(preview, @previews[preview].wanted)
   if @host.serving.get(preview) is some(replaced) {
-    both = Demand { existing: shared + replaced.ids, new_mb }
+    both = Demand { existing: alone.existing + replaced.ids, new_mb: alone.new_mb }
     if both.fits_beside(@host, Footprint()) { return both }
   }
 
+  alone
+}
+
+fn Scheduler.plan_demand(self, preview: PreviewId, plan: Plan) -> Demand {
+  shared = @host.shareable(preview, plan)
+  new_mb = plan.memory_mb() - shared.sum(id => Int(@host.instances[id].recipe.memory_mb))
   Demand { existing: shared, new_mb }
 }
 

@@ -3,8 +3,8 @@ import ./samples { services }
 // Drives a scheduler by hand. Each step returns what the scheduler did next, as one line.
 type Bench { scheduler: Scheduler, now: Duration = 0s }
 
-fn Bench.new(limit_mb: Megabytes, max_helpers: Int = 8) -> Bench {
-  Bench { scheduler: Scheduler(Settings { limit_mb, idle_after: 10m, max_helpers }) }
+fn Bench.new(limit_mb: Megabytes, max_helpers: Int = 8, patience: Duration = 15m) -> Bench {
+  Bench { scheduler: Scheduler(Settings { limit_mb, idle_after: 10m, patience, max_helpers }) }
 }
 
 fn acme(name: Str) -> PreviewId { PreviewId { client: "acme", name } }

@@ -11,7 +11,13 @@ import ./scheduler { Endpoint, Job, Scheduler, Settings }
 import ./state
 
 const idle_after = 10m
-const patience = 15m
+
+table Patience | time: Duration {
+  zero         | 0s
+  short        | 5m
+  usual        | 15m
+  long         | 1h
+}
 
 type State = starting | up | broken | stopping
 
@@ -36,8 +42,12 @@ data Revisions { wanted: Text, last_ready: Text? = none }
 // An announcement that an event calls for by itself, such as "failed r3".
 data Answer { preview: PreviewId, text: Text }
 
+// When a preview joined the line, and who has passed it since.
+data Wait { since: Duration, passers: Set<PreviewId> = Set() }
+
 type World {
   limit_mb: Megabytes,
+  patience: Duration,
   max_helpers: Int,
   now: Duration = 0s,
   processes: Map<Text, Process> = Map(),  // By address, which is the instance's number.
@@ -46,6 +56,7 @@ type World {
   pushed: Map<Text, List<Declared>> = Map(),  // By revision.
   open: Map<PreviewId, Revisions> = Map(),
   line: List<PreviewId> = [],  // The previews that were asked for, and have no memory yet.
+  waits: Map<PreviewId, Wait> = Map(),
   told_to_wait: Set<PreviewId> = Set(),
   underway: Map<PreviewId, Text> = Map(),  // The revisions announced as starting, oldest first.
   sleepers: Sites = Map(),  // Those that were just put to sleep, until it's known what for.
@@ -53,10 +64,20 @@ type World {
   failed_stops: List<Text> = [],  // Those that haven't been announced yet.
 }
 
+fn World.settings(self) -> Settings {
+  Settings { limit_mb: @limit_mb, idle_after, patience: @patience, max_helpers: @max_helpers }
+}
+
 fn tree_of(client: Str, name: Str, all: [Declared]) -> Text {
   service = all.first_where(each => each.name == name) else panic("undeclared")
   callees = service.calls.map(callee => tree_of(client, callee, all)).sorted()
   "{client}/{name}:{service.version}:{service.memory_mb}({callees.join(" ")})"
+}
+
+fn total_mb(parts: [Trees]) -> Int {
+  Map.of_pairs(parts.flat_map(part => part.map((tree, memory_mb) => (tree, memory_mb))))
+    .values()
+    .sum()
 }
 
 fn World.trees(self, preview: PreviewId, revision: Str) -> Trees {
@@ -73,17 +94,24 @@ fn World.add_processes(self, edit trees: Trees, addresses: [Text]) {
   }
 }
 
+fn World.add_revision(self, edit trees: Trees, preview: PreviewId, revision: Str) {
+  for tree, memory_mb in @trees(preview, revision) { trees[tree] = memory_mb }
+}
+
+// What failed stops hold.
+fn World.stuck(self) -> Trees {
+  var trees: Trees = Map()
+  @add_processes(edit trees, @processes.keys().filter(at => @processes[at].retry_at is not none))
+  trees
+}
+
 // The memory that it takes to keep these sites, the previews that are starting, whatever failed to
 // stop, and some more services.
 fn World.promised_mb(self, kept: [Site], more: Trees = Map()) -> Int {
-  var trees = copy more
+  var trees = @stuck()
   for site in kept { @add_processes(edit trees, site.addresses) }
-  for preview, revision in @underway {
-    for tree, memory_mb in @trees(preview, revision) { trees[tree] = memory_mb }
-  }
-
-  @add_processes(edit trees, @processes.keys().filter(at => @processes[at].retry_at is not none))
-  trees.values().sum()
+  for preview, revision in @underway { @add_revision(edit trees, preview, revision) }
+  total_mb([trees, more])
 }
 
 fn World.is_overpromised(self) -> Bool { @promised_mb(@sites.values()) > @limit_mb }
@@ -96,13 +124,52 @@ fn World.sites_in_use(self) -> List<Site> {
   @sites.filter_map((id, site) => if @may_sleep(id, site) { none } else { site })
 }
 
-// Whether a preview in the line needs no more memory than there is, with every idle one asleep.
-fn World.has_room_for(self, preview: PreviewId) -> Bool {
+// A revision counts with the site that it replaces, unless the two could never fit together.
+fn World.needs(self, preview: PreviewId) -> Trees {
   alone = @trees(preview, @open[preview].wanted)
   var both = copy alone
   if @sites.get(preview) is some(site) { @add_processes(edit both, site.addresses) }
-  needed = if both.values().sum() <= @limit_mb { both } else { alone }
-  @promised_mb(@sites_in_use(), needed) <= @limit_mb
+  if both.values().sum() <= @limit_mb { both } else { alone }
+}
+
+// Whether a preview in the line needs no more memory than there is, with every idle one asleep.
+fn World.has_room_for(self, preview: PreviewId) -> Bool {
+  @promised_mb(@sites_in_use(), @needs(preview)) <= @limit_mb
+}
+
+fn World.shares_everything(self, preview: PreviewId) -> Bool {
+  var awake: Trees = Map()
+  for _, site in @sites { @add_processes(edit awake, site.addresses) }
+  for other, revision in @underway { @add_revision(edit awake, other, revision) }
+  @trees(preview, @open[preview].wanted).all((tree, _) => awake.has(tree))
+}
+
+fn World.ahead_of(self, preview: PreviewId) -> List<PreviewId> {
+  copy @line[..@line.find(preview) else panic("it isn't in the line")]
+}
+
+fn World.is_held_back(self, preview: PreviewId) -> Bool {
+  ahead = @ahead_of(preview)
+  protected = ahead.first_where(other => {
+    @now - @waits[other].since >= @patience and total_mb([@needs(other), @stuck()]) <= @limit_mb
+  }) else return false
+
+  var together: List<Trees> = [@needs(protected), @needs(preview), @stuck()]
+  for passer in @waits[protected].passers {
+    if @underway.has(passer) {
+      together.push(@needs(passer))
+    } else if @sites.get(passer) is some(site) and @now - site.used_at < idle_after {
+      var trees: Trees = Map()
+      @add_processes(edit trees, site.addresses)
+      together.push(trees)
+    }
+  }
+
+  total_mb(together) > @limit_mb and not @shares_everything(preview)
+}
+
+fn World.may_start(self, preview: PreviewId) -> Bool {
+  @has_room_for(preview) and not @is_held_back(preview)
 }
 
 // Whether this service is running or on its way, so that a preview can share it.
@@ -167,7 +234,7 @@ fn World.take_back_memory(edit self, preview: PreviewId) {
     @underway.keys().filter(id => @trees(id, @underway[id]).any((it, _) => not @is_begun(it)))
   expect unfinished.last() == preview
   _ = @end_start(preview)
-  @line.insert(0, preview)
+  @return_to_line(preview)
 }
 
 fn World.hear_waiting(edit self, preview: PreviewId, revision: Str) {
@@ -180,10 +247,11 @@ fn World.hear_starting(edit self, preview: PreviewId, revision: Str) {
   if @is_due_an_answer(preview) { return @hear_answer(preview, "starting {revision}") }
   expect @line.has(preview) and @open[preview].wanted == revision
 
-  // It passes only those that had no room, before anyone was put to sleep for it.
+  // It passes only those that couldn't start, before anyone was put to sleep for it.
   var earlier = copy self
   for id, site in @sleepers { earlier.sites[id] = site }
-  expect @line.first_where(other => earlier.has_room_for(other)) == preview
+  expect @line.first_where(other => earlier.may_start(other)) == preview
+  for other in @ahead_of(preview) { @waits[other].passers.add(preview) }
 
   // It takes nobody's memory, and replaces its site with no gap if the two can fit together.
   @underway[preview] = revision
@@ -221,7 +289,19 @@ fn World.hear_asleep(edit self, preview: PreviewId) {
   if is_making_up and not @is_overpromised() { @account_for_sleepers() }
 }
 
+fn World.join_line(edit self, preview: PreviewId) {
+  if @line.has(preview) { return }
+  @line.push(preview)
+  @waits[preview] = Wait { since: @now }
+}
+
+fn World.return_to_line(edit self, preview: PreviewId) {
+  @line.insert(0, preview)
+  @waits[preview] = Wait { since: @now }
+}
+
 fn World.leave_line(edit self, preview: PreviewId) {
+  @waits.swap_remove(preview)
   @line.retain(other => other != preview)
   @told_to_wait.swap_remove(preview)
 }
@@ -259,7 +339,7 @@ fn World.advance(edit self, edit worker: Scheduler) {
   actions = worker.advance(@now)
   for announcement in actions.announcements { @hear(announcement) }
   expect @due.is_empty() and @failed_stops.is_empty() and @told_to_wait == Set.of(@line)
-  expect @sleepers.is_empty() and not @line.any(preview => @has_room_for(preview))
+  expect @sleepers.is_empty() and not @line.any(preview => @may_start(preview))
 
   // Every starting preview can finish, even if no failed stop ever succeeds.
   expect not @is_overpromised()
@@ -296,13 +376,13 @@ fn World.push(edit self, edit worker: Scheduler, preview: PreviewId, declared: [
   @open.get_or_insert(preview, Revisions { wanted: revision }).wanted = revision
   @told_to_wait.swap_remove(preview)
   if @end_start(preview) is none {
-    @line.push_unique(preview)
+    @join_line(preview)
   } else if @promised_mb(@sites.values(), @trees(preview, revision)) <= @limit_mb {
     // It keeps the memory that it was given, whatever arrives with it.
     @underway[preview] = revision
     @due.push(Answer { preview, text: "starting {revision}" })
   } else {
-    @line.insert(0, preview)
+    @return_to_line(preview)
   }
 
   worker.push(preview, revision, declared, @now)
@@ -322,7 +402,7 @@ fn World.visit(edit self, edit worker: Scheduler, preview: PreviewId) {
   } else if @trees(preview, @open[preview].wanted).values().sum() > @limit_mb {
     @give_up(preview)  // A restart has lowered the limit.
   } else if not @underway.has(preview) {
-    @line.push_unique(preview)
+    @join_line(preview)
   }
 
   worker.visit(preview, @now)
@@ -395,14 +475,16 @@ fn World.restart(edit self, edit worker: Scheduler, is_crash: Bool, limit_mb: Me
   expect calls == Map.of_pairs(@processes.map((address, process) => (address, process.callees)))
   expect Set.of(saved.previews.map(it => it.id)) == Set.of(@open.keys())
 
-  worker = Scheduler(Settings { limit_mb, idle_after, max_helpers: @max_helpers }, saved)
   self = World {
     limit_mb,
+    patience: @patience,
     max_helpers: @max_helpers,
     pushed: @pushed,
     open: @open,
     used_ids: @used_ids,
   }
+
+  worker = Scheduler(@settings(), saved)
 }
 
 // Lets every helper succeed and time pass, until the scheduler has nothing more to do by then.
@@ -476,10 +558,15 @@ fn World.act(edit self, edit worker: Scheduler, edit rng: random.Rng) {
 // helper results that is, on average.
 type BatchSize = Int where 1 <= it <= 6
 
-test "the rules hold in any story" (seed: u64, extra_hundreds: u8, batch_size: BatchSize) {
+test "the rules hold in any story" (
+  seed: u64,
+  extra_hundreds: u8,
+  batch_size: BatchSize,
+  patience: Patience,
+) {
   limit_mb: Megabytes = 500 + 100 * (Int(extra_hundreds) % 10)
-  var worker = Scheduler(Settings { limit_mb, idle_after, max_helpers: 3 })
-  var world = World { limit_mb, max_helpers: 3 }, rng = random.new(seed)
+  var world = World { limit_mb, patience: patience.time, max_helpers: 3 }
+  var worker = Scheduler(world.settings()), rng = random.new(seed)
   for _ in 0..500 {
     world.act(edit worker, edit rng)
     if rng.below(100) == 0 {
@@ -506,10 +593,11 @@ test "stops that hang forever hold up only what needs their memory" (
   seed: u64,
   extra_hundreds: u8,
   max_helpers: HelperCount,
+  patience: Patience,
 ) {
   limit_mb: Megabytes = 500 + 100 * (Int(extra_hundreds) % 30)
-  var worker = Scheduler(Settings { limit_mb, idle_after, max_helpers })
-  var world = World { limit_mb, max_helpers }, rng = random.new(seed)
+  var world = World { limit_mb, patience: patience.time, max_helpers }
+  var worker = Scheduler(world.settings()), rng = random.new(seed)
   for _ in 0..100 {
     world.act(edit worker, edit rng)
     world.advance(edit worker)
@@ -528,10 +616,11 @@ test "stops that hang forever hold up only what needs their memory" (
 test "if nobody visits, no stream of new previews keeps an earlier one waiting" (
   seed: u64,
   extra_hundreds: u8,
+  patience: Patience,
 ) {
   limit_mb: Megabytes = 500 + 100 * (Int(extra_hundreds) % 10)
-  var worker = Scheduler(Settings { limit_mb, idle_after, max_helpers: 3 })
-  var world = World { limit_mb, max_helpers: 3 }, rng = random.new(seed)
+  var world = World { limit_mb, patience: patience.time, max_helpers: 3 }
+  var worker = Scheduler(world.settings()), rng = random.new(seed)
   for _ in 0..60 {
     world.act(edit worker, edit rng)
     world.advance(edit worker)
@@ -539,9 +628,10 @@ test "if nobody visits, no stream of new previews keeps an earlier one waiting" 
 
   world.push(edit worker, id_of("zeta", "large"), services("web:large:{limit_mb - rng.below(300)}"))
 
-  // Once patience has run out, each of them waits only for the one before it to go idle.
+  // Once patience has run out and any failed stop has been retried, each of them waits only for the
+  // one before it to go idle.
   earlier = copy world.line
-  time_limit = world.now + patience + idle_after * earlier.size
+  time_limit = world.now + max(patience.time, 30s) + idle_after * earlier.size
   while world.now <= time_limit and world.line.any(preview => earlier.has(preview)) {
     name = "new-{world.pushed.size}"
     world.push(edit worker, id_of("acme", name), services("web:{name}:{1 + rng.below(300)}"))

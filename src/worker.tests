@@ -28,7 +28,7 @@ const visit = `{"type":"visit","client":"acme","preview":"a"}`
 test "without a signal, a reader misses nothing, however slow it is" (pauses: List<Minutes>) {
   Exec.register("helper", Script { steps: [:sleep(10s), :stdout("host:80\n")] })
   Stdout.pauses = copy pauses
-  settings = Settings { limit_mb: 300, idle_after: 10m, max_helpers: 4 }
+  settings = Settings { limit_mb: 300, idle_after: 10m, patience: 15m, max_helpers: 4 }
   for event in [push, visit] {
     Stdin.input = concat([event, "\n"])
     run(settings, Helpers("helper", 1m), StateFolder.open("state"))

@@ -1,0 +1,68 @@
+// Limits who may pass a preview that has waited too long.
+part of scheduler
+
+// The protected preview, what it needs, and the memory that it has to fit beside.
+data Protection { wait: Wait, demand: Demand, beside: Footprint }
+
+fn Scheduler.overdue_from(self, wait: Wait) -> Duration { wait.since + @settings.patience }
+
+// The first overdue wait, leaving out any that failed stops would keep waiting all the same.
+fn Scheduler.protected_wait(self, now: Duration) -> Wait? {
+  stuck = @stuck_footprint()
+  @queue.waits.first_where(wait => {
+    now >= @overdue_from(wait) and @demand(wait.preview).fits_beside(@host, stuck)
+  })
+}
+
+fn Scheduler.stuck_footprint(self) -> Footprint {
+  claim result.is_counted(@host.instances)
+
+  var footprint = Footprint()
+  footprint.add(@host, @stuck().keys())
+  footprint
+}
+
+// A passer counts for as long as its memory can't be had by putting it to sleep. So once those who
+// came before have gone idle, the protected preview has room.
+fn Scheduler.protection(self, now: Duration) -> Protection? {
+  wait = try @protected_wait(now)
+  var beside = @stuck_footprint()
+  for preview, deployment in @host.upcoming {
+    if @queue.has_passed(preview, wait) { beside.add(@host, deployment.ids) }
+  }
+
+  for preview, deployment in @host.serving {
+    if @queue.has_passed(preview, wait) and not @may_sleep(preview, now) {
+      beside.add(@host, deployment.ids)
+    }
+  }
+
+  Protection { wait, demand: @demand(wait.preview), beside }
+}
+
+fn Scheduler.is_held_back(self, wait: Wait, protection: Protection) -> Bool {
+  if wait.place <= protection.wait.place or @is_wholly_shared(wait.preview) { return false }
+
+  own = @demand(wait.preview)
+  together = Demand {
+    existing: protection.demand.existing + own.existing,
+    new_mb: protection.demand.new_mb
+      + own.new_mb
+      - @new_mb_in_common(wait.preview, protection.wait.preview),
+  }
+
+  not together.fits_beside(@host, protection.beside)
+}
+
+// Whether serving or starting previews have every service of the preview's wanted plan.
+fn Scheduler.is_wholly_shared(self, preview: PreviewId) -> Bool {
+  plan = @previews[preview].wanted
+  shared = @host.shareable(preview, plan)
+  shared.size == plan.services.size and @host.needed().has_all(Set.of(shared))
+}
+
+// The memory of the services that both previews want, and that have no instance yet.
+fn Scheduler.new_mb_in_common(self, preview: PreviewId, other: PreviewId) -> Int {
+  if preview.client != other.client { return 0 }
+  @plan_demand(preview, @previews[preview].wanted.common_with(@previews[other].wanted)).new_mb
+}
