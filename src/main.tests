@@ -4,6 +4,8 @@ import json
 import server/scenarios {
   CommandResult, run_command, set_disk_fault, start_command, wait, write_file,
 }
+import ./events { Event, Push }
+import ./samples { services }
 
 const options = "--helper helper --state state --memory 300"
 
@@ -31,18 +33,22 @@ fn push(preview: Str, version: Str) -> Text {
   event("push", preview, `,"revision":` + quoted + `,"services":[` + "{web},{db}]")
 }
 
-// Pushes one service, which no other preview has.
-fn push_sized(preview: Str, memory_mb: Int) -> Text {
-  web = `{"name":"web","version":"` + preview + `","memory_mb":` + "{memory_mb}}"
-  event("push", preview, `,"revision":"r1","services":[` + "{web}]")
+fn push_services(preview: Str, declared: Str, client: Str = "acme", revision: Str = "r1") -> Text {
+  "{json.encode(Event.push(Push { client, preview, revision, services: services(declared) }))}\n"
 }
 
-// Shortens each announcement to its type and its preview.
+// Pushes one service, which no other preview has.
+fn push_sized(preview: Str, memory_mb: Int) -> Text {
+  push_services(preview, "web:{preview}:{memory_mb}")
+}
+
+// Shortens each announcement to its type and its preview, if it has one.
 fn summary(output: Str) -> Text {
   output.lines()
     .map(line => {
       announcement = json.parse(line)
-      "{announcement.at("type").text()} {announcement.at("preview").text()}"
+      kind = announcement.at("type").text()
+      if kind == "stop_failed" { "{kind}" } else { "{kind} {announcement.at("preview").text()}" }
     })
     .join(", ")
 }
@@ -101,6 +107,104 @@ test "a large preview gets its turn, though small ones keep coming" {
 
     // The third was the last to pass it. Once that one was idle, there was room.
     expect summary(worker.stdout()).contains("ready small-3, waiting small-4, waiting small-5")
+  })
+}
+
+// Runs these pushes, which arrive together, through 1000 MB and one helper.
+fn run_pushes(more_options: Str, pushes: [Text]) -> CommandResult {
+  command = "--helper helper --state state --memory 1000 --jobs 1 {more_options}"
+  run_command(command, input: pushes.join(""))
+}
+
+// Expects that the worker ends well, with the announcements that these parts list between them.
+fn expect_news(more_options: Str, pushes: [Text], parts: [Str]) {
+  with_helper(() => {
+    ended = run_pushes(more_options, pushes)
+    expect ended.exit_code == 0 and summary(ended.stdout) == parts.join(", ")
+  })
+}
+
+test "with no patience nobody passes a large preview, even after a newer push to it" {
+  newer = each("", push_services("big", "web:big2:900", revision: "r2"))
+  pushes = [push_sized("a", 300), push_sized("big", 900), push_sized("c", 300), newer]
+  expect_news("--idle 0s --patience 0s", pushes, [
+    "starting a, waiting big, waiting c, ready a, asleep a",
+    "starting big, ready big, asleep big, starting c, ready c, asleep c",
+  ])
+}
+
+test "a preview that isn't overdue is passed" {
+  expect_news(
+    "--idle 0s",
+    [push_sized("a", 300), push_sized("big", 900), push_sized("c", 300)],
+    [
+      "starting a, starting c, waiting big, ready a, ready c, asleep c, asleep a",
+      "starting big, ready big, asleep big",
+    ],
+  )
+}
+
+test "a preview that becomes overdue isn't passed when memory comes free" {
+  pushes = [
+    push_sized("a", 600),
+    push_sized("b", 300),
+    push_sized("big", 900),
+    push_sized("c", 500),
+  ]
+  expect_news("--idle 0s --patience 1s", pushes, [
+    "starting a, starting b, waiting big, waiting c, ready a, ready b, asleep b, asleep a",
+    "starting big, ready big, asleep big, starting c, ready c, asleep c",
+  ])
+}
+
+test "previews pass for as long as the protected one would fit beside them all" {
+  pushes = [
+    push_sized("a", 500),
+    push_sized("big", 700),
+    push_sized("c", 200),
+    push_sized("d", 100),
+    push_sized("e", 1),
+  ]
+
+  expect_news("--idle 1h --patience 0s", pushes, [
+    "starting a, starting c, starting d, waiting big, waiting e, ready a, ready c, ready d",
+    "asleep a, asleep c, asleep d, asleep big, asleep e",
+  ])
+}
+
+test "what a passer would share with the protected preview counts once, before it has started" {
+  pushes = [
+    push_services("a", "web:a:200", client: "zeta"),
+    push_services("big", "db:16:600 web:big:300>db"),
+    push_services("x", "db:16:600 web:x>db", client: "beta"),
+    push_services("c", "db:16:600 web:c>db"),
+  ]
+
+  expect_news("--idle 1h --patience 0s", pushes, [
+    "starting a, starting c, waiting big, waiting x, ready a, ready c",
+    "asleep a, asleep c, asleep big, asleep x",
+  ])
+}
+
+test "a preview that shares all of its services isn't held back" {
+  twin = push_services("twin", "web:a:500")
+  pushes = [push_sized("a", 500), push_sized("big", 900), twin, push_sized("c", 200)]
+  expect_news("--idle 1h --patience 0s", pushes, [
+    "starting a, starting twin, waiting big, waiting c, ready a, ready twin",
+    "asleep a, asleep twin, asleep big, asleep c",
+  ])
+}
+
+test "a preview that can't fit beside a failed stop isn't protected" {
+  with_helper(() => {
+    Exec.register("helper", Script { code: 3 }, ["start", "broken"])
+    Exec.register("helper", Script { code: 9 }, ["stop", "1"])
+    pushes = [push_sized("broken", 200), push_sized("big", 900), push_sized("c", 300)]
+    ended = run_pushes("--idle 1h --patience 0s", pushes)
+    expect ended.exit_code == 1 and ended.stderr.contains("running")
+    expect summary(ended.stdout)
+      == "starting broken, waiting big, waiting c, failed broken, starting big, stop_failed, "
+        + "waiting big, starting c, ready c, asleep c, asleep big"
   })
 }
 

@@ -336,3 +336,83 @@ test "stops that keep hanging don't keep the helpers from other work" {
   bench.now += 5m
   expect bench.spoil(2) == "stop_failed 2; stop 3"
 }
+
+test "a preview is overdue after just its patience, whatever is pushed or visited meanwhile" {
+  var bench = Bench(1000)
+  _ = bench.push("a", "r1", "web:1:200")
+  expect bench.push("big", "r1", "web:2:900") == "waiting big r1"
+  bench.now += 15m - 1ms
+  expect bench.push("big", "r2", "web:3:900") == "waiting big r2" and bench.visit("big") == ""
+  expect bench.push("b", "r1", "web:4:200") == "starting b r1; start 2 web"
+  bench.now += 1ms
+
+  // It would fit beside this one, but not also beside the one that passed before it was overdue.
+  expect bench.push("c", "r1", "web:5:1") == "waiting c r1"
+}
+
+test "a passer counts only while it's starting or in use, and nobody sleeps to keep memory free" {
+  var bench = Bench(1000, patience: 0s)
+  _ = bench.push("a", "r1", "web:1:400")
+  expect bench.push("big", "r1", "web:2:800") == "waiting big r1"
+  expect bench.push("b", "r1", "web:3:200") == "starting b r1; start 2 web"
+  expect bench.push("c", "r1", "web:4:100") == "waiting c r1"
+  expect bench.finish(2) == "ready b r1 @2"
+  expect bench.wait(10m) == "starting c r1; start 3 web"
+  expect bench.visit("b") == "" and bench.push("d", "r1", "web:5:100") == "waiting d r1"
+  expect bench.close("b") == "closed b; starting d r1; stop 2; start 4 web"
+}
+
+test "a replacement that's held back goes on serving, and one that passes counts with its old self" {
+  var bench = Bench(1000, patience: 0s)
+  bench.deploy("a", "r1", "web:1:200")
+  _ = bench.push("slow", "r1", "web:2:400")
+  expect bench.push("big", "r1", "web:3:700") == "waiting big r1"
+  expect bench.push("a", "r2", "web:4:101") == "waiting a r2"
+  expect bench.wait(10m) == ""
+  expect bench.push("a", "r3", "web:4:100") == "starting a r3; start 3 web"
+  expect bench.push("b", "r1", "web:5:200") == "waiting b r1"
+  expect bench.finish(3) == "ready a r3 @3; starting b r1; stop 1; start 4 web"
+}
+
+test "a push to a starting preview isn't passing" {
+  var bench = Bench(1000, patience: 0s)
+  _ = bench.push("a", "r1", "web:1:200")
+  expect bench.push("big", "r1", "web:2:900") == "waiting big r1"
+  expect bench.push("a", "r2", "web:3:500") == "starting a r2; start 2 web"
+  expect bench.push("b", "r1", "web:4:100") == "starting b r1; start 3 web"
+}
+
+test "a preview that goes back to the line takes over the protection once it's overdue again" {
+  var bench = Bench(1000)
+  _ = bench.push("slow", "r1", "web:1:500")
+  _ = bench.push("a", "r1", "web:2:100")
+  expect bench.push("big", "r1", "web:3:1000") == "waiting big r1"
+  bench.now += 20m
+  expect bench.push("b", "r1", "web:4:100") == "waiting b r1"
+  expect bench.push("a", "r2", "web:5:600") == "waiting a r2"
+  expect bench.wait(15m) == "starting b r1; start 3 web"
+}
+
+test "the next overdue preview is protected while a failed stop is in the first one's way" {
+  var bench = Bench(1000, patience: 0s)
+  bench.deploy("x", "r1", "web:1:200")
+  _ = bench.push("slow", "r1", "web:2:400")
+  _ = bench.close("x")
+  expect bench.push("big", "r1", "web:3:1000") == "waiting big r1"
+  expect bench.push("medium", "r1", "web:4:700") == "waiting medium r1"
+  expect bench.push("a", "r1", "web:5:101") == "waiting a r1"
+  expect bench.push("b", "r1", "web:6:100") == "waiting b r1"
+  expect bench.spoil(1) == "stop_failed 1; starting b r1; start 3 web"
+}
+
+test "a preview that was held back keeps its turn once a later one starts all that it needs" {
+  var bench = Bench(1000, patience: 0s)
+  bench.deploy("a", "r1", "web:1:400")
+  _ = bench.push("slow", "r1", "web:2:400")
+  expect bench.push("big", "r1", "web:3:700") == "waiting big r1"
+  expect bench.push("a", "r2", "web:4") == "waiting a r2"
+  bench.now += 10m
+  bench.scheduler.push(acme("twin"), "r1", services("web:4"), bench.now)
+  bench.scheduler.push(acme("b"), "r1", services("web:5:200"), bench.now)
+  expect bench.advance() == "starting twin r1; starting a r2; waiting b r1; start 3 web"
+}
