@@ -14,6 +14,10 @@ pub type Line {
   wait_count: Size = 0,  // How many have ever begun.
   passed: Map<PreviewId, List<Passed>> = Map(),
 }
+  claim every i in 0..@waits.size {
+    every j in 0..i { @waits[j].place < @waits[i].place }
+  }
+  claim every wait in @waits { -@wait_count <= wait.place <= @wait_count }
 
 pub fn Line.new() -> Line { Line {} }
 
@@ -25,6 +29,13 @@ pub fn Line.previews(self) -> List<PreviewId> { @waits.map(wait => wait.preview)
 
 // A preview that's already in the line keeps its place and its time.
 pub fn Line.join(edit self, preview: PreviewId, now: Duration) {
+  claim if (old self).has(preview) { @waits == old @waits }
+  claim (old self).has(preview)
+    or (@waits.last() is some(it)
+      and it.preview == preview
+      and it.since == now
+      and @waits == old @waits + [it])
+
   if @has(preview) { return }
   @wait_count += 1
   @waits.push(Wait { preview, place: @wait_count, since: now })
@@ -36,9 +47,9 @@ pub fn Line.return_to_front(edit self, preview: PreviewId, now: Duration) {
   @waits.insert(0, Wait { preview, place: -@wait_count, since: now })
 }
 
-// The preview has been given memory, so if it was in the line, it has passed all that were ahead.
+// The preview has been given memory, so it has passed all that were ahead of it.
 pub fn Line.admit(edit self, preview: PreviewId) {
-  at = @waits.find_where(wait => wait.preview == preview) else return
+  at = @waits.find_where(wait => wait.preview == preview) else panic("it's in the line")
   latest = Passed { front: @waits[0].place, own: @waits[at].place }
   @waits.remove(at)
 

@@ -19,8 +19,8 @@ test "a line agrees with a list in which each wait has a set of its passers" (st
         plain.insert(0, PlainWait { who, since: now })
       }
       :admit(who) => {
-        line.admit(who.id())
         at = plain.find_where(it => it.who == who) else continue
+        line.admit(who.id())
         for ahead in 0..at { plain[ahead].passers.add(who) }
         plain.remove(at)
       }

@@ -8,6 +8,20 @@ fn Scheduler.overdue_from(self, wait: Wait) -> Duration { wait.since + @settings
 
 // The first overdue wait, leaving out any that failed stops would keep waiting all the same.
 fn Scheduler.protected_wait(self, now: Duration) -> Wait? {
+  claim if result is some(wait) {
+    @queue.waits.has(wait)
+      and now >= wait.since + @settings.patience
+      and @demand(wait.preview).fits_beside(@host, @stuck_footprint())
+  }
+
+  // Any other that's overdue and could fit is behind it.
+  claim every wait in @queue.waits {
+    if now >= wait.since + @settings.patience
+        and @demand(wait.preview).fits_beside(@host, @stuck_footprint()) {
+      result is some(first) and first.place <= wait.place
+    }
+  }
+
   stuck = @stuck_footprint()
   @queue.waits.first_where(wait => {
     now >= @overdue_from(wait) and @demand(wait.preview).fits_beside(@host, stuck)

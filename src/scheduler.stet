@@ -58,6 +58,10 @@ pub type Scheduler {
       if @previews.get(preview) is some(it) { it.used_at == known.used_at }
     }
   }
+  // No push, visit or helper result changes a wait that has begun, in its place or in its time.
+  claim every pub method except [close, advance, shut_down] {
+    every wait in old @queue.waits { @queue.waits.has(wait) }
+  }
   // No push, visit or helper result takes a preview out of service.
   claim every pub method except [close, advance, shut_down] {
     identical(@host.serving, old @host.serving)
@@ -278,6 +282,7 @@ fn Scheduler.admit_queued(edit self, now: Duration) -> Bool {
       continue
     }
 
+    @queue.admit(preview)
     @reserve(preview)
     available = @room(now)
     sleepers = @make_room(available, now)
@@ -314,7 +319,6 @@ fn Scheduler.take_back_memory(edit self, now: Duration) {
 
 fn Scheduler.reserve(edit self, preview: PreviewId) {
   @host.reserve(preview, @previews[preview].wanted)
-  @queue.admit(preview)
   @previews[preview].is_told_to_wait = false
 }
 
