@@ -22,7 +22,7 @@
 - A visit to a preview that's serving, starting or waiting gets no announcement.
 - A failed start isn't retried by itself, and fails every preview that waited for that service. Once such a preview isn't serving, a visit starts its last revision that was ready, or the failed one if none ever was.
 - Previews get memory in the order they asked, but one that fits may pass one that doesn't, within the limit that README.md gives under "Waiting".
-- A newer push or a visit while a preview waits changes neither its place nor its time waited. One that goes back to the line from starting begins a new wait, at the front. So it passes nobody, and once it's overdue it takes the protection from any behind it.
+- A newer push or a visit while a preview waits changes neither its place nor its time waited. One that goes back to the line from starting begins a new wait, at the front. So it isn't passing those that were already there, and once it's overdue it takes the protection from them.
 - For the limit on passing, a shared service counts once, whether or not it has started, and a replacement counts with the revision that it replaces, unless the two could never fit together. A preview that passes because it shares all of its services counts like any other that has passed.
 - A push to a preview that's starting isn't passing, and keeps the memory that it was given. If it needs more than that and what's free, it gives that memory up and goes to the front of the line.
 - Previews are put to sleep only if that makes enough room. The most recently used are kept, and a preview whose replacement is starting is always kept.
