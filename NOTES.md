@@ -1,17 +1,20 @@
 # Notes
 
 ## Open questions
-- **What if a service dies after it became healthy?** The brief has no event for that, so the worker doesn't find out. Restarting it is left to whatever the helper runs it under. Until then it's still shared: pushes that call a dead database fail, and one that shares all of a dead preview is announced as `ready`. The alternative is an event or a helper command that reports a service's health.
+- **Should a preview that's down keep its database while it waits for memory?** It waits if its newer revision is still in the line, or if a failed stop sends its repair back there. Like any waiting preview it then holds nothing, so its surviving services are stopped unless another preview has them. The alternative is to keep them, and their memory, for as long as it waits.
+- **Should repairs be forgiven with time?** The count begins again only at a push or a waking visit, so a preview that's in constant use fails at its third death, even weeks after the first. One outage can also use up all three, if the checks find web, api and db dead in that order.
 
 ## Rules that must always hold
 1. A service is shared only within one client, and only when its version and everything it calls are identical.
-2. Nothing is stopped while an awake preview needs it.
-3. The services that are starting, running or not yet stopped never take more memory than the limit.
-4. A service starts only after all that it calls is healthy, and is stopped before any of that is.
-5. The old preview serves until all of its replacement is healthy, unless it's closed or rule 6 puts it to sleep.
-6. A preview is put to sleep only if it's idle and its memory is needed, or if the worker stops. None is put to sleep just to keep memory free for one that can't start yet.
+2. Nothing is stopped while an awake preview needs it. A service that has died is *lost*, and so is all that calls it, directly or not. No preview needs those.
+3. The services that are starting, running or not yet stopped never take more memory than the limit. That includes lost ones.
+4. A service starts only after all that it calls is healthy, and is stopped before any of that is, even during a repair.
+5. The old preview serves until all of its replacement is healthy, unless it's closed, it loses a service or rule 6 puts it to sleep.
+6. A preview is put to sleep only if it's idle and either its memory is needed or it has just gone down, or if the worker stops. None is put to sleep just to keep memory free for one that can't start yet.
 7. Whatever nobody uses is torn down, and every preview that's asked for ends up ready, failed or closed once there's memory for it and it isn't held back. The line never jams: with no more events and no failed stop, every waiting preview ends up ready or failed.
 8. If nobody visits, no stream of new previews with services of their own can keep the protected preview waiting.
+9. Once a death is announced, no lost service is shared again, and its address is in no later `ready` or start.
+10. A death costs only what depends on it. Every other service of a preview that's serving or being repaired keeps running at the same address.
 
 ## Other rules
 - A service that's declared with another `memory_mb` isn't identical, so it isn't shared. The order of services and of calls makes no difference.
@@ -30,6 +33,10 @@
 - Old services get no time to finish their requests. They're stopped right after `ready` is written, and a helper's `stop` can wait.
 - A failed stop is tried again after 30 seconds, once no start or first stop needs the helper, and such retries take turns. Until it succeeds, the service keeps its memory and all that it calls. If starting previews counted on that memory, idle ones sleep to make up for all of it. If they can't, the latest starting previews go back to the front of the line, and are announced as `waiting`, until the rest can finish. What those had started is stopped. When the worker starts or ends, each stop is tried once, and it exits with 1 if any fails.
 - Nothing is started or stopped while announcements wait for their reader. A helper's output isn't read meanwhile, so one that prints more than a pipe holds can run out of time. After a signal, the reader gets 5 seconds for each write, and then the services are stopped anyway. If that leaves half a line, nothing follows it.
+- A check that's being cut short counts towards `--jobs` until it has exited, and no stop waits for it. If a preview takes up its service again, the next check is due `--check` after that exit. Of checks that are due together, the oldest service's goes first.
+- A death that's found together with a failed start is dealt with first, since it may be the cause.
+- A starting revision that's repaired keeps its turn among the starting previews, and that repair counts as one of the two. A preview that went down is the latest to start. Becoming ready after a repair counts as a use.
+- A preview that went down and is idle sleeps even if it has had both repairs. If its newer revision fails, the old one still isn't repaired. A visit to a preview that's waiting doesn't wake it, so it leaves the count of repairs alone.
 - An address is one word of visible ASCII. A start that prints none has failed. It has no marker, and output is read until 200 ms after the helper exits, so a helper has to keep its service's output out of its own.
 - Nothing is announced until it's saved. If the state can't be saved, the worker drops the events since its last save, announces every remembered preview as `asleep`, and ends.
 - Each run begins by announcing every remembered preview as `asleep`. Before that, it repeats any `closed` that the last run may not have written. Events that a run hadn't saved are lost with it, so a sender that gets no answer should send again. Only one worker may use a state folder at a time.
