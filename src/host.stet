@@ -21,6 +21,7 @@ pub table Phase | is_usable: Bool {
   reserved      | true
   starting      | true
   healthy       | true
+  dead          | false  // It was healthy, and keeps its memory until it has been stopped.
   broken        | false  // Its start or its stop failed, so part of it may be running.
   stopping      | false
 }
@@ -45,9 +46,9 @@ pub type Host {
 }
   // Whatever has begun to start, and hasn't been stopped, fits in the memory limit.
   claim @instances.values().sum(instance => counted_mb(instance)) <= @limit_mb
-  // For all of that time, everything that it calls is healthy.
+  // For all of that time, everything that it calls is healthy, unless that has died.
   claim every _, instance in @instances {
-    instance.phase is :reserved or are_healthy(@instances, instance.recipe.calls)
+    instance.phase is :reserved or are_healthy_or_dead(@instances, instance.recipe.calls)
   }
   // All of a serving preview is healthy, so none of it has been told to stop.
   claim every _, deployment in @serving { are_healthy(@instances, deployment.ids) }
@@ -62,7 +63,7 @@ pub type Host {
 spec fn counted_mb(instance: Instance) -> Int {
   match instance.phase {
     :reserved => 0
-    :starting | :healthy | :broken | :stopping => instance.recipe.memory_mb
+    :starting | :healthy | :dead | :broken | :stopping => instance.recipe.memory_mb
   }
 }
 
@@ -73,6 +74,12 @@ spec fn offers(instances: Instances, id: InstanceId, recipe: Recipe) -> Bool {
 spec fn are_healthy(instances: Instances, ids: [InstanceId]) -> Bool {
   every id in ids {
     instances.get(id) is some(instance) and instance.phase is :healthy
+  }
+}
+
+spec fn are_healthy_or_dead(instances: Instances, ids: [InstanceId]) -> Bool {
+  every id in ids {
+    instances.get(id) is some(instance) and instance.phase is :healthy | :dead
   }
 }
 
@@ -219,7 +226,9 @@ fn Host.all_healthy(self, ids: [InstanceId]) -> Bool { ids.all(id => @is_in_phas
 // Marks the oldest instance that can start now as starting, and returns it.
 pub fn Host.start_next(edit self) -> InstanceId? {
   claim if result is some(id) {
-    (old self).is_in_phase(id, :reserved) and @is_in_phase(id, :starting)
+    (old self).is_in_phase(id, :reserved)
+      and @is_in_phase(id, :starting)
+      and are_healthy(@instances, @callees(id))
   }
 
   claim every id, instance in old @instances { result == id or @instances.get(id) == instance }
@@ -266,6 +275,31 @@ pub fn Host.mark_start_failed(edit self, id: InstanceId) {
   @upcoming.retain((_, deployment) => not deployment.ids.has(id))
   @reusable.retain((_, offered) => offered != id)
   @instances[id].phase = :broken
+}
+
+// The serving and starting previews that have the instance.
+pub fn Host.holders(self, id: InstanceId) -> Set<PreviewId> {
+  var holders = Set<PreviewId>()
+  for preview, deployment in @serving {
+    if deployment.ids.has(id) { holders.add(preview) }
+  }
+
+  for preview, deployment in @upcoming {
+    if deployment.ids.has(id) { holders.add(preview) }
+  }
+
+  holders
+}
+
+// Records that a healthy instance has died, once the previews that had it have given it up. What
+// calls it is lost too, and needs no mark: a preview can only share a service with all it calls.
+pub fn Host.mark_dead(edit self, id: InstanceId) {
+  require @is_in_phase(id, :healthy)
+  require @serving.all((_, deployment) => not deployment.ids.has(id))
+  require @upcoming.all((_, deployment) => not deployment.ids.has(id))
+
+  @reusable.retain((_, offered) => offered != id)
+  @instances[id].phase = :dead
 }
 
 // Serves the preview's upcoming deployment in place of its old one, if all of it is healthy.
@@ -383,7 +417,7 @@ fn Host.find_stoppable(self, postponed: Set<InstanceId>) -> InstanceId? {
   called = @called()
   for id, instance in @instances {
     if needed.has(id) or called.has(id) or postponed.has(id) { continue }
-    if instance.phase is :healthy | :broken { return id }
+    if instance.phase is :healthy | :dead | :broken { return id }
   }
 
   none

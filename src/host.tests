@@ -124,3 +124,24 @@ test "a failed start is cleaned up, and what waited for it never starts" {
   host.drop_unneeded_reservations()
   expect host.upcoming.is_empty() and host.instances.keys() == [1] and host.stop_next(Set()) == 1
 }
+
+test "a dead service and its callers are shared with nobody, and are stopped callers first" {
+  shop = "db:1 api:1>db web:1>api"
+  var host = Host(300)
+  host.serve(first, shop)
+  host.reserve(second, plan("db:1"))
+  expect host.holders(1) == Set.of([first, second]) and host.holders(2) == Set.of([first])
+  host.withdraw(first)
+  host.mark_dead(2)
+  expect host.shareable(first, plan(shop)) == [1]
+  host.reserve(first, plan(shop))
+  expect host.upcoming[first].ids == [1, 4, 5]
+
+  // They keep their memory until they've stopped.
+  expect host.start_next() is none
+  expect host.stop_next(Set()) == 3 and host.stop_next(Set()) is none and host.used_mb() == 300
+  host.mark_stopped(3)
+  expect host.stop_next(Set()) == 2 and host.used_mb() == 200
+  host.mark_stopped(2)
+  expect host.stop_next(Set()) is none and host.start_next() == 4
+}
