@@ -7,9 +7,11 @@ pub type Announcement =
   | starting(Revision)
   | ready(Ready)
   | failed(Failed)
+  | down(Revision)
   | asleep(Preview)
   | unknown(Preview)
   | closed(Preview)
+  | died(Died)
   | stop_failed(StopFailed)
   | rejected(Rejected)
 
@@ -20,6 +22,7 @@ pub data Revision { client: Text, preview: Text, revision: Text }
 pub data Ready { client: Text, preview: Text, revision: Text, addresses: Map<Text, Text> }
 
 pub data Failed { client: Text, preview: Text, revision: Text, reason: Text }
+pub data Died { client: Text, service: Text, instance: InstanceId }
 pub data StopFailed { client: Text, service: Text, instance: InstanceId, reason: Text }
 pub data Rejected { line: Int, reason: Text }
 

@@ -325,7 +325,17 @@ pub fn Host.abandon(edit self, preview: PreviewId) -> Bool {
   true
 }
 
-// Stops serving the preview, because it's asleep or closed.
+// Moves these previews' upcoming deployments to the front, in this order.
+pub fn Host.put_first(edit self, previews: [PreviewId]) {
+  var ordered = Map<PreviewId, Deployment>()
+  for preview in previews + @upcoming.keys() {
+    if @upcoming.get(preview) is some(deployment) { ordered[preview] = deployment }
+  }
+
+  @upcoming = ordered
+}
+
+// Stops serving the preview, because it's asleep, closed or down.
 pub fn Host.withdraw(edit self, preview: PreviewId) {
   claim every other: PreviewId {
     @serving.get(other) == if other == preview { none } else { (old @serving).get(other) }

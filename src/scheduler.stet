@@ -1,10 +1,10 @@
 // Decides what to start and what to stop. It uses no ports: it's told what has happened and what
 // time it is, and hands back announcements and jobs for the helpers. A time is a Duration since the
 // worker began.
-part passing, sleep_rules
+part passing, repairs, sleep_rules
 
 import graph
-import ./announcements { Announcement, Failed, Ready, Revision, StopFailed }
+import ./announcements { Announcement, Died, Failed, Ready, Revision, StopFailed }
 import ./host { Host, InstanceId, PreviewId, Recipe, is_held }
 import ./line { Line, Wait }
 import ./plans { Declared, Megabytes, Plan }
@@ -32,6 +32,7 @@ data Preview {
   last_ready: Plan? = none,  // The plan to go back to if that one fails.
   used_at: Duration = 0s,    // When it was last visited or became ready.
   is_told_to_wait: Bool = false,
+  repairs: Int = 0,  // How many it has had since it was last pushed or woken.
 }
 
 pub type Scheduler {
@@ -121,6 +122,7 @@ pub fn Scheduler.push(
   edit known = @previews.get_or_insert(preview, Preview { wanted: plan })
   known.wanted = plan
   known.is_told_to_wait = false
+  known.repairs = 0
 
   if not @host.abandon(preview) { return @queue.join(preview, now) }
 
@@ -145,6 +147,7 @@ pub fn Scheduler.visit(edit self, preview: PreviewId, now: Duration) {
 
   // The limit may have been lowered since the plan was saved.
   if @why_too_large(@previews[preview].wanted) is some(reason) { return @give_up(preview, reason) }
+  if not @queue.has(preview) { @previews[preview].repairs = 0 }
   @queue.join(preview, now)
 }
 

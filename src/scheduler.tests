@@ -16,10 +16,12 @@ fn Bench.advance(edit self) -> Text {
     :starting(it) => "starting {it.preview} {it.revision}"
     :ready(it) => "ready {it.preview} {it.revision} {it.addresses.values().join(" ")}"
     :failed(it) => "failed {it.preview} {it.revision}: {it.reason}"
+    :down(it) => "down {it.preview} {it.revision}"
     :asleep(it) => "asleep {it.preview}"
     :unknown(it) => "unknown {it.preview}"
     :closed(it) => "closed {it.preview}"
     :rejected(it) => "rejected {it.line}"
+    :died(it) => "died {it.service} {it.instance}"
     :stop_failed(it) => "stop_failed {it.instance}"
   })
 
@@ -68,15 +70,23 @@ fn Bench.spoil(edit self, id: InstanceId) -> Text {
   @advance()
 }
 
-// Pushes a revision, and lets every helper succeed.
-fn Bench.deploy(edit self, preview: Str, revision: Str, declared: Str) {
-  _ = @push(preview, revision, declared)
+fn Bench.kill(edit self, id: InstanceId) -> Text {
+  @scheduler.service_died(id, @now)
+  @advance()
+}
+
+fn Bench.finish_all(edit self) {
   loop {
     instances = @scheduler.host.instances
     busy = instances.keys().filter(id => instances[id].phase is :starting | :stopping)
     _ = @finish(busy.first() else break)
   }
+}
 
+// Pushes a revision, and lets every helper succeed.
+fn Bench.deploy(edit self, preview: Str, revision: Str, declared: Str) {
+  _ = @push(preview, revision, declared)
+  @finish_all()
   expect @scheduler.host.serving[acme(preview)].plan.revision == revision
 }
 
@@ -415,4 +425,133 @@ test "a preview that was held back keeps its turn once a later one starts all th
   bench.scheduler.push(acme("twin"), "r1", services("web:4"), bench.now)
   bench.scheduler.push(acme("b"), "r1", services("web:5:200"), bench.now)
   expect bench.advance() == "starting twin r1; starting a r2; waiting b r1; start 3 web"
+}
+
+test "a repair replaces just the lost services, in the memory that the preview had" {
+  var bench = Bench(300, patience: 0s)
+  bench.deploy("a", "r1", "db:1 api:1>db web:1>api")
+  expect bench.push("b", "r1", "web:2") == "waiting b r1"
+  expect bench.kill(2) == "died api 2; down a r1; starting a r1; stop 3"
+  expect bench.finish(3) == "stop 2; start 4 api @1"
+  expect bench.finish(4) == "" and bench.finish(2) == "start 5 web @4"
+  expect bench.finish(5) == "ready a r1 @1 @4 @5"
+}
+
+test "previews are dealt with in the byte order of their names, and share the new copy" {
+  var bench = Bench(100)
+  for name in ["pr-9", "é", "pr-10", "Z"] { bench.deploy(name, "r1", "db:1") }
+  turns = ["Z", "pr-10", "pr-9", "é"].map(name => "down {name} r1; starting {name} r1")
+  expect bench.kill(1) == "died db 1; {turns.join("; ")}; stop 1"
+  expect bench.finish(1) == "start 2 db"
+}
+
+test "an idle preview that goes down sleeps until it's visited" {
+  var bench = Bench(1000)
+  bench.deploy("a", "r1", "db:1")
+  bench.now += 1ms
+  bench.deploy("b", "r1", "db:1")
+  bench.now = 10m
+  expect bench.kill(1)
+    == "died db 1; down a r1; asleep a; down b r1; starting b r1; stop 1; start 2 db"
+  expect bench.visit("a") == "starting a r1"
+}
+
+test "a preview that goes down goes on with its newer revision, even if it's idle" {
+  var bench = Bench(300)
+  bench.deploy("a", "r1", "db:1 web:1>db")
+  expect bench.push("a", "r2", "db:1 web:2>db") == "starting a r2; start 3 web @1"
+  bench.now += each(0s, 1h)
+  expect bench.kill(2) == "died web 2; down a r1; stop 2"
+  expect bench.finish(3) == "ready a r2 @1 @3"
+}
+
+test "a newer revision that was waiting takes over what survived, if it now has room" {
+  var bench = Bench(200)
+  bench.deploy("a", "r1", "db:1 web:1>db")
+  expect bench.push("a", "r2", "db:1 web:2>db") == "waiting a r2"
+  expect bench.kill(2) == "died web 2; down a r1; starting a r2; stop 2"
+  expect bench.finish(2) == "start 3 web @1"
+}
+
+test "a starting revision is repaired quietly, and its lost start affects nobody" {
+  var bench = Bench(1000)
+  bench.deploy("a", "r1", "db:1")
+  expect bench.push("a", "r2", "db:1 api:1>db web:1>api") == "starting a r2; start 2 api @1"
+  expect bench.kill(1) == "died db 1; down a r1; start 4 db"
+  expect (if each(true, false) { bench.finish(2) } else { bench.spoil(2) }) == "stop 2"
+  expect bench.finish(4) == "start 5 api @4"
+}
+
+test "a lost service that's still healthy isn't given to a start that was waiting for a helper" {
+  var bench = Bench(1000, max_helpers: 1)
+  _ = bench.push("a", "r1", "db:1 api:1>db web:1>api")
+  _ = bench.finish(1)
+  bench.scheduler.start_succeeded(2, "@2")
+  expect bench.kill(1) == "died db 1; stop 2"
+  expect bench.finish(2) == "stop 1" and bench.finish(1) == "start 4 db"
+}
+
+// Preview a serves db 1 and web 4, after its web service has died twice.
+fn twice_repaired() -> Bench {
+  var bench = Bench(1000)
+  bench.deploy("a", "r1", "db:1 web:1>db")
+  for id in [2, 3] {
+    expect bench.kill(id).contains("starting a r1")
+    bench.finish_all()
+  }
+
+  bench
+}
+
+test "a third death fails a preview, and the visit that wakes it begins the count again" {
+  var bench = twice_repaired()
+  expect bench.visit("a") == "" and bench.push("a", "r2", "").starts_with("failed a r2")
+  expect bench.kill(1) == "died db 1; down a r1; failed a r1: db died after 2 repairs; stop 4"
+  bench.finish_all()
+  expect bench.visit("a") == "starting a r1; start 5 db"
+  bench.finish_all()
+  expect bench.kill(6) == "died web 6; down a r1; starting a r1; stop 6; start 7 web @5"
+}
+
+test "a push begins the count again, and an idle preview sleeps whatever the count" {
+  var pushed = twice_repaired(), idle = twice_repaired()
+  pushed.deploy("a", "r2", "db:1 web:1>db")
+  expect pushed.kill(4) == "died web 4; down a r2; starting a r2; stop 4; start 5 web @1"
+  idle.now += 10m
+  expect idle.kill(4) == "died web 4; down a r1; asleep a; stop 4"
+}
+
+test "a replacement that runs out of repairs leaves the old revision serving" {
+  var bench = Bench(1000)
+  bench.deploy("a", "r1", "web:1")
+  _ = bench.push("a", "r2", "db:1 web:2>db")
+  for id in [2, 4] {
+    _ = bench.finish(id)
+    expect bench.kill(id) == "died db {id}; start {id + 2} db"
+  }
+
+  _ = bench.finish(6)
+  expect bench.kill(6) == "died db 6; failed a r2: db died after 2 repairs"
+  expect bench.kill(1) == "died web 1; down a r1; failed a r1: web died after 2 repairs; stop 1"
+}
+
+test "a repair whose memory is held by a failed stop waits, and a visit then wakes nothing" {
+  var bench = Bench(100)
+  bench.deploy("a", "r1", "db:1")
+  _ = bench.kill(1)
+  expect bench.spoil(1) == "stop_failed 1; waiting a r1" and bench.visit("a") == ""
+  expect bench.wait(30s) == "stop 1" and bench.finish(1) == "starting a r1; start 3 db"
+  _ = bench.finish(3)
+  _ = bench.kill(3)
+  bench.finish_all()
+  expect bench.kill(4).contains("failed a r1: db died after 2 repairs")
+}
+
+test "a starting revision that's repaired keeps its turn" {
+  var bench = Bench(400)
+  _ = bench.push("a", "r1", "db:1 web:1>db")
+  _ = bench.finish(1)
+  expect bench.push("b", "r1", "db:2 web:1>db") == "starting b r1; start 3 db"
+  expect bench.kill(1) == "died db 1; start 5 db" and bench.finish(2) == "stop 2"
+  expect bench.spoil(2) == "stop_failed 2; waiting b r1"
 }

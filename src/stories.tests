@@ -212,6 +212,7 @@ fn World.hear(edit self, announcement: Announcement) {
     :unknown(it) => @hear_answer(id_of(it.client, it.preview), "unknown")
     :closed(it) => @hear_answer(id_of(it.client, it.preview), "closed")
     :stop_failed(it) => expect @failed_stops.remove(0) == "{it.instance}"
+    :died(_) | :down(_) => panic("nothing dies in these stories")
     :rejected(_) => panic("the scheduler reads no lines")
   }
 }
