@@ -12,7 +12,8 @@ pub type Announcement =
   | unknown(Preview)
   | closed(Preview)
   | died(Died)
-  | stop_failed(StopFailed)
+  | check_failed(HelperFailed)
+  | stop_failed(HelperFailed)
   | rejected(Rejected)
 
 pub data Preview { client: Text, preview: Text }
@@ -23,7 +24,7 @@ pub data Ready { client: Text, preview: Text, revision: Text, addresses: Map<Tex
 
 pub data Failed { client: Text, preview: Text, revision: Text, reason: Text }
 pub data Died { client: Text, service: Text, instance: InstanceId }
-pub data StopFailed { client: Text, service: Text, instance: InstanceId, reason: Text }
+pub data HelperFailed { client: Text, service: Text, instance: InstanceId, reason: Text }
 pub data Rejected { line: Int, reason: Text }
 
 Announcement is Json { tag = :member("type") }

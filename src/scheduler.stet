@@ -4,7 +4,8 @@
 part passing, repairs, sleep_rules
 
 import graph
-import ./announcements { Announcement, Died, Failed, Ready, Revision, StopFailed }
+import ./announcements { Announcement, Died, Failed, HelperFailed, Ready, Revision }
+import ./checks { Checks, Round, Verdict }
 import ./host { Host, InstanceId, PreviewId, Recipe, is_held }
 import ./line { Line, Wait }
 import ./plans { Declared, Megabytes, Plan }
@@ -18,6 +19,7 @@ pub data Settings {
   idle_after: Duration,
   patience: Duration,
   max_helpers: Int,
+  check_interval: Duration? = none,
 }
 
 pub type Job = start(InstanceId, Recipe, callees: List<Endpoint>) | stop(InstanceId)
@@ -25,7 +27,7 @@ pub data Endpoint { name: Text, address: Text }
 
 // The announcements have to go out before the jobs begin, so that nobody is still being sent to an
 // address when it's stopped.
-pub data Actions { announcements: List<Announcement>, jobs: List<Job> }
+pub data Actions { announcements: List<Announcement>, jobs: List<Job>, checks: Round }
 
 data Preview {
   wanted: Plan,              // The plan to start next.
@@ -41,6 +43,7 @@ pub type Scheduler {
   previews: Map<PreviewId, Preview> = Map(),
   queue: Line = Line(),  // The previews whose wanted plan hasn't been reserved yet.
   stop_retries: Map<InstanceId, Duration> = Map(),  // When to try each failed stop again.
+  checks: Checks,
   outbox: List<Announcement> = [],
 }
   // What has failed to stop is still on record, and is shared with nobody.
@@ -63,8 +66,8 @@ pub type Scheduler {
   claim every pub method except [close, advance, shut_down] {
     every wait in old @queue.waits { @queue.waits.has(wait) }
   }
-  // No push, visit or helper result takes a preview out of service.
-  claim every pub method except [close, advance, shut_down] {
+  // No push, visit, start or stop takes a preview out of service.
+  claim every pub method except [close, check_ended, advance, shut_down] {
     identical(@host.serving, old @host.serving)
   }
 
@@ -88,7 +91,12 @@ pub fn Scheduler.new(settings: Settings, saved: State = State()) -> Scheduler {
 
   previews =
     Map.of(saved.previews, it => (it.id, Preview { wanted: it.wanted, last_ready: it.last_ready }))
-  Scheduler { settings, host: Host(settings.limit_mb, saved.next_id), previews }
+  Scheduler {
+    settings,
+    host: Host(settings.limit_mb, saved.next_id),
+    previews,
+    checks: Checks(settings.check_interval, settings.max_helpers),
+  }
 }
 
 pub fn Scheduler.state(self) -> State {
@@ -170,8 +178,9 @@ pub fn Scheduler.close(edit self, preview: PreviewId) {
   @outbox.push(:closed(subject(preview)))
 }
 
-pub fn Scheduler.start_succeeded(edit self, id: InstanceId, address: Str) {
+pub fn Scheduler.start_succeeded(edit self, id: InstanceId, address: Str, now: Duration) {
   @host.mark_healthy(id, address)
+  @checks.schedule(id, now)
 }
 
 pub fn Scheduler.start_failed(edit self, id: InstanceId, reason: Str) {
@@ -191,6 +200,7 @@ fn Scheduler.give_up(edit self, preview: PreviewId, reason: Str) {
 pub fn Scheduler.stop_succeeded(edit self, id: InstanceId) {
   @host.mark_stopped(id)
   @stop_retries.swap_remove(id)
+  @checks.forget(id)
 }
 
 pub fn Scheduler.stop_failed(edit self, id: InstanceId, reason: Str, now: Duration) {
@@ -199,8 +209,27 @@ pub fn Scheduler.stop_failed(edit self, id: InstanceId, reason: Str, now: Durati
 
   @host.mark_stop_failed(id)
   @stop_retries[id] = now + stop_retry_delay
+  @outbox.push(:stop_failed(@helper_failure(id, reason)))
+}
+
+pub fn Scheduler.check_ended(edit self, id: InstanceId, verdict: Verdict, now: Duration) {
+  has_result = @checks.end(id)
+  if @host.is_in_phase(id, :healthy) { @checks.schedule(id, now) }
+
+  // The last preview may have given the service up too lately for `advance` to cut the check short.
+  if not has_result or @host.holders(id).is_empty() { return }
+  match verdict {
+    :alive => @checks.mark_alive(id)
+    :dead => @service_died(id, now)
+    :failed(reason) => if @checks.mark_failed(id) {
+      @outbox.push(:check_failed(@helper_failure(id, reason)))
+    }
+  }
+}
+
+fn Scheduler.helper_failure(self, id: InstanceId, reason: Str) -> HelperFailed {
   Recipe { client, name, .. } = @host.instances[id].recipe
-  @outbox.push(:stop_failed(StopFailed { client, service: name, instance: id, reason }))
+  HelperFailed { client, service: name, instance: id, reason }
 }
 
 // Acts on all that has happened since the last call.
@@ -226,12 +255,13 @@ pub fn Scheduler.advance(edit self, now: Duration) -> Actions {
   @announce_waiting()
   @host.drop_unneeded_reservations()
   jobs = @begin_jobs(now)
-  Actions { announcements: replace(edit @outbox, []), jobs }
+  round = if @checks.is_empty() { Round {} } else { @checks.advance(@host.needed(), now) }
+  Actions { announcements: replace(edit @outbox, []), jobs, checks: round }
 }
 
 // When `advance` may next have something to do, even if nothing happens until then.
 pub fn Scheduler.next_deadline(self, now: Duration) -> Duration? {
-  var times = @stop_retries.values()
+  var times = @stop_retries.values() + @checks.due_times()
   if not @queue.is_empty() or not @stop_retries.is_empty() {
     for preview, _ in @host.serving { times.push(@idle_from(preview)) }
   }

@@ -3,8 +3,14 @@ import ./samples { services }
 // Drives a scheduler by hand. Each step returns what the scheduler did next, as one line.
 type Bench { scheduler: Scheduler, now: Duration = 0s }
 
-fn Bench.new(limit_mb: Megabytes, max_helpers: Int = 8, patience: Duration = 15m) -> Bench {
-  Bench { scheduler: Scheduler(Settings { limit_mb, idle_after: 10m, patience, max_helpers }) }
+fn Bench.new(
+  limit_mb: Megabytes,
+  max_helpers: Int = 8,
+  patience: Duration = 15m,
+  check_interval: Duration? = none,
+) -> Bench {
+  settings = Settings { limit_mb, idle_after: 10m, patience, max_helpers, check_interval }
+  Bench { scheduler: Scheduler(settings) }
 }
 
 fn acme(name: Str) -> PreviewId { PreviewId { client: "acme", name } }
@@ -22,6 +28,7 @@ fn Bench.advance(edit self) -> Text {
     :closed(it) => "closed {it.preview}"
     :rejected(it) => "rejected {it.line}"
     :died(it) => "died {it.service} {it.instance}"
+    :check_failed(it) => "check_failed {it.instance}: {it.reason}"
     :stop_failed(it) => "stop_failed {it.instance}"
   })
 
@@ -31,7 +38,8 @@ fn Bench.advance(edit self) -> Text {
     :stop(id) => "stop {id}"
   })
 
-  (announced + begun).join("; ")
+  cut_short = actions.checks.unwanted.map(id => "cut {id}")
+  (announced + cut_short + begun + actions.checks.due.map(id => "check {id}")).join("; ")
 }
 
 fn Bench.push(edit self, preview: Str, revision: Str, declared: Str) -> Text {
@@ -52,7 +60,7 @@ fn Bench.close(edit self, preview: Str) -> Text {
 // The helper that's working on this instance succeeds.
 fn Bench.finish(edit self, id: InstanceId) -> Text {
   if @scheduler.host.is_in_phase(id, :starting) {
-    @scheduler.start_succeeded(id, "@{id}")
+    @scheduler.start_succeeded(id, "@{id}", @now)
   } else {
     @scheduler.stop_succeeded(id)
   }
@@ -67,6 +75,11 @@ fn Bench.spoil(edit self, id: InstanceId) -> Text {
     @scheduler.stop_failed(id, "it broke", @now)
   }
 
+  @advance()
+}
+
+fn Bench.end_check(edit self, id: InstanceId, verdict: Verdict) -> Text {
+  @scheduler.check_ended(id, verdict, @now)
   @advance()
 }
 
@@ -486,7 +499,7 @@ test "a lost service that's still healthy isn't given to a start that was waitin
   var bench = Bench(1000, max_helpers: 1)
   _ = bench.push("a", "r1", "db:1 api:1>db web:1>api")
   _ = bench.finish(1)
-  bench.scheduler.start_succeeded(2, "@2")
+  bench.scheduler.start_succeeded(2, "@2", bench.now)
   expect bench.kill(1) == "died db 1; stop 2"
   expect bench.finish(2) == "stop 1" and bench.finish(1) == "start 4 db"
 }
@@ -554,4 +567,62 @@ test "a starting revision that's repaired keeps its turn" {
   expect bench.push("b", "r1", "db:2 web:1>db") == "starting b r1; start 3 db"
   expect bench.kill(1) == "died db 1; start 5 db" and bench.finish(2) == "stop 2"
   expect bench.spoil(2) == "stop_failed 2; waiting b r1"
+}
+
+test "a service is checked that long after it became healthy, or after its last check ended" {
+  var bench = Bench(1000, check_interval: 1m)
+  _ = bench.push("a", "r1", "db:1 web:1>db")
+  bench.now += 5m
+  expect bench.finish(1) == "start 2 web @1" and bench.wait(1m) == "check 1"
+  bench.now += 5m
+  expect bench.end_check(1, :alive) == "" and bench.wait(1m) == "check 1"
+  expect bench.end_check(1, :dead) == "died db 1; start 3 db"
+}
+
+test "checks take turns, longest due first, and are counted apart from starts" {
+  var bench = Bench(1000, max_helpers: 1, check_interval: 1m)
+  bench.deploy("a", "r1", "x:1 y:1 z:1")
+  expect bench.wait(1m) == "check 1"
+  expect bench.push("b", "r1", "web:1") == "starting b r1; start 4 web"
+  expect bench.end_check(1, :alive) == "check 2"
+  bench.now += 5m
+  expect bench.end_check(2, :alive) == "check 3" and bench.end_check(3, :alive) == "check 1"
+}
+
+test "a failed check is announced once, until a check finds the service alive" {
+  var bench = Bench(1000, check_interval: 1m)
+  bench.deploy("a", "r1", "db:1")
+  verdicts: List<Verdict> = [:failed("a"), :failed("b"), :alive, :failed("c")]
+  heard = verdicts.map(verdict => {
+    expect bench.wait(1m) == "check 1"
+    bench.end_check(1, verdict)
+  })
+
+  expect heard == ["check_failed 1: a", "", "", "check_failed 1: c"]
+}
+
+test "a check that's cut short holds up no stop, and keeps its place until it has ended" {
+  var bench = Bench(1000, max_helpers: 1, check_interval: 1m)
+  bench.deploy("a", "r1", "web:1")
+  bench.deploy("b", "r1", "web:2")
+  expect bench.wait(1m) == "check 1"
+  expect bench.close("a") == "closed a; cut 1; stop 1" and bench.finish(1) == ""
+  expect bench.end_check(1, each(Verdict.dead, Verdict.failed("killed"))) == "check 2"
+}
+
+test "a check that's cut short has no result, even if its service is taken up again" {
+  var bench = Bench(1000, max_helpers: 1, check_interval: 1m)
+  bench.deploy("a", "r1", "db:1")
+  _ = bench.push("slow", "r1", "web:1")
+  expect bench.wait(1m) == "check 1" and bench.close("a") == "closed a; cut 1"
+  expect bench.push("b", "r1", "db:1") == "starting b r1; ready b r1 @1"
+  expect bench.end_check(1, :dead) == "" and bench.wait(1m) == "check 1"
+}
+
+test "a check of a lost service has no result, even if it ends together with the death" {
+  var bench = Bench(200, check_interval: 1m)
+  bench.deploy("a", "r1", "db:1 web:1>db")
+  expect bench.wait(1m) == "check 1; check 2"
+  bench.scheduler.check_ended(1, :dead, bench.now)
+  expect bench.end_check(2, :dead) == "died db 1; down a r1; starting a r1; stop 2"
 }

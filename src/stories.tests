@@ -212,7 +212,7 @@ fn World.hear(edit self, announcement: Announcement) {
     :unknown(it) => @hear_answer(id_of(it.client, it.preview), "unknown")
     :closed(it) => @hear_answer(id_of(it.client, it.preview), "closed")
     :stop_failed(it) => expect @failed_stops.remove(0) == "{it.instance}"
-    :died(_) | :down(_) => panic("nothing dies in these stories")
+    :died(_) | :down(_) | :check_failed(_) => panic("nothing is checked in these stories")
     :rejected(_) => panic("the scheduler reads no lines")
   }
 }
@@ -430,7 +430,7 @@ fn World.end_helper(edit self, edit worker: Scheduler, address: Str, succeeds_no
   was_starting = @processes[address].state is :starting
   if was_starting and succeeds_now {
     @processes[address].state = :up
-    worker.start_succeeded(id, address)
+    worker.start_succeeded(id, address, @now)
   } else if was_starting {
     @processes[address].state = :broken
     for preview, revision in copy @underway {

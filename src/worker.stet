@@ -213,7 +213,7 @@ fn Worker.wait(edit self, deadline: Duration?) {
 
 fn Worker.handle_outcome(edit self, outcome: Outcome) {
   match outcome {
-    :started(id, address) => @scheduler.start_succeeded(id, address)
+    :started(id, address) => @scheduler.start_succeeded(id, address, @now())
     :start_failed(id, reason) => @scheduler.start_failed(id, reason)
     :stopped(id) => @scheduler.stop_succeeded(id)
     :stop_failed(id, reason) => @scheduler.stop_failed(id, reason, @now())
