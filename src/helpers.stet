@@ -2,8 +2,10 @@
 //
 //     HELPER start ID CLIENT SERVICE VERSION MEMORY_MB [CALLEE=ADDRESS]...
 //     HELPER stop ID
+//     HELPER check ID
 import children
 import exec { any_argument }
+import ./checks { Verdict }
 import ./host { InstanceId }
 import ./scheduler { Job }
 
@@ -13,46 +15,65 @@ const grace = 5s
 // How long to keep reading after a helper exits, if the service that it left holds its output open.
 const output_delay = 200ms
 
+// What a check exits with if the service is dead.
+const dead_code = 3
+
 pub type Outcome =
   | started(InstanceId, address: Text)
   | start_failed(InstanceId, reason: Text)
   | stopped(InstanceId)
   | stop_failed(InstanceId, reason: Text)
+  | checked(InstanceId, Verdict)
+
+// A service's stop doesn't wait for its check to end, so it can have one helper of each kind.
+type Run = job(InstanceId) | check(InstanceId)
 
 pub type Helpers {
   program: Setting,
   timeout: Duration,
-  running: children.Children<InstanceId>,
+  running: children.Children<Run>,
+  job_count: Int = 0,  // The starts and stops in progress.
   // For each start in progress, its output from the last line that isn't blank.
   outputs: Map<InstanceId, List<u8>> = Map(),
 }
 
 pub fn Helpers.new(program: Setting, timeout: Duration) -> Helpers {
-  Helpers { program, timeout, running: children.Children<InstanceId>.new(max_queued_bytes: 0) }
+  Helpers { program, timeout, running: children.Children<Run>.new(max_queued_bytes: 0) }
 }
 
 pub fn Helpers.begin(edit self, job: Job) {
+  @job_count += 1
   match job {
     :start(id, recipe, callees) => {
       var arguments: List<Text> = [recipe.client, recipe.name, recipe.version, "{recipe.memory_mb}"]
       for callee in callees { arguments.push("{callee.name}={callee.address}") }
       @outputs[id] = []
-      @launch(id, "{@program} start {id} {any_argument(arguments)}", :pipe)
+      @launch(:job(id), "{@program} start {id} {any_argument(arguments)}", :pipe)
     }
-    :stop(id) => @launch(id, "{@program} stop {id}", :discard)
+    :stop(id) => @launch(:job(id), "{@program} stop {id}", :discard)
   }
 }
 
-fn Helpers.launch(edit self, id: InstanceId, command: Command, output: exec.Stdio) {
+pub fn Helpers.begin_check(edit self, id: InstanceId) {
+  @launch(:check(id), "{@program} check {id}", :discard)
+}
+
+// The check still has an outcome, once it has exited.
+pub fn Helpers.cut_check_short(edit self, id: InstanceId) { @running.stop(:check(id)) }
+
+fn Helpers.launch(edit self, run: Run, command: Command, output: exec.Stdio) {
   // What a helper leaves running outlives it, unless the helper is cut short.
   started = exec.start(command, exec.Start { output, error: :inherit, group: :tree_until_exit })
-  if not @running.add(id, started, @timeout, exec.StopOptions { grace, read_after: output_delay }) {
-    panic("an instance has one helper at a time")
+  if not @running.add(run, started, @timeout, exec.StopOptions {
+    grace,
+    read_after: output_delay,
+  }) {
+    panic("an instance has one job and one check at a time")
   }
 }
 
-// Whether every job has ended, and `next` has returned its outcome.
-pub fn Helpers.are_done(self) -> Bool { @running.is_empty() }
+// Whether every start and stop has ended, and `next` has returned its outcome.
+pub fn Helpers.are_done(self) -> Bool { @job_count == 0 }
 
 // Waits until `next` may have an outcome. Canceling the wait loses nothing.
 pub fn Helpers.wait(edit self) { @running.wait() }
@@ -60,22 +81,25 @@ pub fn Helpers.wait(edit self) { @running.wait() }
 pub fn Helpers.next(edit self) -> Outcome? {
   while @running.next() is some(event) {
     match event {
-      :output(id, bytes) => @outputs[id] = copy from_last_line(concat([@outputs[id], bytes]))
-      :exited(id, result) => return @outcome(id, result.status)
-      :error(_, _) | :writable(_) => {}
+      :output(:job(id), bytes) => @outputs[id] = copy from_last_line(concat([@outputs[id], bytes]))
+      :exited(:job(id), result) => return @outcome(id, result.status)
+      :exited(:check(id), result) => return :checked(id, verdict_of(result.status, @timeout))
+      :output(:check(_), _) | :error(_, _) | :writable(_) => {}
     }
   }
 
   none
 }
 
-// Cuts short the jobs in progress. They have no outcome.
+// Cuts short the jobs and checks in progress. They have no outcome.
 pub fn Helpers.cancel_all(edit self) {
   @running.stop_all()
+  @job_count = 0
   @outputs.clear()
 }
 
 fn Helpers.outcome(edit self, id: InstanceId, status: exec.ExitStatus) -> Outcome {
+  @job_count -= 1
   problem = problem_with(status, @timeout)
   output = @outputs.swap_remove(id) else {
     return if problem is some(reason) { :stop_failed(id, reason) } else { :stopped(id) }
@@ -84,6 +108,11 @@ fn Helpers.outcome(edit self, id: InstanceId, status: exec.ExitStatus) -> Outcom
   if problem is some(reason) { return :start_failed(id, reason) }
   address = address_in(output) else return :start_failed(id, "the helper printed no address")
   :started(id, address)
+}
+
+fn verdict_of(status: exec.ExitStatus, timeout: Duration) -> Verdict {
+  if status is :exited(code) and code == dead_code { return :dead }
+  if problem_with(status, timeout) is some(reason) { :failed(reason) } else { :alive }
 }
 
 fn problem_with(status: exec.ExitStatus, timeout: Duration) -> Text? {

@@ -13,9 +13,13 @@ fn outcome_of(job: Job, script: Script) -> Outcome {
   Exec.register("helper", script)
   var helpers = Helpers("helper", 1m)
   helpers.begin(job)
+  helpers.wait_for_outcome()
+}
+
+fn Helpers.wait_for_outcome(edit self) -> Outcome {
   loop {
-    helpers.wait()
-    if helpers.next() is some(outcome) { return outcome }
+    @wait()
+    if @next() is some(outcome) { return outcome }
   }
 }
 
@@ -43,4 +47,23 @@ test "a helper that hangs is killed" {
 
 test "a stop is given just the instance" {
   expect outcome_of(:stop(7), Script {}) == :stopped(7) and Exec.calls == [["helper", "stop", "7"]]
+}
+
+test "a check finds a service dead only by exiting with 3" {
+  (script, verdict) = each(
+    (Script { steps: [:stdout("fine\n")] }, Verdict.alive),
+    (Script { code: 3 }, Verdict.dead),
+    (Script { code: 1 }, Verdict.failed("the helper exited with 1")),
+    (
+      Script { steps: [:sleep(62s)], code: 3, ignores_signals: true },
+      Verdict.failed("the helper took over 60s"),
+    ),
+    (Script { runnable: false }, Verdict.failed("the helper isn't a program")),
+  )
+
+  Exec.register("helper", script)
+  var helpers = Helpers("helper", 1m)
+  helpers.begin_check(7)
+  expect helpers.are_done() and helpers.wait_for_outcome() == :checked(7, verdict)
+  expect Exec.calls == [["helper", "check", "7"]]
 }

@@ -17,6 +17,7 @@ fn with_helper(scene: fn()) {
     Exec.register("helper", Script { steps: [:sleep(10s), :stdout("host:80\n")] }, ["start"])
     Exec.register("helper", Script { steps: [:sleep(2s)] }, ["stop"])
     Exec.register("helper", Script { steps: [:sleep(24h)] }, ["start", "bad"])
+    Exec.register("helper", Script {}, ["check"])
     scene()
   })
 }
@@ -48,7 +49,8 @@ fn summary(output: Str) -> Text {
     .map(line => {
       announcement = json.parse(line)
       kind = announcement.at("type").text()
-      if kind == "stop_failed" { "{kind}" } else { "{kind} {announcement.at("preview").text()}" }
+      if kind is "stop_failed" | "check_failed" | "died" { return "{kind}" }
+      "{kind} {announcement.at("preview").text()}"
     })
     .join(", ")
 }
@@ -549,12 +551,66 @@ test "--timeout limits each helper" {
   })
 }
 
+test "a service that dies is noticed and replaced, but only with --check" {
+  with_helper(() => {
+    Exec.register("helper", Script { code: 3 }, ["check", "2"])
+    is_checked = each(true, false)
+    worker = start_command(if is_checked { "{options} --check 1m" } else { options })
+    worker.type_text(push("a", "v1"))
+    wait(2m)
+    if not is_checked {
+      expect helper_calls().size == 2
+      return
+    }
+
+    expect summary(worker.stdout()) == "starting a, ready a, died, down a, starting a, ready a"
+    expect helper_calls()[2..]
+      == ["check 1", "check 2", "stop 2", "start 3 acme web v1 100 db=host:80"]
+  })
+}
+
+test "a check that hangs is cut short when its preview is closed, and when the worker ends" {
+  with_helper(() => {
+    Exec.register("helper", Script { steps: [:sleep(24h)] }, ["check"])
+    worker = start_command("{options} --check 1s --jobs 1")
+    worker.type_text(push_sized("a", 100) + push_sized("b", 100))
+    wait(1m)
+    worker.type_text(event("close", "a"))
+    wait(1s)
+    expect helper_calls().last_items(2) == ["stop 1", "check 2"]
+    wait(1m)
+    if each(true, false) { worker.close_input() } else { worker.signal(:term) }
+    expect worker.wait_for_exit(3s) == 0
+    expect summary(worker.stdout())
+      == "starting a, starting b, ready a, ready b, closed a, asleep b"
+  })
+}
+
+test "a start that fails together with the death of its callee doesn't fail the preview" {
+  with_helper(() => {
+    Exec.register("helper", Script { steps: [:sleep(5s)], code: 1 }, ["start", "2"])
+    Exec.register("helper", Script { steps: [:sleep(5s)], code: 3 }, ["check", "1"])
+    worker = start_command("{options} --check 1s")
+    worker.type_text(push("a", "v1"))
+    wait(12s)
+
+    // Both end while the worker is saving.
+    set_disk_fault(:slow(5s))
+    worker.type_text(event("close", "z"))
+    wait(6s)
+    set_disk_fault(:ok)
+    wait(2m)
+    expect summary(worker.stdout()) == "starting a, closed z, died, ready a"
+  })
+}
+
 test "wrong options are refused" {
   with_helper(() => {
     expect run_command("--helper helper --state state").exit_code == 2
     expect run_command("--helper helper --state state --memory 0").exit_code == 2
     expect run_command("{options} --jobs 0").exit_code == 2
     expect run_command("{options} --timeout 0s").exit_code == 2
+    expect run_command("{options} --check {each("0s", "-1s", "soon", "15", "")}").exit_code == 2
     expect run_command("{options} --patience {each("-1s", "soon", "15", "")}").exit_code == 2
   })
 }

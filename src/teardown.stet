@@ -43,7 +43,7 @@ fn stop_in_order(edit helpers: Helpers, leftovers: [Leftover], max_helpers: Int)
         :stopped(id) => left.retain(leftover => leftover.id != id)
         :stop_failed(id, reason) =>
           Log.line("previews: instance {id} didn't stop: {system.unquoted_line(reason)}")
-        :started(_, _) | :start_failed(_, _) => panic("only stops are in progress")
+        :started(_, _) | :start_failed(_, _) | :checked(_, _) => panic("only stops are in progress")
       }
     }
   }

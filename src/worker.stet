@@ -145,8 +145,10 @@ fn Worker.work(edit self) {
 
     // After a signal no helper can be run, which would look like a failed start or stop.
     if tasks.is_canceled() { return }
+    for id in actions.checks.unwanted { @helpers.cut_check_short(id) }
     for job in actions.jobs { @helpers.begin(job) }
     if @has_input_ended and @helpers.are_done() { return }
+    for id in actions.checks.due { @helpers.begin_check(id) }
 
     @wait(@scheduler.next_deadline(now))
   }
@@ -199,7 +201,12 @@ fn Worker.wait(edit self, deadline: Duration?) {
     () => tasks.sleep(time_left),
   )
 
-  while @helpers.next() is some(outcome) { @handle_outcome(outcome) }
+  // Checks go first, since a death may be why a start failed, and then the preview is repaired.
+  var outcomes = List<Outcome>()
+  while @helpers.next() is some(outcome) { outcomes.push(outcome) }
+  outcomes.sort_by(outcome => outcome is not :checked(_, _))
+  for outcome in outcomes { @handle_outcome(outcome) }
+
   match take input {
     :ok(bytes) => @handle_input(bytes)
     :closed => {
@@ -217,6 +224,7 @@ fn Worker.handle_outcome(edit self, outcome: Outcome) {
     :start_failed(id, reason) => @scheduler.start_failed(id, reason)
     :stopped(id) => @scheduler.stop_succeeded(id)
     :stop_failed(id, reason) => @scheduler.stop_failed(id, reason, @now())
+    :checked(id, verdict) => @scheduler.check_ended(id, verdict, @now())
   }
 }
 
