@@ -4,6 +4,7 @@
 import json
 import random
 import ./announcements { Announcement }
+import ./checks { Round, Verdict }
 import ./host { InstanceId, PreviewId, Recipe }
 import ./plans { Declared, Megabytes }
 import ./samples { services }
@@ -11,6 +12,7 @@ import ./scheduler { Endpoint, Job, Scheduler, Settings }
 import ./state
 
 const idle_after = 10m
+const check_interval = 20s
 
 table Patience | time: Duration {
   zero         | 0s
@@ -20,6 +22,7 @@ table Patience | time: Duration {
 }
 
 type State = starting | up | broken | stopping
+type CheckState = wanted | cut_short
 
 // `tree` spells out a service and all that it calls, as in "acme/web:1:100(acme/db:2:200())".
 data Process {
@@ -28,6 +31,9 @@ data Process {
   callees: List<Text>,
   state: State,
   retry_at: Duration? = none,  // Set once a stop has failed.
+  is_lost: Bool = false,
+  check_at: Duration = 0s,
+  is_failing_checks: Bool = false,
 }
 
 data Site { addresses: List<Text>, used_at: Duration }
@@ -37,7 +43,7 @@ type Sites = Map<PreviewId, Site>
 type Trees = Map<Text, Int>
 
 // The revision that a preview would start, and the one that it would go back to.
-data Revisions { wanted: Text, last_ready: Text? = none }
+data Revisions { wanted: Text, last_ready: Text? = none, repairs: Int = 0 }
 
 // An announcement that an event calls for by itself, such as "failed r3".
 data Answer { preview: PreviewId, text: Text }
@@ -49,6 +55,7 @@ type World {
   limit_mb: Megabytes,
   patience: Duration,
   max_helpers: Int,
+  is_checked: Bool,
   now: Duration = 0s,
   processes: Map<Text, Process> = Map(),  // By address, which is the instance's number.
   used_ids: Set<InstanceId> = Set(),
@@ -61,11 +68,19 @@ type World {
   underway: Map<PreviewId, Text> = Map(),  // The revisions announced as starting, oldest first.
   sleepers: Sites = Map(),  // Those that were just put to sleep, until it's known what for.
   due: List<Answer> = [],
-  failed_stops: List<Text> = [],  // Those that haven't been announced yet.
+  reports: List<Text> = [],  // What's still to be announced of services, such as "died 3".
+  checks: Map<Text, CheckState> = Map(),  // Those that are running, by address.
+  survivors: Map<PreviewId, List<Text>> = Map(),  // The addresses that each repair has to keep.
 }
 
 fn World.settings(self) -> Settings {
-  Settings { limit_mb: @limit_mb, idle_after, patience: @patience, max_helpers: @max_helpers }
+  Settings {
+    limit_mb: @limit_mb,
+    idle_after,
+    patience: @patience,
+    max_helpers: @max_helpers,
+    check_interval: if @is_checked { check_interval } else { none },
+  }
 }
 
 fn tree_of(client: Str, name: Str, all: [Declared]) -> Text {
@@ -85,11 +100,13 @@ fn World.trees(self, preview: PreviewId, revision: Str) -> Trees {
   Map.of(all, service => (tree_of(preview.client, service.name, all), Int(service.memory_mb)))
 }
 
-// Adds these processes and all that they call. One that failed to stop is shared with nobody.
+// Adds these processes and all that they call. One that's lost, or failed to stop, is shared with
+// nobody.
 fn World.add_processes(self, edit trees: Trees, addresses: [Text]) {
   for address in addresses {
     process = @processes[address]
-    trees[if process.retry_at is none { process.tree } else { address }] = process.memory_mb
+    is_shared = process.retry_at is none and not process.is_lost
+    trees[if is_shared { process.tree } else { address }] = process.memory_mb
     @add_processes(edit trees, process.callees)
   }
 }
@@ -174,13 +191,18 @@ fn World.may_start(self, preview: PreviewId) -> Bool {
 
 // Whether this service is running or on its way, so that a preview can share it.
 fn World.is_begun(self, tree: Str) -> Bool {
-  @processes.any((_, process) => process.tree == tree and process.state is :starting | :up)
+  @processes.any(
+    (_, process) => process.tree == tree
+      and process.state is :starting | :up
+      and not process.is_lost
+  )
 }
 
 // Returns the revision that the preview was starting, if any.
 fn World.end_start(edit self, preview: PreviewId) -> Text? {
   revision = copy (try @underway.get(preview))
   @underway.retain((other, _) => other != preview)
+  @survivors.swap_remove(preview)
   revision
 }
 
@@ -211,8 +233,10 @@ fn World.hear(edit self, announcement: Announcement) {
     :failed(it) => @hear_answer(id_of(it.client, it.preview), "failed {it.revision}")
     :unknown(it) => @hear_answer(id_of(it.client, it.preview), "unknown")
     :closed(it) => @hear_answer(id_of(it.client, it.preview), "closed")
-    :stop_failed(it) => expect @failed_stops.remove(0) == "{it.instance}"
-    :died(_) | :down(_) | :check_failed(_) => panic("nothing is checked in these stories")
+    :stop_failed(it) => expect @reports.remove(0) == "stop_failed {it.instance}"
+    :check_failed(it) => expect @reports.remove(0) == "check_failed {it.instance}"
+    :died(it) => expect @reports.remove(0) == "died {it.instance}"
+    :down(it) => @hear_answer(id_of(it.client, it.preview), "down {it.revision}")
     :rejected(_) => panic("the scheduler reads no lines")
   }
 }
@@ -268,11 +292,12 @@ fn World.hear_starting(edit self, preview: PreviewId, revision: Str) {
 }
 
 fn World.hear_ready(edit self, preview: PreviewId, revision: Str, addresses: Map<Text, Text>) {
+  if @survivors.get(preview) is some(kept) { expect kept.all(it => addresses.values().has(it)) }
   expect @end_start(preview) == revision and not @is_due_an_answer(preview)
   declared = @pushed[revision]
   expect addresses.size == declared.size
   for name, address in addresses {
-    expect @processes[address].state is :up
+    expect @is_healthy(address)
     expect @processes[address].tree == tree_of(preview.client, name, declared)
     expect @processes[address].callees.all(callee => addresses.values().has(callee))
   }
@@ -282,6 +307,8 @@ fn World.hear_ready(edit self, preview: PreviewId, revision: Str, addresses: Map
 }
 
 fn World.hear_asleep(edit self, preview: PreviewId) {
+  if @is_due_an_answer(preview) { return @hear_answer(preview, "asleep") }
+
   // This is only so if memory that was counted on has got stuck.
   is_making_up = @is_overpromised()
   site = @sites.swap_remove(preview) else panic("it wasn't awake")
@@ -309,7 +336,7 @@ fn World.leave_line(edit self, preview: PreviewId) {
 
 fn World.start(edit self, id: InstanceId, recipe: Recipe, endpoints: [Endpoint]) {
   callees = endpoints.map(callee => callee.address)
-  expect @used_ids.add(id) and callees.all(callee => @processes[callee].state is :up)
+  expect @used_ids.add(id) and callees.all(callee => @is_healthy(callee))
   below = callees.map(callee => @processes[callee].tree).sorted().join(" ")
   tree = "{recipe.client}/{recipe.name}:{recipe.version}:{recipe.memory_mb}({below})"
 
@@ -324,10 +351,20 @@ fn World.is_awaited(self, tree: Str) -> Bool {
   @underway.any((preview, revision) => @trees(preview, revision).has(tree))
 }
 
+fn World.is_healthy(self, address: Str) -> Bool {
+  @processes.get(address) is some(process) and process.state is :up and not process.is_lost
+}
+
+// Whether it's a healthy service of a serving or starting preview.
+fn World.is_in_use(self, address: Str) -> Bool {
+  @sites.any((_, site) => site.addresses.has(address))
+    or (@is_healthy(address) and @is_awaited(@processes[address].tree))
+}
+
 fn World.may_stop(self, address: Str) -> Bool {
   process = @processes[address]
-  (process.state is :broken or (process.state is :up and not @is_awaited(process.tree)))
-    and not @sites.any((_, site) => site.addresses.has(address))
+  process.state is :broken | :up
+    and not @is_in_use(address)
     and not @processes.any((_, other) => other.callees.has(address))
     and @now >= (process.retry_at else 0s)
 }
@@ -339,7 +376,7 @@ fn World.busy(self) -> List<Text> {
 fn World.advance(edit self, edit worker: Scheduler) {
   actions = worker.advance(@now)
   for announcement in actions.announcements { @hear(announcement) }
-  expect @due.is_empty() and @failed_stops.is_empty() and @told_to_wait == Set.of(@line)
+  expect @due.is_empty() and @reports.is_empty() and @told_to_wait == Set.of(@line)
   expect @sleepers.is_empty() and not @line.any(preview => @may_start(preview))
 
   // Every starting preview can finish, even if no failed stop ever succeeds.
@@ -358,12 +395,86 @@ fn World.advance(edit self, edit worker: Scheduler) {
   expect @busy().size <= @max_helpers
   expect @busy().size == @max_helpers or not @processes.any((address, _) => @may_stop(address))
 
+  @run_checks(actions.checks)
+
   // The worker may now wait until the deadline, so nothing can be left for an earlier call.
   deadline = worker.next_deadline(@now) else (@now + 24h)
   var later = copy worker
   for time in [@now, deadline - 1ms] {
     again = later.advance(time)
-    expect again.announcements.is_empty() and again.jobs.is_empty()
+    expect again.announcements.is_empty() and again.jobs.is_empty() and again.checks == Round {}
+  }
+}
+
+fn World.run_checks(edit self, round: Round) {
+  if not @is_checked {
+    expect round == Round {}
+    return
+  }
+
+  unwanted = @checks.keys().filter(it => @checks[it] is :wanted and not @is_in_use(it))
+  expect round.unwanted.map(id => "{id}").sorted() == unwanted.sorted()
+  for address in unwanted { @checks[address] = :cut_short }
+
+  due = @processes.keys()
+    .filter(it => @now >= @processes[it].check_at and not @checks.has(it) and @is_in_use(it))
+    .sorted_by(it => (@processes[it].check_at, number_of(it)))
+  expect round.due.map(id => "{id}") == due.first_items(@max_helpers - @checks.size)
+  for id in round.due { @checks["{id}"] = :wanted }
+}
+
+fn number_of(address: Str) -> InstanceId { address.to_int() else panic("an address is a number") }
+
+fn World.end_check(edit self, edit worker: Scheduler, address: Str, verdict: Verdict) {
+  worker.check_ended(number_of(address), verdict, @now)
+  has_result = @checks.swap_remove(address) == :wanted and @is_in_use(address)
+  edit process = @processes.get(address) else return
+  process.check_at = @now + check_interval
+  if not has_result { return }
+  match verdict {
+    :alive => process.is_failing_checks = false
+    :failed(_) => if not replace(edit process.is_failing_checks, true) {
+      @reports.push("check_failed {address}")
+    }
+    :dead => @die(address)
+  }
+}
+
+fn World.depends_on(self, address: Str, dead: Str) -> Bool {
+  address == dead or @processes[address].callees.any(callee => @depends_on(callee, dead))
+}
+
+fn World.die(edit self, dead: Str) {
+  @reports.push("died {dead}")
+  lost = @processes.keys().filter(address => @depends_on(address, dead))
+  for address in lost { @processes[address].is_lost = true }
+  for _, edit kept in @survivors { kept.retain(address => not lost.has(address)) }
+
+  for preview in @open.keys().sorted_by(it => it.name) {
+    @suffer(preview, lost, @processes[dead].tree)
+  }
+}
+
+fn World.suffer(edit self, preview: PreviewId, lost: [Text], dead_tree: Text) {
+  var survivors: List<Text>? = none
+  if copy @sites.get(preview) is some(site) and site.addresses.any(address => lost.has(address)) {
+    @due.push(Answer { preview, text: "down {@open[preview].last_ready else panic("it's ready")}" })
+    @sites.swap_remove(preview)
+    if not @underway.has(preview) and not @line.has(preview) {
+      if @now - site.used_at >= idle_after { return @due.push(Answer { preview, text: "asleep" }) }
+      survivors = site.addresses.filter(address => not lost.has(address))
+    }
+  }
+
+  is_hit = @underway.get(preview) is some(revision) and @trees(preview, revision).has(dead_tree)
+  if survivors is none and not is_hit { return }
+  if @open[preview].repairs == 2 { return @give_up(preview) }
+  @open[preview].repairs += 1
+  if survivors is some(kept) {
+    revision = @open[preview].last_ready else panic("it was ready")
+    @due.push(Answer { preview, text: "starting {revision}" })
+    @underway[preview] = revision
+    @survivors[preview] = kept
   }
 }
 
@@ -375,6 +486,7 @@ fn World.push(edit self, edit worker: Scheduler, preview: PreviewId, declared: [
 
   @pushed[revision] = copy declared
   @open.get_or_insert(preview, Revisions { wanted: revision }).wanted = revision
+  @open[preview].repairs = 0
   @told_to_wait.swap_remove(preview)
   if @end_start(preview) is none {
     @join_line(preview)
@@ -402,7 +514,8 @@ fn World.visit(edit self, edit worker: Scheduler, preview: PreviewId) {
     @due.push(Answer { preview, text: "unknown" })
   } else if @trees(preview, @open[preview].wanted).values().sum() > @limit_mb {
     @give_up(preview)  // A restart has lowered the limit.
-  } else if not @underway.has(preview) {
+  } else if not @underway.has(preview) and not @line.has(preview) {
+    @open[preview].repairs = 0
     @join_line(preview)
   }
 
@@ -426,15 +539,17 @@ fn World.give_up(edit self, preview: PreviewId) {
 }
 
 fn World.end_helper(edit self, edit worker: Scheduler, address: Str, succeeds_now: Bool) {
-  id = address.to_int() else panic("an address is a number")
+  id = number_of(address)
   was_starting = @processes[address].state is :starting
   if was_starting and succeeds_now {
     @processes[address].state = :up
+    @processes[address].check_at = @now + check_interval
     worker.start_succeeded(id, address, @now)
   } else if was_starting {
     @processes[address].state = :broken
+    Process { tree, is_lost, .. } = copy @processes[address]
     for preview, revision in copy @underway {
-      if @trees(preview, revision).has(@processes[address].tree) { @give_up(preview) }
+      if not is_lost and @trees(preview, revision).has(tree) { @give_up(preview) }
     }
 
     worker.start_failed(id, "no")
@@ -444,7 +559,7 @@ fn World.end_helper(edit self, edit worker: Scheduler, address: Str, succeeds_no
   } else {
     @processes[address].state = :broken
     @processes[address].retry_at = @now + 30s
-    @failed_stops.push(address)
+    @reports.push("stop_failed {address}")
     worker.stop_failed(id, "no", @now)
   }
 }
@@ -453,16 +568,16 @@ fn World.end_helper(edit self, edit worker: Scheduler, address: Str, succeeds_no
 fn World.shut_down(edit self, edit worker: Scheduler) {
   var awake = Set.of(@sites.keys() + @underway.keys() + @line)
   for announcement in worker.shut_down() {
-    if announcement is :asleep(it) {
+    if announcement is :asleep(it) and not @is_due_an_answer(id_of(it.client, it.preview)) {
       preview = id_of(it.client, it.preview)
-      expect awake.has(preview) and not @is_due_an_answer(preview)
+      expect awake.has(preview)
       awake.swap_remove(preview)
     } else {
       @hear(announcement)
     }
   }
 
-  expect awake.is_empty() and @due.is_empty() and @failed_stops.is_empty()
+  expect awake.is_empty() and @due.is_empty() and @reports.is_empty()
 }
 
 // Begins another run, which has only the saved state to go by.
@@ -480,6 +595,7 @@ fn World.restart(edit self, edit worker: Scheduler, is_crash: Bool, limit_mb: Me
     limit_mb,
     patience: @patience,
     max_helpers: @max_helpers,
+    is_checked: @is_checked,
     pushed: @pushed,
     open: @open,
     used_ids: @used_ids,
@@ -540,6 +656,16 @@ fn World.refused_services(self, edit rng: random.Rng) -> List<Declared> {
 }
 
 fn World.act(edit self, edit worker: Scheduler, edit rng: random.Rng) {
+  if rng.choice(@checks.keys()) is some(address) and rng.below(4) == 0 {
+    verdict: Verdict = match rng.below(4) {
+      0 => :alive
+      1 => :failed("no")
+      else => :dead
+    }
+
+    return @end_check(edit worker, address, verdict)
+  }
+
   client = if rng.below(4) == 0 { "zeta" } else { "acme" }
   preview = PreviewId { client, name: "pr-{rng.below(3)}" }
   match rng.below(22) {
@@ -555,6 +681,18 @@ fn World.act(edit self, edit worker: Scheduler, edit rng: random.Rng) {
   }
 }
 
+// Everyone gets an answer, and all that's left running is what the ready previews use.
+fn World.expect_good_end(edit self, edit worker: Scheduler) {
+  @run_out(edit worker)
+  expect @line.is_empty() and @underway.is_empty()
+  in_use = @sites.values().flat_map(site => site.addresses)
+  expect Set.of(@processes.keys()) == Set.of(in_use)
+
+  for preview in @open.keys() { @close(edit worker, preview) }
+  @run_out(edit worker)
+  expect @processes.is_empty()
+}
+
 // The worker hands over all that has arrived before it calls `advance`. This is how many events and
 // helper results that is, on average.
 type BatchSize = Int where 1 <= it <= 6
@@ -564,9 +702,10 @@ test "the rules hold in any story" (
   extra_hundreds: u8,
   batch_size: BatchSize,
   patience: Patience,
+  is_checked: Bool,
 ) {
   limit_mb: Megabytes = 500 + 100 * (Int(extra_hundreds) % 10)
-  var world = World { limit_mb, patience: patience.time, max_helpers: 3 }
+  var world = World { limit_mb, patience: patience.time, max_helpers: 3, is_checked }
   var worker = Scheduler(world.settings()), rng = random.new(seed)
   for _ in 0..500 {
     world.act(edit worker, edit rng)
@@ -577,15 +716,7 @@ test "the rules hold in any story" (
     if rng.below(batch_size) == 0 { world.advance(edit worker) }
   }
 
-  // Everyone gets an answer, and all that's left running is what the ready previews use.
-  world.run_out(edit worker)
-  expect world.line.is_empty() and world.underway.is_empty()
-  in_use = world.sites.values().flat_map(site => site.addresses)
-  expect Set.of(world.processes.keys()) == Set.of(in_use)
-
-  for preview in world.open.keys() { world.close(edit worker, preview) }
-  world.run_out(edit worker)
-  expect world.processes.is_empty()
+  world.expect_good_end(edit worker)
 }
 
 type HelperCount = Int where 1 <= it <= 3
@@ -595,9 +726,10 @@ test "stops that hang forever hold up only what needs their memory" (
   extra_hundreds: u8,
   max_helpers: HelperCount,
   patience: Patience,
+  is_checked: Bool,
 ) {
   limit_mb: Megabytes = 500 + 100 * (Int(extra_hundreds) % 30)
-  var world = World { limit_mb, patience: patience.time, max_helpers }
+  var world = World { limit_mb, patience: patience.time, max_helpers, is_checked }
   var worker = Scheduler(world.settings()), rng = random.new(seed)
   for _ in 0..100 {
     world.act(edit worker, edit rng)
@@ -618,9 +750,10 @@ test "if nobody visits, no stream of new previews keeps an earlier one waiting" 
   seed: u64,
   extra_hundreds: u8,
   patience: Patience,
+  is_checked: Bool,
 ) {
   limit_mb: Megabytes = 500 + 100 * (Int(extra_hundreds) % 10)
-  var world = World { limit_mb, patience: patience.time, max_helpers: 3 }
+  var world = World { limit_mb, patience: patience.time, max_helpers: 3, is_checked }
   var worker = Scheduler(world.settings()), rng = random.new(seed)
   for _ in 0..60 {
     world.act(edit worker, edit rng)
@@ -642,4 +775,31 @@ test "if nobody visits, no stream of new previews keeps an earlier one waiting" 
   }
 
   expect not world.line.any(preview => earlier.has(preview))
+}
+
+// Ordinary stories have so many pushes that a preview seldom runs out of repairs.
+test "the rules hold while services keep dying" (
+  seed: u64,
+  extra_hundreds: u8,
+  batch_size: BatchSize,
+) {
+  limit_mb: Megabytes = 500 + 100 * (Int(extra_hundreds) % 10)
+  var world = World { limit_mb, patience: 0s, max_helpers: 3, is_checked: true }
+  var worker = Scheduler(world.settings()), rng = random.new(seed)
+  for _ in 0..400 {
+    match rng.below(8) {
+      0..=1 => world.act(edit worker, edit rng)
+      2 => world.now += check_interval
+      3 => if rng.choice(world.checks.keys()) is some(address) {
+        world.end_check(edit worker, address, :dead)
+      }
+      else => if rng.choice(world.busy()) is some(address) {
+        world.end_helper(edit worker, address, rng.below(16) > 0)
+      }
+    }
+
+    if rng.below(batch_size) == 0 { world.advance(edit worker) }
+  }
+
+  world.expect_good_end(edit worker)
 }
