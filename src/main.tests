@@ -1,5 +1,5 @@
 // These tests run the real main on a simulated machine, with a fake helper and simulated time.
-import exec { Script }
+import exec { Script, ScriptStep }
 import json
 import server/scenarios {
   CommandResult, run_command, set_disk_fault, start_command, wait, write_file,
@@ -549,6 +549,130 @@ test "--timeout limits each helper" {
     ended = run_command("{options} --timeout 9s", input: push("a", "v1"))
     expect ended.stdout.contains("db didn't start: the helper took over 9s")
   })
+}
+
+// Runs these pushes with a check every 100 ms. An address is the service's name and number, and
+// only the version "slow" takes any time to start. `prepare` can change what the helper does.
+fn checked_run(more_options: Str, pushes: [Text], prepare: fn()) -> Text {
+  var output = ""
+  with_helper(() => {
+    Exec.register("helper", Script {}, ["stop"])
+    for id in 1..=9 {
+      for name in ["db", "api", "web", "app"] {
+        print = ScriptStep.stdout("{name}-{id}\n")
+        Exec.register("helper", Script { steps: [print] }, ["start", "{id}", name])
+        Exec.register("helper", Script { steps: [:sleep(2s), print] }, [
+          "start",
+          "{id}",
+          name,
+          "slow",
+        ])
+      }
+    }
+
+    prepare()
+    ended = run_pushes("--check 100ms {more_options}", pushes)
+    expect ended.exit_code == 0
+    output = ended.stdout
+  })
+
+  output
+}
+
+fn answer_check(id: Int, code: Int) { Exec.register("helper", Script { code }, ["check", "{id}"]) }
+
+fn slow_push() -> Text { push_services("pr-9", "app:slow:200", client: "zeta") }
+
+test "a repair keeps the database, and doesn't wait behind an overdue preview" {
+  pushes = [
+    push_services("pr-1", "db:16:400 api:a1:200>db web:a1:200>api"),
+    slow_push(),
+    push_services("pr-5", "app:w1:300", client: "beta"),
+  ]
+
+  output = checked_run("--patience 0s", pushes, () => answer_check(2, 3))
+  expect summary(output)
+    == "starting pr-1, starting pr-9, waiting pr-5, ready pr-1, died, down pr-1, starting pr-1, "
+      + "ready pr-9, ready pr-1, asleep pr-9, asleep pr-1, asleep pr-5"
+  expect output.lines()[4..6] == [
+    `{"type":"died","client":"acme","service":"api","instance":2}`,
+    `{"type":"down","client":"acme","preview":"pr-1","revision":"r1"}`,
+  ]
+  expect output.lines()[8].ends_with(`{"db":"db-1","api":"api-5","web":"web-6"}}`)
+}
+
+test "a shared database that dies is replaced once, for both of its previews" {
+  pushes = [
+    push_services("pr-2", "db:16:300 web:b1>db"),
+    push_services("pr-1", "db:16:300 web:a1>db"),
+    push_services("pr-9", "db:16:300 app:slow:200>db", client: "zeta"),
+  ]
+
+  output = checked_run("", pushes, () => answer_check(1, 3))
+  expect summary(output)
+    == "starting pr-2, starting pr-1, starting pr-9, ready pr-2, ready pr-1, died, "
+      + "down pr-1, starting pr-1, down pr-2, starting pr-2, ready pr-9, ready pr-1, ready pr-2, "
+      + "asleep pr-9, asleep pr-1, asleep pr-2"
+  expect output.lines()[11].ends_with(`{"db":"db-6","web":"web-7"}}`)
+  expect output.lines()[12].ends_with(`{"db":"db-6","web":"web-8"}}`)
+}
+
+test "an idle preview isn't repaired, and one that shares its database serves on" {
+  pushes = [
+    push_services("pr-1", "db:16:300 web:a1>db"),
+    push_services("pr-2", "db:16:300 web:b1>db"),
+    slow_push(),
+  ]
+
+  expect summary(checked_run("--idle 0s", pushes, () => answer_check(2, 3)))
+    == "starting pr-1, starting pr-2, starting pr-9, ready pr-1, ready pr-2, died, down pr-1, "
+      + "asleep pr-1, ready pr-9, asleep pr-2, asleep pr-9"
+}
+
+test "a lost service that then fails to start doesn't fail the repair" {
+  output = checked_run("", [push_services("pr-1", "db:16:600 web:a1:400>db")], () => {
+    Exec.register("helper", Script { steps: [:sleep(2s)], code: 1 }, ["start", "2", "web"])
+    answer_check(1, 3)
+  })
+
+  expect summary(output) == "starting pr-1, died, ready pr-1, asleep pr-1"
+  expect output.lines()[2].ends_with(`{"db":"db-3","web":"web-4"}}`)
+}
+
+test "a preview whose database always dies fails after two repairs" {
+  pushes = [push_services("pr-1", "db:16:600 web:slow:400>db")]
+  output = checked_run("", pushes, () => Exec.register("helper", Script { code: 3 }, ["check"]))
+  expect output.lines()[1..] == [
+    `{"type":"died","client":"acme","service":"db","instance":1}`,
+    `{"type":"died","client":"acme","service":"db","instance":3}`,
+    `{"type":"died","client":"acme","service":"db","instance":5}`,
+    `{"type":"failed","client":"acme","preview":"pr-1","revision":"r1","reason":"db died after 2 repairs"}`,
+  ]
+}
+
+test "a check that keeps failing is announced once, and leaves the service alone" {
+  output =
+    checked_run("", [push_services("pr-1", "db:16:500"), slow_push()], () => answer_check(1, 1))
+  expect summary(output)
+    == "starting pr-1, starting pr-9, ready pr-1, check_failed, ready pr-9, asleep pr-1, asleep pr-9"
+  expect output.lines()[3]
+    == `{"type":"check_failed","client":"acme","service":"db","instance":1,"reason":"the helper exited with 1"}`
+}
+
+test "checks that hang hold up neither the starts nor the end" {
+  pushes = [
+    push_services("pr-1", "db:16:500"),
+    slow_push(),
+    push_services("pr-5", "app:w1:300", client: "beta"),
+  ]
+  began = Clock.monotonic()
+  output = checked_run("", pushes, () => Exec.register("helper", Script { steps: [:sleep(30s)] }, [
+    "check",
+  ]))
+  expect Clock.monotonic() - began < 3s
+  expect summary(output)
+    == "starting pr-1, starting pr-9, starting pr-5, ready pr-1, ready pr-9, ready pr-5, "
+      + "asleep pr-1, asleep pr-9, asleep pr-5"
 }
 
 test "a service that dies is noticed and replaced, but only with --check" {
