@@ -14,6 +14,7 @@ pub type Checks {
   cut_short: Set<InstanceId> = Set(),  // Those of the running checks that will have no result.
   failing: Set<InstanceId> = Set(),    // Those whose failure is announced, and hasn't cleared.
 }
+  claim @running.size <= max(@max_running, 0)
 
 pub fn Checks.new(interval: Duration?, max_running: Int) -> Checks {
   Checks { interval, max_running }

@@ -59,6 +59,18 @@ pub type Host {
   claim every method except [promote, withdraw] { identical(@serving, old @serving) }
   claim every id, _ in @instances { id < @next_id }
   claim every recipe, id in @reusable { offers(@instances, id, recipe) }
+  // Whatever is usable is on offer, so no second copy of it is ever reserved.
+  claim every id, instance in @instances {
+    not instance.phase.is_usable or @reusable.get(instance.recipe) == id
+  }
+  // What has died, failed or been stopped never becomes usable again.
+  claim every method {
+    @next_id >= old @next_id and every id, instance in @instances {
+      not instance.phase.is_usable
+        or id >= old @next_id
+        or ((old @instances).get(id) is some(it) and it.phase.is_usable)
+    }
+  }
 
 spec fn counted_mb(instance: Instance) -> Int {
   match instance.phase {
@@ -129,6 +141,21 @@ spec fn is_same_service(a: Deployment, i: Size, b: Deployment, j: Size) -> Bool 
     and ours.version == theirs.version
     and ours.calls.size == theirs.calls.size
     and every at in 0..ours.calls.size { a.ids[ours.calls[at]] == b.ids[theirs.calls[at]] }
+}
+
+// No serving or starting preview has a lost service: every chain of calls from one of its services
+// stays among them, and meets nothing dead.
+pub proof fn nothing_lost_is_held(host: Host, deployment: Deployment, chain: [InstanceId]) {
+  require (any _, it in host.serving { it == deployment })
+    or any _, it in host.upcoming { it == deployment }
+  require chain.size > 0 and deployment.ids.has(chain[0])
+  require every at in 1..chain.size { host.callees(chain[at - 1]).has(chain[at]) }
+  claim deployment.ids.has(chain[chain.size - 1])
+  claim host.instances.get(chain[chain.size - 1]) is some(it) and it.phase.is_usable
+
+  if chain.size > 1 {
+    nothing_lost_is_held(host, deployment, chain[..chain.size - 1])
+  }
 }
 
 pub spec fn Host.callees(self, id: InstanceId) -> [InstanceId] {
@@ -232,6 +259,9 @@ pub fn Host.start_next(edit self) -> InstanceId? {
   }
 
   claim every id, instance in old @instances { result == id or @instances.get(id) == instance }
+  claim if (old self).are_reservations_needed() {
+    @are_reservations_needed() and if result is some(id) { is_held(@upcoming, id) }
+  }
 
   // It leaves an instance waiting only for memory, or for something that it calls.
   claim if result is none {
@@ -277,14 +307,32 @@ pub fn Host.mark_start_failed(edit self, id: InstanceId) {
   @instances[id].phase = :broken
 }
 
+pub fn Host.serves(self, preview: PreviewId, id: InstanceId) -> Bool {
+  @serving.get(preview) is some(deployment) and deployment.ids.has(id)
+}
+
+pub fn Host.awaits(self, preview: PreviewId, id: InstanceId) -> Bool {
+  @upcoming.get(preview) is some(deployment) and deployment.ids.has(id)
+}
+
 // The serving and starting previews that have the instance.
 pub fn Host.holders(self, id: InstanceId) -> Set<PreviewId> {
+  claim every preview: PreviewId {
+    result.has(preview) == (@serves(preview, id) or @awaits(preview, id))
+  }
+
   var holders = Set<PreviewId>()
   for preview, deployment in @serving {
+    invariant every it: PreviewId { holders.has(it) == (@serves(it, id) and not _rest.has(it)) }
+
     if deployment.ids.has(id) { holders.add(preview) }
   }
 
   for preview, deployment in @upcoming {
+    invariant every it: PreviewId {
+      holders.has(it) == (@serves(it, id) or (@awaits(it, id) and not _rest.has(it)))
+    }
+
     if deployment.ids.has(id) { holders.add(preview) }
   }
 
@@ -327,6 +375,8 @@ pub fn Host.abandon(edit self, preview: PreviewId) -> Bool {
 
 // Moves these previews' upcoming deployments to the front, in this order.
 pub fn Host.put_first(edit self, previews: [PreviewId]) {
+  claim identical(@instances, old @instances)
+
   var ordered = Map<PreviewId, Deployment>()
   for preview in previews + @upcoming.keys() {
     if @upcoming.get(preview) is some(deployment) { ordered[preview] = deployment }
@@ -388,8 +438,14 @@ fn Host.called(self) -> Set<InstanceId> {
   called
 }
 
+pub spec fn Host.are_reservations_needed(self) -> Bool {
+  every id, instance in @instances { instance.phase is not :reserved or is_held(@upcoming, id) }
+}
+
 // Forgets the instances that nobody needs any more and that never began to start.
 pub fn Host.drop_unneeded_reservations(edit self) {
+  claim @are_reservations_needed()
+
   needed = @needed()
   @instances.retain((id, instance) => instance.phase is not :reserved or needed.has(id))
   @reusable.retain((_, id) => @instances.has(id))
@@ -404,6 +460,8 @@ pub fn Host.stop_next(edit self, postponed: Set<InstanceId>) -> InstanceId? {
 
   claim if result is some(id) { not postponed.has(id) and @is_in_phase(id, :stopping) }
   claim every id, instance in old @instances { result == id or @instances.get(id) == instance }
+
+  claim if (old self).are_reservations_needed() { @are_reservations_needed() }
 
   // Whatever nobody uses is picked, so nothing is left once this returns none.
   claim if result is none {

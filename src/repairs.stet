@@ -6,55 +6,96 @@ const max_repairs = 2
 // A preview has all that its services call, so those with a lost service are just those that have
 // the dead one.
 fn Scheduler.service_died(edit self, id: InstanceId, now: Duration) {
+  // Just the previews that served it are taken out of service, and each is announced as down.
+  claim every preview: PreviewId {
+    if (old @host).serves(preview, id) {
+      not @host.serving.has(preview) and @has_told_down(preview)
+    } else {
+      @host.serving.get(preview) == (old @host.serving).get(preview)
+    }
+  }
+
+  // Every other instance stays as it is, at the same address.
+  claim @host.is_in_phase(id, :dead)
+  claim every other, instance in old @host.instances {
+    other == id or @host.instances.get(other) == instance
+  }
+
   Recipe { client, name, .. } = copy @host.instances[id].recipe
   @outbox.push(:died(Died { client, service: name, instance: id }))
 
   earlier = copy @host
   affected = @host.holders(id).keys().sorted_by(preview => preview.name)
-  for preview in affected {
-    if serves(earlier, preview, id) { @host.withdraw(preview) }
-    if awaits(earlier, preview, id) { _ = @host.abandon(preview) }
+  for at, preview in affected {
+    invariant identical(@host.instances, earlier.instances)
+    invariant every it: PreviewId {
+      @host.serving.get(it)
+        == if affected[..at].has(it) and earlier.serves(it, id) {
+          none
+        } else {
+          earlier.serving.get(it)
+        }
+    }
+
+    if earlier.serves(preview, id) { @host.withdraw(preview) }
+    if earlier.awaits(preview, id) { _ = @host.abandon(preview) }
   }
 
   @host.mark_dead(id)
-  for preview in affected {
-    if serves(earlier, preview, id) {
+  spec marked = @host
+  for at, preview in affected {
+    invariant only_reserves(marked, @host)
+    invariant every it in affected[..at] { not earlier.serves(it, id) or @has_told_down(it) }
+
+    if earlier.serves(preview, id) {
       revision = earlier.serving[preview].plan.revision
-      @outbox.push(:down(Revision { client, preview: preview.name, revision }))
+      @outbox.push(:down(Revision { client: preview.client, preview: preview.name, revision }))
     }
 
-    if awaits(earlier, preview, id) {
-      _ = @repair(preview, name)
-    } else if @host.upcoming.has(preview) or @queue.has(preview) {
-      continue  // It goes on with its newer revision.
-    } else if now >= @idle_from(preview) {
-      @outbox.push(:asleep(subject(preview)))
-    } else if @repair(preview, name) {
-      @outbox.push(:starting(@wanted_revision(preview)))
-    }
+    @carry_on(preview, name, was_starting: earlier.awaits(preview, id), now)
   }
 
   // Those that were already starting keep their turn, in case a failed stop takes memory back.
   @host.put_first(earlier.upcoming.keys())
 }
 
-fn serves(host: Host, preview: PreviewId, id: InstanceId) -> Bool {
-  host.serving.get(preview) is some(deployment) and deployment.ids.has(id)
-}
-
-fn awaits(host: Host, preview: PreviewId, id: InstanceId) -> Bool {
-  host.upcoming.get(preview) is some(deployment) and deployment.ids.has(id)
-}
-
-// Reserves the preview's plan again, which shares all that survived, and returns false if it has
-// had its repairs. The copies need no room of their own, since they wait for the lost ones' memory.
-fn Scheduler.repair(edit self, preview: PreviewId, dead_service: Str) -> Bool {
-  if @previews[preview].repairs >= max_repairs {
-    @give_up(preview, "{dead_service} died after {max_repairs} repairs")
-    return false
+// Decides what's next for a preview that had the dead service. `was_starting` is whether its
+// starting revision had it, and if not, the preview has gone down.
+fn Scheduler.carry_on(
+  edit self,
+  preview: PreviewId,
+  dead_service: Str,
+  was_starting: Bool,
+  now: Duration,
+) {
+  claim only_reserves(old @host, @host)
+  claim every it: PreviewId {
+    if (old self).has_told_down(it) { @has_told_down(it) }
   }
 
+  if not was_starting {
+    has_newer_revision = @host.upcoming.has(preview) or @queue.has(preview)
+    if has_newer_revision { return }
+    if now >= @idle_from(preview) { return @outbox.push(:asleep(subject(preview))) }
+  }
+
+  if @previews[preview].repairs >= max_repairs {
+    return @give_up(preview, "{dead_service} died after {max_repairs} repairs")
+  }
+
+  // This shares all that survived. The copies need no room, since they get the lost ones' memory.
   @previews[preview].repairs += 1
   @reserve(preview)
-  true
+  if not was_starting { @outbox.push(:starting(@wanted_revision(preview))) }
+}
+
+spec fn only_reserves(before: Host, after: Host) -> Bool {
+  identical(after.serving, before.serving)
+    and every id, instance in before.instances { after.instances.get(id) == instance }
+}
+
+spec fn Scheduler.has_told_down(self, preview: PreviewId) -> Bool {
+  any announcement in @outbox {
+    announcement is :down(it) and it.client == preview.client and it.preview == preview.name
+  }
 }

@@ -72,15 +72,18 @@ pub type Scheduler {
   }
 
 // Whether the host's record allows the job. A stop is of something that no awake preview has, and
-// isn't a retry that's early. A start is of the recorded recipe, which the host has found room for.
+// isn't a retry that's early. A start is of the recorded recipe, which the host has found room for,
+// and a starting preview has it, so neither it nor anything that it calls is lost.
 spec fn Scheduler.is_safe(self, job: Job, now: Duration) -> Bool {
   match job {
     :stop(id) => @host.is_in_phase(id, :stopping)
       and not is_held(@host.serving, id)
       and not is_held(@host.upcoming, id)
       and now >= (@stop_retries.get(id) else now)
-    :start(id, recipe, _) =>
-      @host.instances.get(id) is some(it) and it.phase is :starting and it.recipe == recipe
+    :start(id, recipe, _) => @host.instances.get(id) is some(it)
+      and it.phase is :starting
+      and it.recipe == recipe
+      and is_held(@host.upcoming, id)
   }
 }
 
@@ -213,6 +216,17 @@ pub fn Scheduler.stop_failed(edit self, id: InstanceId, reason: Str, now: Durati
 }
 
 pub fn Scheduler.check_ended(edit self, id: InstanceId, verdict: Verdict, now: Duration) {
+  // Only a death takes a preview out of service, and only one that has the dead service.
+  claim every preview: PreviewId {
+    @host.serving.get(preview) == (old @host.serving).get(preview)
+      or (verdict is :dead and (old @host).serves(preview, id) and @has_told_down(preview))
+  }
+
+  claim verdict is :dead or identical(@host, old @host)
+
+  // A repair neither joins the line nor counts as passing it.
+  claim identical(@queue, old @queue)
+
   has_result = @checks.end(id)
   if @host.is_in_phase(id, :healthy) { @checks.schedule(id, now) }
 
@@ -532,22 +546,25 @@ fn Scheduler.promote_healthy(edit self, now: Duration) {
 // Stops go first, since starts may be waiting for their memory. Retries go last and take turns, or
 // a few stops that hang would keep every helper busy for good.
 fn Scheduler.begin_jobs(edit self, now: Duration) -> List<Job> {
+  proved require @host.are_reservations_needed()
   claim every job in result { @is_safe(job, now) }
 
   busy = @host.instances.count((_, instance) => instance.phase is :starting | :stopping)
   failed = Set.of(@stop_retries.keys())
   var jobs = List<Job>()
   while busy + jobs.size < @settings.max_helpers {
+    invariant every job in jobs { @is_safe(job, now) }
+    invariant @host.are_reservations_needed()
+
     id = @host.stop_next(postponed: failed) else break
     jobs.push(:stop(id))
   }
 
   while busy + jobs.size < @settings.max_helpers {
     invariant every job in jobs { @is_safe(job, now) }
+    invariant @host.are_reservations_needed()
 
-    id = @host.start_next() else break
-    recipe = @host.instances[id].recipe
-    jobs.push(:start(id, recipe, @endpoints(recipe.calls)))
+    jobs.push(@start_next() else break)
   }
 
   while busy + jobs.size < @settings.max_helpers {
@@ -558,6 +575,20 @@ fn Scheduler.begin_jobs(edit self, now: Duration) -> List<Job> {
   }
 
   jobs
+}
+
+fn Scheduler.start_next(edit self) -> Job? {
+  proved require @host.are_reservations_needed()
+  claim @host.are_reservations_needed()
+  claim every job: Job {
+    every now: Duration {
+      if result == job or (old self).is_safe(job, now) { @is_safe(job, now) }
+    }
+  }
+
+  id = try @host.start_next()
+  recipe = @host.instances[id].recipe
+  :start(id, recipe, @endpoints(recipe.calls))
 }
 
 // Marks the failed stop that has been due the longest as stopping, and returns it.

@@ -117,6 +117,10 @@ fn Worker.work(edit self) {
     last Scheduler.advance returned actions and actions.jobs.has(job)
   }
 
+  claim before Helpers.begin_check(_, id) {
+    last Scheduler.advance returned actions and actions.checks.due.has(id)
+  }
+
   // Only an event closes a preview, and nothing here puts them all to sleep.
   claim before Scheduler.close(_, preview) {
     last events.parse returned :close(target)
@@ -130,6 +134,14 @@ fn Worker.work(edit self) {
   claim before Scheduler.advance(now: time) { last Worker.now returned latest and time == latest }
   claim before Scheduler.push(now: time) { last Worker.now returned latest and time == latest }
   claim before Scheduler.visit(now: time) { last Worker.now returned latest and time == latest }
+  claim before Scheduler.start_succeeded(now: time) {
+    last Worker.now returned latest and time == latest
+  }
+
+  claim before Scheduler.check_ended(now: time) {
+    last Worker.now returned latest and time == latest
+  }
+
   claim before Scheduler.stop_failed(now: time) {
     last Worker.now returned latest and time == latest
   }
