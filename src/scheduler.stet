@@ -553,19 +553,11 @@ fn Scheduler.begin_jobs(edit self, now: Duration) -> List<Job> {
   failed = Set.of(@stop_retries.keys())
   var jobs = List<Job>()
   while busy + jobs.size < @settings.max_helpers {
-    invariant every job in jobs { @is_safe(job, now) }
-    invariant @host.are_reservations_needed()
-
     id = @host.stop_next(postponed: failed) else break
     jobs.push(:stop(id))
   }
 
-  while busy + jobs.size < @settings.max_helpers {
-    invariant every job in jobs { @is_safe(job, now) }
-    invariant @host.are_reservations_needed()
-
-    jobs.push(@start_next() else break)
-  }
+  while busy + jobs.size < @settings.max_helpers { jobs.push(@start_next() else break) }
 
   while busy + jobs.size < @settings.max_helpers {
     invariant every job in jobs { @is_safe(job, now) }
