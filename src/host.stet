@@ -343,8 +343,7 @@ pub fn Host.holders(self, id: InstanceId) -> Set<PreviewId> {
 // calls it is lost too, and needs no mark: a preview can only share a service with all it calls.
 pub fn Host.mark_dead(edit self, id: InstanceId) {
   require @is_in_phase(id, :healthy)
-  require @serving.all((_, deployment) => not deployment.ids.has(id))
-  require @upcoming.all((_, deployment) => not deployment.ids.has(id))
+  proved require every preview: PreviewId { not @serves(preview, id) and not @awaits(preview, id) }
 
   @reusable.retain((_, offered) => offered != id)
   @instances[id].phase = :dead

@@ -37,6 +37,10 @@ fn Scheduler.service_died(edit self, id: InstanceId, now: Duration) {
         }
     }
 
+    invariant every it: PreviewId {
+      not @host.awaits(it, id) or (earlier.awaits(it, id) and not affected[..at].has(it))
+    }
+
     if earlier.serves(preview, id) { @host.withdraw(preview) }
     if earlier.awaits(preview, id) { _ = @host.abandon(preview) }
   }
