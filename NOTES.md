@@ -1,8 +1,7 @@
 # Notes
 
 ## Open questions
-- **Should a preview that's down keep its database while it waits for memory?** It waits if its newer revision is still in the line, or if a failed stop sends its repair back there. Like any waiting preview it then holds nothing, so its surviving services are stopped unless another preview has them. The alternative is to keep them, and their memory, for as long as it waits.
-- **Should repairs be forgiven with time?** The count begins again only at a push or a waking visit, so a preview that's in constant use fails at its third death, even weeks after the first. One outage can also use up all three, if the checks find web, api and db dead in that order.
+- **Should urgent pushes be able to keep an overdue preview waiting without end?** The ticket puts an urgent push ahead of the others, but a stream of them would then break rule 8, so the rule is kept. An urgent preview that joined the line when another was already overdue is a *newcomer* to that one. It still goes ahead, but that counts as passing, so it's held back if the protected preview wouldn't fit beside it. With `--patience 0s`, it's a newcomer to all that were waiting before it. The alternative is to leave urgent pushes out of rule 8.
 
 ## Rules that must always hold
 1. A service is shared only within one client, and only when its version and everything it calls are identical.
@@ -12,9 +11,10 @@
 5. The old preview serves until all of its replacement is healthy, unless it's closed, it loses a service or rule 6 puts it to sleep.
 6. A preview is put to sleep only if it's idle and either its memory is needed or it has just gone down, or if the worker stops. None is put to sleep just to keep memory free for one that can't start yet.
 7. Whatever nobody uses is torn down, and every preview that's asked for ends up ready, failed or closed once there's memory for it and it isn't held back. The line never jams: with no more events and no failed stop, every waiting preview ends up ready or failed.
-8. If nobody visits, no stream of new previews with services of their own can keep the protected preview waiting.
+8. If nobody visits, no stream of new previews with services of their own can keep the protected preview waiting, even if they're urgent.
 9. Once a death is announced, no lost service is shared again, and its address is in no later `ready` or start.
 10. A death costs only what depends on it. Every other service of a preview that's serving or being repaired keeps running at the same address.
+11. An urgent push takes no memory from another preview that's starting or in use.
 
 ## Other rules
 - A service that's declared with another `memory_mb` isn't identical, so it isn't shared. The order of services and of calls makes no difference.
@@ -24,8 +24,9 @@
 - A push wakes a sleeping preview, and reopens a closed one. Closing an unknown preview is announced as `closed`.
 - A visit to a preview that's serving, starting or waiting gets no announcement.
 - A failed start isn't retried by itself, and fails every preview that waited for that service. Once such a preview isn't serving, a visit starts its last revision that was ready, or the failed one if none ever was.
-- Previews get memory in the order they asked, but one that fits may pass one that doesn't, within the limit that README.md gives under "Waiting".
-- A newer push or a visit while a preview waits changes neither its place nor its time waited. One that goes back to the line from starting begins a new wait, at the front. So it isn't passing those that were already there, and once it's overdue it takes the protection from them.
+- Those that went back to the front from starting get memory first, then the urgent previews in the order they became so, and then the rest in the order they asked. One that fits may pass one that doesn't, within the limit that README.md gives under "Waiting".
+- A newer push or a visit while a preview waits never changes its time waited, or who has passed it, and only the push that makes it urgent changes its place. One that goes back to the line from starting begins a new wait, at the front. So it isn't passing those that were already there, and once it's overdue it takes the protection from them.
+- An urgent push leaves a preview that went back to the front where it is. An urgent preview isn't passing those that it went ahead of, unless it's a newcomer to them, and once it's overdue it takes the protection from them on the same terms.
 - For the limit on passing, a shared service counts once, whether or not it has started, and a replacement counts with the revision that it replaces, unless the two could never fit together. A preview that passes because it shares all of its services counts like any other that has passed.
 - A push to a preview that's starting isn't passing, and keeps the memory that it was given. If it needs more than that and what's free, it gives that memory up and goes to the front of the line.
 - Previews are put to sleep only if that makes enough room. The most recently used are kept, and a preview whose replacement is starting is always kept.
