@@ -2,22 +2,43 @@
 // passed it meanwhile.
 import ./host { PreviewId }
 
-// Places rise from the front of the line to the back, and no two waits ever have the same one.
-pub data Wait { preview: PreviewId, place: Int, since: Duration }
+// Each wait has a `place` of its own, which is negative if it went back to the front. It keeps that
+// when it becomes urgent, but is then ordered by its `urgent_turn`.
+pub data Wait { preview: PreviewId, place: Int, since: Duration, urgent_turn: Int? = none }
 
-// The places from `front` up to, but not including, `own`. A range takes the same space however
-// long the line is, and no wait that begins later falls inside it.
-data Passed { front: Int, own: Int }
+// Whether it's neither urgent nor back from starting.
+pub fn Wait.is_ordinary(self) -> Bool { @urgent_turn is none and @place > 0 }
+
+// First come those that went back to the front, then the urgent ones, and then the rest.
+fn Wait.rank(self) -> (Bool, Int) { (@is_ordinary(), @urgent_turn else @place) }
+
+pub fn Wait.is_ahead_of(self, other: Wait) -> Bool { @rank() < other.rank() }
+
+// A wait that ended in getting memory, and the line's `turn_count` at the time. That tells whom it
+// passed, in the same space however long the line is.
+data Admission { wait: Wait, turn_count: Size }
+
+fn Admission.has_passed(self, other: Wait) -> Bool {
+  if other.place.abs() > @turn_count { return false }
+  if other.urgent_turn is some(turn) and turn > @turn_count {
+    return Wait { ..other, urgent_turn: none }.is_ahead_of(@wait)
+  }
+
+  other.is_ahead_of(@wait)
+}
 
 pub type Line {
   pub readonly waits: List<Wait> = [],
-  wait_count: Size = 0,  // How many have ever begun.
-  passed: Map<PreviewId, List<Passed>> = Map(),
+  turn_count: Size = 0,  // How many times a wait has begun or become urgent.
+  admissions: Map<PreviewId, List<Admission>> = Map(),
 }
   claim every i in 0..@waits.size {
-    every j in 0..i { @waits[j].place < @waits[i].place }
+    every j in 0..i { @waits[j].is_ahead_of(@waits[i]) }
   }
-  claim every wait in @waits { -@wait_count <= wait.place <= @wait_count }
+  claim every wait in @waits { -@turn_count <= wait.place <= @turn_count }
+  claim every wait in @waits {
+    if wait.urgent_turn is some(turn) { 0 < wait.place < turn <= @turn_count }
+  }
 
 pub fn Line.new() -> Line { Line {} }
 
@@ -37,35 +58,45 @@ pub fn Line.join(edit self, preview: PreviewId, now: Duration) {
       and @waits == old @waits + [it])
 
   if @has(preview) { return }
-  @wait_count += 1
-  @waits.push(Wait { preview, place: @wait_count, since: now })
+  @turn_count += 1
+  @waits.push(Wait { preview, place: @turn_count, since: now })
+}
+
+// Moves a waiting preview ahead of the ordinary ones, unless it's there already.
+pub fn Line.make_urgent(edit self, preview: PreviewId) {
+  at = @waits.find_where(wait => wait.preview == preview) else panic("it's in the line")
+  first_ordinary = @waits[..=at].find_where(wait => wait.is_ordinary()) else return
+  @turn_count += 1
+  wait = @waits.remove(at)
+  @waits.insert(first_ordinary, Wait { ..wait, urgent_turn: @turn_count })
 }
 
 // Begins a new wait for a preview that was starting.
 pub fn Line.return_to_front(edit self, preview: PreviewId, now: Duration) {
-  @wait_count += 1
-  @waits.insert(0, Wait { preview, place: -@wait_count, since: now })
+  @turn_count += 1
+  @waits.insert(0, Wait { preview, place: -@turn_count, since: now })
 }
 
 // The preview has been given memory, so it has passed all that were ahead of it.
 pub fn Line.admit(edit self, preview: PreviewId) {
   at = @waits.find_where(wait => wait.preview == preview) else panic("it's in the line")
-  latest = Passed { front: @waits[0].place, own: @waits[at].place }
-  @waits.remove(at)
+  latest = Admission { wait: @waits.remove(at), turn_count: @turn_count }
 
-  // An earlier range adds something only if the preview has since gone back to the front.
-  edit ranges = @passed.get_or_insert(preview, [])
-  ranges.retain(range => range.own > latest.own)
-  if at > 0 { ranges.push(latest) }
+  // An earlier admission is kept only if it passed a wait that this one doesn't.
+  edit kept = @admissions.get_or_insert(preview, [])
+  kept.retain(
+    earlier => @waits.any(wait => earlier.has_passed(wait) and not latest.has_passed(wait))
+  )
+  if @waits.any(wait => latest.has_passed(wait)) { kept.push(latest) }
 }
 
 // Whether the preview has been admitted from behind this wait, which is still going on.
 pub fn Line.has_passed(self, preview: PreviewId, wait: Wait) -> Bool {
-  ranges = @passed.get(preview) else return false
-  ranges.any(range => range.front <= wait.place < range.own)
+  admissions = @admissions.get(preview) else return false
+  admissions.any(admission => admission.has_passed(wait))
 }
 
 pub fn Line.forget(edit self, preview: PreviewId) {
   @waits.retain(wait => wait.preview != preview)
-  @passed.swap_remove(preview)
+  @admissions.swap_remove(preview)
 }

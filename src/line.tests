@@ -1,7 +1,7 @@
 type Who = a | b | c | d
-type Step = join(Who) | return_to_front(Who) | admit(Who) | forget(Who)
+type Step = join(Who) | make_urgent(Who) | return_to_front(Who) | admit(Who) | forget(Who)
 
-data PlainWait { who: Who, since: Duration, passers: Set<Who> = Set() }
+data PlainWait { who: Who, since: Duration, is_ordinary: Bool = true, passers: Set<Who> = Set() }
 
 fn Who.id(self) -> PreviewId { PreviewId { client: "acme", name: @name } }
 
@@ -14,9 +14,15 @@ test "a line agrees with a list in which each wait has a set of its passers" (st
         line.join(who.id(), now)
         if not plain.any(it => it.who == who) { plain.push(PlainWait { who, since: now }) }
       }
+      :make_urgent(who) => {
+        at = plain.find_where(it => it.who == who) else continue
+        line.make_urgent(who.id())
+        plain[at].is_ordinary = false
+        plain.sort_by(it => it.is_ordinary)
+      }
       :return_to_front(who) => if not plain.any(it => it.who == who) {
         line.return_to_front(who.id(), now)
-        plain.insert(0, PlainWait { who, since: now })
+        plain.insert(0, PlainWait { who, since: now, is_ordinary: false })
       }
       :admit(who) => {
         at = plain.find_where(it => it.who == who) else continue
@@ -48,4 +54,13 @@ test "a passer that goes back to the front has still passed just those that it w
   line.admit(Who.b.id())
   passed = line.waits.filter(wait => line.has_passed(Who.b.id(), wait))
   expect passed.map(wait => wait.preview.name).join(" ") == "d a"
+}
+
+test "a wait that becomes urgent keeps its passers, and gains none that were admitted before" {
+  var line = Line()
+  for who in Who.all { line.join(who.id(), 0s) }
+  for who in [Who.b, :d] { line.admit(who.id()) }
+  line.make_urgent(Who.c.id())
+  passers = Who.all.filter(who => line.has_passed(who.id(), line.waits[0]))
+  expect line.previews() == [Who.c.id(), Who.a.id()] and passers == [Who.d]
 }
