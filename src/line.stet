@@ -71,6 +71,13 @@ pub fn Line.make_urgent(edit self, preview: PreviewId) {
   @waits.insert(first_ordinary, Wait { ..wait, urgent_turn: @turn_count })
 }
 
+// Whether an ordinary wait has become urgent, and is otherwise as it was.
+pub spec fn Line.has_made_urgent(self, wait: Wait) -> Bool {
+  wait.is_ordinary() and any it in @waits {
+    it.urgent_turn is not none and Wait { ..it, urgent_turn: none } == wait
+  }
+}
+
 // Begins a new wait for a preview that was starting.
 pub fn Line.return_to_front(edit self, preview: PreviewId, now: Duration) {
   @turn_count += 1

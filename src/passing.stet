@@ -18,7 +18,7 @@ fn Scheduler.protected_wait(self, now: Duration) -> Wait? {
   claim every wait in @queue.waits {
     if now >= wait.since + @settings.patience
         and @demand(wait.preview).fits_beside(@host, @stuck_footprint()) {
-      result is some(first) and first.place <= wait.place
+      result is some(first) and not wait.is_ahead_of(first)
     }
   }
 
@@ -55,7 +55,7 @@ fn Scheduler.protection(self, now: Duration) -> Protection? {
 }
 
 fn Scheduler.is_held_back(self, wait: Wait, protection: Protection) -> Bool {
-  if wait.place <= protection.wait.place or @is_wholly_shared(wait.preview) { return false }
+  if not protection.wait.is_ahead_of(wait) or @is_wholly_shared(wait.preview) { return false }
 
   own = @demand(wait.preview)
   together = Demand {

@@ -62,8 +62,8 @@ pub type Scheduler {
       if @previews.get(preview) is some(it) { it.used_at == known.used_at }
     }
   }
-  // No push, visit or helper result changes a wait that has begun, in its place or in its time.
-  claim every pub method except [close, advance, shut_down] {
+  // No visit or helper result changes a wait that has begun, in its place or in its time.
+  claim every pub method except [push, close, advance, shut_down] {
     every wait in old @queue.waits { @queue.waits.has(wait) }
   }
   // No push, visit, start or stop takes a preview out of service.
@@ -123,7 +123,14 @@ pub fn Scheduler.push(
   revision: Str,
   services: [Declared],
   now: Duration,
+  is_urgent: Bool = false,
 ) {
+  // It changes no wait but its own preview's, and that only by making it urgent.
+  claim every wait in old @queue.waits {
+    @queue.waits.has(wait)
+      or (is_urgent and wait.preview == preview and @queue.has_made_urgent(wait))
+  }
+
   plan = Plan(revision, services) catch e {
     return @announce_failure(preview, revision, e.reason())
   }
@@ -135,7 +142,11 @@ pub fn Scheduler.push(
   known.is_told_to_wait = false
   known.repairs = 0
 
-  if not @host.abandon(preview) { return @queue.join(preview, now) }
+  if not @host.abandon(preview) {
+    @queue.join(preview, now)
+    if is_urgent { @queue.make_urgent(preview) }
+    return
+  }
 
   // It was already starting, so it has had its wait. It takes its memory back before another push
   // can, and if that isn't enough, it's first in line for more.
@@ -283,7 +294,7 @@ pub fn Scheduler.next_deadline(self, now: Duration) -> Duration? {
   // One that's ahead of the protected preview takes over when it's overdue, and may let more pass.
   if @protected_wait(now) is some(protected) {
     for wait in @queue.waits {
-      if wait.place < protected.place { times.push(@overdue_from(wait)) }
+      if wait.is_ahead_of(protected) { times.push(@overdue_from(wait)) }
     }
   }
 

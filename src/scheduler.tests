@@ -47,6 +47,15 @@ fn Bench.push(edit self, preview: Str, revision: Str, declared: Str) -> Text {
   @advance()
 }
 
+fn Bench.push_urgent(edit self, preview: Str, revision: Str, declared: Str) -> Text {
+  @scheduler.push(acme(preview), revision, services(declared), @now, is_urgent: true)
+  @advance()
+}
+
+fn Bench.line(self) -> Text {
+  @scheduler.queue.waits.map(wait => wait.preview.name).join(" ")
+}
+
 fn Bench.visit(edit self, preview: Str) -> Text {
   @scheduler.visit(acme(preview), @now)
   @advance()
@@ -438,6 +447,54 @@ test "a preview that was held back keeps its turn once a later one starts all th
   bench.scheduler.push(acme("twin"), "r1", services("web:4"), bench.now)
   bench.scheduler.push(acme("b"), "r1", services("web:5:200"), bench.now)
   expect bench.advance() == "starting twin r1; starting a r2; waiting b r1; start 3 web"
+}
+
+test "an urgent push waits for a preview that's starting or in use, and then goes first" {
+  var bench = Bench(100)
+  _ = bench.push("a", "r1", "web:1")
+  expect bench.push("b", "r1", "web:2") == "waiting b r1"
+  expect bench.push_urgent("fix", "r1", "web:3") == "waiting fix r1"
+  expect bench.finish(1) == "ready a r1 @1"
+  expect bench.wait(10m) == "asleep a; starting fix r1; stop 1"
+}
+
+test "an urgent push stays behind those that went back to the front, and leaves them in order" {
+  var bench = Bench(400)
+  for name in ["a", "b", "slow"] { _ = bench.push(name, "r1", "web:{name}") }
+  _ = bench.push("c", "r1", "web:c:400")
+  _ = bench.push("a", "r2", "web:a2:400")
+  _ = bench.push_urgent("fix", "r1", "web:fix:400")
+  _ = bench.push("b", "r2", "web:b2:400")
+  expect bench.line() == "b a fix c"
+  _ = bench.push_urgent(each("a", "b"), "r3", "web:3:400")
+  expect bench.line() == "b a fix c"
+}
+
+test "an urgent push to a starting preview acts like an ordinary one" {
+  var bench = Bench(300)
+  for name in ["a", "slow"] { _ = bench.push(name, "r1", "web:{name}") }
+  _ = bench.push_urgent("fix", "r1", "web:fix:300")
+  expect bench.push_urgent("a", "r2", "web:2:200") == "starting a r2"
+  expect bench.push_urgent("a", "r3", "web:3:300") == "waiting a r3" and bench.line() == "a fix"
+}
+
+test "a preview stops being urgent when it's given memory" {
+  var bench = Bench(100)
+  _ = bench.push_urgent("fix", "r1", "web:1")
+  _ = bench.push("a", "r1", "web:2")
+  bench.finish_all()
+  expect bench.push("fix", "r2", "web:3") == "waiting fix r2" and bench.line() == "a fix"
+}
+
+test "a preview that moves up keeps its time waited, and those that passed it" {
+  var bench = Bench(1000)
+  _ = bench.push("slow", "r1", "web:1:200")
+  _ = bench.push("a", "r1", "web:2:850")
+  _ = bench.push("big", "r1", "web:3:900")
+  expect bench.push("b", "r1", "web:4:100") == "starting b r1; start 2 web"
+  bench.now += 15m
+  expect bench.push_urgent("big", "r2", "web:5:900") == "waiting big r2" and bench.line() == "big a"
+  expect bench.push("c", "r1", "web:6:1") == "waiting c r1"
 }
 
 test "a repair replaces just the lost services, in the memory that the preview had" {

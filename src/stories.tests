@@ -49,13 +49,15 @@ data Revisions { wanted: Text, last_ready: Text? = none, repairs: Int = 0 }
 data Answer { preview: PreviewId, text: Text }
 
 // When a preview joined the line, and who has passed it since.
-data Wait { since: Duration, passers: Set<PreviewId> = Set() }
+data Wait { since: Duration, kind: WaitKind, passers: Set<PreviewId> = Set() }
+type WaitKind = returned | urgent | ordinary
 
 type World {
   limit_mb: Megabytes,
   patience: Duration,
   max_helpers: Int,
   is_checked: Bool,
+  has_urgent_pushes: Bool,
   now: Duration = 0s,
   processes: Map<Text, Process> = Map(),  // By address, which is the instance's number.
   used_ids: Set<InstanceId> = Set(),
@@ -320,12 +322,19 @@ fn World.hear_asleep(edit self, preview: PreviewId) {
 fn World.join_line(edit self, preview: PreviewId) {
   if @line.has(preview) { return }
   @line.push(preview)
-  @waits[preview] = Wait { since: @now }
+  @waits[preview] = Wait { since: @now, kind: :ordinary }
+}
+
+fn World.move_up(edit self, preview: PreviewId) {
+  if @waits[preview].kind is not :ordinary { return }
+  @line.retain(other => other != preview)
+  @line.insert(@waits.count((_, wait) => wait.kind is :returned | :urgent), preview)
+  @waits[preview].kind = :urgent
 }
 
 fn World.return_to_line(edit self, preview: PreviewId) {
   @line.insert(0, preview)
-  @waits[preview] = Wait { since: @now }
+  @waits[preview] = Wait { since: @now, kind: :returned }
 }
 
 fn World.leave_line(edit self, preview: PreviewId) {
@@ -478,10 +487,16 @@ fn World.suffer(edit self, preview: PreviewId, lost: [Text], dead_tree: Text) {
   }
 }
 
-fn World.push(edit self, edit worker: Scheduler, preview: PreviewId, declared: [Declared]) {
+fn World.push(
+  edit self,
+  edit worker: Scheduler,
+  preview: PreviewId,
+  declared: [Declared],
+  is_urgent: Bool = false,
+) {
   revision = "r{@pushed.size}"
   if declared.sum(service => Int(service.memory_mb)) > @limit_mb {
-    return @push_refused(edit worker, preview, declared)
+    return @push_refused(edit worker, preview, declared, is_urgent)
   }
 
   @pushed[revision] = copy declared
@@ -490,6 +505,7 @@ fn World.push(edit self, edit worker: Scheduler, preview: PreviewId, declared: [
   @told_to_wait.swap_remove(preview)
   if @end_start(preview) is none {
     @join_line(preview)
+    if is_urgent { @move_up(preview) }
   } else if @promised_mb(@sites.values(), @trees(preview, revision)) <= @limit_mb {
     // It keeps the memory that it was given, whatever arrives with it.
     @underway[preview] = revision
@@ -498,13 +514,19 @@ fn World.push(edit self, edit worker: Scheduler, preview: PreviewId, declared: [
     @return_to_line(preview)
   }
 
-  worker.push(preview, revision, declared, @now)
+  worker.push(preview, revision, declared, @now, is_urgent)
 }
 
 // It's answered at once, and changes nothing.
-fn World.push_refused(edit self, edit worker: Scheduler, preview: PreviewId, declared: [Declared]) {
+fn World.push_refused(
+  edit self,
+  edit worker: Scheduler,
+  preview: PreviewId,
+  declared: [Declared],
+  is_urgent: Bool,
+) {
   @due.push(Answer { preview, text: "failed refused" })
-  worker.push(preview, "refused", declared, @now)
+  worker.push(preview, "refused", declared, @now, is_urgent)
 }
 
 fn World.visit(edit self, edit worker: Scheduler, preview: PreviewId) {
@@ -596,6 +618,7 @@ fn World.restart(edit self, edit worker: Scheduler, is_crash: Bool, limit_mb: Me
     patience: @patience,
     max_helpers: @max_helpers,
     is_checked: @is_checked,
+    has_urgent_pushes: @has_urgent_pushes,
     pushed: @pushed,
     open: @open,
     used_ids: @used_ids,
@@ -668,9 +691,10 @@ fn World.act(edit self, edit worker: Scheduler, edit rng: random.Rng) {
 
   client = if rng.below(4) == 0 { "zeta" } else { "acme" }
   preview = PreviewId { client, name: "pr-{rng.below(3)}" }
+  is_urgent = @has_urgent_pushes and rng.below(2) == 0
   match rng.below(22) {
-    0..=2 => @push(edit worker, preview, random_services(edit rng))
-    3 => @push_refused(edit worker, preview, @refused_services(edit rng))
+    0..=2 => @push(edit worker, preview, random_services(edit rng), is_urgent)
+    3 => @push_refused(edit worker, preview, @refused_services(edit rng), is_urgent)
     4..=5 => @visit(edit worker, preview)
     6 => @close(edit worker, preview)
     7..=8 => @now += 5m * rng.below(3)
@@ -703,9 +727,17 @@ test "the rules hold in any story" (
   batch_size: BatchSize,
   patience: Patience,
   is_checked: Bool,
+  has_urgent_pushes: Bool,
 ) {
   limit_mb: Megabytes = 500 + 100 * (Int(extra_hundreds) % 10)
-  var world = World { limit_mb, patience: patience.time, max_helpers: 3, is_checked }
+  var world = World {
+    limit_mb,
+    patience: patience.time,
+    max_helpers: 3,
+    is_checked,
+    has_urgent_pushes,
+  }
+
   var worker = Scheduler(world.settings()), rng = random.new(seed)
   for _ in 0..500 {
     world.act(edit worker, edit rng)
@@ -727,9 +759,17 @@ test "stops that hang forever hold up only what needs their memory" (
   max_helpers: HelperCount,
   patience: Patience,
   is_checked: Bool,
+  has_urgent_pushes: Bool,
 ) {
   limit_mb: Megabytes = 500 + 100 * (Int(extra_hundreds) % 30)
-  var world = World { limit_mb, patience: patience.time, max_helpers, is_checked }
+  var world = World {
+    limit_mb,
+    patience: patience.time,
+    max_helpers,
+    is_checked,
+    has_urgent_pushes,
+  }
+
   var worker = Scheduler(world.settings()), rng = random.new(seed)
   for _ in 0..100 {
     world.act(edit worker, edit rng)
@@ -751,9 +791,17 @@ test "if nobody visits, no stream of new previews keeps an earlier one waiting" 
   extra_hundreds: u8,
   patience: Patience,
   is_checked: Bool,
+  has_urgent_pushes: Bool,
 ) {
   limit_mb: Megabytes = 500 + 100 * (Int(extra_hundreds) % 10)
-  var world = World { limit_mb, patience: patience.time, max_helpers: 3, is_checked }
+  var world = World {
+    limit_mb,
+    patience: patience.time,
+    max_helpers: 3,
+    is_checked,
+    has_urgent_pushes,
+  }
+
   var worker = Scheduler(world.settings()), rng = random.new(seed)
   for _ in 0..60 {
     world.act(edit worker, edit rng)
@@ -782,9 +830,10 @@ test "the rules hold while services keep dying" (
   seed: u64,
   extra_hundreds: u8,
   batch_size: BatchSize,
+  has_urgent_pushes: Bool,
 ) {
   limit_mb: Megabytes = 500 + 100 * (Int(extra_hundreds) % 10)
-  var world = World { limit_mb, patience: 0s, max_helpers: 3, is_checked: true }
+  var world = World { limit_mb, patience: 0s, max_helpers: 3, is_checked: true, has_urgent_pushes }
   var worker = Scheduler(world.settings()), rng = random.new(seed)
   for _ in 0..400 {
     match rng.below(8) {
