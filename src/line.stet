@@ -14,17 +14,31 @@ fn Wait.rank(self) -> (Bool, Int) { (@is_ordinary(), @urgent_turn else @place) }
 
 pub fn Wait.is_ahead_of(self, other: Wait) -> Bool { @rank() < other.rank() }
 
+// Orders waits by when they began, and by their places if that was at the same time.
+pub fn Wait.seniority(self) -> (Duration, Int) { (@since, @place) }
+
+// Whether it's urgent, and began when the other was already overdue. Any number of such waits can
+// come, so they mustn't all go ahead freely.
+pub fn Wait.is_newcomer_to(self, other: Wait, patience: Duration) -> Bool {
+  @urgent_turn is not none and other.seniority() < @seniority() and @since >= other.since + patience
+}
+
+// Whether getting memory before the other counts as passing it.
+pub fn Wait.would_pass(self, other: Wait, patience: Duration) -> Bool {
+  other.is_ahead_of(self) or @is_newcomer_to(other, patience)
+}
+
 // A wait that ended in getting memory, and the line's `turn_count` at the time. That tells whom it
 // passed, in the same space however long the line is.
 data Admission { wait: Wait, turn_count: Size }
 
-fn Admission.has_passed(self, other: Wait) -> Bool {
+fn Admission.has_passed(self, other: Wait, patience: Duration) -> Bool {
   if other.place.abs() > @turn_count { return false }
   if other.urgent_turn is some(turn) and turn > @turn_count {
-    return Wait { ..other, urgent_turn: none }.is_ahead_of(@wait)
+    return @wait.would_pass(Wait { ..other, urgent_turn: none }, patience)
   }
 
-  other.is_ahead_of(@wait)
+  @wait.would_pass(other, patience)
 }
 
 pub type Line {
@@ -84,23 +98,25 @@ pub fn Line.return_to_front(edit self, preview: PreviewId, now: Duration) {
   @waits.insert(0, Wait { preview, place: -@turn_count, since: now })
 }
 
-// The preview has been given memory, so it has passed all that were ahead of it.
-pub fn Line.admit(edit self, preview: PreviewId) {
+// The preview has been given memory, so it has passed all that it `would_pass`.
+pub fn Line.admit(edit self, preview: PreviewId, patience: Duration) {
   at = @waits.find_where(wait => wait.preview == preview) else panic("it's in the line")
   latest = Admission { wait: @waits.remove(at), turn_count: @turn_count }
 
   // An earlier admission is kept only if it passed a wait that this one doesn't.
   edit kept = @admissions.get_or_insert(preview, [])
   kept.retain(
-    earlier => @waits.any(wait => earlier.has_passed(wait) and not latest.has_passed(wait))
+    earlier => @waits.any(
+      wait => earlier.has_passed(wait, patience) and not latest.has_passed(wait, patience)
+    )
   )
-  if @waits.any(wait => latest.has_passed(wait)) { kept.push(latest) }
+  if @waits.any(wait => latest.has_passed(wait, patience)) { kept.push(latest) }
 }
 
-// Whether the preview has been admitted from behind this wait, which is still going on.
-pub fn Line.has_passed(self, preview: PreviewId, wait: Wait) -> Bool {
+// Whether the preview has passed this wait, which is still going on.
+pub fn Line.has_passed(self, preview: PreviewId, wait: Wait, patience: Duration) -> Bool {
   admissions = @admissions.get(preview) else return false
-  admissions.any(admission => admission.has_passed(wait))
+  admissions.any(admission => admission.has_passed(wait, patience))
 }
 
 pub fn Line.forget(edit self, preview: PreviewId) {

@@ -6,26 +6,44 @@ data Protection { wait: Wait, demand: Demand, beside: Footprint }
 
 fn Scheduler.overdue_from(self, wait: Wait) -> Duration { wait.since + @settings.patience }
 
-// The first overdue wait, leaving out any that failed stops would keep waiting all the same.
+// Whether the wait is overdue, and failed stops wouldn't keep it waiting all the same.
+spec fn Scheduler.deserves_protection(self, wait: Wait, now: Duration) -> Bool {
+  now >= wait.since + @settings.patience
+    and @demand(wait.preview).fits_beside(@host, @stuck_footprint())
+}
+
+// The first wait that deserves protection, and isn't a newcomer to another that does.
 fn Scheduler.protected_wait(self, now: Duration) -> Wait? {
-  claim if result is some(wait) {
-    @queue.waits.has(wait)
-      and now >= wait.since + @settings.patience
-      and @demand(wait.preview).fits_beside(@host, @stuck_footprint())
+  claim if result is some(wait) { @queue.waits.has(wait) and @deserves_protection(wait, now) }
+
+  // No urgent push takes the protection from a preview that was overdue before it joined the line.
+  claim every wait in @queue.waits {
+    if @deserves_protection(wait, now) {
+      result is some(first) and not first.is_newcomer_to(wait, @settings.patience)
+    }
   }
 
-  // Any other that's overdue and could fit is behind it.
+  // Any other that deserves it is behind, or is such a newcomer.
   claim every wait in @queue.waits {
-    if now >= wait.since + @settings.patience
-        and @demand(wait.preview).fits_beside(@host, @stuck_footprint()) {
-      result is some(first) and not wait.is_ahead_of(first)
+    if @deserves_protection(wait, now) and result is some(first) and wait.is_ahead_of(first) {
+      any older in @queue.waits {
+        @deserves_protection(older, now) and wait.is_newcomer_to(older, @settings.patience)
+      }
     }
   }
 
   stuck = @stuck_footprint()
-  @queue.waits.first_where(wait => {
-    now >= @overdue_from(wait) and @demand(wait.preview).fits_beside(@host, stuck)
-  })
+  first = try @queue.waits.first_where(wait => @can_be_protected(wait, stuck, now))
+  if first.urgent_turn is none { return first }
+
+  // A newcomer to any of them is a newcomer to the oldest.
+  candidates = @queue.waits.filter(wait => @can_be_protected(wait, stuck, now))
+  oldest = try candidates.min_by(wait => wait.seniority())
+  candidates.first_where(wait => not wait.is_newcomer_to(oldest, @settings.patience))
+}
+
+fn Scheduler.can_be_protected(self, wait: Wait, stuck: Footprint, now: Duration) -> Bool {
+  now >= @overdue_from(wait) and @demand(wait.preview).fits_beside(@host, stuck)
 }
 
 fn Scheduler.stuck_footprint(self) -> Footprint {
@@ -42,11 +60,11 @@ fn Scheduler.protection(self, now: Duration) -> Protection? {
   wait = try @protected_wait(now)
   var beside = @stuck_footprint()
   for preview, deployment in @host.upcoming {
-    if @queue.has_passed(preview, wait) { beside.add(@host, deployment.ids) }
+    if @queue.has_passed(preview, wait, @settings.patience) { beside.add(@host, deployment.ids) }
   }
 
   for preview, deployment in @host.serving {
-    if @queue.has_passed(preview, wait) and not @may_sleep(preview, now) {
+    if @queue.has_passed(preview, wait, @settings.patience) and not @may_sleep(preview, now) {
       beside.add(@host, deployment.ids)
     }
   }
@@ -55,7 +73,8 @@ fn Scheduler.protection(self, now: Duration) -> Protection? {
 }
 
 fn Scheduler.is_held_back(self, wait: Wait, protection: Protection) -> Bool {
-  if not protection.wait.is_ahead_of(wait) or @is_wholly_shared(wait.preview) { return false }
+  if not wait.would_pass(protection.wait, @settings.patience) { return false }
+  if @is_wholly_shared(wait.preview) { return false }
 
   own = @demand(wait.preview)
   together = Demand {

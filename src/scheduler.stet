@@ -340,7 +340,7 @@ fn Scheduler.admit_queued(edit self, now: Duration) -> Bool {
       continue
     }
 
-    @queue.admit(preview)
+    @queue.admit(preview, @settings.patience)
     @reserve(preview)
     available = @room(now)
     sleepers = @make_room(available, now)
@@ -350,7 +350,10 @@ fn Scheduler.admit_queued(edit self, now: Duration) -> Bool {
     // that it needs. Those behind them mustn't go first.
     if sleepers.any(sleeper => @queue.has(sleeper)) { return true }
     if held_back.any(earlier => @is_wholly_shared(earlier)) { return true }
-    protection = @protection(now)
+
+    // If the protection has moved, one that was held back may now be free to go.
+    previous = replace(edit protection, @protection(now))
+    if not held_back.is_empty() and previous?.wait != protection?.wait { return true }
     has_admitted = true
   }
 

@@ -497,6 +497,56 @@ test "a preview that moves up keeps its time waited, and those that passed it" {
   expect bench.push("c", "r1", "web:6:1") == "waiting c r1"
 }
 
+test "an urgent push that comes before a preview is overdue isn't held back for it" {
+  var bench = Bench(1000)
+  _ = bench.push("slow", "r1", "web:1:600")
+  _ = bench.push("big", "r1", "web:2:900")
+  bench.now += 15m - 1ms
+  _ = if each(true, false) {
+    bench.push_urgent("fix", "r1", "web:3:500")
+  } else {
+    bench.push("fix", "r1", "web:3:500")
+  }
+
+  // It makes no difference how much later it's made urgent, or whether it's overdue by then.
+  bench.now += each(1ms, 1h)
+  expect bench.push_urgent("fix", "r2", "web:4:500") == "waiting fix r2"
+  expect bench.close("slow") == "closed slow; starting fix r2"
+}
+
+test "a newcomer goes first only if the protected preview would fit beside it and the other passers" {
+  var bench = Bench(1000)
+  _ = bench.push("slow", "r1", "web:1:500")
+  _ = bench.push("big", "r1", "web:2:700")
+  bench.now += 15m
+  expect bench.push_urgent("fix-1", "r1", "web:3:300") == "starting fix-1 r1; start 2 web"
+  expect bench.push_urgent("fix-2", "r1", "web:4:1") == "waiting fix-2 r1"
+
+  // It doesn't take the protection by becoming overdue itself.
+  bench.now += each(0s, 1h)
+  expect bench.line() == "fix-2 big"
+  expect bench.close("slow") == "closed slow; starting big r1"
+}
+
+test "a preview that was held back keeps its turn once a later one's start moves the protection" {
+  var bench = Bench(1000)
+  _ = bench.push("slow", "r1", "web:1:600")
+  _ = bench.push("brief", "r1", "web:2:400")
+  _ = bench.push("old", "r1", "web:3")
+  bench.now += 1m
+  _ = bench.push("big", "r1", "web:4:800")
+  bench.now += 14m
+  _ = bench.push_urgent("fix", "r1", "web:5:500")
+  _ = bench.push_urgent("big", "r2", "web:6:800")
+  _ = bench.push_urgent("held", "r1", "web:7:300")
+  _ = bench.push("last", "r1", "web:8")
+  bench.now += 15m
+
+  // While "old" waits, "fix" is a newcomer, and so "big" is protected.
+  expect bench.line() == "fix big held old last"
+  expect bench.close("brief") == "closed brief; starting old r1; starting held r1"
+}
+
 test "a repair replaces just the lost services, in the memory that the preview had" {
   var bench = Bench(300, patience: 0s)
   bench.deploy("a", "r1", "db:1 api:1>db web:1>api")

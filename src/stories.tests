@@ -48,8 +48,14 @@ data Revisions { wanted: Text, last_ready: Text? = none, repairs: Int = 0 }
 // An announcement that an event calls for by itself, such as "failed r3".
 data Answer { preview: PreviewId, text: Text }
 
-// When a preview joined the line, and who has passed it since.
-data Wait { since: Duration, kind: WaitKind, passers: Set<PreviewId> = Set() }
+// When a preview joined the line, who was overdue then and still waits, and who has passed it.
+data Wait {
+  since: Duration,
+  kind: WaitKind,
+  found_overdue: List<PreviewId> = [],
+  passers: Set<PreviewId> = Set(),
+}
+
 type WaitKind = returned | urgent | ordinary
 
 type World {
@@ -167,11 +173,22 @@ fn World.ahead_of(self, preview: PreviewId) -> List<PreviewId> {
   copy @line[..@line.find(preview) else panic("it isn't in the line")]
 }
 
+fn World.is_overdue(self, preview: PreviewId) -> Bool { @now - @waits[preview].since >= @patience }
+
+// Those that the preview is a newcomer to.
+fn World.elders_of(self, preview: PreviewId) -> List<PreviewId> {
+  if @waits[preview].kind is :urgent { copy @waits[preview].found_overdue } else { [] }
+}
+
+fn World.passed_by(self, preview: PreviewId) -> List<PreviewId> {
+  @ahead_of(preview) + @elders_of(preview)
+}
+
 fn World.is_held_back(self, preview: PreviewId) -> Bool {
-  ahead = @ahead_of(preview)
-  protected = ahead.first_where(other => {
-    @now - @waits[other].since >= @patience and total_mb([@needs(other), @stuck()]) <= @limit_mb
-  }) else return false
+  deserving = @line.filter(it => @is_overdue(it) and total_mb([@needs(it), @stuck()]) <= @limit_mb)
+  protected = deserving.first_where(it => not @elders_of(it).any(elder => deserving.has(elder)))
+    else return false
+  if not @passed_by(preview).has(protected) { return false }
 
   var together: List<Trees> = [@needs(protected), @needs(preview), @stuck()]
   for passer in @waits[protected].passers {
@@ -278,7 +295,7 @@ fn World.hear_starting(edit self, preview: PreviewId, revision: Str) {
   var earlier = copy self
   for id, site in @sleepers { earlier.sites[id] = site }
   expect @line.first_where(other => earlier.may_start(other)) == preview
-  for other in @ahead_of(preview) { @waits[other].passers.add(preview) }
+  for other in @passed_by(preview) { @waits[other].passers.add(preview) }
 
   // It takes nobody's memory, and replaces its site with no gap if the two can fit together.
   @underway[preview] = revision
@@ -321,8 +338,9 @@ fn World.hear_asleep(edit self, preview: PreviewId) {
 
 fn World.join_line(edit self, preview: PreviewId) {
   if @line.has(preview) { return }
+  found_overdue = @line.filter(other => @is_overdue(other))
   @line.push(preview)
-  @waits[preview] = Wait { since: @now, kind: :ordinary }
+  @waits[preview] = Wait { since: @now, kind: :ordinary, found_overdue }
 }
 
 fn World.move_up(edit self, preview: PreviewId) {
@@ -339,6 +357,7 @@ fn World.return_to_line(edit self, preview: PreviewId) {
 
 fn World.leave_line(edit self, preview: PreviewId) {
   @waits.swap_remove(preview)
+  for _, edit wait in @waits { wait.found_overdue.retain(other => other != preview) }
   @line.retain(other => other != preview)
   @told_to_wait.swap_remove(preview)
 }
@@ -813,10 +832,16 @@ test "if nobody visits, no stream of new previews keeps an earlier one waiting" 
   // Once patience has run out and any failed stop has been retried, each of them waits only for the
   // one before it to go idle.
   earlier = copy world.line
-  time_limit = world.now + max(patience.time, 30s) + idle_after * earlier.size
+  all_overdue_at = world.now + patience.time
+  var time_limit = world.now + max(patience.time, 30s) + idle_after * earlier.size
   while world.now <= time_limit and world.line.any(preview => earlier.has(preview)) {
     name = "new-{world.pushed.size}"
-    world.push(edit worker, id_of("acme", name), services("web:{name}:{1 + rng.below(300)}"))
+    declared = services("web:{name}:{1 + rng.below(300)}")
+    is_urgent = has_urgent_pushes and rng.below(4) > 0
+    world.push(edit worker, id_of("acme", name), declared, is_urgent)
+
+    // An urgent one that comes in time is one more to wait for.
+    if is_urgent and world.now < all_overdue_at { time_limit += idle_after }
     next_push = world.now + 1m * (1 + rng.below(9))
     world.run_out(edit worker, until: next_push)
     world.now = next_push
