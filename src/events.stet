@@ -5,7 +5,14 @@ import ./plans { Declared, Name }
 
 pub type Event = push(Push) | visit(Target) | close(Target)
 
-pub data Push { client: Name, preview: Label, revision: Label, services: List<Declared> }
+pub data Push {
+  client: Name,
+  preview: Label,
+  revision: Label,
+  services: List<Declared>,
+  urgent: Bool = false,
+}
+
 pub data Target { client: Name, preview: Label }
 pub type Label = Text where not it.is_empty(), "can't be empty"
 

@@ -27,3 +27,19 @@ test "a line that isn't an event says what's wrong with it" {
   expect complaint(push_of(`{"name":"web","version":"2","memory_mb":1,"call":["db"]}`))
     == `"services[0]": line 1: call isn't allowed here. Did you mean calls?`
 }
+
+fn push_with(field: Str) -> Text { push_of("").trim_suffix("}") + field + "}" }
+
+test "a push is urgent only if it says so with a Bool" {
+  field = each("", `,"urgent":false`, `,"urgent":true`)
+  expect parse(push_with(field)) is :push(push) and push.urgent == field.ends_with("true")
+  expect complaint(push_with(`,"urgent":` + each("1", "0", `"true"`, `""`)))
+    == `"urgent": must be true or false`
+  expect complaint(push_with(`,"urgent":null`)) == `"urgent": is null`
+}
+
+test "a visit or a closure can't be urgent" {
+  target = `{"type":"` + each("visit", "close") + `","client":"acme","preview":"pr-1"`
+  expect complaint(target + `,"urgent":` + each("true", "false") + "}")
+    == "line 1: the name at column 50 isn't allowed here"
+}

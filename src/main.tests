@@ -43,6 +43,8 @@ fn push_sized(preview: Str, memory_mb: Int) -> Text {
   push_services(preview, "web:{preview}:{memory_mb}")
 }
 
+fn urgent(line: Str) -> Text { line.replace(`"urgent":false`, `"urgent":true`) }
+
 // Shortens each announcement to its type and its preview, if it has one.
 fn summary(output: Str) -> Text {
   output.lines()
@@ -208,6 +210,121 @@ test "a preview that can't fit beside a failed stop isn't protected" {
       == "starting broken, waiting big, waiting c, failed broken, starting big, stop_failed, "
         + "waiting big, starting c, ready c, asleep c, asleep big"
   })
+}
+
+// Pushes a revision of 600 MB, so that there's room for one at a time.
+fn push_large(preview: Str, revision: Str) -> Text {
+  push_services(preview, "app:{revision}:600", revision: revision)
+}
+
+// The announcements of previews that have the memory one after another.
+fn in_turn(previews: [Str]) -> Text {
+  waiting = previews[1..].map(it => "waiting {it}")
+  later = previews[1..].map(it => "starting {it}, ready {it}, asleep {it}")
+  first = previews[0]
+  "starting {first}, {waiting.join(", ")}, ready {first}, asleep {first}, {later.join(", ")}"
+}
+
+test "an urgent push goes first" {
+  pushes = [push_large("a", "a1"), push_large("b", "b1"), urgent(push_large("c", "c1"))]
+  expect_news("--idle 0s", pushes, [in_turn(["c", "a", "b"])])
+}
+
+test "urgent previews keep the order in which they became so" {
+  pushes = [
+    push_large("a", "a1"),
+    urgent(push_large("b", "b1")),
+    push_large("c", "c1"),
+    urgent(push_large("d", "d1")),
+    urgent(push_large("b", "b2")),
+  ]
+
+  expect_news("--idle 0s", pushes, [in_turn(["b", "d", "a", "c"])])
+}
+
+test "a waiting preview moves up, and later pushes and visits leave it there" {
+  pushes = [
+    push_large("a", "a1"),
+    push_large("b", "b1"),
+    push_large("c", "c1"),
+    urgent(push_large("c", "c2")),
+    push_large("c", "c3"),
+    event("visit", "c"),
+    urgent(push_large("b", "b2")),
+  ]
+
+  with_helper(() => {
+    ended = run_pushes("--idle 0s", pushes)
+    expect ended.exit_code == 0 and summary(ended.stdout) == in_turn(["c", "b", "a"])
+    expect helper_calls().filter(call => call.starts_with("start"))
+      == ["start 1 acme app c3 600", "start 2 acme app b2 600", "start 3 acme app a1 600"]
+  })
+}
+
+test "a refused push makes nothing urgent, and a closure ends the urgency" {
+  pushes = [
+    push_large("a", "a1"),
+    push_large("b", "b1"),
+    urgent(push_sized("b", 1001)),
+    urgent(push_large("c", "c1")),
+    event("close", "c"),
+    push_large("c", "c2"),
+  ]
+
+  expect_news("--idle 0s", pushes, ["failed b, closed c", in_turn(["a", "b", "c"])])
+}
+
+test "an ordinary preview shares what an urgent one starts" {
+  pushes = [
+    push_services("z", "app:d1:700", client: "zeta"),
+    push_services("a", "db:16:400 web:a1:200>db"),
+    urgent(push_services("e", "db:16:400 web:e1:200>db")),
+  ]
+
+  expect_news("", pushes, [
+    "starting e, starting a, waiting z, ready e, ready a, asleep e, asleep a, asleep z",
+  ])
+}
+
+test "a preview that fits passes an urgent one that doesn't, and the next run has no urgent ones" {
+  pushes = [urgent(push_sized("a", 600)), urgent(push_sized("b", 600)), push_sized("c", 300)]
+  with_helper(() => {
+    expect summary(run_pushes("", pushes).stdout)
+      == "starting a, starting c, waiting b, ready a, ready c, asleep a, asleep c, asleep b"
+    expect summary(run_pushes("", ["c", "a", "b"].map(it => event("visit", it))).stdout)
+      == "asleep a, asleep b, asleep c, starting c, starting a, waiting b, ready c, ready a, "
+        + "asleep c, asleep a, asleep b"
+  })
+}
+
+test "a large preview gets its turn, though urgent ones keep coming" {
+  with_helper(() => {
+    worker = start_command("--helper helper --state state --memory 1000")
+    worker.type_text(push_sized("first", 200) + push_sized("large", 900))
+    for number in 1..=6 {
+      wait(4m)
+      expect news_of("large", worker.stdout()).has("ready") == (number == 6)
+      worker.type_text(urgent(push_sized("fix-{number}", 200)))
+    }
+
+    expect summary(worker.stdout()).contains("ready fix-3, waiting fix-4, waiting fix-5")
+  })
+}
+
+test "with no patience, an urgent push goes first if the protected preview fits beside it" {
+  expect_news(
+    "--patience 0s",
+    [push_sized("a", 600), urgent(push_sized("fix", 400))],
+    ["starting fix, starting a, ready fix, ready a, asleep fix, asleep a"],
+  )
+}
+
+test "with no patience, an urgent push that leaves no room for the protected preview waits" {
+  expect_news(
+    "--patience 0s",
+    [push_sized("a", 600), urgent(push_sized("fix", 401))],
+    ["starting a, waiting fix, ready a, asleep a, asleep fix"],
+  )
 }
 
 test "a replacement that hangs times out, and only it is stopped" {

@@ -130,6 +130,11 @@ fn Worker.work(edit self) {
 
   claim never uses Scheduler.shut_down
 
+  // A push is urgent just if its event says so.
+  claim before Scheduler.push(is_urgent: is_marked) {
+    last events.parse returned :push(push) and push.urgent == is_marked
+  }
+
   // The scheduler's rules about time are only as good as the times that it's given.
   claim before Scheduler.advance(now: time) { last Worker.now returned latest and time == latest }
   claim before Scheduler.push(now: time) { last Worker.now returned latest and time == latest }
@@ -249,7 +254,8 @@ fn Worker.handle_input(edit self, take bytes: List<u8>) {
     }
 
     match event {
-      :push(push) => @scheduler.push(event.preview(), push.revision, push.services, @now())
+      :push(push) =>
+        @scheduler.push(event.preview(), push.revision, push.services, @now(), push.urgent)
       :visit(_) => @scheduler.visit(event.preview(), @now())
       :close(_) => @scheduler.close(event.preview())
     }
