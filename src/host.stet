@@ -201,6 +201,9 @@ pub fn Host.used_mb(self) -> Int {
 // are only reserved, and take no memory until they start.
 pub fn Host.reserve(edit self, preview: PreviewId, plan: Plan) {
   claim every id, instance in old @instances { @instances.get(id) == instance }
+  claim every other: PreviewId {
+    other == preview or @upcoming.get(other) == (old @upcoming).get(other)
+  }
 
   var ids = List<InstanceId>()
   for done, service in plan.services {

@@ -78,6 +78,18 @@ pub fn Line.join(edit self, preview: PreviewId, now: Duration) {
 
 // Moves a waiting preview ahead of the ordinary ones, unless it's there already.
 pub fn Line.make_urgent(edit self, preview: PreviewId) {
+  claim any wait in @waits { wait.preview == preview and not wait.is_ordinary() }
+  claim every wait in old @waits {
+    @waits.has(wait) or (wait.preview == preview and @has_made_urgent(wait))
+  }
+
+  // It stays behind all that were urgent before it, or went back to the front.
+  claim every wait in @waits {
+    (old @waits).has(wait)
+      or (wait.preview == preview
+        and every other in old @waits { other.is_ordinary() or other.is_ahead_of(wait) })
+  }
+
   at = @waits.find_where(wait => wait.preview == preview) else panic("it's in the line")
   first_ordinary = @waits[..=at].find_where(wait => wait.is_ordinary()) else return
   @turn_count += 1

@@ -125,6 +125,18 @@ pub fn Scheduler.push(
   now: Duration,
   is_urgent: Bool = false,
 ) {
+  // Urgent or not, it takes no memory from another preview that's starting.
+  claim every other: PreviewId {
+    other == preview or @host.upcoming.get(other) == (old @host.upcoming).get(other)
+  }
+
+  // Only an urgent push makes a wait urgent, and only its own preview's.
+  claim every wait in @queue.waits {
+    wait.urgent_turn is none
+      or (old @queue.waits).has(wait)
+      or (is_urgent and wait.preview == preview)
+  }
+
   // It changes no wait but its own preview's, and that only by making it urgent.
   claim every wait in old @queue.waits {
     @queue.waits.has(wait)
@@ -379,6 +391,10 @@ fn Scheduler.take_back_memory(edit self, now: Duration) {
 }
 
 fn Scheduler.reserve(edit self, preview: PreviewId) {
+  claim every other: PreviewId {
+    other == preview or @host.upcoming.get(other) == (old @host.upcoming).get(other)
+  }
+
   @host.reserve(preview, @previews[preview].wanted)
   @previews[preview].is_told_to_wait = false
 }
