@@ -799,6 +799,11 @@ test "stops that hang forever hold up only what needs their memory" (
   hung = world.processes.keys().filter(_ => rng.below(4) > 0)
   for preview in world.open.keys() { world.push(edit worker, preview, random_services(edit rng)) }
 
+  // A stop that has just failed can't be tried again in the first five minutes, which pass at once.
+  if world.processes.any((at, it) => not hung.has(at) and (it.retry_at else 0s) > world.now) {
+    world.wait_for_hung_stops(edit worker, hung)
+  }
+
   // That's long enough for each stop to have its turn, and for each preview to go idle.
   for _ in 0..hung.size + 3 * world.open.size + 1 { world.wait_for_hung_stops(edit worker, hung) }
   expect world.underway.is_empty()
