@@ -27,7 +27,7 @@
 - Those that went back to the front from starting get memory first, then the urgent previews in the order they became so, and then the rest in the order they asked. One that fits may pass one that doesn't, within the limit that README.md gives under "Waiting".
 - A newer push or a visit while a preview waits never changes its time waited, or who has passed it, and only the push that makes it urgent changes its place. One that goes back to the line from starting begins a new wait, at the front. So it isn't passing those that were already there, and once it's overdue it takes the protection from them.
 - An urgent push leaves a preview that went back to the front where it is. An urgent preview isn't passing those that it went ahead of, unless it's a newcomer to them, and once it's overdue it takes the protection from them on the same terms.
-- For the limit on passing, a shared service counts once, whether or not it has started, and a replacement counts with the revision that it replaces, unless the two could never fit together. A preview that passes because it shares all of its services counts like any other that has passed.
+- For the limit on passing, a shared service counts once, whether or not it has started, and a replacement counts with the revision that it replaces, unless the two could never fit together. A preview that passes because it shares all of its services counts like any other that has passed. One that's closed and reopened starts again as having passed nobody.
 - A push to a preview that's starting isn't passing, and keeps the memory that it was given. If it needs more than that and what's free, it gives that memory up and goes to the front of the line.
 - Previews are put to sleep only if that makes enough room. The most recently used are kept, and a preview whose replacement is starting is always kept.
 - A preview whose replacement can never fit beside it serves until it's idle, and then sleeps so that the replacement can start. An idle preview whose replacement is waiting may also be put to sleep for another preview, after the other idle ones.

@@ -514,6 +514,17 @@ test "an urgent push that comes before a preview is overdue isn't held back for 
   expect bench.close("slow") == "closed slow; starting fix r2"
 }
 
+test "a passer that's closed, and reopened by an urgent push in time, has passed nobody" {
+  var bench = Bench(1000)
+  _ = bench.push("slow", "r1", "web:1:500")
+  _ = bench.push("big", "r1", "web:2:900")
+  expect bench.push("a", "r1", "web:3") == "starting a r1; start 2 web"
+  _ = bench.close("a")
+  expect bench.push_urgent("a", "r2", "web:3") == "starting a r2"
+  bench.now += 15m
+  expect bench.push("b", "r1", "web:4") == "starting b r1; start 3 web"
+}
+
 test "a newcomer goes first only if the protected preview would fit beside it and the other passers" {
   var bench = Bench(1000)
   _ = bench.push("slow", "r1", "web:1:500")

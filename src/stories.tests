@@ -568,6 +568,7 @@ fn World.close(edit self, edit worker: Scheduler, preview: PreviewId) {
   @sites.swap_remove(preview)
   _ = @end_start(preview)
   @leave_line(preview)
+  for _, edit wait in @waits { wait.passers.swap_remove(preview) }
   @due.push(Answer { preview, text: "closed" })
   worker.close(preview)
 }
