@@ -77,3 +77,43 @@ README.md or NOTES.md gives each of these, and the program does as they say. The
 - **On a busy day, urgency may do nothing.** Three 600 MB previews were overdue, and an urgent one of 600 MB started after them all. The ticket puts it first. This is the open question in NOTES.md, and it arises whenever waits exceed `--patience`.
 - **An urgent fix can wait without end beside free memory.** A 300 MB preview was being visited, and a 900 MB one was overdue. An urgent one of 200 MB waited for as long as the visits went on, with 700 MB free.
 - **One outage can fail a preview.** Three services that don't call each other died together. That used both repairs, and the preview was `failed` until its next visit.
+
+## 2027-01-09, at da6efbe
+One more bug, which loses a push. The code hasn't changed since the review above, so its three bugs are still open.
+
+**Tried,** all through the built program, where that review didn't look:
+- signals at random moments of a busy run, and sent to the helpers too; a closed terminal; `nohup`; and a worker that's suspended past `--timeout`
+- real background processes as services, which were checked, killed and left over from a crash
+- a flood of visits during starts, timeouts and checks; input cut at random bytes; and the longest durations that the options allow
+- 1,500 random inputs with no urgent push, against the build from before the ticket (7984f4a). The announcements, helper calls and exit codes were all the same.
+- 1,000 previews with half of them urgent and no patience, a death that 1,000 share, 1,000 failed stops, 5,000 previews that share everything, and one of 1,000 services. None took over 25 s, apart from the pause before a retry. 3,840 pushes and closures left no open file or child behind.
+
+### Bug 4. A signal that comes as helpers are being launched loses the newest push
+This uses the helper and the functions above. It sends SIGTERM once `fix` is announced as `starting`, and then visits the preview in a new run.
+```sh
+mkfifo in out
+"$PROGRAM" --helper ./helper --memory 1000 --state state < in > out & pid=$!
+{
+  push shop "$(service old 0 100)"; sleep 0.3
+  push shop "$(service a 1 100),$(service b 1 100),$(service c 1 100)" | sed 's/"r"/"fix"/'; sleep 2
+} > in &
+while read -r line; do
+  echo "$line"
+  case $line in *starting*fix*) sleep "${DELAY:-0}"; kill $pid ;; esac
+done < out
+wait
+echo '{"type":"visit","client":"acme","preview":"shop"}' | worker
+```
+**Right:** `shop` is put to sleep, and the visit starts `fix`. README.md says that a signal cuts the starts short, and that previews are remembered. Nothing is wrong with `fix`, and no helper fails. That's what happens with `DELAY=0.3`.
+
+**Seen,** in 29 of 30 runs: `fix` is announced as `failed`, because "the helper couldn't be run: it was stopped", and the worker exits with 0. The state no longer has `fix`, so the visit starts the old revision `r`, and so will every visit until somebody pushes again. One signal did this to 23 previews at once, with `--jobs 32`.
+
+The signal has to come within a few milliseconds of a launch. Of 200 signals at random moments, in runs whose starts took 0.1 s, 4 failed a preview in this way, and 4 gave a `stop_failed` for a stop that was never run. Sending SIGTERM to the worker and then to its helpers, as a service manager may, failed the revision in 1 of 30 runs, well after its launch.
+
+### For the owner to decide
+The program does as README.md or NOTES.md says in each of these. The limit was 1,000 MB.
+- **A client who's waiting for a fix can keep it from starting.** A 600 MB preview got an urgent 600 MB replacement, with nothing else running. It waited for as long as the old one was visited, and for `--idle` after that. This holds for any replacement that can't fit beside the old revision.
+- **One developer can hold up every client for `--timeout`.** Four pushes to one preview each had a start that hung, and so took all of `--jobs`. Closing that preview freed none of them. Another client's urgent push was announced as `starting`, and then waited for the first to time out, which is 5 minutes by default.
+- **While stops are failing, one small push can put every idle preview to sleep.** Ten idle previews of 100 MB filled the limit. One more push put all ten to sleep in turn, within a second, as each stop failed. It still had no room, and a visit couldn't wake them. After a restart, the worker exits with 1 for as long as a leftover won't stop.
+- **Closing the terminal can leave every service running.** The last stops get the worker's standard error, which is gone by then, so a helper that logs there can fail. With demo/helper, no service was stopped, and the worker exited with 1. Ctrl-C on `previews … 2>&1 | tee log` left them too. They stay until the next run.
+- **A preview can fail with a repair to spare.** A database and its caller died together, and the caller's check came first. Its new copy was given the dead database's address, and didn't start. The preview was `failed` until its next visit, and the database's death was never announced.
