@@ -327,6 +327,72 @@ test "with no patience, an urgent push that leaves no room for the protected pre
   )
 }
 
+// Starts take no time unless the version is "slow", and stops take none.
+fn with_quick_helper(scene: fn()) {
+  with_helper(() => {
+    print = ScriptStep.stdout("host:80\n")
+    Exec.register("helper", Script { steps: [print] }, ["start"])
+    Exec.register("helper", Script { steps: [:sleep(2s), print] }, ["start", "slow"])
+    Exec.register("helper", Script {}, ["stop"])
+    scene()
+  })
+}
+
+fn slow_stop(id: Int, time: Duration, code: Int = 0) {
+  Exec.register("helper", Script { steps: [:sleep(time)], code }, ["stop", "{id}"])
+}
+
+const roomy = "--helper helper --state state --memory 1000"
+
+test "a later preview uses at once just the memory that an earlier one won't need" {
+  pushes = [
+    push_services("old", "x:0:500 y:0:500"),
+    push_services("big", "app:0:900"),
+    push_services("s1", "one:0"),
+    push_services("s2", "two:0"),
+  ]
+
+  with_quick_helper(() => {
+    slow_stop(1, 1.5s)
+    slow_stop(4, 3s)
+    ended = run_command("{roomy} --idle 0s", input: pushes.join(""))
+    expect ended.exit_code == 0
+    expect summary(ended.stdout)
+      == "starting old, waiting big, waiting s1, waiting s2, ready old, asleep old, "
+        + "starting big, starting s1, ready s1, asleep s1, starting s2, ready big, ready s2, "
+        + "asleep big, asleep s2"
+  })
+}
+
+test "a fix starts, though another preview keeps getting new revisions" {
+  with_quick_helper(() => {
+    worker = start_command(roomy)
+    is_urgent = each(false, true)
+    for number in 1..=7 {
+      revision = push_services("busy", "web{number}:slow:300")
+      worker.type_text(if is_urgent { urgent(revision) } else { revision })
+      if number == 3 { worker.type_text(push_sized("fix", 600)) }
+      wait(700ms)
+    }
+
+    expect news_of("fix", worker.stdout()) == ["starting", "ready"]
+  })
+}
+
+test "a large preview starts, though stops are slow and small previews keep coming" {
+  with_quick_helper(() => {
+    Exec.register("helper", Script { steps: [:sleep(1s)] }, ["stop"])
+    worker = start_command("{roomy} --idle 0s --patience 0s")
+    for number in 1..=30 {
+      worker.type_text(push_sized("small-{number}", 100))
+      if number == 13 { worker.type_text(push_sized("big", 900)) }
+      wait(400ms)
+    }
+
+    expect news_of("big", worker.stdout()).has("ready")
+  })
+}
+
 test "a replacement that hangs times out, and only it is stopped" {
   with_helper(() => {
     worker = start_command(options)
