@@ -30,6 +30,7 @@ data Process {
   memory_mb: Int,
   callees: List<Text>,
   state: State,
+  turn: Int,                   // That of the preview which was first given its memory.
   retry_at: Duration? = none,  // Set once a stop has failed.
   is_lost: Bool = false,
   check_at: Duration = 0s,
@@ -41,6 +42,9 @@ type Sites = Map<PreviewId, Site>
 
 // The memory of some services, by their trees, so that a shared one is listed once.
 type Trees = Map<Text, Int>
+
+// Memory that a starting preview was given for a service that hasn't begun.
+data Promise { tree: Text, memory_mb: Int, turn: Int }
 
 // The revision that a preview would start, and the one that it would go back to.
 data Revisions { wanted: Text, last_ready: Text? = none, repairs: Int = 0 }
@@ -79,6 +83,9 @@ type World {
   reports: List<Text> = [],  // What's still to be announced of services, such as "died 3".
   checks: Map<Text, CheckState> = Map(),  // Those that are running, by address.
   survivors: Map<PreviewId, List<Text>> = Map(),  // The addresses that each repair has to keep.
+  turn_count: Int = 0,  // How many times a preview has been given memory.
+  turns: Map<PreviewId, Int> = Map(),  // Which of those times was each preview's last.
+  unbegun: Map<Text, Int> = Map(),  // The turns of the services that haven't begun, by their trees.
 }
 
 fn World.settings(self) -> Settings {
@@ -217,6 +224,70 @@ fn World.is_begun(self, tree: Str) -> Bool {
   )
 }
 
+fn World.begin_start(edit self, preview: PreviewId, revision: Str) {
+  @turn_count += 1
+  @turns[preview] = @turn_count
+  @underway[preview] = revision
+  @promise_services(preview)
+}
+
+fn World.promise_services(edit self, preview: PreviewId) {
+  for tree, _ in @trees(preview, @underway[preview]) {
+    if not @is_begun(tree) and not @unbegun.has(tree) { @unbegun[tree] = @turns[preview] }
+  }
+}
+
+// A service that hasn't begun has the earliest turn of any preview that was given its memory.
+fn World.promises(self) -> List<Promise> {
+  @underway.keys().flat_map(preview => {
+    @trees(preview, @underway[preview]).filter_map((tree, memory_mb) => {
+      Promise { tree, memory_mb, turn: min(try @unbegun.get(tree), @turns[preview]) }
+    })
+  })
+}
+
+// The memory that the starts up to this turn take, once all that was there before has stopped if it
+// can. It can't while it's in use or stuck, or while a later service calls it.
+fn World.memory_at(self, turn: Int) -> Int {
+  var staying = Set<Text>()
+  for address in reverse @processes.keys() {
+    process = @processes[address]
+    is_wanted =
+      process.state is :starting | :up and not process.is_lost and @is_awaited(process.tree)
+    if is_wanted or @is_in_use(address) or process.retry_at is not none or process.turn > turn {
+      staying.add(address)
+    }
+
+    if staying.has(address) { staying.extend(process.callees) }
+  }
+
+  promised = Map.of(@promises().filter(it => it.turn <= turn), it => (it.tree, it.memory_mb))
+  staying.keys().sum(address => @processes[address].memory_mb) + promised.values().sum()
+}
+
+// Whether the memory is free, and no earlier preview will need it.
+fn World.can_spare_memory(self, tree: Str) -> Bool {
+  promises = @promises()
+  own = promises.filter(it => it.tree == tree).min_by(it => it.turn) else panic("it's unwanted")
+  @processes.values().sum(process => process.memory_mb) + own.memory_mb <= @limit_mb
+    and promises.all(it => it.turn >= own.turn or @memory_at(it.turn) + own.memory_mb <= @limit_mb)
+}
+
+// The services of starting previews that haven't begun, though all that they call is healthy.
+fn World.waiting_for_memory(self) -> List<Text> {
+  @underway.keys().flat_map(preview => {
+    all = @pushed[@underway[preview]]
+    all
+      .filter(service => service.calls.all(name => @is_up(tree_of(preview.client, name, all))))
+      .map(service => tree_of(preview.client, service.name, all))
+      .filter(tree => not @is_begun(tree))
+  })
+}
+
+fn World.is_up(self, tree: Str) -> Bool {
+  @processes.any((address, process) => process.tree == tree and @is_healthy(address))
+}
+
 // Returns the revision that the preview was starting, if any.
 fn World.end_start(edit self, preview: PreviewId) -> Text? {
   revision = copy (try @underway.get(preview))
@@ -298,7 +369,7 @@ fn World.hear_starting(edit self, preview: PreviewId, revision: Str) {
   for other in @passed_by(preview) { @waits[other].passers.add(preview) }
 
   // It takes nobody's memory, and replaces its site with no gap if the two can fit together.
-  @underway[preview] = revision
+  @begin_start(preview, revision)
   expect not @is_overpromised()
   if @sleepers.get(preview) is some(site) {
     var both = @trees(preview, revision)
@@ -370,7 +441,16 @@ fn World.start(edit self, id: InstanceId, recipe: Recipe, endpoints: [Endpoint])
 
   // What could be shared isn't started again.
   expect not @is_begun(tree) and @is_awaited(tree)
-  @processes["{id}"] = Process { tree, memory_mb: recipe.memory_mb, callees, state: :starting }
+  expect @can_spare_memory(tree)
+  turn = @unbegun.swap_remove(tree) else panic("it was given no memory")
+  @processes["{id}"] = Process {
+    tree,
+    memory_mb: recipe.memory_mb,
+    callees,
+    state: :starting,
+    turn,
+  }
+
   expect @processes.values().sum(process => process.memory_mb) <= @limit_mb
 }
 
@@ -410,6 +490,8 @@ fn World.advance(edit self, edit worker: Scheduler) {
   // Every starting preview can finish, even if no failed stop ever succeeds.
   expect not @is_overpromised()
 
+  awaited = Set.of(@promises().map(it => it.tree))
+  @unbegun.retain((tree, _) => awaited.has(tree))
   for job in actions.jobs {
     match job {
       :start(id, recipe, callees) => @start(id, recipe, callees)
@@ -422,6 +504,8 @@ fn World.advance(edit self, edit worker: Scheduler) {
 
   expect @busy().size <= @max_helpers
   expect @busy().size == @max_helpers or not @processes.any((address, _) => @may_stop(address))
+  expect @busy().size == @max_helpers
+    or not @waiting_for_memory().any(tree => @can_spare_memory(tree))
 
   @run_checks(actions.checks)
 
@@ -477,10 +561,10 @@ fn World.die(edit self, dead: Str) {
   lost = @processes.keys().filter(address => @depends_on(address, dead))
   for address in lost { @processes[address].is_lost = true }
   for _, edit kept in @survivors { kept.retain(address => not lost.has(address)) }
+  dead_tree = copy @processes[dead].tree
+  @unbegun.retain((tree, _) => not tree.contains(dead_tree))
 
-  for preview in @open.keys().sorted_by(it => it.name) {
-    @suffer(preview, lost, @processes[dead].tree)
-  }
+  for preview in @open.keys().sorted_by(it => it.name) { @suffer(preview, lost, dead_tree) }
 }
 
 fn World.suffer(edit self, preview: PreviewId, lost: [Text], dead_tree: Text) {
@@ -501,8 +585,10 @@ fn World.suffer(edit self, preview: PreviewId, lost: [Text], dead_tree: Text) {
   if survivors is some(kept) {
     revision = @open[preview].last_ready else panic("it was ready")
     @due.push(Answer { preview, text: "starting {revision}" })
-    @underway[preview] = revision
+    @begin_start(preview, revision)
     @survivors[preview] = kept
+  } else {
+    @promise_services(preview)
   }
 }
 
@@ -527,7 +613,7 @@ fn World.push(
     if is_urgent { @move_up(preview) }
   } else if @promised_mb(@sites.values(), @trees(preview, revision)) <= @limit_mb {
     // It keeps the memory that it was given, whatever arrives with it.
-    @underway[preview] = revision
+    @begin_start(preview, revision)
     @due.push(Answer { preview, text: "starting {revision}" })
   } else {
     @return_to_line(preview)
@@ -854,6 +940,53 @@ test "if nobody visits, no stream of new previews keeps an earlier one waiting" 
   }
 
   expect not world.line.any(preview => earlier.has(preview))
+}
+
+test "however many pushes follow, a starting preview waits only for what was there before it" (
+  seed: u64,
+  extra_hundreds: u8,
+  has_urgent_pushes: Bool,
+) {
+  limit_mb: Megabytes = 500 + 100 * (Int(extra_hundreds) % 10)
+  var world = World {
+    limit_mb,
+    patience: 1h,
+    max_helpers: 99,
+    is_checked: false,
+    has_urgent_pushes,
+  }
+
+  var worker = Scheduler(world.settings()), rng = random.new(seed)
+  for _ in 0..60 {
+    world.act(edit worker, edit rng)
+    world.advance(edit worker)
+  }
+
+  world.now += idle_after
+  large = services("db:large:50 web:large:{limit_mb - 50 - rng.below(400)}>db")
+  world.push(edit worker, id_of("zeta", "large"), large)
+  world.advance(edit worker)
+  earlier = world.underway.keys()
+  later = List.filled_by(4, number => id_of("beta", "later-{number}"))
+  for round in 0..100 {
+    if round < 20 {
+      declared = services("web:{round}:{1 + rng.below(300)}")
+      world.push(edit worker, later[rng.below(4)], declared, has_urgent_pushes)
+      world.now += 5m * rng.below(3)
+      world.advance(edit worker)
+    }
+
+    // No stop of a later service ever ends.
+    ending = world.busy().filter(address => {
+      world.processes[address].state is :starting
+        or not world.processes[address].tree.starts_with("beta/")
+    })
+
+    if rng.choice(ending) is some(address) { world.end_helper(edit worker, address, true) }
+    world.advance(edit worker)
+  }
+
+  expect not earlier.any(preview => world.underway.has(preview))
 }
 
 // Ordinary stories have so many pushes that a preview seldom runs out of repairs.
