@@ -1,7 +1,7 @@
 # Notes
 
 ## Open questions
-- **Should urgent pushes be able to keep an overdue preview waiting without end?** The ticket puts an urgent push ahead of the others, but a stream of them would then break rule 8, so the rule is kept. An urgent preview that joined the line when another was already overdue is a *newcomer* to that one. It still goes ahead, but that counts as passing, so it's held back if the protected preview wouldn't fit beside it. With `--patience 0s`, it's a newcomer to all that were waiting before it. The alternative is to leave urgent pushes out of rule 8.
+- **May a later preview share an unwanted service that a starting one is waiting to see stopped?** Today it may, if both previews fit, since whatever can be shared is. The starting one may then have to wait for later services that are already on their way out, which is the one exception to rule 12 besides a failed stop. No more of those begin meanwhile, so pushes can't keep it waiting. The alternative is for the later preview to wait in the line, and then start its own copy.
 
 ## Rules that must always hold
 1. A service is shared only within one client, and only when its version and everything it calls are identical.
@@ -15,6 +15,7 @@
 9. Once a death is announced, no lost service is shared again, and its address is in no later `ready` or start.
 10. A death costs only what depends on it. Every other service of a preview that's serving or being repaired keeps running at the same address.
 11. An urgent push takes no memory from another preview that's starting or in use.
+12. However many pushes follow, they can't keep a starting preview from using the memory that it was given. For that memory, it waits only for services that were there before it.
 
 ## Other rules
 - A service that's declared with another `memory_mb` isn't identical, so it isn't shared. The order of services and of calls makes no difference.
@@ -29,6 +30,7 @@
 - An urgent push leaves a preview that went back to the front where it is. An urgent preview isn't passing those that it went ahead of, unless it's a newcomer to them, and once it's overdue it takes the protection from them on the same terms.
 - For the limit on passing, a shared service counts once, whether or not it has started, and a replacement counts with the revision that it replaces, unless the two could never fit together. A preview that passes because it shares all of its services counts like any other that has passed. One that's closed and reopened starts again as having passed nobody.
 - A push to a preview that's starting isn't passing, and keeps the memory that it was given. If it needs more than that and what's free, it gives that memory up and goes to the front of the line.
+- A service was there before a preview if it was given its memory first, whether or not it had begun. A later preview uses at once any free memory that the earlier ones won't need once those have stopped. A service isn't counted on to stop while a later one calls it. A push to a starting preview makes it the latest, but the services that the push leaves as they were keep their turn for free memory.
 - Previews are put to sleep only if that makes enough room. The most recently used are kept, and a preview whose replacement is starting is always kept.
 - A preview whose replacement can never fit beside it serves until it's idle, and then sleeps so that the replacement can start. An idle preview whose replacement is waiting may also be put to sleep for another preview, after the other idle ones.
 - Old services get no time to finish their requests. They're stopped right after `ready` or `down` is written, and a helper's `stop` can wait.

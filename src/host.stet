@@ -5,6 +5,9 @@ import ./plans { Megabytes, Name, Plan, Service, Version }
 // Instances are numbered in the order they're reserved, and no number is used twice.
 pub type InstanceId = Int
 
+// Each time that a preview is given memory, it gets a higher turn than all before it.
+pub type Turn = Int
+
 pub data PreviewId { client: Name, name: Text }
 
 // All that two services must have in common to be one instance. Since `calls` names instances, and
@@ -26,10 +29,11 @@ pub table Phase | is_usable: Bool {
   stopping      | false
 }
 
-pub data Instance { recipe: Recipe, phase: Phase = :reserved, address: Text = "" }
+// `turn` is that of the preview which reserved it.
+pub data Instance { recipe: Recipe, turn: Turn, phase: Phase = :reserved, address: Text = "" }
 
 // A plan, with an instance for each of its services.
-pub data Deployment { plan: Plan, ids: List<InstanceId> }
+pub data Deployment { plan: Plan, ids: List<InstanceId>, turn: Turn }
 
 // What it takes to stop an instance in the right order, once the Host is gone.
 pub data Leftover { id: InstanceId, calls: List<InstanceId> }
@@ -43,6 +47,7 @@ pub type Host {
   pub readonly serving: Map<PreviewId, Deployment> = Map(),
   pub readonly upcoming: Map<PreviewId, Deployment> = Map(),  // Still starting, and oldest first.
   reusable: Map<Recipe, InstanceId> = Map(),
+  last_turn: Turn = 0,
 }
   // Whatever has begun to start, and hasn't been stopped, fits in the memory limit.
   claim @instances.values().sum(instance => counted_mb(instance)) <= @limit_mb
@@ -198,13 +203,15 @@ pub fn Host.used_mb(self) -> Int {
 }
 
 // Makes the plan the preview's upcoming deployment, sharing every instance that it can. The others
-// are only reserved, and take no memory until they start.
-pub fn Host.reserve(edit self, preview: PreviewId, plan: Plan) {
+// are only reserved, and take no memory until they start. It gets a new turn, unless it keeps one.
+pub fn Host.reserve(edit self, preview: PreviewId, plan: Plan, kept_turn: Turn? = none) {
   claim every id, instance in old @instances { @instances.get(id) == instance }
   claim every other: PreviewId {
     other == preview or @upcoming.get(other) == (old @upcoming).get(other)
   }
 
+  @last_turn += 1
+  turn = kept_turn else @last_turn
   var ids = List<InstanceId>()
   for done, service in plan.services {
     invariant ids.size == done
@@ -215,10 +222,10 @@ pub fn Host.reserve(edit self, preview: PreviewId, plan: Plan) {
     }
 
     calls = service.calls.map(at => ids[at])
-    ids.push(@share_or_add(recipe_for(preview.client, service, calls)))
+    ids.push(@share_or_add(recipe_for(preview.client, service, calls), turn))
   }
 
-  @upcoming[preview] = Deployment { plan, ids }
+  @upcoming[preview] = Deployment { plan, ids, turn }
 }
 
 // The instances that `reserve` would share.
@@ -238,7 +245,7 @@ pub fn Host.shareable(self, preview: PreviewId, plan: Plan) -> List<InstanceId> 
   found.filter_map(id => id)
 }
 
-fn Host.share_or_add(edit self, recipe: Recipe) -> InstanceId {
+fn Host.share_or_add(edit self, recipe: Recipe, turn: Turn) -> InstanceId {
   claim offers(@instances, result, recipe)
   claim every id, instance in old @instances { @instances.get(id) == instance }
 
@@ -246,7 +253,7 @@ fn Host.share_or_add(edit self, recipe: Recipe) -> InstanceId {
 
   id = @next_id
   @next_id += 1
-  @instances[id] = Instance { recipe }
+  @instances[id] = Instance { recipe, turn }
   @reusable[recipe] = id
   id
 }
@@ -254,9 +261,10 @@ fn Host.share_or_add(edit self, recipe: Recipe) -> InstanceId {
 fn Host.all_healthy(self, ids: [InstanceId]) -> Bool { ids.all(id => @is_in_phase(id, :healthy)) }
 
 // Marks the oldest instance that can start now as starting, and returns it.
-pub fn Host.start_next(edit self) -> InstanceId? {
+pub fn Host.start_next(edit self, postponed: Set<InstanceId> = Set()) -> InstanceId? {
   claim if result is some(id) {
-    (old self).is_in_phase(id, :reserved)
+    not postponed.has(id)
+      and (old self).is_in_phase(id, :reserved)
       and @is_in_phase(id, :starting)
       and are_healthy(@instances, @callees(id))
   }
@@ -266,25 +274,27 @@ pub fn Host.start_next(edit self) -> InstanceId? {
     @are_reservations_needed() and if result is some(id) { is_held(@upcoming, id) }
   }
 
-  // It leaves an instance waiting only for memory, or for something that it calls.
+  // It leaves an instance waiting only for memory, for something that it calls, or if it's
+  // postponed.
   claim if result is none {
-    every _, instance in @instances {
+    every id, instance in @instances {
       instance.phase is not :reserved
+        or postponed.has(id)
         or not are_healthy(@instances, instance.recipe.calls)
         or @instances.values().sum(it => counted_mb(it)) + instance.recipe.memory_mb > @limit_mb
     }
   }
 
-  id = try @find_startable()
+  id = try @find_startable(postponed)
   @instances[id].phase = :starting
   id
 }
 
-fn Host.find_startable(self) -> InstanceId? {
+fn Host.find_startable(self, postponed: Set<InstanceId>) -> InstanceId? {
   free_mb = @limit_mb - @used_mb()
   for id, instance in @instances {
     if instance.phase is not :reserved or instance.recipe.memory_mb > free_mb { continue }
-    if @all_healthy(instance.recipe.calls) { return id }
+    if not postponed.has(id) and @all_healthy(instance.recipe.calls) { return id }
   }
 
   none

@@ -56,20 +56,21 @@ fn Scheduler.service_died(edit self, id: InstanceId, now: Duration) {
       @outbox.push(:down(Revision { client: preview.client, preview: preview.name, revision }))
     }
 
-    @carry_on(preview, name, was_starting: earlier.awaits(preview, id), now)
+    turn = if earlier.awaits(preview, id) { earlier.upcoming[preview].turn } else { none }
+    @carry_on(preview, name, turn, now)
   }
 
   // Those that were already starting keep their turn, in case a failed stop takes memory back.
   @host.put_first(earlier.upcoming.keys())
 }
 
-// Decides what's next for a preview that had the dead service. `was_starting` is whether its
-// starting revision had it, and if not, the preview has gone down.
+// Decides what's next for a preview that had the dead service. If its starting revision had it,
+// `turn` is that revision's. Otherwise the preview has gone down.
 fn Scheduler.carry_on(
   edit self,
   preview: PreviewId,
   dead_service: Str,
-  was_starting: Bool,
+  turn: Turn?,
   now: Duration,
 ) {
   claim only_reserves(old @host, @host)
@@ -77,7 +78,7 @@ fn Scheduler.carry_on(
     if (old self).has_told_down(it) { @has_told_down(it) }
   }
 
-  if not was_starting {
+  if turn is none {
     has_newer_revision = @host.upcoming.has(preview) or @queue.has(preview)
     if has_newer_revision { return }
     if now >= @idle_from(preview) { return @outbox.push(:asleep(subject(preview))) }
@@ -89,8 +90,8 @@ fn Scheduler.carry_on(
 
   // This shares all that survived. The copies need no room, since they get the lost ones' memory.
   @previews[preview].repairs += 1
-  @reserve(preview)
-  if not was_starting { @outbox.push(:starting(@wanted_revision(preview))) }
+  @reserve(preview, turn)
+  if turn is none { @outbox.push(:starting(@wanted_revision(preview))) }
 }
 
 spec fn only_reserves(before: Host, after: Host) -> Bool {

@@ -6,11 +6,12 @@ part passing, repairs, sleep_rules
 import graph
 import ./announcements { Announcement, Died, Failed, HelperFailed, Ready, Revision }
 import ./checks { Checks, Round, Verdict }
-import ./host { Host, InstanceId, PreviewId, Recipe, is_held }
+import ./host { Host, InstanceId, PreviewId, Recipe, Turn, is_held }
 import ./line { Line, Wait }
 import ./plans { Declared, Megabytes, Plan }
 import ./room { Demand, Footprint, Room, memory_of, more_take_more }
 import ./state { SavedPreview, State }
+import ./turns
 
 pub const stop_retry_delay = 30s
 
@@ -390,12 +391,12 @@ fn Scheduler.take_back_memory(edit self, now: Duration) {
   }
 }
 
-fn Scheduler.reserve(edit self, preview: PreviewId) {
+fn Scheduler.reserve(edit self, preview: PreviewId, kept_turn: Turn? = none) {
   claim every other: PreviewId {
     other == preview or @host.upcoming.get(other) == (old @host.upcoming).get(other)
   }
 
-  @host.reserve(preview, @previews[preview].wanted)
+  @host.reserve(preview, @previews[preview].wanted, kept_turn)
   @previews[preview].is_told_to_wait = false
 }
 
@@ -608,7 +609,7 @@ fn Scheduler.start_next(edit self) -> Job? {
     }
   }
 
-  id = try @host.start_next()
+  id = try @host.start_next(postponed: turns.postponed_starts(@host, @stuck()))
   recipe = @host.instances[id].recipe
   :start(id, recipe, @endpoints(recipe.calls))
 }

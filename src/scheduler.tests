@@ -349,6 +349,54 @@ test "of two half-started previews with room left for one, the earlier finishes"
   expect bench.finish(5) == "start 4 web @3"
 }
 
+// "big" has been given 900 MB, and waits for instance 1 to stop. 500 MB is free.
+fn big_is_waiting_for_a_stop() -> Bench {
+  var bench = Bench(1000)
+  bench.deploy("old", "r1", "web:1:500")
+  _ = bench.close("old")
+  expect bench.push("big", "r1", "db:1:800 web:2>db") == "starting big r1"
+  bench
+}
+
+test "a later service that's stopping counts against what an earlier preview can spare" {
+  var bench = big_is_waiting_for_a_stop()
+  expect bench.push("a", "r1", "web:3") == "starting a r1; start 4 web"
+  expect bench.push("a", "r2", "web:4") == "starting a r2"
+  expect bench.finish(4) == "stop 4"
+  expect bench.finish(1) == "start 2 db"
+  expect bench.finish(4) == "start 5 web"
+}
+
+test "a newer push keeps the turn of the services that it leaves as they were" {
+  var bench = big_is_waiting_for_a_stop()
+  _ = bench.push("a", "r1", "web:3")
+  expect bench.push("a", "r2", "web:4") == "starting a r2"
+  expect bench.push("big", "r2", "db:1:800 web:2>db") == "starting big r2"
+  expect bench.finish(1) == "start 2 db"
+}
+
+test "an earlier service isn't counted on to stop while a later one calls it" {
+  var bench = Bench(1000)
+  bench.deploy("old", "r1", "db:1:200 x:1:500")
+  bench.deploy("a", "r1", "db:1:200")
+  _ = bench.close("old")
+  expect bench.push("big", "r1", "web:1:700") == "starting big r1"
+  expect bench.push("a", "r2", "db:1:200 web:2>db") == "starting a r2; start 4 web @1"
+  expect bench.close("a") == "closed a" and bench.push("b", "r1", "web:3") == "starting b r1"
+  expect bench.finish(2) == "start 3 web"
+}
+
+test "sharing what was about to stop holds up an earlier preview only until the later stops end" {
+  var bench = Bench(1000)
+  _ = bench.push("old", "r1", "db:1:300 x:1:300")
+  _ = bench.close("old")
+  expect bench.push("big", "r1", "web:1:700") == "starting big r1"
+  expect bench.push("a", "r1", "web:2:200") == "starting a r1; start 4 web"
+  expect bench.push("a", "r2", "db:1:300") == "starting a r2"
+  expect bench.finish(2) == "stop 2" and bench.finish(2) == "" and bench.finish(4) == "stop 4"
+  expect bench.finish(4) == "start 3 web"
+}
+
 test "stops that keep hanging don't keep the helpers from other work" {
   var bench = Bench(1000, max_helpers: 1)
   bench.deploy("a", "r1", "web:1 db:1")
