@@ -393,6 +393,41 @@ test "a large preview starts, though stops are slow and small previews keep comi
   })
 }
 
+// Runs these pushes behind an idle preview that fills the limit, and whose 400 MB service fails to
+// stop after a second.
+fn expect_news_at_failed_stop(pushes: [Text], parts: [Str]) {
+  with_quick_helper(() => {
+    slow_stop(1, 1s, code: 1)
+    input = push_services("old", "x:0:400 y:0:600") + pushes.join("")
+    ended = run_command("{roomy} --idle 0s", input: input)
+    expect ended.exit_code == 1 and summary(ended.stdout) == parts.join(", ")
+  })
+}
+
+test "after a failed stop, the latest preview goes back, though all of it has begun" {
+  pushes = [push_services("first", "db:slow web:0:500>db"), push_services("late", "app:slow:400")]
+
+  expect_news_at_failed_stop(pushes, [
+    "starting old, waiting first, waiting late, ready old, asleep old",
+    "starting first, starting late, stop_failed, waiting late",
+    "ready first, asleep first, starting late, ready late, asleep late",
+  ])
+}
+
+test "after a failed stop, only as many go back as have to" {
+  pushes = [
+    push_services("first", "db:slow web:slow:300>db"),
+    push_services("mid", "api:slow:200"),
+    push_services("late", "app:slow:300"),
+  ]
+
+  expect_news_at_failed_stop(pushes, [
+    "starting old, waiting first, waiting mid, waiting late, ready old, asleep old",
+    "starting first, starting mid, starting late, stop_failed, waiting late",
+    "ready mid, ready first, asleep first, starting late, ready late, asleep mid, asleep late",
+  ])
+}
+
 test "a replacement that hangs times out, and only it is stopped" {
   with_helper(() => {
     worker = start_command(options)
