@@ -342,12 +342,10 @@ fn World.hear_answer(edit self, preview: PreviewId, text: Str) {
 }
 
 // A starting preview loses its memory only if no sleep would make enough, and only after every
-// later one that still has something to start.
+// later one has.
 fn World.take_back_memory(edit self, preview: PreviewId) {
   expect @promised_mb(@sites_in_use()) > @limit_mb
-  unfinished =
-    @underway.keys().filter(id => @trees(id, @underway[id]).any((it, _) => not @is_begun(it)))
-  expect unfinished.last() == preview
+  expect @underway.all((other, _) => @turns[other] <= @turns[preview])
   _ = @end_start(preview)
   @return_to_line(preview)
 }
@@ -1008,6 +1006,34 @@ test "the rules hold while services keep dying" (
       }
       else => if rng.choice(world.busy()) is some(address) {
         world.end_helper(edit worker, address, rng.below(16) > 0)
+      }
+    }
+
+    if rng.below(batch_size) == 0 { world.advance(edit worker) }
+  }
+
+  world.expect_good_end(edit worker)
+}
+
+// Ordinary stories seldom have a stop fail while several previews are starting.
+test "the rules hold while stops keep failing" (
+  seed: u64,
+  extra_hundreds: u8,
+  batch_size: BatchSize,
+  has_urgent_pushes: Bool,
+) {
+  limit_mb: Megabytes = 500 + 100 * (Int(extra_hundreds) % 10)
+  var world = World { limit_mb, patience: 1h, max_helpers: 8, is_checked: false, has_urgent_pushes }
+  var worker = Scheduler(world.settings()), rng = random.new(seed)
+  for _ in 0..300 {
+    preview = id_of("acme", "pr-{rng.below(6)}")
+    match rng.below(8) {
+      0..=1 => world.push(edit worker, preview, random_services(edit rng), has_urgent_pushes)
+      2 => world.close(edit worker, preview)
+      3 => world.now += 5m
+      else => if rng.choice(world.busy()) is some(address) {
+        is_start = world.processes[address].state is :starting
+        world.end_helper(edit worker, address, is_start or rng.below(2) == 0)
       }
     }
 
