@@ -34,7 +34,7 @@
 - Previews are put to sleep only if that makes enough room. The most recently used are kept, and a preview whose replacement is starting is always kept.
 - A preview whose replacement can never fit beside it serves until it's idle, and then sleeps so that the replacement can start. An idle preview whose replacement is waiting may also be put to sleep for another preview, after the other idle ones.
 - Old services get no time to finish their requests. They're stopped right after `ready` or `down` is written, and a helper's `stop` can wait.
-- A failed stop is tried again after 30 seconds, once no start or first stop needs the helper, and such retries take turns. Until it succeeds, the service keeps its memory and all that it calls. If starting previews counted on that memory, idle ones sleep to make up for all of it. If they can't, the latest starting previews go back to the front of the line, and are announced as `waiting`, until the rest can finish. What those had started is stopped. When the worker starts or ends, each stop is tried once, and it exits with 1 if any fails.
+- A failed stop is tried again after 30 seconds, once no start or first stop needs the helper, and such retries take turns. Until it succeeds, the service keeps its memory and all that it calls. If starting previews counted on that memory, idle ones sleep to make up for all of it. If they can't, the latest starting previews go back to the front of the line, and are announced as `waiting`, until the rest can finish. That includes those whose services have all begun, but none that's ready. What those had started is stopped. When the worker starts or ends, each stop is tried once, and it exits with 1 if any fails.
 - Nothing is started, stopped or checked while announcements wait for their reader. A helper's output isn't read meanwhile, so one that prints more than a pipe holds can run out of time. After a signal, the reader gets 5 seconds for each write, and then the services are stopped anyway. If that leaves half a line, nothing follows it.
 - A check that's being cut short counts towards `--jobs` until it has exited, and no stop waits for it, except that the worker's last stops wait up to 5 seconds for one that ignores SIGTERM. If a preview takes up its service again, the next check is due `--check` after that exit. Of checks that are due together, the oldest service's goes first.
 - A death that's found together with a failed start is dealt with first, since it may be the cause.

@@ -381,9 +381,7 @@ fn Scheduler.take_back_memory(edit self, now: Duration) {
   while @room(now).pinned.total_mb > @host.limit_mb {
     invariant only_idle_slept(old self, self, now)
 
-    unfinished = @host.upcoming.keys()
-      .filter(it => @host.upcoming[it].ids.any(id => @host.is_in_phase(id, :reserved)))
-    preview = unfinished.last() else panic("all that has begun to start fits in the limit")
+    preview = @host.upcoming.keys().last() else panic("what's serving or stuck fits in the limit")
     _ = @host.abandon(preview)
     @queue.return_to_front(preview, now)
     @previews[preview].is_told_to_wait = true

@@ -349,6 +349,16 @@ test "of two half-started previews with room left for one, the earlier finishes"
   expect bench.finish(5) == "start 4 web @3"
 }
 
+test "a later preview that's ready isn't sent back for an earlier one" {
+  var bench = Bench(1000)
+  bench.deploy("old", "r1", "x:1:400")
+  _ = bench.close("old")
+  expect bench.push("first", "r1", "db:1 web:1:500>db") == "starting first r1; start 2 db"
+  expect bench.push("late", "r1", "app:1:400") == "starting late r1; start 4 app"
+  expect bench.finish(4) == "ready late r1 @4"
+  expect bench.spoil(1) == "stop_failed 1; waiting first r1"
+}
+
 // "big" has been given 900 MB, and waits for instance 1 to stop. 500 MB is free.
 fn big_is_waiting_for_a_stop() -> Bench {
   var bench = Bench(1000)
