@@ -461,6 +461,39 @@ test "a signal cuts the starts short, and stops all that may be running" {
   })
 }
 
+// A helper can die of a signal just before the worker notices its own.
+test "a start or stop that ends with the signal hasn't failed, but one that ended earlier has" {
+  with_helper(() => {
+    worker = start_command(roomy)
+    worker.type_text(push("a", "v1") + push("b", "v2"))
+    wait(1m)
+    is_start = each(true, false)
+    Exec.register_once("helper", Script { steps: [:sleep(5s)], code: 143 }, [
+      if is_start { "start" } else { "stop" },
+    ])
+    worker.type_text(if is_start { push("a", "v3") } else { event("close", "b") })
+    while helper_calls().size == 3 { wait(1ms) }
+
+    is_earlier = each(false, true)
+    wait(if is_earlier { 5.1s } else { 5.005s })
+    worker.signal(each(:term, :int, :hup))
+    expect worker.wait_for_exit(1m) == 0 and worker.stdout().contains("failed") == is_earlier
+
+    revision = if is_start and not is_earlier { "v3" } else { "v1" }
+    woken = run_command(roomy, input: event("visit", "a"))
+    expect woken.stdout.contains(`"ready","client":"acme","preview":"a","revision":"` + revision)
+  })
+}
+
+test "a start whose helper is killed has failed" {
+  with_helper(() => {
+    Exec.wait.answer_next(:killed(15))
+    ended = run_command(options, input: push_sized("a", 100))
+    expect ended.exit_code == 0 and summary(ended.stdout) == "starting a, failed a"
+    expect ended.stdout.contains("web didn't start: the helper was killed by signal 15")
+  })
+}
+
 test "if nobody reads the announcements, the services are still stopped" {
   with_helper(() => {
     worker = start_command(options)
