@@ -44,7 +44,7 @@ pub fn run(settings: Settings, take helpers: Helpers, take folder: StateFolder) 
 
   worker.work() catch e {
     // A cancel also makes writes fail, which isn't worth reporting.
-    if not tasks.is_canceled() {
+    if not has_had_signal() {
       worker.shut_down() catch later {
         if "{later}" != "{e}" { Log.line("previews: {later}") }
       }
@@ -88,7 +88,7 @@ fn Worker.clear_host(edit self) {
 // Waits for the reader as the loop does, but still gives it a chance after a signal.
 fn Worker.send_last(edit self) {
   @send(grace: last_write_limit) catch e {
-    if not tasks.is_canceled() { fail e }
+    if not has_had_signal() { fail e }
     tasks.uncanceled(last_write_limit, () => @send(grace: 0s))
   }
 }
@@ -103,6 +103,13 @@ fn Worker.stop_leftovers(edit self) {
 }
 
 fn Worker.now(self) -> Duration { Clock.monotonic() - @began }
+
+// A signal cancels the worker's task.
+fn has_had_signal() -> Bool { tasks.is_canceled() }
+
+spec fn came_before_any_signal() -> Bool {
+  after Helpers.next returned _ { has_had_signal returned false }
+}
 
 fn Worker.work(edit self) {
   // No job begins until the state that goes with it is saved, and its announcements are written.
@@ -130,6 +137,11 @@ fn Worker.work(edit self) {
 
   claim never uses Scheduler.shut_down
 
+  // A signal makes good helpers fail, so a result counts only if there was none when it came.
+  claim before Scheduler.start_failed { came_before_any_signal() }
+  claim before Scheduler.stop_failed { came_before_any_signal() }
+  claim before Scheduler.check_ended { came_before_any_signal() }
+
   // A push is urgent just if its event says so.
   claim before Scheduler.push(is_urgent: is_marked) {
     last events.parse returned :push(push) and push.urgent == is_marked
@@ -151,7 +163,7 @@ fn Worker.work(edit self) {
     last Worker.now returned latest and time == latest
   }
 
-  while not tasks.is_canceled() {
+  while not has_had_signal() {
     now = @now()
     actions = @scheduler.advance(now)
     @announce(actions.announcements)
@@ -161,7 +173,7 @@ fn Worker.work(edit self) {
     @send(grace: last_write_limit)
 
     // After a signal no helper can be run, which would look like a failed start or stop.
-    if tasks.is_canceled() { return }
+    if has_had_signal() { return }
     for id in actions.checks.unwanted { @helpers.cut_check_short(id) }
     for job in actions.jobs { @helpers.begin(job) }
     if @has_input_ended and @helpers.are_done() { return }
