@@ -16,6 +16,7 @@
 10. A death costs only what depends on it. Every other service of a preview that's serving or being repaired keeps running at the same address.
 11. An urgent push takes no memory from another preview that's starting or in use.
 12. However many pushes follow, they can't keep a starting preview from using the memory that it was given. For that memory, it waits only for services that were there before it.
+13. Stopping the worker by a signal never fails a good revision, or brings back an older one.
 
 ## Other rules
 - A service that's declared with another `memory_mb` isn't identical, so it isn't shared. The order of services and of calls makes no difference.
@@ -36,6 +37,7 @@
 - Old services get no time to finish their requests. They're stopped right after `ready` or `down` is written, and a helper's `stop` can wait.
 - A failed stop is tried again after 30 seconds, once no start or first stop needs the helper, and such retries take turns. Until it succeeds, the service keeps its memory and all that it calls. If starting previews counted on that memory, idle ones sleep to make up for all of it. If they can't, the latest starting previews go back to the front of the line, and are announced as `waiting`, until the rest can finish. That includes those whose services have all begun, but none that's ready. What those had started is stopped. When the worker starts or ends, each stop is tried once, and it exits with 1 if any fails.
 - Nothing is started, stopped or checked while announcements wait for their reader. A helper's output isn't read meanwhile, so one that prints more than a pipe holds can run out of time. After a signal, the reader gets 5 seconds for each write, and then the services are stopped anyway. If that leaves half a line, nothing follows it.
+- Once the worker has had a signal, it ignores the result of every start, stop and check that it hadn't yet acted on, so none causes a `failed`, `stop_failed` or `died`. A helper can die of a signal just before the worker notices its own, so a failed start or stop, or a death, counts only if no signal comes within 20 ms. The worker does nothing else in that time.
 - A check that's being cut short counts towards `--jobs` until it has exited, and no stop waits for it, except that the worker's last stops wait up to 5 seconds for one that ignores SIGTERM. If a preview takes up its service again, the next check is due `--check` after that exit. Of checks that are due together, the oldest service's goes first.
 - A death that's found together with a failed start is dealt with first, since it may be the cause.
 - A starting revision that's repaired keeps its turn among the starting previews, and that repair counts as one of the two. A preview that went down is the latest to start. Becoming ready after a repair counts as a use.

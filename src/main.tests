@@ -485,6 +485,19 @@ test "a start or stop that ends with the signal hasn't failed, but one that ende
   })
 }
 
+test "a check that ends with the signal finds no death" {
+  with_helper(() => {
+    Exec.register("helper", Script { steps: [:sleep(5s)], code: 3 }, ["check"])
+    worker = start_command("{options} --check 1s")
+    worker.type_text(push_sized("a", 100))
+    while helper_calls().size < 2 { wait(1ms) }
+    wait(5.005s)
+    worker.signal(:term)
+    expect worker.wait_for_exit(1m) == 0
+    expect summary(worker.stdout()) == "starting a, ready a, asleep a"
+  })
+}
+
 test "a start whose helper is killed has failed" {
   with_helper(() => {
     Exec.wait.answer_next(:killed(15))

@@ -14,6 +14,10 @@ import ./teardown
 // How long a reader that has stalled may hold up the teardown, once a signal has arrived.
 const last_write_limit = 5s
 
+// How long a failure waits for a signal that may have caused it. The runtime passes a signal on
+// from another thread, so a helper that got the same one can be seen to end first.
+const signal_delay = 20ms
+
 type Worker {
   scheduler: Scheduler,
   helpers: Helpers,
@@ -172,7 +176,7 @@ fn Worker.work(edit self) {
     @save(@scheduler.state())
     @send(grace: last_write_limit)
 
-    // After a signal no helper can be run, which would look like a failed start or stop.
+    // After a signal no helper can be run.
     if has_had_signal() { return }
     for id in actions.checks.unwanted { @helpers.cut_check_short(id) }
     for job in actions.jobs { @helpers.begin(job) }
@@ -230,12 +234,7 @@ fn Worker.wait(edit self, deadline: Duration?) {
     () => tasks.sleep(time_left),
   )
 
-  // Checks go first, since a death may be why a start failed, and then the preview is repaired.
-  var outcomes = List<Outcome>()
-  while @helpers.next() is some(outcome) { outcomes.push(outcome) }
-  outcomes.sort_by(outcome => outcome is not :checked(_, _))
-  for outcome in outcomes { @handle_outcome(outcome) }
-
+  @handle_outcomes()
   match take input {
     :ok(bytes) => @handle_input(bytes)
     :closed => {
@@ -245,6 +244,22 @@ fn Worker.wait(edit self, deadline: Duration?) {
     :timed_out | :canceled => {}
     :failed(_) | :malformed => fail error.other("the input can't be read")
   }
+}
+
+// After a signal, the helpers count as cut short, however they ended. Their services are still on
+// record, so the last stops cover them.
+fn Worker.handle_outcomes(edit self) {
+  var outcomes = List<Outcome>()
+  while @helpers.next() is some(outcome) { outcomes.push(outcome) }
+  if outcomes.any(it => it is :start_failed(_, _) | :stop_failed(_, _) | :checked(_, :dead)) {
+    _ = tasks.sleep(signal_delay)
+  }
+
+  if has_had_signal() { return }
+
+  // Checks go first, since a death may be why a start failed, and then the preview is repaired.
+  outcomes.sort_by(outcome => outcome is not :checked(_, _))
+  for outcome in outcomes { @handle_outcome(outcome) }
 }
 
 fn Worker.handle_outcome(edit self, outcome: Outcome) {
