@@ -449,6 +449,14 @@ test "at the end of the input, the starts finish and then everything is stopped 
   })
 }
 
+test "what the last stops log reaches the worker's standard error" {
+  with_helper(() => {
+    Exec.register("helper", Script { steps: [:stderr("farewell\n")] }, ["stop"])
+    ended = run_command(options, input: push_sized("a", 100))
+    expect ended.exit_code == 0 and ended.stderr == "farewell\n"
+  })
+}
+
 test "a signal cuts the starts short, and stops all that may be running" {
   with_helper(() => {
     worker = start_command(options)
