@@ -37,6 +37,7 @@
 - Old services get no time to finish their requests. They're stopped right after `ready` or `down` is written, and a helper's `stop` can wait.
 - A failed stop is tried again after 30 seconds, once no start or first stop needs the helper, and such retries take turns. Until it succeeds, the service keeps its memory and all that it calls. If starting previews counted on that memory, idle ones sleep to make up for all of it. If they can't, the latest starting previews go back to the front of the line, and are announced as `waiting`, until the rest can finish. That includes those whose services have all begun, but none that's ready. What those had started is stopped. When the worker starts or ends, each stop is tried once, and it exits with 1 if any fails.
 - Nothing is started, stopped or checked while announcements wait for their reader. A helper's output isn't read meanwhile, so one that prints more than a pipe holds can run out of time. After a signal, the reader gets 5 seconds for each write, and then the services are stopped anyway. If that leaves half a line, nothing follows it.
+- The stops at the start and end of a run log to a pipe, which the worker copies to its standard error. They wait for a slow reader, which after a signal gets 5 seconds for each write. Once a write has failed, the rest of their log is dropped, and that doesn't change the exit code. Other helpers get the worker's standard error itself, so a service that inherits it can go on using it.
 - Once the worker has had a signal, it ignores the result of every start, stop and check that it hadn't yet acted on, so none causes a `failed`, `stop_failed` or `died`. A helper can die of a signal just before the worker notices its own, so a failed start or stop, or a death, counts only if no signal comes within 20 ms. The worker does nothing else in that time.
 - A check that's being cut short counts towards `--jobs` until it has exited, and no stop waits for it, except that the worker's last stops wait up to 5 seconds for one that ignores SIGTERM. If a preview takes up its service again, the next check is due `--check` after that exit. Of checks that are due together, the oldest service's goes first.
 - A death that's found together with a failed start is dealt with first, since it may be the cause.

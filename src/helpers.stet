@@ -6,6 +6,7 @@
 import children
 import exec { any_argument }
 import ./checks { Verdict }
+import ./helper_log { HelperLog }
 import ./host { InstanceId }
 import ./scheduler { Job }
 
@@ -35,35 +36,37 @@ pub type Helpers {
   job_count: Int = 0,  // The starts and stops in progress.
   // For each start in progress, its output from the last line that isn't blank.
   outputs: Map<InstanceId, List<u8>> = Map(),
+  log: HelperLog = :unopened,
 }
 
 pub fn Helpers.new(program: Setting, timeout: Duration) -> Helpers {
   Helpers { program, timeout, running: children.Children<Run>.new(max_queued_bytes: 0) }
 }
 
-pub fn Helpers.begin(edit self, job: Job) {
+// If the job's `log` is a pipe, `next` passes it on, so the helper can log even if nobody reads it.
+pub fn Helpers.begin(edit self, job: Job, log: exec.Stdio = :inherit) {
   @job_count += 1
   match job {
     :start(id, recipe, callees) => {
       var arguments: List<Text> = [recipe.client, recipe.name, recipe.version, "{recipe.memory_mb}"]
       for callee in callees { arguments.push("{callee.name}={callee.address}") }
       @outputs[id] = []
-      @launch(:job(id), "{@program} start {id} {any_argument(arguments)}", :pipe)
+      @launch(:job(id), "{@program} start {id} {any_argument(arguments)}", :pipe, log)
     }
-    :stop(id) => @launch(:job(id), "{@program} stop {id}", :discard)
+    :stop(id) => @launch(:job(id), "{@program} stop {id}", :discard, log)
   }
 }
 
 pub fn Helpers.begin_check(edit self, id: InstanceId) {
-  @launch(:check(id), "{@program} check {id}", :discard)
+  @launch(:check(id), "{@program} check {id}", :discard, :inherit)
 }
 
 // The check still has an outcome, once it has exited.
 pub fn Helpers.cut_check_short(edit self, id: InstanceId) { @running.stop(:check(id)) }
 
-fn Helpers.launch(edit self, run: Run, command: Command, output: exec.Stdio) {
+fn Helpers.launch(edit self, run: Run, command: Command, output: exec.Stdio, error: exec.Stdio) {
   // What a helper leaves running outlives it, unless the helper is cut short.
-  started = exec.start(command, exec.Start { output, error: :inherit, group: :tree_until_exit })
+  started = exec.start(command, exec.Start { output, error, group: :tree_until_exit })
   if not @running.add(run, started, @timeout, exec.StopOptions {
     grace,
     read_after: output_delay,
@@ -84,7 +87,8 @@ pub fn Helpers.next(edit self) -> Outcome? {
       :output(:job(id), bytes) => @outputs[id] = copy from_last_line(concat([@outputs[id], bytes]))
       :exited(:job(id), result) => return @outcome(id, result.status)
       :exited(:check(id), result) => return :checked(id, verdict_of(result.status, @timeout))
-      :output(:check(_), _) | :error(_, _) | :writable(_) => {}
+      :error(_, bytes) => @log.write(bytes)
+      :output(:check(_), _) | :writable(_) => {}
     }
   }
 

@@ -11,10 +11,6 @@ spec fn has_stopped(id: InstanceId) -> Bool {
 // Tries each stop once, callers first, even in a canceled task. Returns what's left, which includes
 // whatever is called by an instance that wouldn't stop.
 pub fn stop_all(edit helpers: Helpers, leftovers: [Leftover], max_helpers: Int) -> List<Leftover> {
-  tasks.uncanceled(forever, () => stop_in_order(edit helpers, leftovers, max_helpers))
-}
-
-fn stop_in_order(edit helpers: Helpers, leftovers: [Leftover], max_helpers: Int) -> List<Leftover> {
   // Nothing is stopped until all that calls it has been, and only what has been is forgotten.
   claim before Helpers.begin(_, job) {
     job is :stop(id)
@@ -30,13 +26,16 @@ fn stop_in_order(edit helpers: Helpers, leftovers: [Leftover], max_helpers: Int)
     called = Set.of(left.flat_map(leftover => leftover.calls))
     for leftover in left {
       if busy < max_helpers and not called.has(leftover.id) and tried.add(leftover.id) {
-        helpers.begin(:stop(leftover.id))
+        // The terminal may be gone by now, and a helper that logged straight to it would fail.
+        tasks.uncanceled(forever, () => helpers.begin(:stop(leftover.id), log: :pipe))
         busy += 1
       }
     }
 
     if busy == 0 { return left }
-    helpers.wait()
+    tasks.uncanceled(forever, () => helpers.wait())
+
+    // This isn't shielded from a signal, which limits how long it waits for the log's reader.
     while helpers.next() is some(outcome) {
       busy -= 1
       match outcome {
