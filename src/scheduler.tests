@@ -616,6 +616,40 @@ test "a preview that was held back keeps its turn once a later one's start moves
   expect bench.close("brief") == "closed brief; starting old r1; starting held r1"
 }
 
+// Hands over these pushes together, and then lets the scheduler act.
+fn Bench.push_together(edit self, pushes: [(Str, Str)]) -> Text {
+  for (preview, declared) in pushes {
+    @scheduler.push(acme(preview), "r2", services(declared), @now)
+  }
+
+  @advance()
+}
+
+test "what a replacement frees by being ready at once goes to the first in line" {
+  var bench = Bench(1000)
+  bench.deploy("shop", "r1", "db:1 big:1:600")
+  expect bench.push_urgent("fix", "r1", "web:1:800") == "waiting fix r1"
+  expect bench.push_together([("shop", "db:1"), ("routine", "web:2:300")])
+    == "starting shop r2; ready shop r2 @1; starting fix r1; waiting routine r2; stop 2"
+}
+
+test "nobody sleeps for memory that a replacement has just freed" {
+  var bench = Bench(1000)
+  bench.deploy("idle", "r1", "web:1:200")
+  bench.now += 1h
+  bench.deploy("shop", "r1", "db:1 big:1:600")
+  expect bench.push_together([("shop", "db:1"), ("routine", "web:2:300")])
+    == "starting shop r2; ready shop r2 @2; starting routine r2; stop 3"
+}
+
+test "a push to a starting preview can use what a replacement has just freed" {
+  var bench = Bench(1000)
+  bench.deploy("shop", "r1", "db:1 big:1:600")
+  for name in ["shop", "a", "b"] { _ = bench.push(name, "r1", "web:{name}") }
+  expect bench.push_together([("shop", "db:1"), ("a", "web:1:800"), ("b", "web:2:200")])
+    == "starting shop r2; ready shop r2 @1; starting a r2; waiting b r2; stop 2"
+}
+
 test "a repair replaces just the lost services, in the memory that the preview had" {
   var bench = Bench(300, patience: 0s)
   bench.deploy("a", "r1", "db:1 api:1>db web:1>api")
