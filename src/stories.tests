@@ -288,6 +288,27 @@ fn World.is_up(self, tree: Str) -> Bool {
   @processes.any((address, process) => process.tree == tree and @is_healthy(address))
 }
 
+// Whether the preview's starting revision is all up, and leaves out a service that it's serving.
+fn World.can_free_memory(self, preview: PreviewId) -> Bool {
+  site = @sites.get(preview) else return false
+  trees = @trees(preview, @underway[preview])
+  trees.all((tree, _) => @is_up(tree))
+    and site.addresses.any(address => not trees.has(@processes[address].tree))
+}
+
+fn World.replace_at_once(edit self, preview: PreviewId, revision: Str) {
+  trees = @trees(preview, revision)
+  addresses = @processes.keys().filter(it => @is_healthy(it) and trees.has(@processes[it].tree))
+  _ = @end_start(preview)
+  @serve(preview, revision, addresses)
+  @due.push(Answer { preview, text: "ready {revision} {addresses.sorted()}" })
+}
+
+fn World.serve(edit self, preview: PreviewId, revision: Str, addresses: [Text]) {
+  @sites[preview] = Site { addresses, used_at: @now }
+  @open[preview].last_ready = revision
+}
+
 // Returns the revision that the preview was starting, if any.
 fn World.end_start(edit self, preview: PreviewId) -> Text? {
   revision = copy (try @underway.get(preview))
@@ -360,6 +381,9 @@ fn World.hear_starting(edit self, preview: PreviewId, revision: Str) {
   if @is_due_an_answer(preview) { return @hear_answer(preview, "starting {revision}") }
   expect @line.has(preview) and @open[preview].wanted == revision
 
+  // No memory is given out while some is held only for a revision that could be replaced already.
+  expect not @underway.any((other, _) => @can_free_memory(other))
+
   // It passes only those that couldn't start, before anyone was put to sleep for it.
   var earlier = copy self
   for id, site in @sleepers { earlier.sites[id] = site }
@@ -380,8 +404,12 @@ fn World.hear_starting(edit self, preview: PreviewId, revision: Str) {
 }
 
 fn World.hear_ready(edit self, preview: PreviewId, revision: Str, addresses: Map<Text, Text>) {
+  if @is_due_an_answer(preview) {
+    return @hear_answer(preview, "ready {revision} {addresses.values().sorted()}")
+  }
+
   if @survivors.get(preview) is some(kept) { expect kept.all(it => addresses.values().has(it)) }
-  expect @end_start(preview) == revision and not @is_due_an_answer(preview)
+  expect @end_start(preview) == revision
   declared = @pushed[revision]
   expect addresses.size == declared.size
   for name, address in addresses {
@@ -390,8 +418,7 @@ fn World.hear_ready(edit self, preview: PreviewId, revision: Str, addresses: Map
     expect @processes[address].callees.all(callee => addresses.values().has(callee))
   }
 
-  @sites[preview] = Site { addresses: addresses.values(), used_at: @now }
-  @open[preview].last_ready = revision
+  @serve(preview, revision, addresses.values())
 }
 
 fn World.hear_asleep(edit self, preview: PreviewId) {
@@ -613,6 +640,7 @@ fn World.push(
     // It keeps the memory that it was given, whatever arrives with it.
     @begin_start(preview, revision)
     @due.push(Answer { preview, text: "starting {revision}" })
+    if @can_free_memory(preview) { @replace_at_once(preview, revision) }
   } else {
     @return_to_line(preview)
   }
@@ -1035,6 +1063,40 @@ test "the rules hold while stops keep failing" (
         is_start = world.processes[address].state is :starting
         world.end_helper(edit worker, address, is_start or rng.below(2) == 0)
       }
+    }
+
+    if rng.below(batch_size) == 0 { world.advance(edit worker) }
+  }
+
+  world.expect_good_end(edit worker)
+}
+
+// Ordinary stories seldom have a replacement that needs no start.
+test "the rules hold while replacements keep dropping services" (
+  seed: u64,
+  extra_hundreds: u8,
+  batch_size: BatchSize,
+  patience: Patience,
+  is_checked: Bool,
+  has_urgent_pushes: Bool,
+) {
+  limit_mb: Megabytes = 500 + 100 * (Int(extra_hundreds) % 10)
+  var world = World {
+    limit_mb,
+    patience: patience.time,
+    max_helpers: 3,
+    is_checked,
+    has_urgent_pushes,
+  }
+
+  var worker = Scheduler(world.settings()), rng = random.new(seed)
+  for _ in 0..300 {
+    preview = id_of("acme", "pr-{rng.below(3)}")
+    if rng.below(6) == 0 and world.open.get(preview)?.last_ready is some(revision) {
+      callees = world.pushed[revision].filter(service => service.calls.is_empty())
+      world.push(edit worker, preview, callees)
+    } else {
+      world.act(edit worker, edit rng)
     }
 
     if rng.below(batch_size) == 0 { world.advance(edit worker) }
