@@ -32,6 +32,7 @@
 - For the limit on passing, a shared service counts once, whether or not it has started, and a replacement counts with the revision that it replaces, unless the two could never fit together. A preview that passes because it shares all of its services counts like any other that has passed. One that's closed and reopened starts again as having passed nobody.
 - A push to a preview that's starting isn't passing, and keeps the memory that it was given. If it needs more than that and what's free, it gives that memory up and goes to the front of the line.
 - A service was there before a preview if it was given its memory first, whether or not it had begun. A later preview uses at once any free memory that the earlier ones won't need once those have stopped. A service isn't counted on to stop while a later one calls it. A push to a starting preview makes it the latest, but the services that the push leaves as they were keep their turn for free memory.
+- A replacement whose services are all healthy already, and that drops some of the old ones, is `ready` before anyone else is given memory. What it frees is then free for them, beginning with the first in line. It still takes its own turn in the line, so those ahead of it that fit are given memory without it.
 - Previews are put to sleep only if that makes enough room. The most recently used are kept, and a preview whose replacement is starting is always kept.
 - A preview whose replacement can never fit beside it serves until it's idle, and then sleeps so that the replacement can start. An idle preview whose replacement is waiting may also be put to sleep for another preview, after the other idle ones.
 - Old services get no time to finish their requests. They're stopped right after `ready` or `down` is written, and a helper's `stop` can wait.

@@ -362,6 +362,13 @@ pub fn Host.mark_dead(edit self, id: InstanceId) {
   @instances[id].phase = :dead
 }
 
+// Whether `promote` would succeed, and give up some of what the preview serves.
+pub fn Host.would_shed(self, preview: PreviewId) -> Bool {
+  current = @serving.get(preview) else return false
+  next = @upcoming.get(preview) else return false
+  @all_healthy(next.ids) and not Set.of(next.ids).has_all(Set.of(current.ids))
+}
+
 // Serves the preview's upcoming deployment in place of its old one, if all of it is healthy.
 pub fn Host.promote(edit self, preview: PreviewId) -> Bool {
   claim result == ((old @upcoming).get(preview) is some(next) and are_healthy(@instances, next.ids))
@@ -369,6 +376,10 @@ pub fn Host.promote(edit self, preview: PreviewId) -> Bool {
     == if result { (old @upcoming).get(preview) } else { (old @serving).get(preview) }
   claim every other: PreviewId {
     other == preview or @serving.get(other) == (old @serving).get(other)
+  }
+
+  claim every other: PreviewId {
+    other == preview or @upcoming.get(other) == (old @upcoming).get(other)
   }
 
   deployment = @upcoming.get(preview) else return false

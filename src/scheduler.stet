@@ -57,8 +57,8 @@ pub type Scheduler {
       @stop_retries.get(id) == time or not @host.instances.has(id)
     }
   }
-  // No push, closure or helper result changes when a preview was last used.
-  claim every pub method except [visit, advance] {
+  // No closure or helper result changes when a preview was last used.
+  claim every pub method except [push, visit, advance] {
     every preview, known in old @previews {
       if @previews.get(preview) is some(it) { it.used_at == known.used_at }
     }
@@ -67,8 +67,8 @@ pub type Scheduler {
   claim every pub method except [push, close, advance, shut_down] {
     every wait in old @queue.waits { @queue.waits.has(wait) }
   }
-  // No push, visit, start or stop takes a preview out of service.
-  claim every pub method except [close, check_ended, advance, shut_down] {
+  // No visit, start or stop takes a preview out of service.
+  claim every pub method except [push, close, check_ended, advance, shut_down] {
     identical(@host.serving, old @host.serving)
   }
 
@@ -131,6 +131,18 @@ pub fn Scheduler.push(
     other == preview or @host.upcoming.get(other) == (old @host.upcoming).get(other)
   }
 
+  // It takes no preview out of service. It can make its own ready, which alone counts as a use.
+  claim every other: PreviewId {
+    @host.serving.get(other) == (old @host.serving).get(other)
+      or (other == preview and @host.serving.has(preview))
+  }
+
+  claim every other, known in old @previews {
+    @previews.get(other) is some(it)
+      and (it.used_at == known.used_at
+        or (other == preview and it.used_at == now and Host.promote returned true))
+  }
+
   // Only an urgent push makes a wait urgent, and only its own preview's.
   claim every wait in @queue.waits {
     wait.urgent_turn is none
@@ -166,6 +178,9 @@ pub fn Scheduler.push(
   if @demand(preview).fits_beside(@host, @promised()) {
     @reserve(preview)
     @outbox.push(:starting(@wanted_revision(preview)))
+
+    // What it frees is free for the next push, which may come before `advance`.
+    if @host.would_shed(preview) { @promote(preview, now) }
   } else {
     @queue.return_to_front(preview, now)
   }
@@ -358,6 +373,9 @@ fn Scheduler.admit_queued(edit self, now: Duration) -> Bool {
     available = @room(now)
     sleepers = @make_room(available, now)
     @outbox.push(:starting(@wanted_revision(preview)))
+
+    // What it frees by being ready at once goes to the first in line.
+    if @host.would_shed(preview) { return true }
 
     // A sleeper that's in the queue now needs less, and one that was held back may now share all
     // that it needs. Those behind them mustn't go first.
@@ -556,20 +574,20 @@ fn Scheduler.promote_healthy(edit self, now: Duration) {
   for preview in @host.upcoming.keys() {
     invariant only_idle_slept(old self, self, now) and new_sites_are_used(old self, self, now)
 
-    if not @host.promote(preview) { continue }
-
-    deployment = @host.serving[preview]
-    @previews[preview].last_ready = deployment.plan
-    @previews[preview].used_at = now
-    addresses = Map.of(@endpoints(deployment.ids), each => (each.name, each.address))
-    revision = deployment.plan.revision
-    @outbox.push(:ready(Ready {
-      client: preview.client,
-      preview: preview.name,
-      revision,
-      addresses,
-    }))
+    @promote(preview, now)
   }
+}
+
+// Serves the preview's starting revision, if all of it is healthy.
+fn Scheduler.promote(edit self, preview: PreviewId, now: Duration) {
+  if not @host.promote(preview) { return }
+
+  deployment = @host.serving[preview]
+  @previews[preview].last_ready = deployment.plan
+  @previews[preview].used_at = now
+  addresses = Map.of(@endpoints(deployment.ids), each => (each.name, each.address))
+  revision = deployment.plan.revision
+  @outbox.push(:ready(Ready { client: preview.client, preview: preview.name, revision, addresses }))
 }
 
 // Stops go first, since starts may be waiting for their memory. Retries go last and take turns, or
