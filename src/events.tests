@@ -25,7 +25,7 @@ test "a line that isn't an event says what's wrong with it" {
   expect complaint(push_of(`{"name":"web","version":"--rm","memory_mb":1}`))
     == `"services[0].version": must be a letter or digit followed by letters, digits or ._-:/@+`
   expect complaint(push_of(`{"name":"web","version":"2","memory_mb":1,"call":["db"]}`))
-    == `"services[0]": line 1: call isn't allowed here. Did you mean calls?`
+    == `"services[0]": call isn't allowed here. Did you mean calls?`
 }
 
 fn push_with(field: Str) -> Text { push_of("").trim_suffix("}") + field + "}" }
@@ -41,5 +41,5 @@ test "a push is urgent only if it says so with a Bool" {
 test "a visit or a closure can't be urgent" {
   target = `{"type":"` + each("visit", "close") + `","client":"acme","preview":"pr-1"`
   expect complaint(target + `,"urgent":` + each("true", "false") + "}")
-    == "line 1: the name at column 50 isn't allowed here"
+    == "the name at column 50 isn't allowed here"
 }

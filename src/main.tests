@@ -75,6 +75,23 @@ test "a push becomes a running preview, and a bad line doesn't stop the work" {
   })
 }
 
+test "a rejection gives its line once" {
+  lines = [
+    "\n",
+    event("visit", "pr-1", `,"urgent":true`),
+    push_sized("a", 100).replace("calls", "call"),
+    `{"type":"visit","client":"acme"}`,
+  ]
+
+  with_helper(() => {
+    expect run_command(options, input: lines.join("")).stdout.lines() == [
+      `{"type":"rejected","line":2,"reason":"the name at column 50 isn't allowed here"}`,
+      `{"type":"rejected","line":3,"reason":"\"services[0]\": call isn't allowed here. Did you mean calls?"}`,
+      `{"type":"rejected","line":4,"reason":"\"preview\": is needed"}`,
+    ]
+  })
+}
+
 test "helpers run at the same time, and events are answered meanwhile" {
   with_helper(() => {
     worker = start_command(options)
