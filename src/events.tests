@@ -43,3 +43,30 @@ test "a visit or a closure can't be urgent" {
   expect complaint(target + `,"urgent":` + each("true", "false") + "}")
     == "the name at column 50 isn't allowed here"
 }
+
+const pieces: List<Text> = [
+  `"x":1,`,
+  `"x":1`,
+  `"clint":"a",`,
+  `"name":"a",`,
+  `"`,
+  ",",
+  "[",
+  "]",
+  "\{",
+  "}",
+  "\r",
+  "\\",
+  "/",
+  "é",
+]
+
+test "no reason gives a line number, wherever an event is damaged" {
+  event = push_of(`{"name":"web","version":"2","memory_mb":64,"calls":["db"]}`)
+  for at in 0..=event.size {
+    for piece in pieces {
+      expect not complaint("{event[..at]}{piece}{event[at..]}").contains("line")
+      expect not complaint("{event[..at]}{piece}").contains("line")
+    }
+  }
+}
