@@ -16,10 +16,21 @@ pub data Push {
 pub data Target { client: Name, preview: Label }
 pub type Label = Text where not it.is_empty(), "can't be empty"
 
+pub data NotAnEvent { reason: Text }
+
 Event is Json { tag = :member("type") }
 
 // An unknown field is refused, since a misspelled "calls" would start a service too early.
-pub fn parse(line: [u8]) -> Event { json.decode_strict<Event>(line) }
+pub fn parse(line: [u8]) -> Event {
+  json.decode_strict<Event>(line) catch e { fail NotAnEvent { reason: without_line_number(e) } }
+}
+
+// The decoder sees one line at a time, so any line number that it gives is 1.
+fn without_line_number(problem: json.Error) -> Text {
+  reason = "{problem.reason}"
+  place = copy "{problem}".trim_suffix(reason)
+  place + reason.trim_prefix("line 1: ")
+}
 
 pub fn Event.preview(self) -> PreviewId {
   match self {

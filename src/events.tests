@@ -3,7 +3,7 @@ fn push_of(service: Str) -> Text {
 }
 
 fn complaint(line: Str) -> Text {
-  _ = parse(line) catch e { return "{e}" }
+  _ = parse(line) catch e { return e.reason }
   "accepted"
 }
 

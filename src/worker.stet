@@ -276,7 +276,7 @@ fn Worker.handle_input(edit self, take bytes: List<u8>) {
   while @lines.next_from_buffer(edit bytes, @has_input_ended) {
     if @lines.line().trim().is_empty() { continue }
     event = events.parse(@lines.line()) catch e {
-      @announce([:rejected(Rejected { line: @lines.number, reason: "{e}" })])
+      @announce([:rejected(Rejected { line: @lines.number, reason: e.reason })])
       continue
     }
 
