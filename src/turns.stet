@@ -8,7 +8,10 @@ data Change { id: InstanceId, turn: Turn, memory_mb: Int, is_start: Bool }
 // The reserved instances that mustn't start yet, since that would leave an earlier turn short even
 // after all that was there before it has stopped. What's `stuck` isn't expected to stop.
 pub fn postponed_starts(host: Host, stuck: Set<InstanceId>) -> Set<InstanceId> {
-  changes = (stops(host, stuck) + starts(host)).sorted_by(change => change.turn)
+  // No more is promised than there is, so with nothing left to stop, every start has room.
+  coming_stops = stops(host, stuck)
+  if coming_stops.is_empty() { return Set() }
+  changes = (coming_stops + starts(host)).sorted_by(change => change.turn)
 
   // What will be free after the turns so far, and the least that was after any of them.
   var free_mb = host.limit_mb - host.used_mb(), spare_mb = free_mb
