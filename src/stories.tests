@@ -237,6 +237,11 @@ fn World.promise_services(edit self, preview: PreviewId) {
   }
 }
 
+// What calls a new copy of a service that died or failed is a new service, with a turn of its own.
+fn World.forget_turns_of_callers(edit self, callee: Str) {
+  @unbegun.retain((tree, _) => not tree.contains(callee))
+}
+
 // A service that hasn't begun has the earliest turn of any preview that was given its memory.
 fn World.promises(self) -> List<Promise> {
   @underway.keys().flat_map(preview => {
@@ -250,7 +255,7 @@ fn World.promises(self) -> List<Promise> {
 // can. It can't while it's in use or stuck, or while a later service calls it.
 fn World.memory_at(self, turn: Int) -> Int {
   var staying = Set<Text>()
-  for address in reverse @processes.keys() {
+  for address in reverse @processes.keys().sorted_by(it => number_of(it)) {
     process = @processes[address]
     is_wanted =
       process.state is :starting | :up and not process.is_lost and @is_awaited(process.tree)
@@ -587,7 +592,7 @@ fn World.die(edit self, dead: Str) {
   for address in lost { @processes[address].is_lost = true }
   for _, edit kept in @survivors { kept.retain(address => not lost.has(address)) }
   dead_tree = copy @processes[dead].tree
-  @unbegun.retain((tree, _) => not tree.contains(dead_tree))
+  @forget_turns_of_callers(dead_tree)
 
   for preview in @open.keys().sorted_by(it => it.name) { @suffer(preview, lost, dead_tree) }
 }
@@ -702,6 +707,7 @@ fn World.end_helper(edit self, edit worker: Scheduler, address: Str, succeeds_no
   } else if was_starting {
     @processes[address].state = :broken
     Process { tree, is_lost, .. } = copy @processes[address]
+    if not is_lost { @forget_turns_of_callers(tree) }
     for preview, revision in copy @underway {
       if not is_lost and @trees(preview, revision).has(tree) { @give_up(preview) }
     }
@@ -968,6 +974,19 @@ test "if nobody visits, no stream of new previews keeps an earlier one waiting" 
   expect not world.line.any(preview => earlier.has(preview))
 }
 
+// Plays a short story, and then pushes a large preview, for which others may have to stop.
+fn World.begin_large_preview(edit self, edit worker: Scheduler, edit rng: random.Rng) {
+  for _ in 0..60 {
+    @act(edit worker, edit rng)
+    @advance(edit worker)
+  }
+
+  @now += idle_after
+  large = services("db:large:50 web:large:{@limit_mb - 50 - rng.below(400)}>db")
+  @push(edit worker, id_of("zeta", "large"), large)
+  @advance(edit worker)
+}
+
 test "however many pushes follow, a starting preview waits only for what was there before it" (
   seed: u64,
   extra_hundreds: u8,
@@ -983,15 +1002,7 @@ test "however many pushes follow, a starting preview waits only for what was the
   }
 
   var worker = Scheduler(world.settings()), rng = random.new(seed)
-  for _ in 0..60 {
-    world.act(edit worker, edit rng)
-    world.advance(edit worker)
-  }
-
-  world.now += idle_after
-  large = services("db:large:50 web:large:{limit_mb - 50 - rng.below(400)}>db")
-  world.push(edit worker, id_of("zeta", "large"), large)
-  world.advance(edit worker)
+  world.begin_large_preview(edit worker, edit rng)
   earlier = world.underway.keys()
   later = List.filled_by(4, number => id_of("beta", "later-{number}"))
   for round in 0..100 {
@@ -1010,6 +1021,35 @@ test "however many pushes follow, a starting preview waits only for what was the
 
     if rng.choice(ending) is some(address) { world.end_helper(edit worker, address, true) }
     world.advance(edit worker)
+  }
+
+  expect not earlier.any(preview => world.underway.has(preview))
+}
+
+test "pushes that share old services can't keep a starting preview from finishing either" (
+  seed: u64,
+  extra_hundreds: u8,
+  max_helpers: HelperCount,
+  has_urgent_pushes: Bool,
+) {
+  limit_mb: Megabytes = 500 + 100 * (Int(extra_hundreds) % 10)
+  var world = World { limit_mb, patience: 1h, max_helpers, is_checked: false, has_urgent_pushes }
+  var worker = Scheduler(world.settings()), rng = random.new(seed)
+  world.begin_large_preview(edit worker, edit rng)
+  earlier = world.underway.keys()
+  var running = List<Text>()
+  for _ in 0..100 {
+    later = id_of("acme", "later-{rng.below(3)}")
+    if rng.below(3) == 0 {
+      world.close(edit worker, later)
+    } else {
+      world.push(edit worker, later, random_services(edit rng), has_urgent_pushes)
+    }
+
+    // The helpers end one at a time, in the order they began.
+    world.advance(edit worker)
+    for address in world.busy() { running.push_unique(address) }
+    if not running.is_empty() { world.end_helper(edit worker, running.remove(0), true) }
   }
 
   expect not earlier.any(preview => world.underway.has(preview))
