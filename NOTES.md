@@ -1,7 +1,7 @@
 # Notes
 
 ## Open questions
-- **May a later preview share an unwanted service that a starting one is waiting to see stopped?** Today it may, if both previews fit, since whatever can be shared is. The starting one may then have to wait for later services that are already on their way out, which is the one exception to rule 12 besides a failed stop. No more of those begin meanwhile, so pushes can't keep it waiting. The alternative is for the later preview to wait in the line, and then start its own copy.
+- **May a later preview share an unwanted service that a starting one is waiting to see stopped?** Today it may, if both previews fit, since whatever can be shared is. The starting one may then have to wait for later services that are already on their way out, though the ticket has it wait only for earlier ones. No more of those begin meanwhile, so pushes can't keep it waiting. The alternative is for the later preview to wait in the line, and then start its own copy.
 
 ## Rules that must always hold
 1. A service is shared only within one client, and only when its version and everything it calls are identical.
@@ -15,7 +15,7 @@
 9. Once a death is announced, no lost service is shared again, and its address is in no later `ready` or start.
 10. A death costs only what depends on it. Every other service of a preview that's serving or being repaired keeps running at the same address.
 11. An urgent push takes no memory from another preview that's starting or in use.
-12. However many pushes follow, they can't keep a starting preview from using the memory that it was given. For that memory, it waits only for services that were there before it.
+12. However many pushes follow, they can't keep a starting preview from using the memory that it was given.
 13. Stopping the worker by a signal never fails a good revision, or brings back an older one.
 
 ## Other rules
@@ -31,7 +31,7 @@
 - An urgent push leaves a preview that went back to the front where it is. An urgent preview isn't passing those that it went ahead of, unless it's a newcomer to them, and once it's overdue it takes the protection from them on the same terms.
 - For the limit on passing, a shared service counts once, whether or not it has started, and a replacement counts with the revision that it replaces, unless the two could never fit together. A preview that passes because it shares all of its services counts like any other that has passed. One that's closed and reopened starts again as having passed nobody.
 - A push to a preview that's starting isn't passing, and keeps the memory that it was given. If it needs more than that and what's free, it gives that memory up and goes to the front of the line.
-- A service was there before a preview if it was given its memory first, whether or not it had begun. A later preview uses at once any free memory that the earlier ones won't need once those have stopped. A service isn't counted on to stop while a later one calls it. A push to a starting preview makes it the latest, but the services that the push leaves as they were keep their turn for free memory.
+- A service was there before a preview if it was given its memory first, whether or not it had begun. A service isn't counted on to stop while a later one calls it. A push to a starting preview makes it the latest, but the services that the push leaves as they were keep their turn for free memory.
 - A replacement whose services are all healthy already, and that drops some of the old ones, is `ready` before anyone else is given memory. What it frees is then free for them, beginning with the first in line. It still takes its own turn in the line, so those ahead of it that fit are given memory without it.
 - Previews are put to sleep only if that makes enough room. The most recently used are kept, and a preview whose replacement is starting is always kept.
 - A preview whose replacement can never fit beside it serves until it's idle, and then sleeps so that the replacement can start. An idle preview whose replacement is waiting may also be put to sleep for another preview, after the other idle ones.
@@ -39,7 +39,7 @@
 - A failed stop is tried again after 30 seconds, once no start or first stop needs the helper, and such retries take turns. Until it succeeds, the service keeps its memory and all that it calls. If starting previews counted on that memory, idle ones sleep to make up for all of it. If they can't, the latest starting previews go back to the front of the line, and are announced as `waiting`, until the rest can finish. That includes those whose services have all begun, but none that's ready. What those had started is stopped. When the worker starts or ends, each stop is tried once, and it exits with 1 if any fails.
 - Nothing is started, stopped or checked while announcements wait for their reader. A helper's output isn't read meanwhile, so one that prints more than a pipe holds can run out of time. After a signal, the reader gets 5 seconds for each write, and then the services are stopped anyway. If that leaves half a line, nothing follows it.
 - The stops at the start and end of a run log to a pipe, which the worker copies to its standard error. They wait for a slow reader, which after a signal gets 5 seconds for each write. Once a write has failed, the rest of their log is dropped, and that doesn't change the exit code. Other helpers get the worker's standard error itself, so a service that inherits it can go on using it.
-- Once the worker has had a signal, it ignores the result of every start, stop and check that it hadn't yet acted on, so none causes a `failed`, `stop_failed` or `died`. A helper can die of a signal just before the worker notices its own, so a failed start or stop, or a death, counts only if no signal comes within 20 ms. The worker does nothing else in that time.
+- Once the worker has had a signal, it ignores the result of every start, stop and check that it hadn't yet acted on, so none causes a `failed`, `stop_failed` or `died`. A helper can die of a signal just before the worker notices its own, so a failed start or stop, or a death, counts only if no signal comes within 20 ms.
 - A check that's being cut short counts towards `--jobs` until it has exited, and no stop waits for it, except that the worker's last stops wait up to 5 seconds for one that ignores SIGTERM. If a preview takes up its service again, the next check is due `--check` after that exit. Of checks that are due together, the oldest service's goes first.
 - A death that's found together with a failed start is dealt with first, since it may be the cause.
 - A starting revision that's repaired keeps its turn among the starting previews, and that repair counts as one of the two. A preview that went down is the latest to start. Becoming ready after a repair counts as a use.

@@ -1,5 +1,7 @@
 # Reviews
 
+Bugs 1 to 4 below have since been fixed, and so has closing the terminal. The owner kept the other points as they are, and README.md gives them under "Limits".
+
 ## 2027-01-09, at 5ecee78
 Three bugs. None loses data, exceeds the memory limit or leaves a service running.
 
