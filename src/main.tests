@@ -515,7 +515,9 @@ test "a check that ends with the signal finds no death" {
     Exec.register("helper", Script { steps: [:sleep(5s)], code: 3 }, ["check"])
     worker = start_command("{options} --check 1s")
     worker.type_text(push_sized("a", 100))
-    while helper_calls().size < 2 { wait(1ms) }
+    wait(11s)
+    expect helper_calls().size == 1
+    while helper_calls().size == 1 { wait(1ms) }
     wait(5.005s)
     worker.signal(:term)
     expect worker.wait_for_exit(1m) == 0
