@@ -779,6 +779,21 @@ test "a starting revision that's repaired keeps its turn" {
   expect bench.spoil(2) == "stop_failed 2; waiting b r1"
 }
 
+test "starting previews are announced in turn, and a repair doesn't change that" {
+  var bench = Bench(1000)
+  _ = bench.push("a", "r1", "db:1 web:1")
+  for name in ["b", "c"] { _ = bench.push(name, "r1", "web:1") }
+  _ = bench.finish(1)
+  expect bench.kill(1) == "died db 1; stop 1; start 3 db" and bench.finish(3) == ""
+
+  var spoiled = copy bench, stopped = copy bench
+  expect bench.finish(2) == "ready a r1 @3 @2; ready b r1 @2; ready c r1 @2"
+  failures = ["a", "b", "c"].map(name => "failed {name} r1: web didn't start: it broke")
+  expect spoiled.spoil(2) == "{failures.join("; ")}; stop 2; stop 3"
+  expect stopped.scheduler.shut_down()
+    == ["a", "b", "c"].map(name => Announcement.asleep(subject(acme(name))))
+}
+
 test "a service is checked that long after it became healthy, or after its last check ended" {
   var bench = Bench(1000, check_interval: 1m)
   _ = bench.push("a", "r1", "db:1 web:1>db")
