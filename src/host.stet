@@ -32,7 +32,7 @@ pub table Phase | is_usable: Bool {
 // `turn` is that of the preview which reserved it.
 pub data Instance { recipe: Recipe, turn: Turn, phase: Phase = :reserved, address: Text = "" }
 
-// A plan, with an instance for each of its services.
+// A plan, with an instance for each of its services. Only `turn` orders the starting previews.
 pub data Deployment { plan: Plan, ids: List<InstanceId>, turn: Turn }
 
 // What it takes to stop an instance in the right order, once the Host is gone.
@@ -45,7 +45,7 @@ pub type Host {
   pub readonly next_id: InstanceId,
   pub readonly instances: Instances = Map(),  // Oldest first.
   pub readonly serving: Map<PreviewId, Deployment> = Map(),
-  pub readonly upcoming: Map<PreviewId, Deployment> = Map(),  // Still starting, and oldest first.
+  pub readonly upcoming: Map<PreviewId, Deployment> = Map(),  // Still starting.
   reusable: Map<Recipe, InstanceId> = Map(),
   last_turn: Turn = 0,
 }
@@ -228,6 +228,13 @@ pub fn Host.reserve(edit self, preview: PreviewId, plan: Plan, kept_turn: Turn? 
   @upcoming[preview] = Deployment { plan, ids, turn }
 }
 
+// The starting previews whose deployments pass the test, earliest turn first.
+pub fn Host.starting_in_turn(self, is_wanted: fn(Deployment) -> Bool) -> List<PreviewId> {
+  var found = @upcoming.filter_map((id, it) => if is_wanted(it) { (it.turn, id) } else { none })
+  found.sort_by_int(((turn, _)) => turn)
+  found.map(((_, preview)) => preview)
+}
+
 // The instances that `reserve` would share.
 pub fn Host.shareable(self, preview: PreviewId, plan: Plan) -> List<InstanceId> {
   var found = List<InstanceId?>()
@@ -258,7 +265,9 @@ fn Host.share_or_add(edit self, recipe: Recipe, turn: Turn) -> InstanceId {
   id
 }
 
-fn Host.all_healthy(self, ids: [InstanceId]) -> Bool { ids.all(id => @is_in_phase(id, :healthy)) }
+pub fn Host.all_healthy(self, ids: [InstanceId]) -> Bool {
+  ids.all(id => @is_in_phase(id, :healthy))
+}
 
 // Marks the oldest instance that can start now as starting, and returns it.
 pub fn Host.start_next(edit self, postponed: Set<InstanceId> = Set()) -> InstanceId? {
@@ -385,27 +394,13 @@ pub fn Host.promote(edit self, preview: PreviewId) -> Bool {
   deployment = @upcoming.get(preview) else return false
   if not @all_healthy(deployment.ids) { return false }
   @serving[preview] = deployment
-  @upcoming.retain((other, _) => other != preview)
+  @upcoming.swap_remove(preview)
   true
 }
 
 // Gives up the preview's upcoming deployment, and returns whether it had one.
 pub fn Host.abandon(edit self, preview: PreviewId) -> Bool {
-  if not @upcoming.has(preview) { return false }
-  @upcoming.retain((other, _) => other != preview)
-  true
-}
-
-// Moves these previews' upcoming deployments to the front, in this order.
-pub fn Host.put_first(edit self, previews: [PreviewId]) {
-  claim identical(@instances, old @instances)
-
-  var ordered = Map<PreviewId, Deployment>()
-  for preview in previews + @upcoming.keys() {
-    if @upcoming.get(preview) is some(deployment) { ordered[preview] = deployment }
-  }
-
-  @upcoming = ordered
+  @upcoming.swap_remove(preview) is not none
 }
 
 // Stops serving the preview, because it's asleep, closed or down.

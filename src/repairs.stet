@@ -56,47 +56,56 @@ fn Scheduler.service_died(edit self, id: InstanceId, now: Duration) {
       @outbox.push(:down(Revision { client: preview.client, preview: preview.name, revision }))
     }
 
-    turn = if earlier.awaits(preview, id) { earlier.upcoming[preview].turn } else { none }
-    @carry_on(preview, name, turn, now)
+    if earlier.awaits(preview, id) {
+      @repair_starting(preview, earlier.upcoming[preview].turn, name)
+    } else {
+      @carry_on_after_down(preview, name, now)
+    }
   }
-
-  // Those that were already starting keep their turn, in case a failed stop takes memory back.
-  @host.put_first(earlier.upcoming.keys())
 }
 
-// Decides what's next for a preview that had the dead service. If its starting revision had it,
-// `turn` is that revision's. Otherwise the preview has gone down.
-fn Scheduler.carry_on(
-  edit self,
-  preview: PreviewId,
-  dead_service: Str,
-  turn: Turn?,
-  now: Duration,
-) {
-  claim only_reserves(old @host, @host)
-  claim every it: PreviewId {
-    if (old self).has_told_down(it) { @has_told_down(it) }
-  }
+// A starting revision that has lost a service keeps its turn, and isn't announced again.
+fn Scheduler.repair_starting(edit self, preview: PreviewId, turn: Turn, dead_service: Str) {
+  claim only_reserves(old @host, @host) and downs_stay_told(old self, self)
 
-  if turn is none {
-    has_newer_revision = @host.upcoming.has(preview) or @queue.has(preview)
-    if has_newer_revision { return }
-    if now >= @idle_from(preview) { return @outbox.push(:asleep(subject(preview))) }
-  }
+  if @spend_repair(preview, dead_service) { @reserve(preview, kept_turn: turn) }
+}
 
+// Decides what's next for a preview that served the dead service, and has no starting revision that
+// had it.
+fn Scheduler.carry_on_after_down(edit self, preview: PreviewId, dead_service: Str, now: Duration) {
+  claim only_reserves(old @host, @host) and downs_stay_told(old self, self)
+
+  has_newer_revision = @host.upcoming.has(preview) or @queue.has(preview)
+  if has_newer_revision { return }
+  if now >= @idle_from(preview) { return @outbox.push(:asleep(subject(preview))) }
+  if not @spend_repair(preview, dead_service) { return }
+
+  @reserve(preview)
+  @outbox.push(:starting(@wanted_revision(preview)))
+}
+
+// Counts a repair, or fails the preview and returns false if it has had them all. A repair needs no
+// room, since it shares all that survived, and the new copies get the lost ones' memory.
+fn Scheduler.spend_repair(edit self, preview: PreviewId, dead_service: Str) -> Bool {
   if @previews[preview].repairs >= max_repairs {
-    return @give_up(preview, "{dead_service} died after {max_repairs} repairs")
+    @give_up(preview, "{dead_service} died after {max_repairs} repairs")
+    return false
   }
 
-  // This shares all that survived. The copies need no room, since they get the lost ones' memory.
   @previews[preview].repairs += 1
-  @reserve(preview, turn)
-  if turn is none { @outbox.push(:starting(@wanted_revision(preview))) }
+  true
 }
 
 spec fn only_reserves(before: Host, after: Host) -> Bool {
   identical(after.serving, before.serving)
     and every id, instance in before.instances { after.instances.get(id) == instance }
+}
+
+spec fn downs_stay_told(before: Scheduler, after: Scheduler) -> Bool {
+  every preview: PreviewId {
+    if before.has_told_down(preview) { after.has_told_down(preview) }
+  }
 }
 
 spec fn Scheduler.has_told_down(self, preview: PreviewId) -> Bool {

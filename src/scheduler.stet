@@ -227,7 +227,7 @@ pub fn Scheduler.start_succeeded(edit self, id: InstanceId, address: Str, now: D
 
 pub fn Scheduler.start_failed(edit self, id: InstanceId, reason: Str) {
   service = @host.instances[id].recipe.name
-  affected = @host.upcoming.keys().filter(preview => @host.upcoming[preview].ids.has(id))
+  affected = @host.starting_in_turn(deployment => deployment.ids.has(id))
   @host.mark_start_failed(id)
   for preview in affected { @give_up(preview, "{service} didn't start: {reason}") }
 }
@@ -332,7 +332,8 @@ pub fn Scheduler.next_deadline(self, now: Duration) -> Duration? {
 // Puts every preview to sleep, including those that aren't ready yet. The state's leftovers then
 // have to be stopped.
 pub fn Scheduler.shut_down(edit self) -> List<Announcement> {
-  awake = Set.of(@host.serving.keys() + @host.upcoming.keys() + @queue.previews()).keys()
+  starting = @host.starting_in_turn(_ => true)
+  awake = Set.of(@host.serving.keys() + starting + @queue.previews()).keys()
   for preview in awake { _ = @host.abandon(preview) }
   @queue = Line()
   @put_to_sleep(awake)
@@ -399,7 +400,8 @@ fn Scheduler.take_back_memory(edit self, now: Duration) {
   while @room(now).pinned.total_mb > @host.limit_mb {
     invariant only_idle_slept(old self, self, now)
 
-    preview = @host.upcoming.keys().last() else panic("what's serving or stuck fits in the limit")
+    preview = @host.upcoming.keys().max_by(it => @host.upcoming[it].turn)
+      else panic("what's serving or stuck fits in the limit")
     _ = @host.abandon(preview)
     @queue.return_to_front(preview, now)
     @previews[preview].is_told_to_wait = true
@@ -571,7 +573,8 @@ fn Scheduler.announce_waiting(edit self) {
 fn Scheduler.promote_healthy(edit self, now: Duration) {
   claim only_idle_slept(old self, self, now) and new_sites_are_used(old self, self, now)
 
-  for preview in @host.upcoming.keys() {
+  healthy = @host.starting_in_turn(deployment => @host.all_healthy(deployment.ids))
+  for preview in healthy {
     invariant only_idle_slept(old self, self, now) and new_sites_are_used(old self, self, now)
 
     @promote(preview, now)
