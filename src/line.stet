@@ -3,14 +3,14 @@
 import ./host { PreviewId }
 
 // Each wait has a `place` of its own, which is negative if it went back to the front. It keeps that
-// when it becomes urgent, but is then ordered by its `urgent_turn`.
-pub data Wait { preview: PreviewId, place: Int, since: Duration, urgent_turn: Int? = none }
+// when it becomes urgent, but is then ordered by its `urgent_place`.
+pub data Wait { preview: PreviewId, place: Int, since: Duration, urgent_place: Int? = none }
 
 // Whether it's neither urgent nor back from starting.
-pub fn Wait.is_ordinary(self) -> Bool { @urgent_turn is none and @place > 0 }
+pub fn Wait.is_ordinary(self) -> Bool { @urgent_place is none and @place > 0 }
 
 // First come those that went back to the front, then the urgent ones, and then the rest.
-fn Wait.rank(self) -> (Bool, Int) { (@is_ordinary(), @urgent_turn else @place) }
+fn Wait.rank(self) -> (Bool, Int) { (@is_ordinary(), @urgent_place else @place) }
 
 pub fn Wait.is_ahead_of(self, other: Wait) -> Bool { @rank() < other.rank() }
 
@@ -20,7 +20,9 @@ pub fn Wait.seniority(self) -> (Duration, Int) { (@since, @place) }
 // Whether it's urgent, and began when the other was already overdue. Any number of such waits can
 // come, so they mustn't all go ahead freely.
 pub fn Wait.is_newcomer_to(self, other: Wait, patience: Duration) -> Bool {
-  @urgent_turn is not none and other.seniority() < @seniority() and @since >= other.since + patience
+  @urgent_place is not none
+    and other.seniority() < @seniority()
+    and @since >= other.since + patience
 }
 
 // Whether getting memory before the other counts as passing it.
@@ -28,14 +30,14 @@ pub fn Wait.would_pass(self, other: Wait, patience: Duration) -> Bool {
   other.is_ahead_of(self) or @is_newcomer_to(other, patience)
 }
 
-// A wait that ended in getting memory, and the line's `turn_count` at the time. That tells whom it
+// A wait that ended in getting memory, and the line's `place_count` at the time. That tells whom it
 // passed, in the same space however long the line is.
-data Admission { wait: Wait, turn_count: Size }
+data Admission { wait: Wait, place_count: Size }
 
 fn Admission.has_passed(self, other: Wait, patience: Duration) -> Bool {
-  if other.place.abs() > @turn_count { return false }
-  if other.urgent_turn is some(turn) and turn > @turn_count {
-    return @wait.would_pass(Wait { ..other, urgent_turn: none }, patience)
+  if other.place.abs() > @place_count { return false }
+  if other.urgent_place is some(place) and place > @place_count {
+    return @wait.would_pass(Wait { ..other, urgent_place: none }, patience)
   }
 
   @wait.would_pass(other, patience)
@@ -43,15 +45,15 @@ fn Admission.has_passed(self, other: Wait, patience: Duration) -> Bool {
 
 pub type Line {
   pub readonly waits: List<Wait> = [],
-  turn_count: Size = 0,  // How many times a wait has begun or become urgent.
+  place_count: Size = 0,  // A place is given out each time that a wait begins or becomes urgent.
   admissions: Map<PreviewId, List<Admission>> = Map(),
 }
   claim every i in 0..@waits.size {
     every j in 0..i { @waits[j].is_ahead_of(@waits[i]) }
   }
-  claim every wait in @waits { -@turn_count <= wait.place <= @turn_count }
+  claim every wait in @waits { -@place_count <= wait.place <= @place_count }
   claim every wait in @waits {
-    if wait.urgent_turn is some(turn) { 0 < wait.place < turn <= @turn_count }
+    if wait.urgent_place is some(urgent) { 0 < wait.place < urgent <= @place_count }
   }
 
 pub fn Line.new() -> Line { Line {} }
@@ -72,8 +74,8 @@ pub fn Line.join(edit self, preview: PreviewId, now: Duration) {
       and @waits == old @waits + [it])
 
   if @has(preview) { return }
-  @turn_count += 1
-  @waits.push(Wait { preview, place: @turn_count, since: now })
+  @place_count += 1
+  @waits.push(Wait { preview, place: @place_count, since: now })
 }
 
 // Moves a waiting preview ahead of the ordinary ones, unless it's there already.
@@ -92,28 +94,28 @@ pub fn Line.make_urgent(edit self, preview: PreviewId) {
 
   at = @waits.find_where(wait => wait.preview == preview) else panic("it's in the line")
   first_ordinary = @waits[..=at].find_where(wait => wait.is_ordinary()) else return
-  @turn_count += 1
+  @place_count += 1
   wait = @waits.remove(at)
-  @waits.insert(first_ordinary, Wait { ..wait, urgent_turn: @turn_count })
+  @waits.insert(first_ordinary, Wait { ..wait, urgent_place: @place_count })
 }
 
 // Whether an ordinary wait has become urgent, and is otherwise as it was.
 pub spec fn Line.has_made_urgent(self, wait: Wait) -> Bool {
   wait.is_ordinary() and any it in @waits {
-    it.urgent_turn is not none and Wait { ..it, urgent_turn: none } == wait
+    it.urgent_place is not none and Wait { ..it, urgent_place: none } == wait
   }
 }
 
 // Begins a new wait for a preview that was starting.
 pub fn Line.return_to_front(edit self, preview: PreviewId, now: Duration) {
-  @turn_count += 1
-  @waits.insert(0, Wait { preview, place: -@turn_count, since: now })
+  @place_count += 1
+  @waits.insert(0, Wait { preview, place: -@place_count, since: now })
 }
 
 // The preview has been given memory, so it has passed all that it `would_pass`.
 pub fn Line.admit(edit self, preview: PreviewId, patience: Duration) {
   at = @waits.find_where(wait => wait.preview == preview) else panic("it's in the line")
-  latest = Admission { wait: @waits.remove(at), turn_count: @turn_count }
+  latest = Admission { wait: @waits.remove(at), place_count: @place_count }
 
   // An earlier admission is kept only if it passed a wait that this one doesn't.
   edit kept = @admissions.get_or_insert(preview, [])

@@ -34,7 +34,7 @@ fn Scheduler.protected_wait(self, now: Duration) -> Wait? {
 
   stuck = @stuck_footprint()
   first = try @queue.waits.first_where(wait => @can_be_protected(wait, stuck, now))
-  if first.urgent_turn is none { return first }
+  if first.urgent_place is none { return first }
 
   // A newcomer to any of them is a newcomer to the oldest.
   candidates = @queue.waits.filter(wait => @can_be_protected(wait, stuck, now))

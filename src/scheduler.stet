@@ -145,7 +145,7 @@ pub fn Scheduler.push(
 
   // Only an urgent push makes a wait urgent, and only its own preview's.
   claim every wait in @queue.waits {
-    wait.urgent_turn is none
+    wait.urgent_place is none
       or (old @queue.waits).has(wait)
       or (is_urgent and wait.preview == preview)
   }
