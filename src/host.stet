@@ -185,7 +185,8 @@ pub proof fn callees_have_begun(host: Host, ids: [InstanceId], count: Int) {
   if count > 0 { callees_have_begun(host, ids, count - 1) }
 }
 
-fn Instance.footprint_mb(self) -> Int {
+// A reservation uses none yet, though a `Footprint` counts it.
+fn Instance.used_mb(self) -> Int {
   if @phase is :reserved { 0 } else { @recipe.memory_mb }
 }
 
@@ -199,7 +200,7 @@ pub fn Host.new(limit_mb: Megabytes, next_id: InstanceId = 1) -> Host { Host { l
 pub fn Host.used_mb(self) -> Int {
   claim result == @instances.values().sum(instance => counted_mb(instance))
 
-  @instances.values().sum(instance => instance.footprint_mb())
+  @instances.values().sum(instance => instance.used_mb())
 }
 
 // Makes the plan the preview's upcoming deployment, sharing every instance that it can. The others

@@ -14,30 +14,30 @@ spec fn Scheduler.deserves_protection(self, wait: Wait, now: Duration) -> Bool {
 
 // The first wait that deserves protection, and isn't a newcomer to another that does.
 fn Scheduler.protected_wait(self, now: Duration) -> Wait? {
-  claim if result is some(wait) { @queue.waits.has(wait) and @deserves_protection(wait, now) }
+  claim if result is some(wait) { @line.waits.has(wait) and @deserves_protection(wait, now) }
 
   // No urgent push takes the protection from a preview that was overdue before it joined the line.
-  claim every wait in @queue.waits {
+  claim every wait in @line.waits {
     if @deserves_protection(wait, now) {
       result is some(first) and not first.is_newcomer_to(wait, @settings.patience)
     }
   }
 
   // Any other that deserves it is behind, or is such a newcomer.
-  claim every wait in @queue.waits {
+  claim every wait in @line.waits {
     if @deserves_protection(wait, now) and result is some(first) and wait.is_ahead_of(first) {
-      any older in @queue.waits {
+      any older in @line.waits {
         @deserves_protection(older, now) and wait.is_newcomer_to(older, @settings.patience)
       }
     }
   }
 
   stuck = @stuck_footprint()
-  first = try @queue.waits.first_where(wait => @can_be_protected(wait, stuck, now))
+  first = try @line.waits.first_where(wait => @can_be_protected(wait, stuck, now))
   if first.urgent_place is none { return first }
 
   // A newcomer to any of them is a newcomer to the oldest.
-  candidates = @queue.waits.filter(wait => @can_be_protected(wait, stuck, now))
+  candidates = @line.waits.filter(wait => @can_be_protected(wait, stuck, now))
   oldest = try candidates.min_by(wait => wait.seniority())
   candidates.first_where(wait => not wait.is_newcomer_to(oldest, @settings.patience))
 }
@@ -60,11 +60,11 @@ fn Scheduler.protection(self, now: Duration) -> Protection? {
   wait = try @protected_wait(now)
   var beside = @stuck_footprint()
   for preview, deployment in @host.upcoming {
-    if @queue.has_passed(preview, wait, @settings.patience) { beside.add(@host, deployment.ids) }
+    if @line.has_passed(preview, wait, @settings.patience) { beside.add(@host, deployment.ids) }
   }
 
   for preview, deployment in @host.serving {
-    if @queue.has_passed(preview, wait, @settings.patience) and not @may_sleep(preview, now) {
+    if @line.has_passed(preview, wait, @settings.patience) and not @may_sleep(preview, now) {
       beside.add(@host, deployment.ids)
     }
   }

@@ -76,7 +76,7 @@ fn Scheduler.repair_starting(edit self, preview: PreviewId, turn: Turn, dead_ser
 fn Scheduler.carry_on_after_down(edit self, preview: PreviewId, dead_service: Str, now: Duration) {
   claim only_reserves(old @host, @host) and downs_stay_told(old self, self)
 
-  has_newer_revision = @host.upcoming.has(preview) or @queue.has(preview)
+  has_newer_revision = @host.upcoming.has(preview) or @line.has(preview)
   if has_newer_revision { return }
   if now >= @idle_from(preview) { return @outbox.push(:asleep(subject(preview))) }
   if not @spend_repair(preview, dead_service) { return }

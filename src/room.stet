@@ -19,7 +19,7 @@ proof fn one_more(instances: Instances, ids: [InstanceId], id: InstanceId) {
     == if instances.get(id) is some(it) and not ids.has(id) { Int(it.recipe.memory_mb) } else { 0 }
 }
 
-// Some instances and the memory that they take, with a shared one counted once.
+// Some instances and the memory that they need, started or not, with a shared one counted once.
 pub type Footprint { pub readonly ids: Set<InstanceId>, pub readonly total_mb: Int }
 
 pub spec fn Footprint.is_counted(self, instances: Instances) -> Bool {

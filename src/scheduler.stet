@@ -42,7 +42,7 @@ pub type Scheduler {
   pub readonly settings: Settings,
   host: Host,
   previews: Map<PreviewId, Preview> = Map(),
-  queue: Line = Line(),  // The previews whose wanted plan hasn't been reserved yet.
+  line: Line = Line(),  // The previews whose wanted plan hasn't been reserved yet.
   stop_retries: Map<InstanceId, Duration> = Map(),  // When to try each failed stop again.
   checks: Checks,
   outbox: List<Announcement> = [],
@@ -65,7 +65,7 @@ pub type Scheduler {
   }
   // No visit or helper result changes a wait that has begun, in its place or in its time.
   claim every pub method except [push, close, advance, shut_down] {
-    every wait in old @queue.waits { @queue.waits.has(wait) }
+    every wait in old @line.waits { @line.waits.has(wait) }
   }
   // No visit, start or stop takes a preview out of service.
   claim every pub method except [push, close, check_ended, advance, shut_down] {
@@ -144,16 +144,15 @@ pub fn Scheduler.push(
   }
 
   // Only an urgent push makes a wait urgent, and only its own preview's.
-  claim every wait in @queue.waits {
+  claim every wait in @line.waits {
     wait.urgent_place is none
-      or (old @queue.waits).has(wait)
+      or (old @line.waits).has(wait)
       or (is_urgent and wait.preview == preview)
   }
 
   // It changes no wait but its own preview's, and that only by making it urgent.
-  claim every wait in old @queue.waits {
-    @queue.waits.has(wait)
-      or (is_urgent and wait.preview == preview and @queue.has_made_urgent(wait))
+  claim every wait in old @line.waits {
+    @line.waits.has(wait) or (is_urgent and wait.preview == preview and @line.has_made_urgent(wait))
   }
 
   plan = Plan(revision, services) catch e {
@@ -168,8 +167,8 @@ pub fn Scheduler.push(
   known.repairs = 0
 
   if not @host.abandon(preview) {
-    @queue.join(preview, now)
-    if is_urgent { @queue.make_urgent(preview) }
+    @line.join(preview, now)
+    if is_urgent { @line.make_urgent(preview) }
     return
   }
 
@@ -182,7 +181,7 @@ pub fn Scheduler.push(
     // What it frees is free for the next push, which may come before `advance`.
     if @host.would_shed(preview) { @promote(preview, now) }
   } else {
-    @queue.return_to_front(preview, now)
+    @line.return_to_front(preview, now)
   }
 }
 
@@ -197,8 +196,8 @@ pub fn Scheduler.visit(edit self, preview: PreviewId, now: Duration) {
 
   // The limit may have been lowered since the plan was saved.
   if @why_too_large(@previews[preview].wanted) is some(reason) { return @give_up(preview, reason) }
-  if not @queue.has(preview) { @previews[preview].repairs = 0 }
-  @queue.join(preview, now)
+  if not @line.has(preview) { @previews[preview].repairs = 0 }
+  @line.join(preview, now)
 }
 
 fn Scheduler.why_too_large(self, plan: Plan) -> Text? {
@@ -215,7 +214,7 @@ pub fn Scheduler.close(edit self, preview: PreviewId) {
 
   _ = @host.abandon(preview)
   @host.withdraw(preview)
-  @queue.forget(preview)
+  @line.forget(preview)
   @previews.swap_remove(preview)
   @outbox.push(:closed(subject(preview)))
 }
@@ -264,7 +263,7 @@ pub fn Scheduler.check_ended(edit self, id: InstanceId, verdict: Verdict, now: D
   claim verdict is :dead or identical(@host, old @host)
 
   // A repair neither joins the line nor counts as passing it.
-  claim identical(@queue, old @queue)
+  claim identical(@line, old @line)
 
   has_result = @checks.end(id)
   if @host.is_in_phase(id, :healthy) { @checks.schedule(id, now) }
@@ -315,13 +314,13 @@ pub fn Scheduler.advance(edit self, now: Duration) -> Actions {
 // When `advance` may next have something to do, even if nothing happens until then.
 pub fn Scheduler.next_deadline(self, now: Duration) -> Duration? {
   var times = @stop_retries.values() + @checks.due_times()
-  if not @queue.is_empty() or not @stop_retries.is_empty() {
+  if not @line.is_empty() or not @stop_retries.is_empty() {
     for preview, _ in @host.serving { times.push(@idle_from(preview)) }
   }
 
   // One that's ahead of the protected preview takes over when it's overdue, and may let more pass.
   if @protected_wait(now) is some(protected) {
-    for wait in @queue.waits {
+    for wait in @line.waits {
       if wait.is_ahead_of(protected) { times.push(@overdue_from(wait)) }
     }
   }
@@ -333,9 +332,9 @@ pub fn Scheduler.next_deadline(self, now: Duration) -> Duration? {
 // have to be stopped.
 pub fn Scheduler.shut_down(edit self) -> List<Announcement> {
   starting = @host.starting_in_turn(_ => true)
-  awake = Set.of(@host.serving.keys() + starting + @queue.previews()).keys()
+  awake = Set.of(@host.serving.keys() + starting + @line.previews()).keys()
   for preview in awake { _ = @host.abandon(preview) }
-  @queue = Line()
+  @line = Line()
   @put_to_sleep(awake)
   replace(edit @outbox, [])
 }
@@ -355,11 +354,11 @@ fn Scheduler.admit_queued(edit self, now: Duration) -> Bool {
     _ = @make_room(@room(now), now)
   }
 
-  if @queue.is_empty() { return false }
+  if @line.is_empty() { return false }
 
   var available = @room(now), protection = @protection(now)
   var held_back = List<PreviewId>(), has_admitted = false
-  for wait in copy @queue.waits {
+  for wait in copy @line.waits {
     invariant only_idle_slept(old self, self, now)
 
     preview = wait.preview
@@ -369,7 +368,7 @@ fn Scheduler.admit_queued(edit self, now: Duration) -> Bool {
       continue
     }
 
-    @queue.admit(preview, @settings.patience)
+    @line.admit(preview, @settings.patience)
     @reserve(preview)
     available = @room(now)
     sleepers = @make_room(available, now)
@@ -378,9 +377,9 @@ fn Scheduler.admit_queued(edit self, now: Duration) -> Bool {
     // What it frees by being ready at once goes to the first in line.
     if @host.would_shed(preview) { return true }
 
-    // A sleeper that's in the queue now needs less, and one that was held back may now share all
+    // A sleeper that's in the line now needs less, and one that was held back may now share all
     // that it needs. Those behind them mustn't go first.
-    if sleepers.any(sleeper => @queue.has(sleeper)) { return true }
+    if sleepers.any(sleeper => @line.has(sleeper)) { return true }
     if held_back.any(earlier => @is_wholly_shared(earlier)) { return true }
 
     // If the protection has moved, one that was held back may now be free to go.
@@ -403,7 +402,7 @@ fn Scheduler.take_back_memory(edit self, now: Duration) {
     preview = @host.upcoming.keys().max_by(it => @host.upcoming[it].turn)
       else panic("what's serving or stuck fits in the limit")
     _ = @host.abandon(preview)
-    @queue.return_to_front(preview, now)
+    @line.return_to_front(preview, now)
     @previews[preview].is_told_to_wait = true
     @outbox.push(:waiting(@wanted_revision(preview)))
   }
@@ -438,9 +437,9 @@ fn Scheduler.make_room(edit self, available: Room, now: Duration) -> List<Previe
   // None of them could have stayed, and all that does stay now fits.
   claim every preview in result {
     staying = in_demand(@host, available.stuck)
-    (old @host.serving).get(preview) is some(site)
+    (old @host.serving).get(preview) is some(deployment)
       and memory_of(@host.instances, staying) <= @host.limit_mb
-      and memory_of(@host.instances, staying + site.ids) > @host.limit_mb
+      and memory_of(@host.instances, staying + deployment.ids) > @host.limit_mb
   }
 
   sleepers = available.sleepers(@host)
@@ -503,8 +502,8 @@ fn Scheduler.room(self, now: Duration) -> Room {
 
     invariant every id: InstanceId {
       pinned.ids.has(id)
-        == (stuck.has(id) or is_held(@host.upcoming, id) or any it, site in @host.serving {
-          not _rest.has(it) and not idle.has(it) and site.ids.has(id)
+        == (stuck.has(id) or is_held(@host.upcoming, id) or any it, deployment in @host.serving {
+          not _rest.has(it) and not idle.has(it) and deployment.ids.has(id)
         })
     }
 
@@ -512,9 +511,9 @@ fn Scheduler.room(self, now: Duration) -> Room {
   }
 
   // Those that are waiting for a replacement are kept first, and then the most recently used.
-  queued = Set.of(@queue.previews())
+  waiting = Set.of(@line.previews())
   spec unsorted = idle
-  idle.sort_by(preview => (not queued.has(preview), now - @previews[preview].used_at))
+  idle.sort_by(preview => (not waiting.has(preview), now - @previews[preview].used_at))
   proof permutation_distinct(unsorted, idle, it => it)
   prove every it: PreviewId { idle.has(it) == unsorted.has(it) }
   Room { stuck, pinned, idle }
@@ -563,7 +562,7 @@ fn Scheduler.announce_waiting(edit self) {
     if (old self).has_told_asleep(preview) { @has_told_asleep(preview) }
   }
 
-  for wait in @queue.waits {
+  for wait in @line.waits {
     if not replace(edit @previews[wait.preview].is_told_to_wait, true) {
       @outbox.push(:waiting(@wanted_revision(wait.preview)))
     }
@@ -571,11 +570,11 @@ fn Scheduler.announce_waiting(edit self) {
 }
 
 fn Scheduler.promote_healthy(edit self, now: Duration) {
-  claim only_idle_slept(old self, self, now) and new_sites_are_used(old self, self, now)
+  claim only_idle_slept(old self, self, now) and new_deployments_are_used(old self, self, now)
 
   healthy = @host.starting_in_turn(deployment => @host.all_healthy(deployment.ids))
   for preview in healthy {
-    invariant only_idle_slept(old self, self, now) and new_sites_are_used(old self, self, now)
+    invariant only_idle_slept(old self, self, now) and new_deployments_are_used(old self, self, now)
 
     @promote(preview, now)
   }

@@ -53,7 +53,7 @@ fn Bench.push_urgent(edit self, preview: Str, revision: Str, declared: Str) -> T
 }
 
 fn Bench.line(self) -> Text {
-  @scheduler.queue.waits.map(wait => wait.preview.name).join(" ")
+  @scheduler.line.waits.map(wait => wait.preview.name).join(" ")
 }
 
 fn Bench.visit(edit self, preview: Str) -> Text {

@@ -39,9 +39,9 @@ spec fn only_idle_slept(before: Scheduler, after: Scheduler, now: Duration) -> B
 }
 
 // Whether becoming ready has counted as a use.
-spec fn new_sites_are_used(before: Scheduler, after: Scheduler, now: Duration) -> Bool {
-  every preview, site in after.host.serving {
-    before.host.serving.get(preview) == site
+spec fn new_deployments_are_used(before: Scheduler, after: Scheduler, now: Duration) -> Bool {
+  every preview, deployment in after.host.serving {
+    before.host.serving.get(preview) == deployment
       or (after.previews.get(preview) is some(it) and it.used_at == now)
   }
 }
@@ -90,8 +90,8 @@ spec fn pins_the_rest(host: Host, available: Room) -> Bool {
     available.pinned.ids.has(id)
       == (available.stuck.has(id)
         or is_held(host.upcoming, id)
-        or any preview, site in host.serving {
-          not available.idle.has(preview) and site.ids.has(id)
+        or any preview, deployment in host.serving {
+          not available.idle.has(preview) and deployment.ids.has(id)
         })
   }
 }
@@ -119,22 +119,23 @@ proof fn what_stays_is_in_demand(
     memory_of(after.instances, planned + extra) <= memory_of(after.instances, needed + extra)
   }
 
-  prove every preview, site in after.serving {
+  prove every preview, deployment in after.serving {
     before.serving.has(preview)
-      and before.serving[preview].ids == site.ids
+      and before.serving[preview].ids == deployment.ids
       and not sleepers.has(preview)
   }
 
-  prove every preview, site in before.serving {
-    sleepers.has(preview) or (after.serving.has(preview) and after.serving[preview].ids == site.ids)
+  prove every preview, deployment in before.serving {
+    sleepers.has(preview)
+      or (after.serving.has(preview) and after.serving[preview].ids == deployment.ids)
   }
 
   prove every id: InstanceId {
     if room.is_served(before, available.idle, sleepers, id) { is_held(after.serving, id) }
   }
 
-  prove every _, site in after.serving {
-    every id in site.ids {
+  prove every _, deployment in after.serving {
+    every id in deployment.ids {
       available.pinned.ids.has(id) or room.is_served(before, available.idle, sleepers, id)
     }
   }
