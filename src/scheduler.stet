@@ -296,14 +296,7 @@ pub fn Scheduler.advance(edit self, now: Duration) -> Actions {
   claim uses_are_kept(old self, self, now)
   claim every job in result.jobs { @is_safe(job, now) }
 
-  // A promotion frees memory, and a plan that's wholly shared is healthy as soon as it's admitted.
-  @promote_healthy(now)
-  while @admit_queued(now) {
-    invariant only_idle_slept(old self, self, now)
-
-    @promote_healthy(now)
-  }
-
+  @give_out_memory(now)
   @announce_waiting()
   @host.drop_unneeded_reservations()
   jobs = @begin_jobs(now)
@@ -343,16 +336,26 @@ fn Scheduler.idle_from(self, preview: PreviewId) -> Duration {
   @previews[preview].used_at + @settings.idle_after
 }
 
-// Reserves each queued plan that has room and isn't held back, and returns whether there was one. A
-// plan is admitted whole, so two half-started previews never wait for each other's memory.
-fn Scheduler.admit_queued(edit self, now: Duration) -> Bool {
+// A promotion frees memory, and a plan that's wholly shared is healthy as soon as it's admitted, so
+// this goes on until a sweep admits nobody.
+fn Scheduler.give_out_memory(edit self, now: Duration) {
   claim only_idle_slept(old self, self, now)
 
-  // Memory that was counted on may have got stuck since the last plan was admitted.
-  if not @stop_retries.is_empty() {
-    @take_back_memory(now)
-    _ = @make_room(@room(now), now)
+  loop {
+    invariant only_idle_slept(old self, self, now)
+
+    @promote_healthy(now)
+    prove only_idle_slept(old self, self, now)
+    @make_up_for_failed_stops(now)
+    prove only_idle_slept(old self, self, now)
+    if not @sweep_line(now) { return }
   }
+}
+
+// Goes through the line in order, and admits each preview that has room and isn't held back. It
+// stops early if the line has to be gone through again. Returns whether it admitted any.
+fn Scheduler.sweep_line(edit self, now: Duration) -> Bool {
+  claim only_idle_slept(old self, self, now)
 
   if @line.is_empty() { return false }
 
@@ -368,27 +371,56 @@ fn Scheduler.admit_queued(edit self, now: Duration) -> Bool {
       continue
     }
 
-    @line.admit(preview, @settings.patience)
-    @reserve(preview)
-    available = @room(now)
-    sleepers = @make_room(available, now)
-    @outbox.push(:starting(@wanted_revision(preview)))
-
-    // What it frees by being ready at once goes to the first in line.
-    if @host.would_shed(preview) { return true }
-
-    // A sleeper that's in the line now needs less, and one that was held back may now share all
-    // that it needs. Those behind them mustn't go first.
-    if sleepers.any(sleeper => @line.has(sleeper)) { return true }
-    if held_back.any(earlier => @is_wholly_shared(earlier)) { return true }
-
-    // If the protection has moved, one that was held back may now be free to go.
-    previous = replace(edit protection, @protection(now))
-    if not held_back.is_empty() and previous?.wait != protection?.wait { return true }
+    sleepers = @admit(preview, edit available, now)
     has_admitted = true
+    previous = replace(edit protection, @protection(now))
+    has_protection_moved = previous?.wait != protection?.wait
+    if @must_start_over(preview, sleepers, held_back, has_protection_moved) { break }
   }
 
   has_admitted
+}
+
+// Gives a waiting preview its memory, brings `available` up to date, and returns those that were
+// put to sleep for it. A plan is admitted whole, so two half-started previews never wait for each
+// other's memory.
+fn Scheduler.admit(
+  edit self,
+  preview: PreviewId,
+  edit available: Room,
+  now: Duration,
+) -> List<PreviewId> {
+  claim only_idle_slept(old self, self, now)
+
+  @line.admit(preview, @settings.patience)
+  @reserve(preview)
+  available = @room(now)
+  sleepers = @make_room(available, now)
+  @outbox.push(:starting(@wanted_revision(preview)))
+  sleepers
+}
+
+// Whether an admission may have helped a preview that the sweep has already gone by. If so, those
+// behind it mustn't go first.
+fn Scheduler.must_start_over(
+  self,
+  admitted: PreviewId,
+  sleepers: [PreviewId],
+  held_back: [PreviewId],
+  has_protection_moved: Bool,
+) -> Bool {
+  // It frees memory by being ready at once, or a waiting preview needs less now that it's asleep.
+  may_fit_now = @host.would_shed(admitted) or sleepers.any(sleeper => @line.has(sleeper))
+  may_fit_now or held_back.any(earlier => has_protection_moved or @is_wholly_shared(earlier))
+}
+
+// Memory that the starting previews counted on may have got stuck since they were admitted.
+fn Scheduler.make_up_for_failed_stops(edit self, now: Duration) {
+  claim only_idle_slept(old self, self, now)
+
+  if @stop_retries.is_empty() { return }
+  @take_back_memory(now)
+  _ = @make_room(@room(now), now)
 }
 
 // If a failed stop leaves more promised than any sleep could make up for, sends the latest starting
