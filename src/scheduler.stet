@@ -1,7 +1,7 @@
 // Decides what to start and what to stop. It uses no ports: it's told what has happened and what
 // time it is, and hands back announcements and jobs for the helpers. A time is a Duration since the
 // worker began.
-part passing, repairs, sleep_rules
+part scheduler/passing, scheduler/repairs, scheduler/sleep_rules
 
 import graph
 import ./announcements { Announcement, Died, Failed, HelperFailed, Ready, Revision }
