@@ -1,7 +1,7 @@
 // Decides what to start and what to stop. It uses no ports: it's told what has happened and what
 // time it is, and hands back announcements and jobs for the helpers. A time is a Duration since the
 // worker began.
-part scheduler/passing, scheduler/repairs, scheduler/sleep_rules
+part scheduler/jobs, scheduler/outbox, scheduler/passing, scheduler/repairs, scheduler/sleep_rules
 
 import graph
 import ./announcements { Announcement, Died, Failed, HelperFailed, Ready, Revision }
@@ -22,9 +22,6 @@ pub data Settings {
   max_helpers: Int,
   check_interval: Duration? = none,
 }
-
-pub type Job = start(InstanceId, Recipe, callees: List<Endpoint>) | stop(InstanceId)
-pub data Endpoint { name: Text, address: Text }
 
 // The announcements have to go out before the jobs begin, so that nobody is still being sent to an
 // address when it's stopped.
@@ -71,22 +68,6 @@ pub type Scheduler {
   claim every pub method except [push, close, check_ended, advance, shut_down] {
     identical(@host.serving, old @host.serving)
   }
-
-// Whether the host's record allows the job. A stop is of something that no awake preview has, and
-// isn't a retry that's early. A start is of the recorded recipe, which the host has found room for,
-// and a starting preview has it, so neither it nor anything that it calls is lost.
-spec fn Scheduler.is_safe(self, job: Job, now: Duration) -> Bool {
-  match job {
-    :stop(id) => @host.is_in_phase(id, :stopping)
-      and not is_held(@host.serving, id)
-      and not is_held(@host.upcoming, id)
-      and now >= (@stop_retries.get(id) else now)
-    :start(id, recipe, _) => @host.instances.get(id) is some(it)
-      and it.phase is :starting
-      and it.recipe == recipe
-      and is_held(@host.upcoming, id)
-  }
-}
 
 // The saved previews begin asleep. The saved leftovers have to be stopped before `advance`.
 pub fn Scheduler.new(settings: Settings, saved: State = State()) -> Scheduler {
@@ -277,11 +258,6 @@ pub fn Scheduler.check_ended(edit self, id: InstanceId, verdict: Verdict, now: D
       @outbox.push(:check_failed(@helper_failure(id, reason)))
     }
   }
-}
-
-fn Scheduler.helper_failure(self, id: InstanceId, reason: Str) -> HelperFailed {
-  Recipe { client, name, .. } = @host.instances[id].recipe
-  HelperFailed { client, service: name, instance: id, reason }
 }
 
 // Acts on all that has happened since the last call.
@@ -589,18 +565,6 @@ fn Scheduler.put_to_sleep(edit self, sleepers: [PreviewId]) {
   }
 }
 
-fn Scheduler.announce_waiting(edit self) {
-  claim every preview: PreviewId {
-    if (old self).has_told_asleep(preview) { @has_told_asleep(preview) }
-  }
-
-  for wait in @line.waits {
-    if not replace(edit @previews[wait.preview].is_told_to_wait, true) {
-      @outbox.push(:waiting(@wanted_revision(wait.preview)))
-    }
-  }
-}
-
 fn Scheduler.promote_healthy(edit self, now: Duration) {
   claim only_idle_slept(old self, self, now) and new_deployments_are_used(old self, self, now)
 
@@ -616,91 +580,7 @@ fn Scheduler.promote_healthy(edit self, now: Duration) {
 fn Scheduler.promote(edit self, preview: PreviewId, now: Duration) {
   if not @host.promote(preview) { return }
 
-  deployment = @host.serving[preview]
-  @previews[preview].last_ready = deployment.plan
+  @previews[preview].last_ready = @host.serving[preview].plan
   @previews[preview].used_at = now
-  addresses = Map.of(@endpoints(deployment.ids), each => (each.name, each.address))
-  revision = deployment.plan.revision
-  @outbox.push(:ready(Ready { client: preview.client, preview: preview.name, revision, addresses }))
-}
-
-// Stops go first, since starts may be waiting for their memory. Retries go last and take turns, or
-// a few stops that hang would keep every helper busy for good.
-fn Scheduler.begin_jobs(edit self, now: Duration) -> List<Job> {
-  proved require @host.are_reservations_needed()
-  claim every job in result { @is_safe(job, now) }
-
-  busy = @host.instances.count((_, instance) => instance.phase is :starting | :stopping)
-  failed = Set.of(@stop_retries.keys())
-  var jobs = List<Job>()
-  while busy + jobs.size < @settings.max_helpers {
-    id = @host.stop_next(postponed: failed) else break
-    jobs.push(:stop(id))
-  }
-
-  while busy + jobs.size < @settings.max_helpers { jobs.push(@start_next() else break) }
-
-  while busy + jobs.size < @settings.max_helpers {
-    invariant every job in jobs { @is_safe(job, now) }
-
-    id = @retry_next(now) else break
-    jobs.push(:stop(id))
-  }
-
-  jobs
-}
-
-fn Scheduler.start_next(edit self) -> Job? {
-  proved require @host.are_reservations_needed()
-  claim @host.are_reservations_needed()
-  claim every job: Job {
-    every now: Duration {
-      if result == job or (old self).is_safe(job, now) { @is_safe(job, now) }
-    }
-  }
-
-  id = try @host.start_next(postponed: turns.postponed_starts(@host, @stuck()))
-  recipe = @host.instances[id].recipe
-  :start(id, recipe, @endpoints(recipe.calls))
-}
-
-// Marks the failed stop that has been due the longest as stopping, and returns it.
-fn Scheduler.retry_next(edit self, now: Duration) -> InstanceId? {
-  claim if result is some(id) { @is_safe(:stop(id), now) }
-  claim every job: Job {
-    if (old self).is_safe(job, now) { @is_safe(job, now) }
-  }
-
-  // No retry that's due is passed over for a later one, or for none.
-  claim every id, time in @stop_retries {
-    if time <= now and @host.is_in_phase(id, :broken) {
-      result is some(first) and @stop_retries[first] <= time
-    }
-  }
-
-  due = @stop_retries.keys()
-    .filter(id => @stop_retries[id] <= now and @host.is_in_phase(id, :broken))
-  id = try due.min_by(it => @stop_retries[it])
-  @host.stop_again(id)
-  id
-}
-
-fn Scheduler.endpoints(self, ids: [InstanceId]) -> List<Endpoint> {
-  ids.map(id => Endpoint {
-    name: @host.instances[id].recipe.name,
-    address: @host.instances[id].address,
-  })
-}
-
-pub fn subject(preview: PreviewId) -> announcements.Preview {
-  announcements.Preview { client: preview.client, preview: preview.name }
-}
-
-fn Scheduler.wanted_revision(self, preview: PreviewId) -> Revision {
-  revision = @previews[preview].wanted.revision
-  Revision { client: preview.client, preview: preview.name, revision }
-}
-
-fn Scheduler.announce_failure(edit self, preview: PreviewId, revision: Str, reason: Str) {
-  @outbox.push(:failed(Failed { client: preview.client, preview: preview.name, revision, reason }))
+  @announce_ready(preview)
 }
