@@ -1,7 +1,8 @@
 // Decides what to start and what to stop. It uses no ports: it's told what has happened and what
 // time it is, and hands back announcements and jobs for the helpers. A time is a Duration since the
 // worker began.
-part scheduler/jobs, scheduler/outbox, scheduler/passing, scheduler/repairs, scheduler/sleep_rules
+part scheduler/jobs, scheduler/memory, scheduler/outbox, scheduler/passing
+part scheduler/repairs, scheduler/sleep, scheduler/sleep_rules
 
 import graph
 import ./announcements { Announcement, Died, Failed, HelperFailed, Ready, Revision }
@@ -308,10 +309,6 @@ pub fn Scheduler.shut_down(edit self) -> List<Announcement> {
   replace(edit @outbox, [])
 }
 
-fn Scheduler.idle_from(self, preview: PreviewId) -> Duration {
-  @previews[preview].used_at + @settings.idle_after
-}
-
 // A promotion frees memory, and a plan that's wholly shared is healthy as soon as it's admitted, so
 // this goes on until a sweep admits nobody.
 fn Scheduler.give_out_memory(edit self, now: Duration) {
@@ -423,146 +420,6 @@ fn Scheduler.reserve(edit self, preview: PreviewId, kept_turn: Turn? = none) {
 
   @host.reserve(preview, @previews[preview].wanted, kept_turn)
   @previews[preview].is_told_to_wait = false
-}
-
-// If more memory is promised than there is, puts idle previews to sleep, and returns them.
-fn Scheduler.make_room(edit self, available: Room, now: Duration) -> List<PreviewId> {
-  proved require @is_room(available, now)
-  claim every preview: PreviewId {
-    @host.serving.get(preview)
-      == if result.has(preview) { none } else { (old @host.serving).get(preview) }
-  }
-
-  claim only_idle_slept(old self, self, now)
-
-  // Each of them was idle, wasn't about to be replaced, and is announced.
-  claim every preview in result {
-    @is_idle(preview, now)
-      and not is_being_replaced(old @host, preview)
-      and @has_told_asleep(preview)
-  }
-
-  // None of them could have stayed, and all that does stay now fits.
-  claim every preview in result {
-    staying = in_demand(@host, available.stuck)
-    (old @host.serving).get(preview) is some(deployment)
-      and memory_of(@host.instances, staying) <= @host.limit_mb
-      and memory_of(@host.instances, staying + deployment.ids) > @host.limit_mb
-  }
-
-  sleepers = available.sleepers(@host)
-  spec before = @host
-  @put_to_sleep(sleepers)
-  proof what_stays_is_in_demand(before, @host, available, sleepers)
-  sleepers
-}
-
-fn Scheduler.stuck(self) -> Set<InstanceId> {
-  claim @are_stuck(result)
-
-  stuck = graph.reachable(@stop_retries.keys(), id => @host.instances[id].recipe.calls)
-  proof host.callees_have_begun(@host, stuck.keys(), stuck.size)
-  stuck
-}
-
-// What no sleep would free. Anything else that nobody needs counts as free, since it's about to be
-// stopped.
-fn Scheduler.unavailable(self, stuck: Set<InstanceId>) -> Footprint {
-  claim result.is_counted(@host.instances)
-  claim every id: InstanceId {
-    result.ids.has(id) == (stuck.has(id) or is_held(@host.upcoming, id))
-  }
-
-  var footprint = Footprint()
-  footprint.add(@host, stuck.keys())
-  for _, deployment in @host.upcoming { footprint.add(@host, deployment.ids) }
-  footprint
-}
-
-fn Scheduler.promised(self) -> Footprint {
-  var footprint = @unavailable(@stuck())
-  for _, deployment in @host.serving { footprint.add(@host, deployment.ids) }
-  footprint
-}
-
-// An idle preview serves on while its replacement starts, unless the two could never fit together.
-fn Scheduler.may_sleep(self, preview: PreviewId, now: Duration) -> Bool {
-  claim if result {
-    @is_idle(preview, now) and not is_being_replaced(@host, preview)
-  }
-
-  if now < @idle_from(preview) { return false }
-  replacement = @host.upcoming.get(preview) else return true
-  both = Demand { existing: @host.serving[preview].ids + replacement.ids }
-  not both.fits_beside(@host, Footprint())
-}
-
-fn Scheduler.room(self, now: Duration) -> Room {
-  claim @is_room(result, now)
-
-  stuck = @stuck()
-  var pinned = @unavailable(stuck), idle = List<PreviewId>()
-  for preview, deployment in @host.serving {
-    invariant pinned.is_counted(@host.instances) and idle.all_distinct(it => it)
-    invariant every it in idle {
-      not _rest.has(it) and @is_idle(it, now) and not is_being_replaced(@host, it)
-    }
-
-    invariant every id: InstanceId {
-      pinned.ids.has(id)
-        == (stuck.has(id) or is_held(@host.upcoming, id) or any it, deployment in @host.serving {
-          not _rest.has(it) and not idle.has(it) and deployment.ids.has(id)
-        })
-    }
-
-    if @may_sleep(preview, now) { idle.push(preview) } else { pinned.add(@host, deployment.ids) }
-  }
-
-  // Those that are waiting for a replacement are kept first, and then the most recently used.
-  waiting = Set.of(@line.previews())
-  spec unsorted = idle
-  idle.sort_by(preview => (not waiting.has(preview), now - @previews[preview].used_at))
-  proof permutation_distinct(unsorted, idle, it => it)
-  prove every it: PreviewId { idle.has(it) == unsorted.has(it) }
-  Room { stuck, pinned, idle }
-}
-
-// The memory that the preview's wanted plan needs. That includes the deployment that it replaces,
-// unless the two could never fit together.
-fn Scheduler.demand(self, preview: PreviewId) -> Demand {
-  alone = @plan_demand(preview, @previews[preview].wanted)
-  if @host.serving.get(preview) is some(replaced) {
-    both = Demand { existing: alone.existing + replaced.ids, new_mb: alone.new_mb }
-    if both.fits_beside(@host, Footprint()) { return both }
-  }
-
-  alone
-}
-
-fn Scheduler.plan_demand(self, preview: PreviewId, plan: Plan) -> Demand {
-  shared = @host.shareable(preview, plan)
-  new_mb = plan.memory_mb() - shared.sum(id => Int(@host.instances[id].recipe.memory_mb))
-  Demand { existing: shared, new_mb }
-}
-
-fn Scheduler.put_to_sleep(edit self, sleepers: [PreviewId]) {
-  claim every preview: PreviewId {
-    @host.serving.get(preview)
-      == if sleepers.has(preview) { none } else { (old @host.serving).get(preview) }
-  }
-
-  claim identical(
-    @outbox,
-    old @outbox + sleepers.map(preview => Announcement.asleep(subject(preview))),
-  )
-  claim identical(@host.instances, old @host.instances)
-    and identical(@host.upcoming, old @host.upcoming)
-  claim @host.limit_mb == old @host.limit_mb
-
-  for preview in sleepers {
-    @host.withdraw(preview)
-    @outbox.push(:asleep(subject(preview)))
-  }
 }
 
 fn Scheduler.promote_healthy(edit self, now: Duration) {

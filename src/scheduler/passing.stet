@@ -46,14 +46,6 @@ fn Scheduler.can_be_protected(self, wait: Wait, stuck: Footprint, now: Duration)
   now >= @overdue_from(wait) and @demand(wait.preview).fits_beside(@host, stuck)
 }
 
-fn Scheduler.stuck_footprint(self) -> Footprint {
-  claim result.is_counted(@host.instances)
-
-  var footprint = Footprint()
-  footprint.add(@host, @stuck().keys())
-  footprint
-}
-
 // A passer counts for as long as its memory can't be had by putting it to sleep. So once those who
 // came before have gone idle, the protected preview has room.
 fn Scheduler.protection(self, now: Duration) -> Protection? {

@@ -62,17 +62,6 @@ spec fn in_demand(host: Host, stuck: Set<InstanceId>) -> [InstanceId] {
     .filter(id => is_held(host.serving, id) or is_held(host.upcoming, id) or stuck.has(id))
 }
 
-// Whether these are just the instances that have failed to stop, and all that they call.
-spec fn Scheduler.are_stuck(self, ids: Set<InstanceId>) -> Bool {
-  (every id, _ in @stop_retries { ids.has(id) })
-    and (every id in ids {
-      every callee in @host.callees(id) { ids.has(callee) }
-    })
-    and every id in ids {
-      @stop_retries.has(id) or any caller in ids.keys() { @host.callees(caller).has(id) }
-    }
-}
-
 // Whether the room offers only previews that may sleep.
 spec fn Scheduler.is_room(self, available: Room, now: Duration) -> Bool {
   @are_stuck(available.stuck)
