@@ -8,7 +8,7 @@ import ./checks { Round, Verdict }
 import ./host { InstanceId, PreviewId, Recipe }
 import ./plans { Declared, Megabytes }
 import ./samples { services }
-import ./scheduler { Endpoint, Job, Scheduler, Settings }
+import ./scheduler { Actions, Endpoint, Scheduler, Settings }
 import ./state
 
 const idle_after = 10m
@@ -67,7 +67,6 @@ type World {
   patience: Duration,
   max_helpers: Int,
   is_checked: Bool,
-  has_urgent_pushes: Bool,
   now: Duration = 0s,
   processes: Map<Text, Process> = Map(),  // By address, which is the instance's number.
   used_ids: Set<InstanceId> = Set(),
@@ -86,16 +85,6 @@ type World {
   turn_count: Int = 0,  // How many times a preview has been given memory.
   turns: Map<PreviewId, Int> = Map(),  // Which of those times was each preview's last.
   unbegun: Map<Text, Int> = Map(),  // The turns of the services that haven't begun, by their trees.
-}
-
-fn World.settings(self) -> Settings {
-  Settings {
-    limit_mb: @limit_mb,
-    idle_after,
-    patience: @patience,
-    max_helpers: @max_helpers,
-    check_interval: if @is_checked { check_interval } else { none },
-  }
 }
 
 fn tree_of(client: Str, name: Str, all: [Declared]) -> Text {
@@ -511,8 +500,10 @@ fn World.busy(self) -> List<Text> {
   @processes.keys().filter(address => @processes[address].state is :starting | :stopping)
 }
 
-fn World.advance(edit self, edit worker: Scheduler) {
-  actions = worker.advance(@now)
+fn World.is_starting(self, address: Str) -> Bool { @processes[address].state is :starting }
+
+// Checks all that the scheduler does in one call of `advance`.
+fn World.judge(edit self, actions: Actions) {
   for announcement in actions.announcements { @hear(announcement) }
   expect @due.is_empty() and @reports.is_empty() and @told_to_wait == Set.of(@line)
   expect @sleepers.is_empty() and not @line.any(preview => @may_start(preview))
@@ -538,14 +529,6 @@ fn World.advance(edit self, edit worker: Scheduler) {
     or not @waiting_for_memory().any(tree => @can_spare_memory(tree))
 
   @run_checks(actions.checks)
-
-  // The worker may now wait until the deadline, so nothing can be left for an earlier call.
-  deadline = worker.next_deadline(@now) else (@now + 24h)
-  var later = copy worker
-  for time in [@now, deadline - 1ms] {
-    again = later.advance(time)
-    expect again.announcements.is_empty() and again.jobs.is_empty() and again.checks == Round {}
-  }
 }
 
 fn World.run_checks(edit self, round: Round) {
@@ -567,8 +550,7 @@ fn World.run_checks(edit self, round: Round) {
 
 fn number_of(address: Str) -> InstanceId { address.to_int() else panic("an address is a number") }
 
-fn World.end_check(edit self, edit worker: Scheduler, address: Str, verdict: Verdict) {
-  worker.check_ended(number_of(address), verdict, @now)
+fn World.end_check(edit self, address: Str, verdict: Verdict) {
   has_result = @checks.swap_remove(address) == :wanted and @is_in_use(address)
   edit process = @processes.get(address) else return
   process.check_at = @now + check_interval
@@ -622,18 +604,9 @@ fn World.suffer(edit self, preview: PreviewId, lost: [Text], dead_tree: Text) {
   }
 }
 
-fn World.push(
-  edit self,
-  edit worker: Scheduler,
-  preview: PreviewId,
-  declared: [Declared],
-  is_urgent: Bool = false,
-) {
+// Returns the revision's name.
+fn World.push(edit self, preview: PreviewId, declared: [Declared], is_urgent: Bool) -> Text {
   revision = "r{@pushed.size}"
-  if declared.sum(service => Int(service.memory_mb)) > @limit_mb {
-    return @push_refused(edit worker, preview, declared, is_urgent)
-  }
-
   @pushed[revision] = copy declared
   @open.get_or_insert(preview, Revisions { wanted: revision }).wanted = revision
   @open[preview].repairs = 0
@@ -650,22 +623,15 @@ fn World.push(
     @return_to_line(preview)
   }
 
-  worker.push(preview, revision, declared, @now, is_urgent)
+  revision
 }
 
-// It's answered at once, and changes nothing.
-fn World.push_refused(
-  edit self,
-  edit worker: Scheduler,
-  preview: PreviewId,
-  declared: [Declared],
-  is_urgent: Bool,
-) {
-  @due.push(Answer { preview, text: "failed refused" })
-  worker.push(preview, "refused", declared, @now, is_urgent)
+// A push that's refused is answered at once, and changes nothing.
+fn World.refuse(edit self, preview: PreviewId, revision: Str) {
+  @due.push(Answer { preview, text: "failed {revision}" })
 }
 
-fn World.visit(edit self, edit worker: Scheduler, preview: PreviewId) {
+fn World.visit(edit self, preview: PreviewId) {
   if edit @sites.get(preview) is some(site) {
     site.used_at = @now
   } else if not @open.has(preview) {
@@ -676,18 +642,15 @@ fn World.visit(edit self, edit worker: Scheduler, preview: PreviewId) {
     @open[preview].repairs = 0
     @join_line(preview)
   }
-
-  worker.visit(preview, @now)
 }
 
-fn World.close(edit self, edit worker: Scheduler, preview: PreviewId) {
+fn World.close(edit self, preview: PreviewId) {
   @open.swap_remove(preview)
   @sites.swap_remove(preview)
   _ = @end_start(preview)
   @leave_line(preview)
   for _, edit wait in @waits { wait.passers.swap_remove(preview) }
   @due.push(Answer { preview, text: "closed" })
-  worker.close(preview)
 }
 
 fn World.give_up(edit self, preview: PreviewId) {
@@ -697,13 +660,11 @@ fn World.give_up(edit self, preview: PreviewId) {
   if revisions.last_ready is some(revision) { revisions.wanted = revision }
 }
 
-fn World.end_helper(edit self, edit worker: Scheduler, address: Str, succeeds_now: Bool) {
-  id = number_of(address)
-  was_starting = @processes[address].state is :starting
-  if was_starting and succeeds_now {
+fn World.end_helper(edit self, address: Str, is_success: Bool) {
+  was_starting = @is_starting(address)
+  if was_starting and is_success {
     @processes[address].state = :up
     @processes[address].check_at = @now + check_interval
-    worker.start_succeeded(id, address, @now)
   } else if was_starting {
     @processes[address].state = :broken
     Process { tree, is_lost, .. } = copy @processes[address]
@@ -711,23 +672,19 @@ fn World.end_helper(edit self, edit worker: Scheduler, address: Str, succeeds_no
     for preview, revision in copy @underway {
       if not is_lost and @trees(preview, revision).has(tree) { @give_up(preview) }
     }
-
-    worker.start_failed(id, "no")
-  } else if succeeds_now {
+  } else if is_success {
     @processes.swap_remove(address)
-    worker.stop_succeeded(id)
   } else {
     @processes[address].state = :broken
     @processes[address].retry_at = @now + 30s
     @reports.push("stop_failed {address}")
-    worker.stop_failed(id, "no", @now)
   }
 }
 
 // Every preview that's serving, starting or waiting is announced as asleep, once.
-fn World.shut_down(edit self, edit worker: Scheduler) {
+fn World.shut_down(edit self, announcements: [Announcement]) {
   var awake = Set.of(@sites.keys() + @underway.keys() + @line)
-  for announcement in worker.shut_down() {
+  for announcement in announcements {
     if announcement is :asleep(it) and not @is_due_an_answer(id_of(it.client, it.preview)) {
       preview = id_of(it.client, it.preview)
       expect awake.has(preview)
@@ -740,13 +697,8 @@ fn World.shut_down(edit self, edit worker: Scheduler) {
   expect awake.is_empty() and @due.is_empty() and @reports.is_empty()
 }
 
-// Begins another run, which has only the saved state to go by.
-fn World.restart(edit self, edit worker: Scheduler, is_crash: Bool, limit_mb: Megabytes) {
-  // A crash loses the events since the last save, and the worker saves after each `advance`.
-  if is_crash { @advance(edit worker) } else { @shut_down(edit worker) }
-  saved = json.decode<state.State>(json.encode(worker.state()))
-
-  // That's enough to stop everything in order, and to announce every preview as asleep.
+// What's saved is enough to stop everything in order, and to announce every preview as asleep.
+fn World.restart(edit self, saved: state.State, limit_mb: Megabytes) {
   calls = Map.of(saved.leftovers, it => ("{it.id}", it.calls.map(callee => "{callee}")))
   expect calls == Map.of_pairs(@processes.map((address, process) => (address, process.callees)))
   expect Set.of(saved.previews.map(it => it.id)) == Set.of(@open.keys())
@@ -756,40 +708,145 @@ fn World.restart(edit self, edit worker: Scheduler, is_crash: Bool, limit_mb: Me
     patience: @patience,
     max_helpers: @max_helpers,
     is_checked: @is_checked,
-    has_urgent_pushes: @has_urgent_pushes,
     pushed: @pushed,
     open: @open,
     used_ids: @used_ids,
   }
+}
 
-  worker = Scheduler(@settings(), saved)
+// What's generated for every story.
+data Premise { seed: u64, extra_hundreds: u8, has_urgent_pushes: Bool }
+
+// Tells the scheduler and the World the same events, and has the World judge what the scheduler
+// does.
+data Story { world: World, scheduler: Scheduler, rng: random.Rng, has_urgent_pushes: Bool }
+
+fn Story.new(
+  premise: Premise,
+  patience: Duration,
+  max_helpers: Int = 3,
+  is_checked: Bool = false,
+  max_extra_hundreds: Int = 9,
+) -> Story {
+  limit_mb: Megabytes = 500 + 100 * (Int(premise.extra_hundreds) % (max_extra_hundreds + 1))
+  world = World { limit_mb, patience, max_helpers, is_checked }
+  Story {
+    world,
+    scheduler: Scheduler(settings_for(world)),
+    rng: random.new(premise.seed),
+    has_urgent_pushes: premise.has_urgent_pushes,
+  }
+}
+
+fn settings_for(world: World) -> Settings {
+  Settings {
+    limit_mb: world.limit_mb,
+    idle_after,
+    patience: world.patience,
+    max_helpers: world.max_helpers,
+    check_interval: if world.is_checked { check_interval } else { none },
+  }
+}
+
+fn Story.push(edit self, preview: PreviewId, declared: [Declared], is_urgent: Bool = false) {
+  if declared.sum(service => Int(service.memory_mb)) > @world.limit_mb {
+    return @push_refused(preview, declared, is_urgent)
+  }
+
+  revision = @world.push(preview, declared, is_urgent)
+  @scheduler.push(preview, revision, declared, @world.now, is_urgent)
+}
+
+fn Story.push_refused(edit self, preview: PreviewId, declared: [Declared], is_urgent: Bool) {
+  @world.refuse(preview, "refused")
+  @scheduler.push(preview, "refused", declared, @world.now, is_urgent)
+}
+
+fn Story.push_random(edit self, preview: PreviewId, is_urgent: Bool = false) {
+  declared = random_services(edit @rng)
+  @push(preview, declared, is_urgent)
+}
+
+fn Story.visit(edit self, preview: PreviewId) {
+  @world.visit(preview)
+  @scheduler.visit(preview, @world.now)
+}
+
+fn Story.close(edit self, preview: PreviewId) {
+  @world.close(preview)
+  @scheduler.close(preview)
+}
+
+fn Story.end_helper(edit self, address: Str, is_success: Bool) {
+  id = number_of(address)
+  match (@world.is_starting(address), is_success) {
+    (true, true) => @scheduler.start_succeeded(id, address, @world.now)
+    (true, false) => @scheduler.start_failed(id, "no")
+    (false, true) => @scheduler.stop_succeeded(id)
+    (false, false) => @scheduler.stop_failed(id, "no", @world.now)
+  }
+
+  @world.end_helper(address, is_success)
+}
+
+fn Story.end_check(edit self, address: Str, verdict: Verdict) {
+  @world.end_check(address, verdict)
+  @scheduler.check_ended(number_of(address), verdict, @world.now)
+}
+
+fn Story.advance(edit self) {
+  now = @world.now
+  @world.judge(@scheduler.advance(now))
+
+  // The worker may now wait until the deadline, so nothing can be left for an earlier call.
+  deadline = @scheduler.next_deadline(now) else (now + 24h)
+  var later = copy @scheduler
+  for time in [now, deadline - 1ms] {
+    again = later.advance(time)
+    expect again.announcements.is_empty() and again.jobs.is_empty() and again.checks == Round {}
+  }
+}
+
+// The worker hands over all that has arrived before it calls `advance`. This is how many events and
+// helper results that is, on average.
+type BatchSize = Int where 1 <= it <= 6
+
+fn Story.maybe_advance(edit self, batch_size: BatchSize) {
+  if @rng.below(batch_size) == 0 { @advance() }
+}
+
+// Begins another run, which has only the saved state to go by.
+fn Story.restart(edit self, is_crash: Bool, limit_mb: Megabytes) {
+  // A crash loses the events since the last save, and the worker saves after each `advance`.
+  if is_crash { @advance() } else { @world.shut_down(@scheduler.shut_down()) }
+  saved = json.decode<state.State>(json.encode(@scheduler.state()))
+  @world.restart(saved, limit_mb)
+  @scheduler = Scheduler(settings_for(@world), saved)
 }
 
 // Lets every helper succeed and time pass, until the scheduler has nothing more to do by then.
-fn World.run_out(edit self, edit worker: Scheduler, until: Duration = forever) {
+fn Story.run_out(edit self, until: Duration = forever) {
   loop {
-    @advance(edit worker)
-    if @busy().first() is some(address) {
-      @end_helper(edit worker, address, true)
+    @advance()
+    if @world.busy().first() is some(address) {
+      @end_helper(address, true)
     } else {
-      @now = min(worker.next_deadline(@now) else return, until)
-      if @now == until { return }
+      @world.now = min(@scheduler.next_deadline(@world.now) else return, until)
+      if @world.now == until { return }
     }
   }
 }
 
-// Lets five minutes pass, in which every helper succeeds at once, except for the stops of these
-// processes. Those time out at the end.
-fn World.wait_for_hung_stops(edit self, edit worker: Scheduler, hung: [Text]) {
-  loop {
-    @advance(edit worker)
-    quick =
-      @busy().filter(address => not hung.has(address) or @processes[address].state is :starting)
-    @end_helper(edit worker, quick.first() else break, true)
-  }
+// Everyone gets an answer, and all that's left running is what the ready previews use.
+fn Story.expect_good_end(edit self) {
+  @run_out()
+  expect @world.line.is_empty() and @world.underway.is_empty()
+  in_use = @world.sites.values().flat_map(site => site.addresses)
+  expect Set.of(@world.processes.keys()) == Set.of(in_use)
 
-  @now += 5m
-  for address in @busy() { @end_helper(edit worker, address, false) }
+  for preview in @world.open.keys() { @close(preview) }
+  @run_out()
+  expect @world.processes.is_empty()
 }
 
 // Up to 500 MB of services, with few enough versions that previews often have some in common.
@@ -806,341 +863,266 @@ fn random_services(edit rng: random.Rng) -> List<Declared> {
   })
 }
 
-fn World.refused_services(self, edit rng: random.Rng) -> List<Declared> {
+fn refused_services(edit rng: random.Rng, limit_mb: Megabytes) -> List<Declared> {
   services(match rng.below(5) {
     0 => ""
     1 => "web:1 web:2"
     2 => "web:1>db"
     3 => "web:1>api api:1>web"
-    else => "web:1:1 db:1:{@limit_mb}"
+    else => "web:1:1 db:1:{limit_mb}"
   })
 }
 
-fn World.act(edit self, edit worker: Scheduler, edit rng: random.Rng) {
-  if rng.choice(@checks.keys()) is some(address) and rng.below(4) == 0 {
-    verdict: Verdict = match rng.below(4) {
+// Has one random thing happen.
+fn Story.act(edit self) {
+  if @rng.choice(@world.checks.keys()) is some(address) and @rng.below(4) == 0 {
+    verdict: Verdict = match @rng.below(4) {
       0 => :alive
       1 => :failed("no")
       else => :dead
     }
 
-    return @end_check(edit worker, address, verdict)
+    return @end_check(address, verdict)
   }
 
-  client = if rng.below(4) == 0 { "zeta" } else { "acme" }
-  preview = PreviewId { client, name: "pr-{rng.below(3)}" }
-  is_urgent = @has_urgent_pushes and rng.below(2) == 0
-  match rng.below(22) {
-    0..=2 => @push(edit worker, preview, random_services(edit rng), is_urgent)
-    3 => @push_refused(edit worker, preview, @refused_services(edit rng), is_urgent)
-    4..=5 => @visit(edit worker, preview)
-    6 => @close(edit worker, preview)
-    7..=8 => @now += 5m * rng.below(3)
-    9 => @now += 15s
-    else => if rng.choice(@busy()) is some(address) {
-      @end_helper(edit worker, address, rng.below(8) > 0)
+  client = if @rng.below(4) == 0 { "zeta" } else { "acme" }
+  preview = id_of(client, "pr-{@rng.below(3)}")
+  is_urgent = @has_urgent_pushes and @rng.below(2) == 0
+  match @rng.below(22) {
+    0..=2 => @push_random(preview, is_urgent)
+    3 => @push_refused(preview, refused_services(edit @rng, @world.limit_mb), is_urgent)
+    4..=5 => @visit(preview)
+    6 => @close(preview)
+    7..=8 => @world.now += 5m * @rng.below(3)
+    9 => @world.now += 15s
+    else => if @rng.choice(@world.busy()) is some(address) {
+      @end_helper(address, @rng.below(8) > 0)
     }
   }
 }
 
-// Everyone gets an answer, and all that's left running is what the ready previews use.
-fn World.expect_good_end(edit self, edit worker: Scheduler) {
-  @run_out(edit worker)
-  expect @line.is_empty() and @underway.is_empty()
-  in_use = @sites.values().flat_map(site => site.addresses)
-  expect Set.of(@processes.keys()) == Set.of(in_use)
-
-  for preview in @open.keys() { @close(edit worker, preview) }
-  @run_out(edit worker)
-  expect @processes.is_empty()
+// Has this many random things happen, and lets the scheduler act after each.
+fn Story.play(edit self, count: Int) {
+  for _ in 0..count {
+    @act()
+    @advance()
+  }
 }
 
-// The worker hands over all that has arrived before it calls `advance`. This is how many events and
-// helper results that is, on average.
-type BatchSize = Int where 1 <= it <= 6
-
 test "the rules hold in any story" (
-  seed: u64,
-  extra_hundreds: u8,
+  premise: Premise,
   batch_size: BatchSize,
   patience: Patience,
   is_checked: Bool,
-  has_urgent_pushes: Bool,
 ) {
-  limit_mb: Megabytes = 500 + 100 * (Int(extra_hundreds) % 10)
-  var world = World {
-    limit_mb,
-    patience: patience.time,
-    max_helpers: 3,
-    is_checked,
-    has_urgent_pushes,
-  }
-
-  var worker = Scheduler(world.settings()), rng = random.new(seed)
+  var story = Story(premise, patience.time, is_checked: is_checked)
   for _ in 0..500 {
-    world.act(edit worker, edit rng)
-    if rng.below(100) == 0 {
-      world.restart(edit worker, is_crash: rng.below(2) == 0, limit_mb: 300 + 100 * rng.below(12))
+    story.act()
+    if story.rng.below(100) == 0 {
+      story.restart(is_crash: story.rng.below(2) == 0, limit_mb: 300 + 100 * story.rng.below(12))
     }
 
-    if rng.below(batch_size) == 0 { world.advance(edit worker) }
+    story.maybe_advance(batch_size)
   }
 
-  world.expect_good_end(edit worker)
+  story.expect_good_end()
+}
+
+// Lets five minutes pass, in which every helper succeeds at once, except for the stops of these
+// processes. Those time out at the end.
+fn wait_for_hung_stops(edit story: Story, hung: [Text]) {
+  loop {
+    story.advance()
+    quick = story.world.busy().filter(it => not hung.has(it) or story.world.is_starting(it))
+    story.end_helper(quick.first() else break, true)
+  }
+
+  story.world.now += 5m
+  for address in story.world.busy() { story.end_helper(address, false) }
 }
 
 type HelperCount = Int where 1 <= it <= 3
 
 test "stops that hang forever hold up only what needs their memory" (
-  seed: u64,
-  extra_hundreds: u8,
+  premise: Premise,
   max_helpers: HelperCount,
   patience: Patience,
   is_checked: Bool,
-  has_urgent_pushes: Bool,
 ) {
-  limit_mb: Megabytes = 500 + 100 * (Int(extra_hundreds) % 30)
-  var world = World {
-    limit_mb,
-    patience: patience.time,
-    max_helpers,
-    is_checked,
-    has_urgent_pushes,
-  }
-
-  var worker = Scheduler(world.settings()), rng = random.new(seed)
-  for _ in 0..100 {
-    world.act(edit worker, edit rng)
-    world.advance(edit worker)
-  }
+  var story = Story(premise, patience.time, max_helpers, is_checked, max_extra_hundreds: 29)
+  story.play(100)
 
   // Most of what's running will never stop, and then every preview is pushed again.
-  hung = world.processes.keys().filter(_ => rng.below(4) > 0)
-  for preview in world.open.keys() { world.push(edit worker, preview, random_services(edit rng)) }
+  hung = story.world.processes.keys().filter(_ => story.rng.below(4) > 0)
+  previews = story.world.open.keys()
+  for preview in previews { story.push_random(preview) }
 
   // A stop that has just failed can't be tried again in the first five minutes, which pass at once.
-  if world.processes.any((at, it) => not hung.has(at) and (it.retry_at else 0s) > world.now) {
-    world.wait_for_hung_stops(edit worker, hung)
+  now = story.world.now
+  if story.world.processes.any((at, it) => not hung.has(at) and (it.retry_at else 0s) > now) {
+    wait_for_hung_stops(edit story, hung)
   }
 
   // That's long enough for each stop to have its turn, and for each preview to go idle.
-  for _ in 0..hung.size + 3 * world.open.size + 1 { world.wait_for_hung_stops(edit worker, hung) }
+  for _ in 0..hung.size + 3 * previews.size + 1 { wait_for_hung_stops(edit story, hung) }
+  world = story.world
   expect world.underway.is_empty()
   expect world.processes.all((address, _) => hung.has(address) or not world.may_stop(address))
 }
 
 test "if nobody visits, no stream of new previews keeps an earlier one waiting" (
-  seed: u64,
-  extra_hundreds: u8,
+  premise: Premise,
   patience: Patience,
   is_checked: Bool,
-  has_urgent_pushes: Bool,
 ) {
-  limit_mb: Megabytes = 500 + 100 * (Int(extra_hundreds) % 10)
-  var world = World {
-    limit_mb,
-    patience: patience.time,
-    max_helpers: 3,
-    is_checked,
-    has_urgent_pushes,
-  }
-
-  var worker = Scheduler(world.settings()), rng = random.new(seed)
-  for _ in 0..60 {
-    world.act(edit worker, edit rng)
-    world.advance(edit worker)
-  }
-
-  world.push(edit worker, id_of("zeta", "large"), services("web:large:{limit_mb - rng.below(300)}"))
+  var story = Story(premise, patience.time, is_checked: is_checked)
+  story.play(60)
+  large = services("web:large:{story.world.limit_mb - story.rng.below(300)}")
+  story.push(id_of("zeta", "large"), large)
 
   // Once patience has run out and any failed stop has been retried, each of them waits only for the
   // one before it to go idle.
-  earlier = copy world.line
-  all_overdue_at = world.now + patience.time
-  var time_limit = world.now + max(patience.time, 30s) + idle_after * earlier.size
-  while world.now <= time_limit and world.line.any(preview => earlier.has(preview)) {
-    name = "new-{world.pushed.size}"
-    declared = services("web:{name}:{1 + rng.below(300)}")
-    is_urgent = has_urgent_pushes and rng.below(4) > 0
-    world.push(edit worker, id_of("acme", name), declared, is_urgent)
+  earlier = copy story.world.line
+  all_overdue_at = story.world.now + patience.time
+  var time_limit = story.world.now + max(patience.time, 30s) + idle_after * earlier.size
+  while story.world.now <= time_limit and story.world.line.any(it => earlier.has(it)) {
+    name = "new-{story.world.pushed.size}"
+    declared = services("web:{name}:{1 + story.rng.below(300)}")
+    is_urgent = premise.has_urgent_pushes and story.rng.below(4) > 0
+    story.push(id_of("acme", name), declared, is_urgent)
 
     // An urgent one that comes in time is one more to wait for.
-    if is_urgent and world.now < all_overdue_at { time_limit += idle_after }
-    next_push = world.now + 1m * (1 + rng.below(9))
-    world.run_out(edit worker, until: next_push)
-    world.now = next_push
+    if is_urgent and story.world.now < all_overdue_at { time_limit += idle_after }
+    next_push = story.world.now + 1m * (1 + story.rng.below(9))
+    story.run_out(until: next_push)
+    story.world.now = next_push
   }
 
-  expect not world.line.any(preview => earlier.has(preview))
+  expect not story.world.line.any(it => earlier.has(it))
 }
 
-// Plays a short story, and then pushes a large preview, for which others may have to stop.
-fn World.begin_large_preview(edit self, edit worker: Scheduler, edit rng: random.Rng) {
-  for _ in 0..60 {
-    @act(edit worker, edit rng)
-    @advance(edit worker)
-  }
-
-  @now += idle_after
-  large = services("db:large:50 web:large:{@limit_mb - 50 - rng.below(400)}>db")
-  @push(edit worker, id_of("zeta", "large"), large)
-  @advance(edit worker)
+// Plays a short story, and then pushes a large preview, for which others may have to stop. Returns
+// the previews that are starting by then.
+fn begin_large_preview(edit story: Story) -> List<PreviewId> {
+  story.play(60)
+  story.world.now += idle_after
+  large = services("db:large:50 web:large:{story.world.limit_mb - 50 - story.rng.below(400)}>db")
+  story.push(id_of("zeta", "large"), large)
+  story.advance()
+  story.world.underway.keys()
 }
 
 test "however many pushes follow, a starting preview waits only for what was there before it" (
-  seed: u64,
-  extra_hundreds: u8,
-  has_urgent_pushes: Bool,
+  premise: Premise,
 ) {
-  limit_mb: Megabytes = 500 + 100 * (Int(extra_hundreds) % 10)
-  var world = World {
-    limit_mb,
-    patience: 1h,
-    max_helpers: 99,
-    is_checked: false,
-    has_urgent_pushes,
-  }
-
-  var worker = Scheduler(world.settings()), rng = random.new(seed)
-  world.begin_large_preview(edit worker, edit rng)
-  earlier = world.underway.keys()
-  later = List.filled_by(4, number => id_of("beta", "later-{number}"))
+  var story = Story(premise, patience: 1h, max_helpers: 99)
+  earlier = begin_large_preview(edit story)
   for round in 0..100 {
     if round < 20 {
-      declared = services("web:{round}:{1 + rng.below(300)}")
-      world.push(edit worker, later[rng.below(4)], declared, has_urgent_pushes)
-      world.now += 5m * rng.below(3)
-      world.advance(edit worker)
+      declared = services("web:{round}:{1 + story.rng.below(300)}")
+      later = id_of("beta", "later-{story.rng.below(4)}")
+      story.push(later, declared, premise.has_urgent_pushes)
+      story.world.now += 5m * story.rng.below(3)
+      story.advance()
     }
 
     // No stop of a later service ever ends.
-    ending = world.busy().filter(address => {
-      world.processes[address].state is :starting
-        or not world.processes[address].tree.starts_with("beta/")
+    ending = story.world.busy().filter(address => {
+      story.world.is_starting(address)
+        or not story.world.processes[address].tree.starts_with("beta/")
     })
 
-    if rng.choice(ending) is some(address) { world.end_helper(edit worker, address, true) }
-    world.advance(edit worker)
+    if story.rng.choice(ending) is some(address) { story.end_helper(address, true) }
+    story.advance()
   }
 
-  expect not earlier.any(preview => world.underway.has(preview))
+  expect not earlier.any(preview => story.world.underway.has(preview))
 }
 
 test "pushes that share old services can't keep a starting preview from finishing either" (
-  seed: u64,
-  extra_hundreds: u8,
+  premise: Premise,
   max_helpers: HelperCount,
-  has_urgent_pushes: Bool,
 ) {
-  limit_mb: Megabytes = 500 + 100 * (Int(extra_hundreds) % 10)
-  var world = World { limit_mb, patience: 1h, max_helpers, is_checked: false, has_urgent_pushes }
-  var worker = Scheduler(world.settings()), rng = random.new(seed)
-  world.begin_large_preview(edit worker, edit rng)
-  earlier = world.underway.keys()
+  var story = Story(premise, patience: 1h, max_helpers: max_helpers)
+  earlier = begin_large_preview(edit story)
   var running = List<Text>()
   for _ in 0..100 {
-    later = id_of("acme", "later-{rng.below(3)}")
-    if rng.below(3) == 0 {
-      world.close(edit worker, later)
+    later = id_of("acme", "later-{story.rng.below(3)}")
+    if story.rng.below(3) == 0 {
+      story.close(later)
     } else {
-      world.push(edit worker, later, random_services(edit rng), has_urgent_pushes)
+      story.push_random(later, premise.has_urgent_pushes)
     }
 
     // The helpers end one at a time, in the order they began.
-    world.advance(edit worker)
-    for address in world.busy() { running.push_unique(address) }
-    if not running.is_empty() { world.end_helper(edit worker, running.remove(0), true) }
+    story.advance()
+    for address in story.world.busy() { running.push_unique(address) }
+    if not running.is_empty() { story.end_helper(running.remove(0), true) }
   }
 
-  expect not earlier.any(preview => world.underway.has(preview))
+  expect not earlier.any(preview => story.world.underway.has(preview))
 }
 
 // Ordinary stories have so many pushes that a preview seldom runs out of repairs.
-test "the rules hold while services keep dying" (
-  seed: u64,
-  extra_hundreds: u8,
-  batch_size: BatchSize,
-  has_urgent_pushes: Bool,
-) {
-  limit_mb: Megabytes = 500 + 100 * (Int(extra_hundreds) % 10)
-  var world = World { limit_mb, patience: 0s, max_helpers: 3, is_checked: true, has_urgent_pushes }
-  var worker = Scheduler(world.settings()), rng = random.new(seed)
+test "the rules hold while services keep dying" (premise: Premise, batch_size: BatchSize) {
+  var story = Story(premise, patience: 0s, is_checked: true)
   for _ in 0..400 {
-    match rng.below(8) {
-      0..=1 => world.act(edit worker, edit rng)
-      2 => world.now += check_interval
-      3 => if rng.choice(world.checks.keys()) is some(address) {
-        world.end_check(edit worker, address, :dead)
+    match story.rng.below(8) {
+      0..=1 => story.act()
+      2 => story.world.now += check_interval
+      3 => if story.rng.choice(story.world.checks.keys()) is some(address) {
+        story.end_check(address, :dead)
       }
-      else => if rng.choice(world.busy()) is some(address) {
-        world.end_helper(edit worker, address, rng.below(16) > 0)
+      else => if story.rng.choice(story.world.busy()) is some(address) {
+        story.end_helper(address, story.rng.below(16) > 0)
       }
     }
 
-    if rng.below(batch_size) == 0 { world.advance(edit worker) }
+    story.maybe_advance(batch_size)
   }
 
-  world.expect_good_end(edit worker)
+  story.expect_good_end()
 }
 
 // Ordinary stories seldom have a stop fail while several previews are starting.
-test "the rules hold while stops keep failing" (
-  seed: u64,
-  extra_hundreds: u8,
-  batch_size: BatchSize,
-  has_urgent_pushes: Bool,
-) {
-  limit_mb: Megabytes = 500 + 100 * (Int(extra_hundreds) % 10)
-  var world = World { limit_mb, patience: 1h, max_helpers: 8, is_checked: false, has_urgent_pushes }
-  var worker = Scheduler(world.settings()), rng = random.new(seed)
+test "the rules hold while stops keep failing" (premise: Premise, batch_size: BatchSize) {
+  var story = Story(premise, patience: 1h, max_helpers: 8)
   for _ in 0..300 {
-    preview = id_of("acme", "pr-{rng.below(6)}")
-    match rng.below(8) {
-      0..=1 => world.push(edit worker, preview, random_services(edit rng), has_urgent_pushes)
-      2 => world.close(edit worker, preview)
-      3 => world.now += 5m
-      else => if rng.choice(world.busy()) is some(address) {
-        is_start = world.processes[address].state is :starting
-        world.end_helper(edit worker, address, is_start or rng.below(2) == 0)
+    preview = id_of("acme", "pr-{story.rng.below(6)}")
+    match story.rng.below(8) {
+      0..=1 => story.push_random(preview, premise.has_urgent_pushes)
+      2 => story.close(preview)
+      3 => story.world.now += 5m
+      else => if story.rng.choice(story.world.busy()) is some(address) {
+        story.end_helper(address, story.world.is_starting(address) or story.rng.below(2) == 0)
       }
     }
 
-    if rng.below(batch_size) == 0 { world.advance(edit worker) }
+    story.maybe_advance(batch_size)
   }
 
-  world.expect_good_end(edit worker)
+  story.expect_good_end()
 }
 
 // Ordinary stories seldom have a replacement that needs no start.
 test "the rules hold while replacements keep dropping services" (
-  seed: u64,
-  extra_hundreds: u8,
+  premise: Premise,
   batch_size: BatchSize,
   patience: Patience,
   is_checked: Bool,
-  has_urgent_pushes: Bool,
 ) {
-  limit_mb: Megabytes = 500 + 100 * (Int(extra_hundreds) % 10)
-  var world = World {
-    limit_mb,
-    patience: patience.time,
-    max_helpers: 3,
-    is_checked,
-    has_urgent_pushes,
-  }
-
-  var worker = Scheduler(world.settings()), rng = random.new(seed)
+  var story = Story(premise, patience.time, is_checked: is_checked)
   for _ in 0..300 {
-    preview = id_of("acme", "pr-{rng.below(3)}")
-    if rng.below(6) == 0 and world.open.get(preview)?.last_ready is some(revision) {
-      callees = world.pushed[revision].filter(service => service.calls.is_empty())
-      world.push(edit worker, preview, callees)
+    preview = id_of("acme", "pr-{story.rng.below(3)}")
+    if story.rng.below(6) == 0 and story.world.open.get(preview)?.last_ready is some(revision) {
+      callees = story.world.pushed[revision].filter(service => service.calls.is_empty())
+      story.push(preview, callees)
     } else {
-      world.act(edit worker, edit rng)
+      story.act()
     }
 
-    if rng.below(batch_size) == 0 { world.advance(edit worker) }
+    story.maybe_advance(batch_size)
   }
 
-  world.expect_good_end(edit worker)
+  story.expect_good_end()
 }
