@@ -1,0 +1,706 @@
+// A model that checks the rules of NOTES.md from outside. It knows only what was asked, announced
+// and given to helpers, and uses none of the scheduler's state or code.
+import /src/announcements { Announcement }
+import /src/checks { Round, Verdict }
+import /src/host { InstanceId, PreviewId, Recipe }
+import /src/plans { Declared, Megabytes }
+import /src/scheduler { Actions, Endpoint }
+import /src/state
+
+pub const idle_after = 10m
+pub const check_interval = 20s
+
+pub type State = starting | up | broken | stopping
+pub type CheckState = wanted | cut_short
+
+// `tree` spells out a service and all that it calls, as in "acme/web:1:100(acme/db:2:200())".
+pub data Process {
+  tree: Text,
+  memory_mb: Int,
+  callees: List<Text>,
+  state: State,
+  turn: Int,                   // That of the preview which was first given its memory.
+  retry_at: Duration? = none,  // Set once a stop has failed.
+  is_lost: Bool = false,
+  check_at: Duration = 0s,
+  is_failing_checks: Bool = false,
+}
+
+pub data Site { addresses: List<Text>, used_at: Duration }
+pub type Sites = Map<PreviewId, Site>
+
+// The memory of some services, by their trees, so that a shared one is listed once.
+pub type Trees = Map<Text, Int>
+
+// Memory that a starting preview was given for a service that hasn't begun.
+data Promise { tree: Text, memory_mb: Int, turn: Int }
+
+// The revision that a preview would start, and the one that it would go back to.
+pub data Revisions { wanted: Text, last_ready: Text? = none, repairs: Int = 0 }
+
+// An announcement that an event calls for by itself, such as "failed r3".
+pub data Answer { preview: PreviewId, text: Text }
+
+// When a preview joined the line, who was overdue then and still waits, and who has passed it.
+pub data Wait {
+  since: Duration,
+  kind: WaitKind,
+  found_overdue: List<PreviewId> = [],
+  passers: Set<PreviewId> = Set(),
+}
+
+pub type WaitKind = returned | urgent | ordinary
+
+pub data World {
+  limit_mb: Megabytes,
+  patience: Duration,
+  max_helpers: Int,
+  is_checked: Bool,
+  now: Duration = 0s,
+  processes: Map<Text, Process> = Map(),  // By address, which is the instance's number.
+  used_ids: Set<InstanceId> = Set(),
+  sites: Sites = Map(),                       // What has been announced as ready, and still is.
+  pushed: Map<Text, List<Declared>> = Map(),  // By revision.
+  open: Map<PreviewId, Revisions> = Map(),
+  line: List<PreviewId> = [],  // The previews that were asked for, and have no memory yet.
+  waits: Map<PreviewId, Wait> = Map(),
+  told_to_wait: Set<PreviewId> = Set(),
+  underway: Map<PreviewId, Text> = Map(),  // The revisions announced as starting, oldest first.
+  sleepers: Sites = Map(),  // Those that were just put to sleep, until it's known what for.
+  due: List<Answer> = [],
+  reports: List<Text> = [],  // What's still to be announced of services, such as "died 3".
+  checks: Map<Text, CheckState> = Map(),  // Those that are running, by address.
+  survivors: Map<PreviewId, List<Text>> = Map(),  // The addresses that each repair has to keep.
+  turn_count: Int = 0,  // How many times a preview has been given memory.
+  turns: Map<PreviewId, Int> = Map(),  // Which of those times was each preview's last.
+  unbegun: Map<Text, Int> = Map(),  // The turns of the services that haven't begun, by their trees.
+}
+
+fn tree_of(client: Str, name: Str, all: [Declared]) -> Text {
+  service = all.first_where(each => each.name == name) else panic("undeclared")
+  callees = service.calls.map(callee => tree_of(client, callee, all)).sorted()
+  "{client}/{name}:{service.version}:{service.memory_mb}({callees.join(" ")})"
+}
+
+fn total_mb(parts: [Trees]) -> Int {
+  Map.of_pairs(parts.flat_map(part => part.map((tree, memory_mb) => (tree, memory_mb))))
+    .values()
+    .sum()
+}
+
+fn World.trees(self, preview: PreviewId, revision: Str) -> Trees {
+  all = @pushed[revision]
+  Map.of(all, service => (tree_of(preview.client, service.name, all), Int(service.memory_mb)))
+}
+
+// Adds these processes and all that they call. One that's lost, or failed to stop, is shared with
+// nobody.
+fn World.add_processes(self, edit trees: Trees, addresses: [Text]) {
+  for address in addresses {
+    process = @processes[address]
+    is_shared = process.retry_at is none and not process.is_lost
+    trees[if is_shared { process.tree } else { address }] = process.memory_mb
+    @add_processes(edit trees, process.callees)
+  }
+}
+
+fn World.add_revision(self, edit trees: Trees, preview: PreviewId, revision: Str) {
+  for tree, memory_mb in @trees(preview, revision) { trees[tree] = memory_mb }
+}
+
+// What failed stops hold.
+fn World.stuck(self) -> Trees {
+  var trees: Trees = Map()
+  @add_processes(edit trees, @processes.keys().filter(at => @processes[at].retry_at is not none))
+  trees
+}
+
+// The memory that it takes to keep these sites, the previews that are starting, whatever failed to
+// stop, and some more services.
+fn World.promised_mb(self, kept: [Site], more: Trees = Map()) -> Int {
+  var trees = @stuck()
+  for site in kept { @add_processes(edit trees, site.addresses) }
+  for preview, revision in @underway { @add_revision(edit trees, preview, revision) }
+  total_mb([trees, more])
+}
+
+fn World.is_overpromised(self) -> Bool { @promised_mb(@sites.values()) > @limit_mb }
+
+fn World.may_sleep(self, preview: PreviewId, site: Site) -> Bool {
+  @now - site.used_at >= idle_after and not @underway.has(preview)
+}
+
+fn World.sites_in_use(self) -> List<Site> {
+  @sites.filter_map((id, site) => if @may_sleep(id, site) { none } else { site })
+}
+
+// A revision counts with the site that it replaces, unless the two could never fit together.
+fn World.needs(self, preview: PreviewId) -> Trees {
+  alone = @trees(preview, @open[preview].wanted)
+  var both = copy alone
+  if @sites.get(preview) is some(site) { @add_processes(edit both, site.addresses) }
+  if both.values().sum() <= @limit_mb { both } else { alone }
+}
+
+// Whether a preview in the line needs no more memory than there is, with every idle one asleep.
+fn World.has_room_for(self, preview: PreviewId) -> Bool {
+  @promised_mb(@sites_in_use(), @needs(preview)) <= @limit_mb
+}
+
+fn World.shares_everything(self, preview: PreviewId) -> Bool {
+  var awake: Trees = Map()
+  for _, site in @sites { @add_processes(edit awake, site.addresses) }
+  for other, revision in @underway { @add_revision(edit awake, other, revision) }
+  @trees(preview, @open[preview].wanted).all((tree, _) => awake.has(tree))
+}
+
+fn World.ahead_of(self, preview: PreviewId) -> List<PreviewId> {
+  copy @line[..@line.find(preview) else panic("it isn't in the line")]
+}
+
+fn World.is_overdue(self, preview: PreviewId) -> Bool { @now - @waits[preview].since >= @patience }
+
+// Those that the preview is a newcomer to.
+fn World.elders_of(self, preview: PreviewId) -> List<PreviewId> {
+  if @waits[preview].kind is :urgent { copy @waits[preview].found_overdue } else { [] }
+}
+
+fn World.passed_by(self, preview: PreviewId) -> List<PreviewId> {
+  @ahead_of(preview) + @elders_of(preview)
+}
+
+fn World.is_held_back(self, preview: PreviewId) -> Bool {
+  deserving = @line.filter(it => @is_overdue(it) and total_mb([@needs(it), @stuck()]) <= @limit_mb)
+  protected = deserving.first_where(it => not @elders_of(it).any(elder => deserving.has(elder)))
+    else return false
+  if not @passed_by(preview).has(protected) { return false }
+
+  var together: List<Trees> = [@needs(protected), @needs(preview), @stuck()]
+  for passer in @waits[protected].passers {
+    if @underway.has(passer) {
+      together.push(@needs(passer))
+    } else if @sites.get(passer) is some(site) and @now - site.used_at < idle_after {
+      var trees: Trees = Map()
+      @add_processes(edit trees, site.addresses)
+      together.push(trees)
+    }
+  }
+
+  total_mb(together) > @limit_mb and not @shares_everything(preview)
+}
+
+fn World.may_start(self, preview: PreviewId) -> Bool {
+  @has_room_for(preview) and not @is_held_back(preview)
+}
+
+// Whether this service is running or on its way, so that a preview can share it.
+fn World.is_begun(self, tree: Str) -> Bool {
+  @processes.any(
+    (_, process) => process.tree == tree
+      and process.state is :starting | :up
+      and not process.is_lost
+  )
+}
+
+fn World.begin_start(edit self, preview: PreviewId, revision: Str) {
+  @turn_count += 1
+  @turns[preview] = @turn_count
+  @underway[preview] = revision
+  @promise_services(preview)
+}
+
+fn World.promise_services(edit self, preview: PreviewId) {
+  for tree, _ in @trees(preview, @underway[preview]) {
+    if not @is_begun(tree) and not @unbegun.has(tree) { @unbegun[tree] = @turns[preview] }
+  }
+}
+
+// What calls a new copy of a service that died or failed is a new service, with a turn of its own.
+fn World.forget_turns_of_callers(edit self, callee: Str) {
+  @unbegun.retain((tree, _) => not tree.contains(callee))
+}
+
+// A service that hasn't begun has the earliest turn of any preview that was given its memory.
+fn World.promises(self) -> List<Promise> {
+  @underway.keys().flat_map(preview => {
+    @trees(preview, @underway[preview]).filter_map((tree, memory_mb) => {
+      Promise { tree, memory_mb, turn: min(try @unbegun.get(tree), @turns[preview]) }
+    })
+  })
+}
+
+// The memory that the starts up to this turn take, once all that was there before has stopped if it
+// can. It can't while it's in use or stuck, or while a later service calls it.
+fn World.memory_at(self, turn: Int) -> Int {
+  var staying = Set<Text>()
+  for address in reverse @processes.keys().sorted_by(it => number_of(it)) {
+    process = @processes[address]
+    is_wanted =
+      process.state is :starting | :up and not process.is_lost and @is_awaited(process.tree)
+    if is_wanted or @is_in_use(address) or process.retry_at is not none or process.turn > turn {
+      staying.add(address)
+    }
+
+    if staying.has(address) { staying.extend(process.callees) }
+  }
+
+  promised = Map.of(@promises().filter(it => it.turn <= turn), it => (it.tree, it.memory_mb))
+  staying.keys().sum(address => @processes[address].memory_mb) + promised.values().sum()
+}
+
+// Whether the memory is free, and no earlier preview will need it.
+fn World.can_spare_memory(self, tree: Str) -> Bool {
+  promises = @promises()
+  own = promises.filter(it => it.tree == tree).min_by(it => it.turn) else panic("it's unwanted")
+  @processes.values().sum(process => process.memory_mb) + own.memory_mb <= @limit_mb
+    and promises.all(it => it.turn >= own.turn or @memory_at(it.turn) + own.memory_mb <= @limit_mb)
+}
+
+// The services of starting previews that haven't begun, though all that they call is healthy.
+fn World.waiting_for_memory(self) -> List<Text> {
+  @underway.keys().flat_map(preview => {
+    all = @pushed[@underway[preview]]
+    all
+      .filter(service => service.calls.all(name => @is_up(tree_of(preview.client, name, all))))
+      .map(service => tree_of(preview.client, service.name, all))
+      .filter(tree => not @is_begun(tree))
+  })
+}
+
+fn World.is_up(self, tree: Str) -> Bool {
+  @processes.any((address, process) => process.tree == tree and @is_healthy(address))
+}
+
+// Whether the preview's starting revision is all up, and leaves out a service that it's serving.
+fn World.can_free_memory(self, preview: PreviewId) -> Bool {
+  site = @sites.get(preview) else return false
+  trees = @trees(preview, @underway[preview])
+  trees.all((tree, _) => @is_up(tree))
+    and site.addresses.any(address => not trees.has(@processes[address].tree))
+}
+
+fn World.replace_at_once(edit self, preview: PreviewId, revision: Str) {
+  trees = @trees(preview, revision)
+  addresses = @processes.keys().filter(it => @is_healthy(it) and trees.has(@processes[it].tree))
+  _ = @end_start(preview)
+  @serve(preview, revision, addresses)
+  @due.push(Answer { preview, text: "ready {revision} {addresses.sorted()}" })
+}
+
+fn World.serve(edit self, preview: PreviewId, revision: Str, addresses: [Text]) {
+  @sites[preview] = Site { addresses, used_at: @now }
+  @open[preview].last_ready = revision
+}
+
+// Returns the revision that the preview was starting, if any.
+fn World.end_start(edit self, preview: PreviewId) -> Text? {
+  revision = copy (try @underway.get(preview))
+  @underway.retain((other, _) => other != preview)
+  @survivors.swap_remove(preview)
+  revision
+}
+
+// Checks that the sleepers made enough room, and that none of them could have stayed, even if
+// every site with less right to its memory had gone instead.
+fn World.account_for_sleepers(edit self) {
+  for preview, site in @sleepers {
+    expect not @is_overpromised()
+    kept = @sites.filter_map((id, other) => {
+      is_ahead = (@line.has(id), other.used_at) >= (@line.has(preview), site.used_at)
+      if is_ahead or not @may_sleep(id, other) { other } else { none }
+    })
+
+    expect @promised_mb(kept + [site]) > @limit_mb
+  }
+
+  @sleepers.clear()
+}
+
+pub fn id_of(client: Str, name: Str) -> PreviewId { PreviewId { client, name } }
+
+fn World.hear(edit self, announcement: Announcement) {
+  match announcement {
+    :waiting(it) => @hear_waiting(id_of(it.client, it.preview), it.revision)
+    :starting(it) => @hear_starting(id_of(it.client, it.preview), it.revision)
+    :ready(it) => @hear_ready(id_of(it.client, it.preview), it.revision, it.addresses)
+    :asleep(it) => @hear_asleep(id_of(it.client, it.preview))
+    :failed(it) => @hear_answer(id_of(it.client, it.preview), "failed {it.revision}")
+    :unknown(it) => @hear_answer(id_of(it.client, it.preview), "unknown")
+    :closed(it) => @hear_answer(id_of(it.client, it.preview), "closed")
+    :stop_failed(it) => expect @reports.remove(0) == "stop_failed {it.instance}"
+    :check_failed(it) => expect @reports.remove(0) == "check_failed {it.instance}"
+    :died(it) => expect @reports.remove(0) == "died {it.instance}"
+    :down(it) => @hear_answer(id_of(it.client, it.preview), "down {it.revision}")
+    :rejected(_) => panic("the scheduler reads no lines")
+  }
+}
+
+fn World.is_due_an_answer(self, preview: PreviewId) -> Bool {
+  @due.any(answer => answer.preview == preview)
+}
+
+// A preview's answers come in the order of their events.
+fn World.hear_answer(edit self, preview: PreviewId, text: Str) {
+  at = @due.find_where(answer => answer.preview == preview) else panic("nobody asked for that")
+  expect @due.remove(at).text == text
+}
+
+// A starting preview loses its memory only if no sleep would make enough, and only after every
+// later one has.
+fn World.take_back_memory(edit self, preview: PreviewId) {
+  expect @promised_mb(@sites_in_use()) > @limit_mb
+  expect @underway.all((other, _) => @turns[other] <= @turns[preview])
+  _ = @end_start(preview)
+  @return_to_line(preview)
+}
+
+fn World.hear_waiting(edit self, preview: PreviewId, revision: Str) {
+  if @underway.has(preview) { @take_back_memory(preview) }
+  expect @line.has(preview) and @open[preview].wanted == revision
+  expect not @is_due_an_answer(preview) and @told_to_wait.add(preview)
+}
+
+fn World.hear_starting(edit self, preview: PreviewId, revision: Str) {
+  if @is_due_an_answer(preview) { return @hear_answer(preview, "starting {revision}") }
+  expect @line.has(preview) and @open[preview].wanted == revision
+
+  // No memory is given out while some is held only for a revision that could be replaced already.
+  expect not @underway.any((other, _) => @can_free_memory(other))
+
+  // It passes only those that couldn't start, before anyone was put to sleep for it.
+  var earlier = copy self
+  for id, site in @sleepers { earlier.sites[id] = site }
+  expect @line.first_where(other => earlier.may_start(other)) == preview
+  for other in @passed_by(preview) { @waits[other].passers.add(preview) }
+
+  // It takes nobody's memory, and replaces its site with no gap if the two can fit together.
+  @begin_start(preview, revision)
+  expect not @is_overpromised()
+  if @sleepers.get(preview) is some(site) {
+    var both = @trees(preview, revision)
+    @add_processes(edit both, site.addresses)
+    expect both.values().sum() > @limit_mb
+  }
+
+  @account_for_sleepers()
+  @leave_line(preview)
+}
+
+fn World.hear_ready(edit self, preview: PreviewId, revision: Str, addresses: Map<Text, Text>) {
+  if @is_due_an_answer(preview) {
+    return @hear_answer(preview, "ready {revision} {addresses.values().sorted()}")
+  }
+
+  if @survivors.get(preview) is some(kept) { expect kept.all(it => addresses.values().has(it)) }
+  expect @end_start(preview) == revision
+  declared = @pushed[revision]
+  expect addresses.size == declared.size
+  for name, address in addresses {
+    expect @is_healthy(address)
+    expect @processes[address].tree == tree_of(preview.client, name, declared)
+    expect @processes[address].callees.all(callee => addresses.values().has(callee))
+  }
+
+  @serve(preview, revision, addresses.values())
+}
+
+fn World.hear_asleep(edit self, preview: PreviewId) {
+  if @is_due_an_answer(preview) { return @hear_answer(preview, "asleep") }
+
+  // This is only so if memory that was counted on has got stuck.
+  is_making_up = @is_overpromised()
+  site = @sites.swap_remove(preview) else panic("it wasn't awake")
+  expect @may_sleep(preview, site)
+  @sleepers[preview] = site
+  if is_making_up and not @is_overpromised() { @account_for_sleepers() }
+}
+
+fn World.join_line(edit self, preview: PreviewId) {
+  if @line.has(preview) { return }
+  found_overdue = @line.filter(other => @is_overdue(other))
+  @line.push(preview)
+  @waits[preview] = Wait { since: @now, kind: :ordinary, found_overdue }
+}
+
+fn World.move_up(edit self, preview: PreviewId) {
+  if @waits[preview].kind is not :ordinary { return }
+  @line.retain(other => other != preview)
+  @line.insert(@waits.count((_, wait) => wait.kind is :returned | :urgent), preview)
+  @waits[preview].kind = :urgent
+}
+
+fn World.return_to_line(edit self, preview: PreviewId) {
+  @line.insert(0, preview)
+  @waits[preview] = Wait { since: @now, kind: :returned }
+}
+
+fn World.leave_line(edit self, preview: PreviewId) {
+  @waits.swap_remove(preview)
+  for _, edit wait in @waits { wait.found_overdue.retain(other => other != preview) }
+  @line.retain(other => other != preview)
+  @told_to_wait.swap_remove(preview)
+}
+
+fn World.start(edit self, id: InstanceId, recipe: Recipe, endpoints: [Endpoint]) {
+  callees = endpoints.map(callee => callee.address)
+  expect @used_ids.add(id) and callees.all(callee => @is_healthy(callee))
+  below = callees.map(callee => @processes[callee].tree).sorted().join(" ")
+  tree = "{recipe.client}/{recipe.name}:{recipe.version}:{recipe.memory_mb}({below})"
+
+  // What could be shared isn't started again.
+  expect not @is_begun(tree) and @is_awaited(tree)
+  expect @can_spare_memory(tree)
+  turn = @unbegun.swap_remove(tree) else panic("it was given no memory")
+  @processes["{id}"] = Process {
+    tree,
+    memory_mb: recipe.memory_mb,
+    callees,
+    state: :starting,
+    turn,
+  }
+
+  expect @processes.values().sum(process => process.memory_mb) <= @limit_mb
+}
+
+// Whether a preview that's starting has this service.
+fn World.is_awaited(self, tree: Str) -> Bool {
+  @underway.any((preview, revision) => @trees(preview, revision).has(tree))
+}
+
+fn World.is_healthy(self, address: Str) -> Bool {
+  @processes.get(address) is some(process) and process.state is :up and not process.is_lost
+}
+
+// Whether it's a healthy service of a serving or starting preview.
+fn World.is_in_use(self, address: Str) -> Bool {
+  @sites.any((_, site) => site.addresses.has(address))
+    or (@is_healthy(address) and @is_awaited(@processes[address].tree))
+}
+
+pub fn World.may_stop(self, address: Str) -> Bool {
+  process = @processes[address]
+  process.state is :broken | :up
+    and not @is_in_use(address)
+    and not @processes.any((_, other) => other.callees.has(address))
+    and @now >= (process.retry_at else 0s)
+}
+
+pub fn World.busy(self) -> List<Text> {
+  @processes.keys().filter(address => @processes[address].state is :starting | :stopping)
+}
+
+pub fn World.is_starting(self, address: Str) -> Bool { @processes[address].state is :starting }
+
+// Checks all that the scheduler does in one call of `advance`.
+pub fn World.judge(edit self, actions: Actions) {
+  for announcement in actions.announcements { @hear(announcement) }
+  expect @due.is_empty() and @reports.is_empty() and @told_to_wait == Set.of(@line)
+  expect @sleepers.is_empty() and not @line.any(preview => @may_start(preview))
+
+  // Every starting preview can finish, even if no failed stop ever succeeds.
+  expect not @is_overpromised()
+
+  awaited = Set.of(@promises().map(it => it.tree))
+  @unbegun.retain((tree, _) => awaited.has(tree))
+  for job in actions.jobs {
+    match job {
+      :start(id, recipe, callees) => @start(id, recipe, callees)
+      :stop(id) => {
+        expect @may_stop("{id}")
+        @processes["{id}"].state = :stopping
+      }
+    }
+  }
+
+  expect @busy().size <= @max_helpers
+  expect @busy().size == @max_helpers or not @processes.any((address, _) => @may_stop(address))
+  expect @busy().size == @max_helpers
+    or not @waiting_for_memory().any(tree => @can_spare_memory(tree))
+
+  @run_checks(actions.checks)
+}
+
+fn World.run_checks(edit self, round: Round) {
+  if not @is_checked {
+    expect round == Round {}
+    return
+  }
+
+  unwanted = @checks.keys().filter(it => @checks[it] is :wanted and not @is_in_use(it))
+  expect round.unwanted.map(id => "{id}").sorted() == unwanted.sorted()
+  for address in unwanted { @checks[address] = :cut_short }
+
+  due = @processes.keys()
+    .filter(it => @now >= @processes[it].check_at and not @checks.has(it) and @is_in_use(it))
+    .sorted_by(it => (@processes[it].check_at, number_of(it)))
+  expect round.due.map(id => "{id}") == due.first_items(@max_helpers - @checks.size)
+  for id in round.due { @checks["{id}"] = :wanted }
+}
+
+pub fn number_of(address: Str) -> InstanceId {
+  address.to_int() else panic("an address is a number")
+}
+
+pub fn World.end_check(edit self, address: Str, verdict: Verdict) {
+  has_result = @checks.swap_remove(address) == :wanted and @is_in_use(address)
+  edit process = @processes.get(address) else return
+  process.check_at = @now + check_interval
+  if not has_result { return }
+  match verdict {
+    :alive => process.is_failing_checks = false
+    :failed(_) => if not replace(edit process.is_failing_checks, true) {
+      @reports.push("check_failed {address}")
+    }
+    :dead => @die(address)
+  }
+}
+
+fn World.depends_on(self, address: Str, dead: Str) -> Bool {
+  address == dead or @processes[address].callees.any(callee => @depends_on(callee, dead))
+}
+
+fn World.die(edit self, dead: Str) {
+  @reports.push("died {dead}")
+  lost = @processes.keys().filter(address => @depends_on(address, dead))
+  for address in lost { @processes[address].is_lost = true }
+  for _, edit kept in @survivors { kept.retain(address => not lost.has(address)) }
+  dead_tree = copy @processes[dead].tree
+  @forget_turns_of_callers(dead_tree)
+
+  for preview in @open.keys().sorted_by(it => it.name) { @suffer(preview, lost, dead_tree) }
+}
+
+fn World.suffer(edit self, preview: PreviewId, lost: [Text], dead_tree: Text) {
+  var survivors: List<Text>? = none
+  if copy @sites.get(preview) is some(site) and site.addresses.any(address => lost.has(address)) {
+    @due.push(Answer { preview, text: "down {@open[preview].last_ready else panic("it's ready")}" })
+    @sites.swap_remove(preview)
+    if not @underway.has(preview) and not @line.has(preview) {
+      if @now - site.used_at >= idle_after { return @due.push(Answer { preview, text: "asleep" }) }
+      survivors = site.addresses.filter(address => not lost.has(address))
+    }
+  }
+
+  is_hit = @underway.get(preview) is some(revision) and @trees(preview, revision).has(dead_tree)
+  if survivors is none and not is_hit { return }
+  if @open[preview].repairs == 2 { return @give_up(preview) }
+  @open[preview].repairs += 1
+  if survivors is some(kept) {
+    revision = @open[preview].last_ready else panic("it was ready")
+    @due.push(Answer { preview, text: "starting {revision}" })
+    @begin_start(preview, revision)
+    @survivors[preview] = kept
+  } else {
+    @promise_services(preview)
+  }
+}
+
+// Returns the revision's name.
+pub fn World.push(edit self, preview: PreviewId, declared: [Declared], is_urgent: Bool) -> Text {
+  revision = "r{@pushed.size}"
+  @pushed[revision] = copy declared
+  @open.get_or_insert(preview, Revisions { wanted: revision }).wanted = revision
+  @open[preview].repairs = 0
+  @told_to_wait.swap_remove(preview)
+  if @end_start(preview) is none {
+    @join_line(preview)
+    if is_urgent { @move_up(preview) }
+  } else if @promised_mb(@sites.values(), @trees(preview, revision)) <= @limit_mb {
+    // It keeps the memory that it was given, whatever arrives with it.
+    @begin_start(preview, revision)
+    @due.push(Answer { preview, text: "starting {revision}" })
+    if @can_free_memory(preview) { @replace_at_once(preview, revision) }
+  } else {
+    @return_to_line(preview)
+  }
+
+  revision
+}
+
+// A push that's refused is answered at once, and changes nothing.
+pub fn World.refuse(edit self, preview: PreviewId, revision: Str) {
+  @due.push(Answer { preview, text: "failed {revision}" })
+}
+
+pub fn World.visit(edit self, preview: PreviewId) {
+  if edit @sites.get(preview) is some(site) {
+    site.used_at = @now
+  } else if not @open.has(preview) {
+    @due.push(Answer { preview, text: "unknown" })
+  } else if @trees(preview, @open[preview].wanted).values().sum() > @limit_mb {
+    @give_up(preview)  // A restart has lowered the limit.
+  } else if not @underway.has(preview) and not @line.has(preview) {
+    @open[preview].repairs = 0
+    @join_line(preview)
+  }
+}
+
+pub fn World.close(edit self, preview: PreviewId) {
+  @open.swap_remove(preview)
+  @sites.swap_remove(preview)
+  _ = @end_start(preview)
+  @leave_line(preview)
+  for _, edit wait in @waits { wait.passers.swap_remove(preview) }
+  @due.push(Answer { preview, text: "closed" })
+}
+
+fn World.give_up(edit self, preview: PreviewId) {
+  @due.push(Answer { preview, text: "failed {@open[preview].wanted}" })
+  _ = @end_start(preview)
+  edit revisions = @open[preview]
+  if revisions.last_ready is some(revision) { revisions.wanted = revision }
+}
+
+pub fn World.end_helper(edit self, address: Str, is_success: Bool) {
+  was_starting = @is_starting(address)
+  if was_starting and is_success {
+    @processes[address].state = :up
+    @processes[address].check_at = @now + check_interval
+  } else if was_starting {
+    @processes[address].state = :broken
+    Process { tree, is_lost, .. } = copy @processes[address]
+    if not is_lost { @forget_turns_of_callers(tree) }
+    for preview, revision in copy @underway {
+      if not is_lost and @trees(preview, revision).has(tree) { @give_up(preview) }
+    }
+  } else if is_success {
+    @processes.swap_remove(address)
+  } else {
+    @processes[address].state = :broken
+    @processes[address].retry_at = @now + 30s
+    @reports.push("stop_failed {address}")
+  }
+}
+
+// Every preview that's serving, starting or waiting is announced as asleep, once.
+pub fn World.shut_down(edit self, announcements: [Announcement]) {
+  var awake = Set.of(@sites.keys() + @underway.keys() + @line)
+  for announcement in announcements {
+    if announcement is :asleep(it) and not @is_due_an_answer(id_of(it.client, it.preview)) {
+      preview = id_of(it.client, it.preview)
+      expect awake.has(preview)
+      awake.swap_remove(preview)
+    } else {
+      @hear(announcement)
+    }
+  }
+
+  expect awake.is_empty() and @due.is_empty() and @reports.is_empty()
+}
+
+// What's saved is enough to stop everything in order, and to announce every preview as asleep.
+pub fn World.restart(edit self, saved: state.State, limit_mb: Megabytes) {
+  calls = Map.of(saved.leftovers, it => ("{it.id}", it.calls.map(callee => "{callee}")))
+  expect calls == Map.of_pairs(@processes.map((address, process) => (address, process.callees)))
+  expect Set.of(saved.previews.map(it => it.id)) == Set.of(@open.keys())
+
+  self = World {
+    limit_mb,
+    patience: @patience,
+    max_helpers: @max_helpers,
+    is_checked: @is_checked,
+    pushed: @pushed,
+    open: @open,
+    used_ids: @used_ids,
+  }
+}
