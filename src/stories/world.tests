@@ -6,6 +6,7 @@ import /src/host { InstanceId, PreviewId, Recipe }
 import /src/plans { Declared, Megabytes }
 import /src/scheduler { Actions, Endpoint }
 import /src/state
+import ./due { Due }
 
 pub const idle_after = 10m
 pub const check_interval = 20s
@@ -38,9 +39,6 @@ data Promise { tree: Text, memory_mb: Int, turn: Int }
 // The revision that a preview would start, and the one that it would go back to.
 pub data Revisions { wanted: Text, last_ready: Text? = none, repairs: Int = 0 }
 
-// An announcement that an event calls for by itself, such as "failed r3".
-pub data Answer { preview: PreviewId, text: Text }
-
 // When a preview joined the line, who was overdue then and still waits, and who has passed it.
 pub data Wait {
   since: Duration,
@@ -67,8 +65,7 @@ pub data World {
   told_to_wait: Set<PreviewId> = Set(),
   underway: Map<PreviewId, Text> = Map(),  // The revisions announced as starting, oldest first.
   sleepers: Sites = Map(),  // Those that were just put to sleep, until it's known what for.
-  due: List<Answer> = [],
-  reports: List<Text> = [],  // What's still to be announced of services, such as "died 3".
+  due: Due = Due(),
   checks: Map<Text, CheckState> = Map(),  // Those that are running, by address.
   survivors: Map<PreviewId, List<Text>> = Map(),  // The addresses that each repair has to keep.
   turn_count: Int = 0,  // How many times a preview has been given memory.
@@ -284,7 +281,7 @@ fn World.replace_at_once(edit self, preview: PreviewId, revision: Str) {
   addresses = @processes.keys().filter(it => @is_healthy(it) and trees.has(@processes[it].tree))
   _ = @end_start(preview)
   @serve(preview, revision, addresses)
-  @due.push(Answer { preview, text: "ready {revision} {addresses.sorted()}" })
+  @due.add_answer(preview, "ready {revision} {addresses.sorted()}")
 }
 
 fn World.serve(edit self, preview: PreviewId, revision: Str, addresses: [Text]) {
@@ -324,25 +321,15 @@ fn World.hear(edit self, announcement: Announcement) {
     :starting(it) => @hear_starting(id_of(it.client, it.preview), it.revision)
     :ready(it) => @hear_ready(id_of(it.client, it.preview), it.revision, it.addresses)
     :asleep(it) => @hear_asleep(id_of(it.client, it.preview))
-    :failed(it) => @hear_answer(id_of(it.client, it.preview), "failed {it.revision}")
-    :unknown(it) => @hear_answer(id_of(it.client, it.preview), "unknown")
-    :closed(it) => @hear_answer(id_of(it.client, it.preview), "closed")
-    :stop_failed(it) => expect @reports.remove(0) == "stop_failed {it.instance}"
-    :check_failed(it) => expect @reports.remove(0) == "check_failed {it.instance}"
-    :died(it) => expect @reports.remove(0) == "died {it.instance}"
-    :down(it) => @hear_answer(id_of(it.client, it.preview), "down {it.revision}")
+    :failed(it) => @due.hear_answer(id_of(it.client, it.preview), "failed {it.revision}")
+    :unknown(it) => @due.hear_answer(id_of(it.client, it.preview), "unknown")
+    :closed(it) => @due.hear_answer(id_of(it.client, it.preview), "closed")
+    :stop_failed(it) => @due.hear_report("stop_failed {it.instance}")
+    :check_failed(it) => @due.hear_report("check_failed {it.instance}")
+    :died(it) => @due.hear_report("died {it.instance}")
+    :down(it) => @due.hear_answer(id_of(it.client, it.preview), "down {it.revision}")
     :rejected(_) => panic("the scheduler reads no lines")
   }
-}
-
-fn World.is_due_an_answer(self, preview: PreviewId) -> Bool {
-  @due.any(answer => answer.preview == preview)
-}
-
-// A preview's answers come in the order of their events.
-fn World.hear_answer(edit self, preview: PreviewId, text: Str) {
-  at = @due.find_where(answer => answer.preview == preview) else panic("nobody asked for that")
-  expect @due.remove(at).text == text
 }
 
 // A starting preview loses its memory only if no sleep would make enough, and only after every
@@ -357,11 +344,11 @@ fn World.take_back_memory(edit self, preview: PreviewId) {
 fn World.hear_waiting(edit self, preview: PreviewId, revision: Str) {
   if @underway.has(preview) { @take_back_memory(preview) }
   expect @line.has(preview) and @open[preview].wanted == revision
-  expect not @is_due_an_answer(preview) and @told_to_wait.add(preview)
+  expect not @due.has_answer_for(preview) and @told_to_wait.add(preview)
 }
 
 fn World.hear_starting(edit self, preview: PreviewId, revision: Str) {
-  if @is_due_an_answer(preview) { return @hear_answer(preview, "starting {revision}") }
+  if @due.has_answer_for(preview) { return @due.hear_answer(preview, "starting {revision}") }
   expect @line.has(preview) and @open[preview].wanted == revision
 
   // No memory is given out while some is held only for a revision that could be replaced already.
@@ -387,8 +374,8 @@ fn World.hear_starting(edit self, preview: PreviewId, revision: Str) {
 }
 
 fn World.hear_ready(edit self, preview: PreviewId, revision: Str, addresses: Map<Text, Text>) {
-  if @is_due_an_answer(preview) {
-    return @hear_answer(preview, "ready {revision} {addresses.values().sorted()}")
+  if @due.has_answer_for(preview) {
+    return @due.hear_answer(preview, "ready {revision} {addresses.values().sorted()}")
   }
 
   if @survivors.get(preview) is some(kept) { expect kept.all(it => addresses.values().has(it)) }
@@ -405,7 +392,7 @@ fn World.hear_ready(edit self, preview: PreviewId, revision: Str, addresses: Map
 }
 
 fn World.hear_asleep(edit self, preview: PreviewId) {
-  if @is_due_an_answer(preview) { return @hear_answer(preview, "asleep") }
+  if @due.has_answer_for(preview) { return @due.hear_answer(preview, "asleep") }
 
   // This is only so if memory that was counted on has got stuck.
   is_making_up = @is_overpromised()
@@ -494,7 +481,7 @@ pub fn World.is_starting(self, address: Str) -> Bool { @processes[address].state
 // Checks all that the scheduler does in one call of `advance`.
 pub fn World.judge(edit self, actions: Actions) {
   for announcement in actions.announcements { @hear(announcement) }
-  expect @due.is_empty() and @reports.is_empty() and @told_to_wait == Set.of(@line)
+  expect @due.is_empty() and @told_to_wait == Set.of(@line)
   expect @sleepers.is_empty() and not @line.any(preview => @may_start(preview))
 
   // Every starting preview can finish, even if no failed stop ever succeeds.
@@ -549,7 +536,7 @@ pub fn World.end_check(edit self, address: Str, verdict: Verdict) {
   match verdict {
     :alive => process.is_failing_checks = false
     :failed(_) => if not replace(edit process.is_failing_checks, true) {
-      @reports.push("check_failed {address}")
+      @due.add_report("check_failed {address}")
     }
     :dead => @die(address)
   }
@@ -560,7 +547,7 @@ fn World.depends_on(self, address: Str, dead: Str) -> Bool {
 }
 
 fn World.die(edit self, dead: Str) {
-  @reports.push("died {dead}")
+  @due.add_report("died {dead}")
   lost = @processes.keys().filter(address => @depends_on(address, dead))
   for address in lost { @processes[address].is_lost = true }
   for _, edit kept in @survivors { kept.retain(address => not lost.has(address)) }
@@ -573,10 +560,10 @@ fn World.die(edit self, dead: Str) {
 fn World.suffer(edit self, preview: PreviewId, lost: [Text], dead_tree: Text) {
   var survivors: List<Text>? = none
   if copy @sites.get(preview) is some(site) and site.addresses.any(address => lost.has(address)) {
-    @due.push(Answer { preview, text: "down {@open[preview].last_ready else panic("it's ready")}" })
+    @due.add_answer(preview, "down {@open[preview].last_ready else panic("it's ready")}")
     @sites.swap_remove(preview)
     if not @underway.has(preview) and not @line.has(preview) {
-      if @now - site.used_at >= idle_after { return @due.push(Answer { preview, text: "asleep" }) }
+      if @now - site.used_at >= idle_after { return @due.add_answer(preview, "asleep") }
       survivors = site.addresses.filter(address => not lost.has(address))
     }
   }
@@ -587,7 +574,7 @@ fn World.suffer(edit self, preview: PreviewId, lost: [Text], dead_tree: Text) {
   @open[preview].repairs += 1
   if survivors is some(kept) {
     revision = @open[preview].last_ready else panic("it was ready")
-    @due.push(Answer { preview, text: "starting {revision}" })
+    @due.add_answer(preview, "starting {revision}")
     @begin_start(preview, revision)
     @survivors[preview] = kept
   } else {
@@ -608,7 +595,7 @@ pub fn World.push(edit self, preview: PreviewId, declared: [Declared], is_urgent
   } else if @promised_mb(@sites.values(), @trees(preview, revision)) <= @limit_mb {
     // It keeps the memory that it was given, whatever arrives with it.
     @begin_start(preview, revision)
-    @due.push(Answer { preview, text: "starting {revision}" })
+    @due.add_answer(preview, "starting {revision}")
     if @can_free_memory(preview) { @replace_at_once(preview, revision) }
   } else {
     @return_to_line(preview)
@@ -619,14 +606,14 @@ pub fn World.push(edit self, preview: PreviewId, declared: [Declared], is_urgent
 
 // A push that's refused is answered at once, and changes nothing.
 pub fn World.refuse(edit self, preview: PreviewId, revision: Str) {
-  @due.push(Answer { preview, text: "failed {revision}" })
+  @due.add_answer(preview, "failed {revision}")
 }
 
 pub fn World.visit(edit self, preview: PreviewId) {
   if edit @sites.get(preview) is some(site) {
     site.used_at = @now
   } else if not @open.has(preview) {
-    @due.push(Answer { preview, text: "unknown" })
+    @due.add_answer(preview, "unknown")
   } else if @trees(preview, @open[preview].wanted).values().sum() > @limit_mb {
     @give_up(preview)  // A restart has lowered the limit.
   } else if not @underway.has(preview) and not @line.has(preview) {
@@ -641,11 +628,11 @@ pub fn World.close(edit self, preview: PreviewId) {
   _ = @end_start(preview)
   @leave_line(preview)
   for _, edit wait in @waits { wait.passers.swap_remove(preview) }
-  @due.push(Answer { preview, text: "closed" })
+  @due.add_answer(preview, "closed")
 }
 
 fn World.give_up(edit self, preview: PreviewId) {
-  @due.push(Answer { preview, text: "failed {@open[preview].wanted}" })
+  @due.add_answer(preview, "failed {@open[preview].wanted}")
   _ = @end_start(preview)
   edit revisions = @open[preview]
   if revisions.last_ready is some(revision) { revisions.wanted = revision }
@@ -668,7 +655,7 @@ pub fn World.end_helper(edit self, address: Str, is_success: Bool) {
   } else {
     @processes[address].state = :broken
     @processes[address].retry_at = @now + 30s
-    @reports.push("stop_failed {address}")
+    @due.add_report("stop_failed {address}")
   }
 }
 
@@ -676,7 +663,7 @@ pub fn World.end_helper(edit self, address: Str, is_success: Bool) {
 pub fn World.shut_down(edit self, announcements: [Announcement]) {
   var awake = Set.of(@sites.keys() + @underway.keys() + @line)
   for announcement in announcements {
-    if announcement is :asleep(it) and not @is_due_an_answer(id_of(it.client, it.preview)) {
+    if announcement is :asleep(it) and not @due.has_answer_for(id_of(it.client, it.preview)) {
       preview = id_of(it.client, it.preview)
       expect awake.has(preview)
       awake.swap_remove(preview)
@@ -685,7 +672,7 @@ pub fn World.shut_down(edit self, announcements: [Announcement]) {
     }
   }
 
-  expect awake.is_empty() and @due.is_empty() and @reports.is_empty()
+  expect awake.is_empty() and @due.is_empty()
 }
 
 // What's saved is enough to stop everything in order, and to announce every preview as asleep.
