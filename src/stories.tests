@@ -2,6 +2,7 @@
 // and a story adds only what has to be true at its end.
 import ./host { PreviewId }
 import ./samples { services }
+import ./stories/helpers
 import ./stories/story { BatchSize, Premise, Story }
 import ./stories/world { check_interval, id_of, idle_after }
 
@@ -36,12 +37,13 @@ test "the rules hold in any story" (
 fn wait_for_hung_stops(edit story: Story, hung: [Text]) {
   loop {
     story.advance()
-    quick = story.world.busy().filter(it => not hung.has(it) or story.world.is_starting(it))
+    quick = story.world.machine.busy()
+      .filter(it => not hung.has(it) or story.world.machine.is_starting(it))
     story.end_helper(quick.first() else break, true)
   }
 
   story.world.now += 5m
-  for address in story.world.busy() { story.end_helper(address, false) }
+  for address in story.world.machine.busy() { story.end_helper(address, false) }
 }
 
 type HelperCount = Int where 1 <= it <= 3
@@ -56,13 +58,15 @@ test "stops that hang forever hold up only what needs their memory" (
   story.play(100)
 
   // Most of what's running will never stop, and then every preview is pushed again.
-  hung = story.world.processes.keys().filter(_ => story.rng.below(4) > 0)
+  hung = story.world.machine.processes.keys().filter(_ => story.rng.below(4) > 0)
   previews = story.world.open.keys()
   for preview in previews { story.push_random(preview) }
 
   // A stop that has just failed can't be tried again in the first five minutes, which pass at once.
   now = story.world.now
-  if story.world.processes.any((at, it) => not hung.has(at) and (it.retry_at else 0s) > now) {
+  if story.world.machine.processes.any(
+    (at, it) => not hung.has(at) and (it.retry_at else 0s) > now
+  ) {
     wait_for_hung_stops(edit story, hung)
   }
 
@@ -70,7 +74,9 @@ test "stops that hang forever hold up only what needs their memory" (
   for _ in 0..hung.size + 3 * previews.size + 1 { wait_for_hung_stops(edit story, hung) }
   world = story.world
   expect world.underway.is_empty()
-  expect world.processes.all((address, _) => hung.has(address) or not world.may_stop(address))
+  expect world.machine.processes.all(
+    (address, _) => hung.has(address) or not helpers.may_stop(world, address)
+  )
 }
 
 test "if nobody visits, no stream of new previews keeps an earlier one waiting" (
@@ -130,9 +136,9 @@ test "however many pushes follow, a starting preview waits only for what was the
     }
 
     // No stop of a later service ever ends.
-    ending = story.world.busy().filter(address => {
-      story.world.is_starting(address)
-        or not story.world.processes[address].tree.starts_with("beta/")
+    ending = story.world.machine.busy().filter(address => {
+      story.world.machine.is_starting(address)
+        or not story.world.machine.processes[address].tree.starts_with("beta/")
     })
 
     if story.rng.choice(ending) is some(address) { story.end_helper(address, true) }
@@ -159,7 +165,7 @@ test "pushes that share old services can't keep a starting preview from finishin
 
     // The helpers end one at a time, in the order they began.
     story.advance()
-    for address in story.world.busy() { running.push_unique(address) }
+    for address in story.world.machine.busy() { running.push_unique(address) }
     if not running.is_empty() { story.end_helper(running.remove(0), true) }
   }
 
@@ -176,7 +182,7 @@ test "the rules hold while services keep dying" (premise: Premise, batch_size: B
       3 => if story.rng.choice(story.world.checks.keys()) is some(address) {
         story.end_check(address, :dead)
       }
-      else => if story.rng.choice(story.world.busy()) is some(address) {
+      else => if story.rng.choice(story.world.machine.busy()) is some(address) {
         story.end_helper(address, story.rng.below(16) > 0)
       }
     }
@@ -196,8 +202,11 @@ test "the rules hold while stops keep failing" (premise: Premise, batch_size: Ba
       0..=1 => story.push_random(preview, premise.has_urgent_pushes)
       2 => story.close(preview)
       3 => story.world.now += 5m
-      else => if story.rng.choice(story.world.busy()) is some(address) {
-        story.end_helper(address, story.world.is_starting(address) or story.rng.below(2) == 0)
+      else => if story.rng.choice(story.world.machine.busy()) is some(address) {
+        story.end_helper(
+          address,
+          story.world.machine.is_starting(address) or story.rng.below(2) == 0,
+        )
       }
     }
 

@@ -8,7 +8,8 @@ import /src/plans { Declared, Megabytes }
 import /src/samples { services }
 import /src/scheduler { Scheduler, Settings }
 import /src/state
-import ./world { World, check_interval, id_of, idle_after, number_of }
+import ./helpers { number_of }
+import ./world { World, check_interval, id_of, idle_after }
 
 // What's generated for every story.
 pub data Premise { seed: u64, extra_hundreds: u8, has_urgent_pushes: Bool }
@@ -73,14 +74,14 @@ pub fn Story.close(edit self, preview: PreviewId) {
 
 pub fn Story.end_helper(edit self, address: Str, is_success: Bool) {
   id = number_of(address)
-  match (@world.is_starting(address), is_success) {
+  match (@world.machine.is_starting(address), is_success) {
     (true, true) => @scheduler.start_succeeded(id, address, @world.now)
     (true, false) => @scheduler.start_failed(id, "no")
     (false, true) => @scheduler.stop_succeeded(id)
     (false, false) => @scheduler.stop_failed(id, "no", @world.now)
   }
 
-  @world.end_helper(address, is_success)
+  helpers.end(edit @world, address, is_success)
 }
 
 pub fn Story.end_check(edit self, address: Str, verdict: Verdict) {
@@ -122,7 +123,7 @@ pub fn Story.restart(edit self, is_crash: Bool, limit_mb: Megabytes) {
 pub fn Story.run_out(edit self, until: Duration = forever) {
   loop {
     @advance()
-    if @world.busy().first() is some(address) {
+    if @world.machine.busy().first() is some(address) {
       @end_helper(address, true)
     } else {
       @world.now = min(@scheduler.next_deadline(@world.now) else return, until)
@@ -136,11 +137,11 @@ pub fn Story.expect_good_end(edit self) {
   @run_out()
   expect @world.line.is_empty() and @world.underway.is_empty()
   in_use = @world.sites.values().flat_map(site => site.addresses)
-  expect Set.of(@world.processes.keys()) == Set.of(in_use)
+  expect Set.of(@world.machine.processes.keys()) == Set.of(in_use)
 
   for preview in @world.open.keys() { @close(preview) }
   @run_out()
-  expect @world.processes.is_empty()
+  expect @world.machine.processes.is_empty()
 }
 
 // Up to 500 MB of services, with few enough versions that previews often have some in common.
@@ -189,7 +190,7 @@ pub fn Story.act(edit self) {
     6 => @close(preview)
     7..=8 => @world.now += 5m * @rng.below(3)
     9 => @world.now += 15s
-    else => if @rng.choice(@world.busy()) is some(address) {
+    else => if @rng.choice(@world.machine.busy()) is some(address) {
       @end_helper(address, @rng.below(8) > 0)
     }
   }

@@ -2,30 +2,17 @@
 // and given to helpers, and uses none of the scheduler's state or code.
 import /src/announcements { Announcement }
 import /src/checks { Round, Verdict }
-import /src/host { InstanceId, PreviewId, Recipe }
+import /src/host { PreviewId }
 import /src/plans { Declared, Megabytes }
-import /src/scheduler { Actions, Endpoint }
+import /src/scheduler { Actions }
 import /src/state
 import ./due { Due }
+import ./helpers { Machine, number_of }
 
 pub const idle_after = 10m
 pub const check_interval = 20s
 
-pub type State = starting | up | broken | stopping
 pub type CheckState = wanted | cut_short
-
-// `tree` spells out a service and all that it calls, as in "acme/web:1:100(acme/db:2:200())".
-pub data Process {
-  tree: Text,
-  memory_mb: Int,
-  callees: List<Text>,
-  state: State,
-  turn: Int,                   // That of the preview which was first given its memory.
-  retry_at: Duration? = none,  // Set once a stop has failed.
-  is_lost: Bool = false,
-  check_at: Duration = 0s,
-  is_failing_checks: Bool = false,
-}
 
 pub data Site { addresses: List<Text>, used_at: Duration }
 pub type Sites = Map<PreviewId, Site>
@@ -55,8 +42,7 @@ pub data World {
   max_helpers: Int,
   is_checked: Bool,
   now: Duration = 0s,
-  processes: Map<Text, Process> = Map(),  // By address, which is the instance's number.
-  used_ids: Set<InstanceId> = Set(),
+  machine: Machine = Machine {},
   sites: Sites = Map(),                       // What has been announced as ready, and still is.
   pushed: Map<Text, List<Declared>> = Map(),  // By revision.
   open: Map<PreviewId, Revisions> = Map(),
@@ -85,7 +71,7 @@ fn total_mb(parts: [Trees]) -> Int {
     .sum()
 }
 
-fn World.trees(self, preview: PreviewId, revision: Str) -> Trees {
+pub fn World.trees(self, preview: PreviewId, revision: Str) -> Trees {
   all = @pushed[revision]
   Map.of(all, service => (tree_of(preview.client, service.name, all), Int(service.memory_mb)))
 }
@@ -94,7 +80,7 @@ fn World.trees(self, preview: PreviewId, revision: Str) -> Trees {
 // nobody.
 fn World.add_processes(self, edit trees: Trees, addresses: [Text]) {
   for address in addresses {
-    process = @processes[address]
+    process = @machine.processes[address]
     is_shared = process.retry_at is none and not process.is_lost
     trees[if is_shared { process.tree } else { address }] = process.memory_mb
     @add_processes(edit trees, process.callees)
@@ -108,7 +94,10 @@ fn World.add_revision(self, edit trees: Trees, preview: PreviewId, revision: Str
 // What failed stops hold.
 fn World.stuck(self) -> Trees {
   var trees: Trees = Map()
-  @add_processes(edit trees, @processes.keys().filter(at => @processes[at].retry_at is not none))
+  @add_processes(
+    edit trees,
+    @machine.processes.keys().filter(at => @machine.processes[at].retry_at is not none),
+  )
   trees
 }
 
@@ -190,15 +179,6 @@ fn World.may_start(self, preview: PreviewId) -> Bool {
   @has_room_for(preview) and not @is_held_back(preview)
 }
 
-// Whether this service is running or on its way, so that a preview can share it.
-fn World.is_begun(self, tree: Str) -> Bool {
-  @processes.any(
-    (_, process) => process.tree == tree
-      and process.state is :starting | :up
-      and not process.is_lost
-  )
-}
-
 fn World.begin_start(edit self, preview: PreviewId, revision: Str) {
   @turn_count += 1
   @turns[preview] = @turn_count
@@ -208,12 +188,12 @@ fn World.begin_start(edit self, preview: PreviewId, revision: Str) {
 
 fn World.promise_services(edit self, preview: PreviewId) {
   for tree, _ in @trees(preview, @underway[preview]) {
-    if not @is_begun(tree) and not @unbegun.has(tree) { @unbegun[tree] = @turns[preview] }
+    if not @machine.is_begun(tree) and not @unbegun.has(tree) { @unbegun[tree] = @turns[preview] }
   }
 }
 
 // What calls a new copy of a service that died or failed is a new service, with a turn of its own.
-fn World.forget_turns_of_callers(edit self, callee: Str) {
+pub fn World.forget_turns_of_callers(edit self, callee: Str) {
   @unbegun.retain((tree, _) => not tree.contains(callee))
 }
 
@@ -230,11 +210,14 @@ fn World.promises(self) -> List<Promise> {
 // can. It can't while it's in use or stuck, or while a later service calls it.
 fn World.memory_at(self, turn: Int) -> Int {
   var staying = Set<Text>()
-  for address in reverse @processes.keys().sorted_by(it => number_of(it)) {
-    process = @processes[address]
+  for address in reverse @machine.processes.keys().sorted_by(it => number_of(it)) {
+    process = @machine.processes[address]
     is_wanted =
       process.state is :starting | :up and not process.is_lost and @is_awaited(process.tree)
-    if is_wanted or @is_in_use(address) or process.retry_at is not none or process.turn > turn {
+    if is_wanted
+        or helpers.is_in_use(self, address)
+        or process.retry_at is not none
+        or process.turn > turn {
       staying.add(address)
     }
 
@@ -242,43 +225,42 @@ fn World.memory_at(self, turn: Int) -> Int {
   }
 
   promised = Map.of(@promises().filter(it => it.turn <= turn), it => (it.tree, it.memory_mb))
-  staying.keys().sum(address => @processes[address].memory_mb) + promised.values().sum()
+  staying.keys().sum(address => @machine.processes[address].memory_mb) + promised.values().sum()
 }
 
 // Whether the memory is free, and no earlier preview will need it.
-fn World.can_spare_memory(self, tree: Str) -> Bool {
+pub fn World.can_spare_memory(self, tree: Str) -> Bool {
   promises = @promises()
   own = promises.filter(it => it.tree == tree).min_by(it => it.turn) else panic("it's unwanted")
-  @processes.values().sum(process => process.memory_mb) + own.memory_mb <= @limit_mb
+  @machine.processes.values().sum(process => process.memory_mb) + own.memory_mb <= @limit_mb
     and promises.all(it => it.turn >= own.turn or @memory_at(it.turn) + own.memory_mb <= @limit_mb)
 }
 
 // The services of starting previews that haven't begun, though all that they call is healthy.
-fn World.waiting_for_memory(self) -> List<Text> {
+pub fn World.waiting_for_memory(self) -> List<Text> {
   @underway.keys().flat_map(preview => {
     all = @pushed[@underway[preview]]
     all
-      .filter(service => service.calls.all(name => @is_up(tree_of(preview.client, name, all))))
+      .filter(
+        service => service.calls.all(name => @machine.is_up(tree_of(preview.client, name, all)))
+      )
       .map(service => tree_of(preview.client, service.name, all))
-      .filter(tree => not @is_begun(tree))
+      .filter(tree => not @machine.is_begun(tree))
   })
-}
-
-fn World.is_up(self, tree: Str) -> Bool {
-  @processes.any((address, process) => process.tree == tree and @is_healthy(address))
 }
 
 // Whether the preview's starting revision is all up, and leaves out a service that it's serving.
 fn World.can_free_memory(self, preview: PreviewId) -> Bool {
   site = @sites.get(preview) else return false
   trees = @trees(preview, @underway[preview])
-  trees.all((tree, _) => @is_up(tree))
-    and site.addresses.any(address => not trees.has(@processes[address].tree))
+  trees.all((tree, _) => @machine.is_up(tree))
+    and site.addresses.any(address => not trees.has(@machine.processes[address].tree))
 }
 
 fn World.replace_at_once(edit self, preview: PreviewId, revision: Str) {
   trees = @trees(preview, revision)
-  addresses = @processes.keys().filter(it => @is_healthy(it) and trees.has(@processes[it].tree))
+  addresses = @machine.processes.keys()
+    .filter(it => @machine.is_healthy(it) and trees.has(@machine.processes[it].tree))
   _ = @end_start(preview)
   @serve(preview, revision, addresses)
   @due.add_answer(preview, "ready {revision} {addresses.sorted()}")
@@ -383,9 +365,9 @@ fn World.hear_ready(edit self, preview: PreviewId, revision: Str, addresses: Map
   declared = @pushed[revision]
   expect addresses.size == declared.size
   for name, address in addresses {
-    expect @is_healthy(address)
-    expect @processes[address].tree == tree_of(preview.client, name, declared)
-    expect @processes[address].callees.all(callee => addresses.values().has(callee))
+    expect @machine.is_healthy(address)
+    expect @machine.processes[address].tree == tree_of(preview.client, name, declared)
+    expect @machine.processes[address].callees.all(callee => addresses.values().has(callee))
   }
 
   @serve(preview, revision, addresses.values())
@@ -428,55 +410,10 @@ fn World.leave_line(edit self, preview: PreviewId) {
   @told_to_wait.swap_remove(preview)
 }
 
-fn World.start(edit self, id: InstanceId, recipe: Recipe, endpoints: [Endpoint]) {
-  callees = endpoints.map(callee => callee.address)
-  expect @used_ids.add(id) and callees.all(callee => @is_healthy(callee))
-  below = callees.map(callee => @processes[callee].tree).sorted().join(" ")
-  tree = "{recipe.client}/{recipe.name}:{recipe.version}:{recipe.memory_mb}({below})"
-
-  // What could be shared isn't started again.
-  expect not @is_begun(tree) and @is_awaited(tree)
-  expect @can_spare_memory(tree)
-  turn = @unbegun.swap_remove(tree) else panic("it was given no memory")
-  @processes["{id}"] = Process {
-    tree,
-    memory_mb: recipe.memory_mb,
-    callees,
-    state: :starting,
-    turn,
-  }
-
-  expect @processes.values().sum(process => process.memory_mb) <= @limit_mb
-}
-
 // Whether a preview that's starting has this service.
-fn World.is_awaited(self, tree: Str) -> Bool {
+pub fn World.is_awaited(self, tree: Str) -> Bool {
   @underway.any((preview, revision) => @trees(preview, revision).has(tree))
 }
-
-fn World.is_healthy(self, address: Str) -> Bool {
-  @processes.get(address) is some(process) and process.state is :up and not process.is_lost
-}
-
-// Whether it's a healthy service of a serving or starting preview.
-fn World.is_in_use(self, address: Str) -> Bool {
-  @sites.any((_, site) => site.addresses.has(address))
-    or (@is_healthy(address) and @is_awaited(@processes[address].tree))
-}
-
-pub fn World.may_stop(self, address: Str) -> Bool {
-  process = @processes[address]
-  process.state is :broken | :up
-    and not @is_in_use(address)
-    and not @processes.any((_, other) => other.callees.has(address))
-    and @now >= (process.retry_at else 0s)
-}
-
-pub fn World.busy(self) -> List<Text> {
-  @processes.keys().filter(address => @processes[address].state is :starting | :stopping)
-}
-
-pub fn World.is_starting(self, address: Str) -> Bool { @processes[address].state is :starting }
 
 // Checks all that the scheduler does in one call of `advance`.
 pub fn World.judge(edit self, actions: Actions) {
@@ -489,21 +426,7 @@ pub fn World.judge(edit self, actions: Actions) {
 
   awaited = Set.of(@promises().map(it => it.tree))
   @unbegun.retain((tree, _) => awaited.has(tree))
-  for job in actions.jobs {
-    match job {
-      :start(id, recipe, callees) => @start(id, recipe, callees)
-      :stop(id) => {
-        expect @may_stop("{id}")
-        @processes["{id}"].state = :stopping
-      }
-    }
-  }
-
-  expect @busy().size <= @max_helpers
-  expect @busy().size == @max_helpers or not @processes.any((address, _) => @may_stop(address))
-  expect @busy().size == @max_helpers
-    or not @waiting_for_memory().any(tree => @can_spare_memory(tree))
-
+  helpers.run_jobs(edit self, actions.jobs)
   @run_checks(actions.checks)
 }
 
@@ -513,24 +436,24 @@ fn World.run_checks(edit self, round: Round) {
     return
   }
 
-  unwanted = @checks.keys().filter(it => @checks[it] is :wanted and not @is_in_use(it))
+  unwanted = @checks.keys().filter(it => @checks[it] is :wanted and not helpers.is_in_use(self, it))
   expect round.unwanted.map(id => "{id}").sorted() == unwanted.sorted()
   for address in unwanted { @checks[address] = :cut_short }
 
-  due = @processes.keys()
-    .filter(it => @now >= @processes[it].check_at and not @checks.has(it) and @is_in_use(it))
-    .sorted_by(it => (@processes[it].check_at, number_of(it)))
+  due = @machine.processes.keys()
+    .filter(
+      it => @now >= @machine.processes[it].check_at
+        and not @checks.has(it)
+        and helpers.is_in_use(self, it)
+    )
+    .sorted_by(it => (@machine.processes[it].check_at, number_of(it)))
   expect round.due.map(id => "{id}") == due.first_items(@max_helpers - @checks.size)
   for id in round.due { @checks["{id}"] = :wanted }
 }
 
-pub fn number_of(address: Str) -> InstanceId {
-  address.to_int() else panic("an address is a number")
-}
-
 pub fn World.end_check(edit self, address: Str, verdict: Verdict) {
-  has_result = @checks.swap_remove(address) == :wanted and @is_in_use(address)
-  edit process = @processes.get(address) else return
+  has_result = @checks.swap_remove(address) == :wanted and helpers.is_in_use(self, address)
+  edit process = @machine.processes.get(address) else return
   process.check_at = @now + check_interval
   if not has_result { return }
   match verdict {
@@ -543,15 +466,15 @@ pub fn World.end_check(edit self, address: Str, verdict: Verdict) {
 }
 
 fn World.depends_on(self, address: Str, dead: Str) -> Bool {
-  address == dead or @processes[address].callees.any(callee => @depends_on(callee, dead))
+  address == dead or @machine.processes[address].callees.any(callee => @depends_on(callee, dead))
 }
 
 fn World.die(edit self, dead: Str) {
   @due.add_report("died {dead}")
-  lost = @processes.keys().filter(address => @depends_on(address, dead))
-  for address in lost { @processes[address].is_lost = true }
+  lost = @machine.processes.keys().filter(address => @depends_on(address, dead))
+  for address in lost { @machine.processes[address].is_lost = true }
   for _, edit kept in @survivors { kept.retain(address => not lost.has(address)) }
-  dead_tree = copy @processes[dead].tree
+  dead_tree = copy @machine.processes[dead].tree
   @forget_turns_of_callers(dead_tree)
 
   for preview in @open.keys().sorted_by(it => it.name) { @suffer(preview, lost, dead_tree) }
@@ -631,32 +554,11 @@ pub fn World.close(edit self, preview: PreviewId) {
   @due.add_answer(preview, "closed")
 }
 
-fn World.give_up(edit self, preview: PreviewId) {
+pub fn World.give_up(edit self, preview: PreviewId) {
   @due.add_answer(preview, "failed {@open[preview].wanted}")
   _ = @end_start(preview)
   edit revisions = @open[preview]
   if revisions.last_ready is some(revision) { revisions.wanted = revision }
-}
-
-pub fn World.end_helper(edit self, address: Str, is_success: Bool) {
-  was_starting = @is_starting(address)
-  if was_starting and is_success {
-    @processes[address].state = :up
-    @processes[address].check_at = @now + check_interval
-  } else if was_starting {
-    @processes[address].state = :broken
-    Process { tree, is_lost, .. } = copy @processes[address]
-    if not is_lost { @forget_turns_of_callers(tree) }
-    for preview, revision in copy @underway {
-      if not is_lost and @trees(preview, revision).has(tree) { @give_up(preview) }
-    }
-  } else if is_success {
-    @processes.swap_remove(address)
-  } else {
-    @processes[address].state = :broken
-    @processes[address].retry_at = @now + 30s
-    @due.add_report("stop_failed {address}")
-  }
 }
 
 // Every preview that's serving, starting or waiting is announced as asleep, once.
@@ -678,7 +580,8 @@ pub fn World.shut_down(edit self, announcements: [Announcement]) {
 // What's saved is enough to stop everything in order, and to announce every preview as asleep.
 pub fn World.restart(edit self, saved: state.State, limit_mb: Megabytes) {
   calls = Map.of(saved.leftovers, it => ("{it.id}", it.calls.map(callee => "{callee}")))
-  expect calls == Map.of_pairs(@processes.map((address, process) => (address, process.callees)))
+  expect calls
+    == Map.of_pairs(@machine.processes.map((address, process) => (address, process.callees)))
   expect Set.of(saved.previews.map(it => it.id)) == Set.of(@open.keys())
 
   self = World {
@@ -688,6 +591,6 @@ pub fn World.restart(edit self, saved: state.State, limit_mb: Megabytes) {
     is_checked: @is_checked,
     pushed: @pushed,
     open: @open,
-    used_ids: @used_ids,
+    machine: Machine { used_ids: @machine.used_ids },
   }
 }
