@@ -91,10 +91,10 @@ test "if nobody visits, no stream of new previews keeps an earlier one waiting" 
 
   // Once patience has run out and any failed stop has been retried, each of them waits only for the
   // one before it to go idle.
-  earlier = copy story.world.line
+  earlier = copy story.world.line.order
   all_overdue_at = story.world.now + patience.time
   var time_limit = story.world.now + max(patience.time, 30s) + idle_after * earlier.size
-  while story.world.now <= time_limit and story.world.line.any(it => earlier.has(it)) {
+  while story.world.now <= time_limit and story.world.line.order.any(it => earlier.has(it)) {
     name = "new-{story.world.pushed.size}"
     declared = services("web:{name}:{1 + story.rng.below(300)}")
     is_urgent = premise.has_urgent_pushes and story.rng.below(4) > 0
@@ -107,7 +107,7 @@ test "if nobody visits, no stream of new previews keeps an earlier one waiting" 
     story.world.now = next_push
   }
 
-  expect not story.world.line.any(it => earlier.has(it))
+  expect not story.world.line.order.any(it => earlier.has(it))
 }
 
 // Plays a short story, and then pushes a large preview, for which others may have to stop. Returns

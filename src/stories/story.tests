@@ -135,7 +135,7 @@ pub fn Story.run_out(edit self, until: Duration = forever) {
 // Everyone gets an answer, and all that's left running is what the ready previews use.
 pub fn Story.expect_good_end(edit self) {
   @run_out()
-  expect @world.line.is_empty() and @world.underway.is_empty()
+  expect @world.line.order.is_empty() and @world.underway.is_empty()
   in_use = @world.sites.values().flat_map(site => site.addresses)
   expect Set.of(@world.machine.processes.keys()) == Set.of(in_use)
 

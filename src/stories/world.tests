@@ -8,6 +8,7 @@ import /src/scheduler { Actions }
 import /src/state
 import ./due { Due }
 import ./helpers { Machine, number_of }
+import ./waiting { Line }
 
 pub const idle_after = 10m
 pub const check_interval = 20s
@@ -26,16 +27,6 @@ data Promise { tree: Text, memory_mb: Int, turn: Int }
 // The revision that a preview would start, and the one that it would go back to.
 pub data Revisions { wanted: Text, last_ready: Text? = none, repairs: Int = 0 }
 
-// When a preview joined the line, who was overdue then and still waits, and who has passed it.
-pub data Wait {
-  since: Duration,
-  kind: WaitKind,
-  found_overdue: List<PreviewId> = [],
-  passers: Set<PreviewId> = Set(),
-}
-
-pub type WaitKind = returned | urgent | ordinary
-
 pub data World {
   limit_mb: Megabytes,
   patience: Duration,
@@ -46,9 +37,7 @@ pub data World {
   sites: Sites = Map(),                       // What has been announced as ready, and still is.
   pushed: Map<Text, List<Declared>> = Map(),  // By revision.
   open: Map<PreviewId, Revisions> = Map(),
-  line: List<PreviewId> = [],  // The previews that were asked for, and have no memory yet.
-  waits: Map<PreviewId, Wait> = Map(),
-  told_to_wait: Set<PreviewId> = Set(),
+  line: Line = Line {},
   underway: Map<PreviewId, Text> = Map(),  // The revisions announced as starting, oldest first.
   sleepers: Sites = Map(),  // Those that were just put to sleep, until it's known what for.
   due: Due = Due(),
@@ -65,7 +54,7 @@ fn tree_of(client: Str, name: Str, all: [Declared]) -> Text {
   "{client}/{name}:{service.version}:{service.memory_mb}({callees.join(" ")})"
 }
 
-fn total_mb(parts: [Trees]) -> Int {
+pub fn total_mb(parts: [Trees]) -> Int {
   Map.of_pairs(parts.flat_map(part => part.map((tree, memory_mb) => (tree, memory_mb))))
     .values()
     .sum()
@@ -78,7 +67,7 @@ pub fn World.trees(self, preview: PreviewId, revision: Str) -> Trees {
 
 // Adds these processes and all that they call. One that's lost, or failed to stop, is shared with
 // nobody.
-fn World.add_processes(self, edit trees: Trees, addresses: [Text]) {
+pub fn World.add_processes(self, edit trees: Trees, addresses: [Text]) {
   for address in addresses {
     process = @machine.processes[address]
     is_shared = process.retry_at is none and not process.is_lost
@@ -87,12 +76,12 @@ fn World.add_processes(self, edit trees: Trees, addresses: [Text]) {
   }
 }
 
-fn World.add_revision(self, edit trees: Trees, preview: PreviewId, revision: Str) {
+pub fn World.add_revision(self, edit trees: Trees, preview: PreviewId, revision: Str) {
   for tree, memory_mb in @trees(preview, revision) { trees[tree] = memory_mb }
 }
 
 // What failed stops hold.
-fn World.stuck(self) -> Trees {
+pub fn World.stuck(self) -> Trees {
   var trees: Trees = Map()
   @add_processes(
     edit trees,
@@ -103,83 +92,32 @@ fn World.stuck(self) -> Trees {
 
 // The memory that it takes to keep these sites, the previews that are starting, whatever failed to
 // stop, and some more services.
-fn World.promised_mb(self, kept: [Site], more: Trees = Map()) -> Int {
+pub fn World.promised_mb(self, kept: [Site], more: Trees = Map()) -> Int {
   var trees = @stuck()
   for site in kept { @add_processes(edit trees, site.addresses) }
   for preview, revision in @underway { @add_revision(edit trees, preview, revision) }
   total_mb([trees, more])
 }
 
-fn World.is_overpromised(self) -> Bool { @promised_mb(@sites.values()) > @limit_mb }
+pub fn World.is_overpromised(self) -> Bool { @promised_mb(@sites.values()) > @limit_mb }
 
 fn World.may_sleep(self, preview: PreviewId, site: Site) -> Bool {
   @now - site.used_at >= idle_after and not @underway.has(preview)
 }
 
-fn World.sites_in_use(self) -> List<Site> {
+pub fn World.sites_in_use(self) -> List<Site> {
   @sites.filter_map((id, site) => if @may_sleep(id, site) { none } else { site })
 }
 
 // A revision counts with the site that it replaces, unless the two could never fit together.
-fn World.needs(self, preview: PreviewId) -> Trees {
+pub fn World.needs(self, preview: PreviewId) -> Trees {
   alone = @trees(preview, @open[preview].wanted)
   var both = copy alone
   if @sites.get(preview) is some(site) { @add_processes(edit both, site.addresses) }
   if both.values().sum() <= @limit_mb { both } else { alone }
 }
 
-// Whether a preview in the line needs no more memory than there is, with every idle one asleep.
-fn World.has_room_for(self, preview: PreviewId) -> Bool {
-  @promised_mb(@sites_in_use(), @needs(preview)) <= @limit_mb
-}
-
-fn World.shares_everything(self, preview: PreviewId) -> Bool {
-  var awake: Trees = Map()
-  for _, site in @sites { @add_processes(edit awake, site.addresses) }
-  for other, revision in @underway { @add_revision(edit awake, other, revision) }
-  @trees(preview, @open[preview].wanted).all((tree, _) => awake.has(tree))
-}
-
-fn World.ahead_of(self, preview: PreviewId) -> List<PreviewId> {
-  copy @line[..@line.find(preview) else panic("it isn't in the line")]
-}
-
-fn World.is_overdue(self, preview: PreviewId) -> Bool { @now - @waits[preview].since >= @patience }
-
-// Those that the preview is a newcomer to.
-fn World.elders_of(self, preview: PreviewId) -> List<PreviewId> {
-  if @waits[preview].kind is :urgent { copy @waits[preview].found_overdue } else { [] }
-}
-
-fn World.passed_by(self, preview: PreviewId) -> List<PreviewId> {
-  @ahead_of(preview) + @elders_of(preview)
-}
-
-fn World.is_held_back(self, preview: PreviewId) -> Bool {
-  deserving = @line.filter(it => @is_overdue(it) and total_mb([@needs(it), @stuck()]) <= @limit_mb)
-  protected = deserving.first_where(it => not @elders_of(it).any(elder => deserving.has(elder)))
-    else return false
-  if not @passed_by(preview).has(protected) { return false }
-
-  var together: List<Trees> = [@needs(protected), @needs(preview), @stuck()]
-  for passer in @waits[protected].passers {
-    if @underway.has(passer) {
-      together.push(@needs(passer))
-    } else if @sites.get(passer) is some(site) and @now - site.used_at < idle_after {
-      var trees: Trees = Map()
-      @add_processes(edit trees, site.addresses)
-      together.push(trees)
-    }
-  }
-
-  total_mb(together) > @limit_mb and not @shares_everything(preview)
-}
-
-fn World.may_start(self, preview: PreviewId) -> Bool {
-  @has_room_for(preview) and not @is_held_back(preview)
-}
-
-fn World.begin_start(edit self, preview: PreviewId, revision: Str) {
+pub fn World.begin_start(edit self, preview: PreviewId, revision: Str) {
   @turn_count += 1
   @turns[preview] = @turn_count
   @underway[preview] = revision
@@ -250,7 +188,7 @@ pub fn World.waiting_for_memory(self) -> List<Text> {
 }
 
 // Whether the preview's starting revision is all up, and leaves out a service that it's serving.
-fn World.can_free_memory(self, preview: PreviewId) -> Bool {
+pub fn World.can_free_memory(self, preview: PreviewId) -> Bool {
   site = @sites.get(preview) else return false
   trees = @trees(preview, @underway[preview])
   trees.all((tree, _) => @machine.is_up(tree))
@@ -281,7 +219,7 @@ fn World.end_start(edit self, preview: PreviewId) -> Text? {
 
 // Checks that the sleepers made enough room, and that none of them could have stayed, even if
 // every site with less right to its memory had gone instead.
-fn World.account_for_sleepers(edit self) {
+pub fn World.account_for_sleepers(edit self) {
   for preview, site in @sleepers {
     expect not @is_overpromised()
     kept = @sites.filter_map((id, other) => {
@@ -299,8 +237,8 @@ pub fn id_of(client: Str, name: Str) -> PreviewId { PreviewId { client, name } }
 
 fn World.hear(edit self, announcement: Announcement) {
   match announcement {
-    :waiting(it) => @hear_waiting(id_of(it.client, it.preview), it.revision)
-    :starting(it) => @hear_starting(id_of(it.client, it.preview), it.revision)
+    :waiting(it) => waiting.hear_waiting(edit self, id_of(it.client, it.preview), it.revision)
+    :starting(it) => waiting.hear_starting(edit self, id_of(it.client, it.preview), it.revision)
     :ready(it) => @hear_ready(id_of(it.client, it.preview), it.revision, it.addresses)
     :asleep(it) => @hear_asleep(id_of(it.client, it.preview))
     :failed(it) => @due.hear_answer(id_of(it.client, it.preview), "failed {it.revision}")
@@ -316,43 +254,11 @@ fn World.hear(edit self, announcement: Announcement) {
 
 // A starting preview loses its memory only if no sleep would make enough, and only after every
 // later one has.
-fn World.take_back_memory(edit self, preview: PreviewId) {
+pub fn World.take_back_memory(edit self, preview: PreviewId) {
   expect @promised_mb(@sites_in_use()) > @limit_mb
   expect @underway.all((other, _) => @turns[other] <= @turns[preview])
   _ = @end_start(preview)
-  @return_to_line(preview)
-}
-
-fn World.hear_waiting(edit self, preview: PreviewId, revision: Str) {
-  if @underway.has(preview) { @take_back_memory(preview) }
-  expect @line.has(preview) and @open[preview].wanted == revision
-  expect not @due.has_answer_for(preview) and @told_to_wait.add(preview)
-}
-
-fn World.hear_starting(edit self, preview: PreviewId, revision: Str) {
-  if @due.has_answer_for(preview) { return @due.hear_answer(preview, "starting {revision}") }
-  expect @line.has(preview) and @open[preview].wanted == revision
-
-  // No memory is given out while some is held only for a revision that could be replaced already.
-  expect not @underway.any((other, _) => @can_free_memory(other))
-
-  // It passes only those that couldn't start, before anyone was put to sleep for it.
-  var earlier = copy self
-  for id, site in @sleepers { earlier.sites[id] = site }
-  expect @line.first_where(other => earlier.may_start(other)) == preview
-  for other in @passed_by(preview) { @waits[other].passers.add(preview) }
-
-  // It takes nobody's memory, and replaces its site with no gap if the two can fit together.
-  @begin_start(preview, revision)
-  expect not @is_overpromised()
-  if @sleepers.get(preview) is some(site) {
-    var both = @trees(preview, revision)
-    @add_processes(edit both, site.addresses)
-    expect both.values().sum() > @limit_mb
-  }
-
-  @account_for_sleepers()
-  @leave_line(preview)
+  @line.return_to_front(preview, @now)
 }
 
 fn World.hear_ready(edit self, preview: PreviewId, revision: Str, addresses: Map<Text, Text>) {
@@ -384,32 +290,6 @@ fn World.hear_asleep(edit self, preview: PreviewId) {
   if is_making_up and not @is_overpromised() { @account_for_sleepers() }
 }
 
-fn World.join_line(edit self, preview: PreviewId) {
-  if @line.has(preview) { return }
-  found_overdue = @line.filter(other => @is_overdue(other))
-  @line.push(preview)
-  @waits[preview] = Wait { since: @now, kind: :ordinary, found_overdue }
-}
-
-fn World.move_up(edit self, preview: PreviewId) {
-  if @waits[preview].kind is not :ordinary { return }
-  @line.retain(other => other != preview)
-  @line.insert(@waits.count((_, wait) => wait.kind is :returned | :urgent), preview)
-  @waits[preview].kind = :urgent
-}
-
-fn World.return_to_line(edit self, preview: PreviewId) {
-  @line.insert(0, preview)
-  @waits[preview] = Wait { since: @now, kind: :returned }
-}
-
-fn World.leave_line(edit self, preview: PreviewId) {
-  @waits.swap_remove(preview)
-  for _, edit wait in @waits { wait.found_overdue.retain(other => other != preview) }
-  @line.retain(other => other != preview)
-  @told_to_wait.swap_remove(preview)
-}
-
 // Whether a preview that's starting has this service.
 pub fn World.is_awaited(self, tree: Str) -> Bool {
   @underway.any((preview, revision) => @trees(preview, revision).has(tree))
@@ -418,8 +298,8 @@ pub fn World.is_awaited(self, tree: Str) -> Bool {
 // Checks all that the scheduler does in one call of `advance`.
 pub fn World.judge(edit self, actions: Actions) {
   for announcement in actions.announcements { @hear(announcement) }
-  expect @due.is_empty() and @told_to_wait == Set.of(@line)
-  expect @sleepers.is_empty() and not @line.any(preview => @may_start(preview))
+  expect @due.is_empty() and @line.told_to_wait == Set.of(@line.order)
+  expect @sleepers.is_empty() and not @line.order.any(preview => waiting.may_start(self, preview))
 
   // Every starting preview can finish, even if no failed stop ever succeeds.
   expect not @is_overpromised()
@@ -511,17 +391,17 @@ pub fn World.push(edit self, preview: PreviewId, declared: [Declared], is_urgent
   @pushed[revision] = copy declared
   @open.get_or_insert(preview, Revisions { wanted: revision }).wanted = revision
   @open[preview].repairs = 0
-  @told_to_wait.swap_remove(preview)
+  @line.told_to_wait.swap_remove(preview)
   if @end_start(preview) is none {
-    @join_line(preview)
-    if is_urgent { @move_up(preview) }
+    waiting.join(edit self, preview)
+    if is_urgent { @line.move_up(preview) }
   } else if @promised_mb(@sites.values(), @trees(preview, revision)) <= @limit_mb {
     // It keeps the memory that it was given, whatever arrives with it.
     @begin_start(preview, revision)
     @due.add_answer(preview, "starting {revision}")
     if @can_free_memory(preview) { @replace_at_once(preview, revision) }
   } else {
-    @return_to_line(preview)
+    @line.return_to_front(preview, @now)
   }
 
   revision
@@ -541,7 +421,7 @@ pub fn World.visit(edit self, preview: PreviewId) {
     @give_up(preview)  // A restart has lowered the limit.
   } else if not @underway.has(preview) and not @line.has(preview) {
     @open[preview].repairs = 0
-    @join_line(preview)
+    waiting.join(edit self, preview)
   }
 }
 
@@ -549,8 +429,7 @@ pub fn World.close(edit self, preview: PreviewId) {
   @open.swap_remove(preview)
   @sites.swap_remove(preview)
   _ = @end_start(preview)
-  @leave_line(preview)
-  for _, edit wait in @waits { wait.passers.swap_remove(preview) }
+  @line.forget(preview)
   @due.add_answer(preview, "closed")
 }
 
@@ -563,7 +442,7 @@ pub fn World.give_up(edit self, preview: PreviewId) {
 
 // Every preview that's serving, starting or waiting is announced as asleep, once.
 pub fn World.shut_down(edit self, announcements: [Announcement]) {
-  var awake = Set.of(@sites.keys() + @underway.keys() + @line)
+  var awake = Set.of(@sites.keys() + @underway.keys() + @line.order)
   for announcement in announcements {
     if announcement is :asleep(it) and not @due.has_answer_for(id_of(it.client, it.preview)) {
       preview = id_of(it.client, it.preview)
