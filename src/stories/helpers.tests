@@ -1,6 +1,7 @@
 // What the helpers have started and stopped, and the rules for each start and stop.
 import /src/host { InstanceId, Recipe }
 import /src/scheduler { Endpoint, Job }
+import ./starting
 import ./world { World, check_interval }
 
 pub type State = starting | up | broken | stopping
@@ -66,7 +67,7 @@ pub fn run_jobs(edit world: World, jobs: [Job]) {
   expect world.machine.busy().size == world.max_helpers
     or not world.machine.processes.any((address, _) => may_stop(world, address))
   expect world.machine.busy().size == world.max_helpers
-    or not world.waiting_for_memory().any(tree => world.can_spare_memory(tree))
+    or not starting.waiting_for_memory(world).any(tree => starting.can_spare_memory(world, tree))
 }
 
 fn start(edit world: World, id: InstanceId, recipe: Recipe, endpoints: [Endpoint]) {
@@ -76,9 +77,9 @@ fn start(edit world: World, id: InstanceId, recipe: Recipe, endpoints: [Endpoint
   tree = "{recipe.client}/{recipe.name}:{recipe.version}:{recipe.memory_mb}({below})"
 
   // What could be shared isn't started again.
-  expect not world.machine.is_begun(tree) and world.is_awaited(tree)
-  expect world.can_spare_memory(tree)
-  turn = world.unbegun.swap_remove(tree) else panic("it was given no memory")
+  expect not world.machine.is_begun(tree) and starting.is_awaited(world, tree)
+  expect starting.can_spare_memory(world, tree)
+  turn = world.turns.begin_service(tree)
   world.machine.processes["{id}"] = Process {
     tree,
     memory_mb: recipe.memory_mb,
@@ -94,7 +95,7 @@ fn start(edit world: World, id: InstanceId, recipe: Recipe, endpoints: [Endpoint
 pub fn is_in_use(world: World, address: Str) -> Bool {
   world.sites.any((_, site) => site.addresses.has(address))
     or (world.machine.is_healthy(address)
-      and world.is_awaited(world.machine.processes[address].tree))
+      and starting.is_awaited(world, world.machine.processes[address].tree))
 }
 
 pub fn may_stop(world: World, address: Str) -> Bool {
@@ -113,7 +114,7 @@ pub fn end(edit world: World, address: Str, is_success: Bool) {
   } else if was_starting {
     world.machine.processes[address].state = :broken
     Process { tree, is_lost, .. } = copy world.machine.processes[address]
-    if not is_lost { world.forget_turns_of_callers(tree) }
+    if not is_lost { world.turns.forget_callers_of(tree) }
     for preview, revision in copy world.underway {
       if not is_lost and world.trees(preview, revision).has(tree) { world.give_up(preview) }
     }

@@ -1,5 +1,6 @@
 // Who waits for memory, in what order, and who may pass whom.
 import /src/host { PreviewId }
+import ./starting
 import ./world { Trees, World, idle_after, total_mb }
 
 // When a preview joined the line, who was overdue then and still waits, and who has passed it.
@@ -109,7 +110,7 @@ pub fn may_start(world: World, preview: PreviewId) -> Bool {
 }
 
 pub fn hear_waiting(edit world: World, preview: PreviewId, revision: Str) {
-  if world.underway.has(preview) { world.take_back_memory(preview) }
+  if world.underway.has(preview) { starting.take_back_memory(edit world, preview) }
   expect world.line.has(preview) and world.open[preview].wanted == revision
   expect not world.due.has_answer_for(preview) and world.line.told_to_wait.add(preview)
 }
@@ -131,7 +132,7 @@ pub fn hear_starting(edit world: World, preview: PreviewId, revision: Str) {
   for other in world.line.passed_by(preview) { world.line.waits[other].passers.add(preview) }
 
   // It takes nobody's memory, and replaces its site with no gap if the two can fit together.
-  world.begin_start(preview, revision)
+  starting.begin(edit world, preview, revision)
   expect not world.is_overpromised()
   if world.sleepers.get(preview) is some(site) {
     var both = world.trees(preview, revision)

@@ -8,6 +8,7 @@ import /src/scheduler { Actions }
 import /src/state
 import ./due { Due }
 import ./helpers { Machine, number_of }
+import ./starting { Turns }
 import ./waiting { Line }
 
 pub const idle_after = 10m
@@ -20,9 +21,6 @@ pub type Sites = Map<PreviewId, Site>
 
 // The memory of some services, by their trees, so that a shared one is listed once.
 pub type Trees = Map<Text, Int>
-
-// Memory that a starting preview was given for a service that hasn't begun.
-data Promise { tree: Text, memory_mb: Int, turn: Int }
 
 // The revision that a preview would start, and the one that it would go back to.
 pub data Revisions { wanted: Text, last_ready: Text? = none, repairs: Int = 0 }
@@ -41,14 +39,12 @@ pub data World {
   underway: Map<PreviewId, Text> = Map(),  // The revisions announced as starting, oldest first.
   sleepers: Sites = Map(),  // Those that were just put to sleep, until it's known what for.
   due: Due = Due(),
-  checks: Map<Text, CheckState> = Map(),  // Those that are running, by address.
+  checks: Map<Text, CheckState> = Map(),          // Those that are running, by address.
   survivors: Map<PreviewId, List<Text>> = Map(),  // The addresses that each repair has to keep.
-  turn_count: Int = 0,  // How many times a preview has been given memory.
-  turns: Map<PreviewId, Int> = Map(),  // Which of those times was each preview's last.
-  unbegun: Map<Text, Int> = Map(),  // The turns of the services that haven't begun, by their trees.
+  turns: Turns = Turns(),
 }
 
-fn tree_of(client: Str, name: Str, all: [Declared]) -> Text {
+pub fn tree_of(client: Str, name: Str, all: [Declared]) -> Text {
   service = all.first_where(each => each.name == name) else panic("undeclared")
   callees = service.calls.map(callee => tree_of(client, callee, all)).sorted()
   "{client}/{name}:{service.version}:{service.memory_mb}({callees.join(" ")})"
@@ -117,76 +113,6 @@ pub fn World.needs(self, preview: PreviewId) -> Trees {
   if both.values().sum() <= @limit_mb { both } else { alone }
 }
 
-pub fn World.begin_start(edit self, preview: PreviewId, revision: Str) {
-  @turn_count += 1
-  @turns[preview] = @turn_count
-  @underway[preview] = revision
-  @promise_services(preview)
-}
-
-fn World.promise_services(edit self, preview: PreviewId) {
-  for tree, _ in @trees(preview, @underway[preview]) {
-    if not @machine.is_begun(tree) and not @unbegun.has(tree) { @unbegun[tree] = @turns[preview] }
-  }
-}
-
-// What calls a new copy of a service that died or failed is a new service, with a turn of its own.
-pub fn World.forget_turns_of_callers(edit self, callee: Str) {
-  @unbegun.retain((tree, _) => not tree.contains(callee))
-}
-
-// A service that hasn't begun has the earliest turn of any preview that was given its memory.
-fn World.promises(self) -> List<Promise> {
-  @underway.keys().flat_map(preview => {
-    @trees(preview, @underway[preview]).filter_map((tree, memory_mb) => {
-      Promise { tree, memory_mb, turn: min(try @unbegun.get(tree), @turns[preview]) }
-    })
-  })
-}
-
-// The memory that the starts up to this turn take, once all that was there before has stopped if it
-// can. It can't while it's in use or stuck, or while a later service calls it.
-fn World.memory_at(self, turn: Int) -> Int {
-  var staying = Set<Text>()
-  for address in reverse @machine.processes.keys().sorted_by(it => number_of(it)) {
-    process = @machine.processes[address]
-    is_wanted =
-      process.state is :starting | :up and not process.is_lost and @is_awaited(process.tree)
-    if is_wanted
-        or helpers.is_in_use(self, address)
-        or process.retry_at is not none
-        or process.turn > turn {
-      staying.add(address)
-    }
-
-    if staying.has(address) { staying.extend(process.callees) }
-  }
-
-  promised = Map.of(@promises().filter(it => it.turn <= turn), it => (it.tree, it.memory_mb))
-  staying.keys().sum(address => @machine.processes[address].memory_mb) + promised.values().sum()
-}
-
-// Whether the memory is free, and no earlier preview will need it.
-pub fn World.can_spare_memory(self, tree: Str) -> Bool {
-  promises = @promises()
-  own = promises.filter(it => it.tree == tree).min_by(it => it.turn) else panic("it's unwanted")
-  @machine.processes.values().sum(process => process.memory_mb) + own.memory_mb <= @limit_mb
-    and promises.all(it => it.turn >= own.turn or @memory_at(it.turn) + own.memory_mb <= @limit_mb)
-}
-
-// The services of starting previews that haven't begun, though all that they call is healthy.
-pub fn World.waiting_for_memory(self) -> List<Text> {
-  @underway.keys().flat_map(preview => {
-    all = @pushed[@underway[preview]]
-    all
-      .filter(
-        service => service.calls.all(name => @machine.is_up(tree_of(preview.client, name, all)))
-      )
-      .map(service => tree_of(preview.client, service.name, all))
-      .filter(tree => not @machine.is_begun(tree))
-  })
-}
-
 // Whether the preview's starting revision is all up, and leaves out a service that it's serving.
 pub fn World.can_free_memory(self, preview: PreviewId) -> Bool {
   site = @sites.get(preview) else return false
@@ -199,7 +125,7 @@ fn World.replace_at_once(edit self, preview: PreviewId, revision: Str) {
   trees = @trees(preview, revision)
   addresses = @machine.processes.keys()
     .filter(it => @machine.is_healthy(it) and trees.has(@machine.processes[it].tree))
-  _ = @end_start(preview)
+  _ = starting.end(edit self, preview)
   @serve(preview, revision, addresses)
   @due.add_answer(preview, "ready {revision} {addresses.sorted()}")
 }
@@ -207,14 +133,6 @@ fn World.replace_at_once(edit self, preview: PreviewId, revision: Str) {
 fn World.serve(edit self, preview: PreviewId, revision: Str, addresses: [Text]) {
   @sites[preview] = Site { addresses, used_at: @now }
   @open[preview].last_ready = revision
-}
-
-// Returns the revision that the preview was starting, if any.
-fn World.end_start(edit self, preview: PreviewId) -> Text? {
-  revision = copy (try @underway.get(preview))
-  @underway.retain((other, _) => other != preview)
-  @survivors.swap_remove(preview)
-  revision
 }
 
 // Checks that the sleepers made enough room, and that none of them could have stayed, even if
@@ -252,22 +170,13 @@ fn World.hear(edit self, announcement: Announcement) {
   }
 }
 
-// A starting preview loses its memory only if no sleep would make enough, and only after every
-// later one has.
-pub fn World.take_back_memory(edit self, preview: PreviewId) {
-  expect @promised_mb(@sites_in_use()) > @limit_mb
-  expect @underway.all((other, _) => @turns[other] <= @turns[preview])
-  _ = @end_start(preview)
-  @line.return_to_front(preview, @now)
-}
-
 fn World.hear_ready(edit self, preview: PreviewId, revision: Str, addresses: Map<Text, Text>) {
   if @due.has_answer_for(preview) {
     return @due.hear_answer(preview, "ready {revision} {addresses.values().sorted()}")
   }
 
   if @survivors.get(preview) is some(kept) { expect kept.all(it => addresses.values().has(it)) }
-  expect @end_start(preview) == revision
+  expect starting.end(edit self, preview) == revision
   declared = @pushed[revision]
   expect addresses.size == declared.size
   for name, address in addresses {
@@ -290,11 +199,6 @@ fn World.hear_asleep(edit self, preview: PreviewId) {
   if is_making_up and not @is_overpromised() { @account_for_sleepers() }
 }
 
-// Whether a preview that's starting has this service.
-pub fn World.is_awaited(self, tree: Str) -> Bool {
-  @underway.any((preview, revision) => @trees(preview, revision).has(tree))
-}
-
 // Checks all that the scheduler does in one call of `advance`.
 pub fn World.judge(edit self, actions: Actions) {
   for announcement in actions.announcements { @hear(announcement) }
@@ -304,8 +208,7 @@ pub fn World.judge(edit self, actions: Actions) {
   // Every starting preview can finish, even if no failed stop ever succeeds.
   expect not @is_overpromised()
 
-  awaited = Set.of(@promises().map(it => it.tree))
-  @unbegun.retain((tree, _) => awaited.has(tree))
+  starting.forget_unwanted(edit self)
   helpers.run_jobs(edit self, actions.jobs)
   @run_checks(actions.checks)
 }
@@ -355,7 +258,7 @@ fn World.die(edit self, dead: Str) {
   for address in lost { @machine.processes[address].is_lost = true }
   for _, edit kept in @survivors { kept.retain(address => not lost.has(address)) }
   dead_tree = copy @machine.processes[dead].tree
-  @forget_turns_of_callers(dead_tree)
+  @turns.forget_callers_of(dead_tree)
 
   for preview in @open.keys().sorted_by(it => it.name) { @suffer(preview, lost, dead_tree) }
 }
@@ -378,10 +281,10 @@ fn World.suffer(edit self, preview: PreviewId, lost: [Text], dead_tree: Text) {
   if survivors is some(kept) {
     revision = @open[preview].last_ready else panic("it was ready")
     @due.add_answer(preview, "starting {revision}")
-    @begin_start(preview, revision)
+    starting.begin(edit self, preview, revision)
     @survivors[preview] = kept
   } else {
-    @promise_services(preview)
+    starting.promise_services(edit self, preview)
   }
 }
 
@@ -392,12 +295,12 @@ pub fn World.push(edit self, preview: PreviewId, declared: [Declared], is_urgent
   @open.get_or_insert(preview, Revisions { wanted: revision }).wanted = revision
   @open[preview].repairs = 0
   @line.told_to_wait.swap_remove(preview)
-  if @end_start(preview) is none {
+  if starting.end(edit self, preview) is none {
     waiting.join(edit self, preview)
     if is_urgent { @line.move_up(preview) }
   } else if @promised_mb(@sites.values(), @trees(preview, revision)) <= @limit_mb {
     // It keeps the memory that it was given, whatever arrives with it.
-    @begin_start(preview, revision)
+    starting.begin(edit self, preview, revision)
     @due.add_answer(preview, "starting {revision}")
     if @can_free_memory(preview) { @replace_at_once(preview, revision) }
   } else {
@@ -428,14 +331,14 @@ pub fn World.visit(edit self, preview: PreviewId) {
 pub fn World.close(edit self, preview: PreviewId) {
   @open.swap_remove(preview)
   @sites.swap_remove(preview)
-  _ = @end_start(preview)
+  _ = starting.end(edit self, preview)
   @line.forget(preview)
   @due.add_answer(preview, "closed")
 }
 
 pub fn World.give_up(edit self, preview: PreviewId) {
   @due.add_answer(preview, "failed {@open[preview].wanted}")
-  _ = @end_start(preview)
+  _ = starting.end(edit self, preview)
   edit revisions = @open[preview]
   if revisions.last_ready is some(revision) { revisions.wanted = revision }
 }
