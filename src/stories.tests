@@ -2,9 +2,10 @@
 // and a story adds only what has to be true at its end.
 import ./host { PreviewId }
 import ./samples { services }
+import ./stories/deaths { check_interval }
 import ./stories/helpers
 import ./stories/story { BatchSize, Premise, Story }
-import ./stories/world { check_interval, id_of, idle_after }
+import ./stories/world { id_of, idle_after }
 
 table Patience | time: Duration {
   zero         | 0s
@@ -179,7 +180,7 @@ test "the rules hold while services keep dying" (premise: Premise, batch_size: B
     match story.rng.below(8) {
       0..=1 => story.act()
       2 => story.world.now += check_interval
-      3 => if story.rng.choice(story.world.checks.keys()) is some(address) {
+      3 => if story.rng.choice(story.world.health.checks.keys()) is some(address) {
         story.end_check(address, :dead)
       }
       else => if story.rng.choice(story.world.machine.busy()) is some(address) {

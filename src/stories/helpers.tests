@@ -1,8 +1,9 @@
 // What the helpers have started and stopped, and the rules for each start and stop.
 import /src/host { InstanceId, Recipe }
 import /src/scheduler { Endpoint, Job }
+import ./deaths { check_interval }
 import ./starting
-import ./world { World, check_interval }
+import ./world { World }
 
 pub type State = starting | up | broken | stopping
 

@@ -35,7 +35,7 @@ pub fn begin(edit world: World, preview: PreviewId, revision: Str) {
 pub fn end(edit world: World, preview: PreviewId) -> Text? {
   revision = copy (try world.underway.get(preview))
   world.underway.retain((other, _) => other != preview)
-  world.survivors.swap_remove(preview)
+  world.health.survivors.swap_remove(preview)
   revision
 }
 

@@ -8,8 +8,9 @@ import /src/plans { Declared, Megabytes }
 import /src/samples { services }
 import /src/scheduler { Scheduler, Settings }
 import /src/state
+import ./deaths { check_interval }
 import ./helpers { number_of }
-import ./world { World, check_interval, id_of, idle_after }
+import ./world { World, id_of, idle_after }
 
 // What's generated for every story.
 pub data Premise { seed: u64, extra_hundreds: u8, has_urgent_pushes: Bool }
@@ -85,7 +86,7 @@ pub fn Story.end_helper(edit self, address: Str, is_success: Bool) {
 }
 
 pub fn Story.end_check(edit self, address: Str, verdict: Verdict) {
-  @world.end_check(address, verdict)
+  deaths.end_check(edit @world, address, verdict)
   @scheduler.check_ended(number_of(address), verdict, @world.now)
 }
 
@@ -170,7 +171,7 @@ fn refused_services(edit rng: random.Rng, limit_mb: Megabytes) -> List<Declared>
 
 // Has one random thing happen.
 pub fn Story.act(edit self) {
-  if @rng.choice(@world.checks.keys()) is some(address) and @rng.below(4) == 0 {
+  if @rng.choice(@world.health.checks.keys()) is some(address) and @rng.below(4) == 0 {
     verdict: Verdict = match @rng.below(4) {
       0 => :alive
       1 => :failed("no")

@@ -1,20 +1,17 @@
 // A model that checks the rules of NOTES.md from outside. It knows only what was asked, announced
 // and given to helpers, and uses none of the scheduler's state or code.
 import /src/announcements { Announcement }
-import /src/checks { Round, Verdict }
 import /src/host { PreviewId }
 import /src/plans { Declared, Megabytes }
 import /src/scheduler { Actions }
 import /src/state
+import ./deaths { Health }
 import ./due { Due }
-import ./helpers { Machine, number_of }
+import ./helpers { Machine }
 import ./starting { Turns }
 import ./waiting { Line }
 
 pub const idle_after = 10m
-pub const check_interval = 20s
-
-pub type CheckState = wanted | cut_short
 
 pub data Site { addresses: List<Text>, used_at: Duration }
 pub type Sites = Map<PreviewId, Site>
@@ -39,8 +36,7 @@ pub data World {
   underway: Map<PreviewId, Text> = Map(),  // The revisions announced as starting, oldest first.
   sleepers: Sites = Map(),  // Those that were just put to sleep, until it's known what for.
   due: Due = Due(),
-  checks: Map<Text, CheckState> = Map(),          // Those that are running, by address.
-  survivors: Map<PreviewId, List<Text>> = Map(),  // The addresses that each repair has to keep.
+  health: Health = Health {},
   turns: Turns = Turns(),
 }
 
@@ -175,7 +171,10 @@ fn World.hear_ready(edit self, preview: PreviewId, revision: Str, addresses: Map
     return @due.hear_answer(preview, "ready {revision} {addresses.values().sorted()}")
   }
 
-  if @survivors.get(preview) is some(kept) { expect kept.all(it => addresses.values().has(it)) }
+  if @health.survivors.get(preview) is some(kept) {
+    expect kept.all(it => addresses.values().has(it))
+  }
+
   expect starting.end(edit self, preview) == revision
   declared = @pushed[revision]
   expect addresses.size == declared.size
@@ -210,82 +209,7 @@ pub fn World.judge(edit self, actions: Actions) {
 
   starting.forget_unwanted(edit self)
   helpers.run_jobs(edit self, actions.jobs)
-  @run_checks(actions.checks)
-}
-
-fn World.run_checks(edit self, round: Round) {
-  if not @is_checked {
-    expect round == Round {}
-    return
-  }
-
-  unwanted = @checks.keys().filter(it => @checks[it] is :wanted and not helpers.is_in_use(self, it))
-  expect round.unwanted.map(id => "{id}").sorted() == unwanted.sorted()
-  for address in unwanted { @checks[address] = :cut_short }
-
-  due = @machine.processes.keys()
-    .filter(
-      it => @now >= @machine.processes[it].check_at
-        and not @checks.has(it)
-        and helpers.is_in_use(self, it)
-    )
-    .sorted_by(it => (@machine.processes[it].check_at, number_of(it)))
-  expect round.due.map(id => "{id}") == due.first_items(@max_helpers - @checks.size)
-  for id in round.due { @checks["{id}"] = :wanted }
-}
-
-pub fn World.end_check(edit self, address: Str, verdict: Verdict) {
-  has_result = @checks.swap_remove(address) == :wanted and helpers.is_in_use(self, address)
-  edit process = @machine.processes.get(address) else return
-  process.check_at = @now + check_interval
-  if not has_result { return }
-  match verdict {
-    :alive => process.is_failing_checks = false
-    :failed(_) => if not replace(edit process.is_failing_checks, true) {
-      @due.add_report("check_failed {address}")
-    }
-    :dead => @die(address)
-  }
-}
-
-fn World.depends_on(self, address: Str, dead: Str) -> Bool {
-  address == dead or @machine.processes[address].callees.any(callee => @depends_on(callee, dead))
-}
-
-fn World.die(edit self, dead: Str) {
-  @due.add_report("died {dead}")
-  lost = @machine.processes.keys().filter(address => @depends_on(address, dead))
-  for address in lost { @machine.processes[address].is_lost = true }
-  for _, edit kept in @survivors { kept.retain(address => not lost.has(address)) }
-  dead_tree = copy @machine.processes[dead].tree
-  @turns.forget_callers_of(dead_tree)
-
-  for preview in @open.keys().sorted_by(it => it.name) { @suffer(preview, lost, dead_tree) }
-}
-
-fn World.suffer(edit self, preview: PreviewId, lost: [Text], dead_tree: Text) {
-  var survivors: List<Text>? = none
-  if copy @sites.get(preview) is some(site) and site.addresses.any(address => lost.has(address)) {
-    @due.add_answer(preview, "down {@open[preview].last_ready else panic("it's ready")}")
-    @sites.swap_remove(preview)
-    if not @underway.has(preview) and not @line.has(preview) {
-      if @now - site.used_at >= idle_after { return @due.add_answer(preview, "asleep") }
-      survivors = site.addresses.filter(address => not lost.has(address))
-    }
-  }
-
-  is_hit = @underway.get(preview) is some(revision) and @trees(preview, revision).has(dead_tree)
-  if survivors is none and not is_hit { return }
-  if @open[preview].repairs == 2 { return @give_up(preview) }
-  @open[preview].repairs += 1
-  if survivors is some(kept) {
-    revision = @open[preview].last_ready else panic("it was ready")
-    @due.add_answer(preview, "starting {revision}")
-    starting.begin(edit self, preview, revision)
-    @survivors[preview] = kept
-  } else {
-    starting.promise_services(edit self, preview)
-  }
+  deaths.run_checks(edit self, actions.checks)
 }
 
 // Returns the revision's name.
