@@ -4,8 +4,9 @@ import ./host { PreviewId }
 import ./samples { services }
 import ./stories/deaths { check_interval }
 import ./stories/helpers
+import ./stories/sleep { idle_after }
 import ./stories/story { BatchSize, Premise, Story }
-import ./stories/world { id_of, idle_after }
+import ./stories/world { id_of }
 
 table Patience | time: Duration {
   zero         | 0s

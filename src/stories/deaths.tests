@@ -2,8 +2,9 @@
 import /src/checks { Round, Verdict }
 import /src/host { PreviewId }
 import ./helpers { number_of }
+import ./sleep { idle_after }
 import ./starting
-import ./world { World, idle_after }
+import ./world { World }
 
 pub const check_interval = 20s
 

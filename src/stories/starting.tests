@@ -1,7 +1,9 @@
 // Whose service may use the memory that's free, and who goes back after a failed stop.
 import /src/host { PreviewId }
 import ./helpers { number_of }
-import ./world { World, tree_of }
+import ./memory { tree_of }
+import ./sleep
+import ./world { World }
 
 pub type Turns {
   count: Int = 0,  // How many times a preview has been given memory.
@@ -123,7 +125,7 @@ pub fn waiting_for_memory(world: World) -> List<Text> {
 // A starting preview loses its memory only if no sleep would make enough, and only after every
 // later one has.
 pub fn take_back_memory(edit world: World, preview: PreviewId) {
-  expect world.promised_mb(world.sites_in_use()) > world.limit_mb
+  expect memory.promised_mb(world, sleep.sites_in_use(world)) > world.limit_mb
   expect world.underway.all((other, _) => world.turns.latest[other] <= world.turns.latest[preview])
   _ = end(edit world, preview)
   world.line.return_to_front(preview, world.now)

@@ -10,7 +10,8 @@ import /src/scheduler { Scheduler, Settings }
 import /src/state
 import ./deaths { check_interval }
 import ./helpers { number_of }
-import ./world { World, id_of, idle_after }
+import ./sleep { idle_after }
+import ./world { World, id_of }
 
 // What's generated for every story.
 pub data Premise { seed: u64, extra_hundreds: u8, has_urgent_pushes: Bool }

@@ -1,7 +1,9 @@
 // Who waits for memory, in what order, and who may pass whom.
 import /src/host { PreviewId }
+import ./memory { Trees, total_mb }
+import ./sleep { idle_after }
 import ./starting
-import ./world { Trees, World, idle_after, total_mb }
+import ./world { World }
 
 // When a preview joined the line, who was overdue then and still waits, and who has passed it.
 pub data Wait {
@@ -72,32 +74,38 @@ fn is_overdue(world: World, preview: PreviewId) -> Bool {
 
 // Whether a preview in the line needs no more memory than there is, with every idle one asleep.
 fn has_room_for(world: World, preview: PreviewId) -> Bool {
-  world.promised_mb(world.sites_in_use(), world.needs(preview)) <= world.limit_mb
+  memory.promised_mb(world, sleep.sites_in_use(world), memory.needs(world, preview))
+    <= world.limit_mb
 }
 
 fn shares_everything(world: World, preview: PreviewId) -> Bool {
   var awake: Trees = Map()
-  for _, site in world.sites { world.add_processes(edit awake, site.addresses) }
-  for other, revision in world.underway { world.add_revision(edit awake, other, revision) }
+  for _, site in world.sites { memory.add_processes(world, edit awake, site.addresses) }
+  for other, revision in world.underway { memory.add_revision(world, edit awake, other, revision) }
   world.trees(preview, world.open[preview].wanted).all((tree, _) => awake.has(tree))
 }
 
 fn is_held_back(world: World, preview: PreviewId) -> Bool {
   deserving = world.line.order.filter(
-    it => is_overdue(world, it) and total_mb([world.needs(it), world.stuck()]) <= world.limit_mb
+    it => is_overdue(world, it)
+      and total_mb([memory.needs(world, it), memory.stuck(world)]) <= world.limit_mb
   )
   protected = deserving.first_where(
     it => not world.line.elders_of(it).any(elder => deserving.has(elder))
   ) else return false
   if not world.line.passed_by(preview).has(protected) { return false }
 
-  var together: List<Trees> = [world.needs(protected), world.needs(preview), world.stuck()]
+  var together: List<Trees> = [
+    memory.needs(world, protected),
+    memory.needs(world, preview),
+    memory.stuck(world),
+  ]
   for passer in world.line.waits[protected].passers {
     if world.underway.has(passer) {
-      together.push(world.needs(passer))
+      together.push(memory.needs(world, passer))
     } else if world.sites.get(passer) is some(site) and world.now - site.used_at < idle_after {
       var trees: Trees = Map()
-      world.add_processes(edit trees, site.addresses)
+      memory.add_processes(world, edit trees, site.addresses)
       together.push(trees)
     }
   }
@@ -133,13 +141,13 @@ pub fn hear_starting(edit world: World, preview: PreviewId, revision: Str) {
 
   // It takes nobody's memory, and replaces its site with no gap if the two can fit together.
   starting.begin(edit world, preview, revision)
-  expect not world.is_overpromised()
+  expect not memory.is_overpromised(world)
   if world.sleepers.get(preview) is some(site) {
     var both = world.trees(preview, revision)
-    world.add_processes(edit both, site.addresses)
+    memory.add_processes(world, edit both, site.addresses)
     expect both.values().sum() > world.limit_mb
   }
 
-  world.account_for_sleepers()
+  sleep.account_for_sleepers(edit world)
   world.line.leave(preview)
 }

@@ -8,16 +8,13 @@ import /src/state
 import ./deaths { Health }
 import ./due { Due }
 import ./helpers { Machine }
+import ./memory { Trees, tree_of }
+import ./sleep
 import ./starting { Turns }
 import ./waiting { Line }
 
-pub const idle_after = 10m
-
 pub data Site { addresses: List<Text>, used_at: Duration }
 pub type Sites = Map<PreviewId, Site>
-
-// The memory of some services, by their trees, so that a shared one is listed once.
-pub type Trees = Map<Text, Int>
 
 // The revision that a preview would start, and the one that it would go back to.
 pub data Revisions { wanted: Text, last_ready: Text? = none, repairs: Int = 0 }
@@ -40,73 +37,9 @@ pub data World {
   turns: Turns = Turns(),
 }
 
-pub fn tree_of(client: Str, name: Str, all: [Declared]) -> Text {
-  service = all.first_where(each => each.name == name) else panic("undeclared")
-  callees = service.calls.map(callee => tree_of(client, callee, all)).sorted()
-  "{client}/{name}:{service.version}:{service.memory_mb}({callees.join(" ")})"
-}
-
-pub fn total_mb(parts: [Trees]) -> Int {
-  Map.of_pairs(parts.flat_map(part => part.map((tree, memory_mb) => (tree, memory_mb))))
-    .values()
-    .sum()
-}
-
 pub fn World.trees(self, preview: PreviewId, revision: Str) -> Trees {
   all = @pushed[revision]
   Map.of(all, service => (tree_of(preview.client, service.name, all), Int(service.memory_mb)))
-}
-
-// Adds these processes and all that they call. One that's lost, or failed to stop, is shared with
-// nobody.
-pub fn World.add_processes(self, edit trees: Trees, addresses: [Text]) {
-  for address in addresses {
-    process = @machine.processes[address]
-    is_shared = process.retry_at is none and not process.is_lost
-    trees[if is_shared { process.tree } else { address }] = process.memory_mb
-    @add_processes(edit trees, process.callees)
-  }
-}
-
-pub fn World.add_revision(self, edit trees: Trees, preview: PreviewId, revision: Str) {
-  for tree, memory_mb in @trees(preview, revision) { trees[tree] = memory_mb }
-}
-
-// What failed stops hold.
-pub fn World.stuck(self) -> Trees {
-  var trees: Trees = Map()
-  @add_processes(
-    edit trees,
-    @machine.processes.keys().filter(at => @machine.processes[at].retry_at is not none),
-  )
-  trees
-}
-
-// The memory that it takes to keep these sites, the previews that are starting, whatever failed to
-// stop, and some more services.
-pub fn World.promised_mb(self, kept: [Site], more: Trees = Map()) -> Int {
-  var trees = @stuck()
-  for site in kept { @add_processes(edit trees, site.addresses) }
-  for preview, revision in @underway { @add_revision(edit trees, preview, revision) }
-  total_mb([trees, more])
-}
-
-pub fn World.is_overpromised(self) -> Bool { @promised_mb(@sites.values()) > @limit_mb }
-
-fn World.may_sleep(self, preview: PreviewId, site: Site) -> Bool {
-  @now - site.used_at >= idle_after and not @underway.has(preview)
-}
-
-pub fn World.sites_in_use(self) -> List<Site> {
-  @sites.filter_map((id, site) => if @may_sleep(id, site) { none } else { site })
-}
-
-// A revision counts with the site that it replaces, unless the two could never fit together.
-pub fn World.needs(self, preview: PreviewId) -> Trees {
-  alone = @trees(preview, @open[preview].wanted)
-  var both = copy alone
-  if @sites.get(preview) is some(site) { @add_processes(edit both, site.addresses) }
-  if both.values().sum() <= @limit_mb { both } else { alone }
 }
 
 // Whether the preview's starting revision is all up, and leaves out a service that it's serving.
@@ -131,22 +64,6 @@ fn World.serve(edit self, preview: PreviewId, revision: Str, addresses: [Text]) 
   @open[preview].last_ready = revision
 }
 
-// Checks that the sleepers made enough room, and that none of them could have stayed, even if
-// every site with less right to its memory had gone instead.
-pub fn World.account_for_sleepers(edit self) {
-  for preview, site in @sleepers {
-    expect not @is_overpromised()
-    kept = @sites.filter_map((id, other) => {
-      is_ahead = (@line.has(id), other.used_at) >= (@line.has(preview), site.used_at)
-      if is_ahead or not @may_sleep(id, other) { other } else { none }
-    })
-
-    expect @promised_mb(kept + [site]) > @limit_mb
-  }
-
-  @sleepers.clear()
-}
-
 pub fn id_of(client: Str, name: Str) -> PreviewId { PreviewId { client, name } }
 
 fn World.hear(edit self, announcement: Announcement) {
@@ -154,7 +71,7 @@ fn World.hear(edit self, announcement: Announcement) {
     :waiting(it) => waiting.hear_waiting(edit self, id_of(it.client, it.preview), it.revision)
     :starting(it) => waiting.hear_starting(edit self, id_of(it.client, it.preview), it.revision)
     :ready(it) => @hear_ready(id_of(it.client, it.preview), it.revision, it.addresses)
-    :asleep(it) => @hear_asleep(id_of(it.client, it.preview))
+    :asleep(it) => sleep.hear_asleep(edit self, id_of(it.client, it.preview))
     :failed(it) => @due.hear_answer(id_of(it.client, it.preview), "failed {it.revision}")
     :unknown(it) => @due.hear_answer(id_of(it.client, it.preview), "unknown")
     :closed(it) => @due.hear_answer(id_of(it.client, it.preview), "closed")
@@ -187,17 +104,6 @@ fn World.hear_ready(edit self, preview: PreviewId, revision: Str, addresses: Map
   @serve(preview, revision, addresses.values())
 }
 
-fn World.hear_asleep(edit self, preview: PreviewId) {
-  if @due.has_answer_for(preview) { return @due.hear_answer(preview, "asleep") }
-
-  // This is only so if memory that was counted on has got stuck.
-  is_making_up = @is_overpromised()
-  site = @sites.swap_remove(preview) else panic("it wasn't awake")
-  expect @may_sleep(preview, site)
-  @sleepers[preview] = site
-  if is_making_up and not @is_overpromised() { @account_for_sleepers() }
-}
-
 // Checks all that the scheduler does in one call of `advance`.
 pub fn World.judge(edit self, actions: Actions) {
   for announcement in actions.announcements { @hear(announcement) }
@@ -205,7 +111,7 @@ pub fn World.judge(edit self, actions: Actions) {
   expect @sleepers.is_empty() and not @line.order.any(preview => waiting.may_start(self, preview))
 
   // Every starting preview can finish, even if no failed stop ever succeeds.
-  expect not @is_overpromised()
+  expect not memory.is_overpromised(self)
 
   starting.forget_unwanted(edit self)
   helpers.run_jobs(edit self, actions.jobs)
@@ -222,7 +128,7 @@ pub fn World.push(edit self, preview: PreviewId, declared: [Declared], is_urgent
   if starting.end(edit self, preview) is none {
     waiting.join(edit self, preview)
     if is_urgent { @line.move_up(preview) }
-  } else if @promised_mb(@sites.values(), @trees(preview, revision)) <= @limit_mb {
+  } else if memory.promised_mb(self, @sites.values(), @trees(preview, revision)) <= @limit_mb {
     // It keeps the memory that it was given, whatever arrives with it.
     starting.begin(edit self, preview, revision)
     @due.add_answer(preview, "starting {revision}")
