@@ -2,6 +2,7 @@
 import /src/checks { Round, Verdict }
 import /src/host { PreviewId }
 import ./helpers { number_of }
+import ./previews
 import ./sleep { idle_after }
 import ./starting
 import ./world { World }
@@ -86,7 +87,7 @@ fn suffer(edit world: World, preview: PreviewId, lost: [Text], dead_tree: Text) 
   is_hit =
     world.underway.get(preview) is some(revision) and world.trees(preview, revision).has(dead_tree)
   if survivors is none and not is_hit { return }
-  if world.open[preview].repairs == 2 { return world.give_up(preview) }
+  if world.open[preview].repairs == 2 { return previews.give_up(edit world, preview) }
   world.open[preview].repairs += 1
   if survivors is some(kept) {
     revision = world.open[preview].last_ready else panic("it was ready")

@@ -2,6 +2,7 @@
 import /src/host { InstanceId, Recipe }
 import /src/scheduler { Endpoint, Job }
 import ./deaths { check_interval }
+import ./previews
 import ./starting
 import ./world { World }
 
@@ -117,7 +118,9 @@ pub fn end(edit world: World, address: Str, is_success: Bool) {
     Process { tree, is_lost, .. } = copy world.machine.processes[address]
     if not is_lost { world.turns.forget_callers_of(tree) }
     for preview, revision in copy world.underway {
-      if not is_lost and world.trees(preview, revision).has(tree) { world.give_up(preview) }
+      if not is_lost and world.trees(preview, revision).has(tree) {
+        previews.give_up(edit world, preview)
+      }
     }
   } else if is_success {
     world.machine.processes.swap_remove(address)

@@ -10,6 +10,7 @@ import /src/scheduler { Scheduler, Settings }
 import /src/state
 import ./deaths { check_interval }
 import ./helpers { number_of }
+import ./previews
 import ./sleep { idle_after }
 import ./world { World, id_of }
 
@@ -50,12 +51,12 @@ pub fn Story.push(edit self, preview: PreviewId, declared: [Declared], is_urgent
     return @push_refused(preview, declared, is_urgent)
   }
 
-  revision = @world.push(preview, declared, is_urgent)
+  revision = previews.push(edit @world, preview, declared, is_urgent)
   @scheduler.push(preview, revision, declared, @world.now, is_urgent)
 }
 
 fn Story.push_refused(edit self, preview: PreviewId, declared: [Declared], is_urgent: Bool) {
-  @world.refuse(preview, "refused")
+  previews.refuse(edit @world, preview, "refused")
   @scheduler.push(preview, "refused", declared, @world.now, is_urgent)
 }
 
@@ -65,12 +66,12 @@ pub fn Story.push_random(edit self, preview: PreviewId, is_urgent: Bool = false)
 }
 
 pub fn Story.visit(edit self, preview: PreviewId) {
-  @world.visit(preview)
+  previews.visit(edit @world, preview)
   @scheduler.visit(preview, @world.now)
 }
 
 pub fn Story.close(edit self, preview: PreviewId) {
-  @world.close(preview)
+  previews.close(edit @world, preview)
   @scheduler.close(preview)
 }
 

@@ -1,6 +1,7 @@
 // Who waits for memory, in what order, and who may pass whom.
 import /src/host { PreviewId }
 import ./memory { Trees, total_mb }
+import ./previews
 import ./sleep { idle_after }
 import ./starting
 import ./world { World }
@@ -131,7 +132,7 @@ pub fn hear_starting(edit world: World, preview: PreviewId, revision: Str) {
   expect world.line.has(preview) and world.open[preview].wanted == revision
 
   // No memory is given out while some is held only for a revision that could be replaced already.
-  expect not world.underway.any((other, _) => world.can_free_memory(other))
+  expect not world.underway.any((other, _) => previews.can_free_memory(world, other))
 
   // It passes only those that couldn't start, before anyone was put to sleep for it.
   var earlier = copy world

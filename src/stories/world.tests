@@ -9,6 +9,7 @@ import ./deaths { Health }
 import ./due { Due }
 import ./helpers { Machine }
 import ./memory { Trees, tree_of }
+import ./previews
 import ./sleep
 import ./starting { Turns }
 import ./waiting { Line }
@@ -42,35 +43,14 @@ pub fn World.trees(self, preview: PreviewId, revision: Str) -> Trees {
   Map.of(all, service => (tree_of(preview.client, service.name, all), Int(service.memory_mb)))
 }
 
-// Whether the preview's starting revision is all up, and leaves out a service that it's serving.
-pub fn World.can_free_memory(self, preview: PreviewId) -> Bool {
-  site = @sites.get(preview) else return false
-  trees = @trees(preview, @underway[preview])
-  trees.all((tree, _) => @machine.is_up(tree))
-    and site.addresses.any(address => not trees.has(@machine.processes[address].tree))
-}
-
-fn World.replace_at_once(edit self, preview: PreviewId, revision: Str) {
-  trees = @trees(preview, revision)
-  addresses = @machine.processes.keys()
-    .filter(it => @machine.is_healthy(it) and trees.has(@machine.processes[it].tree))
-  _ = starting.end(edit self, preview)
-  @serve(preview, revision, addresses)
-  @due.add_answer(preview, "ready {revision} {addresses.sorted()}")
-}
-
-fn World.serve(edit self, preview: PreviewId, revision: Str, addresses: [Text]) {
-  @sites[preview] = Site { addresses, used_at: @now }
-  @open[preview].last_ready = revision
-}
-
 pub fn id_of(client: Str, name: Str) -> PreviewId { PreviewId { client, name } }
 
 fn World.hear(edit self, announcement: Announcement) {
   match announcement {
     :waiting(it) => waiting.hear_waiting(edit self, id_of(it.client, it.preview), it.revision)
     :starting(it) => waiting.hear_starting(edit self, id_of(it.client, it.preview), it.revision)
-    :ready(it) => @hear_ready(id_of(it.client, it.preview), it.revision, it.addresses)
+    :ready(it) =>
+      previews.hear_ready(edit self, id_of(it.client, it.preview), it.revision, it.addresses)
     :asleep(it) => sleep.hear_asleep(edit self, id_of(it.client, it.preview))
     :failed(it) => @due.hear_answer(id_of(it.client, it.preview), "failed {it.revision}")
     :unknown(it) => @due.hear_answer(id_of(it.client, it.preview), "unknown")
@@ -81,27 +61,6 @@ fn World.hear(edit self, announcement: Announcement) {
     :down(it) => @due.hear_answer(id_of(it.client, it.preview), "down {it.revision}")
     :rejected(_) => panic("the scheduler reads no lines")
   }
-}
-
-fn World.hear_ready(edit self, preview: PreviewId, revision: Str, addresses: Map<Text, Text>) {
-  if @due.has_answer_for(preview) {
-    return @due.hear_answer(preview, "ready {revision} {addresses.values().sorted()}")
-  }
-
-  if @health.survivors.get(preview) is some(kept) {
-    expect kept.all(it => addresses.values().has(it))
-  }
-
-  expect starting.end(edit self, preview) == revision
-  declared = @pushed[revision]
-  expect addresses.size == declared.size
-  for name, address in addresses {
-    expect @machine.is_healthy(address)
-    expect @machine.processes[address].tree == tree_of(preview.client, name, declared)
-    expect @machine.processes[address].callees.all(callee => addresses.values().has(callee))
-  }
-
-  @serve(preview, revision, addresses.values())
 }
 
 // Checks all that the scheduler does in one call of `advance`.
@@ -116,61 +75,6 @@ pub fn World.judge(edit self, actions: Actions) {
   starting.forget_unwanted(edit self)
   helpers.run_jobs(edit self, actions.jobs)
   deaths.run_checks(edit self, actions.checks)
-}
-
-// Returns the revision's name.
-pub fn World.push(edit self, preview: PreviewId, declared: [Declared], is_urgent: Bool) -> Text {
-  revision = "r{@pushed.size}"
-  @pushed[revision] = copy declared
-  @open.get_or_insert(preview, Revisions { wanted: revision }).wanted = revision
-  @open[preview].repairs = 0
-  @line.told_to_wait.swap_remove(preview)
-  if starting.end(edit self, preview) is none {
-    waiting.join(edit self, preview)
-    if is_urgent { @line.move_up(preview) }
-  } else if memory.promised_mb(self, @sites.values(), @trees(preview, revision)) <= @limit_mb {
-    // It keeps the memory that it was given, whatever arrives with it.
-    starting.begin(edit self, preview, revision)
-    @due.add_answer(preview, "starting {revision}")
-    if @can_free_memory(preview) { @replace_at_once(preview, revision) }
-  } else {
-    @line.return_to_front(preview, @now)
-  }
-
-  revision
-}
-
-// A push that's refused is answered at once, and changes nothing.
-pub fn World.refuse(edit self, preview: PreviewId, revision: Str) {
-  @due.add_answer(preview, "failed {revision}")
-}
-
-pub fn World.visit(edit self, preview: PreviewId) {
-  if edit @sites.get(preview) is some(site) {
-    site.used_at = @now
-  } else if not @open.has(preview) {
-    @due.add_answer(preview, "unknown")
-  } else if @trees(preview, @open[preview].wanted).values().sum() > @limit_mb {
-    @give_up(preview)  // A restart has lowered the limit.
-  } else if not @underway.has(preview) and not @line.has(preview) {
-    @open[preview].repairs = 0
-    waiting.join(edit self, preview)
-  }
-}
-
-pub fn World.close(edit self, preview: PreviewId) {
-  @open.swap_remove(preview)
-  @sites.swap_remove(preview)
-  _ = starting.end(edit self, preview)
-  @line.forget(preview)
-  @due.add_answer(preview, "closed")
-}
-
-pub fn World.give_up(edit self, preview: PreviewId) {
-  @due.add_answer(preview, "failed {@open[preview].wanted}")
-  _ = starting.end(edit self, preview)
-  edit revisions = @open[preview]
-  if revisions.last_ready is some(revision) { revisions.wanted = revision }
 }
 
 // Every preview that's serving, starting or waiting is announced as asleep, once.
