@@ -65,10 +65,8 @@ test "stops that hang forever hold up only what needs their memory" (
   for preview in previews { story.push_random(preview) }
 
   // A stop that has just failed can't be tried again in the first five minutes, which pass at once.
-  now = story.world.now
-  if story.world.machine.processes.any(
-    (at, it) => not hung.has(at) and (it.retry_at else 0s) > now
-  ) {
+  processes = story.world.machine.processes
+  if processes.any((at, it) => not hung.has(at) and (it.retry_at else 0s) > story.world.now) {
     wait_for_hung_stops(edit story, hung)
   }
 

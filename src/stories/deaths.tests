@@ -27,13 +27,14 @@ pub fn run_checks(edit world: World, round: Round) {
   expect round.unwanted.map(id => "{id}").sorted() == unwanted.sorted()
   for address in unwanted { world.health.checks[address] = :cut_short }
 
-  due = world.machine.processes.keys()
+  processes = world.machine.processes
+  due = processes.keys()
     .filter(
-      it => world.now >= world.machine.processes[it].check_at
+      it => world.now >= processes[it].check_at
         and not world.health.checks.has(it)
         and helpers.is_in_use(world, it)
     )
-    .sorted_by(it => (world.machine.processes[it].check_at, number_of(it)))
+    .sorted_by(it => (processes[it].check_at, number_of(it)))
   expect round.due.map(id => "{id}")
     == due.first_items(world.max_helpers - world.health.checks.size)
   for id in round.due { world.health.checks["{id}"] = :wanted }

@@ -49,6 +49,8 @@ pub fn Machine.is_begun(self, tree: Str) -> Bool {
   )
 }
 
+pub fn Machine.used_mb(self) -> Int { @processes.values().sum(process => process.memory_mb) }
+
 pub fn Machine.busy(self) -> List<Text> {
   @processes.keys().filter(address => @processes[address].state is :starting | :stopping)
 }
@@ -65,10 +67,11 @@ pub fn run_jobs(edit world: World, jobs: [Job]) {
     }
   }
 
-  expect world.machine.busy().size <= world.max_helpers
-  expect world.machine.busy().size == world.max_helpers
+  busy_count = world.machine.busy().size
+  expect busy_count <= world.max_helpers
+  expect busy_count == world.max_helpers
     or not world.machine.processes.any((address, _) => may_stop(world, address))
-  expect world.machine.busy().size == world.max_helpers
+  expect busy_count == world.max_helpers
     or not starting.waiting_for_memory(world).any(tree => starting.can_spare_memory(world, tree))
 }
 
@@ -90,7 +93,7 @@ fn start(edit world: World, id: InstanceId, recipe: Recipe, endpoints: [Endpoint
     turn,
   }
 
-  expect world.machine.processes.values().sum(process => process.memory_mb) <= world.limit_mb
+  expect world.machine.used_mb() <= world.limit_mb
 }
 
 // Whether it's a healthy service of a serving or starting preview.
@@ -108,25 +111,31 @@ pub fn may_stop(world: World, address: Str) -> Bool {
     and world.now >= (process.retry_at else 0s)
 }
 
-pub fn end(edit world: World, address: Str, is_success: Bool) {
-  was_starting = world.machine.is_starting(address)
-  if was_starting and is_success {
-    world.machine.processes[address].state = :up
-    world.machine.processes[address].check_at = world.now + check_interval
-  } else if was_starting {
-    world.machine.processes[address].state = :broken
-    Process { tree, is_lost, .. } = copy world.machine.processes[address]
-    if not is_lost { world.turns.forget_callers_of(tree) }
-    for preview, revision in copy world.underway {
-      if not is_lost and world.trees(preview, revision).has(tree) {
-        previews.give_up(edit world, preview)
-      }
-    }
-  } else if is_success {
-    world.machine.processes.swap_remove(address)
-  } else {
-    world.machine.processes[address].state = :broken
-    world.machine.processes[address].retry_at = world.now + 30s
-    world.due.add_report("stop_failed {address}")
+pub fn end_start(edit world: World, address: Str, is_success: Bool) {
+  edit process = world.machine.processes[address]
+  if is_success {
+    process.state = :up
+    process.check_at = world.now + check_interval
+    return
   }
+
+  process.state = :broken
+  if process.is_lost { return }
+  tree = copy process.tree
+  world.turns.forget_callers_of(tree)
+  for preview, revision in copy world.underway {
+    if world.trees(preview, revision).has(tree) { previews.give_up(edit world, preview) }
+  }
+}
+
+pub fn end_stop(edit world: World, address: Str, is_success: Bool) {
+  if is_success {
+    world.machine.processes.swap_remove(address)
+    return
+  }
+
+  edit process = world.machine.processes[address]
+  process.state = :broken
+  process.retry_at = world.now + 30s
+  world.due.add_report("stop_failed {address}")
 }

@@ -35,12 +35,9 @@ pub fn add_revision(world: World, edit trees: Trees, preview: PreviewId, revisio
 
 // What failed stops hold.
 pub fn stuck(world: World) -> Trees {
+  failed = world.machine.processes.filter((_, process) => process.retry_at is not none)
   var trees: Trees = Map()
-  add_processes(
-    world,
-    edit trees,
-    world.machine.processes.keys().filter(at => world.machine.processes[at].retry_at is not none),
-  )
+  add_processes(world, edit trees, failed.keys())
   trees
 }
 

@@ -71,9 +71,10 @@ pub fn can_free_memory(world: World, preview: PreviewId) -> Bool {
 }
 
 fn replace_at_once(edit world: World, preview: PreviewId, revision: Str) {
+  processes = world.machine.processes
   trees = world.trees(preview, revision)
-  addresses = world.machine.processes.keys()
-    .filter(it => world.machine.is_healthy(it) and trees.has(world.machine.processes[it].tree))
+  addresses =
+    processes.keys().filter(it => world.machine.is_healthy(it) and trees.has(processes[it].tree))
   _ = starting.end(edit world, preview)
   serve(edit world, preview, revision, addresses)
   world.due.add_answer(preview, "ready {revision} {addresses.sorted()}")

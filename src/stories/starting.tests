@@ -64,11 +64,8 @@ pub fn is_awaited(world: World, tree: Str) -> Bool {
 fn promises(world: World) -> List<Promise> {
   world.underway.keys().flat_map(preview => {
     world.trees(preview, world.underway[preview]).filter_map((tree, memory_mb) => {
-      Promise {
-        tree,
-        memory_mb,
-        turn: min(try world.turns.unbegun.get(tree), world.turns.latest[preview]),
-      }
+      turn = min(try world.turns.unbegun.get(tree), world.turns.latest[preview])
+      Promise { tree, memory_mb, turn }
     })
   })
 }
@@ -76,9 +73,10 @@ fn promises(world: World) -> List<Promise> {
 // The memory that the starts up to this turn take, once all that was there before has stopped if it
 // can. It can't while it's in use or stuck, or while a later service calls it.
 fn memory_at(world: World, turn: Int) -> Int {
+  processes = world.machine.processes
   var staying = Set<Text>()
-  for address in reverse world.machine.processes.keys().sorted_by(it => number_of(it)) {
-    process = world.machine.processes[address]
+  for address in reverse processes.keys().sorted_by(it => number_of(it)) {
+    process = processes[address]
     is_wanted =
       process.state is :starting | :up and not process.is_lost and is_awaited(world, process.tree)
     if is_wanted
@@ -92,19 +90,16 @@ fn memory_at(world: World, turn: Int) -> Int {
   }
 
   promised = Map.of(promises(world).filter(it => it.turn <= turn), it => (it.tree, it.memory_mb))
-  staying.keys().sum(address => world.machine.processes[address].memory_mb)
-    + promised.values().sum()
+  staying.keys().sum(address => processes[address].memory_mb) + promised.values().sum()
 }
 
 // Whether the memory is free, and no earlier preview will need it.
 pub fn can_spare_memory(world: World, tree: Str) -> Bool {
-  promises = promises(world)
-  own = promises.filter(it => it.tree == tree).min_by(it => it.turn) else panic("it's unwanted")
-  world.machine.processes.values().sum(process => process.memory_mb) + own.memory_mb
-      <= world.limit_mb
-    and promises.all(
-      it => it.turn >= own.turn or memory_at(world, it.turn) + own.memory_mb <= world.limit_mb
-    )
+  promised = promises(world)
+  own = promised.filter(it => it.tree == tree).min_by(it => it.turn) else panic("it's unwanted")
+  most_mb = world.limit_mb - own.memory_mb
+  world.machine.used_mb() <= most_mb
+    and promised.all(it => it.turn >= own.turn or memory_at(world, it.turn) <= most_mb)
 }
 
 // The services of starting previews that haven't begun, though all that they call is healthy.

@@ -19,6 +19,7 @@ pub data Premise { seed: u64, extra_hundreds: u8, has_urgent_pushes: Bool }
 
 pub data Story { world: World, scheduler: Scheduler, rng: random.Rng, has_urgent_pushes: Bool }
 
+// The memory limit is 500 MB, and some hundreds more.
 pub fn Story.new(
   premise: Premise,
   patience: Duration,
@@ -77,14 +78,18 @@ pub fn Story.close(edit self, preview: PreviewId) {
 
 pub fn Story.end_helper(edit self, address: Str, is_success: Bool) {
   id = number_of(address)
-  match (@world.machine.is_starting(address), is_success) {
-    (true, true) => @scheduler.start_succeeded(id, address, @world.now)
-    (true, false) => @scheduler.start_failed(id, "no")
-    (false, true) => @scheduler.stop_succeeded(id)
-    (false, false) => @scheduler.stop_failed(id, "no", @world.now)
+  now = @world.now
+  if @world.machine.is_starting(address) {
+    helpers.end_start(edit @world, address, is_success)
+    if is_success {
+      @scheduler.start_succeeded(id, address, now)
+    } else {
+      @scheduler.start_failed(id, "no")
+    }
+  } else {
+    helpers.end_stop(edit @world, address, is_success)
+    if is_success { @scheduler.stop_succeeded(id) } else { @scheduler.stop_failed(id, "no", now) }
   }
-
-  helpers.end(edit @world, address, is_success)
 }
 
 pub fn Story.end_check(edit self, address: Str, verdict: Verdict) {

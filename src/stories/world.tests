@@ -1,5 +1,6 @@
 // A model that checks the rules of NOTES.md from outside. It knows only what was asked, announced
-// and given to helpers, and uses none of the scheduler's state or code.
+// and given to helpers, and uses none of the scheduler's state or code. Each subject's rules are in
+// one of the files beside this one, and `judge` and `hear` lead to them.
 import /src/announcements { Announcement }
 import /src/host { PreviewId }
 import /src/plans { Declared, Megabytes }
@@ -14,6 +15,7 @@ import ./sleep
 import ./starting { Turns }
 import ./waiting { Line }
 
+// What has been announced as ready, and still is.
 pub data Site { addresses: List<Text>, used_at: Duration }
 pub type Sites = Map<PreviewId, Site>
 
@@ -26,16 +28,16 @@ pub data World {
   max_helpers: Int,
   is_checked: Bool,
   now: Duration = 0s,
-  machine: Machine = Machine {},
-  sites: Sites = Map(),                       // What has been announced as ready, and still is.
   pushed: Map<Text, List<Declared>> = Map(),  // By revision.
   open: Map<PreviewId, Revisions> = Map(),
-  line: Line = Line {},
   underway: Map<PreviewId, Text> = Map(),  // The revisions announced as starting, oldest first.
+  sites: Sites = Map(),
   sleepers: Sites = Map(),  // Those that were just put to sleep, until it's known what for.
-  due: Due = Due(),
-  health: Health = Health {},
+  line: Line = Line {},
   turns: Turns = Turns(),
+  machine: Machine = Machine {},
+  health: Health = Health {},
+  due: Due = Due(),
 }
 
 pub fn World.trees(self, preview: PreviewId, revision: Str) -> Trees {
