@@ -1,13 +1,17 @@
 // These tests run the real main on a simulated machine, with a fake helper and simulated time.
 import exec { Script, ScriptStep }
-import json
 import server/scenarios {
   CommandResult, run_command, set_disk_fault, start_command, wait, write_file,
 }
-import ./events { Event, Push }
-import ./samples { services }
+import ./scenes { event, news_of, push, summary }
 
 const options = "--helper helper --state state --memory 300"
+
+// Revisions of a web service that calls a database. Each service takes 100 MB.
+const v1 = "web:v1>db db:16"
+const v2 = "web:v2>db db:16"
+const v3 = "web:v3>db db:16"
+const bad = "web:bad>db db:16"
 
 with scenarios
 
@@ -22,41 +26,6 @@ fn with_helper(scene: fn()) {
   })
 }
 
-fn event(kind: Str, preview: Str, rest: Str = "") -> Text {
-  `{"type":"` + kind + `","client":"acme","preview":"` + preview + `"` + rest + "}\n"
-}
-
-// Pushes a web service that calls a database. The version is also the revision.
-fn push(preview: Str, version: Str) -> Text {
-  quoted = json.quote(version)
-  web = `{"name":"web","version":` + quoted + `,"memory_mb":100,"calls":["db"]}`
-  db = `{"name":"db","version":"16","memory_mb":100}`
-  event("push", preview, `,"revision":` + quoted + `,"services":[` + "{web},{db}]")
-}
-
-fn push_services(preview: Str, declared: Str, client: Str = "acme", revision: Str = "r1") -> Text {
-  "{json.encode(Event.push(Push { client, preview, revision, services: services(declared) }))}\n"
-}
-
-// Pushes one service, which no other preview has.
-fn push_sized(preview: Str, memory_mb: Int) -> Text {
-  push_services(preview, "web:{preview}:{memory_mb}")
-}
-
-fn urgent(line: Str) -> Text { line.replace(`"urgent":false`, `"urgent":true`) }
-
-// Shortens each announcement to its type and its preview, if it has one.
-fn summary(output: Str) -> Text {
-  output.lines()
-    .map(line => {
-      announcement = json.parse(line)
-      kind = announcement.at("type").text()
-      if kind is "stop_failed" | "check_failed" | "died" { return "{kind}" }
-      "{kind} {announcement.at("preview").text()}"
-    })
-    .join(", ")
-}
-
 fn helper_calls() -> List<Text> {
   Exec.calls.filter(call => call[0] == "helper").map(call => call[1..].join(" "))
 }
@@ -64,7 +33,7 @@ fn helper_calls() -> List<Text> {
 test "a push becomes a running preview, and a bad line doesn't stop the work" {
   with_helper(() => {
     worker = start_command(options)
-    worker.type_text("\n[]\n" + push("a", "v1"))
+    worker.type_text("\n[]\n" + push("a", v1))
     wait(21s)
     expect worker.stdout().lines() == [
       `{"type":"rejected","line":2,"reason":"must be an object"}`,
@@ -79,7 +48,7 @@ test "a rejection gives its line once" {
   lines = [
     "\n",
     event("visit", "pr-1", `,"urgent":true`),
-    push_sized("a", 100).replace("calls", "call"),
+    push("a", v1).replace("calls", "call"),
     `{"type":"visit","client":"acme"}`,
   ]
 
@@ -95,7 +64,7 @@ test "a rejection gives its line once" {
 test "helpers run at the same time, and events are answered meanwhile" {
   with_helper(() => {
     worker = start_command(options)
-    worker.type_text(push("a", "v1") + push("b", "v2"))
+    worker.type_text(push("a", v1) + push("b", v2))
     wait(5s)
     worker.type_text(event("visit", "z"))
     wait(16s)
@@ -106,7 +75,7 @@ test "helpers run at the same time, and events are answered meanwhile" {
 test "a preview that waits for memory starts when another goes idle" {
   with_helper(() => {
     worker = start_command(options)
-    worker.type_text(push("a", "v1") + push("b", "v2") + push("c", "v3"))
+    worker.type_text(push("a", v1) + push("b", v2) + push("c", v3))
     wait(5m)
     worker.type_text(event("visit", "a"))
     wait(5m)
@@ -119,11 +88,11 @@ test "a preview that waits for memory starts when another goes idle" {
 test "a large preview gets its turn, though small ones keep coming" {
   with_helper(() => {
     worker = start_command("--helper helper --state state --memory 1000")
-    worker.type_text(push_sized("first", 200) + push_sized("large", 900))
+    worker.type_text(push("first", "web:first:200") + push("large", "web:large:900"))
     for number in 1..=6 {
       wait(4m)
       expect news_of("large", worker.stdout()).has("ready") == (number == 6)
-      worker.type_text(push_sized("small-{number}", 200))
+      worker.type_text(push("small-{number}", "web:small-{number}:200"))
     }
 
     // The third was the last to pass it. Once that one was idle, there was room.
@@ -146,8 +115,8 @@ fn expect_news(more_options: Str, pushes: [Text], parts: [Str]) {
 }
 
 test "with no patience nobody passes a large preview, even after a newer push to it" {
-  newer = each("", push_services("big", "web:big2:900", revision: "r2"))
-  pushes = [push_sized("a", 300), push_sized("big", 900), push_sized("c", 300), newer]
+  newer = each("", push("big", "web:big2:900"))
+  pushes = [push("a", "web:a:300"), push("big", "web:big:900"), push("c", "web:c:300"), newer]
   expect_news("--idle 0s --patience 0s", pushes, [
     "starting a, waiting big, waiting c, ready a, asleep a",
     "starting big, ready big, asleep big, starting c, ready c, asleep c",
@@ -157,7 +126,7 @@ test "with no patience nobody passes a large preview, even after a newer push to
 test "a preview that isn't overdue is passed" {
   expect_news(
     "--idle 0s",
-    [push_sized("a", 300), push_sized("big", 900), push_sized("c", 300)],
+    [push("a", "web:a:300"), push("big", "web:big:900"), push("c", "web:c:300")],
     [
       "starting a, starting c, waiting big, ready a, ready c, asleep c, asleep a",
       "starting big, ready big, asleep big",
@@ -167,10 +136,10 @@ test "a preview that isn't overdue is passed" {
 
 test "a preview that becomes overdue isn't passed when memory comes free" {
   pushes = [
-    push_sized("a", 600),
-    push_sized("b", 300),
-    push_sized("big", 900),
-    push_sized("c", 500),
+    push("a", "web:a:600"),
+    push("b", "web:b:300"),
+    push("big", "web:big:900"),
+    push("c", "web:c:500"),
   ]
   expect_news("--idle 0s --patience 1s", pushes, [
     "starting a, starting b, waiting big, waiting c, ready a, ready b, asleep b, asleep a",
@@ -180,11 +149,11 @@ test "a preview that becomes overdue isn't passed when memory comes free" {
 
 test "previews pass for as long as the protected one would fit beside them all" {
   pushes = [
-    push_sized("a", 500),
-    push_sized("big", 700),
-    push_sized("c", 200),
-    push_sized("d", 100),
-    push_sized("e", 1),
+    push("a", "web:a:500"),
+    push("big", "web:big:700"),
+    push("c", "web:c:200"),
+    push("d", "web:d:100"),
+    push("e", "web:e:1"),
   ]
 
   expect_news("--idle 1h --patience 0s", pushes, [
@@ -195,10 +164,10 @@ test "previews pass for as long as the protected one would fit beside them all" 
 
 test "what a passer would share with the protected preview counts once, before it has started" {
   pushes = [
-    push_services("a", "web:a:200", client: "zeta"),
-    push_services("big", "db:16:600 web:big:300>db"),
-    push_services("x", "db:16:600 web:x>db", client: "beta"),
-    push_services("c", "db:16:600 web:c>db"),
+    push("a", "web:a:200", client: "zeta"),
+    push("big", "db:16:600 web:big:300>db"),
+    push("x", "db:16:600 web:x>db", client: "beta"),
+    push("c", "db:16:600 web:c>db"),
   ]
 
   expect_news("--idle 1h --patience 0s", pushes, [
@@ -208,8 +177,8 @@ test "what a passer would share with the protected preview counts once, before i
 }
 
 test "a preview that shares all of its services isn't held back" {
-  twin = push_services("twin", "web:a:500")
-  pushes = [push_sized("a", 500), push_sized("big", 900), twin, push_sized("c", 200)]
+  twin = push("twin", "web:a:500")
+  pushes = [push("a", "web:a:500"), push("big", "web:big:900"), twin, push("c", "web:c:200")]
   expect_news("--idle 1h --patience 0s", pushes, [
     "starting a, starting twin, waiting big, waiting c, ready a, ready twin",
     "asleep a, asleep twin, asleep big, asleep c",
@@ -220,18 +189,13 @@ test "a preview that can't fit beside a failed stop isn't protected" {
   with_helper(() => {
     Exec.register("helper", Script { code: 3 }, ["start", "broken"])
     Exec.register("helper", Script { code: 9 }, ["stop", "1"])
-    pushes = [push_sized("broken", 200), push_sized("big", 900), push_sized("c", 300)]
+    pushes = [push("broken", "web:broken:200"), push("big", "web:big:900"), push("c", "web:c:300")]
     ended = run_pushes("--idle 1h --patience 0s", pushes)
     expect ended.exit_code == 1 and ended.stderr.contains("running")
     expect summary(ended.stdout)
       == "starting broken, waiting big, waiting c, failed broken, starting big, stop_failed, "
         + "waiting big, starting c, ready c, asleep c, asleep big"
   })
-}
-
-// Pushes a revision of 600 MB, so that there's room for one at a time.
-fn push_large(preview: Str, revision: Str) -> Text {
-  push_services(preview, "app:{revision}:600", revision: revision)
 }
 
 // The announcements of previews that have the memory one after another.
@@ -243,17 +207,21 @@ fn in_turn(previews: [Str]) -> Text {
 }
 
 test "an urgent push goes first" {
-  pushes = [push_large("a", "a1"), push_large("b", "b1"), urgent(push_large("c", "c1"))]
+  pushes = [
+    push("a", "app:a1:600"),
+    push("b", "app:b1:600"),
+    push("c", "app:c1:600", is_urgent: true),
+  ]
   expect_news("--idle 0s", pushes, [in_turn(["c", "a", "b"])])
 }
 
 test "urgent previews keep the order in which they became so" {
   pushes = [
-    push_large("a", "a1"),
-    urgent(push_large("b", "b1")),
-    push_large("c", "c1"),
-    urgent(push_large("d", "d1")),
-    urgent(push_large("b", "b2")),
+    push("a", "app:a1:600"),
+    push("b", "app:b1:600", is_urgent: true),
+    push("c", "app:c1:600"),
+    push("d", "app:d1:600", is_urgent: true),
+    push("b", "app:b2:600", is_urgent: true),
   ]
 
   expect_news("--idle 0s", pushes, [in_turn(["b", "d", "a", "c"])])
@@ -261,13 +229,13 @@ test "urgent previews keep the order in which they became so" {
 
 test "a waiting preview moves up, and later pushes and visits leave it there" {
   pushes = [
-    push_large("a", "a1"),
-    push_large("b", "b1"),
-    push_large("c", "c1"),
-    urgent(push_large("c", "c2")),
-    push_large("c", "c3"),
+    push("a", "app:a1:600"),
+    push("b", "app:b1:600"),
+    push("c", "app:c1:600"),
+    push("c", "app:c2:600", is_urgent: true),
+    push("c", "app:c3:600"),
     event("visit", "c"),
-    urgent(push_large("b", "b2")),
+    push("b", "app:b2:600", is_urgent: true),
   ]
 
   with_helper(() => {
@@ -280,12 +248,12 @@ test "a waiting preview moves up, and later pushes and visits leave it there" {
 
 test "a refused push makes nothing urgent, and a closure ends the urgency" {
   pushes = [
-    push_large("a", "a1"),
-    push_large("b", "b1"),
-    urgent(push_sized("b", 1001)),
-    urgent(push_large("c", "c1")),
+    push("a", "app:a1:600"),
+    push("b", "app:b1:600"),
+    push("b", "web:b:1001", is_urgent: true),
+    push("c", "app:c1:600", is_urgent: true),
     event("close", "c"),
-    push_large("c", "c2"),
+    push("c", "app:c2:600"),
   ]
 
   expect_news("--idle 0s", pushes, ["failed b, closed c", in_turn(["a", "b", "c"])])
@@ -293,9 +261,9 @@ test "a refused push makes nothing urgent, and a closure ends the urgency" {
 
 test "an ordinary preview shares what an urgent one starts" {
   pushes = [
-    push_services("z", "app:d1:700", client: "zeta"),
-    push_services("a", "db:16:400 web:a1:200>db"),
-    urgent(push_services("e", "db:16:400 web:e1:200>db")),
+    push("z", "app:d1:700", client: "zeta"),
+    push("a", "db:16:400 web:a1:200>db"),
+    push("e", "db:16:400 web:e1:200>db", is_urgent: true),
   ]
 
   expect_news("", pushes, [
@@ -304,7 +272,11 @@ test "an ordinary preview shares what an urgent one starts" {
 }
 
 test "a preview that fits passes an urgent one that doesn't, and the next run has no urgent ones" {
-  pushes = [urgent(push_sized("a", 600)), urgent(push_sized("b", 600)), push_sized("c", 300)]
+  pushes = [
+    push("a", "web:a:600", is_urgent: true),
+    push("b", "web:b:600", is_urgent: true),
+    push("c", "web:c:300"),
+  ]
   with_helper(() => {
     expect summary(run_pushes("", pushes).stdout)
       == "starting a, starting c, waiting b, ready a, ready c, asleep a, asleep c, asleep b"
@@ -317,11 +289,11 @@ test "a preview that fits passes an urgent one that doesn't, and the next run ha
 test "a large preview gets its turn, though urgent ones keep coming" {
   with_helper(() => {
     worker = start_command("--helper helper --state state --memory 1000")
-    worker.type_text(push_sized("first", 200) + push_sized("large", 900))
+    worker.type_text(push("first", "web:first:200") + push("large", "web:large:900"))
     for number in 1..=6 {
       wait(4m)
       expect news_of("large", worker.stdout()).has("ready") == (number == 6)
-      worker.type_text(urgent(push_sized("fix-{number}", 200)))
+      worker.type_text(push("fix-{number}", "web:fix-{number}:200", is_urgent: true))
     }
 
     expect summary(worker.stdout()).contains("ready fix-3, waiting fix-4, waiting fix-5")
@@ -331,7 +303,7 @@ test "a large preview gets its turn, though urgent ones keep coming" {
 test "with no patience, an urgent push goes first if the protected preview fits beside it" {
   expect_news(
     "--patience 0s",
-    [push_sized("a", 600), urgent(push_sized("fix", 400))],
+    [push("a", "web:a:600"), push("fix", "web:fix:400", is_urgent: true)],
     ["starting fix, starting a, ready fix, ready a, asleep fix, asleep a"],
   )
 }
@@ -339,7 +311,7 @@ test "with no patience, an urgent push goes first if the protected preview fits 
 test "with no patience, an urgent push that leaves no room for the protected preview waits" {
   expect_news(
     "--patience 0s",
-    [push_sized("a", 600), urgent(push_sized("fix", 401))],
+    [push("a", "web:a:600"), push("fix", "web:fix:401", is_urgent: true)],
     ["starting a, waiting fix, ready a, asleep a, asleep fix"],
   )
 }
@@ -363,10 +335,10 @@ const roomy = "--helper helper --state state --memory 1000"
 
 test "a later preview uses at once just the memory that an earlier one won't need" {
   pushes = [
-    push_services("old", "x:0:500 y:0:500"),
-    push_services("big", "app:0:900"),
-    push_services("s1", "one:0"),
-    push_services("s2", "two:0"),
+    push("old", "x:0:500 y:0:500"),
+    push("big", "app:0:900"),
+    push("s1", "one:0"),
+    push("s2", "two:0"),
   ]
 
   with_quick_helper(() => {
@@ -386,9 +358,8 @@ test "a fix starts, though another preview keeps getting new revisions" {
     worker = start_command(roomy)
     is_urgent = each(false, true)
     for number in 1..=7 {
-      revision = push_services("busy", "web{number}:slow:300")
-      worker.type_text(if is_urgent { urgent(revision) } else { revision })
-      if number == 3 { worker.type_text(push_sized("fix", 600)) }
+      worker.type_text(push("busy", "web{number}:slow:300", is_urgent: is_urgent))
+      if number == 3 { worker.type_text(push("fix", "web:fix:600")) }
       wait(700ms)
     }
 
@@ -401,8 +372,8 @@ test "a large preview starts, though stops are slow and small previews keep comi
     Exec.register("helper", Script { steps: [:sleep(1s)] }, ["stop"])
     worker = start_command("{roomy} --idle 0s --patience 0s")
     for number in 1..=30 {
-      worker.type_text(push_sized("small-{number}", 100))
-      if number == 13 { worker.type_text(push_sized("big", 900)) }
+      worker.type_text(push("small-{number}", "web:small-{number}:100"))
+      if number == 13 { worker.type_text(push("big", "web:big:900")) }
       wait(400ms)
     }
 
@@ -415,14 +386,14 @@ test "a large preview starts, though stops are slow and small previews keep comi
 fn expect_news_at_failed_stop(pushes: [Text], parts: [Str]) {
   with_quick_helper(() => {
     slow_stop(1, 1s, code: 1)
-    input = push_services("old", "x:0:400 y:0:600") + pushes.join("")
+    input = push("old", "x:0:400 y:0:600") + pushes.join("")
     ended = run_command("{roomy} --idle 0s", input: input)
     expect ended.exit_code == 1 and summary(ended.stdout) == parts.join(", ")
   })
 }
 
 test "after a failed stop, the latest preview goes back, though all of it has begun" {
-  pushes = [push_services("first", "db:slow web:0:500>db"), push_services("late", "app:slow:400")]
+  pushes = [push("first", "db:slow web:0:500>db"), push("late", "app:slow:400")]
 
   expect_news_at_failed_stop(pushes, [
     "starting old, waiting first, waiting late, ready old, asleep old",
@@ -433,9 +404,9 @@ test "after a failed stop, the latest preview goes back, though all of it has be
 
 test "after a failed stop, only as many go back as have to" {
   pushes = [
-    push_services("first", "db:slow web:slow:300>db"),
-    push_services("mid", "api:slow:200"),
-    push_services("late", "app:slow:300"),
+    push("first", "db:slow web:slow:300>db"),
+    push("mid", "api:slow:200"),
+    push("late", "app:slow:300"),
   ]
 
   expect_news_at_failed_stop(pushes, [
@@ -448,9 +419,9 @@ test "after a failed stop, only as many go back as have to" {
 test "a replacement that hangs times out, and only it is stopped" {
   with_helper(() => {
     worker = start_command(options)
-    worker.type_text(push("a", "v1"))
+    worker.type_text(push("a", v1))
     wait(1m)
-    worker.type_text(push("a", "bad"))
+    worker.type_text(push("a", bad))
     wait(6m)
     expect summary(worker.stdout()) == "starting a, ready a, starting a, failed a"
     expect worker.stdout().contains("web didn't start: the helper took over 300s")
@@ -460,7 +431,7 @@ test "a replacement that hangs times out, and only it is stopped" {
 
 test "at the end of the input, the starts finish and then everything is stopped in order" {
   with_helper(() => {
-    ended = run_command(options, input: push("a", "v1").trim_end())
+    ended = run_command(options, input: push("a", v1).trim_end())
     expect ended.exit_code == 0 and summary(ended.stdout) == "starting a, ready a, asleep a"
     expect helper_calls()[2..] == ["stop 2", "stop 1"]
   })
@@ -469,7 +440,7 @@ test "at the end of the input, the starts finish and then everything is stopped 
 test "what the last stops log reaches the worker's standard error" {
   with_helper(() => {
     Exec.register("helper", Script { steps: [:stderr("farewell\n")] }, ["stop"])
-    ended = run_command(options, input: push_sized("a", 100))
+    ended = run_command(options, input: push("a", "web:a:100"))
     expect ended.exit_code == 0 and ended.stderr == "farewell\n"
   })
 }
@@ -477,7 +448,7 @@ test "what the last stops log reaches the worker's standard error" {
 test "a signal cuts the starts short, and stops all that may be running" {
   with_helper(() => {
     worker = start_command(options)
-    worker.type_text(push("a", "v1") + push("b", "bad") + push("c", "v3"))
+    worker.type_text(push("a", v1) + push("b", bad) + push("c", v3))
     wait(1m)
     worker.signal(each(:term, :int, :hup))
     expect worker.wait_for_exit(10s) == 0
@@ -490,13 +461,13 @@ test "a signal cuts the starts short, and stops all that may be running" {
 test "a start or stop that ends with the signal hasn't failed, but one that ended earlier has" {
   with_helper(() => {
     worker = start_command(roomy)
-    worker.type_text(push("a", "v1") + push("b", "v2"))
+    worker.type_text(push("a", v1) + push("b", v2))
     wait(1m)
     is_start = each(true, false)
     Exec.register_once("helper", Script { steps: [:sleep(5s)], code: 143 }, [
       if is_start { "start" } else { "stop" },
     ])
-    worker.type_text(if is_start { push("a", "v3") } else { event("close", "b") })
+    worker.type_text(if is_start { push("a", v3) } else { event("close", "b") })
     while helper_calls().size == 3 { wait(1ms) }
 
     is_earlier = each(false, true)
@@ -514,7 +485,7 @@ test "a check that ends with the signal finds no death" {
   with_helper(() => {
     Exec.register("helper", Script { steps: [:sleep(5s)], code: 3 }, ["check"])
     worker = start_command("{options} --check 1s")
-    worker.type_text(push_sized("a", 100))
+    worker.type_text(push("a", "web:a:100"))
     wait(11s)
     expect helper_calls().size == 1
     while helper_calls().size == 1 { wait(1ms) }
@@ -528,7 +499,7 @@ test "a check that ends with the signal finds no death" {
 test "a start whose helper is killed has failed" {
   with_helper(() => {
     Exec.wait.answer_next(:killed(15))
-    ended = run_command(options, input: push_sized("a", 100))
+    ended = run_command(options, input: push("a", "web:a:100"))
     expect ended.exit_code == 0 and summary(ended.stdout) == "starting a, failed a"
     expect ended.stdout.contains("web didn't start: the helper was killed by signal 15")
   })
@@ -537,7 +508,7 @@ test "a start whose helper is killed has failed" {
 test "if nobody reads the announcements, the services are still stopped" {
   with_helper(() => {
     worker = start_command(options)
-    worker.type_text(push("a", "v1"))
+    worker.type_text(push("a", v1))
     wait(5s)
     worker.close_output()
     expect worker.wait_for_exit(1m) == 1 and worker.stderr().lines().size == 1
@@ -549,7 +520,7 @@ test "no job begins if the announcements that go before it are lost" {
   with_helper(() => {
     worker = start_command(options)
     worker.close_output()
-    worker.type_text(push("a", "v1"))
+    worker.type_text(push("a", v1))
     expect worker.wait_for_exit(1m) == 1
     expect not helper_calls().any(call => call.starts_with("start"))
   })
@@ -560,7 +531,7 @@ test "no service starts unless the state folder lists it" {
     worker = start_command(options)
     wait(1s)
     set_disk_fault(:full)
-    worker.type_text(push("a", "v1"))
+    worker.type_text(push("a", v1))
     expect worker.wait_for_exit(1m) == 1
     expect not helper_calls().any(call => call.starts_with("start"))
   })
@@ -571,7 +542,7 @@ test "a preview isn't announced until a restart would remember it" {
     worker = start_command(options)
     wait(1s)
     set_disk_fault(:slow(10s))
-    worker.type_text(push("a", "v1"))
+    worker.type_text(push("a", v1))
     wait(5s)
     expect worker.stdout() == ""
     wait(2m)
@@ -582,10 +553,10 @@ test "a preview isn't announced until a restart would remember it" {
 test "what couldn't be saved isn't announced, and the addresses are taken back all the same" {
   with_helper(() => {
     worker = start_command(options)
-    worker.type_text(push("a", "v1"))
+    worker.type_text(push("a", v1))
     wait(1m)
     set_disk_fault(:full)
-    worker.type_text(event("close", "a") + push("b", "v2"))
+    worker.type_text(event("close", "a") + push("b", v2))
     expect worker.wait_for_exit(1m) == 1 and worker.stderr().lines().size == 1
     expect summary(worker.stdout()) == "starting a, ready a, asleep a"
     expect helper_calls()[2..] == ["stop 2", "stop 1"]
@@ -595,7 +566,7 @@ test "what couldn't be saved isn't announced, and the addresses are taken back a
 test "a closure that arrives with a signal outlasts a kill during the last stops" {
   with_helper(() => {
     worker = start_command(options)
-    worker.type_text(push("a", "v1"))
+    worker.type_text(push("a", v1))
     wait(1m)
     worker.type_text(event("close", "a"))
     worker.signal(:term)
@@ -610,11 +581,11 @@ test "a closure that arrives with a signal outlasts a kill during the last stops
 test "a closure that couldn't be announced is announced by the next run, and only by that" {
   with_helper(() => {
     worker = start_command(options)
-    worker.type_text(push("a", "v1"))
+    worker.type_text(push("a", v1))
     wait(1m)
     worker.close_output()
     is_reopened = each(false, true)
-    worker.type_text(event("close", "a") + if is_reopened { push("a", "v2") } else { "" })
+    worker.type_text(event("close", "a") + if is_reopened { push("a", v2) } else { "" })
     expect worker.wait_for_exit(1m) == 1
 
     expect summary(run_command(options).stdout)
@@ -626,7 +597,7 @@ test "a closure that couldn't be announced is announced by the next run, and onl
 test "addresses are taken back before the last stops, and before those after a crash" {
   with_helper(() => {
     var worker = start_command(options)
-    worker.type_text(push("a", "v1"))
+    worker.type_text(push("a", v1))
     wait(1m)
     is_crash = each(false, true)
     worker.signal(if is_crash { :kill } else { :term })
@@ -647,7 +618,7 @@ test "a failed stop is tried again every 30 seconds, however long the worker has
     }
 
     worker = start_command(options)
-    worker.type_text(push("a", "v1"))
+    worker.type_text(push("a", v1))
     wait(5m)
     worker.type_text(event("close", "a"))
     wait(31s)
@@ -664,7 +635,7 @@ test "a failed stop is tried again every 30 seconds, however long the worker has
 test "a service that won't stop keeps its callees, and is reported" {
   with_helper(() => {
     Exec.register("helper", Script { code: 9 }, ["stop", "2"])
-    ended = run_command(options, input: push("a", "v1"))
+    ended = run_command(options, input: push("a", v1))
     expect ended.exit_code == 1 and helper_calls()[2..] == ["stop 2"]
     expect ended.stderr.lines() == [
       "previews: instance 2 didn't stop: the helper exited with 9",
@@ -676,7 +647,7 @@ test "a service that won't stop keeps its callees, and is reported" {
 test "after a crash, the leftovers are stopped first, and a visit wakes a preview" {
   with_helper(() => {
     crashed = start_command(options)
-    crashed.type_text(push("a", "v1") + push("b", "v2") + event("close", "b"))
+    crashed.type_text(push("a", v1) + push("b", v2) + event("close", "b"))
     wait(15s)
     crashed.signal(:kill)
     wait(1s)
@@ -690,9 +661,9 @@ test "after a crash, the leftovers are stopped first, and a visit wakes a previe
 test "after a restart, a preview whose newest revision fails goes back to the one that worked" {
   with_helper(() => {
     first = start_command(options)
-    first.type_text(push("a", "v1"))
+    first.type_text(push("a", v1))
     wait(1m)
-    first.type_text(push("a", "bad"))
+    first.type_text(push("a", bad))
     wait(1m)
     first.signal(each(:term, :kill))
     wait(1m)
@@ -710,15 +681,15 @@ test "after a restart, a preview whose newest revision fails goes back to the on
 test "nothing starts while an earlier run's service won't stop" {
   with_helper(() => {
     Exec.register("helper", Script { code: 9 }, ["stop", "1"])
-    _ = run_command(options, input: push("a", "v1"))
-    expect run_command(options, input: push("a", "v2")).exit_code == 1
+    _ = run_command(options, input: push("a", v1))
+    expect run_command(options, input: push("a", v2)).exit_code == 1
     expect helper_calls()[2..] == ["stop 2", "stop 1", "stop 1"]
   })
 }
 
 test "a saved preview that no longer fits fails when it's visited" {
   with_helper(() => {
-    _ = run_command(options, input: push("a", "v1"))
+    _ = run_command(options, input: push("a", v1))
     ended = run_command(options.replace("300", "199"), input: event("visit", "a"))
     expect summary(ended.stdout) == "asleep a, failed a"
   })
@@ -726,7 +697,7 @@ test "a saved preview that no longer fits fails when it's visited" {
 
 test "a second worker refuses to start, and stops nothing" {
   with_helper(() => {
-    start_command(options).type_text(push("a", "v1"))
+    start_command(options).type_text(push("a", v1))
     wait(1m)
     second = run_command(options)
     expect second.exit_code == 1 and second.stderr.contains("another worker")
@@ -737,7 +708,7 @@ test "a second worker refuses to start, and stops nothing" {
 test "a damaged state isn't taken for an empty one" {
   with_helper(() => {
     write_file("state/state.json", each("", "\{}"))
-    ended = run_command(options, input: push("a", "v1"))
+    ended = run_command(options, input: push("a", v1))
     expect ended.exit_code == 1 and ended.stderr.contains("is damaged") and helper_calls() == []
   })
 }
@@ -746,14 +717,14 @@ test "a state whose next instance number no run could have reached is damaged" {
   with_helper(() => {
     next_id = each(Int.max_value(), 0, -1)
     write_file("state/state.json", `{"next_id":` + "{next_id}" + `,"previews":[],"leftovers":[]}`)
-    ended = run_command(options, input: push("a", "v1"))
+    ended = run_command(options, input: push("a", v1))
     expect ended.exit_code == 1 and ended.stderr.contains("is damaged") and helper_calls() == []
   })
 }
 
 test "whatever fails, the next run stops every service that was started" {
   with_helper(() => {
-    _ = simulate(() => run_command(options, input: push("a", "v1") + push("b", "v2")))
+    _ = simulate(() => run_command(options, input: push("a", v1) + push("b", v2)))
     expect run_command(options, input: event("visit", "a")).exit_code == 0
 
     var started = Set<Text>(), running = Set<Text>()
@@ -769,18 +740,10 @@ test "whatever fails, the next run stops every service that was started" {
   })
 }
 
-// The types of a preview's announcements.
-fn news_of(preview: Str, output: Str) -> List<Text> {
-  output.lines()
-    .map(line => json.parse(line))
-    .filter(announcement => announcement.at("preview").text() == preview)
-    .map(announcement => copy announcement.at("type").text())
-}
-
 type Mishap = disk_fails(after_syncs: Int) | output_is_lost | signal
 
 test "however a run ends, the next one agrees with what it announced" {
-  events = [push("a", "v1"), push("b", "v2"), event("close", "a"), push("c", "v3")]
+  events = [push("a", v1), push("b", v2), event("close", "a"), push("c", v3)]
   unlucky = each(0..events.size)
   mishap = each(Mishap.disk_fails(each(0..4)), Mishap.output_is_lost, Mishap.signal)
   is_killed = each(false, true)
@@ -825,7 +788,7 @@ test "however a run ends, the next one agrees with what it announced" {
 test "--jobs limits the starts, and the last stops too" {
   with_helper(() => {
     worker = start_command("{options} --jobs 1")
-    worker.type_text(push("a", "v1") + push("b", "v2"))
+    worker.type_text(push("a", v1) + push("b", v2))
     wait(25s)
     expect summary(worker.stdout()) == "starting a, starting b, ready a"
     wait(10s)
@@ -837,7 +800,7 @@ test "--jobs limits the starts, and the last stops too" {
 
 test "--timeout limits each helper" {
   with_helper(() => {
-    ended = run_command("{options} --timeout 9s", input: push("a", "v1"))
+    ended = run_command("{options} --timeout 9s", input: push("a", v1))
     expect ended.stdout.contains("db didn't start: the helper took over 9s")
   })
 }
@@ -872,13 +835,11 @@ fn checked_run(more_options: Str, pushes: [Text], prepare: fn()) -> Text {
 
 fn answer_check(id: Int, code: Int) { Exec.register("helper", Script { code }, ["check", "{id}"]) }
 
-fn slow_push() -> Text { push_services("pr-9", "app:slow:200", client: "zeta") }
-
 test "a repair keeps the database, and doesn't wait behind an overdue preview" {
   pushes = [
-    push_services("pr-1", "db:16:400 api:a1:200>db web:a1:200>api"),
-    slow_push(),
-    push_services("pr-5", "app:w1:300", client: "beta"),
+    push("pr-1", "db:16:400 api:a1:200>db web:a1:200>api", revision: "r1"),
+    push("pr-9", "app:slow:200", client: "zeta"),
+    push("pr-5", "app:w1:300", client: "beta"),
   ]
 
   output = checked_run("--patience 0s", pushes, () => answer_check(2, 3))
@@ -894,9 +855,9 @@ test "a repair keeps the database, and doesn't wait behind an overdue preview" {
 
 test "a shared database that dies is replaced once, for both of its previews" {
   pushes = [
-    push_services("pr-2", "db:16:300 web:b1>db"),
-    push_services("pr-1", "db:16:300 web:a1>db"),
-    push_services("pr-9", "db:16:300 app:slow:200>db", client: "zeta"),
+    push("pr-2", "db:16:300 web:b1>db"),
+    push("pr-1", "db:16:300 web:a1>db"),
+    push("pr-9", "db:16:300 app:slow:200>db", client: "zeta"),
   ]
 
   output = checked_run("", pushes, () => answer_check(1, 3))
@@ -910,9 +871,9 @@ test "a shared database that dies is replaced once, for both of its previews" {
 
 test "an idle preview isn't repaired, and one that shares its database serves on" {
   pushes = [
-    push_services("pr-1", "db:16:300 web:a1>db"),
-    push_services("pr-2", "db:16:300 web:b1>db"),
-    slow_push(),
+    push("pr-1", "db:16:300 web:a1>db"),
+    push("pr-2", "db:16:300 web:b1>db"),
+    push("pr-9", "app:slow:200", client: "zeta"),
   ]
 
   expect summary(checked_run("--idle 0s", pushes, () => answer_check(2, 3)))
@@ -921,7 +882,7 @@ test "an idle preview isn't repaired, and one that shares its database serves on
 }
 
 test "a lost service that then fails to start doesn't fail the repair" {
-  output = checked_run("", [push_services("pr-1", "db:16:600 web:a1:400>db")], () => {
+  output = checked_run("", [push("pr-1", "db:16:600 web:a1:400>db")], () => {
     Exec.register("helper", Script { steps: [:sleep(2s)], code: 1 }, ["start", "2", "web"])
     answer_check(1, 3)
   })
@@ -931,7 +892,7 @@ test "a lost service that then fails to start doesn't fail the repair" {
 }
 
 test "a preview whose database always dies fails after two repairs" {
-  pushes = [push_services("pr-1", "db:16:600 web:slow:400>db")]
+  pushes = [push("pr-1", "db:16:600 web:slow:400>db", revision: "r1")]
   output = checked_run("", pushes, () => Exec.register("helper", Script { code: 3 }, ["check"]))
   expect output.lines()[1..] == [
     `{"type":"died","client":"acme","service":"db","instance":1}`,
@@ -942,8 +903,11 @@ test "a preview whose database always dies fails after two repairs" {
 }
 
 test "a check that keeps failing is announced once, and leaves the service alone" {
-  output =
-    checked_run("", [push_services("pr-1", "db:16:500"), slow_push()], () => answer_check(1, 1))
+  output = checked_run(
+    "",
+    [push("pr-1", "db:16:500"), push("pr-9", "app:slow:200", client: "zeta")],
+    () => answer_check(1, 1),
+  )
   expect summary(output)
     == "starting pr-1, starting pr-9, ready pr-1, check_failed, ready pr-9, asleep pr-1, asleep pr-9"
   expect output.lines()[3]
@@ -952,9 +916,9 @@ test "a check that keeps failing is announced once, and leaves the service alone
 
 test "checks that hang hold up neither the starts nor the end" {
   pushes = [
-    push_services("pr-1", "db:16:500"),
-    slow_push(),
-    push_services("pr-5", "app:w1:300", client: "beta"),
+    push("pr-1", "db:16:500"),
+    push("pr-9", "app:slow:200", client: "zeta"),
+    push("pr-5", "app:w1:300", client: "beta"),
   ]
   began = Clock.monotonic()
   output = checked_run("", pushes, () => Exec.register("helper", Script { steps: [:sleep(30s)] }, [
@@ -971,7 +935,7 @@ test "a service that dies is noticed and replaced, but only with --check" {
     Exec.register("helper", Script { code: 3 }, ["check", "2"])
     is_checked = each(true, false)
     worker = start_command(if is_checked { "{options} --check 1m" } else { options })
-    worker.type_text(push("a", "v1"))
+    worker.type_text(push("a", v1))
     wait(2m)
     if not is_checked {
       expect helper_calls().size == 2
@@ -988,7 +952,7 @@ test "a check that hangs is cut short when its preview is closed, and when the w
   with_helper(() => {
     Exec.register("helper", Script { steps: [:sleep(24h)] }, ["check"])
     worker = start_command("{options} --check 1s --jobs 1")
-    worker.type_text(push_sized("a", 100) + push_sized("b", 100))
+    worker.type_text(push("a", "web:a:100") + push("b", "web:b:100"))
     wait(1m)
     worker.type_text(event("close", "a"))
     wait(1s)
@@ -1006,7 +970,7 @@ test "a start that fails together with the death of its callee doesn't fail the 
     Exec.register("helper", Script { steps: [:sleep(5s)], code: 1 }, ["start", "2"])
     Exec.register("helper", Script { steps: [:sleep(5s)], code: 3 }, ["check", "1"])
     worker = start_command("{options} --check 1s")
-    worker.type_text(push("a", "v1"))
+    worker.type_text(push("a", v1))
     wait(12s)
 
     // Both end while the worker is saving.
