@@ -1,11 +1,10 @@
 // These tests run the real main on a simulated machine, with a fake helper and simulated time.
-import exec { Script, ScriptStep }
-import server/scenarios {
-  CommandResult, run_command, set_disk_fault, start_command, wait, write_file,
+import exec { Script }
+import server/scenarios { run_command, set_disk_fault, start_command, wait, write_file }
+import ./scenes {
+  Pace, checking, event, expect_news, fake_helper, helper_calls, news_of, on, one_job, push, roomy,
+  run_events, summary, tight,
 }
-import ./scenes { event, news_of, push, summary }
-
-const options = "--helper helper --state state --memory 300"
 
 // Revisions of a web service that calls a database. Each service takes 100 MB.
 const v1 = "web:v1>db db:16"
@@ -15,45 +14,37 @@ const bad = "web:bad>db db:16"
 
 with scenarios
 
-// A start takes ten seconds, and a stop takes two. The version "bad" never becomes healthy.
-fn with_helper(scene: fn()) {
+fn with_helper(pace: Pace, scene: fn()) {
   scenarios.run(main, autostart: false, () => {
-    Exec.register("helper", Script { steps: [:sleep(10s), :stdout("host:80\n")] }, ["start"])
-    Exec.register("helper", Script { steps: [:sleep(2s)] }, ["stop"])
-    Exec.register("helper", Script { steps: [:sleep(24h)] }, ["start", "bad"])
-    Exec.register("helper", Script {}, ["check"])
+    fake_helper(pace)
     scene()
   })
 }
 
-fn helper_calls() -> List<Text> {
-  Exec.calls.filter(call => call[0] == "helper").map(call => call[1..].join(" "))
-}
-
 test "a push becomes a running preview, and a bad line doesn't stop the work" {
-  with_helper(() => {
-    worker = start_command(options)
+  with_helper(:usual, () => {
+    worker = start_command(tight)
     worker.type_text("\n[]\n" + push("a", v1))
     wait(21s)
     expect worker.stdout().lines() == [
       `{"type":"rejected","line":2,"reason":"must be an object"}`,
       `{"type":"starting","client":"acme","preview":"a","revision":"v1"}`,
-      `{"type":"ready","client":"acme","preview":"a","revision":"v1","addresses":{"db":"host:80","web":"host:80"}}`,
+      `{"type":"ready","client":"acme","preview":"a","revision":"v1","addresses":{"db":"at-1","web":"at-2"}}`,
     ]
-    expect helper_calls() == ["start 1 acme db 16 100", "start 2 acme web v1 100 db=host:80"]
+    expect helper_calls() == ["start 1 acme db 16 100", "start 2 acme web v1 100 db=at-1"]
   })
 }
 
 test "a rejection gives its line once" {
   lines = [
     "\n",
-    event("visit", "pr-1", `,"urgent":true`),
+    `{"type":"visit","client":"acme","preview":"pr-1","urgent":true}` + "\n",
     push("a", v1).replace("calls", "call"),
     `{"type":"visit","client":"acme"}`,
   ]
 
-  with_helper(() => {
-    expect run_command(options, input: lines.join("")).stdout.lines() == [
+  with_helper(:usual, () => {
+    expect run_events(tight, lines).stdout.lines() == [
       `{"type":"rejected","line":2,"reason":"the name at column 50 isn't allowed here"}`,
       `{"type":"rejected","line":3,"reason":"\"services[0]\": call isn't allowed here. Did you mean calls?"}`,
       `{"type":"rejected","line":4,"reason":"\"preview\": is needed"}`,
@@ -62,8 +53,8 @@ test "a rejection gives its line once" {
 }
 
 test "helpers run at the same time, and events are answered meanwhile" {
-  with_helper(() => {
-    worker = start_command(options)
+  with_helper(:usual, () => {
+    worker = start_command(tight)
     worker.type_text(push("a", v1) + push("b", v2))
     wait(5s)
     worker.type_text(event("visit", "z"))
@@ -73,8 +64,8 @@ test "helpers run at the same time, and events are answered meanwhile" {
 }
 
 test "a preview that waits for memory starts when another goes idle" {
-  with_helper(() => {
-    worker = start_command(options)
+  with_helper(:usual, () => {
+    worker = start_command(tight)
     worker.type_text(push("a", v1) + push("b", v2) + push("c", v3))
     wait(5m)
     worker.type_text(event("visit", "a"))
@@ -86,8 +77,8 @@ test "a preview that waits for memory starts when another goes idle" {
 }
 
 test "a large preview gets its turn, though small ones keep coming" {
-  with_helper(() => {
-    worker = start_command("--helper helper --state state --memory 1000")
+  with_helper(:usual, () => {
+    worker = start_command(roomy)
     worker.type_text(push("first", "web:first:200") + push("large", "web:large:900"))
     for number in 1..=6 {
       wait(4m)
@@ -100,38 +91,25 @@ test "a large preview gets its turn, though small ones keep coming" {
   })
 }
 
-// Runs these pushes, which arrive together, through 1000 MB and one helper.
-fn run_pushes(more_options: Str, pushes: [Text]) -> CommandResult {
-  command = "--helper helper --state state --memory 1000 --jobs 1 {more_options}"
-  run_command(command, input: pushes.join(""))
-}
-
-// Expects that the worker ends well, with the announcements that these parts list between them.
-fn expect_news(more_options: Str, pushes: [Text], parts: [Str]) {
-  with_helper(() => {
-    ended = run_pushes(more_options, pushes)
-    expect ended.exit_code == 0 and summary(ended.stdout) == parts.join(", ")
-  })
-}
-
 test "with no patience nobody passes a large preview, even after a newer push to it" {
   newer = each("", push("big", "web:big2:900"))
   pushes = [push("a", "web:a:300"), push("big", "web:big:900"), push("c", "web:c:300"), newer]
-  expect_news("--idle 0s --patience 0s", pushes, [
-    "starting a, waiting big, waiting c, ready a, asleep a",
-    "starting big, ready big, asleep big, starting c, ready c, asleep c",
-  ])
+  with_helper(:usual, () => {
+    expect_news(run_events("{one_job} --idle 0s --patience 0s", pushes), [
+      "starting a, waiting big, waiting c, ready a, asleep a",
+      "starting big, ready big, asleep big, starting c, ready c, asleep c",
+    ])
+  })
 }
 
 test "a preview that isn't overdue is passed" {
-  expect_news(
-    "--idle 0s",
-    [push("a", "web:a:300"), push("big", "web:big:900"), push("c", "web:c:300")],
-    [
+  pushes = [push("a", "web:a:300"), push("big", "web:big:900"), push("c", "web:c:300")]
+  with_helper(:usual, () => {
+    expect_news(run_events("{one_job} --idle 0s", pushes), [
       "starting a, starting c, waiting big, ready a, ready c, asleep c, asleep a",
       "starting big, ready big, asleep big",
-    ],
-  )
+    ])
+  })
 }
 
 test "a preview that becomes overdue isn't passed when memory comes free" {
@@ -141,10 +119,12 @@ test "a preview that becomes overdue isn't passed when memory comes free" {
     push("big", "web:big:900"),
     push("c", "web:c:500"),
   ]
-  expect_news("--idle 0s --patience 1s", pushes, [
-    "starting a, starting b, waiting big, waiting c, ready a, ready b, asleep b, asleep a",
-    "starting big, ready big, asleep big, starting c, ready c, asleep c",
-  ])
+  with_helper(:usual, () => {
+    expect_news(run_events("{one_job} --idle 0s --patience 1s", pushes), [
+      "starting a, starting b, waiting big, waiting c, ready a, ready b, asleep b, asleep a",
+      "starting big, ready big, asleep big, starting c, ready c, asleep c",
+    ])
+  })
 }
 
 test "previews pass for as long as the protected one would fit beside them all" {
@@ -156,10 +136,12 @@ test "previews pass for as long as the protected one would fit beside them all" 
     push("e", "web:e:1"),
   ]
 
-  expect_news("--idle 1h --patience 0s", pushes, [
-    "starting a, starting c, starting d, waiting big, waiting e, ready a, ready c, ready d",
-    "asleep a, asleep c, asleep d, asleep big, asleep e",
-  ])
+  with_helper(:usual, () => {
+    expect_news(run_events("{one_job} --idle 1h --patience 0s", pushes), [
+      "starting a, starting c, starting d, waiting big, waiting e, ready a, ready c, ready d",
+      "asleep a, asleep c, asleep d, asleep big, asleep e",
+    ])
+  })
 }
 
 test "what a passer would share with the protected preview counts once, before it has started" {
@@ -170,31 +152,40 @@ test "what a passer would share with the protected preview counts once, before i
     push("c", "db:16:600 web:c>db"),
   ]
 
-  expect_news("--idle 1h --patience 0s", pushes, [
-    "starting a, starting c, waiting big, waiting x, ready a, ready c",
-    "asleep a, asleep c, asleep big, asleep x",
-  ])
+  with_helper(:usual, () => {
+    expect_news(run_events("{one_job} --idle 1h --patience 0s", pushes), [
+      "starting a, starting c, waiting big, waiting x, ready a, ready c",
+      "asleep a, asleep c, asleep big, asleep x",
+    ])
+  })
 }
 
 test "a preview that shares all of its services isn't held back" {
   twin = push("twin", "web:a:500")
   pushes = [push("a", "web:a:500"), push("big", "web:big:900"), twin, push("c", "web:c:200")]
-  expect_news("--idle 1h --patience 0s", pushes, [
-    "starting a, starting twin, waiting big, waiting c, ready a, ready twin",
-    "asleep a, asleep twin, asleep big, asleep c",
-  ])
+  with_helper(:usual, () => {
+    expect_news(run_events("{one_job} --idle 1h --patience 0s", pushes), [
+      "starting a, starting twin, waiting big, waiting c, ready a, ready twin",
+      "asleep a, asleep twin, asleep big, asleep c",
+    ])
+  })
 }
 
 test "a preview that can't fit beside a failed stop isn't protected" {
-  with_helper(() => {
-    Exec.register("helper", Script { code: 3 }, ["start", "broken"])
-    Exec.register("helper", Script { code: 9 }, ["stop", "1"])
+  with_helper(:usual, () => {
+    on("start broken", code: 3)
+    on("stop 1", code: 9)
     pushes = [push("broken", "web:broken:200"), push("big", "web:big:900"), push("c", "web:c:300")]
-    ended = run_pushes("--idle 1h --patience 0s", pushes)
-    expect ended.exit_code == 1 and ended.stderr.contains("running")
-    expect summary(ended.stdout)
-      == "starting broken, waiting big, waiting c, failed broken, starting big, stop_failed, "
-        + "waiting big, starting c, ready c, asleep c, asleep big"
+    ended = run_events("{one_job} --idle 1h --patience 0s", pushes)
+    expect ended.stderr.contains("running")
+    expect_news(
+      ended,
+      [
+        "starting broken, waiting big, waiting c, failed broken, starting big, stop_failed",
+        "waiting big, starting c, ready c, asleep c, asleep big",
+      ],
+      exit_code: 1,
+    )
   })
 }
 
@@ -212,7 +203,9 @@ test "an urgent push goes first" {
     push("b", "app:b1:600"),
     push("c", "app:c1:600", is_urgent: true),
   ]
-  expect_news("--idle 0s", pushes, [in_turn(["c", "a", "b"])])
+  with_helper(:usual, () => {
+    expect_news(run_events("{one_job} --idle 0s", pushes), [in_turn(["c", "a", "b"])])
+  })
 }
 
 test "urgent previews keep the order in which they became so" {
@@ -224,7 +217,9 @@ test "urgent previews keep the order in which they became so" {
     push("b", "app:b2:600", is_urgent: true),
   ]
 
-  expect_news("--idle 0s", pushes, [in_turn(["b", "d", "a", "c"])])
+  with_helper(:usual, () => {
+    expect_news(run_events("{one_job} --idle 0s", pushes), [in_turn(["b", "d", "a", "c"])])
+  })
 }
 
 test "a waiting preview moves up, and later pushes and visits leave it there" {
@@ -238,9 +233,8 @@ test "a waiting preview moves up, and later pushes and visits leave it there" {
     push("b", "app:b2:600", is_urgent: true),
   ]
 
-  with_helper(() => {
-    ended = run_pushes("--idle 0s", pushes)
-    expect ended.exit_code == 0 and summary(ended.stdout) == in_turn(["c", "b", "a"])
+  with_helper(:usual, () => {
+    expect_news(run_events("{one_job} --idle 0s", pushes), [in_turn(["c", "b", "a"])])
     expect helper_calls().filter(call => call.starts_with("start"))
       == ["start 1 acme app c3 600", "start 2 acme app b2 600", "start 3 acme app a1 600"]
   })
@@ -256,7 +250,12 @@ test "a refused push makes nothing urgent, and a closure ends the urgency" {
     push("c", "app:c2:600"),
   ]
 
-  expect_news("--idle 0s", pushes, ["failed b, closed c", in_turn(["a", "b", "c"])])
+  with_helper(:usual, () => {
+    expect_news(run_events("{one_job} --idle 0s", pushes), [
+      "failed b, closed c",
+      in_turn(["a", "b", "c"]),
+    ])
+  })
 }
 
 test "an ordinary preview shares what an urgent one starts" {
@@ -266,9 +265,11 @@ test "an ordinary preview shares what an urgent one starts" {
     push("e", "db:16:400 web:e1:200>db", is_urgent: true),
   ]
 
-  expect_news("", pushes, [
-    "starting e, starting a, waiting z, ready e, ready a, asleep e, asleep a, asleep z",
-  ])
+  with_helper(:usual, () => {
+    expect_news(run_events(one_job, pushes), [
+      "starting e, starting a, waiting z, ready e, ready a, asleep e, asleep a, asleep z",
+    ])
+  })
 }
 
 test "a preview that fits passes an urgent one that doesn't, and the next run has no urgent ones" {
@@ -277,18 +278,18 @@ test "a preview that fits passes an urgent one that doesn't, and the next run ha
     push("b", "web:b:600", is_urgent: true),
     push("c", "web:c:300"),
   ]
-  with_helper(() => {
-    expect summary(run_pushes("", pushes).stdout)
+  with_helper(:usual, () => {
+    expect summary(run_events(one_job, pushes).stdout)
       == "starting a, starting c, waiting b, ready a, ready c, asleep a, asleep c, asleep b"
-    expect summary(run_pushes("", ["c", "a", "b"].map(it => event("visit", it))).stdout)
+    expect summary(run_events(one_job, ["c", "a", "b"].map(it => event("visit", it))).stdout)
       == "asleep a, asleep b, asleep c, starting c, starting a, waiting b, ready c, ready a, "
         + "asleep c, asleep a, asleep b"
   })
 }
 
 test "a large preview gets its turn, though urgent ones keep coming" {
-  with_helper(() => {
-    worker = start_command("--helper helper --state state --memory 1000")
+  with_helper(:usual, () => {
+    worker = start_command(roomy)
     worker.type_text(push("first", "web:first:200") + push("large", "web:large:900"))
     for number in 1..=6 {
       wait(4m)
@@ -301,37 +302,22 @@ test "a large preview gets its turn, though urgent ones keep coming" {
 }
 
 test "with no patience, an urgent push goes first if the protected preview fits beside it" {
-  expect_news(
-    "--patience 0s",
-    [push("a", "web:a:600"), push("fix", "web:fix:400", is_urgent: true)],
-    ["starting fix, starting a, ready fix, ready a, asleep fix, asleep a"],
-  )
-}
-
-test "with no patience, an urgent push that leaves no room for the protected preview waits" {
-  expect_news(
-    "--patience 0s",
-    [push("a", "web:a:600"), push("fix", "web:fix:401", is_urgent: true)],
-    ["starting a, waiting fix, ready a, asleep a, asleep fix"],
-  )
-}
-
-// Starts take no time unless the version is "slow", and stops take none.
-fn with_quick_helper(scene: fn()) {
-  with_helper(() => {
-    print = ScriptStep.stdout("host:80\n")
-    Exec.register("helper", Script { steps: [print] }, ["start"])
-    Exec.register("helper", Script { steps: [:sleep(2s), print] }, ["start", "slow"])
-    Exec.register("helper", Script {}, ["stop"])
-    scene()
+  pushes = [push("a", "web:a:600"), push("fix", "web:fix:400", is_urgent: true)]
+  with_helper(:usual, () => {
+    expect_news(run_events("{one_job} --patience 0s", pushes), [
+      "starting fix, starting a, ready fix, ready a, asleep fix, asleep a",
+    ])
   })
 }
 
-fn slow_stop(id: Int, time: Duration, code: Int = 0) {
-  Exec.register("helper", Script { steps: [:sleep(time)], code }, ["stop", "{id}"])
+test "with no patience, an urgent push that leaves no room for the protected preview waits" {
+  pushes = [push("a", "web:a:600"), push("fix", "web:fix:401", is_urgent: true)]
+  with_helper(:usual, () => {
+    expect_news(run_events("{one_job} --patience 0s", pushes), [
+      "starting a, waiting fix, ready a, asleep a, asleep fix",
+    ])
+  })
 }
-
-const roomy = "--helper helper --state state --memory 1000"
 
 test "a later preview uses at once just the memory that an earlier one won't need" {
   pushes = [
@@ -341,20 +327,19 @@ test "a later preview uses at once just the memory that an earlier one won't nee
     push("s2", "two:0"),
   ]
 
-  with_quick_helper(() => {
-    slow_stop(1, 1.5s)
-    slow_stop(4, 3s)
-    ended = run_command("{roomy} --idle 0s", input: pushes.join(""))
-    expect ended.exit_code == 0
-    expect summary(ended.stdout)
-      == "starting old, waiting big, waiting s1, waiting s2, ready old, asleep old, "
-        + "starting big, starting s1, ready s1, asleep s1, starting s2, ready big, ready s2, "
-        + "asleep big, asleep s2"
+  with_helper(:quick, () => {
+    on("stop 1", takes: 1.5s)
+    on("stop 4", takes: 3s)
+    expect_news(run_events("{roomy} --idle 0s", pushes), [
+      "starting old, waiting big, waiting s1, waiting s2, ready old, asleep old",
+      "starting big, starting s1, ready s1, asleep s1, starting s2, ready big, ready s2",
+      "asleep big, asleep s2",
+    ])
   })
 }
 
 test "a fix starts, though another preview keeps getting new revisions" {
-  with_quick_helper(() => {
+  with_helper(:quick, () => {
     worker = start_command(roomy)
     is_urgent = each(false, true)
     for number in 1..=7 {
@@ -368,8 +353,8 @@ test "a fix starts, though another preview keeps getting new revisions" {
 }
 
 test "a large preview starts, though stops are slow and small previews keep coming" {
-  with_quick_helper(() => {
-    Exec.register("helper", Script { steps: [:sleep(1s)] }, ["stop"])
+  with_helper(:quick, () => {
+    on("stop", takes: 1s)
     worker = start_command("{roomy} --idle 0s --patience 0s")
     for number in 1..=30 {
       worker.type_text(push("small-{number}", "web:small-{number}:100"))
@@ -381,73 +366,81 @@ test "a large preview starts, though stops are slow and small previews keep comi
   })
 }
 
-// Runs these pushes behind an idle preview that fills the limit, and whose 400 MB service fails to
-// stop after a second.
-fn expect_news_at_failed_stop(pushes: [Text], parts: [Str]) {
-  with_quick_helper(() => {
-    slow_stop(1, 1s, code: 1)
-    input = push("old", "x:0:400 y:0:600") + pushes.join("")
-    ended = run_command("{roomy} --idle 0s", input: input)
-    expect ended.exit_code == 1 and summary(ended.stdout) == parts.join(", ")
-  })
-}
-
 test "after a failed stop, the latest preview goes back, though all of it has begun" {
-  pushes = [push("first", "db:slow web:0:500>db"), push("late", "app:slow:400")]
+  pushes = [
+    push("old", "x:0:400 y:0:600"),
+    push("first", "db:slow web:0:500>db"),
+    push("late", "app:slow:400"),
+  ]
 
-  expect_news_at_failed_stop(pushes, [
-    "starting old, waiting first, waiting late, ready old, asleep old",
-    "starting first, starting late, stop_failed, waiting late",
-    "ready first, asleep first, starting late, ready late, asleep late",
-  ])
+  with_helper(:quick, () => {
+    on("stop 1", takes: 1s, code: 1)
+    expect_news(
+      run_events("{roomy} --idle 0s", pushes),
+      [
+        "starting old, waiting first, waiting late, ready old, asleep old",
+        "starting first, starting late, stop_failed, waiting late",
+        "ready first, asleep first, starting late, ready late, asleep late",
+      ],
+      exit_code: 1,
+    )
+  })
 }
 
 test "after a failed stop, only as many go back as have to" {
   pushes = [
+    push("old", "x:0:400 y:0:600"),
     push("first", "db:slow web:slow:300>db"),
     push("mid", "api:slow:200"),
     push("late", "app:slow:300"),
   ]
 
-  expect_news_at_failed_stop(pushes, [
-    "starting old, waiting first, waiting mid, waiting late, ready old, asleep old",
-    "starting first, starting mid, starting late, stop_failed, waiting late",
-    "ready mid, ready first, asleep first, starting late, ready late, asleep mid, asleep late",
-  ])
+  with_helper(:quick, () => {
+    on("stop 1", takes: 1s, code: 1)
+    expect_news(
+      run_events("{roomy} --idle 0s", pushes),
+      [
+        "starting old, waiting first, waiting mid, waiting late, ready old, asleep old",
+        "starting first, starting mid, starting late, stop_failed, waiting late",
+        "ready mid, ready first, asleep first, starting late, ready late, asleep mid, asleep late",
+      ],
+      exit_code: 1,
+    )
+  })
 }
 
 test "a replacement that hangs times out, and only it is stopped" {
-  with_helper(() => {
-    worker = start_command(options)
+  with_helper(:usual, () => {
+    worker = start_command(tight)
     worker.type_text(push("a", v1))
     wait(1m)
     worker.type_text(push("a", bad))
     wait(6m)
     expect summary(worker.stdout()) == "starting a, ready a, starting a, failed a"
     expect worker.stdout().contains("web didn't start: the helper took over 300s")
-    expect helper_calls()[2..] == ["start 3 acme web bad 100 db=host:80", "stop 3"]
+    expect helper_calls()[2..] == ["start 3 acme web bad 100 db=at-1", "stop 3"]
   })
 }
 
 test "at the end of the input, the starts finish and then everything is stopped in order" {
-  with_helper(() => {
-    ended = run_command(options, input: push("a", v1).trim_end())
+  with_helper(:usual, () => {
+    ended = run_command(tight, input: push("a", v1).trim_end())
     expect ended.exit_code == 0 and summary(ended.stdout) == "starting a, ready a, asleep a"
     expect helper_calls()[2..] == ["stop 2", "stop 1"]
   })
 }
 
 test "what the last stops log reaches the worker's standard error" {
-  with_helper(() => {
+  with_helper(:usual, () => {
     Exec.register("helper", Script { steps: [:stderr("farewell\n")] }, ["stop"])
-    ended = run_command(options, input: push("a", "web:a:100"))
+    ended = run_command(tight, input: push("a", "web:a:100"))
     expect ended.exit_code == 0 and ended.stderr == "farewell\n"
   })
 }
 
 test "a signal cuts the starts short, and stops all that may be running" {
-  with_helper(() => {
-    worker = start_command(options)
+  with_helper(:usual, () => {
+    worker = start_command(tight)
     worker.type_text(push("a", v1) + push("b", bad) + push("c", v3))
     wait(1m)
     worker.signal(each(:term, :int, :hup))
@@ -459,7 +452,7 @@ test "a signal cuts the starts short, and stops all that may be running" {
 
 // A helper can die of a signal just before the worker notices its own.
 test "a start or stop that ends with the signal hasn't failed, but one that ended earlier has" {
-  with_helper(() => {
+  with_helper(:usual, () => {
     worker = start_command(roomy)
     worker.type_text(push("a", v1) + push("b", v2))
     wait(1m)
@@ -482,9 +475,9 @@ test "a start or stop that ends with the signal hasn't failed, but one that ende
 }
 
 test "a check that ends with the signal finds no death" {
-  with_helper(() => {
-    Exec.register("helper", Script { steps: [:sleep(5s)], code: 3 }, ["check"])
-    worker = start_command("{options} --check 1s")
+  with_helper(:usual, () => {
+    on("check", takes: 5s, code: 3)
+    worker = start_command("{tight} --check 1s")
     worker.type_text(push("a", "web:a:100"))
     wait(11s)
     expect helper_calls().size == 1
@@ -497,17 +490,17 @@ test "a check that ends with the signal finds no death" {
 }
 
 test "a start whose helper is killed has failed" {
-  with_helper(() => {
+  with_helper(:usual, () => {
     Exec.wait.answer_next(:killed(15))
-    ended = run_command(options, input: push("a", "web:a:100"))
+    ended = run_command(tight, input: push("a", "web:a:100"))
     expect ended.exit_code == 0 and summary(ended.stdout) == "starting a, failed a"
     expect ended.stdout.contains("web didn't start: the helper was killed by signal 15")
   })
 }
 
 test "if nobody reads the announcements, the services are still stopped" {
-  with_helper(() => {
-    worker = start_command(options)
+  with_helper(:usual, () => {
+    worker = start_command(tight)
     worker.type_text(push("a", v1))
     wait(5s)
     worker.close_output()
@@ -517,8 +510,8 @@ test "if nobody reads the announcements, the services are still stopped" {
 }
 
 test "no job begins if the announcements that go before it are lost" {
-  with_helper(() => {
-    worker = start_command(options)
+  with_helper(:usual, () => {
+    worker = start_command(tight)
     worker.close_output()
     worker.type_text(push("a", v1))
     expect worker.wait_for_exit(1m) == 1
@@ -527,8 +520,8 @@ test "no job begins if the announcements that go before it are lost" {
 }
 
 test "no service starts unless the state folder lists it" {
-  with_helper(() => {
-    worker = start_command(options)
+  with_helper(:usual, () => {
+    worker = start_command(tight)
     wait(1s)
     set_disk_fault(:full)
     worker.type_text(push("a", v1))
@@ -538,8 +531,8 @@ test "no service starts unless the state folder lists it" {
 }
 
 test "a preview isn't announced until a restart would remember it" {
-  with_helper(() => {
-    worker = start_command(options)
+  with_helper(:usual, () => {
+    worker = start_command(tight)
     wait(1s)
     set_disk_fault(:slow(10s))
     worker.type_text(push("a", v1))
@@ -551,8 +544,8 @@ test "a preview isn't announced until a restart would remember it" {
 }
 
 test "what couldn't be saved isn't announced, and the addresses are taken back all the same" {
-  with_helper(() => {
-    worker = start_command(options)
+  with_helper(:usual, () => {
+    worker = start_command(tight)
     worker.type_text(push("a", v1))
     wait(1m)
     set_disk_fault(:full)
@@ -564,8 +557,8 @@ test "what couldn't be saved isn't announced, and the addresses are taken back a
 }
 
 test "a closure that arrives with a signal outlasts a kill during the last stops" {
-  with_helper(() => {
-    worker = start_command(options)
+  with_helper(:usual, () => {
+    worker = start_command(tight)
     worker.type_text(push("a", v1))
     wait(1m)
     worker.type_text(event("close", "a"))
@@ -574,13 +567,13 @@ test "a closure that arrives with a signal outlasts a kill during the last stops
     expect summary(worker.stdout()).ends_with("closed a")
     worker.signal(:kill)
     wait(1s)
-    expect summary(run_command(options, input: event("visit", "a")).stdout).ends_with("unknown a")
+    expect summary(run_command(tight, input: event("visit", "a")).stdout).ends_with("unknown a")
   })
 }
 
 test "a closure that couldn't be announced is announced by the next run, and only by that" {
-  with_helper(() => {
-    worker = start_command(options)
+  with_helper(:usual, () => {
+    worker = start_command(tight)
     worker.type_text(push("a", v1))
     wait(1m)
     worker.close_output()
@@ -588,22 +581,22 @@ test "a closure that couldn't be announced is announced by the next run, and onl
     worker.type_text(event("close", "a") + if is_reopened { push("a", v2) } else { "" })
     expect worker.wait_for_exit(1m) == 1
 
-    expect summary(run_command(options).stdout)
+    expect summary(run_command(tight).stdout)
       == if is_reopened { "closed a, asleep a" } else { "closed a" }
-    expect summary(run_command(options).stdout) == if is_reopened { "asleep a" } else { "" }
+    expect summary(run_command(tight).stdout) == if is_reopened { "asleep a" } else { "" }
   })
 }
 
 test "addresses are taken back before the last stops, and before those after a crash" {
-  with_helper(() => {
-    var worker = start_command(options)
+  with_helper(:usual, () => {
+    var worker = start_command(tight)
     worker.type_text(push("a", v1))
     wait(1m)
     is_crash = each(false, true)
     worker.signal(if is_crash { :kill } else { :term })
     if is_crash {
       wait(1s)
-      worker = start_command(options)
+      worker = start_command(tight)
     }
 
     wait(1s)
@@ -612,12 +605,12 @@ test "addresses are taken back before the last stops, and before those after a c
 }
 
 test "a failed stop is tried again every 30 seconds, however long the worker has run" {
-  with_helper(() => {
+  with_helper(:usual, () => {
     for _ in 0..2 {
       Exec.register_once("helper", Script { steps: [:sleep(2s)], code: 9 }, ["stop", "2"])
     }
 
-    worker = start_command(options)
+    worker = start_command(tight)
     worker.type_text(push("a", v1))
     wait(5m)
     worker.type_text(event("close", "a"))
@@ -633,9 +626,9 @@ test "a failed stop is tried again every 30 seconds, however long the worker has
 }
 
 test "a service that won't stop keeps its callees, and is reported" {
-  with_helper(() => {
-    Exec.register("helper", Script { code: 9 }, ["stop", "2"])
-    ended = run_command(options, input: push("a", v1))
+  with_helper(:usual, () => {
+    on("stop 2", code: 9)
+    ended = run_command(tight, input: push("a", v1))
     expect ended.exit_code == 1 and helper_calls()[2..] == ["stop 2"]
     expect ended.stderr.lines() == [
       "previews: instance 2 didn't stop: the helper exited with 9",
@@ -645,22 +638,22 @@ test "a service that won't stop keeps its callees, and is reported" {
 }
 
 test "after a crash, the leftovers are stopped first, and a visit wakes a preview" {
-  with_helper(() => {
-    crashed = start_command(options)
+  with_helper(:usual, () => {
+    crashed = start_command(tight)
     crashed.type_text(push("a", v1) + push("b", v2) + event("close", "b"))
     wait(15s)
     crashed.signal(:kill)
     wait(1s)
 
-    ended = run_command(options, input: event("visit", "a") + event("visit", "b"))
+    ended = run_command(tight, input: event("visit", "a") + event("visit", "b"))
     expect summary(ended.stdout) == "asleep a, unknown b, starting a, ready a, asleep a"
     expect helper_calls()[2..5] == ["stop 2", "stop 1", "start 3 acme db 16 100"]
   })
 }
 
 test "after a restart, a preview whose newest revision fails goes back to the one that worked" {
-  with_helper(() => {
-    first = start_command(options)
+  with_helper(:usual, () => {
+    first = start_command(tight)
     first.type_text(push("a", v1))
     wait(1m)
     first.type_text(push("a", bad))
@@ -668,7 +661,7 @@ test "after a restart, a preview whose newest revision fails goes back to the on
     first.signal(each(:term, :kill))
     wait(1m)
 
-    second = start_command(options)
+    second = start_command(tight)
     second.type_text(event("visit", "a"))
     wait(6m)
     expect summary(second.stdout()) == "asleep a, starting a, failed a"
@@ -679,53 +672,53 @@ test "after a restart, a preview whose newest revision fails goes back to the on
 }
 
 test "nothing starts while an earlier run's service won't stop" {
-  with_helper(() => {
-    Exec.register("helper", Script { code: 9 }, ["stop", "1"])
-    _ = run_command(options, input: push("a", v1))
-    expect run_command(options, input: push("a", v2)).exit_code == 1
+  with_helper(:usual, () => {
+    on("stop 1", code: 9)
+    _ = run_command(tight, input: push("a", v1))
+    expect run_command(tight, input: push("a", v2)).exit_code == 1
     expect helper_calls()[2..] == ["stop 2", "stop 1", "stop 1"]
   })
 }
 
 test "a saved preview that no longer fits fails when it's visited" {
-  with_helper(() => {
-    _ = run_command(options, input: push("a", v1))
-    ended = run_command(options.replace("300", "199"), input: event("visit", "a"))
+  with_helper(:usual, () => {
+    _ = run_command(tight, input: push("a", v1))
+    ended = run_command(tight.replace("300", "199"), input: event("visit", "a"))
     expect summary(ended.stdout) == "asleep a, failed a"
   })
 }
 
 test "a second worker refuses to start, and stops nothing" {
-  with_helper(() => {
-    start_command(options).type_text(push("a", v1))
+  with_helper(:usual, () => {
+    start_command(tight).type_text(push("a", v1))
     wait(1m)
-    second = run_command(options)
+    second = run_command(tight)
     expect second.exit_code == 1 and second.stderr.contains("another worker")
     expect helper_calls().size == 2
   })
 }
 
 test "a damaged state isn't taken for an empty one" {
-  with_helper(() => {
+  with_helper(:usual, () => {
     write_file("state/state.json", each("", "\{}"))
-    ended = run_command(options, input: push("a", v1))
+    ended = run_command(tight, input: push("a", v1))
     expect ended.exit_code == 1 and ended.stderr.contains("is damaged") and helper_calls() == []
   })
 }
 
 test "a state whose next instance number no run could have reached is damaged" {
-  with_helper(() => {
+  with_helper(:usual, () => {
     next_id = each(Int.max_value(), 0, -1)
     write_file("state/state.json", `{"next_id":` + "{next_id}" + `,"previews":[],"leftovers":[]}`)
-    ended = run_command(options, input: push("a", v1))
+    ended = run_command(tight, input: push("a", v1))
     expect ended.exit_code == 1 and ended.stderr.contains("is damaged") and helper_calls() == []
   })
 }
 
 test "whatever fails, the next run stops every service that was started" {
-  with_helper(() => {
-    _ = simulate(() => run_command(options, input: push("a", v1) + push("b", v2)))
-    expect run_command(options, input: event("visit", "a")).exit_code == 0
+  with_helper(:usual, () => {
+    _ = simulate(() => run_command(tight, input: push("a", v1) + push("b", v2)))
+    expect run_command(tight, input: event("visit", "a")).exit_code == 0
 
     var started = Set<Text>(), running = Set<Text>()
     for call in Exec.calls.filter(call => call[0] == "helper") {
@@ -747,8 +740,8 @@ test "however a run ends, the next one agrees with what it announced" {
   unlucky = each(0..events.size)
   mishap = each(Mishap.disk_fails(each(0..4)), Mishap.output_is_lost, Mishap.signal)
   is_killed = each(false, true)
-  with_helper(() => {
-    worker = start_command(options)
+  with_helper(:usual, () => {
+    worker = start_command(tight)
     for at, line in events {
       wait(1m)
       worker.type_text(line)
@@ -767,7 +760,7 @@ test "however a run ends, the next one agrees with what it announced" {
     expect worker.wait_for_exit(5m) is not none
     set_disk_fault(:ok)
     previews = ["a", "b", "c"]
-    next = run_command(options, input: previews.map(it => event("visit", it)).join(""))
+    next = run_events(tight, previews.map(it => event("visit", it)))
     expect next.exit_code == 0
 
     for preview in previews {
@@ -786,8 +779,8 @@ test "however a run ends, the next one agrees with what it announced" {
 }
 
 test "--jobs limits the starts, and the last stops too" {
-  with_helper(() => {
-    worker = start_command("{options} --jobs 1")
+  with_helper(:usual, () => {
+    worker = start_command("{tight} --jobs 1")
     worker.type_text(push("a", v1) + push("b", v2))
     wait(25s)
     expect summary(worker.stdout()) == "starting a, starting b, ready a"
@@ -799,41 +792,11 @@ test "--jobs limits the starts, and the last stops too" {
 }
 
 test "--timeout limits each helper" {
-  with_helper(() => {
-    ended = run_command("{options} --timeout 9s", input: push("a", v1))
+  with_helper(:usual, () => {
+    ended = run_command("{tight} --timeout 9s", input: push("a", v1))
     expect ended.stdout.contains("db didn't start: the helper took over 9s")
   })
 }
-
-// Runs these pushes with a check every 100 ms. An address is the service's name and number, and
-// only the version "slow" takes any time to start. `prepare` can change what the helper does.
-fn checked_run(more_options: Str, pushes: [Text], prepare: fn()) -> Text {
-  var output = ""
-  with_helper(() => {
-    Exec.register("helper", Script {}, ["stop"])
-    for id in 1..=9 {
-      for name in ["db", "api", "web", "app"] {
-        print = ScriptStep.stdout("{name}-{id}\n")
-        Exec.register("helper", Script { steps: [print] }, ["start", "{id}", name])
-        Exec.register("helper", Script { steps: [:sleep(2s), print] }, [
-          "start",
-          "{id}",
-          name,
-          "slow",
-        ])
-      }
-    }
-
-    prepare()
-    ended = run_pushes("--check 100ms {more_options}", pushes)
-    expect ended.exit_code == 0
-    output = ended.stdout
-  })
-
-  output
-}
-
-fn answer_check(id: Int, code: Int) { Exec.register("helper", Script { code }, ["check", "{id}"]) }
 
 test "a repair keeps the database, and doesn't wait behind an overdue preview" {
   pushes = [
@@ -842,15 +805,19 @@ test "a repair keeps the database, and doesn't wait behind an overdue preview" {
     push("pr-5", "app:w1:300", client: "beta"),
   ]
 
-  output = checked_run("--patience 0s", pushes, () => answer_check(2, 3))
-  expect summary(output)
-    == "starting pr-1, starting pr-9, waiting pr-5, ready pr-1, died, down pr-1, starting pr-1, "
-      + "ready pr-9, ready pr-1, asleep pr-9, asleep pr-1, asleep pr-5"
-  expect output.lines()[4..6] == [
-    `{"type":"died","client":"acme","service":"api","instance":2}`,
-    `{"type":"down","client":"acme","preview":"pr-1","revision":"r1"}`,
-  ]
-  expect output.lines()[8].ends_with(`{"db":"db-1","api":"api-5","web":"web-6"}}`)
+  with_helper(:quick, () => {
+    on("check 2", code: 3)
+    ended = run_events("{checking} --patience 0s", pushes)
+    expect_news(ended, [
+      "starting pr-1, starting pr-9, waiting pr-5, ready pr-1, died, down pr-1, starting pr-1",
+      "ready pr-9, ready pr-1, asleep pr-9, asleep pr-1, asleep pr-5",
+    ])
+    expect ended.stdout.lines()[4..6] == [
+      `{"type":"died","client":"acme","service":"api","instance":2}`,
+      `{"type":"down","client":"acme","preview":"pr-1","revision":"r1"}`,
+    ]
+    expect ended.stdout.lines()[8].ends_with(`{"db":"at-1","api":"at-5","web":"at-6"}}`)
+  })
 }
 
 test "a shared database that dies is replaced once, for both of its previews" {
@@ -860,13 +827,17 @@ test "a shared database that dies is replaced once, for both of its previews" {
     push("pr-9", "db:16:300 app:slow:200>db", client: "zeta"),
   ]
 
-  output = checked_run("", pushes, () => answer_check(1, 3))
-  expect summary(output)
-    == "starting pr-2, starting pr-1, starting pr-9, ready pr-2, ready pr-1, died, "
-      + "down pr-1, starting pr-1, down pr-2, starting pr-2, ready pr-9, ready pr-1, ready pr-2, "
-      + "asleep pr-9, asleep pr-1, asleep pr-2"
-  expect output.lines()[11].ends_with(`{"db":"db-6","web":"web-7"}}`)
-  expect output.lines()[12].ends_with(`{"db":"db-6","web":"web-8"}}`)
+  with_helper(:quick, () => {
+    on("check 1", code: 3)
+    ended = run_events(checking, pushes)
+    expect_news(ended, [
+      "starting pr-2, starting pr-1, starting pr-9, ready pr-2, ready pr-1, died",
+      "down pr-1, starting pr-1, down pr-2, starting pr-2, ready pr-9, ready pr-1, ready pr-2",
+      "asleep pr-9, asleep pr-1, asleep pr-2",
+    ])
+    expect ended.stdout.lines()[11].ends_with(`{"db":"at-6","web":"at-7"}}`)
+    expect ended.stdout.lines()[12].ends_with(`{"db":"at-6","web":"at-8"}}`)
+  })
 }
 
 test "an idle preview isn't repaired, and one that shares its database serves on" {
@@ -876,42 +847,50 @@ test "an idle preview isn't repaired, and one that shares its database serves on
     push("pr-9", "app:slow:200", client: "zeta"),
   ]
 
-  expect summary(checked_run("--idle 0s", pushes, () => answer_check(2, 3)))
-    == "starting pr-1, starting pr-2, starting pr-9, ready pr-1, ready pr-2, died, down pr-1, "
-      + "asleep pr-1, ready pr-9, asleep pr-2, asleep pr-9"
+  with_helper(:quick, () => {
+    on("check 2", code: 3)
+    expect_news(run_events("{checking} --idle 0s", pushes), [
+      "starting pr-1, starting pr-2, starting pr-9, ready pr-1, ready pr-2, died, down pr-1",
+      "asleep pr-1, ready pr-9, asleep pr-2, asleep pr-9",
+    ])
+  })
 }
 
 test "a lost service that then fails to start doesn't fail the repair" {
-  output = checked_run("", [push("pr-1", "db:16:600 web:a1:400>db")], () => {
-    Exec.register("helper", Script { steps: [:sleep(2s)], code: 1 }, ["start", "2", "web"])
-    answer_check(1, 3)
+  with_helper(:quick, () => {
+    on("start 2", takes: 2s, code: 1)
+    on("check 1", code: 3)
+    ended = run_events(checking, [push("pr-1", "db:16:600 web:a1:400>db")])
+    expect_news(ended, ["starting pr-1, died, ready pr-1, asleep pr-1"])
+    expect ended.stdout.lines()[2].ends_with(`{"db":"at-3","web":"at-4"}}`)
   })
-
-  expect summary(output) == "starting pr-1, died, ready pr-1, asleep pr-1"
-  expect output.lines()[2].ends_with(`{"db":"db-3","web":"web-4"}}`)
 }
 
 test "a preview whose database always dies fails after two repairs" {
-  pushes = [push("pr-1", "db:16:600 web:slow:400>db", revision: "r1")]
-  output = checked_run("", pushes, () => Exec.register("helper", Script { code: 3 }, ["check"]))
-  expect output.lines()[1..] == [
-    `{"type":"died","client":"acme","service":"db","instance":1}`,
-    `{"type":"died","client":"acme","service":"db","instance":3}`,
-    `{"type":"died","client":"acme","service":"db","instance":5}`,
-    `{"type":"failed","client":"acme","preview":"pr-1","revision":"r1","reason":"db died after 2 repairs"}`,
-  ]
+  with_helper(:quick, () => {
+    on("check", code: 3)
+    ended = run_events(checking, [push("pr-1", "db:16:600 web:slow:400>db", revision: "r1")])
+    expect ended.exit_code == 0
+    expect ended.stdout.lines()[1..] == [
+      `{"type":"died","client":"acme","service":"db","instance":1}`,
+      `{"type":"died","client":"acme","service":"db","instance":3}`,
+      `{"type":"died","client":"acme","service":"db","instance":5}`,
+      `{"type":"failed","client":"acme","preview":"pr-1","revision":"r1","reason":"db died after 2 repairs"}`,
+    ]
+  })
 }
 
 test "a check that keeps failing is announced once, and leaves the service alone" {
-  output = checked_run(
-    "",
-    [push("pr-1", "db:16:500"), push("pr-9", "app:slow:200", client: "zeta")],
-    () => answer_check(1, 1),
-  )
-  expect summary(output)
-    == "starting pr-1, starting pr-9, ready pr-1, check_failed, ready pr-9, asleep pr-1, asleep pr-9"
-  expect output.lines()[3]
-    == `{"type":"check_failed","client":"acme","service":"db","instance":1,"reason":"the helper exited with 1"}`
+  pushes = [push("pr-1", "db:16:500"), push("pr-9", "app:slow:200", client: "zeta")]
+  with_helper(:quick, () => {
+    on("check 1", code: 1)
+    ended = run_events(checking, pushes)
+    expect_news(ended, [
+      "starting pr-1, starting pr-9, ready pr-1, check_failed, ready pr-9, asleep pr-1, asleep pr-9",
+    ])
+    expect ended.stdout.lines()[3]
+      == `{"type":"check_failed","client":"acme","service":"db","instance":1,"reason":"the helper exited with 1"}`
+  })
 }
 
 test "checks that hang hold up neither the starts nor the end" {
@@ -920,21 +899,23 @@ test "checks that hang hold up neither the starts nor the end" {
     push("pr-9", "app:slow:200", client: "zeta"),
     push("pr-5", "app:w1:300", client: "beta"),
   ]
-  began = Clock.monotonic()
-  output = checked_run("", pushes, () => Exec.register("helper", Script { steps: [:sleep(30s)] }, [
-    "check",
-  ]))
-  expect Clock.monotonic() - began < 3s
-  expect summary(output)
-    == "starting pr-1, starting pr-9, starting pr-5, ready pr-1, ready pr-9, ready pr-5, "
-      + "asleep pr-1, asleep pr-9, asleep pr-5"
+
+  with_helper(:quick, () => {
+    on("check", takes: 30s)
+    began = Clock.monotonic()
+    expect_news(run_events(checking, pushes), [
+      "starting pr-1, starting pr-9, starting pr-5, ready pr-1, ready pr-9, ready pr-5",
+      "asleep pr-1, asleep pr-9, asleep pr-5",
+    ])
+    expect Clock.monotonic() - began < 3s
+  })
 }
 
 test "a service that dies is noticed and replaced, but only with --check" {
-  with_helper(() => {
-    Exec.register("helper", Script { code: 3 }, ["check", "2"])
+  with_helper(:usual, () => {
+    on("check 2", code: 3)
     is_checked = each(true, false)
-    worker = start_command(if is_checked { "{options} --check 1m" } else { options })
+    worker = start_command(if is_checked { "{tight} --check 1m" } else { tight })
     worker.type_text(push("a", v1))
     wait(2m)
     if not is_checked {
@@ -944,14 +925,14 @@ test "a service that dies is noticed and replaced, but only with --check" {
 
     expect summary(worker.stdout()) == "starting a, ready a, died, down a, starting a, ready a"
     expect helper_calls()[2..]
-      == ["check 1", "check 2", "stop 2", "start 3 acme web v1 100 db=host:80"]
+      == ["check 1", "check 2", "stop 2", "start 3 acme web v1 100 db=at-1"]
   })
 }
 
 test "a check that hangs is cut short when its preview is closed, and when the worker ends" {
-  with_helper(() => {
-    Exec.register("helper", Script { steps: [:sleep(24h)] }, ["check"])
-    worker = start_command("{options} --check 1s --jobs 1")
+  with_helper(:usual, () => {
+    on("check", takes: 24h)
+    worker = start_command("{tight} --check 1s --jobs 1")
     worker.type_text(push("a", "web:a:100") + push("b", "web:b:100"))
     wait(1m)
     worker.type_text(event("close", "a"))
@@ -966,10 +947,10 @@ test "a check that hangs is cut short when its preview is closed, and when the w
 }
 
 test "a start that fails together with the death of its callee doesn't fail the preview" {
-  with_helper(() => {
-    Exec.register("helper", Script { steps: [:sleep(5s)], code: 1 }, ["start", "2"])
-    Exec.register("helper", Script { steps: [:sleep(5s)], code: 3 }, ["check", "1"])
-    worker = start_command("{options} --check 1s")
+  with_helper(:usual, () => {
+    on("start 2", takes: 5s, code: 1)
+    on("check 1", takes: 5s, code: 3)
+    worker = start_command("{tight} --check 1s")
     worker.type_text(push("a", v1))
     wait(12s)
 
@@ -984,12 +965,12 @@ test "a start that fails together with the death of its callee doesn't fail the 
 }
 
 test "wrong options are refused" {
-  with_helper(() => {
+  with_helper(:usual, () => {
     expect run_command("--helper helper --state state").exit_code == 2
     expect run_command("--helper helper --state state --memory 0").exit_code == 2
-    expect run_command("{options} --jobs 0").exit_code == 2
-    expect run_command("{options} --timeout 0s").exit_code == 2
-    expect run_command("{options} --check {each("0s", "-1s", "soon", "15", "")}").exit_code == 2
-    expect run_command("{options} --patience {each("-1s", "soon", "15", "")}").exit_code == 2
+    expect run_command("{tight} --jobs 0").exit_code == 2
+    expect run_command("{tight} --timeout 0s").exit_code == 2
+    expect run_command("{tight} --check {each("0s", "-1s", "soon", "15", "")}").exit_code == 2
+    expect run_command("{tight} --patience {each("-1s", "soon", "15", "")}").exit_code == 2
   })
 }
