@@ -52,6 +52,75 @@ test "a rejection gives its line once" {
   })
 }
 
+test "a push that's refused says why, and opens no preview" {
+  events = [
+    push("a", "", revision: "r1"),
+    push("a", "web:1 web:2", revision: "r2"),
+    push("a", "web:1>db", revision: "r3"),
+    "\n",
+    push("a", "web:1>api api:1>web", revision: "r4"),
+    event("visit", "a"),
+    event("close", "b"),
+  ]
+
+  with_helper(:quick, () => {
+    ended = run_events(one_job, events)
+    expect ended.exit_code == 0
+    expect ended.stdout.lines() == [
+      `{"type":"failed","client":"acme","preview":"a","revision":"r1","reason":"there are no services"}`,
+      `{"type":"failed","client":"acme","preview":"a","revision":"r2","reason":"web is declared twice"}`,
+      `{"type":"failed","client":"acme","preview":"a","revision":"r3","reason":"web calls db, which isn't declared"}`,
+      `{"type":"failed","client":"acme","preview":"a","revision":"r4","reason":"these services call each other in a circle: api, web"}`,
+      `{"type":"unknown","client":"acme","preview":"a"}`,
+      `{"type":"closed","client":"acme","preview":"b"}`,
+    ]
+  })
+}
+
+test "a service is shared only if its client, its memory and all that it calls are the same" {
+  pushes = [
+    push("a", "db:16 web:v1>db"),
+    push("b", "db:17 web:v1>db"),
+    push("c", "web:v1>db db:16"),
+    push("d", "db:16:200"),
+    push("a", "db:16", client: "zeta"),
+  ]
+
+  with_helper(:quick, () => {
+    ended = run_events(one_job, pushes)
+    expect_news(ended, [
+      "starting a, starting b, starting c, starting d, starting a",
+      "ready a, ready c, ready b, ready d, ready a",
+      "asleep a, asleep c, asleep b, asleep d, asleep a",
+    ])
+    expect ended.stdout.lines()[5..7].all(it => it.ends_with(`{"db":"at-1","web":"at-2"}}`))
+    expect helper_calls().filter(call => call.starts_with("start")) == [
+      "start 1 acme db 16 100",
+      "start 2 acme web v1 100 db=at-1",
+      "start 3 acme db 17 100",
+      "start 4 acme web v1 100 db=at-3",
+      "start 5 acme db 16 200",
+      "start 6 zeta db 16 100",
+    ]
+  })
+}
+
+test "a start has to print an address last, and in time" {
+  with_helper(:quick, () => {
+    on("start chatty", prints: "pulling the image\nweb.test\n\n")
+    on("start mute", prints: "all done\n")
+    pushes = [push("a", "web:chatty"), push("b", "web:mute"), push("c", "web:bad")]
+    ended = run_events("{one_job} --timeout 2s", pushes)
+    expect_news(ended, [
+      "starting a, starting b, starting c, ready a, failed b, failed c, asleep a",
+    ])
+    lines = ended.stdout.lines()
+    expect lines[3].ends_with(`"addresses":{"web":"web.test"}}`)
+    expect lines[4].ends_with(`"reason":"web didn't start: the helper printed no address"}`)
+    expect lines[5].ends_with(`"reason":"web didn't start: the helper took over 2s"}`)
+  })
+}
+
 test "helpers run at the same time, and events are answered meanwhile" {
   with_helper(:usual, () => {
     worker = start_command(tight)
@@ -629,7 +698,8 @@ test "a service that won't stop keeps its callees, and is reported" {
   with_helper(:usual, () => {
     on("stop 2", code: 9)
     ended = run_command(tight, input: push("a", v1))
-    expect ended.exit_code == 1 and helper_calls()[2..] == ["stop 2"]
+    expect_news(ended, ["starting a, ready a, asleep a"], exit_code: 1)
+    expect helper_calls()[2..] == ["stop 2"]
     expect ended.stderr.lines() == [
       "previews: instance 2 didn't stop: the helper exited with 9",
       "previews: 2 of the services may still be running",
@@ -688,6 +758,29 @@ test "a saved preview that no longer fits fails when it's visited" {
   })
 }
 
+// A run that was killed left this. Don't update it, since such folders have to go on opening.
+const earlier_state = `{"next_id":9,"previews":[{"id":{"client":"acme","name":"pr-1"},"wanted":{"revision":"a2","services":[{"name":"db","version":"16","memory_mb":400,"calls":[]},{"name":"web","version":"bad","memory_mb":200,"calls":[0]}]},"last_ready":{"revision":"a1","services":[{"name":"db","version":"16","memory_mb":400,"calls":[]},{"name":"web","version":"a1","memory_mb":200,"calls":[0]}]}}],"leftovers":[{"id":7,"calls":[]},{"id":8,"calls":[7]}],"closures":[{"client":"acme","preview":"pr-2"}]}`
+
+test "a state folder from an earlier release opens, and all of it is used" {
+  visit = [event("visit", "pr-1")]
+  with_helper(:quick, () => {
+    on("start bad", code: 4)
+    write_file("state/state.json", earlier_state)
+    first = run_events(one_job, visit)
+    expect_news(first, ["closed pr-2, asleep pr-1, starting pr-1, failed pr-1"])
+    expect first.stdout.contains(`"a2","reason":"web didn't start: the helper exited with 4"`)
+    expect helper_calls()[..3] == ["stop 8", "stop 7", "start 9 acme db 16 400"]
+
+    second = run_events(one_job, visit)
+    expect_news(second, ["asleep pr-1, starting pr-1, ready pr-1, asleep pr-1"])
+    expect second.stdout.contains(`"a1","addresses":{"db":"at-11","web":"at-12"}`)
+
+    third = run_events(one_job.replace("1000", "599"), visit)
+    expect_news(third, ["asleep pr-1, failed pr-1"])
+    expect third.stdout.contains(`"a1","reason":"it needs 600 MB, and the limit is 599 MB"`)
+  })
+}
+
 test "a second worker refuses to start, and stops nothing" {
   with_helper(:usual, () => {
     start_command(tight).type_text(push("a", v1))
@@ -700,8 +793,9 @@ test "a second worker refuses to start, and stops nothing" {
 
 test "a damaged state isn't taken for an empty one" {
   with_helper(:usual, () => {
-    write_file("state/state.json", each("", "\{}"))
+    write_file("state/state.json", each("", "\{}", `{"next_id":9,"previews":[`))
     ended = run_command(tight, input: push("a", v1))
+    expect ended.stdout == ""
     expect ended.exit_code == 1 and ended.stderr.contains("is damaged") and helper_calls() == []
   })
 }
