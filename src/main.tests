@@ -21,6 +21,8 @@ fn with_helper(pace: Pace, scene: fn()) {
   })
 }
 
+// Events and helpers
+
 test "a push becomes a running preview, and a bad line doesn't stop the work" {
   with_helper(:usual, () => {
     worker = start_command(tight)
@@ -131,6 +133,30 @@ test "helpers run at the same time, and events are answered meanwhile" {
     expect summary(worker.stdout()) == "starting a, starting b, unknown z, ready a, ready b"
   })
 }
+
+test "a replacement that hangs times out, and only it is stopped" {
+  with_helper(:usual, () => {
+    worker = start_command(tight)
+    worker.type_text(push("a", v1))
+    wait(1m)
+    worker.type_text(push("a", bad))
+    wait(6m)
+    expect summary(worker.stdout()) == "starting a, ready a, starting a, failed a"
+    expect worker.stdout().contains("web didn't start: the helper took over 300s")
+    expect helper_calls()[2..] == ["start 3 acme web bad 100 db=at-1", "stop 3"]
+  })
+}
+
+test "a start whose helper is killed has failed" {
+  with_helper(:usual, () => {
+    Exec.wait.answer_next(:killed(15))
+    ended = run_command(tight, input: push("a", "web:a:100"))
+    expect ended.exit_code == 0 and summary(ended.stdout) == "starting a, failed a"
+    expect ended.stdout.contains("web didn't start: the helper was killed by signal 15")
+  })
+}
+
+// The line
 
 test "a preview that waits for memory starts when another goes idle" {
   with_helper(:usual, () => {
@@ -257,6 +283,8 @@ test "a preview that can't fit beside a failed stop isn't protected" {
     )
   })
 }
+
+// Urgent pushes
 
 // The announcements of previews that have the memory one after another.
 fn in_turn(previews: [Str]) -> Text {
@@ -388,6 +416,8 @@ test "with no patience, an urgent push that leaves no room for the protected pre
   })
 }
 
+// Turns among starting previews
+
 test "a later preview uses at once just the memory that an earlier one won't need" {
   pushes = [
     push("old", "x:0:500 y:0:500"),
@@ -478,18 +508,7 @@ test "after a failed stop, only as many go back as have to" {
   })
 }
 
-test "a replacement that hangs times out, and only it is stopped" {
-  with_helper(:usual, () => {
-    worker = start_command(tight)
-    worker.type_text(push("a", v1))
-    wait(1m)
-    worker.type_text(push("a", bad))
-    wait(6m)
-    expect summary(worker.stdout()) == "starting a, ready a, starting a, failed a"
-    expect worker.stdout().contains("web didn't start: the helper took over 300s")
-    expect helper_calls()[2..] == ["start 3 acme web bad 100 db=at-1", "stop 3"]
-  })
-}
+// The end of a run, saving and restarts
 
 test "at the end of the input, the starts finish and then everything is stopped in order" {
   with_helper(:usual, () => {
@@ -555,15 +574,6 @@ test "a check that ends with the signal finds no death" {
     worker.signal(:term)
     expect worker.wait_for_exit(1m) == 0
     expect summary(worker.stdout()) == "starting a, ready a, asleep a"
-  })
-}
-
-test "a start whose helper is killed has failed" {
-  with_helper(:usual, () => {
-    Exec.wait.answer_next(:killed(15))
-    ended = run_command(tight, input: push("a", "web:a:100"))
-    expect ended.exit_code == 0 and summary(ended.stdout) == "starting a, failed a"
-    expect ended.stdout.contains("web didn't start: the helper was killed by signal 15")
   })
 }
 
@@ -872,25 +882,7 @@ test "however a run ends, the next one agrees with what it announced" {
   })
 }
 
-test "--jobs limits the starts, and the last stops too" {
-  with_helper(:usual, () => {
-    worker = start_command("{tight} --jobs 1")
-    worker.type_text(push("a", v1) + push("b", v2))
-    wait(25s)
-    expect summary(worker.stdout()) == "starting a, starting b, ready a"
-    wait(10s)
-    worker.close_input()
-    wait(1s)
-    expect helper_calls()[3..] == ["stop 2"]
-  })
-}
-
-test "--timeout limits each helper" {
-  with_helper(:usual, () => {
-    ended = run_command("{tight} --timeout 9s", input: push("a", v1))
-    expect ended.stdout.contains("db didn't start: the helper took over 9s")
-  })
-}
+// Checks and repairs
 
 test "a repair keeps the database, and doesn't wait behind an overdue preview" {
   pushes = [
@@ -1055,6 +1047,28 @@ test "a start that fails together with the death of its callee doesn't fail the 
     set_disk_fault(:ok)
     wait(2m)
     expect summary(worker.stdout()) == "starting a, closed z, died, ready a"
+  })
+}
+
+// Options
+
+test "--jobs limits the starts, and the last stops too" {
+  with_helper(:usual, () => {
+    worker = start_command("{tight} --jobs 1")
+    worker.type_text(push("a", v1) + push("b", v2))
+    wait(25s)
+    expect summary(worker.stdout()) == "starting a, starting b, ready a"
+    wait(10s)
+    worker.close_input()
+    wait(1s)
+    expect helper_calls()[3..] == ["stop 2"]
+  })
+}
+
+test "--timeout limits each helper" {
+  with_helper(:usual, () => {
+    ended = run_command("{tight} --timeout 9s", input: push("a", v1))
+    expect ended.stdout.contains("db didn't start: the helper took over 9s")
   })
 }
 
