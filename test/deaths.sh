@@ -2,7 +2,9 @@
 # Kills the database that 200 previews share, and checks with a real helper that all are repaired.
 # It runs in an empty folder.
 set -eu
+. "$(dirname "$0")/common.sh"
 previews=${PREVIEWS:-200}
+wait_seconds=120
 
 # A service is alive while its file exists. The check of the first web service hangs.
 cat > helper <<'END'
@@ -17,17 +19,6 @@ esac
 END
 chmod +x helper
 
-# wait_for TEST...: waits up to two minutes for the test to pass.
-wait_for() {
-  for _ in $(seq 1200); do
-    if "$@"; then return; fi
-    sleep 0.1
-  done
-  echo "still not true: $*"
-  tail out
-  exit 1
-}
-
 has() { test "$(grep -c "$2" out)" -eq "$1"; }
 
 # There's no memory to spare, so the repairs have to make do with what the previews had.
@@ -39,10 +30,9 @@ worker=$!
 trap 'kill $worker 2> /dev/null || true' EXIT
 exec 3> events
 
+db=$(service db 16 1)
 for n in $(seq "$previews"); do
-  printf '{"type":"push","client":"acme","preview":"pr-%s","revision":"r","services":[%s,%s]}\n' \
-    "$n" '{"name":"db","version":"16","memory_mb":1}' \
-    '{"name":"web","version":"'"$n"'","memory_mb":1,"calls":["db"]}'
+  push "pr-$n" r "$db,$(service web "$n" 1 db)"
 done >&3
 
 wait_for has "$previews" '"db":"db-1"'

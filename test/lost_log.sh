@@ -2,6 +2,7 @@
 # Ends the built program, $PROGRAM, in each way, and with each kind of standard error. It runs in an
 # empty folder.
 set -eu
+. "$(dirname "$0")/common.sh"
 
 # Like the demo's, this helper fails if it can't log. Its stops log more than a pipe holds.
 cat > helper <<'END'
@@ -14,9 +15,7 @@ esac
 END
 chmod +x helper
 
-db='{"name":"db","version":"16","memory_mb":100}'
-web='{"name":"web","version":"1","memory_mb":100,"calls":["db"]}'
-push='{"type":"push","client":"acme","preview":"pr-1","revision":"r1","services":['$db,$web']}'
+services="$(service db 16 100),$(service web 1 100 db)"
 
 { seq 40000; echo "farewell 2"; seq 40000; echo "farewell 1"; } > whole_log
 
@@ -27,7 +26,7 @@ mkfifo events outputs
 "$PROGRAM" --helper ./helper --memory 300 --state state < events > outputs 2>&1 &
 worker=$!
 exec 3> events 4< outputs
-echo "$push" >&3
+push pr-1 r1 "$services" >&3
 read -r _ <&4
 read -r _ <&4
 exec 4<&-
@@ -62,7 +61,7 @@ try() {
   rm -rf state
   begin "$1" events
   exec 3> events 4< outputs
-  echo "$push" >&3
+  push pr-1 r1 "$services" >&3
   read -r _ <&4
   read -r _ <&4
   case $2 in

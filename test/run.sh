@@ -1,6 +1,7 @@
 #!/bin/sh
 # Tests the built program, $PROGRAM, with a real helper. It runs in an empty folder.
 set -eu
+. "$(dirname "$0")/common.sh"
 
 # Each service is a background process that outlives the helper, and holds its output open.
 cat > helper <<'END'
@@ -18,17 +19,6 @@ esac
 END
 chmod +x helper
 
-# wait_for TEST...: waits up to twenty seconds for the test to pass.
-wait_for() {
-  for _ in $(seq 200); do
-    if "$@"; then return; fi
-    sleep 0.1
-  done
-  echo "still not true: $*"
-  cat out calls
-  exit 1
-}
-
 start_worker() {
   rm -f events
   mkfifo events
@@ -37,25 +27,19 @@ start_worker() {
   exec 3> events
 }
 
-push() {
-  printf '{"type":"push","client":"acme","preview":"pr-1","revision":"%s","services":[%s,%s]}\n' \
-    "$1" '{"name":"web","version":"'"$1"'","memory_mb":100,"calls":["db"]}' \
-    '{"name":"db","version":"16","memory_mb":100}' >&3
-}
-
-tell() { printf '{"type":"%s","client":"acme","preview":"pr-1"}\n' "$1" >&3; }
+db=$(service db 16 100)
 
 trap 'kill $worker $(cat pid.* 2> /dev/null) 2> /dev/null || true' EXIT
 
 # A second push replaces only the web service, and closing the preview stops the rest.
 start_worker
-push v1
+push pr-1 v1 "$(service web v1 100 db),$db" >&3
 wait_for grep -q '"db":"db-1.test","web":"web-2.test"' out
-push v2
+push pr-1 v2 "$(service web v2 100 db),$db" >&3
 wait_for grep -q '"db":"db-1.test","web":"web-3.test"' out
 wait_for test ! -e pid.2
 kill -0 "$(cat pid.1)" "$(cat pid.3)"
-tell close
+tell close pr-1 >&3
 exec 3>&-
 wait $worker
 diff - calls <<'END'
@@ -71,7 +55,7 @@ END
 # wakes the preview on a visit, and stops that too at SIGTERM.
 : > calls
 start_worker
-push slow
+push pr-1 slow "$(service web slow 100 db),$db" >&3
 wait_for test -e pid.5
 kill -KILL $worker
 wait $worker || true
@@ -80,7 +64,7 @@ test ! -e late
 kill -0 "$(cat pid.4)"
 
 start_worker
-tell visit
+tell visit pr-1 >&3
 wait_for grep -q '"db":"db-6.test","web":"web-7.test"' out
 kill -TERM $worker
 wait $worker

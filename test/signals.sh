@@ -2,6 +2,7 @@
 # Signals the built program, $PROGRAM, while helpers are being launched or are running. It runs in an
 # empty folder. The moments that matter are brief, so each is tried many times.
 set -eu
+. "$(dirname "$0")/common.sh"
 
 # While the file `slow` exists, a start hangs, and leaves its process number.
 cat > helper <<'END'
@@ -11,14 +12,6 @@ echo "at-$2"
 END
 chmod +x helper
 
-service() { printf '{"name":"%s","version":"1","memory_mb":100}' "$1"; }
-
-# push REVISION SERVICES
-push() {
-  printf '{"type":"push","client":"acme","preview":"shop","revision":"%s","services":[%s]}\n' \
-    "$1" "$2" >&3
-}
-
 # Serves a preview, and returns as soon as its replacement is announced as starting.
 replace() {
   rm -rf events announcements state slow pid.*
@@ -26,11 +19,11 @@ replace() {
   "$PROGRAM" --helper ./helper --memory 1000 --state state < events > announcements &
   worker=$!
   exec 3> events 4< announcements
-  push old "$(service old)"
+  push shop old "$(service old 1 100)" >&3
   read -r _ <&4
   read -r _ <&4
   : > slow
-  push new "$(service a),$(service b),$(service c)"
+  push shop new "$(service a 1 100),$(service b 1 100),$(service c 1 100)" >&3
   read -r _ <&4
 }
 
@@ -40,8 +33,7 @@ expect_nothing_lost() {
   wait $worker
   echo '{"type":"asleep","client":"acme","preview":"shop"}' | diff - out
   rm slow
-  echo '{"type":"visit","client":"acme","preview":"shop"}' |
-    "$PROGRAM" --helper ./helper --memory 1000 --state state > out
+  tell visit shop | "$PROGRAM" --helper ./helper --memory 1000 --state state > out
   grep -q '"type":"ready".*"revision":"new"' out
 }
 

@@ -1,6 +1,7 @@
 #!/bin/sh
 # Tests the built program, $PROGRAM, while nobody reads its announcements. It runs in an empty folder.
 set -eu
+. "$(dirname "$0")/common.sh"
 
 cat > helper <<'END'
 #!/bin/sh
@@ -9,17 +10,11 @@ echo "at-$2"
 END
 chmod +x helper
 
-db='{"name":"db","version":"16","memory_mb":100}'
-web='{"name":"web","version":"1","memory_mb":100,"calls":["db"]}'
+db=$(service db 16 100)
+web=$(service web 1 100 db)
 
 # The announcements repeat the revision, so this one fills any pipe.
 long=$(head -c 2000000 /dev/zero | tr '\0' x)
-
-# push REVISION SERVICES
-push() {
-  printf '{"type":"push","client":"acme","preview":"pr-1","revision":"%s","services":[%s]}\n' \
-    "$1" "$2" >&3
-}
 
 # Serves a preview, and replaces it with one that has no web service. Returns once the worker has
 # begun to announce that, with the rest of the announcement unread.
@@ -29,10 +24,10 @@ stall() {
   "$PROGRAM" --helper ./helper --memory 300 --state state < events > announcements &
   worker=$!
   exec 3> events 4< announcements
-  push r1 "$db,$web"
+  push pr-1 r1 "$db,$web" >&3
   read -r _ <&4
   read -r _ <&4
-  push "$long" "$db"
+  push pr-1 "$long" "$db" >&3
   dd bs=1 count=1 <&4 > out 2> /dev/null
 }
 
@@ -64,7 +59,7 @@ END
 # If the reader stays away, the services are stopped all the same. Nothing follows the broken line.
 stall
 kill -TERM $worker
-timeout 30 sh -c 'until grep -q "stop 1" calls; do sleep 0.1; done'
+wait_for grep -q "stop 1" calls
 cat <&4 >> out
 status=0
 wait $worker || status=$?
@@ -88,8 +83,7 @@ slow_run() {
 }
 
 rm -r state
-printf '{"type":"push","client":"acme","preview":"%s","revision":"r1","services":[%s]}\n' \
-  "$long" "$db" > one_push
+push "$long" r1 "$db" > one_push
 slow_run one_push 2
 test "$(cat calls_while_away)" = "start 1"
 test "$(cat calls)" = "stop 1"
