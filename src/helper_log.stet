@@ -3,9 +3,7 @@ import exec
 import net
 import tasks
 import unix { Stderr }
-
-// How long a reader that has stalled may hold up a write, once a signal has arrived.
-const write_limit = 5s
+import ./signals { has_had_signal, stalled_reader_limit }
 
 // A pipe takes this much whole or not at all. No write may follow one that a signal left half done.
 const piece_size = 512
@@ -32,5 +30,6 @@ pub fn HelperLog.write(edit self, bytes: [u8]) {
 
 fn send(stream: net.ConnId, piece: [u8]) -> Bool {
   if Net.write(stream, piece) is :sent { return true }
-  tasks.is_canceled() and tasks.uncanceled(write_limit, () => Net.write(stream, piece)) is :sent
+  has_had_signal()
+    and tasks.uncanceled(stalled_reader_limit, () => Net.write(stream, piece)) is :sent
 }

@@ -8,15 +8,9 @@ import ./announcements { Announcement, Rejected }
 import ./events
 import ./helpers { Helpers, Outcome }
 import ./scheduler { Scheduler, Settings }
+import ./signals { has_had_signal, signal_delay, stalled_reader_limit }
 import ./state { State, StateFolder }
 import ./teardown
-
-// How long a reader that has stalled may hold up the teardown, once a signal has arrived.
-const last_write_limit = 5s
-
-// How long a failure waits for a signal that may have caused it. The runtime passes a signal on
-// from another thread, so a helper that got the same one can be seen to end first.
-const signal_delay = 20ms
 
 type Worker {
   scheduler: Scheduler,
@@ -91,9 +85,9 @@ fn Worker.clear_host(edit self) {
 
 // Waits for the reader as the loop does, but still gives it a chance after a signal.
 fn Worker.send_last(edit self) {
-  @send(grace: last_write_limit) catch e {
+  @send(grace: stalled_reader_limit) catch e {
     if not has_had_signal() { fail e }
-    tasks.uncanceled(last_write_limit, () => @send(grace: 0s))
+    tasks.uncanceled(stalled_reader_limit, () => @send(grace: 0s))
   }
 }
 
@@ -107,9 +101,6 @@ fn Worker.stop_leftovers(edit self) {
 }
 
 fn Worker.now(self) -> Duration { Clock.monotonic() - @began }
-
-// A signal cancels the worker's task.
-fn has_had_signal() -> Bool { tasks.is_canceled() }
 
 spec fn came_before_any_signal() -> Bool {
   after Helpers.next returned _ { has_had_signal returned false }
@@ -174,7 +165,7 @@ fn Worker.work(edit self) {
 
     // A crash after the save loses track of no service, and of no preview that was announced.
     @save(@scheduler.state())
-    @send(grace: last_write_limit)
+    @send(grace: stalled_reader_limit)
 
     // After a signal no helper can be run.
     if has_had_signal() { return }
