@@ -29,13 +29,14 @@ pub type Outcome =
 // A service's stop doesn't wait for its check to end, so it can have one helper of each kind.
 type Run = job(InstanceId) | check(InstanceId)
 
+// A job that has no outcome yet. A start keeps its output from the last line that isn't blank.
+type Progress = starting(output: List<u8>) | stopping
+
 pub type Helpers {
   program: Setting,
   timeout: Duration,
   running: children.Children<Run>,
-  job_count: Int = 0,  // The starts and stops in progress.
-  // For each start in progress, its output from the last line that isn't blank.
-  outputs: Map<InstanceId, List<u8>> = Map(),
+  jobs: Map<InstanceId, Progress> = Map(),
   log: HelperLog = :unopened,
 }
 
@@ -45,15 +46,17 @@ pub fn Helpers.new(program: Setting, timeout: Duration) -> Helpers {
 
 // If the job's `log` is a pipe, `next` passes it on, so the helper can log even if nobody reads it.
 pub fn Helpers.begin(edit self, job: Job, log: exec.Stdio = :inherit) {
-  @job_count += 1
   match job {
     :start(id, recipe, callees) => {
       var arguments: List<Text> = [recipe.client, recipe.name, recipe.version, "{recipe.memory_mb}"]
       for callee in callees { arguments.push("{callee.name}={callee.address}") }
-      @outputs[id] = []
+      @jobs[id] = :starting([])
       @launch(:job(id), "{@program} start {id} {any_argument(arguments)}", :pipe, log)
     }
-    :stop(id) => @launch(:job(id), "{@program} stop {id}", :discard, log)
+    :stop(id) => {
+      @jobs[id] = :stopping
+      @launch(:job(id), "{@program} stop {id}", :discard, log)
+    }
   }
 }
 
@@ -76,7 +79,7 @@ fn Helpers.launch(edit self, run: Run, command: Command, output: exec.Stdio, err
 }
 
 // Whether every start and stop has ended, and `next` has returned its outcome.
-pub fn Helpers.are_done(self) -> Bool { @job_count == 0 }
+pub fn Helpers.are_done(self) -> Bool { @jobs.is_empty() }
 
 // Waits until `next` may have an outcome. Canceling the wait loses nothing.
 pub fn Helpers.wait(edit self) { @running.wait() }
@@ -84,8 +87,11 @@ pub fn Helpers.wait(edit self) { @running.wait() }
 pub fn Helpers.next(edit self) -> Outcome? {
   while @running.next() is some(event) {
     match event {
-      :output(:job(id), bytes) => @outputs[id] = copy from_last_line(concat([@outputs[id], bytes]))
-      :exited(:job(id), result) => return @outcome(id, result.status)
+      :output(:job(id), bytes) => {
+        :starting(output) = edit @jobs[id] else panic("only a start's output is read")
+        output = copy from_last_line(concat([output, bytes]))
+      }
+      :exited(:job(id), result) => return @end_job(id, result.status)
       :exited(:check(id), result) => return :checked(id, verdict_of(result.status, @timeout))
       :error(_, bytes) => @log.write(bytes)
       :output(:check(_), _) | :writable(_) => {}
@@ -98,20 +104,20 @@ pub fn Helpers.next(edit self) -> Outcome? {
 // Cuts short the jobs and checks in progress. They have no outcome.
 pub fn Helpers.cancel_all(edit self) {
   @running.stop_all()
-  @job_count = 0
-  @outputs.clear()
+  @jobs.clear()
 }
 
-fn Helpers.outcome(edit self, id: InstanceId, status: exec.ExitStatus) -> Outcome {
-  @job_count -= 1
-  problem = problem_with(status, @timeout)
-  output = @outputs.swap_remove(id) else {
-    return if problem is some(reason) { :stop_failed(id, reason) } else { :stopped(id) }
+fn Helpers.end_job(edit self, id: InstanceId, status: exec.ExitStatus) -> Outcome {
+  progress = @jobs.swap_remove(id) else panic("a job ends once")
+  match (progress, problem_with(status, @timeout)) {
+    (:stopping, none) => :stopped(id)
+    (:stopping, some(reason)) => :stop_failed(id, reason)
+    (:starting(_), some(reason)) => :start_failed(id, reason)
+    (:starting(output), none) => {
+      address = address_in(output) else return :start_failed(id, "the helper printed no address")
+      :started(id, address)
+    }
   }
-
-  if problem is some(reason) { return :start_failed(id, reason) }
-  address = address_in(output) else return :start_failed(id, "the helper printed no address")
-  :started(id, address)
 }
 
 fn verdict_of(status: exec.ExitStatus, timeout: Duration) -> Verdict {
