@@ -26,11 +26,9 @@ type Worker {
   is_output_torn: Bool = false,  // Part of `unsent` was written, so it can't be sent again.
 }
 
-// Works until the input and the helpers have ended, the task is canceled or something fails. In
-// each case, it then stops all the services.
-pub fn run(settings: Settings, take helpers: Helpers, take folder: StateFolder) {
+fn Worker.new(settings: Settings, take helpers: Helpers, take folder: StateFolder) -> Worker {
   saved = folder.load()
-  var worker = Worker {
+  Worker {
     scheduler: Scheduler(settings, saved),
     helpers,
     folder,
@@ -38,14 +36,17 @@ pub fn run(settings: Settings, take helpers: Helpers, take folder: StateFolder) 
     began: Clock.monotonic(),
     lines: streams.LineReader.new(system.no_limit),
   }
+}
 
-  // If the last run was killed, its addresses were never taken back, and its services use memory.
-  worker.recover()
-
+// Works until the input and the helpers have ended, a signal arrives or something fails. A run both
+// begins and ends by taking back every address, and then stopping every service.
+pub fn run(settings: Settings, take helpers: Helpers, take folder: StateFolder) {
+  var worker = Worker(settings, helpers, folder)
+  worker.begin_run()
   worker.work() catch e {
-    // A cancel also makes writes fail, which isn't worth reporting.
+    // A signal also makes writes fail, which isn't worth reporting.
     if not has_had_signal() {
-      worker.shut_down() catch later {
+      worker.end_run() catch later {
         if "{later}" != "{e}" { Log.line("previews: {later}") }
       }
 
@@ -53,31 +54,38 @@ pub fn run(settings: Settings, take helpers: Helpers, take folder: StateFolder) 
     }
   }
 
-  worker.shut_down()
+  worker.end_run()
 }
 
-fn Worker.shut_down(edit self) {
+// If the last run was killed, its addresses were never taken back, and its services use memory.
+fn Worker.begin_run(edit self) {
+  @announce_saved_state()
+  @send_and_stop_all()
+}
+
+// Puts every preview to sleep. If that can't be saved, the run ends by what was saved last.
+fn Worker.end_run(edit self) {
   @announce(@scheduler.shut_down())
   tasks.uncanceled(forever, () => @save(@scheduler.state())) catch e {
-    @recover()
+    @announce_saved_state()
+    @send_and_stop_all()
     fail e
   }
 
-  @clear_host()
+  @send_and_stop_all()
 }
 
-// Ends a run by what it saved alone. That covers every address that it announced and every service
-// that it began, while the announcements that are still unsent may not be true of it.
-fn Worker.recover(edit self) {
+// Announces the saved closures, and every saved preview as asleep. That covers every address that
+// was given out. Whatever is still unsent may not be true of the saved state, so it's dropped.
+fn Worker.announce_saved_state(edit self) {
   @unsent.clear()
   @announce(@saved.closures.map(preview => Announcement.closed(preview)))
   @announce(@saved.previews.map(preview => Announcement.asleep(scheduler.subject(preview.id))))
-  @clear_host()
 }
 
-// Sends the last announcements and then stops the saved leftovers, even if nobody is listening.
-fn Worker.clear_host(edit self) {
-  @send_last() catch e {
+// The addresses are taken back first, but the services are stopped even if nobody is listening.
+fn Worker.send_and_stop_all(edit self) {
+  @send_despite_signal() catch e {
     @stop_leftovers()
     fail e
   }
@@ -85,6 +93,7 @@ fn Worker.clear_host(edit self) {
   @stop_leftovers()
 }
 
+// The saved leftovers include every service whose start has begun.
 fn Worker.stop_leftovers(edit self) {
   @helpers.cancel_all()
   leftovers = teardown.stop_all(edit @helpers, @saved.leftovers, @scheduler.settings.max_helpers)

@@ -33,7 +33,7 @@ fn Worker.send(edit self, grace: Duration) {
 }
 
 // Waits for the reader as the loop does, but still gives it a chance after a signal.
-fn Worker.send_last(edit self) {
+fn Worker.send_despite_signal(edit self) {
   @send(grace: stalled_reader_limit) catch e {
     if not has_had_signal() { fail e }
     tasks.uncanceled(stalled_reader_limit, () => @send(grace: 0s))
