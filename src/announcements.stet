@@ -8,15 +8,15 @@ pub type Announcement =
   | ready(Ready)
   | failed(Failed)
   | down(Revision)
-  | asleep(Preview)
-  | unknown(Preview)
-  | closed(Preview)
+  | asleep(Subject)
+  | unknown(Subject)
+  | closed(Subject)
   | died(Died)
   | check_failed(HelperFailed)
   | stop_failed(HelperFailed)
   | rejected(Rejected)
 
-pub data Preview { client: Text, preview: Text }
+pub data Subject { client: Text, preview: Text }
 pub data Revision { client: Text, preview: Text, revision: Text }
 
 // `addresses` has the address of each service, by its name.
@@ -31,5 +31,5 @@ Announcement is Json { tag = :member("type") }
 
 pub fn Announcement.line(self) -> Text { "{json.encode(self)}\n" }
 
-expect Announcement.asleep(Preview { client: "acme", preview: "a\nb" }).line()
+expect Announcement.asleep(Subject { client: "acme", preview: "a\nb" }).line()
   == `{"type":"asleep","client":"acme","preview":"a\nb"}` + "\n"

@@ -5,7 +5,7 @@ part scheduler/admission, scheduler/jobs, scheduler/memory, scheduler/outbox, sc
 part scheduler/repairs, scheduler/sleep, scheduler/sleep_rules
 
 import graph
-import ./announcements { Announcement, Died, Failed, HelperFailed, Ready, Revision }
+import ./announcements { Announcement, Died, Failed, HelperFailed, Ready, Revision, Subject }
 import ./checks { Checks, Round, Verdict }
 import ./host { Host, InstanceId, PreviewId, Recipe, Turn, is_held }
 import ./line { Line, Wait }

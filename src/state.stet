@@ -2,15 +2,15 @@
 import error
 import io
 import json { Json }
-import ./announcements
+import ./announcements { Subject }
 import ./host { InstanceId, Leftover, PreviewId }
 import ./plans { Plan }
 
 pub data State {
   next_id: InstanceId,
   previews: List<SavedPreview>,
-  leftovers: List<Leftover>,  // An instance is listed here before its start begins.
-  closures: List<announcements.Preview> = [],  // Those that may not have been announced.
+  leftovers: List<Leftover>,     // An instance is listed here before its start begins.
+  closures: List<Subject> = [],  // Those that may not have been announced.
 }
 
 pub data SavedPreview { id: PreviewId, wanted: Plan, last_ready: Plan? }

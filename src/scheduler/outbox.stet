@@ -1,8 +1,8 @@
 // Builds the announcements, which wait in the outbox until `advance` hands them over.
 part of scheduler
 
-pub fn subject(preview: PreviewId) -> announcements.Preview {
-  announcements.Preview { client: preview.client, preview: preview.name }
+pub fn subject(preview: PreviewId) -> Subject {
+  Subject { client: preview.client, preview: preview.name }
 }
 
 fn Scheduler.wanted_revision(self, preview: PreviewId) -> Revision {
